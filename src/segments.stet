@@ -1,0 +1,30 @@
+// A segment is a stretch of road in one direction, whose travel time feeders measure.
+import error
+import json { Json }
+import sql { Row }
+import server/db { Page, Tx }
+import server/http { Created, SignedIn }
+import server/verbs { Verbs }
+import ./access { Producer }
+import ./api { Added, Name, Paging }
+
+pub fn add_routes(edit router: http.Router<Text>) {
+  router.read("GET /segments", list_segments)
+  router.change("POST /segments", add_segment)
+}
+
+pub data Segment is Json, Row { id: Int, name: Text }
+
+fn list_segments(_: SignedIn<Text>, paging: Paging) -> Page<Segment> {
+  db.page<Segment>(access.segments(), "id", paging.page())
+}
+
+data NewSegment is Json { name: Name }
+
+fn add_segment(producer: Producer, edit tx: Tx, new: NewSegment) -> Created<Added> {
+  added = tx.execute_one<Added>("""
+    insert into {access.edit_segments(producer)} (name) values ({new.name})
+    on conflict (name) do nothing returning id
+    """)
+  Created(added else fail error.conflict("another segment has that name", code: "name_taken"))
+}
