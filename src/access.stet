@@ -60,6 +60,19 @@ pub Producer is verbs.Caller<Text> {
   }
 }
 
+const feeders: List<Role> = [:feeder, :admin]
+
+pub check Feeder {}
+
+pub Feeder is verbs.Caller<Text> {
+  checks = refused_roles(feeders)
+
+  fn admit(take by: SignedIn<Text>, _given: (), edit _tx: verbs.NoDatabase) -> Feeder {
+    require_role(by, feeders)
+    Feeder {}
+  }
+}
+
 // ## Tables
 
 pub type Accounts {}
@@ -78,3 +91,8 @@ Segments is tables.Shared { name = "segment" }
 
 pub fn segments() -> Rows<Segments> { Segments.rows().read_only() }
 pub fn edit_segments(_: Producer) -> Writable<Segments, Everyone> { Segments.rows() }
+
+pub type Readings {}
+Readings is tables.Shared { name = "reading" }
+
+pub fn edit_readings(_: Feeder) -> Writable<Readings, Everyone> { Readings.rows() }

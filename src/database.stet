@@ -26,5 +26,15 @@ pub Migrations is db.Schema {
       "create_segment",
       "create table segment (id bigserial primary key, name text not null unique)",
     ),
+    db.step(
+      "create_reading",
+      """
+        create table reading (
+          segment_id bigint not null references segment,
+          observed_at timestamptz not null,
+          seconds integer not null check (seconds between 1 and 86400),
+          primary key (segment_id, observed_at))
+        """,
+    ),
   ]
 }

@@ -2,9 +2,12 @@
 // clock starts on Monday 2027-03-01, just after 09:00 UTC.
 import json
 import keys { FakeKeys }
+import tasks
+import time
 import server/db { Schema }
 import server/scenarios { Reply, TestClient, anonymous, as_user }
 import server/test_db
+import ./rules/reading { Reading, Seconds }
 
 with scenarios
 
@@ -30,6 +33,21 @@ fn hire(role: Role) -> TestClient {
 
 fn named(name: Str) -> Text { json.object().put("name", name).finish() }
 
+fn add_segment(name: Str) -> Int { admin().post("/segments", named(name)).int_at("id") }
+
+// Reads a time in UTC, such as "2027-03-01 09:00".
+fn utc(text: Str) -> Moment { time.parse("{text}:00Z") else panic("a test has a bad time") }
+
+fn reading_of(segment_id: Int, at: Str, seconds: Seconds) -> Reading {
+  Reading { segment_id, observed_at: utc(at), seconds }
+}
+
+fn upload_as(client: TestClient, batch: [Reading]) -> Reply {
+  client.post("/readings", json.object().put("readings", batch).finish())
+}
+
+fn upload(batch: [Reading]) { expect upload_as(admin(), batch).status() == 200 }
+
 // ## Accounts and segments
 
 test "only the admin hands out tokens, and a new token ends the last one" {
@@ -51,5 +69,60 @@ test "a producer adds segments, each with its own name" {
     expect producer.post("/segments", named("")).status() == 400
     expect feeder.post("/segments", named("Tunnel")).status() == 403
     expect feeder.get("/segments").json_at("items") == `[{"id":1,"name":"Bridge"}]`
+  })
+}
+
+// ## Readings
+
+fn saved_seconds() -> List<Text> {
+  test_db.rows("select seconds from reading order by segment_id, observed_at")
+    .map(columns => columns[0] else "null")
+}
+
+test "a feeder uploads readings, and the last one for a moment is kept" {
+  with_server(() => {
+    (feeder, bridge) = (hire(:feeder), add_segment("Bridge"))
+    batch = [
+      reading_of(bridge, "2027-03-01 08:00", 60),
+      reading_of(bridge, "2027-03-01 08:05", 70),
+      reading_of(bridge, "2027-03-01 08:05", 75),
+    ]
+    expect upload_as(hire(:producer), batch).status() == 403
+    expect upload_as(feeder, batch).int_at("saved") == 2
+    expect upload_as(feeder, [reading_of(bridge, "2027-03-01 08:00", 65)]).int_at("saved") == 1
+    expect upload_as(feeder, []).int_at("saved") == 0
+    expect saved_seconds() == ["65", "75"]
+  })
+}
+
+test "one bad reading refuses its whole batch, and is named" {
+  with_server(() => {
+    bridge = add_segment("Bridge")
+    good = reading_of(bridge, "2027-03-01 09:01", 60)
+
+    early = upload_as(admin(), [good, reading_of(bridge, "2027-03-01 09:02", 60)])
+    expect early.status() == 400 and early.text_at("field") == "readings[1].observed_at"
+
+    lost = upload_as(admin(), [good, reading_of(bridge + 1, "2027-03-01 08:00", 60)])
+    expect lost.status() == 400 and lost.text_at("field") == "readings[1].segment_id"
+
+    for seconds in ["0", "-5", "86401", "1.5"] {
+      body = json.object().put("readings", [good]).finish().replace("60", seconds)
+      expect admin().post("/readings", body).status() == 400
+    }
+
+    expect saved_seconds().is_empty()
+  })
+}
+
+test "when two feeders upload the same moments at once, one batch wins whole" {
+  with_server(() => {
+    (feeders, bridge) = ([hire(:feeder), hire(:feeder)], add_segment("Bridge"))
+    batches = [
+      [reading_of(bridge, "2027-03-01 08:00", 60), reading_of(bridge, "2027-03-01 08:05", 60)],
+      [reading_of(bridge, "2027-03-01 08:05", 90), reading_of(bridge, "2027-03-01 08:00", 90)],
+    ]
+    expect tasks.map_index(2, i => upload_as(feeders[i], batches[i]).status()) == [200, 200]
+    expect saved_seconds() == ["60", "60"] or saved_seconds() == ["90", "90"]
   })
 }

@@ -28,3 +28,14 @@ fn add_segment(producer: Producer, edit tx: Tx, new: NewSegment) -> Created<Adde
     """)
   Created(added else fail error.conflict("another segment has that name", code: "name_taken"))
 }
+
+// Returns the position of the first of these ids that isn't a segment's.
+pub fn find_unknown(edit tx: Tx, ids: [Int]) -> Int? {
+  known = Set.of(tx.all<Int>("select id from {access.segments()} where id = any({ids})"))
+  ids.find_where(id => not known.has(id))
+}
+
+// The refusal of a request whose `field` has such an id.
+pub fn unknown(field: Str) -> error.Error {
+  error.with_field(error.bad_request("there's no such segment", code: "unknown_segment"), field)
+}
