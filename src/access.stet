@@ -96,3 +96,18 @@ pub type Readings {}
 Readings is tables.Shared { name = "reading" }
 
 pub fn edit_readings(_: Feeder) -> Writable<Readings, Everyone> { Readings.rows() }
+
+pub type Commutes {}
+Commutes is tables.Shared { name = "commute" }
+
+pub fn commutes() -> Rows<Commutes> { Commutes.rows().read_only() }
+pub fn edit_commutes(_: Producer) -> Writable<Commutes, Everyone> { Commutes.rows() }
+
+pub type CommuteSegments {}
+CommuteSegments is tables.Shared { name = "commute_segment" }
+
+pub fn commute_segments() -> Rows<CommuteSegments> { CommuteSegments.rows().read_only() }
+
+pub fn edit_commute_segments(_: Producer) -> Writable<CommuteSegments, Everyone> {
+  CommuteSegments.rows()
+}

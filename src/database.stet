@@ -36,5 +36,17 @@ pub Migrations is db.Schema {
           primary key (segment_id, observed_at))
         """,
     ),
+    db.step(
+      "create_commute",
+      """
+        create table commute (id bigserial primary key, name text not null unique);
+        create table commute_segment (
+          commute_id bigint not null references commute on delete cascade,
+          position integer not null,
+          segment_id bigint not null references segment,
+          primary key (commute_id, position),
+          unique (commute_id, segment_id))
+        """,
+    ),
   ]
 }

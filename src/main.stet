@@ -12,12 +12,14 @@ import ./access { Role }
 import ./accounts
 import ./database
 import ./readings
+import ./commutes
 import ./segments
 
 fn add_routes(edit router: http.Router<Text>) {
   accounts.add_routes(edit router)
   segments.add_routes(edit router)
   readings.add_routes(edit router)
+  commutes.add_routes(edit router)
   router.health("/healthz", () => true)
 }
 

@@ -2,6 +2,7 @@
 // clock starts on Monday 2027-03-01, just after 09:00 UTC.
 import json
 import keys { FakeKeys }
+import sql
 import tasks
 import time
 import server/db { Schema }
@@ -47,6 +48,14 @@ fn upload_as(client: TestClient, batch: [Reading]) -> Reply {
 }
 
 fn upload(batch: [Reading]) { expect upload_as(admin(), batch).status() == 200 }
+
+fn commute_body(name: Str, route: [Int]) -> Text {
+  json.object().put("name", name).put("segment_ids", route).finish()
+}
+
+fn add_commute(name: Str, route: [Int]) -> Int {
+  admin().post("/commutes", commute_body(name, route)).int_at("id")
+}
 
 // ## Accounts and segments
 
@@ -124,5 +133,53 @@ test "when two feeders upload the same moments at once, one batch wins whole" {
     ]
     expect tasks.map_index(2, i => upload_as(feeders[i], batches[i]).status()) == [200, 200]
     expect saved_seconds() == ["60", "60"] or saved_seconds() == ["90", "90"]
+  })
+}
+
+// ## Commutes
+
+test "a producer defines, reroutes and removes a commute" {
+  with_server(() => {
+    (producer, bridge, tunnel) = (hire(:producer), add_segment("Bridge"), add_segment("Tunnel"))
+    id = producer.post("/commutes", commute_body("Inbound", [tunnel, bridge])).int_at("id")
+    expect producer.get("/commutes/{id}").body == `{"id":1,"name":"Inbound","segment_ids":[2,1]}`
+
+    expect producer.put("/commutes/{id}", commute_body("Inbound", [bridge])).status() == 204
+    expect producer.get("/commutes").json_at("items.0.segment_ids") == "[1]"
+
+    expect producer.delete("/commutes/{id}").status() == 204
+    expect producer.get("/commutes/{id}").status() == 404
+    expect producer.put("/commutes/{id}", commute_body("Inbound", [bridge])).status() == 404
+  })
+}
+
+test "a commute needs its own name and real segments, and a refusal changes nothing" {
+  with_server(() => {
+    bridge = add_segment("Bridge")
+    (id, _) = (add_commute("Inbound", [bridge]), add_commute("Outbound", [bridge]))
+    before = admin().get("/commutes").body
+
+    routes: List<List<Int>> = [[], [bridge, bridge], [bridge, 99]]
+    for route in routes {
+      expect admin().post("/commutes", commute_body("New", route)).status() == 400
+      expect admin().put("/commutes/{id}", commute_body("New", route)).status() == 400
+    }
+
+    taken = commute_body("Outbound", [bridge])
+    expect admin().post("/commutes", taken).text_at("code") == "name_taken"
+    expect admin().put("/commutes/{id}", taken).text_at("code") == "name_taken"
+    expect admin().get("/commutes").body == before
+  })
+}
+
+test "when two producers add the last commute at once, only one gets it" {
+  nearly_full: Sql = "insert into commute (name) select 'No. ' || n from generate_series(1, 199) n"
+  test_db.run(main, database.Migrations.steps, inserts: [nearly_full], () => {
+    (producers, bridge) = ([hire(:producer), hire(:producer)], add_segment("Bridge"))
+    statuses = tasks.map_index(
+      2,
+      i => producers[i].post("/commutes", commute_body("New {i}", [bridge])).status(),
+    )
+    expect statuses.sorted() == [201, 409]
   })
 }
