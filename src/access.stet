@@ -95,6 +95,7 @@ pub fn edit_segments(_: Producer) -> Writable<Segments, Everyone> { Segments.row
 pub type Readings {}
 Readings is tables.Shared { name = "reading" }
 
+pub fn readings() -> Rows<Readings> { Readings.rows().read_only() }
 pub fn edit_readings(_: Feeder) -> Writable<Readings, Everyone> { Readings.rows() }
 
 pub type Commutes {}

@@ -13,6 +13,7 @@ import ./accounts
 import ./database
 import ./readings
 import ./commutes
+import ./journeys
 import ./segments
 
 fn add_routes(edit router: http.Router<Text>) {
@@ -20,6 +21,7 @@ fn add_routes(edit router: http.Router<Text>) {
   segments.add_routes(edit router)
   readings.add_routes(edit router)
   commutes.add_routes(edit router)
+  journeys.add_routes(edit router)
   router.health("/healthz", () => true)
 }
 

@@ -1,10 +1,12 @@
-// Feeders upload travel times, in batches.
+// Feeders upload travel times in batches, and journeys are rebuilt from them.
 import error
 import json { Json }
+import sql { Row }
 import server/db { Tx }
 import server/http
 import server/verbs { Verbs }
 import ./access { Feeder }
+import ./rules/journey { Journey }
 import ./rules/reading { Reading }
 import ./segments
 
@@ -44,3 +46,33 @@ fn upload(feeder: Feeder, edit tx: Tx, sent: Upload) -> Uploaded {
 }
 
 fn key(of: Reading) -> (Int, Moment) { (of.segment_id, of.observed_at) }
+
+data Found is Row { position: Int, reading: Reading }
+
+// Finds the latest reading of each segment at the moment beside it, however old that reading is.
+fn latest(edit tx: Tx, wanted: [(Int, Moment)]) -> List<Reading?> {
+  segment_ids = wanted.map(((segment_id, _)) => segment_id)
+  moments = wanted.map(((_, moment)) => moment)
+  rows = tx.all<Found>("""
+    select wanted.number - 1 as position, found.segment_id, found.observed_at, found.seconds
+    from unnest({segment_ids}::bigint[], {moments}::timestamptz[])
+      with ordinality as wanted (segment_id, moment, number)
+    cross join lateral (
+      select segment_id, observed_at, seconds from {access.readings()}
+      where reading.segment_id = wanted.segment_id and reading.observed_at <= wanted.moment
+      order by observed_at desc limit 1) found
+    """)
+
+  var answers = List<Reading?>.filled(wanted.size, none)
+  for found in rows { answers[found.position] = found.reading }
+  answers
+}
+
+// Returns a journey for each departure, which goes as far along the route as the readings do.
+pub fn rebuild(edit tx: Tx, route: [Int], departures: [Moment]) -> List<Journey> {
+  journey.rebuild(
+    route,
+    departures,
+    (segment_id, moments) => latest(edit tx, moments.map(moment => (segment_id, moment))),
+  )
+}

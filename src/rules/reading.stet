@@ -6,3 +6,12 @@ import sql { Row }
 pub type Seconds = Int where 1 <= it <= 86_400
 
 pub data Reading is Json, Row { segment_id: Int, observed_at: Moment, seconds: Seconds }
+
+pub const max_age = 10m
+
+// A reading speaks for its segment from when it was taken until it's `max_age` old.
+pub fn Reading.is_current(self, at: Moment) -> Bool {
+  claim result == (0s <= at - @observed_at <= 10m)
+
+  @observed_at <= at and at - @observed_at <= max_age
+}

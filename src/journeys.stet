@@ -1,0 +1,57 @@
+// The routes that say how long one commute takes.
+import error
+import json { Json }
+import server/db { Tx }
+import server/http { SignedIn }
+import server/verbs { Verbs }
+import ./commutes
+import ./readings
+import ./rules/journey { Journey }
+
+pub fn add_routes(edit router: http.Router<Text>) {
+  router.query("GET /commutes/:id/journey", show_journey)
+}
+
+data Leaving is http.Query { departure: Moment }
+
+data LegView { segment_id: Int, entered_at: Moment, observed_at: Moment, seconds: Int }
+
+data JourneyView is Json {
+  departure: Moment,
+  arrival: Moment,
+  seconds: Int,
+  segments: List<LegView>,
+}
+
+fn journey_view(trip: Journey) -> JourneyView {
+  claim result.seconds == result.segments.sum(segment => segment.seconds)
+
+  JourneyView {
+    departure: trip.departure,
+    arrival: trip.arrival(),
+    seconds: trip.seconds,
+    segments: trip.legs.map(leg => LegView {
+      segment_id: leg.reading.segment_id,
+      entered_at: leg.entered_at,
+      observed_at: leg.reading.observed_at,
+      seconds: leg.reading.seconds,
+    }),
+  }
+}
+
+fn show_journey(_: SignedIn<Text>, edit tx: Tx, id: Int, leaving: Leaving) -> JourneyView {
+  route = commutes.find(edit tx, id).segment_ids
+  trip = readings.rebuild(edit tx, route, [leaving.departure])[0]
+  if trip.arrival() > Clock.now() {
+    fail error.conflict("that journey isn't over yet", code: "not_over")
+  }
+
+  if route.get(trip.legs.size) is some(segment_id) {
+    fail error.conflict(
+      "segment {segment_id} had no current reading when the driver got there",
+      code: "no_reading",
+    )
+  }
+
+  journey_view(trip)
+}
