@@ -7,9 +7,11 @@ import server/verbs { Verbs }
 import ./commutes
 import ./readings
 import ./rules/journey { Journey }
+import ./rules/reading { Reading }
 
 pub fn add_routes(edit router: http.Router<Text>) {
   router.query("GET /commutes/:id/journey", show_journey)
+  router.query("GET /commutes/:id/now", show_now)
 }
 
 data Leaving is http.Query { departure: Moment }
@@ -54,4 +56,23 @@ fn show_journey(_: SignedIn<Text>, edit tx: Tx, id: Int, leaving: Leaving) -> Jo
   }
 
   journey_view(trip)
+}
+
+type Status = current | stale
+
+data NowView is Json {
+  at: Moment,
+  status: Status,
+  seconds: Int? = none,
+  segments: List<Reading>? = none,
+  stale_segment_ids: List<Int>? = none,
+}
+
+fn show_now(_: SignedIn<Text>, edit tx: Tx, id: Int) -> NowView {
+  at = Clock.now()
+  route = commutes.find(edit tx, id).segment_ids
+  match readings.measure(edit tx, route, [at])[0] {
+    :stale(ids) => NowView { at, status: :stale, stale_segment_ids: ids }
+    :current(now) => NowView { at, status: :current, seconds: now.seconds, segments: now.readings }
+  }
 }

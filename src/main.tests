@@ -6,7 +6,7 @@ import sql
 import tasks
 import time
 import server/db { Schema }
-import server/scenarios { Reply, TestClient, anonymous, as_user }
+import server/scenarios { Reply, TestClient, anonymous, as_user, wait }
 import server/test_db
 import ./rules/reading { Reading, Seconds }
 
@@ -226,5 +226,32 @@ test "a journey isn't rebuilt across a gap in the readings, or before it's over"
     expect journey_at(id, "2027-03-01 08:55").text_at("code") == "not_over"
     expect journey_at(id, "9999-12-31 23:59").text_at("code") == "not_over"
     expect journey_at(id + 1, "2027-03-01 08:00").status() == 404
+  })
+}
+
+// ## Current journey times
+
+test "a current journey time is withdrawn once any of its readings is stale" {
+  with_server(() => {
+    (bridge, tunnel) = (add_segment("Bridge"), add_segment("Tunnel"))
+    path = "/commutes/{add_commute("Inbound", [bridge, tunnel])}/now"
+    expect admin().get(path).json_at("stale_segment_ids") == "[1,2]"
+
+    // The bridge's reading is from a clock that runs ahead, and waits for its time.
+    upload([
+      reading_of(bridge, "2027-03-01 09:01", 300),
+      reading_of(tunnel, "2027-03-01 08:53", 200),
+    ])
+    expect admin().get(path).json_at("stale_segment_ids") == "[1]"
+
+    wait(2m)
+    expect admin().get(path).int_at("seconds") == 500
+
+    // It's when a reading was taken that counts, and not when it arrived.
+    wait(1m)
+    upload([reading_of(tunnel, "2027-03-01 08:52", 250)])
+    now = admin().get(path)
+    expect now.text_at("status") == "stale" and now.json_at("stale_segment_ids") == "[2]"
+    expect not now.contains("seconds")
   })
 }

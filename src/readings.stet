@@ -8,6 +8,7 @@ import server/verbs { Verbs }
 import ./access { Feeder }
 import ./rules/journey { Journey }
 import ./rules/reading { Reading }
+import ./rules/snapshot { Measured }
 import ./segments
 
 pub fn add_routes(edit router: http.Router<Text>) {
@@ -75,4 +76,12 @@ pub fn rebuild(edit tx: Tx, route: [Int], departures: [Moment]) -> List<Journey>
     departures,
     (segment_id, moments) => latest(edit tx, moments.map(moment => (segment_id, moment))),
   )
+}
+
+// Returns the route's snapshot at each of these moments.
+pub fn measure(edit tx: Tx, route: [Int], moments: [Moment]) -> List<Measured> {
+  found = latest(edit tx, moments.flat_map(moment => route.map(segment_id => (segment_id, moment))))
+  List.filled_by(moments.size, i => {
+    snapshot.measure(route, moments[i], found[i * route.size..(i + 1) * route.size])
+  })
 }

@@ -1,0 +1,41 @@
+// A snapshot is a route's journey time at one moment: the sum of its segments' current readings.
+import ./reading { Reading }
+
+pub type Snapshot {
+  pub readonly at: Moment,
+  pub readonly readings: List<Reading>,
+  pub readonly seconds: Int,
+}
+  claim @seconds == @readings.sum(each => each.seconds)
+  claim every each in @readings { 0s <= @at - each.observed_at <= 10m }
+
+// `stale` has the segments that have no current reading.
+pub type Measured = current(Snapshot) | stale(List<Int>)
+
+// `latest` has the latest reading of each of the route's segments, if it has any.
+pub fn measure(route: [Int], at: Moment, latest: [Reading?]) -> Measured {
+  require latest.size == route.size
+  claim (result is :current(_)) == every i in 0..route.size { is_usable(latest[i], route[i], at) }
+  claim if result is :current(taken) {
+    taken.at == at
+      and taken.readings.size == route.size
+      and every i, each in taken.readings { latest[i] == each and each.segment_id == route[i] }
+  }
+
+  var readings = List<Reading>(), stale = List<Int>()
+  for i, segment_id in route {
+    if latest[i] is some(found) and found.segment_id == segment_id and found.is_current(at) {
+      readings.push(found)
+    } else {
+      stale.push(segment_id)
+    }
+  }
+
+  if not stale.is_empty() { return :stale(stale) }
+  seconds = readings.sum(each => each.seconds)
+  :current(Snapshot { at, readings, seconds })
+}
+
+spec fn is_usable(latest: Reading?, segment_id: Int, at: Moment) -> Bool {
+  latest is some(found) and found.segment_id == segment_id and 0s <= at - found.observed_at <= 10m
+}
