@@ -112,3 +112,9 @@ pub fn commute_segments() -> Rows<CommuteSegments> { CommuteSegments.rows().read
 pub fn edit_commute_segments(_: Producer) -> Writable<CommuteSegments, Everyone> {
   CommuteSegments.rows()
 }
+
+pub type Holidays {}
+Holidays is tables.Shared { name = "holiday" }
+
+pub fn holidays() -> Rows<Holidays> { Holidays.rows().read_only() }
+pub fn edit_holidays(_: Producer) -> Writable<Holidays, Everyone> { Holidays.rows() }

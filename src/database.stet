@@ -48,5 +48,11 @@ pub Migrations is db.Schema {
           unique (commute_id, segment_id))
         """,
     ),
+    db.step(
+      "create_holiday",
+      """
+        create table holiday (date date primary key, name text not null)
+        """,
+    ),
   ]
 }

@@ -14,6 +14,7 @@ import ./database
 import ./readings
 import ./commutes
 import ./journeys
+import ./holidays
 import ./segments
 
 fn add_routes(edit router: http.Router<Text>) {
@@ -22,6 +23,7 @@ fn add_routes(edit router: http.Router<Text>) {
   readings.add_routes(edit router)
   commutes.add_routes(edit router)
   journeys.add_routes(edit router)
+  holidays.add_routes(edit router)
   router.health("/healthz", () => true)
 }
 

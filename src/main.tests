@@ -255,3 +255,33 @@ test "a current journey time is withdrawn once any of its readings is stale" {
     expect not now.contains("seconds")
   })
 }
+
+// ## Holidays
+
+test "a producer sets, renames and removes holidays" {
+  with_server(() => {
+    producer = hire(:producer)
+    expect producer.put("/holidays/2027-12-25", named("Xmas")).status() == 204
+    expect producer.put("/holidays/2027-12-25", named("Christmas")).status() == 204
+    expect producer.put("/holidays/2027-01-01", named("New Year")).status() == 204
+    expect producer.put("/holidays/2027-02-30", named("Never")).status() == 404
+    expect producer.get("/holidays").text_at("items.0.date") == "2027-01-01"
+
+    expect producer.delete("/holidays/2027-01-01").status() == 204
+    expect producer.delete("/holidays/2027-01-01").status() == 404
+    expect producer.get("/holidays").json_at("items")
+      == `[{"date":"2027-12-25","name":"Christmas"}]`
+  })
+}
+
+test "a holiday may be at either end of the calendar" {
+  with_server(() => {
+    expect admin().put("/holidays/0000-01-01", named("Odd")).status() == 400  // SQL has no year 0.
+    for date in ["0001-01-01", "9999-12-31"] {
+      expect admin().put("/holidays/{date}", named("Odd")).status() == 204
+    }
+
+    expect admin().get("/holidays").text_at("items.0.date") == "0001-01-01"
+    expect admin().get("/holidays").text_at("items.1.date") == "9999-12-31"
+  })
+}
