@@ -118,3 +118,9 @@ Holidays is tables.Shared { name = "holiday" }
 
 pub fn holidays() -> Rows<Holidays> { Holidays.rows().read_only() }
 pub fn edit_holidays(_: Producer) -> Writable<Holidays, Everyone> { Holidays.rows() }
+
+pub type Incidents {}
+Incidents is tables.Shared { name = "incident" }
+
+pub fn incidents() -> Rows<Incidents> { Incidents.rows().read_only() }
+pub fn edit_incidents(_: Producer) -> Writable<Incidents, Everyone> { Incidents.rows() }

@@ -54,5 +54,17 @@ pub Migrations is db.Schema {
         create table holiday (date date primary key, name text not null)
         """,
     ),
+    db.step(
+      "create_incident",
+      """
+        create table incident (
+          id bigserial primary key,
+          segment_id bigint not null references segment,
+          description text not null,
+          starts_at timestamptz not null,
+          ends_at timestamptz check (ends_at > starts_at));
+        create index incident_by_segment on incident (segment_id, ends_at)
+        """,
+    ),
   ]
 }

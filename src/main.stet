@@ -15,6 +15,7 @@ import ./readings
 import ./commutes
 import ./journeys
 import ./holidays
+import ./incidents
 import ./segments
 
 fn add_routes(edit router: http.Router<Text>) {
@@ -24,6 +25,7 @@ fn add_routes(edit router: http.Router<Text>) {
   commutes.add_routes(edit router)
   journeys.add_routes(edit router)
   holidays.add_routes(edit router)
+  incidents.add_routes(edit router)
   router.health("/healthz", () => true)
 }
 

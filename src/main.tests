@@ -57,6 +57,15 @@ fn add_commute(name: Str, route: [Int]) -> Int {
   admin().post("/commutes", commute_body(name, route)).int_at("id")
 }
 
+fn incident_body(segment_id: Int, starts_at: Str, ends_at: Str? = none) -> Text {
+  json.object()
+    .put("segment_id", segment_id)
+    .put("description", "Crash")
+    .put("starts_at", utc(starts_at))
+    .put("ends_at", ends_at.map(end => utc(end)))
+    .finish()
+}
+
 // ## Accounts and segments
 
 test "only the admin hands out tokens, and a new token ends the last one" {
@@ -283,5 +292,33 @@ test "a holiday may be at either end of the calendar" {
 
     expect admin().get("/holidays").text_at("items.0.date") == "0001-01-01"
     expect admin().get("/holidays").text_at("items.1.date") == "9999-12-31"
+  })
+}
+
+// ## Incidents
+
+test "a producer opens, ends and removes an incident" {
+  with_server(() => {
+    (producer, bridge) = (hire(:producer), add_segment("Bridge"))
+    id = producer.post("/incidents", incident_body(bridge, "2027-03-01 08:00")).int_at("id")
+    expect not producer.get("/incidents").contains("ends_at")
+
+    ended = incident_body(bridge, "2027-03-01 08:00", "2027-03-01 08:30")
+    expect producer.put("/incidents/{id}", ended).status() == 204
+    expect producer.get("/incidents").text_at("items.0.ends_at") == "2027-03-01T08:30:00.000Z"
+
+    expect producer.delete("/incidents/{id}").status() == 204
+    expect producer.put("/incidents/{id}", ended).status() == 404
+  })
+}
+
+test "an incident is on a real segment, and ends after it starts" {
+  with_server(() => {
+    bridge = add_segment("Bridge")
+    instant = incident_body(bridge, "2027-03-01 08:00", "2027-03-01 08:00")
+    expect admin().post("/incidents", instant).text_at("code") == "ends_too_soon"
+
+    nowhere = incident_body(bridge + 1, "2027-03-01 08:00")
+    expect admin().post("/incidents", nowhere).text_at("code") == "unknown_segment"
   })
 }

@@ -1,0 +1,64 @@
+// Producers record what's known to be wrong with a segment, such as a crash or a closed lane.
+import error
+import json { Json }
+import server/db { Page, Tx }
+import server/http { Created, SignedIn }
+import server/row
+import server/verbs { Verbs }
+import ./access { Producer }
+import ./api { Added, Paging }
+import ./rules/incident { Incident }
+import ./segments
+
+pub fn add_routes(edit router: http.Router<Text>) {
+  router.read("GET /incidents", list_incidents)
+  router.change("POST /incidents", add_incident)
+  router.change("PUT /incidents/:id", replace_incident)
+  router.change("DELETE /incidents/:id", remove_incident)
+}
+
+fn list_incidents(_: SignedIn<Text>, paging: Paging) -> Page<Incident> {
+  db.page<Incident>(access.incidents(), "id desc", paging.page())
+}
+
+type Description = Text where 1 <= it.char_count() <= 1_000
+
+data Definition is Json {
+  segment_id: Int,
+  description: Description,
+  starts_at: Moment,
+  ends_at: Moment? = none,
+}
+
+fn add_incident(producer: Producer, edit tx: Tx, new: Definition) -> Created<Added> {
+  validate(edit tx, new)
+  Created(row.required(tx.execute_one<Added>("""
+    insert into {access.edit_incidents(producer)} (segment_id, description, starts_at, ends_at)
+    values ({new.segment_id}, {new.description}, {new.starts_at}, {new.ends_at}) returning id
+    """)))
+}
+
+fn replace_incident(producer: Producer, edit tx: Tx, id: Int, new: Definition) {
+  validate(edit tx, new)
+  tx.must_change("""
+    update {access.edit_incidents(producer)}
+    set segment_id = {new.segment_id}, description = {new.description},
+      starts_at = {new.starts_at}, ends_at = {new.ends_at}
+    where id = {id}
+    """)
+}
+
+fn remove_incident(producer: Producer, edit tx: Tx, id: Int) {
+  tx.must_change("delete from {access.edit_incidents(producer)} where id = {id}")
+}
+
+fn validate(edit tx: Tx, new: Definition) {
+  if new.ends_at is some(end) and end <= new.starts_at {
+    refusal = error.bad_request("an incident has to end after it starts", code: "ends_too_soon")
+    fail error.with_field(refusal, "ends_at")
+  }
+
+  if segments.find_unknown(edit tx, [new.segment_id]) is not none {
+    fail segments.unknown("segment_id")
+  }
+}
