@@ -1,0 +1,47 @@
+// Which past days are like which, by the station's own clock.
+import json { Json }
+import time { Date }
+import zone { LocalTime, Zone }
+
+pub type DayKind = working | saturday | sunday_or_holiday
+pub DayKind is Json
+
+pub data Calendar { zone: Zone, holidays: Set<Date> }
+
+// The normal range is learned from the last eight weeks.
+pub const history_days = 56
+
+pub fn Calendar.date_at(self, moment: Moment) -> Date { @zone.to_local(moment).date }
+
+pub fn Calendar.is_holiday_at(self, moment: Moment) -> Bool { @holidays.has(@date_at(moment)) }
+
+pub fn Calendar.kind_of(self, date: Date) -> DayKind {
+  claim (result is :working) == (date.weekday() <= 5 and not @holidays.has(date))
+
+  if @holidays.has(date) { return :sunday_or_holiday }
+  match date.weekday() {
+    6 => :saturday
+    7 => :sunday_or_holiday
+    else => :working
+  }
+}
+
+pub fn Calendar.kind_at(self, moment: Moment) -> DayKind { @kind_of(@date_at(moment)) }
+
+// Returns the same time on the clock, on each recent day of the same kind, latest first.
+pub fn Calendar.similar_departures(self, departure: Moment) -> List<Moment> {
+  local = @zone.to_local(departure)
+  kind = @kind_of(local.date)
+
+  var departures = List<Moment>()
+  for days_back in 1..=history_days {
+    date = local.date.plus_days(-days_back) else break
+    if @kind_of(date) != kind { continue }
+    match @zone.to_moment(LocalTime { date, time: local.time }) {
+      :unique(moment) | :ambiguous(moment, _) => departures.push(moment)
+      :skipped(_, _) => {}  // The clocks jumped over that time, so nobody left at it.
+    }
+  }
+
+  departures
+}
