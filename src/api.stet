@@ -2,6 +2,7 @@
 import json { Json }
 import sql { Row }
 import server/owned
+import ./rules/range { Range }
 
 pub type Name = Text where 1 <= it.char_count() <= 200
 
@@ -10,3 +11,9 @@ pub data Added is Json, Row { id: Int }
 
 // Reads a list's `after` and `limit` from the query string.
 pub type Paging = owned.Wanted<500>
+
+pub data RangeView is Json { low_seconds: Int, typical_seconds: Int, high_seconds: Int }
+
+pub fn RangeView.of(range: Range) -> RangeView {
+  RangeView { low_seconds: range.low, typical_seconds: range.typical, high_seconds: range.high }
+}

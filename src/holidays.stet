@@ -1,12 +1,15 @@
 // Producers say which dates are holidays.
 import json { Json }
+import settings
 import sql { Row }
 import time { Date }
+import zone { Zone }
 import server/db { Page, Tx }
 import server/http { SignedIn }
 import server/verbs { Verbs }
 import ./access { Producer }
 import ./api { Name, Paging }
+import ./rules/calendar { Calendar }
 
 pub fn add_routes(edit router: http.Router<Text>) {
   router.read("GET /holidays", list_holidays)
@@ -31,4 +34,11 @@ fn set_holiday(producer: Producer, edit tx: Tx, date: Date, new: Definition) {
 
 fn remove_holiday(producer: Producer, edit tx: Tx, date: Date) {
   tx.must_change("delete from {access.edit_holidays(producer)} where date = {date}")
+}
+
+pub fn station_calendar(edit tx: Tx) -> Calendar {
+  Calendar {
+    zone: settings.Given<Zone>.get(),
+    holidays: Set.of(tx.all<Date>("select date from {access.holidays()}")),
+  }
 }

@@ -62,3 +62,13 @@ fn validate(edit tx: Tx, new: Definition) {
     fail segments.unknown("segment_id")
   }
 }
+
+// Returns the incidents that were on these segments at any moment from `start` to `end`.
+pub fn between(edit tx: Tx, segment_ids: [Int], start: Moment, end: Moment) -> List<Incident> {
+  tx.all<Incident>("""
+    select * from {access.incidents()}
+    where segment_id = any({segment_ids})
+      and starts_at <= {end} and (ends_at is null or ends_at > {start})
+    order by id
+    """)
+}

@@ -4,13 +4,18 @@ import json { Json }
 import server/db { Tx }
 import server/http { SignedIn }
 import server/verbs { Verbs }
+import ./api { RangeView }
 import ./commutes
+import ./history
+import ./holidays
 import ./readings
+import ./rules/calendar { DayKind }
 import ./rules/journey { Journey }
 import ./rules/reading { Reading }
 
 pub fn add_routes(edit router: http.Router<Text>) {
   router.query("GET /commutes/:id/journey", show_journey)
+  router.query("GET /commutes/:id/normal", show_normal)
   router.query("GET /commutes/:id/now", show_now)
 }
 
@@ -56,6 +61,34 @@ fn show_journey(_: SignedIn<Text>, edit tx: Tx, id: Int, leaving: Leaving) -> Jo
   }
 
   journey_view(trip)
+}
+
+data PastDay { departure: Moment, seconds: Int }
+
+data NormalView is Json {
+  departure: Moment,
+  kind_of_day: DayKind,
+  normal: RangeView,
+  normal_snapshot: RangeView,
+  days: List<PastDay>,
+}
+
+fn show_normal(_: SignedIn<Text>, edit tx: Tx, id: Int, leaving: Leaving) -> NormalView {
+  route = commutes.find(edit tx, id).segment_ids
+  calendar = holidays.station_calendar(edit tx)
+  normal = history.normal_for(edit tx, calendar, route, leaving.departure)
+    else fail error.conflict("too few similar days have readings", code: "too_little_history")
+
+  NormalView {
+    departure: leaving.departure,
+    kind_of_day: calendar.kind_at(leaving.departure),
+    normal: RangeView.of(normal.journeys),
+    normal_snapshot: RangeView.of(normal.snapshots),
+    days: normal.samples.map(sample => PastDay {
+      departure: sample.journey.departure,
+      seconds: sample.journey.seconds,
+    }),
+  }
 }
 
 type Status = current | stale

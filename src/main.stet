@@ -5,6 +5,7 @@ import cores
 import keys
 import settings
 import system
+import tzdata
 import server/config
 import server/db { Db }
 import server/http
@@ -39,6 +40,11 @@ fn main() {
     fail config.invalid("ADMIN_TOKEN", "it's under 16 bytes, so it could be guessed")
   }
 
+  // There's no default, since the wrong zone would quietly compare the wrong days and hours.
+  zone_name = settings.text("TIME_ZONE") else fail config.invalid("TIME_ZONE", "it isn't set")
+  station_zone = tzdata.load(zone_name)
+    else fail config.invalid("TIME_ZONE", "it isn't a zone's name, such as Europe/London")
+
   http_config = http.Config { max_body: 65_536, staff_role: Int(Role.admin) }
 
   // Check the settings first, since a migration can't be undone.
@@ -52,7 +58,7 @@ fn main() {
   // Up to four cores serve requests. They share what's created above, and the database's
   // connections. Each has its own copy of anything that's created inside this call.
   cores.each(config.core_count(port), _ => {
-    with Db = opened {
+    with Db = opened, settings.Given = settings.give(station_zone) {
       http.serve(
         host,
         port,

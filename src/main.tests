@@ -18,7 +18,17 @@ const admin_token: Str = "the admin's token for tests"
 with Keys, KeyChecks =
   FakeKeys.with_keys([("DATABASE_URL", "".bytes), ("ADMIN_TOKEN", admin_token.bytes)])
 
-fn with_server(scene: fn()) { test_db.run(main, database.Migrations.steps, scene) }
+fn with_server_in(time_zone: Str, inserts: [Sql] = [], scene: fn()) {
+  test_db.run(
+    main,
+    database.Migrations.steps,
+    settings: ["TIME_ZONE={time_zone}"],
+    inserts: inserts,
+    scene,
+  )
+}
+
+fn with_server(scene: fn()) { with_server_in("UTC", scene) }
 
 fn with_token(name: Str, token: Str) -> TestClient {
   as_user(name).with_header("authorization", "Bearer {token}")
@@ -183,7 +193,7 @@ test "a commute needs its own name and real segments, and a refusal changes noth
 
 test "when two producers add the last commute at once, only one gets it" {
   nearly_full: Sql = "insert into commute (name) select 'No. ' || n from generate_series(1, 199) n"
-  test_db.run(main, database.Migrations.steps, inserts: [nearly_full], () => {
+  with_server_in("UTC", inserts: [nearly_full], () => {
     (producers, bridge) = ([hire(:producer), hire(:producer)], add_segment("Bridge"))
     statuses = tasks.map_index(
       2,
@@ -320,5 +330,104 @@ test "an incident is on a real segment, and ends after it starts" {
 
     nowhere = incident_body(bridge + 1, "2027-03-01 08:00")
     expect admin().post("/incidents", nowhere).text_at("code") == "unknown_segment"
+  })
+}
+
+// ## The normal range
+
+const last_week: List<Text> = ["2027-02-22", "2027-02-23", "2027-02-24", "2027-02-25", "2027-02-26"]
+
+// Gives a segment the same reading at this time on each working day of last week.
+fn upload_last_week(segment_id: Int, at: Str, seconds: Seconds) {
+  upload(last_week.map(date => reading_of(segment_id, "{date} {at}", seconds)))
+}
+
+fn normal_at(commute_id: Int, departure: Str) -> Reply {
+  admin().get("/commutes/{commute_id}/normal?departure={utc(departure)}")
+}
+
+fn range_in(reply: Reply, field: Str = "normal") -> List<Int> {
+  ["low", "typical", "high"].map(part => reply.int_at("{field}.{part}_seconds"))
+}
+
+test "each departure time has its own normal range, learned from five days or more" {
+  with_server(() => {
+    (bridge, tunnel) = (add_segment("Bridge"), add_segment("Tunnel"))
+    id = add_commute("Inbound", [bridge, tunnel])
+    upload_last_week(tunnel, "08:00", 100)
+    upload_last_week(tunnel, "08:05", 400)
+    for i, date in last_week {
+      expect normal_at(id, "2027-03-01 08:00").text_at("code") == "too_little_history"
+      upload([reading_of(bridge, "{date} 08:00", 300 + 10 * i)])
+    }
+
+    normal = normal_at(id, "2027-03-01 08:00")
+    expect range_in(normal) == [700, 720, 740]
+    expect range_in(normal, "normal_snapshot") == [400, 420, 440]
+    expect normal.text_at("kind_of_day") == "working" and normal.int_at("days.size") == 5
+
+    for other in ["2027-03-01 12:00", "2027-03-06 08:00", "0000-01-20 08:00", "9999-12-31 23:59"] {
+      expect normal_at(id, other).text_at("code") == "too_little_history"
+    }
+  })
+}
+
+test "a holiday leaves the working days' range, even if it's declared afterward" {
+  with_server(() => {
+    bridge = add_segment("Bridge")
+    id = add_commute("Inbound", [bridge])
+    upload_last_week(bridge, "08:00", 600)
+    upload([reading_of(bridge, "2027-02-15 08:00", 100)])
+    expect range_in(normal_at(id, "2027-03-01 08:00")) == [100, 600, 600]
+
+    expect admin().put("/holidays/2027-02-15", named("Presidents' Day")).status() == 204
+    expect range_in(normal_at(id, "2027-03-01 08:00")) == [600, 600, 600]
+  })
+}
+
+// Midnight in Chicago is 06:00 UTC.
+test "a holiday doesn't reach the working days across local midnight" {
+  with_server_in("America/Chicago", () => {
+    (bridge, tunnel) = (add_segment("Bridge"), add_segment("Tunnel"))
+    id = add_commute("Inbound", [bridge, tunnel])
+    for date in last_week + ["2027-02-12", "2027-02-17", "2027-02-18"] {
+      for at in ["05:55", "06:04"] {
+        upload([reading_of(bridge, "{date} {at}", 400), reading_of(tunnel, "{date} {at}", 400)])
+      }
+    }
+
+    (before_midnight, after_midnight) = ("2027-03-02 05:58", "2027-03-02 06:02")
+    expect normal_at(id, before_midnight).contains("2027-02-17T05:58")
+    expect normal_at(id, after_midnight).contains("2027-02-18T06:02")
+
+    // Tuesday's last journey ran into the holiday, and Thursday's first used its last reading.
+    expect admin().put("/holidays/2027-02-17", named("Founders' Day")).status() == 204
+    expect normal_at(id, before_midnight).int_at("days.size") == 5
+    expect not normal_at(id, before_midnight).contains("2027-02-17T")
+    expect normal_at(id, after_midnight).int_at("days.size") == 6
+    expect not normal_at(id, after_midnight).contains("2027-02-18T")
+  })
+}
+
+test "a journey that met a known incident is left out of the range" {
+  with_server(() => {
+    (bridge, elsewhere) = (add_segment("Bridge"), add_segment("Elsewhere"))
+    id = add_commute("Inbound", [bridge])
+    upload_last_week(bridge, "08:00", 600)
+    upload([reading_of(bridge, "2027-02-19 08:00", 1800)])
+
+    for missed in [
+      incident_body(elsewhere, "2027-02-19 07:00"),
+      incident_body(bridge, "2027-02-19 07:00", "2027-02-19 08:00"),
+      incident_body(bridge, "2027-02-19 08:31", "2027-02-19 09:00"),
+    ] {
+      expect admin().post("/incidents", missed).status() == 201
+    }
+
+    expect range_in(normal_at(id, "2027-03-01 08:00")) == [600, 600, 1800]
+
+    met = incident_body(bridge, "2027-02-19 08:20", "2027-02-19 09:00")
+    expect admin().post("/incidents", met).status() == 201
+    expect range_in(normal_at(id, "2027-03-01 08:00")) == [600, 600, 600]
   })
 }

@@ -10,3 +10,8 @@ pub data Incident is Json, Row {
   starts_at: Moment,
   ends_at: Moment?,
 }
+
+// Says whether it was on this segment at any moment from `start` to `end`.
+pub fn Incident.affects(self, segment_id: Int, start: Moment, end: Moment) -> Bool {
+  @segment_id == segment_id and @starts_at <= end and not (@ends_at is some(over) and over <= start)
+}

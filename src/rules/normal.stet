@@ -1,0 +1,80 @@
+// Learns what's normal for one route and departure time, from the same time on similar past days.
+import ./calendar { Calendar }
+import ./incident { Incident }
+import ./journey { Journey }
+import ./range { Range }
+import ./snapshot { Snapshot }
+
+// One past day: how the drive went, and what the current time would have been as it began.
+pub data Sample { journey: Journey, snapshot: Snapshot }
+
+// With fewer days than this, nothing is known to be normal.
+pub const min_samples = 5
+
+pub type Normal {
+  pub readonly samples: List<Sample>,
+  pub readonly journeys: Range,
+  pub readonly snapshots: Range,
+}
+  claim @samples.size >= min_samples
+  claim @journeys == Range.of(@samples.map(sample => sample.journey.seconds))
+  claim @snapshots == Range.of(@samples.map(sample => sample.snapshot.seconds))
+
+// Returns none if too few of the candidates were ordinary days.
+pub fn learn(
+  calendar: Calendar,
+  departure: Moment,
+  candidates: [Sample],
+  incidents: [Incident],
+) -> Normal? {
+  spec ordinary = candidates.filter(sample => is_ordinary(sample, calendar, departure, incidents))
+  claim if result is some(normal) {
+    normal.samples == ordinary
+  } else {
+    ordinary.size < min_samples
+  }
+
+  // Nothing that was measured or driven on a holiday goes into a working day's range.
+  claim if result is some(normal) and calendar.kind_at(departure) is :working {
+    every sample in normal.samples {
+      (every leg in sample.journey.legs {
+        not calendar.is_holiday_at(leg.entered_at)
+          and not calendar.is_holiday_at(leg.reading.observed_at)
+      }) and every each in sample.snapshot.readings { not calendar.is_holiday_at(each.observed_at) }
+    }
+  }
+
+  samples = candidates.filter(sample => is_ordinary(sample, calendar, departure, incidents))
+  if samples.size < min_samples { return none }
+  journeys = Range.of(samples.map(sample => sample.journey.seconds))
+  snapshots = Range.of(samples.map(sample => sample.snapshot.seconds))
+  Normal { samples, journeys, snapshots }
+}
+
+fn is_ordinary(
+  sample: Sample,
+  calendar: Calendar,
+  departure: Moment,
+  incidents: [Incident],
+) -> Bool {
+  if calendar.kind_at(departure) is :working and sample.touches_holiday(calendar) { return false }
+  not incidents.any(incident => sample.met(incident))
+}
+
+// Near midnight, a working day's journey can run into a holiday, or use the last reading of one.
+fn Sample.touches_holiday(self, calendar: Calendar) -> Bool {
+  @journey.legs.any(leg => calendar.is_holiday_at(leg.entered_at))
+    or @journey.legs.any(leg => calendar.is_holiday_at(leg.reading.observed_at))
+    or @snapshot.readings.any(each => calendar.is_holiday_at(each.observed_at))
+}
+
+// An incident counts from when a segment was measured until the driver had left it.
+fn Sample.met(self, incident: Incident) -> Bool {
+  @journey.legs.any(leg => {
+    left_at = leg.entered_at + leg.reading.seconds * 1s
+    incident.affects(leg.reading.segment_id, leg.reading.observed_at, left_at)
+  })
+    or @snapshot.readings.any(each => {
+      incident.affects(each.segment_id, each.observed_at, each.observed_at)
+    })
+}
