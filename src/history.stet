@@ -1,10 +1,11 @@
-// Gathers the past days that a normal range is learned from.
+// Gathers the past days that a normal range is learned from, and sets the present beside them.
 import server/db { Tx }
 import ./incidents
 import ./readings
 import ./rules/calendar { Calendar }
 import ./rules/normal { Normal, Sample }
 import ./rules/reading
+import ./rules/snapshot { Snapshot }
 
 // Nothing is stored, so a corrected reading, holiday or incident counts from the next request.
 pub fn normal_for(edit tx: Tx, calendar: Calendar, route: [Int], departure: Moment) -> Normal? {
@@ -16,13 +17,24 @@ pub fn normal_for(edit tx: Tx, calendar: Calendar, route: [Int], departure: Mome
 
   var candidates = List<Sample>()
   for i, trip in trips {
-    if trip.legs.size == route.size
-        and trip.arrival() <= now
-        and measured[i] is :current(snapshot) {
-      candidates.push(Sample { journey: trip, snapshot })
+    if trip.legs.size == route.size and trip.arrival() <= now and measured[i] is :current(taken) {
+      candidates.push(Sample { journey: trip, snapshot: taken })
     }
   }
 
   known = incidents.between(edit tx, route, earliest - reading.max_age, now)
   normal.learn(calendar, departure, candidates, known)
+}
+
+// What's known about a route at one moment. `stale` has the segments with no current reading.
+pub type Standing = stale(List<Int>) | too_little_history(Snapshot) | known(Snapshot, Normal)
+
+pub fn standing_of(edit tx: Tx, calendar: Calendar, route: [Int], at: Moment) -> Standing {
+  match readings.measure(edit tx, route, [at])[0] {
+    :stale(segment_ids) => :stale(segment_ids)
+    :current(now) => {
+      usual = normal_for(edit tx, calendar, route, at) else return :too_little_history(now)
+      :known(now, usual)
+    }
+  }
 }

@@ -12,6 +12,7 @@ import ./readings
 import ./rules/calendar { DayKind }
 import ./rules/journey { Journey }
 import ./rules/reading { Reading }
+import ./rules/verdict
 
 pub fn add_routes(edit router: http.Router<Text>) {
   router.query("GET /commutes/:id/journey", show_journey)
@@ -91,12 +92,14 @@ fn show_normal(_: SignedIn<Text>, edit tx: Tx, id: Int, leaving: Leaving) -> Nor
   }
 }
 
-type Status = current | stale
+type Status = unusual | usual | too_little_history | stale
 
 data NowView is Json {
   at: Moment,
   status: Status,
   seconds: Int? = none,
+  normal: RangeView? = none,
+  delay_seconds: Int? = none,
   segments: List<Reading>? = none,
   stale_segment_ids: List<Int>? = none,
 }
@@ -104,8 +107,22 @@ data NowView is Json {
 fn show_now(_: SignedIn<Text>, edit tx: Tx, id: Int) -> NowView {
   at = Clock.now()
   route = commutes.find(edit tx, id).segment_ids
-  match readings.measure(edit tx, route, [at])[0] {
+  calendar = holidays.station_calendar(edit tx)
+  match history.standing_of(edit tx, calendar, route, at) {
     :stale(ids) => NowView { at, status: :stale, stale_segment_ids: ids }
-    :current(now) => NowView { at, status: :current, seconds: now.seconds, segments: now.readings }
+    :too_little_history(now) => {
+      NowView { at, status: :too_little_history, seconds: now.seconds, segments: now.readings }
+    }
+    :known(now, normal) => {
+      judged = verdict.judge(now, normal)
+      NowView {
+        at,
+        status: if judged.is_unusual { :unusual } else { :usual },
+        seconds: now.seconds,
+        normal: RangeView.of(normal.journeys),
+        delay_seconds: judged.delay_seconds,
+        segments: now.readings,
+      }
+    }
   }
 }

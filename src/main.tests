@@ -431,3 +431,22 @@ test "a journey that met a known incident is left out of the range" {
     expect range_in(normal_at(id, "2027-03-01 08:00")) == [600, 600, 600]
   })
 }
+
+// ## Unusual delays
+
+test "a commute's current time is judged against its normal range" {
+  with_server(() => {
+    bridge = add_segment("Bridge")
+    path = "/commutes/{add_commute("Inbound", [bridge])}/now"
+    upload([reading_of(bridge, "2027-03-01 08:58", 650)])
+    expect admin().get(path).text_at("status") == "too_little_history"
+
+    upload_last_week(bridge, "08:59", 600)
+    expect admin().get(path).text_at("status") == "usual"
+
+    upload([reading_of(bridge, "2027-03-01 08:59", 900)])
+    now = admin().get(path)
+    expect now.text_at("status") == "unusual" and now.int_at("delay_seconds") == 300
+    expect range_in(now) == [600, 600, 600]
+  })
+}

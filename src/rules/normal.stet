@@ -19,6 +19,9 @@ pub type Normal {
   claim @samples.size >= min_samples
   claim @journeys == Range.of(@samples.map(sample => sample.journey.seconds))
   claim @snapshots == Range.of(@samples.map(sample => sample.snapshot.seconds))
+  // At most one day in ten was above its range.
+  claim 10 * @samples.count(sample => sample.journey.seconds > @journeys.high) <= @samples.size
+  claim 10 * @samples.count(sample => sample.snapshot.seconds > @snapshots.high) <= @samples.size
 
 // Returns none if too few of the candidates were ordinary days.
 pub fn learn(

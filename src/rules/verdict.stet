@@ -1,0 +1,66 @@
+// Decides whether a route's current time is unusual enough to mention, and which segment to blame.
+import ./normal { Normal }
+import ./range { Range }
+import ./snapshot { Snapshot }
+
+pub data Verdict {
+  is_unusual: Bool,
+  delay_seconds: Int,   // beyond the typical time
+  excess_seconds: Int,  // beyond the top of the normal range
+  culprit_id: Int,
+}
+
+// To be worth airtime, a journey has to be above its range by this, and by a tenth of its length.
+const min_excess_seconds = 120
+
+// A segment that's above its own range by less than this doesn't stand out from the others.
+const min_blamed_seconds = 30
+
+pub fn judge(now: Snapshot, normal: Normal) -> Verdict {
+  require not now.readings.is_empty()
+  spec days = normal.samples
+  spec typical_seconds = max(normal.journeys.typical, normal.snapshots.typical)
+  claim result.excess_seconds == now.seconds - max(normal.journeys.high, normal.snapshots.high)
+  claim result.is_unusual
+    == (result.excess_seconds >= 120 and 10 * result.excess_seconds >= typical_seconds)
+  claim now.readings.any(each => each.segment_id == result.culprit_id)
+
+  // A jam that's this bad on more than one day in ten is never unusual, whether it shows in the
+  // past drives or only in the snapshots.
+  claim if result.is_unusual {
+    10 * days.count(day => day.journey.seconds >= now.seconds) <= days.size
+      and 10 * days.count(day => day.snapshot.seconds >= now.seconds) <= days.size
+  }
+
+  // As a daily jam clears, every snapshot is longer than the drive turns out to be. Comparing with
+  // the past drives alone would put that jam on air each morning.
+  typical = max(normal.journeys.typical, normal.snapshots.typical)
+  excess_seconds = now.seconds - max(normal.journeys.high, normal.snapshots.high)
+  culprit = compare_segments(now, normal).max_by(segment => segment.blame())
+    else panic("a route has a segment")
+
+  Verdict {
+    is_unusual: excess_seconds >= min_excess_seconds and 10 * excess_seconds >= typical,
+    delay_seconds: now.seconds - typical,
+    excess_seconds,
+    culprit_id: culprit.id,
+  }
+}
+
+// A segment's current time, beside its own range for this time of day.
+data Comparison { id: Int, seconds: Int, usual: Range }
+
+fn compare_segments(now: Snapshot, normal: Normal) -> List<Comparison> {
+  List.filled_by(now.readings.size, i => Comparison {
+    id: now.readings[i].segment_id,
+    seconds: now.readings[i].seconds,
+    usual: Range.of(normal.samples.map(sample => sample.snapshot.readings[i].seconds)),
+  })
+}
+
+// The segment that's furthest above its own range is to blame, so one that's often slow isn't. If
+// none stands out, it's the one that has lost the most time.
+fn Comparison.blame(self) -> (Int, Int) {
+  excess = @seconds - @usual.high
+  (if excess >= min_blamed_seconds { excess } else { 0 }, @seconds - @usual.typical)
+}

@@ -1,0 +1,68 @@
+import zone { Zone }
+import ./calendar { Calendar }
+import ./journey
+import ./normal { Sample }
+import ./reading { Reading, Seconds }
+
+// In these tests a road is its segments' seconds, and the segments are numbered from 0.
+type Road = List<Seconds>
+
+const start = Moment.epoch()
+
+fn route_of(road: Road) -> List<Int> { List.filled_by(road.size, i => i) }
+
+fn snapshot_of(road: Road) -> Snapshot {
+  latest: List<Reading?> = route_of(road)
+    .map(id => some(Reading { segment_id: id, observed_at: start, seconds: road[id] }))
+  :current(taken) = snapshot.measure(route_of(road), start, latest) else panic("they're current")
+  taken
+}
+
+// A past day whose road looked like `shown` at the departure, and was driven like `driven`.
+fn day_of(shown: Road, driven: Road) -> Sample {
+  trips = journey.rebuild(route_of(driven), [start], (id, moments) => {
+    moments.map(at => some(Reading { segment_id: id, observed_at: at, seconds: driven[id] }))
+  })
+
+  Sample { journey: trips[0], snapshot: snapshot_of(shown) }
+}
+
+fn steady(days: Size, road: Road) -> List<Sample> { List.filled(days, day_of(road, road)) }
+
+fn verdict_on(road: Road, days: [Sample]) -> Verdict {
+  calendar = Calendar { zone: Zone.new_utc(), holidays: Set() }
+  judge(snapshot_of(road), normal.learn(calendar, start, days, []) else panic("there are enough"))
+}
+
+test "a delay is unusual from two minutes and a tenth above the range" {
+  expect not verdict_on([719], steady(5, [600])).is_unusual
+  expect verdict_on([720], steady(5, [600])).is_unusual
+  expect not verdict_on([3299], steady(5, [3000])).is_unusual
+  expect verdict_on([3300], steady(5, [3000])).is_unusual
+}
+
+test "one freak day in ten doesn't hide a delay, but two make it usual" {
+  expect verdict_on([1500], steady(9, [600]) + steady(1, [1500])).is_unusual
+  expect not verdict_on([1500], steady(8, [600]) + steady(2, [1500])).is_unusual
+}
+
+test "a daily jam isn't unusual just because it clears before a driver reaches it" {
+  days = List.filled(5, day_of(shown: [600, 900], driven: [600, 200]))
+  expect not verdict_on([600, 900], days).is_unusual
+  expect verdict_on([600, 1200], days)
+    == Verdict { is_unusual: true, delay_seconds: 300, excess_seconds: 300, culprit_id: 1 }
+}
+
+test "the culprit is the segment that's unusual, and not the one that's often slow" {
+  days = steady(6, [300, 100]) + steady(4, [1500, 100])
+  expect verdict_on([1540, 500], days)
+    == Verdict { is_unusual: true, delay_seconds: 1640, excess_seconds: 440, culprit_id: 1 }
+}
+
+test "if no segment stands out, the culprit is the one that has lost the most" {
+  days = steady(6, [10, 300, 300]) + steady(2, [10, 500, 300]) + steady(2, [10, 300, 600])
+  verdict = verdict_on([13, 500, 600], days)
+  expect verdict.is_unusual and verdict.culprit_id == 2
+}
+
+expect verdict_on([500, 500], steady(5, [100, 100])).culprit_id == 0
