@@ -38,6 +38,10 @@ fn with_routes() -> Rows<Commute> {
 // Fails with 404 if there's no such commute.
 pub fn find(edit tx: Tx, id: Int) -> Commute { error.found(tx.find<Commute>(with_routes(), id)) }
 
+pub fn all(edit tx: Tx) -> List<Commute> {
+  tx.all<Commute>("select * from {with_routes()} order by id")
+}
+
 fn list_commutes(_: SignedIn<Text>, paging: Paging) -> Page<Commute> {
   db.page<Commute>(with_routes(), "id", paging.page())
 }

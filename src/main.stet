@@ -17,6 +17,7 @@ import ./commutes
 import ./journeys
 import ./holidays
 import ./incidents
+import ./delays
 import ./segments
 
 fn add_routes(edit router: http.Router<Text>) {
@@ -27,6 +28,7 @@ fn add_routes(edit router: http.Router<Text>) {
   journeys.add_routes(edit router)
   holidays.add_routes(edit router)
   incidents.add_routes(edit router)
+  delays.add_routes(edit router)
   router.health("/healthz", () => true)
 }
 

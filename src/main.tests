@@ -450,3 +450,87 @@ test "a commute's current time is judged against its normal range" {
     expect range_in(now) == [600, 600, 600]
   })
 }
+
+// ## The reporter's list
+
+// Adds a segment that took `usual` seconds around 09:00 all last week, and takes `now` today.
+fn add_road(name: Str, usual: Seconds, now: Seconds) -> Int {
+  id = add_segment(name)
+  for at in ["08:59", "09:08", "09:17"] { upload_last_week(id, at, usual) }
+  upload([reading_of(id, "2027-03-01 08:59", now)])
+  id
+}
+
+fn texts_in(reply: Reply, list: Str, field: Str) -> List<Text> {
+  List.filled_by(reply.int_at("{list}.size"), i => reply.text_at("{list}.{i}.{field}"))
+}
+
+test "the list ranks unusual delays, and leaves out the jam that happens every day" {
+  with_server(() => {
+    daily = add_road("Daily Jam", usual: 1000, now: 1050)
+    (bridge, tunnel) = (add_road("Bridge", 300, 600), add_road("Tunnel", 200, 900))
+    _ = add_commute("Ring Road", [daily])
+    _ = add_commute("Northside", [daily, bridge])
+    _ = add_commute("Airport", [tunnel])
+
+    list = hire(:reporter).get("/delays")
+    expect texts_in(list, "delays", "commute.name") == ["Airport", "Northside"]
+    expect texts_in(list, "delays", "segment.name") == ["Tunnel", "Bridge"]
+    expect list.int_at("delays.1.commute.seconds") == 1650
+    expect list.int_at("delays.1.commute.delay_seconds") == 350
+    expect list.int_at("unjudged.size") == 0
+  })
+}
+
+test "one jam takes one place, wherever each commute joins it" {
+  with_server(() => {
+    (ramp, bridge) = (add_road("Ramp", 100, 500), add_road("Bridge", 100, 300))
+    (plaza, clear) = (add_road("Toll Plaza", 100, 400), add_road("Main Street", 100, 100))
+    tunnel = add_road("Tunnel", 100, 250)
+    _ = add_commute("Uptown", [plaza, clear])
+    _ = add_commute("Harbor", [ramp, bridge])
+    _ = add_commute("Midtown", [bridge, plaza])
+    _ = add_commute("Airport", [clear, tunnel])
+
+    list = admin().get("/delays")
+    expect texts_in(list, "delays", "commute.name") == ["Harbor", "Airport"]
+    expect texts_in(list, "delays.0.also_delayed", "name") == ["Midtown", "Uptown"]
+    expect list.json_at("delays.0.jam_segment_ids") == "[{ramp},{bridge},{plaza}]"
+    expect list.json_at("delays.1.also_delayed") == "[]"
+  })
+}
+
+test "a commute that can't be judged is named, and a stale jam leaves the list" {
+  with_server(() => {
+    bypass = add_segment("Bypass")
+    upload([reading_of(bypass, "2027-03-01 08:59", 5000)])
+    _ = add_commute("New Road", [bypass])
+    _ = add_commute("Harbor", [add_road("Bridge", 300, 900)])
+    list = admin().get("/delays")
+    expect texts_in(list, "delays", "commute.name") == ["Harbor"]
+    expect list.json_at("unjudged") == `[{"id":1,"name":"New Road","reason":"too_little_history"}]`
+
+    wait(10m)
+    later = admin().get("/delays")
+    expect later.json_at("delays") == "[]"
+    expect texts_in(later, "unjudged", "reason") == ["stale", "stale"]
+  })
+}
+
+test "a delay names the incidents that are on its jam now" {
+  with_server(() => {
+    (bridge, clear) = (add_road("Bridge", 300, 900), add_road("Main Street", 100, 100))
+    _ = add_commute("Harbor", [bridge, clear])
+    for body in [
+      incident_body(bridge, "2027-03-01 08:00", "2027-03-01 08:30"),
+      incident_body(bridge, "2027-03-01 08:40"),
+      incident_body(bridge, "2027-03-01 10:00"),
+      incident_body(clear, "2027-03-01 08:40"),
+    ] {
+      expect admin().post("/incidents", body).status() == 201
+    }
+
+    expect texts_in(admin().get("/delays"), "delays.0.incidents", "starts_at")
+      == ["2027-03-01T08:40:00.000Z"]
+  })
+}

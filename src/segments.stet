@@ -4,6 +4,7 @@ import json { Json }
 import sql { Row }
 import server/db { Page, Tx }
 import server/http { Created, SignedIn }
+import server/row
 import server/verbs { Verbs }
 import ./access { Producer }
 import ./api { Added, Name, Paging }
@@ -27,6 +28,11 @@ fn add_segment(producer: Producer, edit tx: Tx, new: NewSegment) -> Created<Adde
     on conflict (name) do nothing returning id
     """)
   Created(added else fail error.conflict("another segment has that name", code: "name_taken"))
+}
+
+// Segments are never removed, so any id from a route or a reading is found.
+pub fn find(edit tx: Tx, id: Int) -> Segment {
+  row.required(tx.find<Segment>(access.segments(), id))
 }
 
 // Returns the position of the first of these ids that isn't a segment's.

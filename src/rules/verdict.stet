@@ -8,6 +8,8 @@ pub data Verdict {
   delay_seconds: Int,   // beyond the typical time
   excess_seconds: Int,  // beyond the top of the normal range
   culprit_id: Int,
+  // The segments that are well above their own ranges, and the culprit of an unusual delay.
+  jammed_ids: List<Int>,
 }
 
 // To be worth airtime, a journey has to be above its range by this, and by a tenth of its length.
@@ -24,6 +26,7 @@ pub fn judge(now: Snapshot, normal: Normal) -> Verdict {
   claim result.is_unusual
     == (result.excess_seconds >= 120 and 10 * result.excess_seconds >= typical_seconds)
   claim now.readings.any(each => each.segment_id == result.culprit_id)
+  claim if result.is_unusual { result.jammed_ids.has(result.culprit_id) }
 
   // A jam that's this bad on more than one day in ten is never unusual, whether it shows in the
   // past drives or only in the snapshots.
@@ -36,14 +39,19 @@ pub fn judge(now: Snapshot, normal: Normal) -> Verdict {
   // the past drives alone would put that jam on air each morning.
   typical = max(normal.journeys.typical, normal.snapshots.typical)
   excess_seconds = now.seconds - max(normal.journeys.high, normal.snapshots.high)
-  culprit = compare_segments(now, normal).max_by(segment => segment.blame())
-    else panic("a route has a segment")
+  is_unusual = excess_seconds >= min_excess_seconds and 10 * excess_seconds >= typical
+
+  compared = compare_segments(now, normal)
+  culprit = compared.max_by(segment => segment.blame()) else panic("a route has a segment")
+  var jammed_ids = compared.filter(segment => segment.is_jammed()).map(segment => segment.id)
+  if is_unusual { jammed_ids.push_unique(culprit.id) }
 
   Verdict {
-    is_unusual: excess_seconds >= min_excess_seconds and 10 * excess_seconds >= typical,
+    is_unusual,
     delay_seconds: now.seconds - typical,
     excess_seconds,
     culprit_id: culprit.id,
+    jammed_ids,
   }
 }
 
@@ -64,3 +72,6 @@ fn Comparison.blame(self) -> (Int, Int) {
   excess = @seconds - @usual.high
   (if excess >= min_blamed_seconds { excess } else { 0 }, @seconds - @usual.typical)
 }
+
+// This goes by proportion alone, so that a short segment in the middle of a queue is part of it.
+fn Comparison.is_jammed(self) -> Bool { 5 * (@seconds - @usual.high) >= @usual.typical }

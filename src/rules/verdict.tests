@@ -49,14 +49,24 @@ test "one freak day in ten doesn't hide a delay, but two make it usual" {
 test "a daily jam isn't unusual just because it clears before a driver reaches it" {
   days = List.filled(5, day_of(shown: [600, 900], driven: [600, 200]))
   expect not verdict_on([600, 900], days).is_unusual
-  expect verdict_on([600, 1200], days)
-    == Verdict { is_unusual: true, delay_seconds: 300, excess_seconds: 300, culprit_id: 1 }
+  expect verdict_on([600, 1200], days) == Verdict {
+    is_unusual: true,
+    delay_seconds: 300,
+    excess_seconds: 300,
+    culprit_id: 1,
+    jammed_ids: [1],
+  }
 }
 
 test "the culprit is the segment that's unusual, and not the one that's often slow" {
   days = steady(6, [300, 100]) + steady(4, [1500, 100])
-  expect verdict_on([1540, 500], days)
-    == Verdict { is_unusual: true, delay_seconds: 1640, excess_seconds: 440, culprit_id: 1 }
+  expect verdict_on([1540, 500], days) == Verdict {
+    is_unusual: true,
+    delay_seconds: 1640,
+    excess_seconds: 440,
+    culprit_id: 1,
+    jammed_ids: [1],
+  }
 }
 
 test "if no segment stands out, the culprit is the one that has lost the most" {
@@ -66,3 +76,8 @@ test "if no segment stands out, the culprit is the one that has lost the most" {
 }
 
 expect verdict_on([500, 500], steady(5, [100, 100])).culprit_id == 0
+
+test "a segment is jammed from a fifth above its range, even if its commute isn't delayed" {
+  verdict = verdict_on([120, 119, 12], steady(5, [100, 100, 10]))
+  expect not verdict.is_unusual and verdict.jammed_ids == [0, 2]
+}
