@@ -13,6 +13,9 @@ import ./rules/jam
 import ./rules/range { Range }
 import ./rules/ranking { Delay, Place }
 import ./rules/snapshot { Snapshot }
+import ./readings
+import ./rules/normal { Normal }
+import ./rules/trend { Trend }
 import ./rules/verdict { Verdict }
 import ./segments { Segment }
 
@@ -23,7 +26,7 @@ pub fn add_routes(edit router: http.Router<Text>) {
 type Reason = stale | too_little_history
 
 data Unjudged { id: Int, name: Text, reason: Reason }
-data Judged { commute: Commute, now: Snapshot, normal: Range, verdict: Verdict }
+data Judged { commute: Commute, now: Snapshot, normal: Range, verdict: Verdict, trend: Trend }
 
 data DelayedCommute {
   id: Int,
@@ -37,6 +40,7 @@ data DelayedCommute {
 data Entry {
   commute: DelayedCommute,
   segment: Segment,
+  trend: Trend,
   jam_segment_ids: List<Int>,
   incidents: List<Incident>,
   also_delayed: List<DelayedCommute>,
@@ -66,14 +70,21 @@ fn judge_each(edit tx: Tx, all: [Commute], at: Moment) -> (Map<Int, Judged>, Lis
     match history.standing_of(edit tx, calendar, commute.segment_ids, at) {
       :stale(_) => unjudged.push(Unjudged { id, name, reason: :stale })
       :too_little_history(_) => unjudged.push(Unjudged { id, name, reason: :too_little_history })
-      :known(now, normal) => {
-        found = verdict.judge(now, normal)
-        judged[id] = Judged { commute, now, normal: normal.journeys, verdict: found }
-      }
+      :known(now, usual) => judged[id] = judge(edit tx, commute, now, usual)
     }
   }
 
   (judged, unjudged)
+}
+
+fn judge(edit tx: Tx, commute: Commute, now: Snapshot, usual: Normal) -> Judged {
+  found = verdict.judge(now, usual)
+  direction = match readings.measure(edit tx, commute.segment_ids, [now.at - trend.look_back])[0] {
+    :current(earlier) => trend.between(earlier, now, usual, found)
+    :stale(_) => Trend.unknown
+  }
+
+  Judged { commute, now, normal: usual.journeys, verdict: found, trend: direction }
 }
 
 fn Judged.delay(self) -> Delay? {
@@ -103,17 +114,19 @@ fn entry_for(
   judged: Map<Int, Judged>,
   at: Moment,
 ) -> Entry {
+  lead = source_of(place.lead, judged)
   jam_segment_ids = place.segment_ids.keys().sorted()
   others = delays.filter(delay => place.explains(delay) and delay != place.lead)
   Entry {
-    commute: view_of(place.lead, judged),
+    commute: lead.view(),
     segment: segments.find(edit tx, place.lead.culprit_id),
+    trend: lead.trend,
     incidents: incidents.between(edit tx, jam_segment_ids, at, at),
     jam_segment_ids,
-    also_delayed: ranking.worst_first(others).map(delay => view_of(delay, judged)),
+    also_delayed: ranking.worst_first(others).map(delay => source_of(delay, judged).view()),
   }
 }
 
-fn view_of(delay: Delay, judged: Map<Int, Judged>) -> DelayedCommute {
-  (judged.get(delay.commute_id) else panic("each delay is a judged commute's")).view()
+fn source_of(delay: Delay, judged: Map<Int, Judged>) -> read Judged {
+  judged.get(delay.commute_id) else panic("each delay is a judged commute's")
 }

@@ -534,3 +534,25 @@ test "a delay names the incidents that are on its jam now" {
       == ["2027-03-01T08:40:00.000Z"]
   })
 }
+
+test "each delay says whether its own queue is easing" {
+  with_server(() => {
+    (tail, bridge) = (add_road("Tail", 100, 100), add_road("Bridge", 100, 600))
+    (clear, far) = (add_road("Main Street", 100, 100), add_road("Far Side", 100, 100))
+    route = [tail, bridge, clear, far]
+    _ = add_commute("Harbor", route)
+    expect admin().get("/delays").text_at("delays.0.trend") == "unknown"
+
+    cases: List<(List<Seconds>, Text)> = [
+      ([100, 900, 100, 100], "easing"),
+      ([100, 610, 100, 100], "steady"),
+      ([100, 100, 100, 100], "worsening"),
+      ([500, 600, 100, 100], "easing"),  // The queue is shorter.
+      ([100, 600, 100, 900], "steady"),  // It's another jam that has cleared.
+    ]
+    for (earlier, expected) in cases {
+      upload(List.filled_by(4, i => reading_of(route[i], "2027-03-01 08:44", earlier[i])))
+      expect admin().get("/delays").text_at("delays.0.trend") == expected
+    }
+  })
+}
