@@ -5,8 +5,10 @@ import keys { FakeKeys }
 import sql
 import tasks
 import time
+import server/access_test { Customer }
 import server/db { Schema }
-import server/scenarios { Reply, TestClient, anonymous, as_user, wait }
+import server/request_search
+import server/scenarios { Reply, TestClient, anonymous, as_user, kill, start, wait }
 import server/test_db
 import ./rules/reading { Reading, Seconds }
 
@@ -554,5 +556,65 @@ test "each delay says whether its own queue is easing" {
       upload(List.filled_by(4, i => reading_of(route[i], "2027-03-01 08:44", earlier[i])))
       expect admin().get("/delays").text_at("delays.0.trend") == expected
     }
+  })
+}
+
+// ## Every route
+
+// Sends each kind of write once, for the searches below to copy.
+fn set_up_station(name: Str) -> Customer {
+  (producer, feeder, reporter) = (hire(:producer), hire(:feeder), hire(:reporter))
+  bridge = producer.post("/segments", named(name)).int_at("id")
+  commute = producer.post("/commutes", commute_body(name, [bridge])).int_at("id")
+  _ = producer.put("/commutes/{commute}", commute_body(name, [bridge]))
+  _ = producer.put("/holidays/2027-01-18", named(name))
+  crash = incident_body(bridge, "2027-03-01 08:00")
+  _ = producer.put("/incidents/{producer.post("/incidents", crash).int_at("id")}", crash)
+
+  past = last_week.map(date => reading_of(bridge, "{date} 08:59", 300))
+  _ = upload_as(feeder, past + [reading_of(bridge, "2027-03-01 08:59", 900)])
+  _ = reporter.get("/commutes/{commute}/journey?departure={utc("2027-02-26 09:00")}")
+  _ = reporter.get("/commutes/{commute}/normal?departure={utc("2027-03-01 09:00")}")
+
+  Customer {
+    people: [producer, feeder, reporter],
+    staff: [admin()],
+    staff_only: ["/accounts/*"],
+    refused: [
+      (producer, "POST /readings"),
+      (feeder, "POST PUT DELETE /* except /readings"),
+      (reporter, "POST PUT DELETE /*"),
+    ],
+  }
+}
+
+// This finds each route by itself, including any that's added later.
+test "each role is refused the routes that aren't its own" {
+  set_time_limit(5m)
+  access_test.run(with_server, set_up_station, [:shared("/*")])
+}
+
+test "no sequence of requests gets a 500" (seed: request_search.Seed) {
+  set_time_limit(5m)
+  request_search.run(with_server, seed, set_up_station)
+}
+
+test "a retry doesn't record an incident twice, even if a reply is lost" {
+  with_server(() => {
+    producer = hire(:producer).with_header("idempotency-key", "k")
+    body = incident_body(add_segment("Bridge"), "2027-03-01 08:00")
+    _ = simulate(only: [:lost_reply], () => producer.post("/incidents", body))
+    expect producer.post("/incidents", body).status() == 201
+    expect admin().get("/incidents").int_at("items.size") == 1
+  })
+}
+
+test "the list is the same after the server is killed" {
+  with_server(() => {
+    _ = add_commute("Harbor", [add_road("Bridge", 300, 900)])
+    before = admin().get("/delays").json_at("delays.0")
+    kill()
+    start([])
+    expect admin().get("/delays").json_at("delays.0") == before
   })
 }
