@@ -10,6 +10,7 @@ import server/db { Schema }
 import server/request_search
 import server/scenarios { Reply, TestClient, anonymous, as_user, kill, start, wait }
 import server/test_db
+import ./model { City }
 import ./rules/reading { Reading, Seconds }
 
 with scenarios
@@ -556,6 +557,59 @@ test "each delay says whether its own queue is easing" {
       upload(List.filled_by(4, i => reading_of(route[i], "2027-03-01 08:44", earlier[i])))
       expect admin().get("/delays").text_at("delays.0.trend") == expected
     }
+  })
+}
+
+// ## Against the model
+
+fn model_time(seconds: Int) -> Moment { utc("2027-03-01 00:00") + seconds * 1s }
+
+fn enter_city(city: City) {
+  for number in 1..=model.segment_count { expect add_segment("Segment {number}") == number }
+  for index, route in city.routes { expect add_commute("Commute {index}", route) == index + 1 }
+  for day in city.holidays {
+    date = time.date(model_time(day * 86_400))
+    expect admin().put("/holidays/{date}", named("Holiday")).status() == 204
+  }
+
+  for crash in city.crashes {
+    body = json.object()
+      .put("segment_id", crash.segment)
+      .put("description", "Crash")
+      .put("starts_at", model_time(crash.start))
+      .put("ends_at", model_time(crash.end))
+    expect admin().post("/incidents", body.finish()).status() == 201
+  }
+
+  upload(city.measurements.map(each => {
+    Reading { segment_id: each.segment, observed_at: model_time(each.at), seconds: each.seconds }
+  }))
+}
+
+// Words the reply as the model does.
+fn lines_of(list: json.Doc) -> List<Text> {
+  var lines = List<Text>()
+  for entry in list.at("delays").items() {
+    lead = entry.at("commute")
+    var sharing: List<Int> = [lead.at("id").int()]
+    for other in entry.at("also_delayed").items() { sharing.push(other.at("id").int()) }
+    (seconds, delay) = (lead.at("seconds").int(), lead.at("delay_seconds").int())
+    lines.push("{sharing} at {entry.at("segment").at("id").int()}: {seconds} s, {delay} s late")
+  }
+
+  for each in list.at("unjudged").items() {
+    lines.push("{each.at("id").int()} {each.at("reason").text()}")
+  }
+
+  lines
+}
+
+test "the list agrees with a plain model, in random cities" {
+  set_time_limit(5m)
+  city = model.random_city(u64(each(0..40)))
+  with_server(() => {
+    enter_city(city)
+    expect lines_of(json.parse(admin().get("/delays").body)) == city.expected_lines()
   })
 }
 

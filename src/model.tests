@@ -1,0 +1,176 @@
+// A slow, plain version of the reporter's list, written from README.md's words. It shares no code
+// with the server. Times are seconds since Monday 2027-03-01 00:00 UTC, and days count from it too.
+import random
+
+pub data Measurement { segment: Int, at: Int, seconds: Int }
+pub data Crash { segment: Int, start: Int, end: Int }
+
+// Segments and commutes are numbered from 1, as the server numbers them.
+pub data City {
+  routes: List<List<Int>>,
+  measurements: List<Measurement>,
+  holidays: List<Int>,
+  crashes: List<Crash>,
+}
+
+pub const segment_count = 6
+
+const day_seconds = 86_400
+const nine_o_clock = 9 * 3600
+
+// Has gaps, holidays, crashes and a few slow days in the past, and more slow segments today.
+pub fn random_city(seed: u64) -> City {
+  var rng = random.new(seed)
+  var city = City { routes: [], measurements: [], holidays: [], crashes: [] }
+  for _ in 0..6 {
+    var segments = List.filled_by(segment_count, i => i + 1)
+    rng.shuffle(edit segments)
+    city.routes.push(copy segments[..1 + rng.below(3)])
+  }
+
+  for day in -21..=0 {
+    nine = day * day_seconds + nine_o_clock
+    if rng.below(8) == 0 { city.holidays.push(day) }
+    for segment in 1..=segment_count {
+      if rng.below(20) == 0 {
+        start = nine - 900 + 10 * rng.below(180)
+        city.crashes.push(Crash { segment, start, end: start + 300 })
+      }
+
+      // The odd five seconds keep each reading clear of the moment that the scene's clock has
+      // reached.
+      is_slow = rng.below(if day == 0 { 3 } else { 25 }) == 0
+      for offset in [-665, -185, 295, 775] {
+        if rng.below(8) == 0 or nine + offset > nine_o_clock { continue }
+        seconds = 200 + 10 * rng.below(if is_slow { 60 } else { 8 })
+        city.measurements.push(Measurement { segment, at: nine + offset, seconds })
+      }
+    }
+  }
+
+  city
+}
+
+fn City.current(self, segment: Int, at: Int) -> Measurement? {
+  @measurements.filter(m => m.segment == segment and at - 600 <= m.at <= at).max_by(m => m.at)
+}
+
+fn City.kind(self, day: Int) -> Str {
+  weekday = day.floor_mod(7)
+  if @holidays.has(day) or weekday == 6 {
+    "rest"
+  } else if weekday == 5 {
+    "Saturday"
+  } else {
+    "work"
+  }
+}
+
+fn City.had_crash(self, segment: Int, start: Int, end: Int) -> Bool {
+  @crashes.any(crash => crash.segment == segment and crash.start <= end and crash.end > start)
+}
+
+data PastDay { driven: Int, shown: List<Int> }
+
+fn City.past_day(self, route: [Int], departure: Int) -> PastDay? {
+  var clock = departure, shown = List<Int>()
+  for segment in route {
+    (seen, met) = (try @current(segment, departure), try @current(segment, clock))
+    clock += met.seconds
+    if @had_crash(segment, seen.at, seen.at) or @had_crash(segment, met.at, clock) { return none }
+    shown.push(seen.seconds)
+  }
+
+  PastDay { driven: clock - departure, shown }
+}
+
+// The least value that this share of the values are no greater than.
+fn percentile(values: [Int], percent: Int) -> Int {
+  values.filter(v => 100 * values.count(other => other <= v) >= percent * values.size).min()
+    else panic("there are values")
+}
+
+data Late { commute: Int, seconds: Int, delay: Int, excess: Int, culprit: Int }
+
+// Returns a line for each place on the list, and then one for each commute that can't be judged.
+pub fn City.expected_lines(self) -> List<Text> {
+  var late = List<Late>(), jammed = Set<Int>(), unjudged = List<Text>()
+  for index, route in @routes {
+    commute = index + 1
+    now = route.filter_map(segment => @current(segment, nine_o_clock)).map(m => m.seconds)
+    days = List
+      .filled_by(56, i => -1 - i)
+      .filter(day => @kind(day) == @kind(0))
+      .filter_map(day => @past_day(route, day * day_seconds + nine_o_clock))
+    if now.size < route.size {
+      unjudged.push("{commute} stale")
+      continue
+    }
+
+    if days.size < 5 {
+      unjudged.push("{commute} too_little_history")
+      continue
+    }
+
+    var culprit = 0, worst = (-1, 0)
+    for i, segment in route {
+      own = days.map(day => day.shown[i])
+      (above, lost) = (now[i] - percentile(own, 90), now[i] - percentile(own, 50))
+      if above * 5 >= percentile(own, 50) { jammed.add(segment) }
+      blame = (if above < 30 { 0 } else { above }, lost)
+      if blame > worst {
+        worst = blame
+        culprit = segment
+      }
+    }
+
+    (driven, shown) = (days.map(day => day.driven), days.map(day => day.shown.sum()))
+    typical = max(percentile(driven, 50), percentile(shown, 50))
+    excess = now.sum() - max(percentile(driven, 90), percentile(shown, 90))
+    if excess >= 120 and excess * 10 >= typical {
+      jammed.add(culprit)
+      late.push(Late { commute, seconds: now.sum(), delay: now.sum() - typical, excess, culprit })
+    }
+  }
+
+  jam_of = @jam_numbers(jammed)
+  late.sort_by(each => -each.excess)
+  var lines = List<Text>()
+  for each in late {
+    sharing =
+      late.filter(other => jam_of[other.culprit] == jam_of[each.culprit]).map(o => o.commute)
+    if sharing[0] == each.commute {
+      lines.push("{sharing} at {each.culprit}: {each.seconds} s, {each.delay} s late")
+    }
+  }
+
+  lines + unjudged
+}
+
+// Gives each segment the lowest number of any segment in its jam.
+fn City.jam_numbers(self, jammed: Set<Int>) -> List<Int> {
+  var numbers = List.filled_by(segment_count + 1, i => i)
+  for _ in 0..segment_count {
+    for route in @routes {
+      for i in 1..route.size {
+        (a, b) = (route[i - 1], route[i])
+        if not (jammed.has(a) and jammed.has(b)) { continue }
+        numbers[a] = min(numbers[a], numbers[b])
+        numbers[b] = numbers[a]
+      }
+    }
+  }
+
+  numbers
+}
+
+test "the random cities have each kind of outcome" {
+  outcomes = List.filled_by(40, seed => random_city(u64(seed)).expected_lines())
+  for word in ["stale", "too_little_history"] {
+    expect outcomes.count(lines => lines.any(line => line.contains(word))) >= 5
+  }
+
+  // shared jams
+  expect outcomes.count(lines => lines.any(line => line.cut(']').0.contains(","))) >= 5
+  expect outcomes.count(lines => lines.count(line => line.contains("late")) >= 2) >= 2
+}
