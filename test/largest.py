@@ -1,0 +1,87 @@
+#!/usr/bin/env python3
+"""Runs the built server at its limits: 200 commutes of 50 segments, all jammed, and full batches."""
+import http.client
+import json
+import os
+import subprocess
+import time
+from concurrent.futures import ThreadPoolExecutor
+from datetime import datetime, timedelta, timezone
+
+COMMUTES, ROUTE_SIZE, HISTORY_DAYS = 200, 50, 56
+TOKEN = "the-admin-token-for-tests"
+
+
+def call(method, path, body=None):
+    connection = http.client.HTTPConnection("127.0.0.1", int(os.environ["PORT"]), timeout=120)
+    headers = {"Authorization": f"Bearer {TOKEN}", "Content-Type": "application/json"}
+    connection.request(method, path, None if body is None else json.dumps(body), headers)
+    reply = connection.getresponse()
+    text = reply.read()
+    connection.close()
+    assert reply.status < 300, (method, path, reply.status, text)
+    return json.loads(text) if text else None
+
+
+def wait_until_up(server):
+    for _ in range(600):
+        assert server.poll() is None, "the server has ended"
+        try:
+            return call("GET", "/segments")
+        except ConnectionError:
+            time.sleep(0.1)
+    raise AssertionError("the server didn't start")
+
+
+def timed(label, work):
+    began = time.monotonic()
+    result = work()
+    print(f"{label}: {time.monotonic() - began:.1f} s", flush=True)
+    return result
+
+
+def upload(segments, at, seconds):
+    readings = [{"segment_id": id, "observed_at": at.isoformat(), "seconds": seconds} for id in segments]
+    assert call("POST", "/readings", {"readings": readings}) == {"saved": len(segments)}
+
+
+def run(pool):
+    add_segment = lambda number: call("POST", "/segments", {"name": f"Segment {number}"})["id"]
+    segments = timed("segments", lambda: list(pool.map(add_segment, range(COMMUTES * ROUTE_SIZE))))
+    routes = [segments[i : i + ROUTE_SIZE] for i in range(0, len(segments), ROUTE_SIZE)]
+    for number, route in enumerate(routes):
+        call("POST", "/commutes", {"name": f"Commute {number}", "segment_ids": route})
+
+    # One reading covers each past journey, for as long as the rest of this takes under nine minutes.
+    now = datetime.now(timezone.utc)
+    past = [now - timedelta(days=days) for days in range(1, HISTORY_DAYS + 1)]
+    timed("history", lambda: list(pool.map(lambda at: upload(segments, at, 1), past)))
+    upload(segments, now, 10)
+
+    bulletin = timed("the list", lambda: call("GET", "/delays"))
+    assert bulletin["unjudged"] == [] and len(bulletin["delays"]) == COMMUTES
+    for entry, route in zip(bulletin["delays"], routes):
+        assert entry["commute"]["seconds"] == 500 and entry["commute"]["delay_seconds"] == 450
+        assert entry["jam_segment_ids"] == sorted(route)
+
+    # Join every commute to the next, so that the whole city is one jam.
+    for number in range(1, COMMUTES):
+        route = [routes[number - 1][1]] + routes[number][1:]
+        call("PUT", f"/commutes/{number + 1}", {"name": f"Commute {number}", "segment_ids": route})
+
+    bulletins = timed("four lists", lambda: list(pool.map(lambda _: call("GET", "/delays"), range(4))))
+    for bulletin in bulletins:
+        assert [len(entry["also_delayed"]) for entry in bulletin["delays"]] == [COMMUTES - 1]
+    assert len(call("GET", "/commutes?limit=200")["items"]) == COMMUTES
+
+
+settings = {**os.environ, "ADMIN_TOKEN": TOKEN, "TIME_ZONE": "UTC"}
+with open("server.log", "w") as log:
+    server = subprocess.Popen([os.environ["PROGRAM"]], env=settings, stderr=log)
+    try:
+        wait_until_up(server)
+        with ThreadPoolExecutor(4) as pool:
+            run(pool)
+    finally:
+        server.terminate()
+        server.wait()
