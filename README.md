@@ -1,4 +1,107 @@
 # Worse Than the Usual Commute
 
-A radio traffic service that compares current journey times with similar past days, and ranks the
-delays that are unusual enough to mention on air. It's an HTTP service on Postgres.
+A radio traffic service. It compares current journey times with similar past days, and ranks the
+delays that are unusual enough to mention on air. It's an HTTP service that keeps its data in
+Postgres 14 or later.
+
+## Run it
+
+    stet build
+    export ADMIN_TOKEN=$(openssl rand -hex 16) TIME_ZONE=Europe/London
+    kit/bin/with-database tmp/main &
+
+That serves http://127.0.0.1:8080 on a development database. For production, build with
+`stet release`, and set `DATABASE_URL`. `HOST` and `PORT` say where it listens, and `HOSTS` lists the
+names that it answers to. `TIME_ZONE` is the station's, and is required.
+
+Once it's up, this gives a bridge six weeks of five-minute crossings, and then a bad one:
+
+    api() { curl -s "127.0.0.1:8080$1" -H "Authorization: Bearer $ADMIN_TOKEN" ${2:+--json "$2"}; echo; }
+    reading() {
+      at=$(TZ=$TIME_ZONE date -d "$1" -Iseconds)
+      api /readings '{"readings": [{"segment_id": 1, "observed_at": "'$at'", "seconds": '$2'}]}'
+    }
+
+    api /segments '{"name": "Tay Bridge, northbound"}'
+    api /commutes '{"name": "Newport to Dundee", "segment_ids": [1]}'
+    for days in $(seq 42); do reading "$days days ago" 300; done > /dev/null
+    reading "20 minutes ago" 1200
+    reading now 900
+    api /delays
+
+```json
+{"at": "…",
+ "delays": [{
+   "commute": {"id": 1, "name": "Newport to Dundee", "seconds": 900,
+               "normal": {"low_seconds": 300, "typical_seconds": 300, "high_seconds": 300},
+               "delay_seconds": 600, "excess_seconds": 600},
+   "segment": {"id": 1, "name": "Tay Bridge, northbound"},
+   "trend": "easing", "jam_segment_ids": [1], "incidents": [], "also_delayed": []}],
+ "unjudged": []}
+```
+
+## Routes
+
+Send a token as `Authorization: Bearer …`. Every account may read, and the admin may do everything.
+Bodies are JSON, and times are RFC 3339 (in a query, write `+` as `%2B`).
+
+| Who | Route | Body or reply |
+|-|-|-|
+| Admin | `POST /accounts` | `name`, and a `role` of `reporter`, `feeder`, `producer` or `admin` |
+| Admin | `POST /accounts/:id/token` | Replies with a new `token`, which ends the last one |
+| Feeder | `POST /readings` | `readings`: up to 10,000 of `segment_id`, `observed_at`, `seconds` |
+| Producer | `POST /segments` | `name` |
+| Producer | `POST /commutes`, `PUT` or `DELETE /commutes/:id` | `name`, and `segment_ids` in driving order |
+| Producer | `PUT` or `DELETE /holidays/:date` | `name` |
+| Producer | `POST /incidents`, `PUT` or `DELETE /incidents/:id` | `segment_id`, `description`, `starts_at`, and `ends_at` if it's known |
+| Any role | `GET /delays` | The ranked list, and the commutes that couldn't be judged |
+| Any role | `GET /commutes/:id/now` | The current time, and a `status` of `unusual`, `usual`, `too_little_history` or `stale` |
+| Any role | `GET /commutes/:id/journey?departure=…` | A past journey, segment by segment |
+| Any role | `GET /commutes/:id/normal?departure=…` | The normal range, and the days that it came from |
+| Any role | `GET /segments`, `/commutes`, `/holidays`, `/incidents` | A page of `items`. Pass its `next` as `?after=` |
+| Any role | `GET /commutes/:id` | One commute's definition |
+
+`GET /healthz` needs no token.
+
+## How it decides
+
+- **A reading is current** for 10 minutes from when it was taken.
+- **A past journey** uses, for each segment, the latest reading that was current when the driver got
+  there. **A snapshot** adds up the readings that are current at one moment. A commute's current time
+  is its snapshot now.
+- **Similar days** are those of the same kind in the last eight weeks, at the same time on the local
+  clock. The kinds are working days, Saturdays, and Sundays together with holidays. A day is left out
+  if its journey or snapshot has a gap or met a known incident, and five days are needed.
+- **The normal range** is the 10th to the 90th percentile of those days' journeys, and the median is
+  typical. Their snapshots have a range too, and the current time is held against the higher top and
+  the higher median. `excess_seconds` is above that top, and `delay_seconds` is above that median.
+- **A delay is unusual** if its excess is at least 2 minutes, and a tenth of the typical time.
+- **The segment most responsible** is the one furthest above its own range for this time of day. If
+  none is 30 seconds above, it's the one furthest above its own median.
+- **A jam** is a run of jammed segments that follow one another on any commutes. A segment is jammed
+  if it's above its range by a fifth of its median, or is responsible for an unusual delay.
+- **The list** has one place for each jam that's responsible for an unusual delay, in order of
+  excess. The worst commute leads it, and the rest are `also_delayed`.
+- **The trend** compares the leading commute's time through the queue with 15 minutes ago. It's
+  `easing` or `worsening` if that moved by 30 seconds and a twentieth, `steady` if not, and `unknown`
+  if the commute had no snapshot then.
+
+## What's proved, and what's only tested
+
+These are proved of the decisions in src/rules/, for every input:
+
+- A journey's or a snapshot's seconds equal the sum of its segments' seconds. A past journey follows
+  its route, and enters each segment as it leaves the one before.
+- No journey or snapshot has a reading that was over 10 minutes old, or not yet taken. A route has a
+  snapshot whenever the readings found for it are all current.
+- A working day's range comes only from days on which nothing was measured, and no segment was
+  entered, on a holiday. Working out a moment's local date is only tested.
+- A time that was matched or exceeded on more than a tenth of the days in its range is never unusual,
+  and one that's past the thresholds above always is.
+- Given the delays and the jammed segments, each place is one whole jam, no segment is in two places,
+  the worst comes first, and every delay belongs to a place that's led by one at least as bad.
+
+The rest is only tested: the SQL that finds readings, holidays and incidents, that a journey goes as
+far as its readings allow, the choice of similar days, which segment is responsible and which are
+jammed, the trend, the replies, and who may call each route. The list is compared with a plain model
+in 40 random cities. test/largest.py runs 200 commutes of 50 segments, whose list takes about 2 seconds.
