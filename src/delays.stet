@@ -8,13 +8,13 @@ import ./commutes { Commute }
 import ./history
 import ./holidays
 import ./incidents
+import ./readings
 import ./rules/incident { Incident }
 import ./rules/jam
+import ./rules/normal { Normal }
 import ./rules/range { Range }
 import ./rules/ranking { Delay, Place }
 import ./rules/snapshot { Snapshot }
-import ./readings
-import ./rules/normal { Normal }
 import ./rules/trend { Trend }
 import ./rules/verdict { Verdict }
 import ./segments { Segment }

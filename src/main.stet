@@ -11,13 +11,13 @@ import server/db { Db }
 import server/http
 import ./access { Role }
 import ./accounts
-import ./database
-import ./readings
 import ./commutes
-import ./journeys
+import ./database
+import ./delays
 import ./holidays
 import ./incidents
-import ./delays
+import ./journeys
+import ./readings
 import ./segments
 
 fn add_routes(edit router: http.Router<Text>) {
