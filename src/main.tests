@@ -560,6 +560,175 @@ test "each delay says whether its own queue is easing" {
   })
 }
 
+// ## Queues through the usual bottleneck
+
+// Gives a segment a reading every five minutes from 08:39 to 09:29, for the last eight weeks.
+fn add_history(id: Int, usual: Seconds, on_every_fourth_day: Seconds) {
+  var batch = List<Reading>()
+  for days_ago in 1..=56 {
+    seconds = if days_ago % 4 == 0 { on_every_fourth_day } else { usual }
+    for step in 0..=10 {
+      observed_at = utc("2027-03-01 08:39") - days_ago * 24h + step * 5m
+      batch.push(Reading { segment_id: id, observed_at, seconds })
+    }
+  }
+
+  upload(batch)
+}
+
+fn set_now(id: Int, seconds: Seconds) { upload([reading_of(id, "2027-03-01 08:59", seconds)]) }
+
+fn set_earlier(id: Int, seconds: Seconds) { upload([reading_of(id, "2027-03-01 08:44", seconds)]) }
+
+fn set_steady(id: Int, seconds: Seconds) {
+  set_earlier(id, seconds)
+  set_now(id, seconds)
+}
+
+fn add_steady_road(name: Str, now: Seconds, usual: Seconds = 100, worst: Seconds = 100) -> Int {
+  id = add_segment(name)
+  add_history(id, usual, worst)
+  set_steady(id, now)
+  id
+}
+
+// One queue covers all three. Bridge is often this slow, so it's hardly above its own range.
+fn add_crossing() -> (Int, Int, Int) {
+  ramp = add_steady_road("Ramp", 700)
+  bridge = add_steady_road("Bridge", 610, usual: 400, worst: 600)
+  (ramp, bridge, add_steady_road("Plaza", 610))
+}
+
+fn add_harbor_and_midtown() -> (Int, Int, Int) {
+  (ramp, bridge, plaza) = add_crossing()
+  _ = add_commute("Harbor", [ramp, bridge, plaza])
+  _ = add_commute("Midtown", [bridge, plaza])
+  (ramp, bridge, plaza)
+}
+
+// Returns Long's route, on which these slow segments lie between Ramp and Plaza.
+fn add_long_and_short(between: [Str]) -> List<Int> {
+  var route: List<Int> = [add_steady_road("Ramp", 700)]
+  for name in between { route.push(add_steady_road(name, 110)) }
+  plaza = add_steady_road("Plaza", 610)
+  route.push(plaza)
+  _ = add_commute("Long", route)
+  _ = add_commute("Short", [plaza])
+  route
+}
+
+// Words each place as its commutes with their excesses, the segment responsible, and its jam.
+fn places() -> List<Text> {
+  names = texts_in(admin().get("/segments"), "items", "name")
+  list = json.parse(admin().get("/delays").body)
+  var lines = List<Text>()
+  for entry in list.at("delays").items() {
+    var delayed: List<Text> = [excess_of(entry.at("commute"))]
+    for other in entry.at("also_delayed").items() { delayed.push(excess_of(other)) }
+    var jam = List<Text>()
+    for id in entry.at("jam_segment_ids").items() { jam.push(names[id.int() - 1]) }
+    lines.push("{delayed.join(", ")} at {entry.at("segment").at("name").text()}: {jam.join(" ")}")
+  }
+
+  lines
+}
+
+fn excess_of(commute: json.Node) -> Text {
+  "{commute.at("name").text()} {commute.at("excess_seconds").int()}"
+}
+
+fn first_trend() -> Text { admin().get("/delays").text_at("delays.0.trend") }
+
+test "a queue through the usual bottleneck takes one place" {
+  with_server(() => {
+    _ = add_harbor_and_midtown()
+    expect places() == ["Harbor 1120, Midtown 520 at Ramp: Ramp Bridge Plaza"]
+    expect first_trend() == "steady"
+  })
+}
+
+test "the bottleneck joins a queue from a tenth above its median" {
+  with_server(() => {
+    (_, bridge, _) = add_harbor_and_midtown()
+    set_steady(bridge, 440)
+    expect places() == ["Harbor 950, Midtown 350 at Ramp: Ramp Bridge Plaza"]
+
+    set_steady(bridge, 439)
+    expect places() == ["Harbor 949 at Ramp: Ramp", "Midtown 349 at Plaza: Plaza"]
+  })
+}
+
+test "the trend and the incidents reach across the bottleneck" {
+  with_server(() => {
+    (_, bridge, plaza) = add_harbor_and_midtown()
+    set_earlier(plaza, 900)
+    expect admin().post("/incidents", incident_body(bridge, "2027-03-01 08:30")).status() == 201
+
+    list = admin().get("/delays")
+    expect texts_in(list, "delays", "trend") == ["easing"]
+    expect texts_in(list, "delays.0.incidents", "starts_at") == ["2027-03-01T08:30:00.000Z"]
+  })
+}
+
+test "the trend's queue has the slow stretches of now, and those of 15 minutes ago" {
+  with_server(() => {
+    (ramp, bridge, plaza) = add_harbor_and_midtown()
+
+    // Ramp never changes, so the trend is steady unless the queue goes past it.
+    cases: List<(List<Seconds>, List<Seconds>, Text)> = [
+      ([610, 610], [400, 100], "easing"),
+      ([400, 100], [610, 610], "worsening"),
+      ([400, 900], [610, 100], "steady"),  // Bridge was never slow between two jammed segments.
+    ]
+    for (earlier, now, expected) in cases {
+      for i, id in [bridge, plaza] {
+        set_earlier(id, earlier[i])
+        set_now(id, now[i])
+      }
+
+      expect admin().get("/delays").int_at("delays.0.segment.id") == ramp
+      expect first_trend() == expected
+    }
+  })
+}
+
+test "three slow segments in a row join a queue, but only if each is slow" {
+  with_server(() => {
+    route = add_long_and_short(["A", "B", "C"])
+    expect places() == ["Long 1140, Short 510 at Ramp: Ramp A B C Plaza"]
+
+    set_steady(route[2], 109)
+    expect places() == ["Long 1139 at Ramp: Ramp", "Short 510 at Plaza: Plaza"]
+  })
+}
+
+test "four slow segments in a row join nothing" {
+  with_server(() => {
+    _ = add_long_and_short(["A", "B", "C", "D"])
+    expect places() == ["Long 1150 at Ramp: Ramp", "Short 510 at Plaza: Plaza"]
+  })
+}
+
+test "slow segments beyond the ends of a queue aren't part of it" {
+  with_server(() => {
+    (ramp, bridge, plaza) = add_crossing()
+    (a, b) = (add_steady_road("A", 110), add_steady_road("B", 110))
+    _ = add_commute("Long", [a, ramp, bridge, plaza, b])
+    expect places() == ["Long 1140 at Ramp: Ramp Bridge Plaza"]
+  })
+}
+
+test "the usual bottleneck alone isn't on the list" {
+  with_server(() => {
+    (ramp, bridge, plaza) = add_harbor_and_midtown()
+    set_steady(ramp, 100)
+    set_steady(bridge, 600)
+    set_steady(plaza, 100)
+    list = admin().get("/delays")
+    expect list.json_at("delays") == "[]" and list.json_at("unjudged") == "[]"
+  })
+}
+
 // ## Against the model
 
 fn model_time(seconds: Int) -> Moment { utc("2027-03-01 00:00") + seconds * 1s }
