@@ -763,7 +763,9 @@ fn lines_of(list: json.Doc) -> List<Text> {
     var sharing: List<Int> = [lead.at("id").int()]
     for other in entry.at("also_delayed").items() { sharing.push(other.at("id").int()) }
     (seconds, delay) = (lead.at("seconds").int(), lead.at("delay_seconds").int())
-    lines.push("{sharing} at {entry.at("segment").at("id").int()}: {seconds} s, {delay} s late")
+    culprit = entry.at("segment").at("id").int()
+    jam = entry.at("jam_segment_ids").items().map(id => id.int())
+    lines.push("{sharing} at {culprit} in {jam}: {seconds} s, {delay} s late")
   }
 
   for each in list.at("unjudged").items() {
@@ -773,13 +775,21 @@ fn lines_of(list: json.Doc) -> List<Text> {
   lines
 }
 
-test "the list agrees with a plain model, in random cities" {
-  set_time_limit(5m)
-  city = model.random_city(u64(each(0..40)))
+fn expect_as_modeled(city: City) {
   with_server(() => {
     enter_city(city)
     expect lines_of(json.parse(admin().get("/delays").body)) == city.expected_lines()
   })
+}
+
+test "the list agrees with a plain model, in random cities" {
+  set_time_limit(5m)
+  expect_as_modeled(model.random_city(u64(each(0..40))))
+}
+
+test "the list agrees with a plain model, on random corridors with bottlenecks" {
+  set_time_limit(5m)
+  expect_as_modeled(model.random_corridor(u64(each(0..40))))
 }
 
 // ## Every route

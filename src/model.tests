@@ -51,6 +51,35 @@ pub fn random_city(seed: u64) -> City {
   city
 }
 
+// One road, with bottlenecks that are slow on one day in four. The first commute drives all of it,
+// and the others a part. Today each segment is at, or just under, a time where some rule turns.
+pub fn random_corridor(seed: u64) -> City {
+  var rng = random.new(seed)
+  road = List.filled_by(segment_count, i => i + 1)
+  var city = City { routes: [road], measurements: [], holidays: [], crashes: [] }
+  for _ in 0..4 {
+    start = rng.below(segment_count)
+    city.routes.push(copy road[start..start + 1 + rng.below(segment_count - start)])
+  }
+
+  for segment in road {
+    worst = if rng.below(2) == 0 { 200 } else { 100 }
+    for day in -14..0 {
+      seconds = if day % 4 == 0 { worst } else { 100 }
+      for offset in [-185, 295, 775] {
+        at = day * day_seconds + nine_o_clock + offset
+        city.measurements.push(Measurement { segment, at, seconds })
+      }
+    }
+
+    times = [109, 110, 110, 110, worst + 19, worst + 20, worst + 300, worst + 400]
+    seconds = times[rng.below(times.size)]
+    city.measurements.push(Measurement { segment, at: nine_o_clock - 185, seconds })
+  }
+
+  city
+}
+
 fn City.current(self, segment: Int, at: Int) -> Measurement? {
   @measurements.filter(m => m.segment == segment and at - 600 <= m.at <= at).max_by(m => m.at)
 }
@@ -112,11 +141,12 @@ pub fn City.expected_lines(self) -> List<Text> {
       continue
     }
 
-    var culprit = 0, worst = (-1, 0)
+    var culprit = 0, worst = (-1, 0), jammed_here = Set<Int>(), slow = Set<Int>()
     for i, segment in route {
       own = days.map(day => day.shown[i])
       (above, lost) = (now[i] - percentile(own, 90), now[i] - percentile(own, 50))
-      if above * 5 >= percentile(own, 50) { jammed.add(segment) }
+      if above * 5 >= percentile(own, 50) { jammed_here.add(segment) }
+      if lost * 10 >= percentile(own, 50) { slow.add(segment) }
       blame = (if above < 30 { 0 } else { above }, lost)
       if blame > worst {
         worst = blame
@@ -128,8 +158,17 @@ pub fn City.expected_lines(self) -> List<Text> {
     typical = max(percentile(driven, 50), percentile(shown, 50))
     excess = now.sum() - max(percentile(driven, 90), percentile(shown, 90))
     if excess >= 120 and excess * 10 >= typical {
-      jammed.add(culprit)
+      jammed_here.add(culprit)
       late.push(Late { commute, seconds: now.sum(), delay: now.sum() - typical, excess, culprit })
+    }
+
+    jammed.add_all(jammed_here)
+    for length in 1..=3 {
+      for start in 1..route.size - length {
+        stretch = route[start..start + length]
+        is_enclosed = jammed_here.has(route[start - 1]) and jammed_here.has(route[start + length])
+        if is_enclosed and stretch.all(segment => slow.has(segment)) { jammed.extend(stretch) }
+      }
     }
   }
 
@@ -140,7 +179,8 @@ pub fn City.expected_lines(self) -> List<Text> {
     sharing =
       late.filter(other => jam_of[other.culprit] == jam_of[each.culprit]).map(o => o.commute)
     if sharing[0] == each.commute {
-      lines.push("{sharing} at {each.culprit}: {each.seconds} s, {each.delay} s late")
+      jam = jammed.keys().filter(segment => jam_of[segment] == jam_of[each.culprit]).sorted()
+      lines.push("{sharing} at {each.culprit} in {jam}: {each.seconds} s, {each.delay} s late")
     }
   }
 

@@ -21,12 +21,20 @@ const min_blamed_seconds = 30
 pub fn judge(now: Snapshot, normal: Normal) -> Verdict {
   require not now.readings.is_empty()
   spec days = normal.samples
+  spec road = compare_segments(now, normal)
   spec typical_seconds = max(normal.journeys.typical, normal.snapshots.typical)
   claim result.excess_seconds == now.seconds - max(normal.journeys.high, normal.snapshots.high)
   claim result.is_unusual
     == (result.excess_seconds >= 120 and 10 * result.excess_seconds >= typical_seconds)
   claim now.readings.any(each => each.segment_id == result.culprit_id)
   claim if result.is_unusual { result.jammed_ids.has(result.culprit_id) }
+
+  // No queue is cut in two, and nothing is jammed that isn't in one.
+  claim lists_queues(
+    result.jammed_ids,
+    road,
+    if result.is_unusual { result.culprit_id } else { none },
+  )
 
   // A jam that's this bad on more than one day in ten is never unusual, whether it shows in the
   // past drives or only in the snapshots.
@@ -53,6 +61,36 @@ pub fn judge(now: Snapshot, normal: Normal) -> Verdict {
     culprit_id: culprit.id,
     jammed_ids,
   }
+}
+
+// `blamed_id` is the culprit, if the delay is unusual.
+spec fn lists_queues(ids: [Int], road: [Comparison], blamed_id: Int?) -> Bool {
+  (every i, segment in road {
+    if is_queued(road, blamed_id, i) { ids.has(segment.id) }
+  })
+    and every id in ids {
+      any i, segment in road { segment.id == id and is_queued(road, blamed_id, i) }
+    }
+}
+
+spec fn is_queued(road: [Comparison], blamed_id: Int?, at: Int) -> Bool {
+  any first in 0..=at {
+    any last in at..road.size { is_one_queue(road, blamed_id, first, last) }
+  }
+}
+
+// Both ends are jammed in their own right, with at most three segments between them, each a tenth
+// above its median. The ends may be the same segment.
+spec fn is_one_queue(road: [Comparison], blamed_id: Int?, first: Int, last: Int) -> Bool {
+  0 <= first <= last < road.size
+    and last - first - 1 <= 3
+    and is_queue_end(road[first], blamed_id)
+    and is_queue_end(road[last], blamed_id)
+    and every i in first + 1..last { 10 * road[i].seconds >= 11 * road[i].usual.typical }
+}
+
+spec fn is_queue_end(segment: Comparison, blamed_id: Int?) -> Bool {
+  5 * segment.seconds >= 5 * segment.usual.high + segment.usual.typical or blamed_id == segment.id
 }
 
 // A segment's current time, beside its own range for this time of day.
