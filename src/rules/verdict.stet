@@ -8,7 +8,8 @@ pub data Verdict {
   delay_seconds: Int,   // beyond the typical time
   excess_seconds: Int,  // beyond the top of the normal range
   culprit_id: Int,
-  // The segments that are well above their own ranges, and the culprit of an unusual delay.
+  // The segments that are well above their own ranges, the culprit of an unusual delay, and the
+  // short slow stretches between those.
   jammed_ids: List<Int>,
 }
 
@@ -17,6 +18,9 @@ const min_excess_seconds = 120
 
 // A segment that's above its own range by less than this doesn't stand out from the others.
 const min_blamed_seconds = 30
+
+// More slow segments in a row than this may just be heavy traffic between two separate queues.
+const max_stretch_size = 3
 
 pub fn judge(now: Snapshot, normal: Normal) -> Verdict {
   require not now.readings.is_empty()
@@ -51,8 +55,7 @@ pub fn judge(now: Snapshot, normal: Normal) -> Verdict {
 
   compared = compare_segments(now, normal)
   culprit = compared.max_by(segment => segment.blame()) else panic("a route has a segment")
-  var jammed_ids = compared.filter(segment => segment.is_jammed()).map(segment => segment.id)
-  if is_unusual { jammed_ids.push_unique(culprit.id) }
+  jammed_ids = find_jammed(compared, if is_unusual { culprit.id } else { none })
 
   Verdict {
     is_unusual,
@@ -112,4 +115,32 @@ fn Comparison.blame(self) -> (Int, Int) {
 }
 
 // This goes by proportion alone, so that a short segment in the middle of a queue is part of it.
-fn Comparison.is_jammed(self) -> Bool { 5 * (@seconds - @usual.high) >= @usual.typical }
+fn Comparison.is_jammed_alone(self, blamed_id: Int?) -> Bool {
+  5 * (@seconds - @usual.high) >= @usual.typical or blamed_id == @id
+}
+
+fn Comparison.is_slow(self) -> Bool { 10 * (@seconds - @usual.typical) >= @usual.typical }
+
+fn find_jammed(road: [Comparison], blamed_id: Int?) -> List<Int> {
+  claim lists_queues(result, road, blamed_id)
+
+  var ids = List<Int>()
+  for at, segment in road {
+    if is_jammed(road, blamed_id, at) { ids.push(segment.id) }
+  }
+
+  ids
+}
+
+// A daily bottleneck's range already reaches queueing speed, so it seldom looks jammed alone. It's
+// part of a queue if it's slow, and the queue is on both sides of it.
+fn is_jammed(road: [Comparison], blamed_id: Int?, at: Int) -> Bool {
+  require 0 <= at < road.size
+  claim result == is_queued(road, blamed_id, at)
+
+  if road[at].is_jammed_alone(blamed_id) { return true }
+  before = road[..at].find_last_where(each => each.is_jammed_alone(blamed_id)) else return false
+  ahead = road[at..].find_where(each => each.is_jammed_alone(blamed_id)) else return false
+  stretch = road[before + 1..at + ahead]
+  stretch.size <= max_stretch_size and stretch.all(each => each.is_slow())
+}

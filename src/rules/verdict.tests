@@ -80,8 +80,19 @@ test "if no segment stands out, the culprit is the one that has lost the most" {
 expect verdict_on([500, 500], steady(5, [100, 100])).culprit_id == 0
 
 test "a segment is jammed from a fifth above its range, even if its commute isn't delayed" {
+  verdict = verdict_on([120, 12, 119], steady(5, [100, 10, 100]))
+  expect not verdict.is_unusual and verdict.jammed_ids == [0, 1]
+}
+
+test "a slow segment between two jammed ones is jammed, even if its commute isn't delayed" {
   verdict = verdict_on([120, 119, 12], steady(5, [100, 100, 10]))
-  expect not verdict.is_unusual and verdict.jammed_ids == [0, 2]
+  expect not verdict.is_unusual and verdict.jammed_ids == [0, 1, 2]
+}
+
+test "the culprit of an unusual delay can be one end of a slow stretch" {
+  days = steady(5, [1000, 100, 100])
+  expect verdict_on([1150, 110, 120], days).jammed_ids == [0, 1, 2]
+  expect verdict_on([1050, 110, 120], days).jammed_ids == [2]
 }
 
 // ## Queues
