@@ -718,6 +718,38 @@ test "slow segments beyond the ends of a queue aren't part of it" {
   })
 }
 
+test "a slow stretch only joins a queue if one commute drives both sides of it" {
+  with_server(() => {
+    (ramp, bridge, plaza) = add_crossing()
+    _ = add_commute("Harbor", [ramp, bridge])
+    _ = add_commute("Midtown", [bridge, plaza])
+    expect places() == ["Harbor 610 at Ramp: Ramp", "Midtown 520 at Plaza: Plaza"]
+  })
+}
+
+test "both ends of a slow stretch have to be jammed on its own commute" {
+  with_server(() => {
+    // Tunnel is under a fifth above its range, so it's only jammed as Airport's culprit.
+    (ramp, a) = (add_steady_road("Ramp", 700), add_steady_road("A", 110))
+    tunnel = add_steady_road("Tunnel", 1150, usual: 1000, worst: 1000)
+    _ = add_commute("Long", [ramp, a, tunnel])
+    _ = add_commute("Airport", [tunnel])
+    expect places() == ["Long 760 at Ramp: Ramp", "Airport 150 at Tunnel: Tunnel"]
+  })
+}
+
+test "the trend leaves out a slow stretch that's only jammed on another commute" {
+  with_server(() => {
+    (ramp, bridge, plaza) = add_crossing()
+    exit = add_steady_road("Exit", 900)
+    _ = add_commute("Harbor", [ramp, bridge, plaza])
+    _ = add_commute("Midtown", [bridge, plaza, exit])
+    set_earlier(bridge, 440)
+    expect places() == ["Midtown 1320, Harbor 1120 at Exit: Ramp Bridge Plaza Exit"]
+    expect first_trend() == "steady"
+  })
+}
+
 test "the usual bottleneck alone isn't on the list" {
   with_server(() => {
     (ramp, bridge, plaza) = add_harbor_and_midtown()
