@@ -66,7 +66,57 @@ pub fn judge(now: Snapshot, normal: Normal) -> Verdict {
   }
 }
 
+// A segment's current time, beside its own range for this time of day.
+data Comparison { id: Int, seconds: Int, usual: Range }
+
+fn compare_segments(now: Snapshot, normal: Normal) -> List<Comparison> {
+  List.filled_by(now.readings.size, i => Comparison {
+    id: now.readings[i].segment_id,
+    seconds: now.readings[i].seconds,
+    usual: Range.of(normal.samples.map(sample => sample.snapshot.readings[i].seconds)),
+  })
+}
+
+// The segment that's furthest above its own range is to blame, so one that's often slow isn't. If
+// none stands out, it's the one that has lost the most time.
+fn Comparison.blame(self) -> (Int, Int) {
+  excess = @seconds - @usual.high
+  (if excess >= min_blamed_seconds { excess } else { 0 }, @seconds - @usual.typical)
+}
+
+// This goes by proportion alone, so that a short segment in the middle of a queue is part of it.
+fn Comparison.is_jammed_alone(self, blamed_id: Int?) -> Bool {
+  5 * (@seconds - @usual.high) >= @usual.typical or blamed_id == @id
+}
+
+fn Comparison.is_slow(self) -> Bool { 10 * (@seconds - @usual.typical) >= @usual.typical }
+
 // `blamed_id` is the culprit, if the delay is unusual.
+fn find_jammed(road: [Comparison], blamed_id: Int?) -> List<Int> {
+  claim lists_queues(result, road, blamed_id)
+
+  var ids = List<Int>()
+  for at, segment in road {
+    if is_jammed(road, blamed_id, at) { ids.push(segment.id) }
+  }
+
+  ids
+}
+
+// A daily bottleneck's range already reaches queueing speed, so it seldom looks jammed alone. It's
+// part of a queue if it's slow, and the queue is on both sides of it.
+fn is_jammed(road: [Comparison], blamed_id: Int?, at: Int) -> Bool {
+  require 0 <= at < road.size
+  claim result == is_queued(road, blamed_id, at)
+
+  if road[at].is_jammed_alone(blamed_id) { return true }
+  before = road[..at].find_last_where(each => each.is_jammed_alone(blamed_id)) else return false
+  ahead = road[at..].find_where(each => each.is_jammed_alone(blamed_id)) else return false
+  stretch = road[before + 1..at + ahead]
+  stretch.size <= max_stretch_size and stretch.all(each => each.is_slow())
+}
+
+// `ids` has each segment that's in a queue, and no other.
 spec fn lists_queues(ids: [Int], road: [Comparison], blamed_id: Int?) -> Bool {
   (every i, segment in road {
     if is_queued(road, blamed_id, i) { ids.has(segment.id) }
@@ -94,53 +144,4 @@ spec fn is_one_queue(road: [Comparison], blamed_id: Int?, first: Int, last: Int)
 
 spec fn is_queue_end(segment: Comparison, blamed_id: Int?) -> Bool {
   5 * segment.seconds >= 5 * segment.usual.high + segment.usual.typical or blamed_id == segment.id
-}
-
-// A segment's current time, beside its own range for this time of day.
-data Comparison { id: Int, seconds: Int, usual: Range }
-
-fn compare_segments(now: Snapshot, normal: Normal) -> List<Comparison> {
-  List.filled_by(now.readings.size, i => Comparison {
-    id: now.readings[i].segment_id,
-    seconds: now.readings[i].seconds,
-    usual: Range.of(normal.samples.map(sample => sample.snapshot.readings[i].seconds)),
-  })
-}
-
-// The segment that's furthest above its own range is to blame, so one that's often slow isn't. If
-// none stands out, it's the one that has lost the most time.
-fn Comparison.blame(self) -> (Int, Int) {
-  excess = @seconds - @usual.high
-  (if excess >= min_blamed_seconds { excess } else { 0 }, @seconds - @usual.typical)
-}
-
-// This goes by proportion alone, so that a short segment in the middle of a queue is part of it.
-fn Comparison.is_jammed_alone(self, blamed_id: Int?) -> Bool {
-  5 * (@seconds - @usual.high) >= @usual.typical or blamed_id == @id
-}
-
-fn Comparison.is_slow(self) -> Bool { 10 * (@seconds - @usual.typical) >= @usual.typical }
-
-fn find_jammed(road: [Comparison], blamed_id: Int?) -> List<Int> {
-  claim lists_queues(result, road, blamed_id)
-
-  var ids = List<Int>()
-  for at, segment in road {
-    if is_jammed(road, blamed_id, at) { ids.push(segment.id) }
-  }
-
-  ids
-}
-
-// A daily bottleneck's range already reaches queueing speed, so it seldom looks jammed alone. It's
-// part of a queue if it's slow, and the queue is on both sides of it.
-fn is_jammed(road: [Comparison], blamed_id: Int?, at: Int) -> Bool {
-  require 0 <= at < road.size
-  claim result == is_queued(road, blamed_id, at)
-
-  if road[at].is_jammed_alone(blamed_id) { return true }
-  before = road[..at].find_last_where(each => each.is_jammed_alone(blamed_id)) else return false
-  ahead = road[at..].find_where(each => each.is_jammed_alone(blamed_id)) else return false
-  stretch = road[before + 1..at + ahead]
-  stretch.size <= max_stretch_size and stretch.all(each => each.is_slow())
 }
