@@ -80,6 +80,15 @@ Bodies are JSON, and times are RFC 3339 (in a query, write `+` as `%2B`).
   none is 30 seconds above, it's the one furthest above its own median.
 - **A jam** is a run of jammed segments that follow one another on any commutes. A segment is jammed
   if it's above its range by a fifth of its median, or is responsible for an unusual delay.
+- **A slow stretch** is jammed too, so that a queue through a daily bottleneck is one jam. That's one
+  to three segments in a row, each at least a tenth above its own median for this time of day. The
+  segments just before and after it must both be jammed, by the rule above, on the same commute. It
+  counts in `jam_segment_ids`, for the incidents named, and for the trend, now and 15 minutes ago.
+- **That rule has a limit,** since travel times can't always settle where a queue ends. One queue can
+  still take two places if it runs through four or more segments in a row that are only slow, or
+  through one that's neither slow nor jammed, such as a bottleneck that's as bad on most days, or if
+  no commute that can be judged drives the stretch and both its ends. Two separate queues share a place
+  if only a slow stretch lies between them. Slow segments beyond a queue's ends are never part of it.
 - **The list** has one place for each jam that's responsible for an unusual delay, in order of
   excess. The worst commute leads it, and the rest are `also_delayed`.
 - **The trend** compares the leading commute's time through the queue with 15 minutes ago. It's
@@ -98,10 +107,14 @@ These are proved of the decisions in src/rules/, for every input:
   entered, on a holiday. Working out a moment's local date is only tested.
 - A time that was matched or exceeded on more than a tenth of the days in its range is never unusual,
   and one that's past the thresholds above always is.
+- Given each segment's current time and range, and which is responsible, a commute's jammed segments
+  are just those that the rules above name: every slow stretch between two jammed segments, and no other.
 - Given the delays and the jammed segments, each place is one whole jam, no segment is in two places,
   the worst comes first, and every delay belongs to a place that's led by one at least as bad.
 
 The rest is only tested: the SQL that finds readings, holidays and incidents, that a journey goes as
-far as its readings allow, the choice of similar days, which segment is responsible and which are
-jammed, the trend, the replies, and who may call each route. The list is compared with a plain model
-in 40 random cities. test/largest.py runs 200 commutes of 50 segments, whose list takes about 2 seconds.
+far as its readings allow, the choice of similar days, each segment's own range, which segment is
+responsible, gathering the commutes' jammed segments for the list, the trend, the replies, and who may
+call each route. The list is compared with a plain model in 40 random cities, and on 40 random
+corridors with bottlenecks. test/largest.py runs 200 commutes of 50 segments, whose list takes about 2
+seconds.
