@@ -13,7 +13,9 @@ pub fn links_on(routes: [List<Int>], jammed: Set<Int>) -> List<Link> {
     }
   }
 
-  claim every link in result { jammed.has(link.before) and jammed.has(link.after) }
+  claim every link in result {
+    jammed.has(link.before) and jammed.has(link.after) and is_driven(link, routes)
+  }
 
   var links = List<Link>()
   for route in routes {
@@ -27,20 +29,32 @@ pub fn links_on(routes: [List<Int>], jammed: Set<Int>) -> List<Link> {
   links
 }
 
+spec fn is_driven(link: Link, routes: [List<Int>]) -> Bool {
+  any route in routes {
+    any i in 1..route.size { route[i - 1] == link.before and route[i] == link.after }
+  }
+}
+
 // No link leads in or out.
 pub spec fn is_whole(segments: Set<Int>, links: [Link]) -> Bool {
   every link in links { segments.has(link.before) == segments.has(link.after) }
 }
 
+// It's all of the jam around this segment, and no more: whatever else is whole and has the segment
+// has all of these too.
+pub spec fn is_jam_around(segment_id: Int, segments: Set<Int>, links: [Link]) -> Bool {
+  segments.has(segment_id) and is_whole(segments, links) and every other: Set<Int> {
+    if is_whole(other, links) {
+      every id in segments { other.has(id) == other.has(segment_id) }
+    }
+  }
+}
+
 // Returns the segments that links join to this one.
 pub fn around(segment_id: Int, links: [Link]) -> Set<Int> {
-  claim result.has(segment_id) and is_whole(result, links)
-
-  // It takes in nothing from another jam.
-  claim every other: Set<Int> {
-    if is_whole(other, links) and not other.has(segment_id) {
-      every id in result { not other.has(id) }
-    }
+  claim is_jam_around(segment_id, result, links)
+  claim every id in result {
+    id == segment_id or any link in links { id == link.before or id == link.after }
   }
 
   var segments = Set.of([segment_id])

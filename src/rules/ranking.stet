@@ -14,14 +14,27 @@ pub fn worst_first(delays: [Delay]) -> List<Delay> {
 }
 
 pub fn rank(delays: [Delay], links: [Link]) -> List<Place> {
-  // Each place is a whole jam, and no segment is in two places.
+  // Each place is just one whole jam, and no segment is in two places.
   claim every place in result {
-    delays.has(place.lead) and place.explains(place.lead) and jam.is_whole(place.segment_ids, links)
+    delays.has(place.lead) and jam.is_jam_around(place.lead.culprit_id, place.segment_ids, links)
   }
 
   claim every j, later in result {
     every i in 0..j {
       every id in later.segment_ids { not result[i].segment_ids.has(id) }
+    }
+  }
+
+  // Two delays never share a place if a line can be drawn between them that no link crosses.
+  claim every side: Set<Int> {
+    if jam.is_whole(side, links) {
+      every place in result {
+        every delay in delays {
+          if place.explains(delay) {
+            side.has(delay.culprit_id) == side.has(place.lead.culprit_id)
+          }
+        }
+      }
     }
   }
 
