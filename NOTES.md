@@ -43,5 +43,5 @@
 - For the trend, what was jammed or slow 15 minutes ago is worked out from that snapshot alone, against
   the ranges and medians for the present time of day.
 - A commute that crosses two jams is listed under the one that has its most responsible segment.
-- Of two equal delays, the older commute comes first. Of two equally responsible segments, the first
-  on the route is named.
+- Of two equal delays, the older commute comes first. Of two segments equally far above their ranges,
+  the one further above its median is responsible, and if they tie there too, the first on the route.

@@ -30,7 +30,9 @@ pub fn judge(now: Snapshot, normal: Normal) -> Verdict {
   claim result.excess_seconds == now.seconds - max(normal.journeys.high, normal.snapshots.high)
   claim result.is_unusual
     == (result.excess_seconds >= 120 and 10 * result.excess_seconds >= typical_seconds)
+  claim result.delay_seconds == now.seconds - typical_seconds
   claim now.readings.any(each => each.segment_id == result.culprit_id)
+  claim any at, segment in road { segment.id == result.culprit_id and is_culprit(road, at) }
   claim if result.is_unusual { result.jammed_ids.has(result.culprit_id) }
 
   // No queue is cut in two, and nothing is jammed that isn't in one.
@@ -53,8 +55,16 @@ pub fn judge(now: Snapshot, normal: Normal) -> Verdict {
   excess_seconds = now.seconds - max(normal.journeys.high, normal.snapshots.high)
   is_unusual = excess_seconds >= min_excess_seconds and 10 * excess_seconds >= typical
 
+  // A day that was this bad was above its range, and few days are.
+  prove if is_unusual {
+    days.count(day => day.journey.seconds >= now.seconds)
+        <= days.count(day => day.journey.seconds > normal.journeys.high)
+      and days.count(day => day.snapshot.seconds >= now.seconds)
+        <= days.count(day => day.snapshot.seconds > normal.snapshots.high)
+  }
+
   compared = compare_segments(now, normal)
-  culprit = compared.max_by(segment => segment.blame()) else panic("a route has a segment")
+  culprit = compared[find_culprit(compared)]
   jammed_ids = find_jammed(compared, if is_unusual { culprit.id } else { none })
 
   Verdict {
@@ -70,11 +80,26 @@ pub fn judge(now: Snapshot, normal: Normal) -> Verdict {
 data Comparison { id: Int, seconds: Int, usual: Range }
 
 fn compare_segments(now: Snapshot, normal: Normal) -> List<Comparison> {
+  claim result.size == now.readings.size
+  claim every i, segment in result {
+    segment.id == now.readings[i].segment_id
+      and segment.seconds == now.readings[i].seconds
+      and segment.usual == Range.of(normal.samples.map(day => day.snapshot.readings[i].seconds))
+  }
+
   List.filled_by(now.readings.size, i => Comparison {
     id: now.readings[i].segment_id,
     seconds: now.readings[i].seconds,
     usual: Range.of(normal.samples.map(sample => sample.snapshot.readings[i].seconds)),
   })
+}
+
+// Returns the position of the segment that's most responsible.
+fn find_culprit(road: [Comparison]) -> Int {
+  require not road.is_empty()
+  claim 0 <= result < road.size and is_culprit(road, result)
+
+  road.find_max_by(segment => segment.blame()) else panic("a route has a segment")
 }
 
 // The segment that's furthest above its own range is to blame, so one that's often slow isn't. If
@@ -114,6 +139,21 @@ fn is_jammed(road: [Comparison], blamed_id: Int?, at: Int) -> Bool {
   ahead = road[at..].find_where(each => each.is_jammed_alone(blamed_id)) else return false
   stretch = road[before + 1..at + ahead]
   stretch.size <= max_stretch_size and stretch.all(each => each.is_slow())
+}
+
+// It's more to blame than each segment before it, and none after it is more to blame.
+spec fn is_culprit(road: [Comparison], at: Int) -> Bool {
+  0 <= at < road.size
+    and (every i in 0..at { is_more_to_blame(road[at], road[i]) })
+    and every i in at..road.size { not is_more_to_blame(road[i], road[at]) }
+}
+
+// Their ranges decide, if either is 30 seconds above its own. Otherwise, or in a tie, their medians
+// do.
+spec fn is_more_to_blame(one: Comparison, other: Comparison) -> Bool {
+  (above, other_above) = (one.seconds - one.usual.high, other.seconds - other.usual.high)
+  if max(above, other_above) >= 30 and above != other_above { return above > other_above }
+  one.seconds - one.usual.typical > other.seconds - other.usual.typical
 }
 
 // `ids` has each segment that's in a queue, and no other.

@@ -79,6 +79,11 @@ test "if no segment stands out, the culprit is the one that has lost the most" {
 
 expect verdict_on([500, 500], steady(5, [100, 100])).culprit_id == 0
 
+test "of two segments equally far above their ranges, the culprit has lost the most" {
+  days = steady(6, [200, 100]) + steady(4, [200, 200])
+  expect verdict_on([500, 500], days).culprit_id == 1
+}
+
 test "a segment is jammed from a fifth above its range, even if its commute isn't delayed" {
   verdict = verdict_on([120, 12, 119], steady(5, [100, 10, 100]))
   expect not verdict.is_unusual and verdict.jammed_ids == [0, 1]
