@@ -33,6 +33,15 @@ data JourneyView is Json {
 
 fn journey_view(trip: Journey) -> JourneyView {
   claim result.seconds == result.segments.sum(segment => segment.seconds)
+  claim result.departure == trip.departure and result.arrival == trip.departure + trip.seconds * 1s
+  claim result.segments.size == trip.legs.size
+  claim every i, shown in result.segments {
+    leg = trip.legs[i]
+    shown.segment_id == leg.reading.segment_id
+      and shown.entered_at == leg.entered_at
+      and shown.observed_at == leg.reading.observed_at
+      and shown.seconds == leg.reading.seconds
+  }
 
   JourneyView {
     departure: trip.departure,
@@ -48,6 +57,15 @@ fn journey_view(trip: Journey) -> JourneyView {
 }
 
 fn show_journey(_: SignedIn<Text>, edit tx: Tx, id: Int, leaving: Leaving) -> JourneyView {
+  // Part of a journey is never passed off as all of it.
+  claim if succeeds {
+    result.departure == leaving.departure
+      and result.seconds == result.segments.sum(segment => segment.seconds)
+      and any commutes.find(_, asked) returned commute {
+        asked == id and result.segments.map(segment => segment.segment_id) == commute.segment_ids
+      }
+  }
+
   route = commutes.find(edit tx, id).segment_ids
   trip = readings.rebuild(edit tx, route, [leaving.departure])[0]
   if trip.arrival() > Clock.now() {

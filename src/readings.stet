@@ -71,6 +71,12 @@ fn latest(edit tx: Tx, wanted: [(Int, Moment)]) -> List<Reading?> {
 
 // Returns a journey for each departure, which goes as far along the route as the readings do.
 pub fn rebuild(edit tx: Tx, route: [Int], departures: [Moment]) -> List<Journey> {
+  claim if succeeds {
+    result.size == departures.size and every i, trip in result {
+      trip.departure == departures[i] and journey.starts_along(trip, route)
+    }
+  }
+
   journey.rebuild(
     route,
     departures,

@@ -46,10 +46,28 @@ pub fn rebuild<E>(
     }
   }
 
+  // Each segment is looked up at the moment when each driver got there. A driver goes on with the
+  // reading that was found, and only stops if that isn't current.
+  claim if succeeds {
+    every i, trip in result { went_as_found(trip, i, route, route.size) }
+  }
+
   var trips = departures.map(departure => Journey { departure })
   for step, segment_id in route {
-    found = latest(segment_id, trips.map(trip => trip.arrival()))
+    invariant trips.size == departures.size
+    invariant every i, trip in trips {
+      trip.legs.size <= step and went_as_found(trip, i, route, step)
+    }
+
+    spec before = trips
+    found = look_up(segment_id, trips.map(trip => trip.arrival()), latest)
     for i in 0..trips.size {
+      invariant every j in 0..i {
+        trips[j].legs.size <= step + 1 and went_as_found(trips[j], j, route, step + 1)
+      }
+
+      invariant every j in i..trips.size { trips[j] == before[j] }
+
       if trips[i].legs.size == step and found[i] is some(next) and next.segment_id == segment_id {
         trips[i].drive(next)
       }
@@ -59,6 +77,39 @@ pub fn rebuild<E>(
   trips
 }
 
-spec fn starts_along(trip: Journey, route: [Int]) -> Bool {
+// Every lookup goes through here, since a claim can't ask about the calls of a parameter.
+fn look_up<E>(
+  segment_id: Int,
+  moments: [Moment],
+  latest: fn(Int, [Moment]) -> List<Reading?> fails E,
+) -> List<Reading?> fails E {
+  latest(segment_id, moments)
+}
+
+// `trip` is the journey for departure `i`, once this many of the route's segments have been tried.
+spec fn went_as_found(trip: Journey, i: Int, route: [Int], steps: Int) -> Bool {
+  (every leg in trip.legs { was_found(leg, i) })
+    and (trip.legs.size >= steps or has_met_gap(trip, i, route))
+}
+
+spec fn was_found(leg: Leg, i: Int) -> Bool {
+  any look_up(segment_id, moments, _) returned found {
+    segment_id == leg.reading.segment_id
+      and moments.get(i) == leg.entered_at
+      and 0 <= i < found.size
+      and found[i] == leg.reading
+  }
+}
+
+spec fn has_met_gap(trip: Journey, i: Int, route: [Int]) -> Bool {
+  any look_up(segment_id, moments, _) returned found {
+    route.get(trip.legs.size) == segment_id
+      and moments.get(i) == trip.arrival()
+      and 0 <= i < found.size
+      and not reading.is_usable(found[i], segment_id, trip.arrival())
+  }
+}
+
+pub spec fn starts_along(trip: Journey, route: [Int]) -> Bool {
   trip.legs.size <= route.size and every i, leg in trip.legs { leg.reading.segment_id == route[i] }
 }

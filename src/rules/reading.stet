@@ -15,3 +15,8 @@ pub fn Reading.is_current(self, at: Moment) -> Bool {
 
   @observed_at <= at and at - @observed_at <= max_age
 }
+
+// What was found is this segment's reading, and it's current.
+pub spec fn is_usable(latest: Reading?, segment_id: Int, at: Moment) -> Bool {
+  latest is some(found) and found.segment_id == segment_id and 0s <= at - found.observed_at <= 10m
+}

@@ -15,7 +15,8 @@ pub type Measured = current(Snapshot) | stale(List<Int>)
 // `latest` has the latest reading of each of the route's segments, if it has any.
 pub fn measure(route: [Int], at: Moment, latest: [Reading?]) -> Measured {
   require latest.size == route.size
-  claim (result is :current(_)) == every i in 0..route.size { is_usable(latest[i], route[i], at) }
+  claim (result is :current(_))
+    == every i in 0..route.size { reading.is_usable(latest[i], route[i], at) }
   claim if result is :current(taken) {
     taken.at == at
       and taken.readings.size == route.size
@@ -34,8 +35,4 @@ pub fn measure(route: [Int], at: Moment, latest: [Reading?]) -> Measured {
   if not stale.is_empty() { return :stale(stale) }
   seconds = readings.sum(each => each.seconds)
   :current(Snapshot { at, readings, seconds })
-}
-
-spec fn is_usable(latest: Reading?, segment_id: Int, at: Moment) -> Bool {
-  latest is some(found) and found.segment_id == segment_id and 0s <= at - found.observed_at <= 10m
 }
