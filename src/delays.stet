@@ -55,7 +55,7 @@ fn list_delays(_: SignedIn<Text>, edit tx: Tx) -> Bulletin {
   (judged, unjudged) = judge_each(edit tx, all, at)
 
   delays = judged.values().filter_map(each => each.delay())
-  jammed = Set.of(judged.values().flat_map(each => each.verdict.jammed_ids))
+  jammed = judged.values().flat_map(each => each.verdict.jammed_ids)
   links = jam.links_on(all.map(commute => commute.segment_ids), jammed)
   entries = ranking.rank(delays, links).map(place => entry_for(edit tx, place, delays, judged, at))
   Bulletin { at, delays: entries, unjudged }

@@ -4,7 +4,7 @@
 // Two jammed segments, one straight after the other.
 pub data Link { before: Int, after: Int }
 
-pub fn links_on(routes: [List<Int>], jammed: Set<Int>) -> List<Link> {
+pub fn links_on(routes: [List<Int>], jammed: [Int]) -> List<Link> {
   claim every route in routes {
     every i in 1..route.size {
       if jammed.has(route[i - 1]) and jammed.has(route[i]) {
@@ -17,10 +17,16 @@ pub fn links_on(routes: [List<Int>], jammed: Set<Int>) -> List<Link> {
     jammed.has(link.before) and jammed.has(link.after) and is_driven(link, routes)
   }
 
+  // So to cut no link is to cut no queue.
+  claim every side: Set<Int> {
+    is_whole(side, result) == cuts_no_queue(side, routes, jammed)
+  }
+
+  known = Set.of(jammed)
   var links = List<Link>()
   for route in routes {
     for i in 1..route.size {
-      if jammed.has(route[i - 1]) and jammed.has(route[i]) {
+      if known.has(route[i - 1]) and known.has(route[i]) {
         links.push(Link { before: route[i - 1], after: route[i] })
       }
     }
@@ -70,4 +76,29 @@ pub fn around(segment_id: Int, links: [Link]) -> Set<Int> {
   }
 
   segments
+}
+
+// Says what `is_jam_around` does, but of the routes and their jammed segments, and not of links.
+pub spec fn is_jam_on(
+  segment_id: Int,
+  segments: Set<Int>,
+  routes: [List<Int>],
+  jammed: [Int],
+) -> Bool {
+  segments.has(segment_id) and cuts_no_queue(segments, routes, jammed) and every other: Set<Int> {
+    if cuts_no_queue(other, routes, jammed) {
+      every id in segments { other.has(id) == other.has(segment_id) }
+    }
+  }
+}
+
+// No route goes in or out of these segments from one jammed segment to another.
+pub spec fn cuts_no_queue(segments: Set<Int>, routes: [List<Int>], jammed: [Int]) -> Bool {
+  every route in routes {
+    every i in 1..route.size {
+      if jammed.has(route[i - 1]) and jammed.has(route[i]) {
+        segments.has(route[i - 1]) == segments.has(route[i])
+      }
+    }
+  }
 }

@@ -3,7 +3,7 @@ fn delay_of(commute_id: Int, culprit_id: Int, excess_seconds: Int) -> Delay {
 }
 
 fn leads(delays: [Delay], routes: [List<Int>], jammed: [Int]) -> List<Int> {
-  rank(delays, jam.links_on(routes, Set.of(jammed))).map(place => place.lead.commute_id)
+  rank(delays, jam.links_on(routes, jammed)).map(place => place.lead.commute_id)
 }
 
 expect leads([], [], []).is_empty()

@@ -9,6 +9,8 @@ pub type Snapshot {
   claim @seconds == @readings.sum(each => each.seconds)
   claim every each in @readings { 0s <= @at - each.observed_at <= 10m }
 
+pub fn Snapshot.route(self) -> List<Int> { @readings.map(each => each.segment_id) }
+
 // `stale` has the segments that have no current reading.
 pub type Measured = current(Snapshot) | stale(List<Int>)
 

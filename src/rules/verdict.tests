@@ -115,7 +115,7 @@ table Traffic | usual: Seconds | worst: Seconds | today: Seconds {
 fn places_on(road: [Traffic]) -> Int {
   days = steady(6, road.map(each => each.usual)) + steady(2, road.map(each => each.worst))
   today = road.map(each => each.today)
-  jammed = Set.of(verdict_on(today, days).jammed_ids)
+  jammed = verdict_on(today, days).jammed_ids
   delays =
     [0, road.size - 1].map(id => Delay { commute_id: id, culprit_id: id, excess_seconds: 600 })
   ranking.rank(delays, jam.links_on([route_of(today)], jammed)).size
