@@ -797,7 +797,8 @@ fn lines_of(list: json.Doc) -> List<Text> {
     (seconds, delay) = (lead.at("seconds").int(), lead.at("delay_seconds").int())
     culprit = entry.at("segment").at("id").int()
     jam = entry.at("jam_segment_ids").items().map(id => id.int())
-    lines.push("{sharing} at {culprit} in {jam}: {seconds} s, {delay} s late")
+    trend = entry.at("trend").text()
+    lines.push("{sharing} at {culprit} in {jam}: {seconds} s, {delay} s late, {trend}")
   }
 
   for each in list.at("unjudged").items() {

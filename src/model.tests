@@ -17,6 +17,7 @@ pub const segment_count = 6
 
 const day_seconds = 86_400
 const nine_o_clock = 9 * 3600
+const quarter_to_nine = nine_o_clock - 900
 
 // Has gaps, holidays, crashes and a few slow days in the past, and more slow segments today.
 pub fn random_city(seed: u64) -> City {
@@ -48,6 +49,12 @@ pub fn random_city(seed: u64) -> City {
     }
   }
 
+  for segment in 1..=segment_count {
+    if rng.below(4) == 0 { continue }
+    seconds = 200 + 10 * rng.below(if rng.below(2) == 0 { 60 } else { 8 })
+    city.measurements.push(Measurement { segment, at: quarter_to_nine - 185, seconds })
+  }
+
   city
 }
 
@@ -75,6 +82,14 @@ pub fn random_corridor(seed: u64) -> City {
     times = [109, 110, 110, 110, worst + 19, worst + 20, worst + 300, worst + 400]
     seconds = times[rng.below(times.size)]
     city.measurements.push(Measurement { segment, at: nine_o_clock - 185, seconds })
+  }
+
+  // Half the segments were much the same a quarter of an hour ago.
+  for segment in road {
+    now = (city.current(segment, nine_o_clock) else panic("it was just measured")).seconds
+    times = [now, now, now - 30, now + 30, 100, 110, 220, 600]
+    seconds = times[rng.below(times.size)]
+    city.measurements.push(Measurement { segment, at: quarter_to_nine - 185, seconds })
   }
 
   city
@@ -119,68 +134,105 @@ fn percentile(values: [Int], percent: Int) -> Int {
     else panic("there are values")
 }
 
-data Late { commute: Int, seconds: Int, delay: Int, excess: Int, culprit: Int }
+// Returns each segment's seconds, or none if any has no current reading.
+fn City.shown(self, route: [Int], at: Int) -> List<Int>? {
+  var times = List<Int>()
+  for segment in route { times.push((try @current(segment, at)).seconds) }
+  times
+}
+
+fn City.similar_days(self, route: [Int]) -> List<PastDay> {
+  List
+    .filled_by(56, i => -1 - i)
+    .filter(day => @kind(day) == @kind(0))
+    .filter_map(day => @past_day(route, day * day_seconds + nine_o_clock))
+}
+
+data Finding { is_unusual: Bool, delay: Int, excess: Int, culprit: Int, jammed: Set<Int> }
+
+fn examine(route: [Int], now: [Int], days: [PastDay]) -> Finding {
+  var culprit = 0, worst = (-1, 0), ends = Set<Int>(), slow = Set<Int>()
+  for i, segment in route {
+    own = days.map(day => day.shown[i])
+    (above, lost) = (now[i] - percentile(own, 90), now[i] - percentile(own, 50))
+    if above * 5 >= percentile(own, 50) { ends.add(segment) }
+    if lost * 10 >= percentile(own, 50) { slow.add(segment) }
+    blame = (if above < 30 { 0 } else { above }, lost)
+    if blame > worst {
+      worst = blame
+      culprit = segment
+    }
+  }
+
+  (driven, shown) = (days.map(day => day.driven), days.map(day => day.shown.sum()))
+  typical = max(percentile(driven, 50), percentile(shown, 50))
+  excess = now.sum() - max(percentile(driven, 90), percentile(shown, 90))
+  is_unusual = excess >= 120 and excess * 10 >= typical
+  if is_unusual { ends.add(culprit) }
+
+  var jammed = copy ends
+  for length in 1..=3 {
+    for start in 1..route.size - length {
+      stretch = route[start..start + length]
+      is_enclosed = ends.has(route[start - 1]) and ends.has(route[start + length])
+      if is_enclosed and stretch.all(segment => slow.has(segment)) { jammed.extend(stretch) }
+    }
+  }
+
+  Finding { is_unusual, delay: now.sum() - typical, excess, culprit, jammed }
+}
+
+// Walks each way from the culprit, for as long as the road is jammed or was.
+fn City.trend(self, route: [Int], now: [Int], days: [PastDay]) -> Str {
+  earlier = @shown(route, quarter_to_nine) else return "unknown"
+  found = examine(route, now, days)
+  jammed = found.jammed.union(examine(route, earlier, days).jammed)
+  at = route.find(found.culprit) else panic("the culprit is on the route")
+  var start = at, end = at + 1
+  while start > 0 and jammed.has(route[start - 1]) { start -= 1 }
+  while end < route.size and jammed.has(route[end]) { end += 1 }
+
+  (before, after) = (earlier[start..end].sum(), now[start..end].sum())
+  enough = max(30, before.ceil_div(20))
+  if before - after >= enough { return "easing" }
+  if after - before >= enough { "worsening" } else { "steady" }
+}
+
+data Late { commute: Int, seconds: Int, found: Finding, trend: Text }
 
 // Returns a line for each place on the list, and then one for each commute that can't be judged.
 pub fn City.expected_lines(self) -> List<Text> {
   var late = List<Late>(), jammed = Set<Int>(), unjudged = List<Text>()
   for index, route in @routes {
     commute = index + 1
-    now = route.filter_map(segment => @current(segment, nine_o_clock)).map(m => m.seconds)
-    days = List
-      .filled_by(56, i => -1 - i)
-      .filter(day => @kind(day) == @kind(0))
-      .filter_map(day => @past_day(route, day * day_seconds + nine_o_clock))
-    if now.size < route.size {
+    now = @shown(route, nine_o_clock) else {
       unjudged.push("{commute} stale")
       continue
     }
 
+    days = @similar_days(route)
     if days.size < 5 {
       unjudged.push("{commute} too_little_history")
       continue
     }
 
-    var culprit = 0, worst = (-1, 0), jammed_here = Set<Int>(), slow = Set<Int>()
-    for i, segment in route {
-      own = days.map(day => day.shown[i])
-      (above, lost) = (now[i] - percentile(own, 90), now[i] - percentile(own, 50))
-      if above * 5 >= percentile(own, 50) { jammed_here.add(segment) }
-      if lost * 10 >= percentile(own, 50) { slow.add(segment) }
-      blame = (if above < 30 { 0 } else { above }, lost)
-      if blame > worst {
-        worst = blame
-        culprit = segment
-      }
-    }
-
-    (driven, shown) = (days.map(day => day.driven), days.map(day => day.shown.sum()))
-    typical = max(percentile(driven, 50), percentile(shown, 50))
-    excess = now.sum() - max(percentile(driven, 90), percentile(shown, 90))
-    if excess >= 120 and excess * 10 >= typical {
-      jammed_here.add(culprit)
-      late.push(Late { commute, seconds: now.sum(), delay: now.sum() - typical, excess, culprit })
-    }
-
-    jammed.add_all(jammed_here)
-    for length in 1..=3 {
-      for start in 1..route.size - length {
-        stretch = route[start..start + length]
-        is_enclosed = jammed_here.has(route[start - 1]) and jammed_here.has(route[start + length])
-        if is_enclosed and stretch.all(segment => slow.has(segment)) { jammed.extend(stretch) }
-      }
+    found = examine(route, now, days)
+    jammed.add_all(found.jammed)
+    if found.is_unusual {
+      late.push(Late { commute, seconds: now.sum(), found, trend: @trend(route, now, days) })
     }
   }
 
   jam_of = @jam_numbers(jammed)
-  late.sort_by(each => -each.excess)
+  late.sort_by(each => -each.found.excess)
   var lines = List<Text>()
   for each in late {
+    Finding { culprit, delay, .. } = each.found
     sharing =
-      late.filter(other => jam_of[other.culprit] == jam_of[each.culprit]).map(o => o.commute)
+      late.filter(other => jam_of[other.found.culprit] == jam_of[culprit]).map(o => o.commute)
     if sharing[0] == each.commute {
-      jam = jammed.keys().filter(segment => jam_of[segment] == jam_of[each.culprit]).sorted()
-      lines.push("{sharing} at {each.culprit} in {jam}: {each.seconds} s, {each.delay} s late")
+      jam = jammed.keys().filter(segment => jam_of[segment] == jam_of[culprit]).sorted()
+      lines.push("{sharing} at {culprit} in {jam}: {each.seconds} s, {delay} s late, {each.trend}")
     }
   }
 
@@ -213,4 +265,13 @@ test "the random cities have each kind of outcome" {
   // shared jams
   expect outcomes.count(lines => lines.any(line => line.cut(']').0.contains(","))) >= 5
   expect outcomes.count(lines => lines.count(line => line.contains("late")) >= 2) >= 2
+}
+
+test "the random cities and corridors have each trend" {
+  cities = List.filled_by(40, seed => random_city(u64(seed)))
+    + List.filled_by(40, seed => random_corridor(u64(seed)))
+  lines = cities.flat_map(city => city.expected_lines())
+  for trend in ["easing", "steady", "worsening", "unknown"] {
+    expect lines.count(line => line.ends_with(trend)) >= 5
+  }
 }
