@@ -57,7 +57,7 @@ fn list_delays(_: SignedIn<Text>, edit tx: Tx) -> Bulletin {
   delays = judged.values().filter_map(each => each.delay())
   jammed = judged.values().flat_map(each => each.verdict.jammed_ids)
   links = jam.links_on(all.map(commute => commute.segment_ids), jammed)
-  entries = ranking.rank(delays, links).map(place => entry_for(edit tx, place, delays, judged, at))
+  entries = ranking.rank(delays, links).map(place => entry_for(edit tx, place, judged, at))
   Bulletin { at, delays: entries, unjudged }
 }
 
@@ -107,23 +107,16 @@ fn Judged.view(self) -> DelayedCommute {
   }
 }
 
-fn entry_for(
-  edit tx: Tx,
-  place: Place,
-  delays: [Delay],
-  judged: Map<Int, Judged>,
-  at: Moment,
-) -> Entry {
+fn entry_for(edit tx: Tx, place: Place, judged: Map<Int, Judged>, at: Moment) -> Entry {
   lead = source_of(place.lead, judged)
   jam_segment_ids = place.segment_ids.keys().sorted()
-  others = delays.filter(delay => place.explains(delay) and delay != place.lead)
   Entry {
     commute: lead.view(),
     segment: segments.find(edit tx, place.lead.culprit_id),
     trend: lead.trend,
     incidents: incidents.between(edit tx, jam_segment_ids, at, at),
     jam_segment_ids,
-    also_delayed: ranking.worst_first(others).map(delay => source_of(delay, judged).view()),
+    also_delayed: place.others.map(delay => source_of(delay, judged).view()),
   }
 }
 
