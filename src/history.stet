@@ -6,9 +6,12 @@ import ./rules/calendar { Calendar }
 import ./rules/normal { Normal, Sample }
 import ./rules/reading
 import ./rules/snapshot { Snapshot }
+import ./rules/journey
 
 // Nothing is stored, so a corrected reading, holiday or incident counts from the next request.
 pub fn normal_for(edit tx: Tx, calendar: Calendar, route: [Int], departure: Moment) -> Normal? {
+  claim if succeeds and result is some(usual) { is_learned_for(usual, calendar, route, departure) }
+
   now = Clock.now()
   departures = calendar.similar_departures(departure)
   earliest = departures.min() else return none
@@ -17,6 +20,10 @@ pub fn normal_for(edit tx: Tx, calendar: Calendar, route: [Int], departure: Mome
 
   var candidates = List<Sample>()
   for i, trip in trips {
+    invariant every day in candidates {
+      departures.has(day.journey.departure) and covers(day, route)
+    }
+
     if trip.legs.size == route.size and trip.arrival() <= now and measured[i] is :current(taken) {
       candidates.push(Sample { journey: trip, snapshot: taken })
     }
@@ -30,6 +37,14 @@ pub fn normal_for(edit tx: Tx, calendar: Calendar, route: [Int], departure: Mome
 pub type Standing = stale(List<Int>) | too_little_history(Snapshot) | known(Snapshot, Normal)
 
 pub fn standing_of(edit tx: Tx, calendar: Calendar, route: [Int], at: Moment) -> Standing {
+  claim if succeeds {
+    match result {
+      :stale(_) => true
+      :too_little_history(now) => now.is_of(route, at)
+      :known(now, usual) => now.is_of(route, at) and is_learned_for(usual, calendar, route, at)
+    }
+  }
+
   match readings.measure(edit tx, route, [at])[0] {
     :stale(segment_ids) => :stale(segment_ids)
     :current(now) => {
@@ -37,4 +52,24 @@ pub fn standing_of(edit tx: Tx, calendar: Calendar, route: [Int], at: Moment) ->
       :known(now, usual)
     }
   }
+}
+
+// Each of its days drove all of this route, and no working day's range has a trace of a holiday.
+pub spec fn is_learned_for(
+  usual: Normal,
+  calendar: Calendar,
+  route: [Int],
+  departure: Moment,
+) -> Bool {
+  every day in usual.samples {
+    calendar.similar_departures(departure).has(day.journey.departure)
+      and covers(day, route)
+      and (calendar.kind_at(departure) is not :working or normal.avoids_holidays(day, calendar))
+  }
+}
+
+spec fn covers(day: Sample, route: [Int]) -> Bool {
+  day.journey.legs.size == route.size
+    and journey.starts_along(day.journey, route)
+    and day.snapshot.is_of(route, day.journey.departure)
 }

@@ -6,7 +6,7 @@ import server/http { SignedIn }
 import server/verbs { Verbs }
 import ./api { RangeView }
 import ./commutes
-import ./history
+import ./history { Standing }
 import ./holidays
 import ./readings
 import ./rules/calendar { DayKind }
@@ -123,6 +123,21 @@ data NowView is Json {
 }
 
 fn show_now(_: SignedIn<Text>, edit tx: Tx, id: Int) -> NowView {
+  // A time is only shown with a current reading for each of the commute's segments.
+  claim if succeeds and result.seconds is some(seconds) {
+    result.segments is some(shown)
+      and seconds == shown.sum(each => each.seconds)
+      and (every each in shown { 0s <= result.at - each.observed_at <= 10m })
+      and any commutes.find(_, asked) returned commute {
+        asked == id and shown.map(each => each.segment_id) == commute.segment_ids
+      }
+  }
+
+  claim if succeeds {
+    Clock.now returned result.at
+      and any history.standing_of(_, _, _, _) returned standing { is_status_of(result, standing) }
+  }
+
   at = Clock.now()
   route = commutes.find(edit tx, id).segment_ids
   calendar = holidays.station_calendar(edit tx)
@@ -141,6 +156,20 @@ fn show_now(_: SignedIn<Text>, edit tx: Tx, id: Int) -> NowView {
         delay_seconds: judged.delay_seconds,
         segments: now.readings,
       }
+    }
+  }
+}
+
+// A commute is only called usual once it has been judged.
+spec fn is_status_of(view: NowView, standing: Standing) -> Bool {
+  match standing {
+    :stale(ids) => view.status is :stale and view.seconds is none and view.stale_segment_ids == ids
+    :too_little_history(now) => view.status is :too_little_history and view.seconds == now.seconds
+    :known(now, normal) => {
+      judged = verdict.judge(now, normal)
+      view.status == (if judged.is_unusual { :unusual } else { :usual })
+        and view.seconds == now.seconds
+        and view.delay_seconds == judged.delay_seconds
     }
   }
 }

@@ -86,6 +86,12 @@ pub fn rebuild(edit tx: Tx, route: [Int], departures: [Moment]) -> List<Journey>
 
 // Returns the route's snapshot at each of these moments.
 pub fn measure(edit tx: Tx, route: [Int], moments: [Moment]) -> List<Measured> {
+  claim if succeeds {
+    result.size == moments.size and every i, measured in result {
+      if measured is :current(taken) { taken.is_of(route, moments[i]) }
+    }
+  }
+
   found = latest(edit tx, moments.flat_map(moment => route.map(segment_id => (segment_id, moment))))
   List.filled_by(moments.size, i => {
     snapshot.measure(route, moments[i], found[i * route.size..(i + 1) * route.size])

@@ -4,6 +4,7 @@ import ./incident { Incident }
 import ./journey { Journey }
 import ./range { Range }
 import ./snapshot { Snapshot }
+import ./reading { Reading }
 
 // One past day: how the drive went, and what the current time would have been as it began.
 pub data Sample { journey: Journey, snapshot: Snapshot }
@@ -39,12 +40,7 @@ pub fn learn(
 
   // Nothing that was measured or driven on a holiday goes into a working day's range.
   claim if result is some(normal) and calendar.kind_at(departure) is :working {
-    every sample in normal.samples {
-      (every leg in sample.journey.legs {
-        not calendar.is_holiday_at(leg.entered_at)
-          and not calendar.is_holiday_at(leg.reading.observed_at)
-      }) and every each in sample.snapshot.readings { not calendar.is_holiday_at(each.observed_at) }
-    }
+    every sample in normal.samples { avoids_holidays(sample, calendar) }
   }
 
   samples = candidates.filter(sample => is_ordinary(sample, calendar, departure, incidents))
@@ -60,6 +56,11 @@ fn is_ordinary(
   departure: Moment,
   incidents: [Incident],
 ) -> Bool {
+  // No day is left out for any other reason.
+  claim result
+    == ((calendar.kind_at(departure) is not :working or avoids_holidays(sample, calendar))
+      and every incident in incidents { avoids_incident(sample, incident) })
+
   if calendar.kind_at(departure) is :working and sample.touches_holiday(calendar) { return false }
   not incidents.any(incident => sample.met(incident))
 }
@@ -80,4 +81,24 @@ fn Sample.met(self, incident: Incident) -> Bool {
     or @snapshot.readings.any(each => {
       incident.affects(each.segment_id, each.observed_at, each.observed_at)
     })
+}
+
+pub spec fn avoids_holidays(sample: Sample, calendar: Calendar) -> Bool {
+  (every leg in sample.journey.legs {
+    not calendar.is_holiday_at(leg.entered_at)
+      and not calendar.is_holiday_at(leg.reading.observed_at)
+  }) and every each in sample.snapshot.readings { not calendar.is_holiday_at(each.observed_at) }
+}
+
+spec fn avoids_incident(sample: Sample, incident: Incident) -> Bool {
+  (every leg in sample.journey.legs {
+    misses(leg.reading, leg.entered_at + leg.reading.seconds * 1s, incident)
+  }) and every each in sample.snapshot.readings { misses(each, each.observed_at, incident) }
+}
+
+// The incident was elsewhere, or over when the reading was taken, or began after its last use.
+spec fn misses(used: Reading, until: Moment, incident: Incident) -> Bool {
+  incident.segment_id != used.segment_id
+    or (incident.ends_at is some(over) and over <= used.observed_at)
+    or incident.starts_at > until
 }

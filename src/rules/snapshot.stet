@@ -11,6 +11,12 @@ pub type Snapshot {
 
 pub fn Snapshot.route(self) -> List<Int> { @readings.map(each => each.segment_id) }
 
+pub spec fn Snapshot.is_of(self, route: [Int], at: Moment) -> Bool {
+  @at == at
+    and @readings.size == route.size
+    and every i, each in @readings { each.segment_id == route[i] }
+}
+
 // `stale` has the segments that have no current reading.
 pub type Measured = current(Snapshot) | stale(List<Int>)
 
@@ -23,6 +29,13 @@ pub fn measure(route: [Int], at: Moment, latest: [Reading?]) -> Measured {
     taken.at == at
       and taken.readings.size == route.size
       and every i, each in taken.readings { latest[i] == each and each.segment_id == route[i] }
+  }
+
+  claim if result is :stale(ids) {
+    (every i, id in route { ids.has(id) or reading.is_usable(latest[i], id, at) })
+      and every id in ids {
+        any i in 0..route.size { route[i] == id and not reading.is_usable(latest[i], id, at) }
+      }
   }
 
   var readings = List<Reading>(), stale = List<Int>()
