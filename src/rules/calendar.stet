@@ -17,6 +17,7 @@ pub fn Calendar.is_holiday_at(self, moment: Moment) -> Bool { @holidays.has(@dat
 
 pub fn Calendar.kind_of(self, date: Date) -> DayKind {
   claim (result is :working) == (date.weekday() <= 5 and not @holidays.has(date))
+  claim (result is :saturday) == (date.weekday() == 6 and not @holidays.has(date))
 
   if @holidays.has(date) { return :sunday_or_holiday }
   match date.weekday() {
@@ -30,6 +31,9 @@ pub fn Calendar.kind_at(self, moment: Moment) -> DayKind { @kind_of(@date_at(mom
 
 // Returns the same time on the clock, on each recent day of the same kind, latest first.
 pub fn Calendar.similar_departures(self, departure: Moment) -> List<Moment> {
+  spec today = @zone.to_local(departure)
+  claim result == range_list(1, 57).filter_map(days_back => @similar_departure(today, days_back))
+
   local = @zone.to_local(departure)
   kind = @kind_of(local.date)
 
@@ -44,4 +48,16 @@ pub fn Calendar.similar_departures(self, departure: Moment) -> List<Moment> {
   }
 
   departures
+}
+
+// The same time on the clock, this many days before, if that was the same kind of day. It's the
+// first, if the clock showed that time twice.
+spec fn Calendar.similar_departure(self, today: LocalTime, days_back: Int) -> Moment? {
+  if not 1 <= days_back <= 56 { return none }
+  date = try today.date.plus_days(-days_back)
+  if @kind_of(date) != @kind_of(today.date) { return none }
+  match @zone.to_moment(LocalTime { date, time: today.time }) {
+    :unique(moment) | :ambiguous(moment, _) => moment
+    :skipped(_, _) => none
+  }
 }
