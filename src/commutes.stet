@@ -38,7 +38,10 @@ fn with_routes() -> Rows<Commute> {
 // Fails with 404 if there's no such commute.
 pub fn find(edit tx: Tx, id: Int) -> Commute { error.found(tx.find<Commute>(with_routes(), id)) }
 
-pub fn all(edit tx: Tx) -> List<Commute> {
+// Proofs can't see what a statement returns, so this tests that no commute is listed twice.
+pub type OldestFirst = List<Commute> where every i in 1..it.size { it[i - 1].id < it[i].id }
+
+pub fn all(edit tx: Tx) -> OldestFirst {
   tx.all<Commute>("select * from {with_routes()} order by id")
 }
 

@@ -1,0 +1,123 @@
+// Judges every commute at one moment, and names those that can't be judged.
+import server/db { Tx }
+import ./commutes { Commute }
+import ./history { Standing }
+import ./holidays
+import ./readings
+import ./rules/normal { Normal }
+import ./rules/range { Range }
+import ./rules/snapshot { Snapshot }
+import ./rules/trend { Trend }
+import ./rules/verdict { Verdict }
+
+pub type Reason = stale | too_little_history
+
+pub data Unjudged { id: Int, name: Text, reason: Reason }
+pub data Judged { commute: Commute, now: Snapshot, normal: Range, verdict: Verdict, trend: Trend }
+
+pub type Survey {
+  pub readonly at: Moment,
+  pub readonly commutes: List<Commute>,
+  pub readonly judged: Map<Int, Judged>,  // by the commute's id
+  pub readonly unjudged: List<Unjudged>,
+}
+  // Each commute is either judged, or named once as unjudged.
+  claim every commute in @commutes {
+    @unjudged.count(each => each.id == commute.id) == if @judged.has(commute.id) { 0 } else { 1 }
+  }
+  // It's only judged on a current reading for each of its segments.
+  claim every id, each in @judged {
+    each.commute.id == id
+      and @commutes.has(each.commute)
+      and each.now.is_of(each.commute.segment_ids, @at)
+  }
+
+pub fn of_all(edit tx: Tx, at: Moment) -> Survey {
+  claim if succeeds {
+    result.at == at and any commutes.all(_) returned all { all == result.commutes }
+  }
+
+  claim if succeeds {
+    every commute in result.commutes { is_as_found(commute, at, result.judged, result.unjudged) }
+  }
+
+  all = commutes.all(edit tx)
+  calendar = holidays.station_calendar(edit tx)
+  var judged = Map<Int, Judged>(), unjudged = List<Unjudged>()
+  for i, commute in all {
+    invariant every done in all[..i] {
+      unjudged.count(each => each.id == done.id) == if judged.has(done.id) { 0 } else { 1 }
+    }
+
+    invariant every done in all[..i] { is_as_found(done, at, judged, unjudged) }
+    invariant every left in all[i..] {
+      not judged.has(left.id) and unjudged.count(each => each.id == left.id) == 0
+    }
+
+    invariant every id, each in judged {
+      each.commute.id == id
+        and all.has(each.commute)
+        and each.now.is_of(each.commute.segment_ids, at)
+    }
+
+    (id, name) = (commute.id, commute.name)
+    match history.standing_of(edit tx, calendar, commute.segment_ids, at) {
+      :stale(_) => unjudged.push(Unjudged { id, name, reason: :stale })
+      :too_little_history(_) => unjudged.push(Unjudged { id, name, reason: :too_little_history })
+      :known(now, usual) => judged[id] = judge(edit tx, commute, now, usual)
+    }
+  }
+
+  Survey { at, commutes: all, judged, unjudged }
+}
+
+fn judge(edit tx: Tx, commute: Commute, now: Snapshot, usual: Normal) -> Judged {
+  claim if succeeds { is_verdict_on(result, commute, now, usual) }
+
+  // The trend is only unknown if there was no snapshot a quarter of an hour ago.
+  claim if succeeds {
+    any readings.measure(_, route, moments) returned measured {
+      route == commute.segment_ids
+        and moments == [now.at - 15m]
+        and measured.size == 1
+        and match measured[0] {
+          :current(earlier) => result.trend == trend.between(earlier, now, usual, result.verdict)
+          :stale(_) => result.trend is :unknown
+        }
+    }
+  }
+
+  found = verdict.judge(now, usual)
+  direction = match readings.measure(edit tx, commute.segment_ids, [now.at - trend.look_back])[0] {
+    :current(earlier) => trend.between(earlier, now, usual, found)
+    :stale(_) => Trend.unknown
+  }
+
+  Judged { commute, now, normal: usual.journeys, verdict: found, trend: direction }
+}
+
+// A commute is judged whenever it can be, and otherwise the reason is the true one.
+spec fn is_as_found(
+  commute: Commute,
+  at: Moment,
+  judged: Map<Int, Judged>,
+  unjudged: [Unjudged],
+) -> Bool {
+  (id, name) = (commute.id, commute.name)
+  any history.standing_of(_, _, route, moment) returned standing {
+    route == commute.segment_ids and moment == at and match standing {
+      :stale(_) => unjudged.has(Unjudged { id, name, reason: :stale })
+      :too_little_history(_) => unjudged.has(Unjudged { id, name, reason: :too_little_history })
+      :known(now, usual) =>
+        judged.get(id) is some(found) and is_verdict_on(found, commute, now, usual)
+    }
+  }
+}
+
+spec fn is_verdict_on(found: Judged, commute: Commute, now: Snapshot, usual: Normal) -> Bool {
+  found.commute == commute
+    and found.now == now
+    and found.normal == usual.journeys
+    and verdict.judge(now, usual) returns _
+    and found.verdict == verdict.judge(now, usual)
+}
