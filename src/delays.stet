@@ -1,4 +1,6 @@
 // The reporter's list: the unusual delays, worst first, with one place for each jam.
+part proofs/delays
+
 import json { Json }
 import server/db { Tx }
 import server/http { SignedIn }
@@ -9,6 +11,7 @@ import ./rules/incident { Incident }
 import ./rules/jam
 import ./rules/ranking { Delay, Place }
 import ./rules/trend { Trend }
+import ./rules/verdict { Verdict }
 import ./segments { Segment }
 import ./survey { Judged, Survey, Unjudged }
 
@@ -38,21 +41,76 @@ data Entry {
 data Bulletin is Json { at: Moment, delays: List<Entry>, unjudged: List<Unjudged> }
 
 fn list_delays(_: SignedIn<Text>, edit tx: Tx) -> Bulletin {
+  claim if succeeds {
+    Clock.now returned result.at and any survey.of_all(_, _) returned found {
+      result.at == found.at
+        and result.unjudged == found.unjudged
+        and is_list_for(result.delays, found)
+        and every entry in result.delays { is_looked_up(entry, found) }
+    }
+  }
+
   found = survey.of_all(edit tx, Clock.now())
-  delays = found.judged.values().filter_map(each => delay_of(each))
-  jammed = found.judged.values().flat_map(each => each.verdict.jammed_ids)
-  links = jam.links_on(found.commutes.map(commute => commute.segment_ids), jammed)
-  entries = ranking.rank(delays, links).map(place => entry_for(edit tx, place, found))
+  places = places_for(found)
+  var entries = List<Entry>()
+  for i, place in places {
+    // There's an entry for each place so far.
+    invariant entries.size == i and every k, entry in entries { presents(entry, places[k], found) }
+    invariant every entry in entries { is_looked_up(entry, found) }
+
+    entries.push(entry_for(edit tx, place, found))
+  }
+
+  proof presenting_keeps_rules(entries, places, found)
   Bulletin { at: found.at, delays: entries, unjudged: found.unjudged }
 }
 
-fn delay_of(judged: Judged) -> Delay? {
-  if not judged.verdict.is_unusual { return none }
-  Delay {
-    commute_id: judged.commute.id,
-    culprit_id: judged.verdict.culprit_id,
-    excess_seconds: judged.verdict.excess_seconds,
+fn places_for(found: Survey) -> List<Place> {
+  claim are_places_for(result, found)
+
+  delays = unusual_delays(found)
+  jammed = found.judged.values().flat_map(each => each.verdict.jammed_ids)
+  links = jam.links_on(found.commutes.map(commute => commute.segment_ids), jammed)
+  places = ranking.rank(delays, links)
+  prove every delay in delays { jammed.has(delay.culprit_id) } by {
+    culprit_is_jammed(delay, found)
   }
+
+  prove every place in places { place.named().all_distinct(delay => delay.commute_id) } by {
+    names_none_twice(place, delays)
+  }
+
+  prove every place in places {
+    every delay in place.named() { delays.has(delay) and place.explains(delay) }
+  }
+
+  prove every delay in delays {
+    any place in places { place.named().has(delay) }
+  }
+
+  places
+}
+
+fn unusual_delays(found: Survey) -> List<Delay> {
+  claim result.all_distinct(delay => delay.commute_id)
+  claim every delay in result { is_real(delay, found) }
+  claim every id, each in found.judged {
+    if each.verdict.is_unusual {
+      any delay in result { delay.commute_id == id }
+    }
+  }
+
+  var delays = List<Delay>()
+  for commute_id, each in found.judged {
+    invariant every delay in delays { not _rest.has(delay.commute_id) }
+
+    Verdict { is_unusual, culprit_id, excess_seconds, .. } = each.verdict
+    if is_unusual {
+      delays.push(Delay { commute_id, culprit_id, excess_seconds })
+    }
+  }
+
+  delays
 }
 
 fn view_of(judged: Judged) -> DelayedCommute {
@@ -67,6 +125,9 @@ fn view_of(judged: Judged) -> DelayedCommute {
 }
 
 fn entry_for(edit tx: Tx, place: Place, found: Survey) -> Entry {
+  claim if succeeds { presents(result, place, found) }
+  claim if succeeds and is_real(place.lead, found) { is_looked_up(result, found) }
+
   lead = source_of(place.lead, found)
   jam_segment_ids = place.segment_ids.keys().sorted()
   Entry {
@@ -81,4 +142,96 @@ fn entry_for(edit tx: Tx, place: Place, found: Survey) -> Entry {
 
 fn source_of(delay: Delay, found: Survey) -> read Judged {
   found.judged.get(delay.commute_id) else panic("each delay is a judged commute's")
+}
+
+// ## What the list has to be
+
+// No unusual delay is lost. Each entry is one jam, the worst comes first, and no two overlap.
+spec fn is_list_for(entries: [Entry], found: Survey) -> Bool {
+  (every id, each in found.judged {
+    if each.verdict.is_unusual {
+      any entry in entries {
+        any shown in entry.named() { shown.id == id }
+      }
+    }
+  })
+    and (every entry in entries { is_one_jam(entry, found) and names_its_delays(entry, found) })
+    and every j, later in entries {
+      every i in 0..j {
+        comes_before(entries[i].commute, later.commute) and are_apart(entries[i], later)
+      }
+    }
+}
+
+// It has the whole jam around its lead's culprit and no more, and the trend of that lead.
+spec fn is_one_jam(entry: Entry, found: Survey) -> Bool {
+  lead = found.judged.get(entry.commute.id) else return false
+  entry.trend == lead.trend
+    and (every id in entry.jam_segment_ids { jammed_in(found).has(id) })
+    and any queue: Set<Int> {
+      entry.jam_segment_ids == queue.keys().sorted()
+        and jam.is_jam_on(lead.verdict.culprit_id, queue, routes_in(found), jammed_in(found))
+    }
+}
+
+// Each is an unusual delay that this jam is to blame for. None is named twice, and the worst leads.
+spec fn names_its_delays(entry: Entry, found: Survey) -> Bool {
+  every j, shown in entry.named() {
+    found.judged.get(shown.id) is some(judged)
+      and shows(shown, judged)
+      and judged.verdict.is_unusual
+      and entry.jam_segment_ids.has(judged.verdict.culprit_id)
+      and every i in 0..j {
+        comes_before(entry.named()[i], shown) and entry.named()[i].id != shown.id
+      }
+  }
+}
+
+// Its segment is the one that was found for its lead's culprit, and its incidents are those that
+// were found on its jam.
+spec fn is_looked_up(entry: Entry, found: Survey) -> Bool {
+  found.judged.get(entry.commute.id) is some(lead)
+    and (any segments.find(_, id) returned segment {
+      id == lead.verdict.culprit_id and segment == entry.segment
+    })
+    and any incidents.between(_, ids, start, end) returned known {
+      ids == entry.jam_segment_ids
+        and start == found.at
+        and end == found.at
+        and known == entry.incidents
+    }
+}
+
+// They share no segment, and no commute.
+spec fn are_apart(one: Entry, other: Entry) -> Bool {
+  (every id in other.jam_segment_ids { not one.jam_segment_ids.has(id) })
+    and every here in one.named() {
+      every there in other.named() { here.id != there.id }
+    }
+}
+
+spec fn comes_before(one: DelayedCommute, other: DelayedCommute) -> Bool {
+  one.excess_seconds > other.excess_seconds
+    or (one.excess_seconds == other.excess_seconds and one.id < other.id)
+}
+
+spec fn shows(shown: DelayedCommute, judged: Judged) -> Bool {
+  shown.id == judged.commute.id
+    and shown.name == judged.commute.name
+    and shown.seconds == judged.now.seconds
+    and shown.normal.low_seconds == judged.normal.low
+    and shown.normal.typical_seconds == judged.normal.typical
+    and shown.normal.high_seconds == judged.normal.high
+    and shown.delay_seconds == judged.verdict.delay_seconds
+    and shown.excess_seconds == judged.verdict.excess_seconds
+}
+
+spec fn Entry.named(self) -> [DelayedCommute] { [@commute] + @also_delayed }
+
+spec fn routes_in(found: Survey) -> [List<Int>] {
+  found.commutes.map(commute => commute.segment_ids)
+}
+
+spec fn jammed_in(found: Survey) -> [Int] {
+  found.judged.values().flat_map(each => each.verdict.jammed_ids)
 }

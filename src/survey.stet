@@ -25,6 +25,9 @@ pub type Survey {
   claim every commute in @commutes {
     @unjudged.count(each => each.id == commute.id) == if @judged.has(commute.id) { 0 } else { 1 }
   }
+  claim every _, each in @judged {
+    if each.verdict.is_unusual { each.verdict.jammed_ids.has(each.verdict.culprit_id) }
+  }
   // It's only judged on a current reading for each of its segments.
   claim every id, each in @judged {
     each.commute.id == id

@@ -41,6 +41,10 @@ spec fn is_driven(link: Link, routes: [List<Int>]) -> Bool {
   }
 }
 
+pub spec fn is_linked(segment_id: Int, links: [Link]) -> Bool {
+  any link in links { segment_id == link.before or segment_id == link.after }
+}
+
 // No link leads in or out.
 pub spec fn is_whole(segments: Set<Int>, links: [Link]) -> Bool {
   every link in links { segments.has(link.before) == segments.has(link.after) }
@@ -59,9 +63,7 @@ pub spec fn is_jam_around(segment_id: Int, segments: Set<Int>, links: [Link]) ->
 // Returns the segments that links join to this one.
 pub fn around(segment_id: Int, links: [Link]) -> Set<Int> {
   claim is_jam_around(segment_id, result, links)
-  claim every id in result {
-    id == segment_id or any link in links { id == link.before or id == link.after }
-  }
+  claim every id in result { id == segment_id or is_linked(id, links) }
 
   var segments = Set.of([segment_id])
   while links.any(link => segments.has(link.before) != segments.has(link.after)) {

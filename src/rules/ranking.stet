@@ -21,6 +21,10 @@ pub fn rank(delays: [Delay], links: [Link]) -> List<Place> {
     delays.has(place.lead) and jam.is_jam_around(place.lead.culprit_id, place.segment_ids, links)
   }
 
+  claim every place in result {
+    every id in place.segment_ids { id == place.lead.culprit_id or jam.is_linked(id, links) }
+  }
+
   claim every j, later in result {
     every i in 0..j {
       every id in later.segment_ids { not result[i].segment_ids.has(id) }
