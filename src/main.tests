@@ -808,19 +808,41 @@ fn lines_of(list: json.Doc) -> List<Text> {
   lines
 }
 
+fn now_page(commute_id: Int) -> Text {
+  now = admin().get("/commutes/{commute_id}/now")
+  status = now.text_at("status")
+  if status == "stale" {
+    return "stale at {json.decode<List<Int>>(now.json_at("stale_segment_ids"))}"
+  }
+
+  taken = "{status}: {now.int_at("seconds")} s"
+  if status == "too_little_history" { return taken }
+  "{taken}, {now.int_at("delay_seconds")} s late, normally {range_in(now)}"
+}
+
+fn normal_page(commute_id: Int) -> Text {
+  normal = normal_at(commute_id, "2027-03-01 09:00")
+  if normal.status() == 409 { return normal.text_at("code") }
+  driven = List.filled_by(normal.int_at("days.size"), i => normal.int_at("days.{i}.seconds"))
+  "{range_in(normal)} and {range_in(normal, "normal_snapshot")} from {driven}"
+}
+
 fn expect_as_modeled(city: City) {
   with_server(() => {
     enter_city(city)
     expect lines_of(json.parse(admin().get("/delays").body)) == city.expected_lines()
+    for index, route in city.routes {
+      expect (now_page(index + 1), normal_page(index + 1)) == city.expected_pages(route)
+    }
   })
 }
 
-test "the list agrees with a plain model, in random cities" {
+test "the replies agree with a plain model, in random cities" {
   set_time_limit(5m)
   expect_as_modeled(model.random_city(u64(each(0..40))))
 }
 
-test "the list agrees with a plain model, on random corridors with bottlenecks" {
+test "the replies agree with a plain model, on random corridors with bottlenecks" {
   set_time_limit(5m)
   expect_as_modeled(model.random_corridor(u64(each(0..40))))
 }

@@ -1,5 +1,6 @@
-// A slow, plain version of the reporter's list, written from README.md's words. It shares no code
-// with the server. Times are seconds since Monday 2027-03-01 00:00 UTC, and days count from it too.
+// A slow, plain version of the reporter's list and of each commute's own pages, written from
+// README.md's words. It shares no code with the server. Times are seconds since Monday 2027-03-01
+// 00:00 UTC, and days count from it too.
 import random
 
 pub data Measurement { segment: Int, at: Int, seconds: Int }
@@ -238,6 +239,26 @@ pub fn City.expected_lines(self) -> List<Text> {
 
   lines + unjudged
 }
+
+// Words what /now says of a route, and then what /normal says of leaving at nine.
+pub fn City.expected_pages(self, route: [Int]) -> (Text, Text) {
+  days = @similar_days(route)
+  (driven, shown) = (days.map(day => day.driven), days.map(day => day.shown.sum()))
+  normal = if days.size < 5 {
+    "too_little_history"
+  } else {
+    "{range_of(driven)} and {range_of(shown)} from {driven}"
+  }
+
+  missing = route.filter(segment => @current(segment, nine_o_clock) is none)
+  now = @shown(route, nine_o_clock) else return ("stale at {missing}", normal)
+  if days.size < 5 { return ("too_little_history: {now.sum()} s", normal) }
+  found = examine(route, now, days)
+  status = if found.is_unusual { "unusual" } else { "usual" }
+  ("{status}: {now.sum()} s, {found.delay} s late, normally {range_of(driven)}", normal)
+}
+
+fn range_of(values: [Int]) -> List<Int> { [10, 50, 90].map(percent => percentile(values, percent)) }
 
 // Gives each segment the lowest number of any segment in its jam.
 fn City.jam_numbers(self, jammed: Set<Int>) -> List<Int> {
