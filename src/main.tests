@@ -146,6 +146,16 @@ test "one bad reading refuses its whole batch, and is named" {
   })
 }
 
+test "a reading may be a minute ahead of the server's clock, and no more" {
+  with_server(() => {
+    bridge = add_segment("Bridge")
+    for (ahead, status) in [(60s, 200), (61s, 400)] {
+      sent = Reading { segment_id: bridge, observed_at: Clock.now() + ahead, seconds: 60 }
+      expect upload_as(admin(), [sent]).status() == status
+    }
+  })
+}
+
 test "when two feeders upload the same moments at once, one batch wins whole" {
   with_server(() => {
     (feeders, bridge) = ([hire(:feeder), hire(:feeder)], add_segment("Bridge"))
@@ -191,6 +201,15 @@ test "a commute needs its own name and real segments, and a refusal changes noth
     expect admin().post("/commutes", taken).text_at("code") == "name_taken"
     expect admin().put("/commutes/{id}", taken).text_at("code") == "name_taken"
     expect admin().get("/commutes").body == before
+  })
+}
+
+test "a commute may have 50 segments, and no more" {
+  roads: Sql = "insert into segment (name) select 'No. ' || n from generate_series(1, 51) n"
+  with_server_in("UTC", inserts: [roads], () => {
+    route = List.filled_by(51, i => i + 1)
+    expect admin().post("/commutes", commute_body("Long", route)).status() == 400
+    expect admin().post("/commutes", commute_body("Long", route[..50])).status() == 201
   })
 }
 
@@ -333,6 +352,60 @@ test "an incident is on a real segment, and ends after it starts" {
 
     nowhere = incident_body(bridge + 1, "2027-03-01 08:00")
     expect admin().post("/incidents", nowhere).text_at("code") == "unknown_segment"
+  })
+}
+
+// ## One row at a time
+
+test "changing or removing a commute leaves the others alone" {
+  with_server(() => {
+    (bridge, tunnel) = (add_segment("Bridge"), add_segment("Tunnel"))
+    ids = ["A", "B", "C"].map(name => add_commute(name, [bridge]))
+    (first, last) =
+      (`{"id":1,"name":"A","segment_ids":[1]}`, `{"id":3,"name":"C","segment_ids":[1]}`)
+
+    expect admin().put("/commutes/{ids[1]}", commute_body("D", [tunnel])).status() == 204
+    changed = `{"id":2,"name":"D","segment_ids":[2]}`
+    expect admin().get("/commutes").json_at("items") == "[{first},{changed},{last}]"
+
+    expect admin().delete("/commutes/{ids[1]}").status() == 204
+    expect admin().get("/commutes").json_at("items") == "[{first},{last}]"
+  })
+}
+
+test "removing a holiday leaves the others alone" {
+  with_server(() => {
+    dates = ["2027-12-24", "2027-12-25", "2027-12-26"]
+    for date in dates {
+      expect admin().put("/holidays/{date}", named("Feast")).status() == 204
+    }
+
+    expect admin().delete("/holidays/2027-12-25").status() == 204
+    expect texts_in(admin().get("/holidays"), "items", "date") == ["2027-12-24", "2027-12-26"]
+  })
+}
+
+test "correcting an incident changes all of it, and leaves the others alone" {
+  with_server(() => {
+    (bridge, tunnel) = (add_segment("Bridge"), add_segment("Tunnel"))
+    crash = incident_body(bridge, "2027-03-01 08:00", "2027-03-01 08:30")
+    for id in 1..=3 { expect admin().post("/incidents", crash).int_at("id") == id }
+    before = admin().get("/incidents")
+    (newest, oldest) = (before.json_at("items.0"), before.json_at("items.2"))
+
+    backward = incident_body(bridge, "2027-03-01 08:00", "2027-03-01 07:00")
+    expect admin().put("/incidents/2", backward).text_at("code") == "ends_too_soon"
+    nowhere = incident_body(tunnel + 1, "2027-03-01 08:00")
+    expect admin().put("/incidents/2", nowhere).text_at("code") == "unknown_segment"
+    expect admin().get("/incidents").body == before.body
+
+    flood = incident_body(tunnel, "2027-03-01 07:00").replace("Crash", "Flood")
+    expect admin().put("/incidents/2", flood).status() == 204
+    changed = `{"id":2,"segment_id":2,"description":"Flood","starts_at":"2027-03-01T07:00:00.000Z"}`
+    expect admin().get("/incidents").json_at("items") == "[{newest},{changed},{oldest}]"
+
+    expect admin().delete("/incidents/2").status() == 204
+    expect admin().get("/incidents").json_at("items") == "[{newest},{oldest}]"
   })
 }
 

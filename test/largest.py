@@ -12,14 +12,14 @@ COMMUTES, ROUTE_SIZE, HISTORY_DAYS = 200, 50, 56
 TOKEN = "the-admin-token-for-tests"
 
 
-def call(method, path, body=None):
+def call(method, path, body=None, status=None):
     connection = http.client.HTTPConnection("127.0.0.1", int(os.environ["PORT"]), timeout=120)
     headers = {"Authorization": f"Bearer {TOKEN}", "Content-Type": "application/json"}
     connection.request(method, path, None if body is None else json.dumps(body), headers)
     reply = connection.getresponse()
     text = reply.read()
     connection.close()
-    assert reply.status < 300, (method, path, reply.status, text)
+    assert (reply.status == status if status else reply.status < 300), (method, path, reply.status, text)
     return json.loads(text) if text else None
 
 
@@ -57,6 +57,10 @@ def run(pool):
     past = [now - timedelta(days=days) for days in range(1, HISTORY_DAYS + 1)]
     timed("history", lambda: list(pool.map(lambda at: upload(segments, at, 1), past)))
     upload(segments, now, 10)
+
+    # That was a full batch, so one more reading is refused.
+    reading = {"segment_id": segments[0], "observed_at": now.isoformat(), "seconds": 999}
+    call("POST", "/readings", {"readings": [reading] * (len(segments) + 1)}, status=400)
 
     bulletin = timed("the list", lambda: call("GET", "/delays"))
     assert bulletin["unjudged"] == [] and len(bulletin["delays"]) == COMMUTES
