@@ -508,6 +508,33 @@ test "a journey that met a known incident is left out of the range" {
   })
 }
 
+test "an incident that ended before the oldest departure still counts if its reading was used" {
+  with_server(() => {
+    bridge = add_segment("Bridge")
+    id = add_commute("Inbound", [bridge])
+    upload_last_week(bridge, "08:00", 600)
+    upload([reading_of(bridge, "2027-01-04 07:50", 1800)])
+    expect range_in(normal_at(id, "2027-03-01 08:00")) == [600, 600, 1800]
+
+    met = incident_body(bridge, "2027-01-04 07:00", "2027-01-04 07:51")
+    expect admin().post("/incidents", met).status() == 201
+    expect range_in(normal_at(id, "2027-03-01 08:00")) == [600, 600, 600]
+  })
+}
+
+test "a journey that isn't over yet is left out of tomorrow's range" {
+  with_server(() => {
+    bridge = add_segment("Bridge")
+    id = add_commute("Inbound", [bridge])
+    upload_last_week(bridge, "08:58", 600)
+    upload([reading_of(bridge, "2027-03-01 08:58", 300)])
+    expect range_in(normal_at(id, "2027-03-02 08:58")) == [600, 600, 600]
+
+    wait(3m)
+    expect range_in(normal_at(id, "2027-03-02 08:58")) == [300, 600, 600]
+  })
+}
+
 // ## Unusual delays
 
 test "a commute's current time is judged against its normal range" {
@@ -590,6 +617,57 @@ test "a commute that can't be judged is named, and a stale jam leaves the list" 
     later = admin().get("/delays")
     expect later.json_at("delays") == "[]"
     expect texts_in(later, "unjudged", "reason") == ["stale", "stale"]
+  })
+}
+
+test "an incident with no end leaves its commutes unjudged, however long ago it began" {
+  with_server(() => {
+    bridge = add_road("Bridge", 300, 900)
+    _ = add_commute("Harbor", [bridge])
+    id = admin().post("/incidents", incident_body(bridge, "2026-01-01 08:00")).int_at("id")
+    list = admin().get("/delays")
+    expect list.json_at("delays") == "[]"
+    expect texts_in(list, "unjudged", "reason") == ["too_little_history"]
+
+    ended = incident_body(bridge, "2026-01-01 08:00", "2027-02-01 08:00")
+    expect admin().put("/incidents/{id}", ended).status() == 204
+    expect texts_in(admin().get("/delays"), "delays", "commute.name") == ["Harbor"]
+  })
+}
+
+test "weeks of quiet holidays don't put the daily jam on the list" {
+  with_server(() => {
+    daily = add_road("Daily Jam", usual: 1000, now: 1000)
+    path = "/commutes/{add_commute("Ring Road", [daily])}/now"
+    for days_ago in 8..=56 {
+      observed_at = utc("2027-03-01 08:59") - days_ago * 24h
+      upload([Reading { segment_id: daily, observed_at, seconds: 100 }])
+      expect admin().put("/holidays/{time.date(observed_at)}", named("Closed")).status() == 204
+    }
+
+    list = admin().get("/delays")
+    expect list.json_at("delays") == "[]" and list.json_at("unjudged") == "[]"
+    now = admin().get(path)
+    expect now.text_at("status") == "usual" and range_in(now) == [1000, 1000, 1000]
+  })
+}
+
+test "a list that's made during uploads has all of each batch or none of it" {
+  with_server(() => {
+    (feeder, reporter) = (hire(:feeder), hire(:reporter))
+    roads = ["Bridge", "Tunnel", "Plaza"].map(name => add_road(name, 100, 500))
+    for road in roads { _ = add_commute("Commute {road}", [road]) }
+
+    _ = simulate(only: [], () => tasks.map_index(6, turn => {
+      if turn % 2 == 0 {
+        batch = roads.map(road => reading_of(road, "2027-03-01 08:59", 600 + turn))
+        expect upload_as(feeder, batch).status() == 200
+      } else {
+        list = reporter.get("/delays")
+        times = List.filled_by(3, i => list.int_at("delays.{i}.commute.seconds"))
+        expect times.all(seconds => seconds == times[0])
+      }
+    }))
   })
 }
 
