@@ -55,6 +55,8 @@ pub Producer is verbs.Caller<Text> {
   checks = refused_roles(producers)
 
   fn admit(take by: SignedIn<Text>, _given: (), edit _tx: verbs.NoDatabase) -> Producer {
+    claim succeeds == (by.role == Int(Role.producer) or by.role == Int(Role.admin))
+
     require_role(by, producers)
     Producer {}
   }
@@ -68,6 +70,8 @@ pub Feeder is verbs.Caller<Text> {
   checks = refused_roles(feeders)
 
   fn admit(take by: SignedIn<Text>, _given: (), edit _tx: verbs.NoDatabase) -> Feeder {
+    claim succeeds == (by.role == Int(Role.feeder) or by.role == Int(Role.admin))
+
     require_role(by, feeders)
     Feeder {}
   }
