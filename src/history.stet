@@ -45,6 +45,19 @@ pub fn standing_of(edit tx: Tx, calendar: Calendar, route: [Int], at: Moment) ->
     }
   }
 
+  // Nothing is given up on unless its snapshot or its range couldn't be found.
+  claim if succeeds and result is :stale(ids) {
+    any readings.measure(_, asked, moments) returned measured {
+      asked == route and moments == [at] and measured.size == 1 and measured[0] == :stale(ids)
+    }
+  }
+
+  claim if succeeds and result is :too_little_history(_) {
+    any normal_for(_, _, asked, departure) returned usual {
+      asked == route and departure == at and usual is none
+    }
+  }
+
   match readings.measure(edit tx, route, [at])[0] {
     :stale(segment_ids) => :stale(segment_ids)
     :current(now) => {

@@ -134,8 +134,13 @@ fn show_now(_: SignedIn<Text>, edit tx: Tx, id: Int) -> NowView {
   }
 
   claim if succeeds {
-    Clock.now returned result.at
-      and any history.standing_of(_, _, _, _) returned standing { is_status_of(result, standing) }
+    Clock.now returned result.at and any history.standing_of(_, _, route, at) returned standing {
+      at == result.at
+        and is_status_of(result, standing)
+        and any commutes.find(_, asked) returned commute {
+          asked == id and route == commute.segment_ids
+        }
+    }
   }
 
   at = Clock.now()

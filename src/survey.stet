@@ -25,10 +25,11 @@ pub type Survey {
   claim every commute in @commutes {
     @unjudged.count(each => each.id == commute.id) == if @judged.has(commute.id) { 0 } else { 1 }
   }
+  // An unusual delay always has a jam.
   claim every _, each in @judged {
     if each.verdict.is_unusual { each.verdict.jammed_ids.has(each.verdict.culprit_id) }
   }
-  // It's only judged on a current reading for each of its segments.
+  // A commute is only judged on a current reading for each of its segments.
   claim every id, each in @judged {
     each.commute.id == id
       and @commutes.has(each.commute)
@@ -48,10 +49,12 @@ pub fn of_all(edit tx: Tx, at: Moment) -> Survey {
   calendar = holidays.station_calendar(edit tx)
   var judged = Map<Int, Judged>(), unjudged = List<Unjudged>()
   for i, commute in all {
+    // The commutes so far are accounted for, and none of the rest is.
     invariant every done in all[..i] {
       unjudged.count(each => each.id == done.id) == if judged.has(done.id) { 0 } else { 1 }
     }
 
+    // Later commutes have other ids, so they leave these as they were found.
     invariant every done in all[..i] { is_as_found(done, at, judged, unjudged) }
     invariant every left in all[i..] {
       not judged.has(left.id) and unjudged.count(each => each.id == left.id) == 0
@@ -111,8 +114,11 @@ spec fn is_as_found(
     route == commute.segment_ids and moment == at and match standing {
       :stale(_) => unjudged.has(Unjudged { id, name, reason: :stale })
       :too_little_history(_) => unjudged.has(Unjudged { id, name, reason: :too_little_history })
-      :known(now, usual) =>
-        judged.get(id) is some(found) and is_verdict_on(found, commute, now, usual)
+      :known(now, usual) => judged.get(id) is some(found)
+        and is_verdict_on(found, commute, now, usual)
+        and any judge(_, _, _, held_against) returned made {
+          held_against == usual and made == found
+        }
     }
   }
 }
