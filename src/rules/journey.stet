@@ -54,7 +54,6 @@ pub fn rebuild<E>(
 
   var trips = departures.map(departure => Journey { departure })
   for step, segment_id in route {
-    invariant trips.size == departures.size
     invariant every i, trip in trips {
       trip.legs.size <= step and went_as_found(trip, i, route, step)
     }

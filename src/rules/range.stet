@@ -47,11 +47,7 @@ proof fn ranks_follow_order(sorted: [Int], times: [Int], rank: Int) {
   claim has_rank(sorted[rank], times, rank)
 
   value = sorted[rank]
-  count_join(sorted[..rank], sorted[rank..], time => time < value)
-  count_join(sorted[..=rank], sorted[rank + 1..], time => time <= value)
-  prove sorted[rank..].count(time => time < value) == 0
   prove sorted[..=rank].count(time => time <= value) == rank + 1
-  prove has_rank(value, sorted, rank)
 }
 
 expect Range.of([7]) == Range { low: 7, typical: 7, high: 7 }

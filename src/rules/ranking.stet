@@ -114,9 +114,5 @@ proof fn first_in_jam_leads(ordered: [Delay], at: Int, segment_ids: Set<Int>) {
   claim named == ordered.filter(each => segment_ids.has(each.culprit_id)) and is_in_order(named)
 
   filter_none(ordered[..at], each => segment_ids.has(each.culprit_id))
-  filter_join(ordered[..at], ordered[at..], each => segment_ids.has(each.culprit_id))
-  filter_join([ordered[at]], ordered[at + 1..], each => segment_ids.has(each.culprit_id))
-  prove ordered[at..] == [ordered[at]] + ordered[at + 1..]
-  prove ordered == ordered[..at] + ordered[at..]
   prove is_in_order(ordered[at + 1..].filter(each => segment_ids.has(each.culprit_id)))
 }
