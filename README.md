@@ -97,24 +97,57 @@ Bodies are JSON, and times are RFC 3339 (in a query, write `+` as `%2B`).
 
 ## What's proved, and what's only tested
 
-These are proved of the decisions in src/rules/, for every input:
+These are proved for every input, and for whatever rows the database returns. They cover the calls
+that return, so they don't rule out an error or a timeout.
 
+**Journeys and readings**
 - A journey's or a snapshot's seconds equal the sum of its segments' seconds. A past journey follows
-  its route, and enters each segment as it leaves the one before.
+  its route, and enters each segment as it leaves the one before. It uses the reading that was found
+  for that moment, and only stops short if that isn't current. `/journey` never shows part of a route.
 - No journey or snapshot has a reading that was over 10 minutes old, or not yet taken. A route has a
-  snapshot whenever the readings found for it are all current.
+  snapshot whenever the readings found for it are all current. `/now` and `/delays` only give a
+  commute a time if each of its segments has a current reading.
+
+**The normal range**
+- The similar days are those that the rules above name, and each day in a range drove the whole route.
 - A working day's range comes only from days on which nothing was measured, and no segment was
-  entered, on a holiday. Working out a moment's local date is only tested.
+  entered, on a holiday. Of the complete days that it's given, a range leaves out just those, and the
+  ones that met an incident.
+- A range is exactly the 10th, 50th and 90th percentiles, for a commute and for each of its segments.
+
+**Judging a commute**
 - A time that was matched or exceeded on more than a tenth of the days in its range is never unusual,
   and one that's past the thresholds above always is.
-- Given each segment's current time and range, and which is responsible, a commute's jammed segments
-  are just those that the rules above name: every slow stretch between two jammed segments, and no other.
-- Given the delays and the jammed segments, each place is one whole jam, no segment is in two places,
-  the worst comes first, and every delay belongs to a place that's led by one at least as bad.
+- The segment most responsible, and a commute's jammed segments, are just those that the rules above
+  name: every slow stretch between two jammed segments, and no other.
+- The trend follows its rule above, over just the queue around that segment, and never compares a
+  reading with itself. It's only `unknown` if no snapshot was found for 15 minutes ago.
 
-The rest is only tested: the SQL that finds readings, holidays and incidents, that a journey goes as
-far as its readings allow, the choice of similar days, each segment's own range, which segment is
-responsible, gathering the commutes' jammed segments for the list, the trend, the replies, and who may
-call each route. The list is compared with a plain model in 40 random cities, and on 40 random
-corridors with bottlenecks. test/largest.py runs 200 commutes of 50 segments, whose list takes about 2
-seconds.
+**The list that `/delays` returns**
+- Each commute is judged if a snapshot and a range were found for it, and is otherwise named once as
+  unjudged, with that reason.
+- Each unusual commute is named exactly once, with its own figures, under the jam that has its most
+  responsible segment. No other commute is named as delayed.
+- Each place is one whole jam and no more, made of the judged commutes' jammed segments. So a jam never
+  takes two places, and two that no route joins never share one.
+- The worst comes first, among the places and within each, and the older commute breaks a tie. A
+  place has its leading commute's trend.
+
+**Roles**
+- Just feeders and the admin are let in as a feeder, and just producers and the admin as a producer.
+
+**Where the proofs stop.** They can't see what a statement does, so it's only tested that the right
+commutes, readings, holidays, incidents and segments are found and passed to these rules, and that each
+write changes the right rows. Also only tested:
+- that no complete day is dropped before its range is learned, and that a complete journey isn't refused
+- a moment's local date and time
+- the reply of `/normal`, the range that `/now` shows, and writing any reply as JSON
+- signing in, and which role each route asks for
+
+**Checked at run time.** Each list checks that the database gave it no commute twice. The database
+refuses a reading outside 1 to 86,400 seconds, a route that repeats a segment, and an incident that
+doesn't end after it starts.
+
+The list with its trends, `/now` and `/normal` are compared with a plain model in 40 random cities, and
+on 40 random corridors with bottlenecks. test/largest.py runs 200 commutes of 50 segments, whose list
+takes about 2 seconds.
