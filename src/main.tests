@@ -92,6 +92,29 @@ test "only the admin hands out tokens, and a new token ends the last one" {
   })
 }
 
+// The admin replaces the account's token while this request's body is still arriving.
+fn status_if_token_ends(account_id: Int, method: Str, path: Str, body: Str) -> Int {
+  token = admin().post("/accounts/{account_id}/token", "").text_at("token")
+  leaver = with_token("leaver", token).with_slow_body(2s)
+  (late, replaced) = tasks.all(
+    () => leaver.call(method, path, body),
+    () => {
+      wait(1s)
+      admin().post("/accounts/{account_id}/token", "")
+    },
+  )
+
+  expect replaced.status() == 201
+  late.status()
+}
+
+test "an admin whose token has ended can't take a new one by finishing a request late" {
+  with_server(() => {
+    _ = hire(:admin)
+    expect status_if_token_ends(2, "POST", "/accounts/2/token", `{ }`) == 401
+  })
+}
+
 test "a producer adds segments, each with its own name" {
   with_server(() => {
     (producer, feeder) = (hire(:producer), hire(:feeder))
