@@ -115,6 +115,41 @@ test "an admin whose token has ended can't take a new one by finishing a request
   })
 }
 
+test "no write is saved once its token has ended" {
+  with_server(() => {
+    bridge = add_segment("Bridge")
+    _ = add_commute("Inbound", [bridge])
+    crash = incident_body(bridge, "2027-03-01 08:00")
+    expect admin().post("/incidents", crash).status() == 201
+    expect admin().put("/holidays/2027-12-25", named("Christmas")).status() == 204
+    batch = json.object().put("readings", [reading_of(bridge, "2027-03-01 08:00", 60)]).finish()
+
+    for role in [Role.feeder, Role.producer, Role.admin] { _ = hire(role) }
+    (feeder, producer, deputy) = (2, 3, 4)
+    writes: List<(Int, Text, Text, Text)> = [
+      (feeder, "POST", "/readings", batch),
+      (producer, "POST", "/segments", named("Tunnel")),
+      (producer, "POST", "/commutes", commute_body("New", [bridge])),
+      (producer, "PUT", "/commutes/1", commute_body("Changed", [bridge])),
+      (producer, "DELETE", "/commutes/1", `{ }`),
+      (producer, "PUT", "/holidays/2027-12-25", named("Changed")),
+      (producer, "DELETE", "/holidays/2027-12-25", `{ }`),
+      (producer, "POST", "/incidents", crash),
+      (producer, "PUT", "/incidents/1", crash.replace("Crash", "Changed")),
+      (producer, "DELETE", "/incidents/1", `{ }`),
+      (deputy, "POST", "/accounts", `{"name":"Spare","role":"admin"}`),
+      (deputy, "POST", "/accounts/{feeder}/token", `{ }`),
+    ]
+
+    lists = ["/segments", "/commutes", "/holidays", "/incidents"]
+    before = lists.map(path => admin().get(path).body)
+    statuses =
+      writes.map(((id, method, path, body)) => status_if_token_ends(id, method, path, body))
+    expect statuses == List.filled(writes.size, 401)
+    expect lists.map(path => admin().get(path).body) == before and saved_seconds().is_empty()
+  })
+}
+
 test "a producer adds segments, each with its own name" {
   with_server(() => {
     (producer, feeder) = (hire(:producer), hire(:feeder))
