@@ -17,6 +17,7 @@
 6. An unusual delay is never lost, and a commute that can't be judged is never passed off as clear.
 7. Only feeders upload readings, and only producers define the roads, holidays and incidents. The
    admin may do either.
+8. No write is saved once its token has ended, even if its request began before.
 
 ## Other rules
 - A current time is a snapshot, and not a forecast. So a delay that the coming rush hour would swamp

@@ -135,6 +135,7 @@ that return, so they don't rule out an error or a timeout.
 
 **Roles**
 - Just feeders and the admin are let in as a feeder, and just producers and the admin as a producer.
+  Nobody is let in as either, or as the admin, until their token has been checked again.
 
 **Where the proofs stop.** They can't see what a statement does, so it's only tested that the right
 commutes, readings, holidays, incidents and segments are found and passed to these rules, and that each
@@ -142,7 +143,7 @@ write changes the right rows. Also only tested:
 - that no complete day is dropped before its range is learned, and that a complete journey isn't refused
 - a moment's local date and time
 - the reply of `/normal`, the range that `/now` shows, and writing any reply as JSON
-- signing in, and which role each route asks for
+- signing in, that a write's check finds that its token has ended, and which role each route asks for
 
 **Checked at run time.** Each list checks that the database gave it no commute twice. The database
 refuses a reading outside 1 to 86,400 seconds, a route that repeats a segment, and an incident that

@@ -6,6 +6,7 @@ import json { Json }
 import keys
 import sql { Everyone, Row, Rows, Writable }
 import server/auth
+import server/db { Tx }
 import server/http { SignedIn, Staff }
 import server/tables
 import server/verbs
@@ -16,30 +17,46 @@ pub Role is Json
 pub Role is Row
 
 // The first migration adds this account.
-const admin_id: Str = "1"
+const admin_id = 1
+
+// Whoever sent a token. The one in the ADMIN_TOKEN setting isn't stored, so it has no hash.
+pub type Bearer { account_id: Int, token_hash: [u8; 32]? }
+
+fn Bearer.account(self) -> Text { "{@account_id}" }
 
 data TokenOwner is Row { id: Int, role: Role }
 
 // The admin's token is a setting. Every other is stored, as its hash.
-pub fn sign_in(request: http.SignInRequest, admin_token: keys.Key) -> auth.SignIn<Text> {
+pub fn sign_in(request: http.SignInRequest, admin_token: keys.Key) -> auth.SignIn<Bearer> {
   proof = auth.verify_key("ADMIN_TOKEN", request.bearer(), admin_token) catch e {
     return auth.key_unavailable(e)
   }
 
   if proof is not none {
-    return auth.by_proof_lookup(proof, _ => :found(copy admin_id, Int(Role.admin)))
+    admin = Bearer { account_id: admin_id, token_hash: none }
+    return auth.by_proof_lookup_with_id(proof, _ => :found(admin, Int(Role.admin)), Bearer.account)
   }
 
-  auth.by_hash(request.bearer(), hash => {
-    owner = Accounts.whole().find_by_token<TokenOwner>("token_hash", hash) else return :unknown
-    :found("{owner.id}", Int(owner.role))
-  })
+  auth.by_hash_with_id(request.bearer(), find_bearer, Bearer.account)
+}
+
+fn find_bearer(take hash: [u8; 32]) -> auth.LookupResult<Bearer> {
+  owner = Accounts.whole().find_by_token<TokenOwner>("token_hash", hash) else return :unknown
+  :found(Bearer { account_id: owner.id, token_hash: hash }, Int(owner.role))
 }
 
 // ## Callers
 // An account's role never changes, so the one that `sign_in` read still holds in the transaction.
+// But its token may have been replaced since, while the request's body was arriving.
 
-fn require_role(caller: SignedIn<Text>, allowed: [Role]) {
+fn require_live_token(edit tx: Tx, bearer: Bearer) {
+  hash = bearer.token_hash else return
+  if tx.one<Int>("select id from {Accounts.rows()} where token_hash = {hash}") is none {
+    fail error.new(401, "that token has ended", code: "token_ended")
+  }
+}
+
+fn require_role(caller: SignedIn<Bearer>, allowed: [Role]) {
   if not allowed.any(role => Int(role) == caller.role) { fail error.forbidden() }
 }
 
@@ -51,13 +68,16 @@ const producers: List<Role> = [:producer, :admin]
 
 pub check Producer {}
 
-pub Producer is verbs.Caller<Text> {
+pub Producer is verbs.Caller<Bearer> {
   checks = refused_roles(producers)
 
-  fn admit(take by: SignedIn<Text>, _given: (), edit _tx: verbs.NoDatabase) -> Producer {
-    claim succeeds == (by.role == Int(Role.producer) or by.role == Int(Role.admin))
+  fn admit(take by: SignedIn<Bearer>, _given: (), edit tx: Tx) -> Producer {
+    spec has_role = (old by).role == Int(Role.producer) or (old by).role == Int(Role.admin)
+    claim has_role == (require_live_token(bearer: by.id) called)
+    claim succeeds == (has_role and require_live_token(bearer: by.id) returned _)
 
     require_role(by, producers)
+    require_live_token(edit tx, by.id)
     Producer {}
   }
 }
@@ -66,29 +86,39 @@ const feeders: List<Role> = [:feeder, :admin]
 
 pub check Feeder {}
 
-pub Feeder is verbs.Caller<Text> {
+pub Feeder is verbs.Caller<Bearer> {
   checks = refused_roles(feeders)
 
-  fn admit(take by: SignedIn<Text>, _given: (), edit _tx: verbs.NoDatabase) -> Feeder {
-    claim succeeds == (by.role == Int(Role.feeder) or by.role == Int(Role.admin))
+  fn admit(take by: SignedIn<Bearer>, _given: (), edit tx: Tx) -> Feeder {
+    spec has_role = (old by).role == Int(Role.feeder) or (old by).role == Int(Role.admin)
+    claim has_role == (require_live_token(bearer: by.id) called)
+    claim succeeds == (has_role and require_live_token(bearer: by.id) returned _)
 
     require_role(by, feeders)
+    require_live_token(edit tx, by.id)
     Feeder {}
+  }
+}
+
+pub check Admin {}
+
+pub Admin is verbs.Caller<Bearer> {
+  checks = refused_roles([:admin])
+
+  fn admit(take by: Staff<Bearer>, _given: (), edit tx: Tx) -> Admin {
+    claim succeeds == (require_live_token(bearer: by.id) returned _)
+
+    require_live_token(edit tx, by.id)
+    Admin {}
   }
 }
 
 // ## Tables
 
 pub type Accounts {}
+Accounts is tables.Shared { name = "account" }
 
-Accounts is tables.OfMember {
-  name = "account"
-  member_column = "id"
-}
-
-pub fn accounts_for_admin(admin: Staff<Text>) -> Writable<Accounts, Everyone> {
-  Accounts.whole().for_staff(admin)
-}
+pub fn accounts_for_admin(_: Admin) -> Writable<Accounts, Everyone> { Accounts.rows() }
 
 pub type Segments {}
 Segments is tables.Shared { name = "segment" }

@@ -2,13 +2,13 @@
 import json { Json }
 import server/auth
 import server/db { Tx }
-import server/http { Created, Staff }
+import server/http { Created }
 import server/row
 import server/verbs { Verbs }
-import ./access { Role }
+import ./access { Admin, Bearer, Role }
 import ./api { Added, Name }
 
-pub fn add_routes(edit router: http.Router<Text>) {
+pub fn add_routes(edit router: http.Router<Bearer>) {
   router.change("POST /accounts", add_account)
 
   // A token is never stored, so a retry can't be sent the same one. It gets a new one.
@@ -17,7 +17,7 @@ pub fn add_routes(edit router: http.Router<Text>) {
 
 data NewAccount is Json { name: Name, role: Role }
 
-fn add_account(admin: Staff<Text>, edit tx: Tx, new: NewAccount) -> Created<Added> {
+fn add_account(admin: Admin, edit tx: Tx, new: NewAccount) -> Created<Added> {
   Created(row.required(tx.execute_one<Added>("""
     insert into {access.accounts_for_admin(admin)} (name, role) values ({new.name}, {new.role})
     returning *
@@ -25,7 +25,7 @@ fn add_account(admin: Staff<Text>, edit tx: Tx, new: NewAccount) -> Created<Adde
 }
 
 // The account's last token stops working. `must_change` fails with 404 if no row matches.
-fn replace_token(admin: Staff<Text>, edit tx: Tx, id: Int) -> http.Response {
+fn replace_token(admin: Admin, edit tx: Tx, id: Int) -> http.Response {
   token = auth.new_token()
   tx.must_change(
     "update {access.accounts_for_admin(admin)} set token_hash = {token.hash} where id = {id}"

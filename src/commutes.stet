@@ -6,11 +6,11 @@ import server/db { Page, Tx }
 import server/http { Created, SignedIn }
 import server/row
 import server/verbs { Verbs }
-import ./access { Producer }
+import ./access { Bearer, Producer }
 import ./api { Added, Name, Paging }
 import ./segments
 
-pub fn add_routes(edit router: http.Router<Text>) {
+pub fn add_routes(edit router: http.Router<Bearer>) {
   router.read("GET /commutes", list_commutes)
   router.query("GET /commutes/:id", show_commute)
   router.change("POST /commutes", add_commute)
@@ -45,11 +45,11 @@ pub fn all(edit tx: Tx) -> OldestFirst {
   tx.all<Commute>("select * from {with_routes()} order by id")
 }
 
-fn list_commutes(_: SignedIn<Text>, paging: Paging) -> Page<Commute> {
+fn list_commutes(_: SignedIn<Bearer>, paging: Paging) -> Page<Commute> {
   db.page<Commute>(with_routes(), "id", paging.page())
 }
 
-fn show_commute(_: SignedIn<Text>, edit tx: Tx, id: Int) -> Commute { find(edit tx, id) }
+fn show_commute(_: SignedIn<Bearer>, edit tx: Tx, id: Int) -> Commute { find(edit tx, id) }
 
 data Definition is Json { name: Name, segment_ids: Route }
 

@@ -5,6 +5,7 @@ import json { Json }
 import server/db { Tx }
 import server/http { SignedIn }
 import server/verbs { Verbs }
+import ./access { Bearer }
 import ./api { RangeView }
 import ./incidents
 import ./rules/incident { Incident }
@@ -15,7 +16,7 @@ import ./rules/verdict { Verdict }
 import ./segments { Segment }
 import ./survey { Judged, Survey, Unjudged }
 
-pub fn add_routes(edit router: http.Router<Text>) {
+pub fn add_routes(edit router: http.Router<Bearer>) {
   router.with(http.Options { time_limit: 60s }, group => group.query("GET /delays", list_delays))
 }
 
@@ -40,7 +41,7 @@ data Entry {
 // An empty list of delays only means clear roads if nothing is unjudged.
 data Bulletin is Json { at: Moment, delays: List<Entry>, unjudged: List<Unjudged> }
 
-fn list_delays(_: SignedIn<Text>, edit tx: Tx) -> Bulletin {
+fn list_delays(_: SignedIn<Bearer>, edit tx: Tx) -> Bulletin {
   claim if succeeds {
     Clock.now returned result.at and any survey.of_all(_, _) returned found {
       result.at == found.at

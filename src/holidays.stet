@@ -7,11 +7,11 @@ import zone { Zone }
 import server/db { Page, Tx }
 import server/http { SignedIn }
 import server/verbs { Verbs }
-import ./access { Producer }
+import ./access { Bearer, Producer }
 import ./api { Name, Paging }
 import ./rules/calendar { Calendar }
 
-pub fn add_routes(edit router: http.Router<Text>) {
+pub fn add_routes(edit router: http.Router<Bearer>) {
   router.read("GET /holidays", list_holidays)
   router.change("PUT /holidays/:date", set_holiday)
   router.change("DELETE /holidays/:date", remove_holiday)
@@ -19,7 +19,7 @@ pub fn add_routes(edit router: http.Router<Text>) {
 
 data Holiday is Json, Row { date: Date, name: Text }
 
-fn list_holidays(_: SignedIn<Text>, paging: Paging) -> Page<Holiday> {
+fn list_holidays(_: SignedIn<Bearer>, paging: Paging) -> Page<Holiday> {
   db.page<Holiday>(access.holidays(), "date", paging.page())
 }
 

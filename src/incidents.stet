@@ -5,19 +5,19 @@ import server/db { Page, Tx }
 import server/http { Created, SignedIn }
 import server/row
 import server/verbs { Verbs }
-import ./access { Producer }
+import ./access { Bearer, Producer }
 import ./api { Added, Paging }
 import ./rules/incident { Incident }
 import ./segments
 
-pub fn add_routes(edit router: http.Router<Text>) {
+pub fn add_routes(edit router: http.Router<Bearer>) {
   router.read("GET /incidents", list_incidents)
   router.change("POST /incidents", add_incident)
   router.change("PUT /incidents/:id", replace_incident)
   router.change("DELETE /incidents/:id", remove_incident)
 }
 
-fn list_incidents(_: SignedIn<Text>, paging: Paging) -> Page<Incident> {
+fn list_incidents(_: SignedIn<Bearer>, paging: Paging) -> Page<Incident> {
   db.page<Incident>(access.incidents(), "id desc", paging.page())
 }
 

@@ -4,6 +4,7 @@ import json { Json }
 import server/db { Tx }
 import server/http { SignedIn }
 import server/verbs { Verbs }
+import ./access { Bearer }
 import ./api { RangeView }
 import ./commutes
 import ./history { Standing }
@@ -14,7 +15,7 @@ import ./rules/journey { Journey }
 import ./rules/reading { Reading }
 import ./rules/verdict
 
-pub fn add_routes(edit router: http.Router<Text>) {
+pub fn add_routes(edit router: http.Router<Bearer>) {
   router.query("GET /commutes/:id/journey", show_journey)
   router.query("GET /commutes/:id/normal", show_normal)
   router.query("GET /commutes/:id/now", show_now)
@@ -56,7 +57,7 @@ fn journey_view(trip: Journey) -> JourneyView {
   }
 }
 
-fn show_journey(_: SignedIn<Text>, edit tx: Tx, id: Int, leaving: Leaving) -> JourneyView {
+fn show_journey(_: SignedIn<Bearer>, edit tx: Tx, id: Int, leaving: Leaving) -> JourneyView {
   // Part of a journey is never passed off as all of it.
   claim if succeeds {
     result.departure == leaving.departure
@@ -92,7 +93,7 @@ data NormalView is Json {
   days: List<PastDay>,
 }
 
-fn show_normal(_: SignedIn<Text>, edit tx: Tx, id: Int, leaving: Leaving) -> NormalView {
+fn show_normal(_: SignedIn<Bearer>, edit tx: Tx, id: Int, leaving: Leaving) -> NormalView {
   route = commutes.find(edit tx, id).segment_ids
   calendar = holidays.station_calendar(edit tx)
   normal = history.normal_for(edit tx, calendar, route, leaving.departure)
@@ -122,7 +123,7 @@ data NowView is Json {
   stale_segment_ids: List<Int>? = none,
 }
 
-fn show_now(_: SignedIn<Text>, edit tx: Tx, id: Int) -> NowView {
+fn show_now(_: SignedIn<Bearer>, edit tx: Tx, id: Int) -> NowView {
   // A time is only shown with a current reading for each of the commute's segments.
   claim if succeeds and result.seconds is some(seconds) {
     result.segments is some(shown)

@@ -9,7 +9,7 @@ import tzdata
 import server/config
 import server/db { Db }
 import server/http
-import ./access { Role }
+import ./access { Bearer, Role }
 import ./accounts
 import ./commutes
 import ./database
@@ -20,7 +20,7 @@ import ./journeys
 import ./readings
 import ./segments
 
-fn add_routes(edit router: http.Router<Text>) {
+fn add_routes(edit router: http.Router<Bearer>) {
   accounts.add_routes(edit router)
   segments.add_routes(edit router)
   readings.add_routes(edit router)

@@ -5,13 +5,13 @@ import sql { Row }
 import server/db { Tx }
 import server/http
 import server/verbs { Verbs }
-import ./access { Feeder }
+import ./access { Bearer, Feeder }
 import ./rules/journey { Journey }
 import ./rules/reading { Reading }
 import ./rules/snapshot { Measured }
 import ./segments
 
-pub fn add_routes(edit router: http.Router<Text>) {
+pub fn add_routes(edit router: http.Router<Bearer>) {
   router.with(http.Options { max_body: 2 << 20 }, group => group.change("POST /readings", upload))
 }
 

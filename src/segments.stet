@@ -6,17 +6,17 @@ import server/db { Page, Tx }
 import server/http { Created, SignedIn }
 import server/row
 import server/verbs { Verbs }
-import ./access { Producer }
+import ./access { Bearer, Producer }
 import ./api { Added, Name, Paging }
 
-pub fn add_routes(edit router: http.Router<Text>) {
+pub fn add_routes(edit router: http.Router<Bearer>) {
   router.read("GET /segments", list_segments)
   router.change("POST /segments", add_segment)
 }
 
 pub data Segment is Json, Row { id: Int, name: Text }
 
-fn list_segments(_: SignedIn<Text>, paging: Paging) -> Page<Segment> {
+fn list_segments(_: SignedIn<Bearer>, paging: Paging) -> Page<Segment> {
   db.page<Segment>(access.segments(), "id", paging.page())
 }
 
