@@ -901,6 +901,24 @@ test "the trend's queue has the slow stretches of now, and those of 15 minutes a
   })
 }
 
+test "a new delay isn't easing just because the daily jam beside it has cleared" {
+  with_server(() => {
+    (ramp, bridge) = (add_steady_road("Ramp", 100), add_steady_road("Bridge", 100))
+    _ = add_commute("Harbor", [ramp, bridge])
+    upload(List.filled_by(57, days_ago => {
+      Reading {
+        segment_id: ramp,
+        observed_at: utc("2027-03-01 08:44") - days_ago * 24h,
+        seconds: 900,
+      }
+    }))
+
+    set_now(bridge, 700)
+    expect places() == ["Harbor 600 at Bridge: Bridge"]
+    expect first_trend() == "worsening"
+  })
+}
+
 test "three slow segments in a row join a queue, but only if each is slow" {
   with_server(() => {
     route = add_long_and_short(["A", "B", "C"])
