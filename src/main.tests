@@ -1074,6 +1074,11 @@ test "the replies agree with a plain model, on random corridors with bottlenecks
   expect_as_modeled(model.random_corridor(u64(each(0..40))))
 }
 
+test "the replies agree with a plain model, as the rush hour comes and goes" {
+  set_time_limit(5m)
+  expect_as_modeled(model.random_rush_hour(u64(each(0..40))))
+}
+
 // ## Every route
 
 // Sends each kind of write once, for the searches below to copy.

@@ -96,6 +96,25 @@ pub fn random_corridor(seed: u64) -> City {
   city
 }
 
+// A corridor that also has a history for a quarter to nine, when its segments are usually slower or
+// faster than at nine. Today about half of them were as usual then.
+pub fn random_rush_hour(seed: u64) -> City {
+  var rng = random.new(~seed)
+  var city = random_corridor(seed)
+  for segment in 1..=segment_count {
+    seconds = [50, 100, 220, 300][rng.below(4)]
+    last_day = -rng.below(2)
+    for day in -14..=last_day {
+      for offset in [-125, 295] {
+        at = day * day_seconds + quarter_to_nine + offset
+        city.measurements.push(Measurement { segment, at, seconds })
+      }
+    }
+  }
+
+  city
+}
+
 fn City.current(self, segment: Int, at: Int) -> Measurement? {
   @measurements.filter(m => m.segment == segment and at - 600 <= m.at <= at).max_by(m => m.at)
 }
@@ -142,11 +161,11 @@ fn City.shown(self, route: [Int], at: Int) -> List<Int>? {
   times
 }
 
-fn City.similar_days(self, route: [Int]) -> List<PastDay> {
+fn City.similar_days(self, route: [Int], time_of_day: Int = nine_o_clock) -> List<PastDay> {
   List
     .filled_by(56, i => -1 - i)
     .filter(day => @kind(day) == @kind(0))
-    .filter_map(day => @past_day(route, day * day_seconds + nine_o_clock))
+    .filter_map(day => @past_day(route, day * day_seconds + time_of_day))
 }
 
 data Finding { is_unusual: Bool, delay: Int, excess: Int, culprit: Int, jammed: Set<Int> }
@@ -187,7 +206,9 @@ fn examine(route: [Int], now: [Int], days: [PastDay]) -> Finding {
 fn City.trend(self, route: [Int], now: [Int], days: [PastDay]) -> Str {
   earlier = @shown(route, quarter_to_nine) else return "unknown"
   found = examine(route, now, days)
-  jammed = found.jammed.union(examine(route, earlier, days).jammed)
+  days_then = @similar_days(route, quarter_to_nine)
+  found_then = examine(route, earlier, if days_then.size >= 5 { days_then } else { days })
+  jammed = found.jammed.union(found_then.jammed)
   at = route.find(found.culprit) else panic("the culprit is on the route")
   var start = at, end = at + 1
   while start > 0 and jammed.has(route[start - 1]) { start -= 1 }
