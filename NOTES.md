@@ -42,7 +42,7 @@
 - A past journey that has a gap or isn't over gets 409, and so does a range with too few days.
 - A segment is only known to be jammed if it's on a commute that can be judged.
 - For the trend, what was jammed or slow 15 minutes ago is worked out from that snapshot alone, against
-  the ranges and medians for the present time of day.
+  the ranges and medians for that time of day. If it has too few days, the present time's stand in.
 - A commute that crosses two jams is listed under the one that has its most responsible segment.
 - Of two equal delays, the older commute comes first. Of two segments equally far above their ranges,
   the one further above its median is responsible, and if they tie there too, the first on the route.

@@ -3,7 +3,7 @@ import server/db { Tx }
 import ./commutes { Commute }
 import ./history { Standing }
 import ./holidays
-import ./readings
+import ./rules/calendar { Calendar }
 import ./rules/normal { Normal }
 import ./rules/range { Range }
 import ./rules/snapshot { Snapshot }
@@ -70,33 +70,47 @@ pub fn of_all(edit tx: Tx, at: Moment) -> Survey {
     match history.standing_of(edit tx, calendar, commute.segment_ids, at) {
       :stale(_) => unjudged.push(Unjudged { id, name, reason: :stale })
       :too_little_history(_) => unjudged.push(Unjudged { id, name, reason: :too_little_history })
-      :known(now, usual) => judged[id] = judge(edit tx, commute, now, usual)
+      :known(now, usual) => judged[id] = judge(edit tx, calendar, commute, now, usual)
     }
   }
 
   Survey { at, commutes: all, judged, unjudged }
 }
 
-fn judge(edit tx: Tx, commute: Commute, now: Snapshot, usual: Normal) -> Judged {
+fn judge(
+  edit tx: Tx,
+  calendar: Calendar,
+  commute: Commute,
+  now: Snapshot,
+  usual: Normal,
+) -> Judged {
   claim if succeeds { is_verdict_on(result, commute, now, usual) }
 
-  // The trend is only unknown if there was no snapshot a quarter of an hour ago.
-  claim if succeeds {
-    any readings.measure(_, route, moments) returned measured {
-      route == commute.segment_ids
-        and moments == [now.at - 15m]
-        and measured.size == 1
-        and match measured[0] {
-          :current(earlier) => result.trend == trend.between(earlier, now, usual, result.verdict)
-          :stale(_) => result.trend is :unknown
+  // A delay's trend is only unknown if there was no snapshot a quarter of an hour ago. That
+  // snapshot is held against what's normal for its own time of day, whenever that's known.
+  claim if succeeds and result.verdict.is_unusual {
+    any history.standing_of(_, days, route, at) returned standing {
+      days == calendar and route == commute.segment_ids and at == now.at - 15m and match standing {
+        :known(earlier, then) => result.trend == trend.between(earlier, now, then, result.verdict)
+        :too_little_history(earlier) => {
+          result.trend == trend.between(earlier, now, usual, result.verdict)
         }
+        :stale(_) => result.trend is :unknown
+      }
     }
   }
 
   found = verdict.judge(now, usual)
-  direction = match readings.measure(edit tx, commute.segment_ids, [now.at - trend.look_back])[0] {
-    :current(earlier) => trend.between(earlier, now, usual, found)
-    :stale(_) => Trend.unknown
+
+  // A trend costs a second range, and only an unusual delay's is shown.
+  direction = if not found.is_unusual {
+    Trend.unknown
+  } else {
+    match history.standing_of(edit tx, calendar, commute.segment_ids, now.at - trend.look_back) {
+      :known(earlier, usual_then) => trend.between(earlier, now, usual_then, found)
+      :too_little_history(earlier) => trend.between(earlier, now, usual, found)
+      :stale(_) => Trend.unknown
+    }
   }
 
   Judged { commute, now, normal: usual.journeys, verdict: found, trend: direction }
@@ -116,7 +130,7 @@ spec fn is_as_found(
       :too_little_history(_) => unjudged.has(Unjudged { id, name, reason: :too_little_history })
       :known(now, usual) => judged.get(id) is some(found)
         and is_verdict_on(found, commute, now, usual)
-        and any judge(_, _, _, held_against) returned made {
+        and any judge(_, _, _, _, held_against) returned made {
           held_against == usual and made == found
         }
     }

@@ -17,21 +17,21 @@ pub proof fn no_reading_is_compared_with_itself(earlier: Snapshot, now: Snapshot
 }
 
 // Compares a route's snapshots over the queue around its culprit, so that other traffic on the
-// route doesn't count.
-pub fn between(earlier: Snapshot, now: Snapshot, normal: Normal, judged: Verdict) -> Trend {
-  spec watched = queue_of(earlier, now, normal, judged)
+// route doesn't count. What was jammed in the earlier one is judged by `usual_then`.
+pub fn between(earlier: Snapshot, now: Snapshot, usual_then: Normal, judged: Verdict) -> Trend {
+  spec watched = queue_of(earlier, now, usual_then, judged)
   claim describes(result, time_through(watched, earlier), time_through(watched, now))
 
-  queue = queue_of(earlier, now, normal, judged)
+  queue = queue_of(earlier, now, usual_then, judged)
   of_change(seconds_in(queue, earlier), seconds_in(queue, now))
 }
 
 // A queue often eases by getting shorter, so it's taken as long as it has been.
-fn queue_of(earlier: Snapshot, now: Snapshot, normal: Normal, judged: Verdict) -> Set<Int> {
-  spec ever_jammed = judged.jammed_ids + verdict.judge(earlier, normal).jammed_ids
+fn queue_of(earlier: Snapshot, now: Snapshot, usual_then: Normal, judged: Verdict) -> Set<Int> {
+  spec ever_jammed = judged.jammed_ids + verdict.judge(earlier, usual_then).jammed_ids
   claim jam.is_jam_on(judged.culprit_id, result, [now.route()], ever_jammed)
 
-  jammed = judged.jammed_ids + verdict.judge(earlier, normal).jammed_ids
+  jammed = judged.jammed_ids + verdict.judge(earlier, usual_then).jammed_ids
   jam.around(judged.culprit_id, jam.links_on([now.route()], jammed))
 }
 
