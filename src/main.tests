@@ -8,7 +8,7 @@ import time
 import server/access_test { Customer }
 import server/db { Schema }
 import server/request_search
-import server/scenarios { Reply, TestClient, anonymous, as_user, kill, start, wait }
+import server/scenarios { Reply, TestClient, anonymous, as_user, kill, set_peer, start, wait }
 import server/test_db
 import ./model { City }
 import ./rules/reading { Reading, Seconds }
@@ -726,6 +726,34 @@ test "a list that's made during uploads has all of each batch or none of it" {
         expect times.all(seconds => seconds == times[0])
       }
     }))
+  })
+}
+
+// Makes the database slow enough that a list takes seconds, as the largest does.
+fn make_lists_slow() -> Int {
+  roads = List.filled_by(8, i => add_road("Road {i}", 100, 500))
+  for number in 0..8 { _ = add_commute("Commute {number}", roads) }
+  set_peer("sql", :slow(20ms))
+  roads[0]
+}
+
+fn time_of(request: fn() -> Reply) -> Duration {
+  began = Clock.now()
+  expect request().status() < 300
+  Clock.now() - began
+}
+
+test "an upload doesn't wait for a reporter's lists" {
+  with_server(() => {
+    (feeder, reporter) = (hire(:feeder), hire(:reporter))
+    road = make_lists_slow()
+    _ = tasks.all(
+      () => tasks.map_index(20, _ => reporter.get("/delays").status()),
+      () => {
+        wait(500ms)
+        expect time_of(() => upload_as(feeder, [reading_of(road, "2027-03-01 09:00", 500)])) < 1s
+      },
+    )
   })
 }
 
