@@ -757,6 +757,29 @@ test "an upload doesn't wait for a reporter's lists" {
   })
 }
 
+test "a crowd of reporters each get a fresh list, and hold up no other kind of request" {
+  with_server(() => {
+    reporters = List.filled_by(each(1, 2, 20), _ => hire(:reporter))
+    road = make_lists_slow()
+    alone = time_of(() => admin().get("/delays"))
+    _ = tasks.all(
+      () => tasks.map_index(20, i => {
+        list = reporters[i % reporters.size].get("/delays")
+        at = time.parse(list.text_at("at")) else panic("a list has a time")
+        expect Clock.now() - at < alone + 1s
+      }),
+      () => {
+        wait(500ms)
+        expect time_of(() => admin().get("/commutes/1/now")) < 1s
+        expect time_of(() => admin().post("/incidents", incident_body(road, "2027-03-01 09:00")))
+          < 1s
+        expect time_of(() => admin().post("/segments", named("Tunnel"))) < 1s
+        if reporters.size == 1 { expect time_of(() => admin().get("/delays")) < alone + 1s }
+      },
+    )
+  })
+}
+
 test "a delay names the incidents that are on its jam now" {
   with_server(() => {
     (bridge, clear) = (add_road("Bridge", 300, 900), add_road("Main Street", 100, 100))
