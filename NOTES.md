@@ -31,6 +31,8 @@
 - Readings and segments are never deleted.
 - There are at most 200 commutes. Each has 1 to 50 segments, and none twice. Segments' names are
   unique, and so are commutes'.
+- A server makes four lists at once, and at most three for one account. The rest wait their turn, and
+  get 504 if they aren't done within a minute. `SQL_POOL`, if it's set, has to leave room beside those.
 - Nothing that's learned is stored. A changed route, reading, holiday or incident counts at once, for
   past days too.
 - An incident with no end is still going on, so every day since its start is left out of the range.

@@ -1,9 +1,11 @@
 // The reporter's list: the unusual delays, worst first, with one place for each jam.
 part proofs/delays
 
+import error
 import json { Json }
 import server/db { Tx }
 import server/http { SignedIn }
+import server/slots
 import server/verbs { Verbs }
 import ./access { Bearer }
 import ./api { RangeView }
@@ -16,8 +18,22 @@ import ./rules/verdict { Verdict }
 import ./segments { Segment }
 import ./survey { Judged, Survey, Unjudged }
 
+const time_limit = 60s
+
 pub fn add_routes(edit router: http.Router<Bearer>) {
-  router.with(http.Options { time_limit: 60s }, group => group.query("GET /delays", list_delays))
+  router.with(http.Options { time_limit }, group => group.read("GET /delays", list_in_turn))
+}
+
+// A list can hold one of the database's 16 connections for seconds, so only a few are made at once.
+// One account never has every turn.
+const max_lists = 4
+
+fn list_in_turn(_: SignedIn<Bearer>) -> Bulletin {
+  claim if succeeds { list_delays returned result }
+
+  slots.run_when_free("lists", () => max_lists, time_limit, max_per_tenant: max_lists - 1, () => {
+    db.snapshot(tx => list_delays(edit tx))
+  }) else fail error.unavailable("too many lists are being made", code: "busy")
 }
 
 data DelayedCommute {
@@ -41,7 +57,7 @@ data Entry {
 // An empty list of delays only means clear roads if nothing is unjudged.
 data Bulletin is Json { at: Moment, delays: List<Entry>, unjudged: List<Unjudged> }
 
-fn list_delays(_: SignedIn<Bearer>, edit tx: Tx) -> Bulletin {
+fn list_delays(edit tx: Tx) -> Bulletin {
   claim if succeeds {
     Clock.now returned result.at and any survey.of_all(_, _) returned found {
       result.at == found.at
