@@ -413,6 +413,14 @@ test "an incident is on a real segment, and ends after it starts" {
   })
 }
 
+test "an incident can't end after the year 9999 in UTC" {
+  with_server(() => {
+    roadworks = incident_body(add_segment("Bridge"), "2027-03-01 08:00", "2027-03-01 09:00")
+      .replace("2027-03-01T09:00:00.000Z", "9999-12-31T23:59:59-05:00")
+    expect admin().post("/incidents", roadworks).status() == 400
+  })
+}
+
 // ## One row at a time
 
 test "changing or removing a commute leaves the others alone" {
