@@ -421,6 +421,31 @@ test "an incident can't end after the year 9999 in UTC" {
   })
 }
 
+test "a time is saved just if a reply could give it in RFC 3339" {
+  with_server(() => {
+    crash = incident_body(add_segment("Bridge"), "2027-03-01 08:00")
+    expect admin().post("/incidents", crash).status() == 201
+    for edge in ["0000-01-01T00:00:00", "9999-12-31T23:59:59.999999"] {
+      for offset in ["Z", "+00:01", "-00:01"] {
+        sent = json.quote("{edge}{offset}")
+        at = json.decode<Moment>(sent)
+        fits = time.parse(json.decode<Text>(json.encode(at))) == at
+        starting = `{"segment_id":1,"description":"Crash","starts_at":` + sent + "}"
+        expect admin().post("/incidents", starting).status() == if fits { 201 } else { 400 }
+        expect admin().put("/incidents/1", starting).status() == if fits { 204 } else { 400 }
+
+        if at > Clock.now() {
+          ending = starting.replace(sent, `"2027-03-01T08:00:00Z","ends_at":` + sent)
+          expect admin().post("/incidents", ending).status() == if fits { 201 } else { 400 }
+        } else {
+          batch = `{"readings":[{"segment_id":1,"seconds":60,"observed_at":` + sent + "}]}"
+          expect admin().post("/readings", batch).status() == if fits { 200 } else { 400 }
+        }
+      }
+    }
+  })
+}
+
 // ## One row at a time
 
 test "changing or removing a commute leaves the others alone" {
