@@ -28,6 +28,7 @@
 - A batch of readings is saved whole or not at all. A reading is 1 to 86,400 seconds, and may be dated
   at most a minute ahead of the server's clock. It isn't used until its time comes.
 - A later reading for the same segment and moment replaces the earlier one, whichever feeder sent it.
+- A reading's or an incident's time has to be in the years 0 to 9999, in UTC.
 - Readings and segments are never deleted.
 - There are at most 200 commutes. Each has 1 to 50 segments, and none twice. Segments' names are
   unique, and so are commutes'.

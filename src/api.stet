@@ -1,10 +1,15 @@
 // What the routes' requests and replies have in common.
 import json { Json }
 import sql { Row }
+import time
 import server/owned
 import ./rules/range { Range }
 
 pub type Name = Text where 1 <= it.char_count() <= 200
+
+// Replies give times in UTC, and an offset can carry one outside the years that RFC 3339 has.
+pub type Timestamp = Moment
+  where time.parse(time.format(it)) == it, "must be in the years 0 to 9999, in UTC"
 
 // The reply to a request that adds a row.
 pub data Added is Json, Row { id: Int }

@@ -6,7 +6,7 @@ import server/http { Created, SignedIn }
 import server/row
 import server/verbs { Verbs }
 import ./access { Bearer, Producer }
-import ./api { Added, Paging }
+import ./api { Added, Paging, Timestamp }
 import ./rules/incident { Incident }
 import ./segments
 
@@ -26,8 +26,8 @@ type Description = Text where 1 <= it.char_count() <= 1_000
 data Definition is Json {
   segment_id: Int,
   description: Description,
-  starts_at: Moment,
-  ends_at: Moment? = none,
+  starts_at: Timestamp,
+  ends_at: Timestamp? = none,
 }
 
 fn add_incident(producer: Producer, edit tx: Tx, new: Definition) -> Created<Added> {

@@ -6,6 +6,7 @@ import server/db { Tx }
 import server/http
 import server/verbs { Verbs }
 import ./access { Bearer, Feeder }
+import ./api { Timestamp }
 import ./rules/journey { Journey }
 import ./rules/reading { Reading }
 import ./rules/snapshot { Measured }
@@ -28,6 +29,11 @@ fn upload(feeder: Feeder, edit tx: Tx, sent: Upload) -> Uploaded {
   latest_allowed = Clock.now() + max_clock_skew
   if sent.readings.find_where(each => each.observed_at > latest_allowed) is some(index) {
     refusal = error.bad_request("a reading is dated in the future", code: "in_the_future")
+    fail error.with_field(refusal, "readings[{index}].observed_at")
+  }
+
+  if sent.readings.find_where(each => Timestamp.of(each.observed_at) is none) is some(index) {
+    refusal = error.bad_request("a reading is dated before the year 0", code: "too_early")
     fail error.with_field(refusal, "readings[{index}].observed_at")
   }
 
