@@ -144,6 +144,9 @@ fn show_now(_: SignedIn<Bearer>, edit tx: Tx, id: Int) -> NowView {
     }
   }
 
+  // The range is learned with the holidays that were found.
+  claim before history.standing_of(_, used, _, _) { holidays.station_calendar returned used }
+
   at = Clock.now()
   route = commutes.find(edit tx, id).segment_ids
   calendar = holidays.station_calendar(edit tx)

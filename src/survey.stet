@@ -45,6 +45,9 @@ pub fn of_all(edit tx: Tx, at: Moment) -> Survey {
     every commute in result.commutes { is_as_found(commute, at, result.judged, result.unjudged) }
   }
 
+  // Each range is learned with the holidays that were found.
+  claim before history.standing_of(_, used, _, _) { holidays.station_calendar returned used }
+
   all = commutes.all(edit tx)
   calendar = holidays.station_calendar(edit tx)
   var judged = Map<Int, Judged>(), unjudged = List<Unjudged>()

@@ -13,7 +13,11 @@ pub const history_days = 56
 
 pub fn Calendar.date_at(self, moment: Moment) -> Date { @zone.to_local(moment).date }
 
-pub fn Calendar.is_holiday_at(self, moment: Moment) -> Bool { @holidays.has(@date_at(moment)) }
+pub fn Calendar.is_holiday_at(self, moment: Moment) -> Bool {
+  claim result == @holidays.has(@zone.to_local(moment).date)
+
+  @holidays.has(@date_at(moment))
+}
 
 pub fn Calendar.kind_of(self, date: Date) -> DayKind {
   claim (result is :working) == (date.weekday() <= 5 and not @holidays.has(date))
@@ -27,7 +31,11 @@ pub fn Calendar.kind_of(self, date: Date) -> DayKind {
   }
 }
 
-pub fn Calendar.kind_at(self, moment: Moment) -> DayKind { @kind_of(@date_at(moment)) }
+pub fn Calendar.kind_at(self, moment: Moment) -> DayKind {
+  claim result == @kind_of(@zone.to_local(moment).date)
+
+  @kind_of(@date_at(moment))
+}
 
 // Returns the same time on the clock, on each recent day of the same kind, latest first.
 pub fn Calendar.similar_departures(self, departure: Moment) -> List<Moment> {
