@@ -3,14 +3,23 @@ import server/db { Tx }
 import ./incidents
 import ./readings
 import ./rules/calendar { Calendar }
+import ./rules/journey { Journey }
 import ./rules/normal { Normal, Sample }
 import ./rules/reading
-import ./rules/snapshot { Snapshot }
-import ./rules/journey
+import ./rules/snapshot { Measured, Snapshot }
 
 // Nothing is stored, so a corrected reading, holiday or incident counts from the next request.
 pub fn normal_for(edit tx: Tx, calendar: Calendar, route: [Int], departure: Moment) -> Normal? {
   claim if succeeds and result is some(usual) { is_learned_for(usual, calendar, route, departure) }
+
+  // It's learned from every complete day, and every incident that was found.
+  claim if succeeds and not calendar.similar_departures(departure).is_empty() {
+    any normal.learn(_, _, offered, given) returned learned {
+      learned == result
+        and incidents.between(segment_ids: route) returned given
+        and has_every_complete_day(offered, route, calendar.similar_departures(departure))
+    }
+  }
 
   now = Clock.now()
   departures = calendar.similar_departures(departure)
@@ -22,6 +31,10 @@ pub fn normal_for(edit tx: Tx, calendar: Calendar, route: [Int], departure: Mome
   for i, trip in trips {
     invariant every day in candidates {
       departures.has(day.journey.departure) and covers(day, route)
+    }
+
+    invariant every done in 0..i {
+      has_if_complete(candidates, trips[done], measured[done], route, now)
     }
 
     if trip.legs.size == route.size and trip.arrival() <= now and measured[i] is :current(taken) {
@@ -85,4 +98,32 @@ spec fn covers(day: Sample, route: [Int]) -> Bool {
   day.journey.legs.size == route.size
     and journey.starts_along(day.journey, route)
     and day.snapshot.is_of(route, day.journey.departure)
+}
+
+spec fn has_every_complete_day(days: [Sample], route: [Int], departures: [Moment]) -> Bool {
+  any Clock.now() returned now {
+    any readings.rebuild(_, driven, leaving) returned trips {
+      any readings.measure(_, shown, moments) returned measured {
+        driven == route
+          and leaving == departures
+          and shown == route
+          and moments == departures
+          and every i, trip in trips { has_if_complete(days, trip, measured[i], route, now) }
+      }
+    }
+  }
+}
+
+// A day is complete if it has a snapshot, and its journey has reached the end of the route.
+spec fn has_if_complete(
+  days: [Sample],
+  trip: Journey,
+  measured: Measured,
+  route: [Int],
+  now: Moment,
+) -> Bool {
+  :current(taken) = measured else return true
+  trip.legs.size < route.size
+    or trip.departure + trip.seconds * 1s > now
+    or days.has(Sample { journey: trip, snapshot: taken })
 }
