@@ -12,6 +12,7 @@ import ./holidays
 import ./readings
 import ./rules/calendar { DayKind }
 import ./rules/journey { Journey }
+import ./rules/normal { Normal }
 import ./rules/reading { Reading }
 import ./rules/verdict
 
@@ -67,6 +68,13 @@ fn show_journey(_: SignedIn<Bearer>, edit tx: Tx, id: Int, leaving: Leaving) -> 
       }
   }
 
+  // Once it's rebuilt, it's only refused if it has a gap or isn't over.
+  claim if fails {
+    readings.rebuild never returned _ or any readings.rebuild(_, driven, _) returned trips {
+      trips[0].legs.size < driven.size or any Clock.now() returned now { trips[0].arrival() > now }
+    }
+  }
+
   route = commutes.find(edit tx, id).segment_ids
   trip = readings.rebuild(edit tx, route, [leaving.departure])[0]
   if trip.arrival() > Clock.now() {
@@ -94,6 +102,20 @@ data NormalView is Json {
 }
 
 fn show_normal(_: SignedIn<Bearer>, edit tx: Tx, id: Int, leaving: Leaving) -> NormalView {
+  claim if succeeds {
+    any history.normal_for(_, used, driven, departure) returned learned {
+      holidays.station_calendar returned used
+        and departure == leaving.departure
+        and result.departure == departure
+        and result.kind_of_day == used.kind_at(departure)
+        and learned is some(usual)
+        and is_view_of(result, usual)
+        and any commutes.find(_, asked) returned commute {
+          asked == id and driven == commute.segment_ids
+        }
+    }
+  }
+
   route = commutes.find(edit tx, id).segment_ids
   calendar = holidays.station_calendar(edit tx)
   normal = history.normal_for(edit tx, calendar, route, leaving.departure)
@@ -109,6 +131,16 @@ fn show_normal(_: SignedIn<Bearer>, edit tx: Tx, id: Int, leaving: Leaving) -> N
       seconds: sample.journey.seconds,
     }),
   }
+}
+
+spec fn is_view_of(view: NormalView, usual: Normal) -> Bool {
+  view.normal == RangeView.of(usual.journeys)
+    and view.normal_snapshot == RangeView.of(usual.snapshots)
+    and view.days.size == usual.samples.size
+    and every i, day in view.days {
+      day.departure == usual.samples[i].journey.departure
+        and day.seconds == usual.samples[i].journey.seconds
+    }
 }
 
 type Status = unusual | usual | too_little_history | stale
@@ -178,6 +210,7 @@ spec fn is_status_of(view: NowView, standing: Standing) -> Bool {
       judged = verdict.judge(now, normal)
       view.status == (if judged.is_unusual { :unusual } else { :usual })
         and view.seconds == now.seconds
+        and view.normal == RangeView.of(normal.journeys)
         and view.delay_seconds == judged.delay_seconds
     }
   }
