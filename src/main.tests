@@ -413,6 +413,21 @@ test "an incident is on a real segment, and ends after it starts" {
   })
 }
 
+test "an incident is on from the moment that it starts, and over at the moment that it ends" {
+  with_server(() => {
+    bridge = add_segment("Bridge")
+    crash = incident_body(bridge, "2027-03-01 08:00", "2027-03-01 08:30")
+    expect admin().post("/incidents", crash).status() == 201
+
+    (began, ended) = (utc("2027-03-01 08:00"), utc("2027-03-01 08:30"))
+    with db.Pool = db.new_pool(), db.Db = test_db.of_scene() {
+      for (at, count) in [(began - 1us, 0), (began, 1), (ended - 1us, 1), (ended, 0)] {
+        expect db.snapshot(tx => incidents.between(edit tx, [bridge], at, at)).size == count
+      }
+    }
+  })
+}
+
 test "an incident can't end after the year 9999 in UTC" {
   with_server(() => {
     roadworks = incident_body(add_segment("Bridge"), "2027-03-01 08:00", "2027-03-01 09:00")
@@ -1210,6 +1225,19 @@ test "a retry doesn't record an incident twice, even if a reply is lost" {
     _ = simulate(only: [:lost_reply], () => producer.post("/incidents", body))
     expect producer.post("/incidents", body).status() == 201
     expect admin().get("/incidents").int_at("items.size") == 1
+  })
+}
+
+test "while the database is down, nobody is told that the roads are clear or their token is bad" {
+  with_server(() => {
+    reporter = hire(:reporter)
+    _ = add_commute("Harbor", [add_road("Bridge", 300, 900)])
+    set_peer("sql", :down)
+    expect [reporter, admin()].map(client => client.get("/delays").status()) == [503, 503]
+
+    set_peer("sql", :ok)
+    wait(10s)
+    expect texts_in(reporter.get("/delays"), "delays", "commute.name") == ["Harbor"]
   })
 }
 
