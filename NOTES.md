@@ -1,9 +1,26 @@
 # Notes
 
 ## Open questions
+The first two are cases where one jam takes several places, against SPEC.md. Mending either would
+change a rule that the owner has settled.
+
+- **Should a delay be blamed on its worst queue, and then on that queue's worst segment?** Today it's
+  blamed on its worst single segment. Two commutes that share five segments, each 100 seconds over, and
+  that each have one of their own that's 110 over, take two places, and the shared queue isn't named. If
+  the queue's segments are each under 30 seconds over, each commute's usual bottleneck is blamed, though
+  it's within its range. The alternative changes which segment is responsible.
+- **Should a segment be judged when its commute can't be?** Today it isn't. So one dead sensor far away
+  splits a queue in two, if only that sensor's commute drives the queue's middle. The alternative is a
+  range for each segment, learned apart from any commute.
 - **Should the trend count a slow stretch that's only jammed on another commute?** Today it doesn't.
   The trend's queue is what's jammed on the leading commute, so if that commute starts or ends inside
-  the stretch, the stretch is in `jam_segment_ids` but not in the trend.
+  the stretch, the stretch is in `jam_segment_ids` but not in the trend. Its time through the jam can
+  fall from 2,100 seconds to 1,950, and be called `worsening`.
+- **Should `/now` and `/delays` show the range that the time was held against?** Today their `normal` is
+  the past journeys'. While a daily jam clears, the snapshots' range is higher, so a reply can give 1,800
+  seconds, a typical 800 and a delay of 300.
+- **Should `POST /accounts/1/token` be refused?** Today it gives the first admin a second token. That
+  doesn't end `ADMIN_TOKEN`, and changing `ADMIN_TOKEN` doesn't end it.
 
 ## Rules that must always hold
 1. A journey's seconds equal the sum of its segments' seconds, and a past journey meets each segment
@@ -11,9 +28,10 @@
 2. Holidays never shape the normal range for working days.
 3. Stale readings never pass as current.
 4. One jam shared by several commutes takes only one place on the list, even where it runs through a
-   bottleneck that's often slow, within the limit that README.md gives. Two queues that nothing joins
+   bottleneck that's often slow, within the limits that README.md gives. Two queues that nothing joins
    keep a place each.
-5. A jam that happens every day is never on the list.
+5. A jam that happens every day is never on the list. The first open question has a case where one is
+   blamed for another's delay.
 6. An unusual delay is never lost, and a commute that can't be judged is never passed off as clear.
 7. Only feeders upload readings, and only producers define the roads, holidays and incidents. The
    admin may do either.

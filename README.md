@@ -43,12 +43,13 @@ Once it's up, this gives a bridge six weeks of five-minute crossings, and then a
 ## Routes
 
 Send a token as `Authorization: Bearer …`. Every account may read, and the admin may do everything.
+`ADMIN_TOKEN` only ends when that setting is changed.
 Bodies are JSON, and times are RFC 3339 (in a query, write `+` as `%2B`).
 
 | Who | Route | Body or reply |
 |-|-|-|
 | Admin | `POST /accounts` | `name`, and a `role` of `reporter`, `feeder`, `producer` or `admin` |
-| Admin | `POST /accounts/:id/token` | Replies with a new `token`, which ends the last one |
+| Admin | `POST /accounts/:id/token` | Replies with a new `token`, which ends the last one issued |
 | Feeder | `POST /readings` | `readings`: up to 10,000 of `segment_id`, `observed_at`, `seconds` |
 | Producer | `POST /segments` | `name` |
 | Producer | `POST /commutes`, `PUT` or `DELETE /commutes/:id` | `name`, and `segment_ids` in driving order |
@@ -90,10 +91,12 @@ Bodies are JSON, and times are RFC 3339 (in a query, write `+` as `%2B`).
   no commute that can be judged drives the stretch and both its ends. Two separate queues share a place
   if only a slow stretch lies between them. Slow segments beyond a queue's ends are never part of it.
 - **The list** has one place for each jam that's responsible for an unusual delay, in order of
-  excess. The worst commute leads it, and the rest are `also_delayed`.
+  excess. The worst commute leads it, and the rest are `also_delayed`. A delay goes under the jam that has
+  its most responsible segment. So commutes that share a long queue still take a place each, if each
+  blames a segment elsewhere.
 - **The trend** compares the leading commute's time through the queue with 15 minutes ago. It's
   `easing` or `worsening` if that moved by 30 seconds and a twentieth, `steady` if not, and `unknown`
-  if the commute had no snapshot then.
+  if the commute had no snapshot then. That queue is what's jammed on that commute now, or was then.
 
 ## What's proved, and what's only tested
 
@@ -103,7 +106,8 @@ that return, so they don't rule out an error or a timeout.
 **Journeys and readings**
 - A journey's or a snapshot's seconds equal the sum of its segments' seconds. A past journey follows
   its route, and enters each segment as it leaves the one before. It uses the reading that was found
-  for that moment, and only stops short if that isn't current. `/journey` never shows part of a route.
+  for that moment, and only stops short if that isn't current. `/journey` never shows part of a route,
+  and only refuses a journey that it has rebuilt if that has a gap or isn't over.
 - No journey or snapshot has a reading that was over 10 minutes old, or not yet taken. A route has a
   snapshot whenever the readings found for it are all current. `/now` and `/delays` only give a
   commute a time if each of its segments has a current reading.
@@ -111,9 +115,10 @@ that return, so they don't rule out an error or a timeout.
 **The normal range**
 - The similar days are those that the rules above name, and each day in a range drove the whole route.
 - A working day's range comes only from days on which nothing was measured, and no segment was
-  entered, on a holiday. Of the complete days that it's given, a range leaves out just those, and the
-  ones that met an incident.
+  entered, on a holiday. Of the similar days that are complete, a range leaves out just those, and the
+  ones that met an incident that was found.
 - A range is exactly the 10th, 50th and 90th percentiles, for a commute and for each of its segments.
+- `/normal` shows the ranges and the days that were learned, and `/now` shows the journeys' range.
 
 **Judging a commute**
 - A time that was matched or exceeded on more than a tenth of the days in its range is never unusual,
@@ -121,15 +126,17 @@ that return, so they don't rule out an error or a timeout.
 - The segment most responsible, and a commute's jammed segments, are just those that the rules above
   name: every slow stretch between two jammed segments, and no other.
 - The trend follows its rule above, over just the queue around that segment, and never compares a
-  reading with itself. It's only `unknown` if no snapshot was found for 15 minutes ago.
+  reading with itself. It's only `unknown` if no snapshot was found for 15 minutes ago. That snapshot
+  is judged by the range for its own time of day, if one was found.
 
 **The list that `/delays` returns**
 - Each commute is judged if a snapshot and a range were found for it, and is otherwise named once as
   unjudged, with that reason.
 - Each unusual commute is named exactly once, with its own figures, under the jam that has its most
   responsible segment. No other commute is named as delayed.
-- Each place is one whole jam and no more, made of the judged commutes' jammed segments. So a jam never
-  takes two places, and two that no route joins never share one.
+- Each place is one whole jam and no more, made of the judged commutes' jammed segments. So no segment
+  is in two places, and two jams that no route joins never share one. That's a jam as it's defined
+  above, with those limits, and not every queue that a driver would call one.
 - The worst comes first, among the places and within each, and the older commute breaks a tie. A
   place has its leading commute's trend.
 
@@ -140,15 +147,17 @@ that return, so they don't rule out an error or a timeout.
 **Where the proofs stop.** They can't see what a statement does, so it's only tested that the right
 commutes, readings, holidays, incidents and segments are found and passed to these rules, and that each
 write changes the right rows. Also only tested:
-- that no complete day is dropped before its range is learned, and that a complete journey isn't refused
+- the span of time in which a range's incidents are looked for
 - a moment's local date and time
-- the reply of `/normal`, the range that `/now` shows, and writing any reply as JSON
+- writing any reply as JSON
+- that lists take turns, and hold up no other request
 - signing in, that a write's check finds that its token has ended, and which role each route asks for
 
 **Checked at run time.** Each list checks that the database gave it no commute twice. The database
 refuses a reading outside 1 to 86,400 seconds, a route that repeats a segment, and an incident that
 doesn't end after it starts.
 
-The list with its trends, `/now` and `/normal` are compared with a plain model in 40 random cities, and
-on 40 random corridors with bottlenecks. test/largest.py runs 200 commutes of 50 segments, whose list
-takes about 2 seconds.
+The list with its trends, `/now` and `/normal` are compared with a plain model in 40 random cities, on
+40 random corridors with bottlenecks, and on 40 whose usual traffic is changing. test/largest.py runs
+200 commutes of 50 segments, whose list takes about 2 seconds with one reading a day. With one every five
+minutes around that hour it takes about 6, and about twice that if every commute is delayed.

@@ -1087,6 +1087,62 @@ test "the usual bottleneck alone isn't on the list" {
   })
 }
 
+// ## Open questions
+// These show what happens today in the cases at the top of NOTES.md. The owner's answers may change
+// them.
+
+test "commutes that share a long queue keep a place each if each has one worse segment" {
+  with_server(() => {
+    queue = List.filled_by(5, i => add_steady_road("Queue {i}", 200))
+    clear = add_steady_road("Clear", 100)
+    _ = add_commute("Harbor", queue + [clear, add_steady_road("Quay", 210)])
+    _ = add_commute("Midtown", queue + [clear, add_steady_road("Plaza", 210)])
+    expect places() == ["Harbor 610 at Quay: Quay", "Midtown 610 at Plaza: Plaza"]
+  })
+}
+
+test "a queue of short segments is blamed on each commute's usual bottleneck" {
+  with_server(() => {
+    queue = List.filled_by(10, i => add_steady_road("Queue {i}", 49, usual: 20, worst: 20))
+    clear = add_steady_road("Clear", 100)
+    for (commute, name) in [("Harbor", "Bridge"), ("Airport", "Tunnel")] {
+      _ = add_commute(commute, queue + [clear, add_steady_road(name, 550, usual: 400, worst: 600)])
+    }
+
+    expect places() == ["Harbor 240 at Bridge: Bridge", "Airport 240 at Tunnel: Tunnel"]
+  })
+}
+
+test "a queue takes two places if its middle is only on a commute that can't be judged" {
+  with_server(() => {
+    queue: List<Int> = ["Ramp", "Bridge", "Plaza"].map(name => add_steady_road(name, 700))
+    _ = add_commute("Long", queue + [add_segment("Dead Sensor")])
+    _ = add_commute("Harbor", [queue[0]])
+    _ = add_commute("Midtown", [queue[2]])
+    expect places() == ["Harbor 600 at Ramp: Ramp", "Midtown 600 at Plaza: Plaza"]
+  })
+}
+
+test "a queue that's easing in another commute's slow stretch can be called worsening" {
+  with_server(() => {
+    (ramp, bridge, plaza) = add_crossing()
+    exit = add_steady_road("Exit", 900)
+    _ = add_commute("Harbor", [ramp, bridge, plaza])
+    _ = add_commute("Midtown", [bridge, plaza, exit])
+    set_earlier(bridge, 670)
+    set_now(bridge, 440)
+    set_earlier(exit, 820)
+    expect first_trend() == "worsening"
+  })
+}
+
+test "a new token for the first account doesn't end the one in ADMIN_TOKEN" {
+  with_server(() => {
+    issued = with_token("admin", admin().post("/accounts/1/token", "").text_at("token"))
+    expect [admin(), issued].map(client => client.get("/segments").status()) == [200, 200]
+  })
+}
+
 // ## Against the model
 
 fn model_time(seconds: Int) -> Moment { utc("2027-03-01 00:00") + seconds * 1s }
