@@ -47,6 +47,8 @@ proof fn ranks_follow_order(sorted: [Int], times: [Int], rank: Int) {
   claim has_rank(sorted[rank], times, rank)
 
   value = sorted[rank]
+
+  // Nothing up to this rank is greater.
   prove sorted[..=rank].count(time => time <= value) == rank + 1
 }
 

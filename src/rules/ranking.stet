@@ -113,6 +113,9 @@ proof fn first_in_jam_leads(ordered: [Delay], at: Int, segment_ids: Set<Int>) {
   spec named = [ordered[at]] + ordered[at + 1..].filter(each => segment_ids.has(each.culprit_id))
   claim named == ordered.filter(each => segment_ids.has(each.culprit_id)) and is_in_order(named)
 
+  // No worse delay is in this jam.
   filter_none(ordered[..at], each => segment_ids.has(each.culprit_id))
+
+  // The rest keep their order.
   prove is_in_order(ordered[at + 1..].filter(each => segment_ids.has(each.culprit_id)))
 }
