@@ -1087,31 +1087,44 @@ test "the usual bottleneck alone isn't on the list" {
   })
 }
 
+// ## Which queue is to blame
+
+// Each commute drives a segment of its own, then a clear one, and then the queue.
+fn add_north_and_south(north: Int, south: Int, queue: [Int]) {
+  gap = add_steady_road("Gap", 100)
+  _ = add_commute("North", [north, gap] + queue)
+  _ = add_commute("South", [south, gap] + queue)
+}
+
+test "a shared queue is blamed, unless a commute's own segment weighs as much" {
+  with_server(() => {
+    (hill, dock) = (add_steady_road("Hill", 210), add_steady_road("Dock", 210))
+    queue = ["A", "B", "C", "D", "E"].map(name => add_steady_road(name, 200))
+    add_north_and_south(hill, dock, queue)
+    expect places() == ["North 610, South 610 at A: A B C D E"]
+
+    set_steady(hill, 599)
+    expect places() == ["North 999, South 610 at A: A B C D E"]
+
+    set_steady(hill, 600)
+    expect places() == ["North 1000 at Hill: Hill", "South 610 at A: A B C D E"]
+  })
+}
+
+test "a queue of small delays is blamed, and not each commute's usual bottleneck" {
+  with_server(() => {
+    bridge = add_steady_road("Bridge", 600, usual: 400, worst: 600)
+    tunnel = add_steady_road("Tunnel", 600, usual: 400, worst: 600)
+    queue = ["A", "B", "C", "D", "E", "F"].map(name => add_steady_road(name, 125))
+    set_steady(queue[2], 126)
+    add_north_and_south(bridge, tunnel, queue)
+    expect places() == ["North 151, South 151 at C: A B C D E F"]
+  })
+}
+
 // ## Open questions
 // These show what happens today in the cases at the top of NOTES.md. The owner's answers may change
 // them.
-
-test "commutes that share a long queue keep a place each if each has one worse segment" {
-  with_server(() => {
-    queue = List.filled_by(5, i => add_steady_road("Queue {i}", 200))
-    clear = add_steady_road("Clear", 100)
-    _ = add_commute("Harbor", queue + [clear, add_steady_road("Quay", 210)])
-    _ = add_commute("Midtown", queue + [clear, add_steady_road("Plaza", 210)])
-    expect places() == ["Harbor 610 at Quay: Quay", "Midtown 610 at Plaza: Plaza"]
-  })
-}
-
-test "a queue of short segments is blamed on each commute's usual bottleneck" {
-  with_server(() => {
-    queue = List.filled_by(10, i => add_steady_road("Queue {i}", 49, usual: 20, worst: 20))
-    clear = add_steady_road("Clear", 100)
-    for (commute, name) in [("Harbor", "Bridge"), ("Airport", "Tunnel")] {
-      _ = add_commute(commute, queue + [clear, add_steady_road(name, 550, usual: 400, worst: 600)])
-    }
-
-    expect places() == ["Harbor 240 at Bridge: Bridge", "Airport 240 at Tunnel: Tunnel"]
-  })
-}
 
 test "a queue takes two places if its middle is only on a commute that can't be judged" {
   with_server(() => {
