@@ -1161,7 +1161,7 @@ test "a new token for the first account doesn't end the one in ADMIN_TOKEN" {
 fn model_time(seconds: Int) -> Moment { utc("2027-03-01 00:00") + seconds * 1s }
 
 fn enter_city(city: City) {
-  for number in 1..=model.segment_count { expect add_segment("Segment {number}") == number }
+  for number in 1..=city.last_segment() { expect add_segment("Segment {number}") == number }
   for index, route in city.routes { expect add_commute("Commute {index}", route) == index + 1 }
   for day in city.holidays {
     date = time.date(model_time(day * 86_400))
@@ -1245,6 +1245,11 @@ test "the replies agree with a plain model, on random corridors with bottlenecks
 test "the replies agree with a plain model, as the rush hour comes and goes" {
   set_time_limit(5m)
   expect_as_modeled(model.random_rush_hour(u64(each(0..40))))
+}
+
+test "the replies agree with a plain model, where suburbs share a highway" {
+  set_time_limit(5m)
+  expect_as_modeled(model.random_suburbs(u64(each(0..40))))
 }
 
 // ## Every route

@@ -14,8 +14,7 @@ pub data City {
   crashes: List<Crash>,
 }
 
-pub const segment_count = 6
-
+const segment_count = 6
 const day_seconds = 86_400
 const nine_o_clock = 9 * 3600
 const quarter_to_nine = nine_o_clock - 900
@@ -115,6 +114,40 @@ pub fn random_rush_hour(seed: u64) -> City {
   city
 }
 
+// Four suburbs each have a road of their own, which joins one highway at some point. Today's delays
+// are mostly small and often equal, so that queues compete with single segments, and tie.
+pub fn random_suburbs(seed: u64) -> City {
+  var rng = random.new(seed)
+  highway = List.filled_by(segment_count, i => i + 1)
+  var city = City { routes: [], measurements: [], holidays: [], crashes: [] }
+  for own in segment_count + 1..=segment_count + 4 {
+    city.routes.push([own] + highway[rng.below(3)..segment_count - rng.below(3)])
+  }
+
+  for segment in 1..=city.last_segment() {
+    worst = if rng.below(3) == 0 { 200 } else { 100 }
+    for day in -14..0 {
+      seconds = if day % 4 == 0 { worst } else { 100 }
+      for offset in [-185, 295, 775] {
+        at = day * day_seconds + nine_o_clock + offset
+        city.measurements.push(Measurement { segment, at, seconds })
+      }
+    }
+
+    above = if highway.has(segment) { [0, 10, 20, 25, 50, 100] } else { [0, 29, 30, 50, 100, 150] }
+    seconds = if rng.below(6) == 0 { 100 } else { worst + above[rng.below(6)] }
+    earlier = [seconds, seconds + 40, seconds - 40, 100][rng.below(4)]
+    city.measurements.push(Measurement { segment, at: nine_o_clock - 185, seconds })
+    city.measurements.push(Measurement { segment, at: quarter_to_nine - 185, seconds: earlier })
+  }
+
+  city
+}
+
+pub fn City.last_segment(self) -> Int {
+  max(segment_count, @routes.flat_map(route => route).max() else panic("a city has a route"))
+}
+
 fn City.current(self, segment: Int, at: Int) -> Measurement? {
   @measurements.filter(m => m.segment == segment and at - 600 <= m.at <= at).max_by(m => m.at)
 }
@@ -171,25 +204,27 @@ fn City.similar_days(self, route: [Int], time_of_day: Int = nine_o_clock) -> Lis
 data Finding { is_unusual: Bool, delay: Int, excess: Int, culprit: Int, jammed: Set<Int> }
 
 fn examine(route: [Int], now: [Int], days: [PastDay]) -> Finding {
-  var culprit = 0, worst = (-1, 0), ends = Set<Int>(), slow = Set<Int>()
+  var above = List<Int>(), lost = List<Int>(), ends = Set<Int>(), slow = Set<Int>()
   for i, segment in route {
     own = days.map(day => day.shown[i])
-    (above, lost) = (now[i] - percentile(own, 90), now[i] - percentile(own, 50))
-    if above * 5 >= percentile(own, 50) { ends.add(segment) }
-    if lost * 10 >= percentile(own, 50) { slow.add(segment) }
-    blame = (if above < 30 { 0 } else { above }, lost)
-    if blame > worst {
-      worst = blame
-      culprit = segment
-    }
+    above.push(now[i] - percentile(own, 90))
+    lost.push(now[i] - percentile(own, 50))
+    if above[i] * 5 >= percentile(own, 50) { ends.add(segment) }
+    if lost[i] * 10 >= percentile(own, 50) { slow.add(segment) }
   }
 
+  culprit = route[most_responsible(route, with_stretches(route, ends, slow), above, lost)]
   (driven, shown) = (days.map(day => day.driven), days.map(day => day.shown.sum()))
   typical = max(percentile(driven, 50), percentile(shown, 50))
   excess = now.sum() - max(percentile(driven, 90), percentile(shown, 90))
   is_unusual = excess >= 120 and excess * 10 >= typical
   if is_unusual { ends.add(culprit) }
 
+  jammed = with_stretches(route, ends, slow)
+  Finding { is_unusual, delay: now.sum() - typical, excess, culprit, jammed }
+}
+
+fn with_stretches(route: [Int], ends: Set<Int>, slow: Set<Int>) -> Set<Int> {
   var jammed = copy ends
   for length in 1..=3 {
     for start in 1..route.size - length {
@@ -199,7 +234,29 @@ fn examine(route: [Int], now: [Int], days: [PastDay]) -> Finding {
     }
   }
 
-  Finding { is_unusual, delay: now.sum() - typical, excess, culprit, jammed }
+  jammed
+}
+
+// Returns a position. `above` and `lost` are each segment's seconds over its range and its median.
+fn most_responsible(route: [Int], jammed: Set<Int>, above: [Int], lost: [Int]) -> Int {
+  var groups = List<List<Int>>()
+  for i, segment in route {
+    if i == 0 or not (jammed.has(route[i - 1]) and jammed.has(segment)) { groups.push([]) }
+    groups[groups.size - 1].push(i)
+  }
+
+  weights = groups.map(group => group.map(i => above[i]).filter(seconds => seconds > 0).sum())
+  var left = List<Int>()
+  for g, group in groups {
+    if weights.all(weight => weight < 30) or weights[g] == weights.max() { left.extend(group) }
+  }
+
+  if weights.any(weight => weight >= 30) { left = highest(left, above) }
+  highest(left, lost)[0]
+}
+
+fn highest(positions: [Int], values: [Int]) -> List<Int> {
+  positions.filter(i => positions.all(other => values[other] <= values[i]))
 }
 
 // Walks each way from the culprit, for as long as the road is jammed or was.
@@ -283,8 +340,8 @@ fn range_of(values: [Int]) -> List<Int> { [10, 50, 90].map(percent => percentile
 
 // Gives each segment the lowest number of any segment in its jam.
 fn City.jam_numbers(self, jammed: Set<Int>) -> List<Int> {
-  var numbers = List.filled_by(segment_count + 1, i => i)
-  for _ in 0..segment_count {
+  var numbers = List.filled_by(@last_segment() + 1, i => i)
+  for _ in 0..@last_segment() {
     for route in @routes {
       for i in 1..route.size {
         (a, b) = (route[i - 1], route[i])

@@ -130,3 +130,14 @@ test "two ends of a queue share a place, unless clear road or a long slow stretc
     or road.split_where(each => each is :queueing).any(stretch => stretch.size > 3)
   expect places_on(road) == if is_parted { 2 } else { 1 }
 }
+
+test "a delay is blamed where most of it was lost, however thinly it's spread there" {
+  (size, each_lost, lost_alone) = (each(2..=8), each(20, 29, 30, 100), each(0, 21, 30, 110, 500))
+  queue: Road = List.filled(size, 100 + each_lost)
+  usual_queue: Road = List.filled(size, 100)
+
+  // The lone segment is a bottleneck, which is 200 seconds above its median on a bad day anyway.
+  days = steady(6, [400, 100] + usual_queue) + steady(2, [600, 100] + usual_queue)
+  culprit_id = verdict_on([600 + lost_alone, 100] + queue, days).culprit_id
+  expect (culprit_id >= 2) == (size * each_lost > lost_alone)
+}
