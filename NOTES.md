@@ -1,14 +1,6 @@
 # Notes
 
 ## Open questions
-The first two are cases where one jam takes several places, against SPEC.md. Mending either would
-change a rule that the owner has settled.
-
-- **Should a delay be blamed on its worst queue, and then on that queue's worst segment?** Today it's
-  blamed on its worst single segment. Two commutes that share five segments, each 100 seconds over, and
-  that each have one of their own that's 110 over, take two places, and the shared queue isn't named. If
-  the queue's segments are each under 30 seconds over, each commute's usual bottleneck is blamed, though
-  it's within its range. The alternative changes which segment is responsible.
 - **Should a segment be judged when its commute can't be?** Today it isn't. So one dead sensor far away
   splits a queue in two, if only that sensor's commute drives the queue's middle. The alternative is a
   range for each segment, learned apart from any commute.
@@ -30,8 +22,8 @@ change a rule that the owner has settled.
 4. One jam shared by several commutes takes only one place on the list, even where it runs through a
    bottleneck that's often slow, within the limits that README.md gives. Two queues that nothing joins
    keep a place each.
-5. A jam that happens every day is never on the list. The first open question has a case where one is
-   blamed for another's delay.
+5. A jam that happens every day is never on the list. It's only blamed for a delay if nothing on that
+   commute weighs 30 seconds.
 6. An unusual delay is never lost, and a commute that can't be judged is never passed off as clear.
 7. Only feeders upload readings, and only producers define the roads, holidays and incidents. The
    admin may do either.
@@ -65,5 +57,6 @@ change a rule that the owner has settled.
 - For the trend, what was jammed or slow 15 minutes ago is worked out from that snapshot alone, against
   the ranges and medians for that time of day. If it has too few days, the present time's stand in.
 - A commute that crosses two jams is listed under the one that has its most responsible segment.
-- Of two equal delays, the older commute comes first. Of two segments equally far above their ranges,
-  the one further above its median is responsible, and if they tie there too, the first on the route.
+- Of two equal delays, the older commute comes first. Of two segments that tie on weight and are
+  equally far above their ranges, the one further above its median is responsible, and if they tie there
+  too, the first on the route.

@@ -77,8 +77,11 @@ Bodies are JSON, and times are RFC 3339 (in a query, write `+` as `%2B`).
   typical. Their snapshots have a range too, and the current time is held against the higher top and
   the higher median. `excess_seconds` is above that top, and `delay_seconds` is above that median.
 - **A delay is unusual** if its excess is at least 2 minutes, and a tenth of the typical time.
-- **The segment most responsible** is the one furthest above its own range for this time of day. If
-  none is 30 seconds above, it's the one furthest above its own median.
+- **A commute's queues** are its runs of jammed segments, as they are before any segment is blamed.
+  Every other segment stands alone. Each queue or lone segment *weighs* the sum of its segments' seconds
+  above their own ranges for this time of day, and a segment within its range adds nothing.
+- **The segment most responsible** is in the heaviest. Within that, or among those that tie, it's the
+  one furthest above its range. If none weighs 30 seconds, it's the one furthest above its own median.
 - **A jam** is a run of jammed segments that follow one another on any commutes. A segment is jammed
   if it's above its range by a fifth of its median, or is responsible for an unusual delay.
 - **A slow stretch** is jammed too, so that a queue through a daily bottleneck is one jam. That's one
@@ -92,8 +95,8 @@ Bodies are JSON, and times are RFC 3339 (in a query, write `+` as `%2B`).
   if only a slow stretch lies between them. Slow segments beyond a queue's ends are never part of it.
 - **The list** has one place for each jam that's responsible for an unusual delay, in order of
   excess. The worst commute leads it, and the rest are `also_delayed`. A delay goes under the jam that has
-  its most responsible segment. So commutes that share a long queue still take a place each, if each
-  blames a segment elsewhere.
+  its most responsible segment. So commutes that share a queue still take a place each, if each
+  has something heavier elsewhere.
 - **The trend** compares the leading commute's time through the queue with 15 minutes ago. It's
   `easing` or `worsening` if that moved by 30 seconds and a twentieth, `steady` if not, and `unknown`
   if the commute had no snapshot then. That queue is what's jammed on that commute now, or was then.
@@ -124,7 +127,8 @@ that return, so they don't rule out an error or a timeout.
 - A time that was matched or exceeded on more than a tenth of the days in its range is never unusual,
   and one that's past the thresholds above always is.
 - The segment most responsible, and a commute's jammed segments, are just those that the rules above
-  name: every slow stretch between two jammed segments, and no other.
+  name: every slow stretch between two jammed segments, and no other. A segment that's within its range
+  is never blamed while something on its commute weighs 30 seconds.
 - The trend follows its rule above, over just the queue around that segment, and never compares a
   reading with itself. It's only `unknown` if no snapshot was found for 15 minutes ago. That snapshot
   is judged by the range for its own time of day, if one was found.

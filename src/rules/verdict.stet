@@ -16,7 +16,7 @@ pub data Verdict {
 // To be worth airtime, a journey has to be above its range by this, and by a tenth of its length.
 const min_excess_seconds = 120
 
-// A segment that's above its own range by less than this doesn't stand out from the others.
+// A queue or a lone segment that weighs less than this doesn't stand out from the others.
 const min_blamed_seconds = 30
 
 // More slow segments in a row than this may just be heavy traffic between two separate queues.
@@ -32,7 +32,10 @@ pub fn judge(now: Snapshot, normal: Normal) -> Verdict {
     == (result.excess_seconds >= 120 and 10 * result.excess_seconds >= typical_seconds)
   claim result.delay_seconds == now.seconds - typical_seconds
   claim now.readings.any(each => each.segment_id == result.culprit_id)
-  claim any at, segment in road { segment.id == result.culprit_id and is_culprit(road, at) }
+  claim any at, segment in road {
+    segment.id == result.culprit_id and is_culprit(road, weigh(road), at)
+  }
+
   claim if result.is_unusual { result.jammed_ids.has(result.culprit_id) }
 
   // No queue is cut in two, and nothing is jammed that isn't in one.
@@ -97,16 +100,54 @@ fn compare_segments(now: Snapshot, normal: Normal) -> List<Comparison> {
 // Returns the position of the segment that's most responsible.
 fn find_culprit(road: [Comparison]) -> Int {
   require not road.is_empty()
-  claim 0 <= result < road.size and is_culprit(road, result)
+  claim 0 <= result < road.size and is_culprit(road, weigh(road), result)
 
-  road.find_max_by(segment => segment.blame()) else panic("a route has a segment")
+  // A bottleneck that's no worse than it often is never takes the blame from what stands out.
+  claim if weigh(road).any(weight => weight >= 30) {
+    road[result].seconds > road[result].usual.high
+  }
+
+  weights = weigh(road)
+  prove every at, weight in weights {
+    if weight > 0 {
+      any i, other in road { weights[i] == weight and other.seconds > other.usual.high }
+    }
+  } by {
+    weight_has_a_cause(road, weights, at)
+  }
+
+  blames = List.filled_by(road.size, at => road[at].blame(weights[at]))
+  blames.find_max_by(blame => blame) else panic("a route has a segment")
 }
 
-// The segment that's furthest above its own range is to blame, so one that's often slow isn't. If
-// none stands out, it's the one that has lost the most time.
-fn Comparison.blame(self) -> (Int, Int) {
-  excess = @seconds - @usual.high
-  (if excess >= min_blamed_seconds { excess } else { 0 }, @seconds - @usual.typical)
+// The heaviest queue is to blame, and within it the segment that's furthest above its own range, so
+// one that's often slow isn't. If none stands out, it's the segment that has lost the most time.
+fn Comparison.blame(self, weight: Int) -> (Int, Int, Int) {
+  lost = @seconds - @usual.typical
+  if weight >= min_blamed_seconds { (weight, @seconds - @usual.high, lost) } else { (0, 0, lost) }
+}
+
+// Gives each segment the weight of its queue, or its own if it's in none.
+fn weigh(road: [Comparison]) -> List<Int> {
+  claim result.size == road.size and every at, weight in result { is_weight_at(road, at, weight) }
+
+  List.filled_by(road.size, at => weight_at(road, at))
+}
+
+fn weight_at(road: [Comparison], at: Int) -> Int {
+  require 0 <= at < road.size
+  claim is_weight_at(road, at, result)
+
+  var start = at, end = at + 1
+  if is_jammed(road, none, at) {
+    while start > 0 and is_jammed(road, none, start - 1) { start -= 1 }
+    while end < road.size and is_jammed(road, none, end) { end += 1 }
+  }
+
+  prove is_weighed_together(road, start, end)
+  weight = road[start..end].sum(each => max(each.seconds - each.usual.high, 0))
+  prove weight == seconds_above(road[start..end])
+  weight
 }
 
 // This goes by proportion alone, so that a short segment in the middle of a queue is part of it.
@@ -142,18 +183,72 @@ fn is_jammed(road: [Comparison], blamed_id: Int?, at: Int) -> Bool {
 }
 
 // It's more to blame than each segment before it, and none after it is more to blame.
-spec fn is_culprit(road: [Comparison], at: Int) -> Bool {
+spec fn is_culprit(road: [Comparison], weights: [Int], at: Int) -> Bool {
   0 <= at < road.size
-    and (every i in 0..at { is_more_to_blame(road[at], road[i]) })
-    and every i in at..road.size { not is_more_to_blame(road[i], road[at]) }
+    and weights.size == road.size
+    and (every i in 0..at { is_more_to_blame(road[at], weights[at], road[i], weights[i]) })
+    and every i in at..road.size {
+      not is_more_to_blame(road[i], weights[i], road[at], weights[at])
+    }
 }
 
-// Their ranges decide, if either is 30 seconds above its own. Otherwise, or in a tie, their medians
-// do.
-spec fn is_more_to_blame(one: Comparison, other: Comparison) -> Bool {
+// If either weighs 30 seconds, their weights decide, and then their ranges. Otherwise, or in a tie,
+// their medians do.
+spec fn is_more_to_blame(
+  one: Comparison,
+  weight: Int,
+  other: Comparison,
+  other_weight: Int,
+) -> Bool {
   (above, other_above) = (one.seconds - one.usual.high, other.seconds - other.usual.high)
-  if max(above, other_above) >= 30 and above != other_above { return above > other_above }
+  if max(weight, other_weight) >= 30 {
+    if weight != other_weight { return weight > other_weight }
+    if above != other_above { return above > other_above }
+  }
+
   one.seconds - one.usual.typical > other.seconds - other.usual.typical
+}
+
+spec fn is_weight_at(road: [Comparison], at: Int, weight: Int) -> Bool {
+  any start in 0..=at {
+    any end in at + 1..=road.size {
+      is_weighed_together(road, start, end) and weight == seconds_above(road[start..end])
+    }
+  }
+}
+
+// It's a whole queue, as it is before any segment is blamed, or one segment that's in no queue.
+spec fn is_weighed_together(road: [Comparison], start: Int, end: Int) -> Bool {
+  if not is_queued(road, none, start) { return end == start + 1 }
+  (every i in start..end { is_queued(road, none, i) })
+    and (start == 0 or not is_queued(road, none, start - 1))
+    and (end == road.size or not is_queued(road, none, end))
+}
+
+spec fn seconds_above(segments: [Comparison]) -> Int {
+  segments.sum(each => if each.seconds > each.usual.high {
+    each.seconds - each.usual.high
+  } else {
+    0
+  })
+}
+
+proof fn weight_has_a_cause(road: [Comparison], weights: [Int], at: Int) {
+  require weights.size == road.size, 0 <= at < road.size
+  require every i, weight in weights { is_weight_at(road, i, weight) }
+  claim if weights[at] > 0 {
+    any i, other in road {
+      weights[i] == weights[at] and other.seconds > other.usual.high
+    }
+  }
+
+  prove every start in 0..=at {
+    every end in at + 1..=road.size {
+      if is_weighed_together(road, start, end) {
+        every i in start..end { weights[i] == seconds_above(road[start..end]) }
+      }
+    }
+  }
 }
 
 // `ids` has each segment that's in a queue, and no other.

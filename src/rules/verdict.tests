@@ -84,6 +84,24 @@ test "of two segments equally far above their ranges, the culprit has lost the m
   expect verdict_on([500, 500], days).culprit_id == 1
 }
 
+test "a queue stands out once it weighs 30 seconds" {
+  days = steady(6, [400, 10, 10, 10]) + steady(2, [600, 10, 10, 10])
+  expect verdict_on([600, 10, 24, 25], days).culprit_id == 0
+  expect verdict_on([600, 10, 24, 26], days).culprit_id == 3
+}
+
+test "a slow stretch joins a queue's weight, and takes nothing from it if it's within its range" {
+  days = steady(6, [100, 100, 100, 400, 100]) + steady(2, [100, 100, 100, 600, 100])
+  expect verdict_on([299, 100, 200, 440, 200], days).culprit_id == 2
+  expect verdict_on([299, 100, 200, 439, 200], days).culprit_id == 0
+}
+
+test "of two queues that weigh the same, the one with the worst segment is blamed" {
+  days = steady(5, [100, 100, 100, 100, 100])
+  expect verdict_on([200, 200, 100, 199, 201], days).culprit_id == 4
+  expect verdict_on([200, 200, 100, 200, 200], days).culprit_id == 0
+}
+
 test "a segment is jammed from a fifth above its range, even if its commute isn't delayed" {
   verdict = verdict_on([120, 12, 119], steady(5, [100, 10, 100]))
   expect not verdict.is_unusual and verdict.jammed_ids == [0, 1]
