@@ -1122,19 +1122,68 @@ test "a queue of small delays is blamed, and not each commute's usual bottleneck
   })
 }
 
+// ## Commutes that can't be judged
+
+// West and East are delayed on A and C. Only Through drives B, which has no reading today, and Far,
+// which has none at all.
+fn add_through_west_and_east() -> (Int, Int, Int, Int) {
+  (a, b, c) = (add_steady_road("A", 700), add_segment("B"), add_steady_road("C", 700))
+  add_history(b, 100, 100)
+  far = add_segment("Far")
+  _ = add_commute("Through", [a, b, c, far])
+  _ = add_commute("West", [add_steady_road("Hill", 100), a])
+  _ = add_commute("East", [c, add_steady_road("Dock", 100)])
+  (a, b, c, far)
+}
+
+fn unjudged() -> List<Text> {
+  list = json.parse(admin().get("/delays").body)
+  list.at("unjudged").items().map(each => "{each.at("name").text()} {each.at("reason").text()}")
+}
+
+test "a queue takes one place, though its middle is only on a commute that can't be judged" {
+  with_server(() => {
+    (_, b, _, far) = add_through_west_and_east()
+    set_steady(b, 700)
+    reason = each("stale", "too_little_history")
+    if reason == "stale" { add_history(far, 100, 100) } else { set_steady(far, 100) }
+
+    expect admin().post("/incidents", incident_body(b, "2027-03-01 08:30")).status() == 201
+    expect places() == ["West 600, East 600 at A: A B C"]
+    expect first_trend() == "steady" and unjudged() == ["Through {reason}"]
+    expect texts_in(admin().get("/delays"), "delays.0.incidents", "starts_at")
+      == ["2027-03-01T08:30:00.000Z"]
+  })
+}
+
+test "an unjudged commute's slow stretch joins a queue, but its jam alone takes no place" {
+  with_server(() => {
+    (a, b, c, far) = add_through_west_and_east()
+    add_history(far, 100, 100)
+    cases: List<(Seconds, Seconds, List<Text>)> = [
+      (700, 110, ["West 600, East 600 at A: A B C"]),
+      (700, 109, ["West 600 at A: A", "East 600 at C: C"]),
+      (100, 700, []),
+    ]
+    for (ends, middle, expected) in cases {
+      for (id, seconds) in [(a, ends), (b, middle), (c, ends)] { set_steady(id, seconds) }
+      expect places() == expected and unjudged() == ["Through stale"]
+    }
+  })
+}
+
+test "a stale reading doesn't join a queue" {
+  with_server(() => {
+    (_, b, _, far) = add_through_west_and_east()
+    add_history(far, 100, 100)
+    upload([reading_of(b, "2027-03-01 08:49", 700)])
+    expect places() == ["West 600 at A: A", "East 600 at C: C"] and unjudged() == ["Through stale"]
+  })
+}
+
 // ## Open questions
 // These show what happens today in the cases at the top of NOTES.md. The owner's answers may change
 // them.
-
-test "a queue takes two places if its middle is only on a commute that can't be judged" {
-  with_server(() => {
-    queue: List<Int> = ["Ramp", "Bridge", "Plaza"].map(name => add_steady_road(name, 700))
-    _ = add_commute("Long", queue + [add_segment("Dead Sensor")])
-    _ = add_commute("Harbor", [queue[0]])
-    _ = add_commute("Midtown", [queue[2]])
-    expect places() == ["Harbor 600 at Ramp: Ramp", "Midtown 600 at Plaza: Plaza"]
-  })
-}
 
 test "a queue that's easing in another commute's slow stretch can be called worsening" {
   with_server(() => {
