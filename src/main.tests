@@ -1181,6 +1181,24 @@ test "a stale reading doesn't join a queue" {
   })
 }
 
+test "wherever a sensor falls silent outside a queue, the queue keeps its one place" {
+  with_server(() => {
+    (a, b, c, far) = add_through_west_and_east()
+    set_steady(b, each(110, 700))
+    add_history(far, 100, 100)
+    set_steady(far, 100)
+    silent = add_segment("Silent")
+    add_history(silent, 100, 100)
+
+    for at in [0, 3, 4] {
+      var route: List<Int> = [a, b, c, far]
+      route.insert(at, silent)
+      expect admin().put("/commutes/1", commute_body("Through", route)).status() == 204
+      expect places() == ["West 600, East 600 at A: A B C"]
+    }
+  })
+}
+
 // ## Open questions
 // These show what happens today in the cases at the top of NOTES.md. The owner's answers may change
 // them.
@@ -1299,6 +1317,11 @@ test "the replies agree with a plain model, as the rush hour comes and goes" {
 test "the replies agree with a plain model, where suburbs share a highway" {
   set_time_limit(5m)
   expect_as_modeled(model.random_suburbs(u64(each(0..40))))
+}
+
+test "the replies agree with a plain model, where sensors are silent or new" {
+  set_time_limit(5m)
+  expect_as_modeled(model.random_outage(u64(each(0..40))))
 }
 
 // ## Every route

@@ -144,6 +144,50 @@ pub fn random_suburbs(seed: u64) -> City {
   city
 }
 
+// A corridor whose first commute can't be judged, and whose others are short and mostly delayed.
+// One of its segments may also have a stale reading, or past days lost to roadworks. Some of the
+// bottlenecks' worst days were holidays, or had a crash somewhere on the road.
+pub fn random_outage(seed: u64) -> City {
+  var rng = random.new(~seed)
+  var city = random_corridor(seed)
+  far = segment_count + 1
+  city.routes[0].push(far)
+  if rng.below(2) == 0 {
+    city.measurements.push(Measurement { segment: far, at: nine_o_clock - 185, seconds: 500 })
+  }
+
+  city.routes.truncate(2)
+  city.routes[1].truncate(2)
+  for segment in [1 + rng.below(3), 4 + rng.below(3)] {
+    city.routes.push([segment])
+    city.measurements.push(Measurement { segment, at: nine_o_clock - 65, seconds: 700 })
+  }
+
+  broken = 1 + rng.below(segment_count)
+  match rng.below(4) {
+    0 => {
+      for edit m in city.measurements {
+        if m.segment == broken and m.at == nine_o_clock - 185 { m.at = nine_o_clock - 605 }
+      }
+    }
+    1 => {
+      end = (-3 - rng.below(6)) * day_seconds
+      city.crashes.push(Crash { segment: broken, start: -20 * day_seconds, end })
+    }
+    else => {}
+  }
+
+  for day in [-12, -4] {
+    if rng.below(3) == 0 { city.holidays.push(day) }
+    start = day * day_seconds + nine_o_clock + 150
+    for segment in 1..=segment_count {
+      if rng.below(3) == 0 { city.crashes.push(Crash { segment, start, end: start + 10 }) }
+    }
+  }
+
+  city
+}
+
 pub fn City.last_segment(self) -> Int {
   max(segment_count, @routes.flat_map(route => route).max() else panic("a city has a route"))
 }
@@ -259,6 +303,20 @@ fn highest(positions: [Int], values: [Int]) -> List<Int> {
   positions.filter(i => positions.all(other => values[other] <= values[i]))
 }
 
+// What's jammed on a commute that can't be judged.
+fn City.jammed_apart(self, route: [Int]) -> Set<Int> {
+  var ends = Set<Int>(), slow = Set<Int>()
+  for segment in route {
+    now = (@current(segment, nine_o_clock) else continue).seconds
+    own = @similar_days([segment]).map(day => day.driven)
+    if own.size < 5 { continue }
+    if (now - percentile(own, 90)) * 5 >= percentile(own, 50) { ends.add(segment) }
+    if (now - percentile(own, 50)) * 10 >= percentile(own, 50) { slow.add(segment) }
+  }
+
+  with_stretches(route, ends, slow)
+}
+
 // Walks each way from the culprit, for as long as the road is jammed or was.
 fn City.trend(self, route: [Int], now: [Int], days: [PastDay]) -> Str {
   earlier = @shown(route, quarter_to_nine) else return "unknown"
@@ -286,12 +344,14 @@ pub fn City.expected_lines(self) -> List<Text> {
     commute = index + 1
     now = @shown(route, nine_o_clock) else {
       unjudged.push("{commute} stale")
+      jammed.add_all(@jammed_apart(route))
       continue
     }
 
     days = @similar_days(route)
     if days.size < 5 {
       unjudged.push("{commute} too_little_history")
+      jammed.add_all(@jammed_apart(route))
       continue
     }
 
@@ -373,4 +433,14 @@ test "the random cities and corridors have each trend" {
   for trend in ["easing", "steady", "worsening", "unknown"] {
     expect lines.count(line => line.ends_with(trend)) >= 5
   }
+}
+
+test "in most random outages, the commute that can't be judged changes the places" {
+  changed = List.filled_by(40, seed => random_outage(u64(seed))).count(city => {
+    without = City { ..city, routes: [[segment_count + 1]] + city.routes[1..] }
+    city.expected_lines().filter(line => line.contains("late"))
+      != without.expected_lines().filter(line => line.contains("late"))
+  })
+
+  expect changed >= 20
 }
