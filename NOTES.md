@@ -1,9 +1,6 @@
 # Notes
 
 ## Open questions
-- **Should a segment be judged when its commute can't be?** Today it isn't. So one dead sensor far away
-  splits a queue in two, if only that sensor's commute drives the queue's middle. The alternative is a
-  range for each segment, learned apart from any commute.
 - **Should the trend count a slow stretch that's only jammed on another commute?** Today it doesn't.
   The trend's queue is what's jammed on the leading commute, so if that commute starts or ends inside
   the stretch, the stretch is in `jam_segment_ids` but not in the trend. Its time through the jam can
@@ -18,13 +15,14 @@
 1. A journey's seconds equal the sum of its segments' seconds, and a past journey meets each segment
    as it was when the driver got there.
 2. Holidays never shape the normal range for working days.
-3. Stale readings never pass as current.
+3. Stale readings never pass as current, and never make a segment jammed or slow.
 4. One jam shared by several commutes takes only one place on the list, even where it runs through a
-   bottleneck that's often slow, within the limits that README.md gives. Two queues that nothing joins
-   keep a place each.
+   bottleneck that's often slow, or a sensor elsewhere is silent, within the limits that README.md
+   gives. Two queues that nothing joins keep a place each.
 5. A jam that happens every day is never on the list. It's only blamed for a delay if nothing on that
    commute weighs 30 seconds.
 6. An unusual delay is never lost, and a commute that can't be judged is never passed off as clear.
+   Such commutes don't make the list much slower.
 7. Only feeders upload readings, and only producers define the roads, holidays and incidents. The
    admin may do either.
 8. No write is saved once its token has ended, even if its request began before.
@@ -53,7 +51,7 @@
 - When the clocks change, a day that skipped the departure's time is left out, and one that had it
   twice uses the first.
 - A past journey that has a gap or isn't over gets 409, and so does a range with too few days.
-- A segment is only known to be jammed if it's on a commute that can be judged.
+- A segment is jammed if it is on any commute, even where another commute's days would call it usual.
 - For the trend, what was jammed or slow 15 minutes ago is worked out from that snapshot alone, against
   the ranges and medians for that time of day. If it has too few days, the present time's stand in.
 - A commute that crosses two jams is listed under the one that has its most responsible segment.

@@ -88,18 +88,33 @@ Bodies are JSON, and times are RFC 3339 (in a query, write `+` as `%2B`).
   to three segments in a row, each at least a tenth above its own median for this time of day. The
   segments just before and after it must both be jammed, by the rule above, on the same commute. It
   counts in `jam_segment_ids`, for the incidents named, and for the trend, now and 15 minutes ago.
-- **That rule has a limit,** since travel times can't always settle where a queue ends. One queue can
-  still take two places if it runs through four or more segments in a row that are only slow, or
-  through one that's neither slow nor jammed, such as a bottleneck that's as bad on most days, or if
-  no commute that can be judged drives the stretch and both its ends. Two separate queues share a place
-  if only a slow stretch lies between them. Slow segments beyond a queue's ends are never part of it.
+- **On a commute that can't be judged,** each segment with a current reading is held against the range
+  that it would have as a commute on its own. It's jammed or slow by the rules above, though none is
+  blamed, and one with no current reading or too few days is neither. Such segments join jams, and
+  count in `jam_segment_ids` and for the incidents named, but never make a place by themselves.
 - **The list** has one place for each jam that's responsible for an unusual delay, in order of
   excess. The worst commute leads it, and the rest are `also_delayed`. A delay goes under the jam that has
-  its most responsible segment. So commutes that share a queue still take a place each, if each
-  has something heavier elsewhere.
+  its most responsible segment.
 - **The trend** compares the leading commute's time through the queue with 15 minutes ago. It's
   `easing` or `worsening` if that moved by 30 seconds and a twentieth, `steady` if not, and `unknown`
   if the commute had no snapshot then. That queue is what's jammed on that commute now, or was then.
+
+### Its limits
+
+Travel times can't settle where every queue ends.
+
+- One queue still takes two places if it runs through four or more segments in a row that are only
+  slow, or if no one commute drives a slow stretch and both its ends.
+- So does one that runs through a segment that's neither slow nor jammed. That may be a bottleneck
+  that's as bad on most days, or a segment of the queue itself whose sensor is silent, or that has too
+  few days.
+- Commutes that share a queue take a place each if each is blamed on something else, which weighs as
+  much or more. If they all are, the shared queue isn't named.
+- Segments that are each under a fifth above their ranges make no queue, so each is weighed alone. If
+  nothing weighs 30 seconds, the blame can fall on a bottleneck that's within its range.
+- Two separate queues share a place if only a slow stretch lies between them. Slow segments beyond a
+  queue's ends are never part of it.
+- A queue isn't listed unless a commute that can be judged is blamed on it.
 
 ## What's proved, and what's only tested
 
@@ -138,7 +153,10 @@ that return, so they don't rule out an error or a timeout.
   unjudged, with that reason.
 - Each unusual commute is named exactly once, with its own figures, under the jam that has its most
   responsible segment. No other commute is named as delayed.
-- Each place is one whole jam and no more, made of the judged commutes' jammed segments. So no segment
+- An unjudged commute's jammed segments are just those that the rules above name, given the readings
+  and ranges that were found for its segments. Each has a current reading, and a range of that segment
+  alone, from similar days, with no holiday in a working day's.
+- Each place is one whole jam and no more, made of all the commutes' jammed segments. So no segment
   is in two places, and two jams that no route joins never share one. That's a jam as it's defined
   above, with those limits, and not every queue that a driver would call one.
 - The worst comes first, among the places and within each, and the older commute breaks a tie. A
@@ -152,6 +170,7 @@ that return, so they don't rule out an error or a timeout.
 commutes, readings, holidays, incidents and segments are found and passed to these rules, and that each
 write changes the right rows. Also only tested:
 - the span of time in which a range's incidents are looked for
+- that a segment of an unjudged commute is given every day and incident that it would have on its own
 - a moment's local date and time
 - writing any reply as JSON
 - that lists take turns, and hold up no other request

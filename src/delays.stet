@@ -86,7 +86,7 @@ fn places_for(found: Survey) -> List<Place> {
   claim are_places_for(result, found)
 
   delays = unusual_delays(found)
-  jammed = found.judged.values().flat_map(each => each.verdict.jammed_ids)
+  jammed = found.judged.values().flat_map(each => each.verdict.jammed_ids) + found.jammed_apart
   links = jam.links_on(found.commutes.map(commute => commute.segment_ids), jammed)
   places = ranking.rank(delays, links)
   prove every delay in delays { jammed.has(delay.culprit_id) } by {
@@ -250,5 +250,5 @@ spec fn routes_in(found: Survey) -> [List<Int>] {
 }
 
 spec fn jammed_in(found: Survey) -> [Int] {
-  found.judged.values().flat_map(each => each.verdict.jammed_ids)
+  found.judged.values().flat_map(each => each.verdict.jammed_ids) + found.jammed_apart
 }

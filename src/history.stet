@@ -7,6 +7,7 @@ import ./rules/journey { Journey }
 import ./rules/normal { Normal, Sample }
 import ./rules/reading
 import ./rules/snapshot { Measured, Snapshot }
+import ./rules/verdict { Alone }
 
 // Nothing is stored, so a corrected reading, holiday or incident counts from the next request.
 pub fn normal_for(edit tx: Tx, calendar: Calendar, route: [Int], departure: Moment) -> Normal? {
@@ -26,24 +27,80 @@ pub fn normal_for(edit tx: Tx, calendar: Calendar, route: [Int], departure: Mome
   earliest = departures.min() else return none
   trips = readings.rebuild(edit tx, route, departures)
   measured = readings.measure(edit tx, route, departures)
+  known = incidents.between(edit tx, route, earliest - reading.max_age, now)
+  normal.learn(calendar, departure, complete_days(route, trips, measured, now), known)
+}
 
-  var candidates = List<Sample>()
-  for i, trip in trips {
-    invariant every day in candidates {
-      departures.has(day.journey.departure) and covers(day, route)
-    }
-
-    invariant every done in 0..i {
-      has_if_complete(candidates, trips[done], measured[done], route, now)
-    }
-
-    if trip.legs.size == route.size and trip.arrival() <= now and measured[i] is :current(taken) {
-      candidates.push(Sample { journey: trip, snapshot: taken })
+fn complete_days(
+  route: [Int],
+  trips: [Journey],
+  measured: [Measured],
+  now: Moment,
+) -> List<Sample> {
+  require measured.size == trips.size, trips.all(trip => trip.legs.size <= route.size)
+  claim every i, trip in trips { has_if_complete(result, trip, measured[i], route, now) }
+  claim every day in result {
+    day.journey.legs.size == route.size and any i, trip in trips {
+      trip == day.journey and measured[i] == :current(day.snapshot)
     }
   }
 
-  known = incidents.between(edit tx, route, earliest - reading.max_age, now)
-  normal.learn(calendar, departure, candidates, known)
+  var days = List<Sample>()
+  for i, trip in trips {
+    invariant every done in 0..i {
+      has_if_complete(days, trips[done], measured[done], route, now)
+    }
+
+    if trip.legs.size == route.size and trip.arrival() <= now and measured[i] is :current(taken) {
+      days.push(Sample { journey: trip, snapshot: taken })
+    }
+  }
+
+  days
+}
+
+// Finds the route's segments that could be judged as commutes on their own. That takes three
+// statements, where calling `standing_of` would take four for each segment.
+pub fn segments_apart(
+  edit tx: Tx,
+  calendar: Calendar,
+  route: [Int],
+  at: Moment,
+) -> Map<Int, Alone> {
+  claim if succeeds {
+    every id, alone in result {
+      reading.is_usable(alone.now, id, at) and is_learned_for(alone.usual, calendar, [id], at)
+    }
+  }
+
+  // A segment with a current reading is only left out if too few of its days were ordinary.
+  claim if succeeds and not calendar.similar_departures(at).is_empty() {
+    any readings.current(_, asked, moment) returned current {
+      asked == route
+        and moment == at
+        and every each in current { was_tried(each.segment_id, result) }
+    }
+  }
+
+  var found = Map<Int, Alone>()
+  current = readings.current(edit tx, route, at)
+  if current.is_empty() { return found }
+
+  now = Clock.now()
+  departures = calendar.similar_departures(at)
+  earliest = departures.min() else return found
+  ids = current.map(each => each.segment_id)
+  pasts = readings.past_apart(edit tx, ids, departures)
+  known = incidents.between(edit tx, ids, earliest - reading.max_age, now)
+  for i, past in pasts {
+    invariant every done in current[..i] { was_tried(done.segment_id, found) }
+
+    days = complete_days([ids[i]], past.trips, past.measured, now)
+    usual = normal.learn(calendar, at, days, known) else continue
+    found[ids[i]] = Alone { now: current[i], usual }
+  }
+
+  found
 }
 
 // What's known about a route at one moment. `stale` has the segments with no current reading.
@@ -91,6 +148,14 @@ pub spec fn is_learned_for(
     calendar.similar_departures(departure).has(day.journey.departure)
       and covers(day, route)
       and (calendar.kind_at(departure) is not :working or normal.avoids_holidays(day, calendar))
+  }
+}
+
+spec fn was_tried(segment_id: Int, found: Map<Int, Alone>) -> Bool {
+  found.has(segment_id) or any complete_days(route, _, _, _) returned days {
+    route == [segment_id] and any normal.learn(_, _, offered, _) returned learned {
+      offered == days and learned is none
+    }
   }
 }
 

@@ -103,3 +103,55 @@ pub fn measure(edit tx: Tx, route: [Int], moments: [Moment]) -> List<Measured> {
     snapshot.measure(route, moments[i], found[i * route.size..(i + 1) * route.size])
   })
 }
+
+// Returns the current reading of each of these segments that has one.
+pub fn current(edit tx: Tx, segment_ids: [Int], at: Moment) -> List<Reading> {
+  claim if succeeds {
+    every each in result { 0s <= at - each.observed_at <= 10m }
+  }
+
+  latest(edit tx, segment_ids.map(segment_id => (segment_id, at)))
+    .filter_map(found => found)
+    .filter(found => found.is_current(at))
+}
+
+// What `rebuild` and `measure` return for one route.
+pub data Past { trips: List<Journey>, measured: List<Measured> }
+
+pub spec fn Past.is_of(self, route: [Int], departures: [Moment]) -> Bool {
+  @trips.size == departures.size
+    and @measured.size == departures.size
+    and (every i, trip in @trips {
+      trip.departure == departures[i] and journey.starts_along(trip, route)
+    })
+    and every i, measured in @measured {
+      if measured is :current(taken) { taken.is_of(route, departures[i]) }
+    }
+}
+
+// Rebuilds and measures each of these segments as a route on its own, all in one statement.
+pub fn past_apart(edit tx: Tx, segment_ids: [Int], departures: [Moment]) -> List<Past> {
+  claim if succeeds {
+    result.size == segment_ids.size
+      and every i, past in result { past.is_of([segment_ids[i]], departures) }
+  }
+
+  found = latest(edit tx, segment_ids.flat_map(id => departures.map(moment => (id, moment))))
+  days = departures.size
+  List.filled_by(segment_ids.size, i => {
+    past_alone(segment_ids[i], departures, found[i * days..(i + 1) * days])
+  })
+}
+
+// A driver enters the only segment at the departure, so the journey and the snapshot share a
+// reading.
+fn past_alone(segment_id: Int, departures: [Moment], found: [Reading?]) -> Past {
+  claim result.is_of([segment_id], departures)
+
+  Past {
+    trips: journey.rebuild([segment_id], departures, (_, _) => copy found),
+    measured: List.filled_by(departures.size, i => {
+      snapshot.measure([segment_id], departures[i], [found[i]])
+    }),
+  }
+}

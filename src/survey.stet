@@ -6,6 +6,7 @@ import ./holidays
 import ./rules/calendar { Calendar }
 import ./rules/normal { Normal }
 import ./rules/range { Range }
+import ./rules/reading
 import ./rules/snapshot { Snapshot }
 import ./rules/trend { Trend }
 import ./rules/verdict { Verdict }
@@ -20,6 +21,7 @@ pub type Survey {
   pub readonly commutes: List<Commute>,
   pub readonly judged: Map<Int, Judged>,  // by the commute's id
   pub readonly unjudged: List<Unjudged>,
+  pub readonly jammed_apart: List<Int>,  // the segments that are jammed on unjudged commutes
 }
   // Each commute is either judged, or named once as unjudged.
   claim every commute in @commutes {
@@ -45,8 +47,13 @@ pub fn of_all(edit tx: Tx, at: Moment) -> Survey {
     every commute in result.commutes { is_as_found(commute, at, result.judged, result.unjudged) }
   }
 
+  claim if succeeds {
+    are_jammed_on(result.jammed_apart, unjudged_routes(result.commutes, result.judged), at)
+  }
+
   // Each range is learned with the holidays that were found.
   claim before history.standing_of(_, used, _, _) { holidays.station_calendar returned used }
+  claim before history.segments_apart(_, used, _, _) { holidays.station_calendar returned used }
 
   all = commutes.all(edit tx)
   calendar = holidays.station_calendar(edit tx)
@@ -77,7 +84,28 @@ pub fn of_all(edit tx: Tx, at: Moment) -> Survey {
     }
   }
 
-  Survey { at, commutes: all, judged, unjudged }
+  routes = all.filter(commute => not judged.has(commute.id)).map(commute => commute.segment_ids)
+  Survey {
+    at,
+    commutes: all,
+    judged,
+    unjudged,
+    jammed_apart: jammed_on(edit tx, calendar, routes, at),
+  }
+}
+
+// A commute that can't be judged may be the only one that drives the middle of a queue.
+fn jammed_on(edit tx: Tx, calendar: Calendar, routes: [List<Int>], at: Moment) -> List<Int> {
+  claim if succeeds { are_jammed_on(result, routes, at) }
+
+  var ids = List<Int>()
+  for i, route in routes {
+    invariant are_jammed_on(ids, routes[..i], at)
+
+    ids.append(verdict.jammed_apart(route, history.segments_apart(edit tx, calendar, route, at)))
+  }
+
+  ids
 }
 
 fn judge(
@@ -117,6 +145,29 @@ fn judge(
   }
 
   Judged { commute, now, normal: usual.journeys, verdict: found, trend: direction }
+}
+
+spec fn unjudged_routes(all: [Commute], judged: Map<Int, Judged>) -> [List<Int>] {
+  all.filter(commute => not judged.has(commute.id)).map(commute => commute.segment_ids)
+}
+
+// `ids` has all that's jammed on these routes and no more, and each has a current reading.
+spec fn are_jammed_on(ids: [Int], routes: [List<Int>], at: Moment) -> Bool {
+  (every route in routes {
+    any history.segments_apart(_, _, asked, moment) returned known {
+      asked == route and moment == at and every id: Int {
+        if verdict.is_jammed_apart(id, route, known) { ids.has(id) }
+      }
+    }
+  })
+    and every id in ids {
+      any history.segments_apart(_, _, asked, _) returned known {
+        routes.has(asked)
+          and verdict.is_jammed_apart(id, asked, known)
+          and known.get(id) is some(alone)
+          and reading.is_usable(alone.now, id, at)
+      }
+    }
 }
 
 // A commute is judged whenever it can be, and otherwise the reason is the true one.

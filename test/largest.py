@@ -78,6 +78,21 @@ def run(pool):
         assert [len(entry["also_delayed"]) for entry in bulletin["delays"]] == [COMMUTES - 1]
     assert len(call("GET", "/commutes?limit=200")["items"]) == COMMUTES
 
+    # Endless roadworks leave all but the first commute unjudged. That's the slowest way, since each
+    # one's whole history is read first. The rest of their segments stay in the jam.
+    closed = [route[-1] for route in routes[1:]]
+    began = time.monotonic()
+    whole_jam = call("GET", "/delays")["delays"][0]["jam_segment_ids"]
+    judged_seconds = time.monotonic() - began
+    for id in closed:
+        call("POST", "/incidents", {"segment_id": id, "description": "Roadworks", "starts_at": "2000-01-01T00:00:00Z"})
+
+    began = time.monotonic()
+    bulletin = timed("the list, nearly all unjudged", lambda: call("GET", "/delays"))
+    assert time.monotonic() - began < 3 * judged_seconds, judged_seconds
+    assert len(bulletin["unjudged"]) == COMMUTES - 1
+    assert [entry["jam_segment_ids"] for entry in bulletin["delays"]] == [sorted(set(whole_jam) - set(closed))]
+
 
 settings = {**os.environ, "ADMIN_TOKEN": TOKEN, "TIME_ZONE": "UTC"}
 with open("server.log", "w") as log:

@@ -1,6 +1,7 @@
 // Decides whether a route's current time is unusual enough to mention, and which segment to blame.
 import ./normal { Normal }
 import ./range { Range }
+import ./reading { Reading }
 import ./snapshot { Snapshot }
 
 pub data Verdict {
@@ -79,6 +80,40 @@ pub fn judge(now: Snapshot, normal: Normal) -> Verdict {
   }
 }
 
+// A segment's current reading, and what would be normal for it as a commute on its own.
+pub data Alone { now: Reading, usual: Normal }
+
+// Returns what's jammed on a route that can't be judged, where nothing is blamed. A segment that
+// isn't in `known` is neither jammed nor slow, so no queue crosses it.
+pub fn jammed_apart(route: [Int], known: Map<Int, Alone>) -> List<Int> {
+  claim every id in result {
+    any _, alone in known { alone.now.segment_id == id }
+  }
+
+  claim every id: Int { result.has(id) == is_jammed_apart(id, route, known) }
+
+  parts = route.split_where(id => not known.has(id))
+  var ids = List<Int>()
+  for at, part in parts {
+    invariant every id: Int {
+      ids.has(id) == any done in parts[..at] { is_jammed_in(id, done, known) }
+    }
+
+    ids.append(jammed_in(part, known))
+  }
+
+  ids
+}
+
+fn jammed_in(part: [Int], known: Map<Int, Alone>) -> List<Int> {
+  claim every id: Int { result.has(id) == is_jammed_in(id, part, known) }
+  claim every id in result {
+    any _, alone in known { alone.now.segment_id == id }
+  }
+
+  find_jammed(part.filter_map(id => known.get(id)?.compare()), none)
+}
+
 // A segment's current time, beside its own range for this time of day.
 data Comparison { id: Int, seconds: Int, usual: Range }
 
@@ -95,6 +130,14 @@ fn compare_segments(now: Snapshot, normal: Normal) -> List<Comparison> {
     seconds: now.readings[i].seconds,
     usual: Range.of(normal.samples.map(sample => sample.snapshot.readings[i].seconds)),
   })
+}
+
+fn Alone.compare(self) -> Comparison {
+  claim result.id == @now.segment_id
+    and result.seconds == @now.seconds
+    and result.usual == @usual.snapshots
+
+  Comparison { id: @now.segment_id, seconds: @now.seconds, usual: @usual.snapshots }
 }
 
 // Returns the position of the segment that's most responsible.
@@ -249,6 +292,15 @@ proof fn weight_has_a_cause(road: [Comparison], weights: [Int], at: Int) {
       }
     }
   }
+}
+
+pub spec fn is_jammed_apart(id: Int, route: [Int], known: Map<Int, Alone>) -> Bool {
+  any part in route.split_where(each => not known.has(each)) { is_jammed_in(id, part, known) }
+}
+
+spec fn is_jammed_in(id: Int, part: [Int], known: Map<Int, Alone>) -> Bool {
+  road = part.filter_map(each => known.get(each)?.compare())
+  any i, segment in road { segment.id == id and is_queued(road, none, i) }
 }
 
 // `ids` has each segment that's in a queue, and no other.
