@@ -1064,7 +1064,20 @@ test "both ends of a slow stretch have to be jammed on its own commute" {
   })
 }
 
-test "the trend leaves out a slow stretch that's only jammed on another commute" {
+test "a jam is easing if its lead's time through all of it has fallen" {
+  with_server(() => {
+    (hill, ramp) = (add_steady_road("Hill", 300), add_steady_road("Ramp", 700))
+    bridge = add_steady_road("Bridge", 450, usual: 400, worst: 600)
+    _ = add_commute("Harbor", [hill, ramp, bridge])
+    _ = add_commute("Midtown", [ramp, bridge, add_steady_road("Plaza", 200)])
+    set_earlier(ramp, 640)
+    set_earlier(bridge, 650)
+    expect places() == ["Harbor 650, Midtown 550 at Ramp: Hill Ramp Bridge Plaza"]
+    expect first_trend() == "easing"
+  })
+}
+
+test "the trend counts a slow stretch that's only jammed on another commute" {
   with_server(() => {
     (ramp, bridge, plaza) = add_crossing()
     exit = add_steady_road("Exit", 900)
@@ -1072,7 +1085,12 @@ test "the trend leaves out a slow stretch that's only jammed on another commute"
     _ = add_commute("Midtown", [bridge, plaza, exit])
     set_earlier(bridge, 440)
     expect places() == ["Midtown 1320, Harbor 1120 at Exit: Ramp Bridge Plaza Exit"]
-    expect first_trend() == "steady"
+    expect first_trend() == "worsening"
+
+    set_earlier(bridge, 670)
+    set_now(bridge, 440)
+    set_earlier(exit, 820)
+    expect first_trend() == "easing"
   })
 }
 
@@ -1202,19 +1220,6 @@ test "wherever a sensor falls silent outside a queue, the queue keeps its one pl
 // ## Open questions
 // These show what happens today in the cases at the top of NOTES.md. The owner's answers may change
 // them.
-
-test "a queue that's easing in another commute's slow stretch can be called worsening" {
-  with_server(() => {
-    (ramp, bridge, plaza) = add_crossing()
-    exit = add_steady_road("Exit", 900)
-    _ = add_commute("Harbor", [ramp, bridge, plaza])
-    _ = add_commute("Midtown", [bridge, plaza, exit])
-    set_earlier(bridge, 670)
-    set_now(bridge, 440)
-    set_earlier(exit, 820)
-    expect first_trend() == "worsening"
-  })
-}
 
 test "a new token for the first account doesn't end the one in ADMIN_TOKEN" {
   with_server(() => {
