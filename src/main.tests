@@ -1094,6 +1094,25 @@ test "the trend counts a slow stretch that's only jammed on another commute" {
   })
 }
 
+test "the trend has each part of a jam that its lead drives, and what joins them, but no more" {
+  with_server(() => {
+    names = ["Ramp", "Gap", "Plaza", "Exit", "Main Street", "Tunnel"]
+    now: List<Seconds> = [700, 100, 600, 100, 100, 300]
+    route = List.filled_by(6, i => add_steady_road(names[i], now[i]))
+    _ = add_commute("Harbor", route)
+    _ = add_commute("Bypass", [route[0], route[2]])
+    expect places() == ["Harbor 1300, Bypass 1100 at Ramp: Ramp Plaza"]
+
+    // Each segment in turn was 300 seconds worse. While Exit is clear, it parts the last two from
+    // the jam.
+    for i, expected in ["easing", "easing", "easing", "easing", "steady", "steady"] {
+      set_earlier(route[i], now[i] + 300)
+      expect first_trend() == expected
+      set_earlier(route[i], now[i])
+    }
+  })
+}
+
 test "the usual bottleneck alone isn't on the list" {
   with_server(() => {
     (ramp, bridge, plaza) = add_harbor_and_midtown()
@@ -1327,6 +1346,11 @@ test "the replies agree with a plain model, where suburbs share a highway" {
 test "the replies agree with a plain model, where sensors are silent or new" {
   set_time_limit(5m)
   expect_as_modeled(model.random_outage(u64(each(0..40))))
+}
+
+test "the replies agree with a plain model, where commutes leave a road and rejoin it" {
+  set_time_limit(5m)
+  expect_as_modeled(model.random_detours(u64(each(0..40))))
 }
 
 // ## Every route

@@ -188,6 +188,30 @@ pub fn random_outage(seed: u64) -> City {
   city
 }
 
+// A corridor with a clear segment in its middle, which every commute but the first goes around. So
+// one jam reaches the first in two places.
+pub fn random_detours(seed: u64) -> City {
+  var rng = random.new(~seed)
+  var city = random_corridor(seed)
+  clear = 2 + rng.below(segment_count - 2)
+  for (segment, seconds) in [
+    (clear - 1, 600),
+    (clear, 100),
+    (clear + 1, 220 + 200 * rng.below(3)),
+  ] {
+    city.measurements.push(Measurement { segment, at: nine_o_clock - 65, seconds })
+    earlier = max(100, seconds + [-100, 0, 100][rng.below(3)])
+    city.measurements.push(Measurement { segment, at: quarter_to_nine - 65, seconds: earlier })
+  }
+
+  city.routes[1] = [clear - 1, clear, clear + 1]
+  for edit route in city.routes[1..] {
+    if route.size > 1 { route.retain(segment => segment != clear) }
+  }
+
+  city
+}
+
 pub fn City.last_segment(self) -> Int {
   max(segment_count, @routes.flat_map(route => route).max() else panic("a city has a route"))
 }
@@ -317,25 +341,30 @@ fn City.jammed_apart(self, route: [Int]) -> Set<Int> {
   with_stretches(route, ends, slow)
 }
 
-// Walks each way from the culprit, for as long as the road is jammed or was.
-fn City.trend(self, route: [Int], now: [Int], days: [PastDay]) -> Str {
+// Walks each way from each of the place's segments, for as long as the road is jammed or was.
+fn City.trend(self, route: [Int], place: [Int]) -> Str {
+  now = @shown(route, nine_o_clock) else panic("a place's lead has been judged")
   earlier = @shown(route, quarter_to_nine) else return "unknown"
-  found = examine(route, now, days)
-  days_then = @similar_days(route, quarter_to_nine)
+  (days, days_then) = (@similar_days(route), @similar_days(route, quarter_to_nine))
   found_then = examine(route, earlier, if days_then.size >= 5 { days_then } else { days })
-  jammed = found.jammed.union(found_then.jammed)
-  at = route.find(found.culprit) else panic("the culprit is on the route")
-  var start = at, end = at + 1
-  while start > 0 and jammed.has(route[start - 1]) { start -= 1 }
-  while end < route.size and jammed.has(route[end]) { end += 1 }
+  jammed = examine(route, now, days).jammed.union(found_then.jammed).union(Set.of(place))
 
-  (before, after) = (earlier[start..end].sum(), now[start..end].sum())
+  var queue = Set<Int>()
+  for at, segment in route {
+    if not place.has(segment) { continue }
+    var start = at, end = at + 1
+    while start > 0 and jammed.has(route[start - 1]) { start -= 1 }
+    while end < route.size and jammed.has(route[end]) { end += 1 }
+    for i in start..end { queue.add(i) }
+  }
+
+  (before, after) = (queue.keys().sum(i => earlier[i]), queue.keys().sum(i => now[i]))
   enough = max(30, before.ceil_div(20))
   if before - after >= enough { return "easing" }
   if after - before >= enough { "worsening" } else { "steady" }
 }
 
-data Late { commute: Int, seconds: Int, found: Finding, trend: Text }
+data Late { commute: Int, seconds: Int, found: Finding }
 
 // Returns a line for each place on the list, and then one for each commute that can't be judged.
 pub fn City.expected_lines(self) -> List<Text> {
@@ -357,9 +386,7 @@ pub fn City.expected_lines(self) -> List<Text> {
 
     found = examine(route, now, days)
     jammed.add_all(found.jammed)
-    if found.is_unusual {
-      late.push(Late { commute, seconds: now.sum(), found, trend: @trend(route, now, days) })
-    }
+    if found.is_unusual { late.push(Late { commute, seconds: now.sum(), found }) }
   }
 
   jam_of = @jam_numbers(jammed)
@@ -371,7 +398,8 @@ pub fn City.expected_lines(self) -> List<Text> {
       late.filter(other => jam_of[other.found.culprit] == jam_of[culprit]).map(o => o.commute)
     if sharing[0] == each.commute {
       jam = jammed.keys().filter(segment => jam_of[segment] == jam_of[culprit]).sorted()
-      lines.push("{sharing} at {culprit} in {jam}: {each.seconds} s, {delay} s late, {each.trend}")
+      trend = @trend(@routes[each.commute - 1], jam)
+      lines.push("{sharing} at {culprit} in {jam}: {each.seconds} s, {delay} s late, {trend}")
     }
   }
 
