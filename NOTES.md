@@ -1,10 +1,6 @@
 # Notes
 
 ## Open questions
-- **Should the trend count a slow stretch that's only jammed on another commute?** Today it doesn't.
-  The trend's queue is what's jammed on the leading commute, so if that commute starts or ends inside
-  the stretch, the stretch is in `jam_segment_ids` but not in the trend. Its time through the jam can
-  fall from 2,100 seconds to 1,950, and be called `worsening`.
 - **Should `/now` and `/delays` show the range that the time was held against?** Today their `normal` is
   the past journeys'. While a daily jam clears, the snapshots' range is higher, so a reply can give 1,800
   seconds, a typical 800 and a delay of 300.
@@ -54,7 +50,8 @@
 - A segment is jammed if it is on any commute, even where another commute's days would call it usual.
 - For the trend, what was jammed or slow 15 minutes ago is worked out from that snapshot alone, against
   the ranges and medians for that time of day. If it has too few days, the present time's stand in.
-- A commute that crosses two jams is listed under the one that has its most responsible segment.
+- A commute that crosses two jams is listed under the one that has its most responsible segment. The
+  other only counts in its trend if what was jammed on that commute 15 minutes ago joins them.
 - Of two equal delays, the older commute comes first. Of two segments that tie on weight and are
   equally far above their ranges, the one further above its median is responsible, and if they tie there
   too, the first on the route.

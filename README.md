@@ -97,7 +97,9 @@ Bodies are JSON, and times are RFC 3339 (in a query, write `+` as `%2B`).
   its most responsible segment.
 - **The trend** compares the leading commute's time through the queue with 15 minutes ago. It's
   `easing` or `worsening` if that moved by 30 seconds and a twentieth, `steady` if not, and `unknown`
-  if the commute had no snapshot then. That queue is what's jammed on that commute now, or was then.
+  if the commute had no snapshot then. That queue is every run on the commute, jammed now or then, that
+  has one of the place's `jam_segment_ids`. Those all count as jammed now, but what was jammed then is
+  worked out from that commute alone.
 
 ### Its limits
 
@@ -144,8 +146,8 @@ that return, so they don't rule out an error or a timeout.
 - The segment most responsible, and a commute's jammed segments, are just those that the rules above
   name: every slow stretch between two jammed segments, and no other. A segment that's within its range
   is never blamed while something on its commute weighs 30 seconds.
-- The trend follows its rule above, over just the queue around that segment, and never compares a
-  reading with itself. It's only `unknown` if no snapshot was found for 15 minutes ago. That snapshot
+- The trend follows its rule above, over just the runs that have the jam's segments, and never compares
+  a reading with itself. It's only `unknown` if no snapshot was found for 15 minutes ago. That snapshot
   is judged by the range for its own time of day, if one was found.
 
 **The list that `/delays` returns**
@@ -160,7 +162,7 @@ that return, so they don't rule out an error or a timeout.
   is in two places, and two jams that no route joins never share one. That's a jam as it's defined
   above, with those limits, and not every queue that a driver would call one.
 - The worst comes first, among the places and within each, and the older commute breaks a tie. A
-  place has its leading commute's trend.
+  place has its leading commute's trend in that jam.
 
 **Roles**
 - Just feeders and the admin are let in as a feeder, and just producers and the admin as a producer.

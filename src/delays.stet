@@ -150,7 +150,7 @@ fn entry_for(edit tx: Tx, place: Place, found: Survey) -> Entry {
   Entry {
     commute: view_of(lead),
     segment: segments.find(edit tx, place.lead.culprit_id),
-    trend: lead.trend,
+    trend: trend.between(lead.earlier, lead.now, lead.verdict, jam_segment_ids),
     incidents: incidents.between(edit tx, jam_segment_ids, found.at, found.at),
     jam_segment_ids,
     also_delayed: place.others.map(delay => view_of(source_of(delay, found))),
@@ -180,15 +180,20 @@ spec fn is_list_for(entries: [Entry], found: Survey) -> Bool {
     }
 }
 
-// It has the whole jam around its lead's culprit and no more, and the trend of that lead.
+// It has the whole jam around its lead's culprit and no more, and that lead's trend in it.
 spec fn is_one_jam(entry: Entry, found: Survey) -> Bool {
   lead = found.judged.get(entry.commute.id) else return false
-  entry.trend == lead.trend
+  has_trend_of(entry, lead)
     and (every id in entry.jam_segment_ids { jammed_in(found).has(id) })
     and any queue: Set<Int> {
       entry.jam_segment_ids == queue.keys().sorted()
         and jam.is_jam_on(lead.verdict.culprit_id, queue, routes_in(found), jammed_in(found))
     }
+}
+
+spec fn has_trend_of(entry: Entry, lead: Judged) -> Bool {
+  trend.between(lead.earlier, lead.now, lead.verdict, entry.jam_segment_ids) returns _
+    and entry.trend == trend.between(lead.earlier, lead.now, lead.verdict, entry.jam_segment_ids)
 }
 
 // Each is an unusual delay that this jam is to blame for. None is named twice, and the worst leads.

@@ -8,13 +8,20 @@ import ./rules/normal { Normal }
 import ./rules/range { Range }
 import ./rules/reading
 import ./rules/snapshot { Snapshot }
-import ./rules/trend { Trend }
+import ./rules/trend { Earlier }
 import ./rules/verdict { Verdict }
 
 pub type Reason = stale | too_little_history
 
 pub data Unjudged { id: Int, name: Text, reason: Reason }
-pub data Judged { commute: Commute, now: Snapshot, normal: Range, verdict: Verdict, trend: Trend }
+
+pub data Judged {
+  commute: Commute,
+  now: Snapshot,
+  normal: Range,
+  verdict: Verdict,
+  earlier: Earlier?,  // only looked up for an unusual delay
+}
 
 pub type Survey {
   pub readonly at: Moment,
@@ -122,11 +129,9 @@ fn judge(
   claim if succeeds and result.verdict.is_unusual {
     any history.standing_of(_, days, route, at) returned standing {
       days == calendar and route == commute.segment_ids and at == now.at - 15m and match standing {
-        :known(earlier, then) => result.trend == trend.between(earlier, now, then, result.verdict)
-        :too_little_history(earlier) => {
-          result.trend == trend.between(earlier, now, usual, result.verdict)
-        }
-        :stale(_) => result.trend is :unknown
+        :known(taken, then) => is_earlier(result.earlier, taken, then)
+        :too_little_history(taken) => is_earlier(result.earlier, taken, usual)
+        :stale(_) => result.earlier is none
       }
     }
   }
@@ -134,17 +139,28 @@ fn judge(
   found = verdict.judge(now, usual)
 
   // A trend costs a second range, and only an unusual delay's is shown.
-  direction = if not found.is_unusual {
-    Trend.unknown
+  earlier: Earlier? = if not found.is_unusual {
+    none
   } else {
     match history.standing_of(edit tx, calendar, commute.segment_ids, now.at - trend.look_back) {
-      :known(earlier, usual_then) => trend.between(earlier, now, usual_then, found)
-      :too_little_history(earlier) => trend.between(earlier, now, usual, found)
-      :stale(_) => Trend.unknown
+      :known(taken, usual_then) => judge_earlier(taken, usual_then)
+      :too_little_history(taken) => judge_earlier(taken, usual)
+      :stale(_) => none
     }
   }
 
-  Judged { commute, now, normal: usual.journeys, verdict: found, trend: direction }
+  Judged { commute, now, normal: usual.journeys, verdict: found, earlier }
+}
+
+fn judge_earlier(taken: Snapshot, usual: Normal) -> Earlier {
+  Earlier { taken, jammed_ids: verdict.judge(taken, usual).jammed_ids }
+}
+
+spec fn is_earlier(found: Earlier?, taken: Snapshot, usual: Normal) -> Bool {
+  found is some(earlier)
+    and earlier.taken == taken
+    and verdict.judge(taken, usual) returns _
+    and earlier.jammed_ids == verdict.judge(taken, usual).jammed_ids
 }
 
 spec fn unjudged_routes(all: [Commute], judged: Map<Int, Judged>) -> [List<Int>] {

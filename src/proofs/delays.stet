@@ -36,7 +36,7 @@ spec fn is_place_for(place: Place, found: Survey) -> Bool {
 spec fn presents(entry: Entry, place: Place, found: Survey) -> Bool {
   entry.jam_segment_ids == place.segment_ids.keys().sorted()
     and found.judged.get(place.lead.commute_id) is some(lead)
-    and entry.trend == lead.trend
+    and has_trend_of(entry, lead)
     and entry.named().size == place.named().size
     and every i, delay in place.named() {
       found.judged.get(delay.commute_id) is some(judged) and shows(entry.named()[i], judged)

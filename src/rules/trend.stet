@@ -1,7 +1,6 @@
 // Says whether the jam behind a delay is easing.
 import json { Json }
 import ./jam
-import ./normal { Normal }
 import ./snapshot { Snapshot }
 import ./verdict { Verdict }
 
@@ -16,23 +15,47 @@ pub proof fn no_reading_is_compared_with_itself(earlier: Snapshot, now: Snapshot
   claim every each in earlier.readings { not now.readings.has(each) }
 }
 
-// Compares a route's snapshots over the queue around its culprit, so that other traffic on the
-// route doesn't count. What was jammed in the earlier one is judged by `usual_then`.
-pub fn between(earlier: Snapshot, now: Snapshot, usual_then: Normal, judged: Verdict) -> Trend {
-  spec watched = queue_of(earlier, now, usual_then, judged)
-  claim describes(result, time_through(watched, earlier), time_through(watched, now))
+// A route's snapshot a quarter of an hour ago, and what its own verdict had as jammed then.
+pub data Earlier { taken: Snapshot, jammed_ids: List<Int> }
 
-  queue = queue_of(earlier, now, usual_then, judged)
-  of_change(seconds_in(queue, earlier), seconds_in(queue, now))
+// Compares a route's snapshots over the queue that it shares with a place's jam, so that other
+// traffic on the route doesn't count.
+pub fn between(earlier: Earlier?, now: Snapshot, judged: Verdict, jam_ids: [Int]) -> Trend {
+  claim if earlier is some(then) {
+    watched = queue_of(then, now, judged, jam_ids)
+    describes(result, time_through(watched, then.taken), time_through(watched, now))
+  } else {
+    result is :unknown
+  }
+
+  before = earlier else return :unknown
+  queue = queue_of(before, now, judged, jam_ids)
+  of_change(seconds_in(queue, before.taken), seconds_in(queue, now))
 }
 
 // A queue often eases by getting shorter, so it's taken as long as it has been.
-fn queue_of(earlier: Snapshot, now: Snapshot, usual_then: Normal, judged: Verdict) -> Set<Int> {
-  spec ever_jammed = judged.jammed_ids + verdict.judge(earlier, usual_then).jammed_ids
-  claim jam.is_jam_on(judged.culprit_id, result, [now.route()], ever_jammed)
+fn queue_of(earlier: Earlier, now: Snapshot, judged: Verdict, jam_ids: [Int]) -> Set<Int> {
+  spec driven = now.route()
+  spec ever_jammed = jam_ids + judged.jammed_ids + earlier.jammed_ids
 
-  jammed = judged.jammed_ids + verdict.judge(earlier, usual_then).jammed_ids
-  jam.around(judged.culprit_id, jam.links_on([now.route()], jammed))
+  // It's each whole run that has one of the jam's segments, and no more.
+  claim covers_jam(result, jam_ids, driven, ever_jammed)
+  claim every other: Set<Int> {
+    if covers_jam(other, jam_ids, driven, ever_jammed) {
+      every id in result { other.has(id) }
+    }
+  }
+
+  route = now.route()
+  links = jam.links_on([route], jam_ids + judged.jammed_ids + earlier.jammed_ids)
+  var queue = Set<Int>()
+  for id in route {
+    invariant jam.is_whole(queue, links)
+
+    if jam_ids.has(id) and not queue.has(id) { queue.add_all(jam.around(id, links)) }
+  }
+
+  queue
 }
 
 fn seconds_in(queue: Set<Int>, taken: Snapshot) -> Int {
@@ -48,6 +71,12 @@ fn of_change(before: Int, after: Int) -> Trend {
   change = (after - before).abs()
   if change < 30 or 20 * change < before { return :steady }
   if after < before { :easing } else { :worsening }
+}
+
+spec fn covers_jam(queue: Set<Int>, jam_ids: [Int], route: List<Int>, jammed: [Int]) -> Bool {
+  (every id in route {
+    if jam_ids.has(id) { queue.has(id) }
+  }) and jam.cuts_no_queue(queue, [route], jammed)
 }
 
 spec fn time_through(queue: Set<Int>, taken: Snapshot) -> Int {
