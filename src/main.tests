@@ -1236,6 +1236,36 @@ test "wherever a sensor falls silent outside a queue, the queue keeps its one pl
   })
 }
 
+// ## The figures that are read out
+
+test "while a daily jam clears, the typical time that's shown is the one that the delay is from" {
+  with_server(() => {
+    (ramp, plaza) =
+      (add_steady_road("Ramp", 400, 400, 400), add_steady_road("Plaza", 1400, 400, 400))
+    upload(List.filled_by(56, i => {
+      Reading { segment_id: plaza, observed_at: utc("2027-02-28 08:59") - i * 24h, seconds: 1100 }
+    }))
+
+    id = add_commute("Harbor", [ramp, plaza])
+    _ = add_commute("Midtown", [ramp, plaza])
+    now = admin().get("/commutes/{id}/now")
+    expect range_in(now) == [1500, 1500, 1500]
+    expect now.int_at("seconds") == 1800 and now.int_at("delay_seconds") == 300
+
+    list = admin().get("/delays")
+    for shown in ["delays.0.commute", "delays.0.also_delayed.0"] {
+      expect range_in(list, "{shown}.normal") == [1500, 1500, 1500]
+      expect ["seconds", "delay_seconds", "excess_seconds"].map(
+        name => list.int_at("{shown}.{name}")
+      ) == [1800, 300, 300]
+    }
+
+    normal = normal_at(id, "2027-03-01 09:00")
+    expect range_in(normal) == [800, 800, 800]
+    expect range_in(normal, "normal_snapshot") == [1500, 1500, 1500]
+  })
+}
+
 // ## Open questions
 // These show what happens today in the cases at the top of NOTES.md. The owner's answers may change
 // them.
