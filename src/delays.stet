@@ -67,6 +67,12 @@ fn list_delays(edit tx: Tx) -> Bulletin {
     }
   }
 
+  claim if succeeds {
+    every entry in result.delays {
+      every shown in entry.named() { adds_up(shown) }
+    }
+  }
+
   found = survey.of_all(edit tx, Clock.now())
   places = places_for(found)
   var entries = List<Entry>()
@@ -246,6 +252,12 @@ spec fn shows(shown: DelayedCommute, judged: Judged) -> Bool {
     and shown.normal.high_seconds == judged.normal.high
     and shown.delay_seconds == judged.verdict.delay_seconds
     and shown.excess_seconds == judged.verdict.excess_seconds
+}
+
+// A listener can do the sum.
+spec fn adds_up(shown: DelayedCommute) -> Bool {
+  shown.seconds - shown.normal.typical_seconds == shown.delay_seconds
+    and shown.seconds - shown.normal.high_seconds == shown.excess_seconds
 }
 
 spec fn Entry.named(self) -> [DelayedCommute] { [@commute] + @also_delayed }

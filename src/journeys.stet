@@ -176,6 +176,13 @@ fn show_now(_: SignedIn<Bearer>, edit tx: Tx, id: Int) -> NowView {
     }
   }
 
+  // A listener can do the sum.
+  claim if succeeds and result.delay_seconds is some(delay) {
+    result.seconds is some(seconds)
+      and result.normal is some(usual)
+      and seconds - usual.typical_seconds == delay
+  }
+
   // The range is learned with the holidays that were found.
   claim before history.standing_of(_, used, _, _) { holidays.station_calendar returned used }
 

@@ -1343,10 +1343,24 @@ fn normal_page(commute_id: Int) -> Text {
   "{range_in(normal)} and {range_in(normal, "normal_snapshot")} from {driven}"
 }
 
+// A listed commute's figures add up, and its range is the one on its own page.
+fn expect_figures_to_agree(shown: json.Node) {
+  usual = ["low", "typical", "high"].map(part => shown.at("normal").at("{part}_seconds").int())
+  expect shown.at("seconds").int() - usual[1] == shown.at("delay_seconds").int()
+  expect shown.at("seconds").int() - usual[2] == shown.at("excess_seconds").int()
+  expect range_in(admin().get("/commutes/{shown.at("id").int()}/now")) == usual
+}
+
 fn expect_as_modeled(city: City) {
   with_server(() => {
     enter_city(city)
-    expect lines_of(json.parse(admin().get("/delays").body)) == city.expected_lines()
+    list = json.parse(admin().get("/delays").body)
+    expect lines_of(list) == city.expected_lines()
+    for entry in list.at("delays").items() {
+      expect_figures_to_agree(entry.at("commute"))
+      for other in entry.at("also_delayed").items() { expect_figures_to_agree(other) }
+    }
+
     for index, route in city.routes {
       expect (now_page(index + 1), normal_page(index + 1)) == city.expected_pages(route)
     }

@@ -421,7 +421,8 @@ pub fn City.expected_pages(self, route: [Int]) -> (Text, Text) {
   if days.size < 5 { return ("too_little_history: {now.sum()} s", normal) }
   found = examine(route, now, days)
   status = if found.is_unusual { "unusual" } else { "usual" }
-  ("{status}: {now.sum()} s, {found.delay} s late, normally {range_of(driven)}", normal)
+  higher = List.filled_by(3, i => max(range_of(driven)[i], range_of(shown)[i]))
+  ("{status}: {now.sum()} s, {found.delay} s late, normally {higher}", normal)
 }
 
 fn range_of(values: [Int]) -> List<Int> { [10, 50, 90].map(percent => percentile(values, percent)) }
