@@ -1,9 +1,6 @@
 # Notes
 
 ## Open questions
-- **Should `/now` and `/delays` show the range that the time was held against?** Today their `normal` is
-  the past journeys'. While a daily jam clears, the snapshots' range is higher, so a reply can give 1,800
-  seconds, a typical 800 and a delay of 300.
 - **Should `POST /accounts/1/token` be refused?** Today it gives the first admin a second token. That
   doesn't end `ADMIN_TOKEN`, and changing `ADMIN_TOKEN` doesn't end it.
 
@@ -22,6 +19,8 @@
 7. Only feeders upload readings, and only producers define the roads, holidays and incidents. The
    admin may do either.
 8. No write is saved once its token has ended, even if its request began before.
+9. A shown time, less its shown typical time, is its shown delay. Less the shown top of its range, it's
+   its excess.
 
 ## Other rules
 - A current time is a snapshot, and not a forecast. So a delay that the coming rush hour would swamp

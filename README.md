@@ -74,8 +74,9 @@ Bodies are JSON, and times are RFC 3339 (in a query, write `+` as `%2B`).
   clock. The kinds are working days, Saturdays, and Sundays together with holidays. A day is left out
   if its journey or snapshot has a gap or met a known incident, and five days are needed.
 - **The normal range** is the 10th to the 90th percentile of those days' journeys, and the median is
-  typical. Their snapshots have a range too, and the current time is held against the higher top and
-  the higher median. `excess_seconds` is above that top, and `delay_seconds` is above that median.
+  typical. Their snapshots have a range too, and `/normal` shows both. The current time is held against
+  the higher of the two at each figure, which is the `normal` in `/now` and `/delays`. `excess_seconds`
+  is above its top, and `delay_seconds` is above its median.
 - **A delay is unusual** if its excess is at least 2 minutes, and a tenth of the typical time.
 - **A commute's queues** are its runs of jammed segments, as they are before any segment is blamed.
   Every other segment stands alone. Each queue or lone segment *weighs* the sum of its segments' seconds
@@ -138,7 +139,9 @@ that return, so they don't rule out an error or a timeout.
   entered, on a holiday. Of the similar days that are complete, a range leaves out just those, and the
   ones that met an incident that was found.
 - A range is exactly the 10th, 50th and 90th percentiles, for a commute and for each of its segments.
-- `/normal` shows the ranges and the days that were learned, and `/now` shows the journeys' range.
+- `/normal` shows the ranges and the days that were learned.
+- In `/now` and `/delays`, a time less its shown typical time is its shown delay, and less its shown top
+  is its excess. Each of the three figures shown is the higher of the journeys' and the snapshots'.
 
 **Judging a commute**
 - A time that was matched or exceeded on more than a tenth of the days in its range is never unusual,

@@ -200,7 +200,7 @@ fn show_now(_: SignedIn<Bearer>, edit tx: Tx, id: Int) -> NowView {
         at,
         status: if judged.is_unusual { :unusual } else { :usual },
         seconds: now.seconds,
-        normal: RangeView.of(normal.journeys),
+        normal: RangeView.of(normal.higher()),
         delay_seconds: judged.delay_seconds,
         segments: now.readings,
       }
@@ -217,7 +217,7 @@ spec fn is_status_of(view: NowView, standing: Standing) -> Bool {
       judged = verdict.judge(now, normal)
       view.status == (if judged.is_unusual { :unusual } else { :usual })
         and view.seconds == now.seconds
-        and view.normal == RangeView.of(normal.journeys)
+        and view.normal == RangeView.of(normal.higher())
         and view.delay_seconds == judged.delay_seconds
     }
   }

@@ -38,6 +38,11 @@ pub type Survey {
   claim every _, each in @judged {
     if each.verdict.is_unusual { each.verdict.jammed_ids.has(each.verdict.culprit_id) }
   }
+  // A delay and an excess are measured from the range that's kept beside them.
+  claim every _, each in @judged {
+    each.now.seconds - each.normal.typical == each.verdict.delay_seconds
+      and each.now.seconds - each.normal.high == each.verdict.excess_seconds
+  }
   // A commute is only judged on a current reading for each of its segments.
   claim every id, each in @judged {
     each.commute.id == id
@@ -149,7 +154,7 @@ fn judge(
     }
   }
 
-  Judged { commute, now, normal: usual.journeys, verdict: found, earlier }
+  Judged { commute, now, normal: usual.higher(), verdict: found, earlier }
 }
 
 fn judge_earlier(taken: Snapshot, usual: Normal) -> Earlier {
@@ -210,7 +215,7 @@ spec fn is_as_found(
 spec fn is_verdict_on(found: Judged, commute: Commute, now: Snapshot, usual: Normal) -> Bool {
   found.commute == commute
     and found.now == now
-    and found.normal == usual.journeys
+    and found.normal == usual.higher()
     and verdict.judge(now, usual) returns _
     and found.verdict == verdict.judge(now, usual)
 }

@@ -24,6 +24,21 @@ pub type Normal {
   claim 10 * @samples.count(sample => sample.journey.seconds > @journeys.high) <= @samples.size
   claim 10 * @samples.count(sample => sample.snapshot.seconds > @snapshots.high) <= @samples.size
 
+// The range that a current time is held against, and shown beside. As a daily jam clears, every
+// snapshot is longer than the drive turns out to be, so the past drives alone would put that jam on
+// air each morning.
+pub fn Normal.higher(self) -> Range {
+  claim is_higher(result.low, @journeys.low, @snapshots.low)
+    and is_higher(result.typical, @journeys.typical, @snapshots.typical)
+    and is_higher(result.high, @journeys.high, @snapshots.high)
+
+  Range {
+    low: max(@journeys.low, @snapshots.low),
+    typical: max(@journeys.typical, @snapshots.typical),
+    high: max(@journeys.high, @snapshots.high),
+  }
+}
+
 // Returns none if too few of the candidates were ordinary days.
 pub fn learn(
   calendar: Calendar,
@@ -81,6 +96,10 @@ fn Sample.met(self, incident: Incident) -> Bool {
     or @snapshot.readings.any(each => {
       incident.affects(each.segment_id, each.observed_at, each.observed_at)
     })
+}
+
+spec fn is_higher(figure: Int, one: Int, other: Int) -> Bool {
+  figure >= one and figure >= other and (figure == one or figure == other)
 }
 
 pub spec fn avoids_holidays(sample: Sample, calendar: Calendar) -> Bool {

@@ -53,10 +53,8 @@ pub fn judge(now: Snapshot, normal: Normal) -> Verdict {
       and 10 * days.count(day => day.snapshot.seconds >= now.seconds) <= days.size
   }
 
-  // As a daily jam clears, every snapshot is longer than the drive turns out to be. Comparing with
-  // the past drives alone would put that jam on air each morning.
-  typical = max(normal.journeys.typical, normal.snapshots.typical)
-  excess_seconds = now.seconds - max(normal.journeys.high, normal.snapshots.high)
+  Range { typical, high, .. } = normal.higher()
+  excess_seconds = now.seconds - high
   is_unusual = excess_seconds >= min_excess_seconds and 10 * excess_seconds >= typical
 
   // A day that was this bad was above its range, and few days are.

@@ -60,6 +60,15 @@ test "a daily jam isn't unusual just because it clears before a driver reaches i
   }
 }
 
+test "each figure of the range is the higher of the journeys' and the snapshots'" {
+  days = [(100, 150), (300, 200), (300, 200), (300, 200), (400, 500)].map(
+    ((shown, driven)) => day_of(shown: [shown], driven: [driven])
+  )
+  calendar = Calendar { zone: Zone.new_utc(), holidays: Set() }
+  usual = normal.learn(calendar, start, days, []) else panic("there are enough")
+  expect usual.higher() == Range { low: 150, typical: 300, high: 500 }
+}
+
 test "the culprit is the segment that's unusual, and not the one that's often slow" {
   days = steady(6, [300, 100]) + steady(4, [1500, 100])
   expect verdict_on([1540, 500], days) == Verdict {
