@@ -92,6 +92,40 @@ test "only the admin hands out tokens, and a new token ends the last one" {
   })
 }
 
+test "the first account is issued no token" {
+  with_server(() => {
+    (deputy, reporter) = (hire(:admin), hire(:reporter))
+    expect [admin(), deputy, reporter].map(client => client.post("/accounts/1/token", "").status())
+      == [409, 409, 403]
+    expect test_db.rows("select id from account where id = 1 and token_hash is null").size == 1
+    expect admin().get("/delays").status() == 200
+  })
+}
+
+// Leaves the database as an earlier version could have, with a token stored for the first account.
+// Each account's token is "the token of" and its name.
+fn with_old_tokens(scene: fn()) {
+  staff: Sql = """
+    insert into account (name, role) values
+      ('deputy', 'admin'), ('producer', 'producer'), ('feeder', 'feeder'), ('reporter', 'reporter')
+    """
+  tokens: Sql =
+    "update account set token_hash = sha256(convert_to('the token of ' || name, 'UTF8'))"
+  with_server_in("UTC", inserts: [staff, tokens], scene)
+}
+
+fn holder_of_old_token(name: Str) -> TestClient { with_token("old {name}", "the token of {name}") }
+
+test "a token that the first account was once issued has ended, and no other has" {
+  with_old_tokens(() => {
+    names = ["admin", "deputy", "producer", "feeder", "reporter"]
+    expect names.map(name => holder_of_old_token(name).get("/delays").status())
+      == [401, 200, 200, 200, 200]
+    expect holder_of_old_token("admin").post("/accounts/2/token", "").status() == 401
+    expect admin().get("/delays").status() == 200
+  })
+}
+
 // The admin replaces the account's token while this request's body is still arriving.
 fn status_if_token_ends(account_id: Int, method: Str, path: Str, body: Str) -> Int {
   token = admin().post("/accounts/{account_id}/token", "").text_at("token")
@@ -1263,17 +1297,6 @@ test "while a daily jam clears, the typical time that's shown is the one that th
     normal = normal_at(id, "2027-03-01 09:00")
     expect range_in(normal) == [800, 800, 800]
     expect range_in(normal, "normal_snapshot") == [1500, 1500, 1500]
-  })
-}
-
-// ## Open questions
-// These show what happens today in the cases at the top of NOTES.md. The owner's answers may change
-// them.
-
-test "a new token for the first account doesn't end the one in ADMIN_TOKEN" {
-  with_server(() => {
-    issued = with_token("admin", admin().post("/accounts/1/token", "").text_at("token"))
-    expect [admin(), issued].map(client => client.get("/segments").status()) == [200, 200]
   })
 }
 
