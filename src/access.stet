@@ -21,6 +21,8 @@ const admin_id = 1
 
 // Whoever sent a token. The one in the ADMIN_TOKEN setting isn't stored, so it has no hash.
 pub type Bearer { account_id: Int, token_hash: [u8; 32]? }
+  // Only that one signs in as the first account, so changing the setting shuts out whoever had it.
+  claim (@account_id == admin_id) == (@token_hash is none)
 
 fn Bearer.account(self) -> Text { "{@account_id}" }
 
