@@ -1,8 +1,7 @@
 # Notes
 
 ## Open questions
-- **Should `POST /accounts/1/token` be refused?** Today it gives the first admin a second token. That
-  doesn't end `ADMIN_TOKEN`, and changing `ADMIN_TOKEN` doesn't end it.
+None.
 
 ## Rules that must always hold
 1. A journey's seconds equal the sum of its segments' seconds, and a past journey meets each segment
@@ -21,6 +20,7 @@
 8. No write is saved once its token has ended, even if its request began before.
 9. A shown time, less its shown typical time, is its shown delay. Less the shown top of its range, it's
    its excess.
+10. `ADMIN_TOKEN` is the only token that signs in as account 1.
 
 ## Other rules
 - A current time is a snapshot, and not a forecast. So a delay that the coming rush hour would swamp
@@ -46,7 +46,7 @@
 - When the clocks change, a day that skipped the departure's time is left out, and one that had it
   twice uses the first.
 - A past journey that has a gap or isn't over gets 409, and so does a range with too few days.
-- A segment is jammed if it is on any commute, even where another commute's days would call it usual.
+- A segment that's jammed on one commute joins jams on all, even if another's days would call it usual.
 - For the trend, what was jammed or slow 15 minutes ago is worked out from that snapshot alone, against
   the ranges and medians for that time of day. If it has too few days, the present time's stand in.
 - A commute that crosses two jams is listed under the one that has its most responsible segment. The

@@ -43,13 +43,14 @@ Once it's up, this gives a bridge six weeks of five-minute crossings, and then a
 ## Routes
 
 Send a token as `Authorization: Bearer …`. Every account may read, and the admin may do everything.
-`ADMIN_TOKEN` only ends when that setting is changed.
+`ADMIN_TOKEN` is account 1's only token, and only ends when that setting is changed. Other accounts
+keep their tokens when it does, including other admins.
 Bodies are JSON, and times are RFC 3339 (in a query, write `+` as `%2B`).
 
 | Who | Route | Body or reply |
 |-|-|-|
 | Admin | `POST /accounts` | `name`, and a `role` of `reporter`, `feeder`, `producer` or `admin` |
-| Admin | `POST /accounts/:id/token` | Replies with a new `token`, which ends the last one issued |
+| Admin | `POST /accounts/:id/token` | Replies with a new `token`, which ends the last one issued. Account 1 gets 409 |
 | Feeder | `POST /readings` | `readings`: up to 10,000 of `segment_id`, `observed_at`, `seconds` |
 | Producer | `POST /segments` | `name` |
 | Producer | `POST /commutes`, `PUT` or `DELETE /commutes/:id` | `name`, and `segment_ids` in driving order |
@@ -170,6 +171,7 @@ that return, so they don't rule out an error or a timeout.
 **Roles**
 - Just feeders and the admin are let in as a feeder, and just producers and the admin as a producer.
   Nobody is let in as either, or as the admin, until their token has been checked again.
+- No stored token signs in as account 1.
 
 **Where the proofs stop.** They can't see what a statement does, so it's only tested that the right
 commutes, readings, holidays, incidents and segments are found and passed to these rules, and that each
@@ -179,7 +181,8 @@ write changes the right rows. Also only tested:
 - a moment's local date and time
 - writing any reply as JSON
 - that lists take turns, and hold up no other request
-- signing in, that a write's check finds that its token has ended, and which role each route asks for
+- that account 1 is issued no token
+- the rest of signing in, that a write's check finds that its token has ended, and which role each route asks for
 
 **Checked at run time.** Each list checks that the database gave it no commute twice. The database
 refuses a reading outside 1 to 86,400 seconds, a route that repeats a segment, and an incident that

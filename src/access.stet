@@ -16,8 +16,8 @@ pub type Role = reporter | feeder | producer | admin
 pub Role is Json
 pub Role is Row
 
-// The first migration adds this account.
-const admin_id = 1
+// The first migration adds this account, whose only token is the ADMIN_TOKEN setting.
+pub const admin_id = 1
 
 // Whoever sent a token. The one in the ADMIN_TOKEN setting isn't stored, so it has no hash.
 pub type Bearer { account_id: Int, token_hash: [u8; 32]? }
@@ -43,7 +43,12 @@ pub fn sign_in(request: http.SignInRequest, admin_token: keys.Key) -> auth.SignI
 }
 
 fn find_bearer(take hash: [u8; 32]) -> auth.LookupResult<Bearer> {
+  claim if succeeds and result is :found(bearer, _) { bearer.token_hash == old hash }
+
   owner = Accounts.whole().find_by_token<TokenOwner>("token_hash", hash) else return :unknown
+
+  // The database may still hold one that an earlier version issued.
+  if owner.id == admin_id { return :unknown }
   :found(Bearer { account_id: owner.id, token_hash: hash }, Int(owner.role))
 }
 
