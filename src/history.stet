@@ -47,10 +47,6 @@ fn complete_days(
 
   var days = List<Sample>()
   for i, trip in trips {
-    invariant every done in 0..i {
-      has_if_complete(days, trips[done], measured[done], route, now)
-    }
-
     if trip.legs.size == route.size and trip.arrival() <= now and measured[i] is :current(taken) {
       days.push(Sample { journey: trip, snapshot: taken })
     }

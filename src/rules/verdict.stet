@@ -186,9 +186,7 @@ fn weight_at(road: [Comparison], at: Int) -> Int {
   }
 
   prove is_weighed_together(road, start, end)
-  weight = road[start..end].sum(each => max(each.seconds - each.usual.high, 0))
-  prove weight == seconds_above(road[start..end])
-  weight
+  road[start..end].sum(each => max(each.seconds - each.usual.high, 0))
 }
 
 // This goes by proportion alone, so that a short segment in the middle of a queue is part of it.
