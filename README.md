@@ -180,15 +180,18 @@ write changes the right rows. Also only tested:
 - that a segment of an unjudged commute is given every day and incident that it would have on its own
 - a moment's local date and time
 - writing any reply as JSON
-- that lists take turns, and hold up no other request
+- that lists take turns and hold up no other request, and what unjudged commutes cost
 - that account 1 is issued no token
-- the rest of signing in, that a write's check finds that its token has ended, and which role each route asks for
+- the rest of signing in, that a write's check finds that its token has ended, and which role each
+  route asks for
 
 **Checked at run time.** Each list checks that the database gave it no commute twice. The database
 refuses a reading outside 1 to 86,400 seconds, a route that repeats a segment, and an incident that
 doesn't end after it starts.
 
-The list with its trends, `/now` and `/normal` are compared with a plain model in 40 random cities, on
-40 random corridors with bottlenecks, and on 40 whose usual traffic is changing. test/largest.py runs
-200 commutes of 50 segments, whose list takes about 2 seconds with one reading a day. With one every five
-minutes around that hour it takes about 6, and about twice that if every commute is delayed.
+The list with its trends, `/now` and `/normal` are compared with a plain model in 240 random cities, with
+bottlenecks, changing traffic, shared highways, silent sensors and detours. test/largest.py runs 200
+commutes of 50 segments, whose list takes about 2 seconds with one reading a day. With one every five
+minutes around that hour it takes 3 to 6, and about twice that if every commute is delayed. A stale
+commute costs about half as much as a usual one, and one with a new segment about the same. One whose
+days were lost to an incident costs half as much again.

@@ -13,20 +13,25 @@ import ./rules/verdict { Alone }
 pub fn normal_for(edit tx: Tx, calendar: Calendar, route: [Int], departure: Moment) -> Normal? {
   claim if succeeds and result is some(usual) { is_learned_for(usual, calendar, route, departure) }
 
-  // It's learned from every complete day, and every incident that was found.
+  // It's learned from every complete day, and every incident that was found, unless too few days
+  // even have a snapshot.
   claim if succeeds and not calendar.similar_departures(departure).is_empty() {
-    any normal.learn(_, _, offered, given) returned learned {
-      learned == result
-        and incidents.between(segment_ids: route) returned given
-        and has_every_complete_day(offered, route, calendar.similar_departures(departure))
-    }
+    (result is none and has_too_few_snapshots(route, calendar.similar_departures(departure)))
+      or any normal.learn(_, _, offered, given) returned learned {
+        learned == result
+          and incidents.between(segment_ids: route) returned given
+          and has_every_complete_day(offered, route, calendar.similar_departures(departure))
+      }
   }
 
   now = Clock.now()
   departures = calendar.similar_departures(departure)
   earliest = departures.min() else return none
-  trips = readings.rebuild(edit tx, route, departures)
   measured = readings.measure(edit tx, route, departures)
+
+  // Giving up early saves about what a list then spends on `segments_apart`.
+  if measured.count(day => day is :current(_)) < normal.min_samples { return none }
+  trips = readings.rebuild(edit tx, route, departures)
   known = incidents.between(edit tx, route, earliest - reading.max_age, now)
   normal.learn(calendar, departure, complete_days(route, trips, measured, now), known)
 }
@@ -159,6 +164,12 @@ spec fn covers(day: Sample, route: [Int]) -> Bool {
   day.journey.legs.size == route.size
     and journey.starts_along(day.journey, route)
     and day.snapshot.is_of(route, day.journey.departure)
+}
+
+spec fn has_too_few_snapshots(route: [Int], departures: [Moment]) -> Bool {
+  any readings.measure(_, shown, moments) returned measured {
+    shown == route and moments == departures and measured.count(day => day is :current(_)) < 5
+  }
 }
 
 spec fn has_every_complete_day(days: [Sample], route: [Int], departures: [Moment]) -> Bool {

@@ -1270,6 +1270,30 @@ test "wherever a sensor falls silent outside a queue, the queue keeps its one pl
   })
 }
 
+// Here a list's time is that of its statements. test/largest.py has the real time.
+test "commutes that can't be judged don't make a list much slower" {
+  with_server(() => {
+    roads = List.filled_by(20, i => add_road("Road {i}", 10, 10))
+    ids = List.filled_by(4, number => add_commute("Commute {number}", roads))
+    set_peer("sql", :slow(20ms))
+    judged = time_of(() => admin().get("/delays"))
+
+    (silent, new_road, closed) =
+      (add_segment("Silent"), add_segment("New"), add_road("Shut", 10, 10))
+    set_now(new_road, 10)
+    expect admin().post("/incidents", incident_body(closed, "2026-01-01 08:00")).status() == 201
+    for last in [silent, new_road, closed] {
+      for number, id in ids {
+        body = commute_body("Commute {number}", roads[1..] + [last])
+        expect admin().put("/commutes/{id}", body).status() == 204
+      }
+
+      expect unjudged().size == ids.size
+      expect time_of(() => admin().get("/delays")) < judged + judged / 4
+    }
+  })
+}
+
 // ## The figures that are read out
 
 test "while a daily jam clears, the typical time that's shown is the one that the delay is from" {

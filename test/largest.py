@@ -40,6 +40,11 @@ def timed(label, work):
     return result
 
 
+def list_and_seconds():
+    began = time.monotonic()
+    return call("GET", "/delays"), time.monotonic() - began
+
+
 def upload(segments, at, seconds):
     readings = [{"segment_id": id, "observed_at": at.isoformat(), "seconds": seconds} for id in segments]
     assert call("POST", "/readings", {"readings": readings}) == {"saved": len(segments)}
@@ -81,17 +86,20 @@ def run(pool):
     # Endless roadworks leave all but the first commute unjudged. That's the slowest way, since each
     # one's whole history is read first. The rest of their segments stay in the jam.
     closed = [route[-1] for route in routes[1:]]
-    began = time.monotonic()
-    whole_jam = call("GET", "/delays")["delays"][0]["jam_segment_ids"]
-    judged_seconds = time.monotonic() - began
-    for id in closed:
-        call("POST", "/incidents", {"segment_id": id, "description": "Roadworks", "starts_at": "2000-01-01T00:00:00Z"})
-
-    began = time.monotonic()
-    bulletin = timed("the list, nearly all unjudged", lambda: call("GET", "/delays"))
-    assert time.monotonic() - began < 3 * judged_seconds, judged_seconds
+    roadworks = {"description": "Roadworks", "starts_at": "2000-01-01T00:00:00Z"}
+    judged, seconds_before = list_and_seconds()
+    incidents = [call("POST", "/incidents", {**roadworks, "segment_id": id})["id"] for id in closed]
+    bulletin, seconds = list_and_seconds()
+    print(f"the list, nearly all unjudged: {seconds:.1f} s", flush=True)
     assert len(bulletin["unjudged"]) == COMMUTES - 1
-    assert [entry["jam_segment_ids"] for entry in bulletin["delays"]] == [sorted(set(whole_jam) - set(closed))]
+    still_jammed = sorted(set(judged["delays"][0]["jam_segment_ids"]) - set(closed))
+    assert [entry["jam_segment_ids"] for entry in bulletin["delays"]] == [still_jammed]
+
+    # The machine's speed can change during a run, so the judged list is timed on both sides.
+    for id in incidents:
+        call("DELETE", f"/incidents/{id}")
+    _, seconds_after = list_and_seconds()
+    assert seconds < 3 * max(seconds_before, seconds_after), (seconds_before, seconds, seconds_after)
 
 
 settings = {**os.environ, "ADMIN_TOKEN": TOKEN, "TIME_ZONE": "UTC"}
