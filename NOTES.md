@@ -7,27 +7,34 @@ None.
 1. A journey's seconds equal the sum of its segments' seconds, and a past journey meets each segment
    as it was when the driver got there.
 2. Holidays never shape the normal range for working days.
-3. Stale readings never pass as current, and never make a segment jammed or slow.
+3. Stale readings never pass as current. A segment is *silent* while it has no current reading, or is
+   closed. What its readings say, today or on past days, changes nothing in `/now` or `/delays`.
 4. One jam shared by several commutes takes only one place on the list, even where it runs through a
-   bottleneck that's often slow, or a sensor elsewhere is silent, within the limits that README.md
+   bottleneck that's often slow or a segment that's silent, within the limits that README.md
    gives. Two queues that nothing joins keep a place each.
 5. A jam that happens every day is never on the list. It's only blamed for a delay if nothing on that
    commute weighs 30 seconds.
-6. An unusual delay is never lost, and a commute that can't be judged is never passed off as clear.
-   Such commutes don't make the list much slower.
+6. An unusual delay is never lost. A commute that can't be judged, or has a silent segment, is never
+   passed off as clear. Such commutes don't make the list much slower.
 7. Only feeders upload readings, and only producers define the roads, holidays and incidents. The
    admin may do either.
 8. No write is saved once its token has ended, even if its request began before.
 9. A shown time, less its shown typical time, is its shown delay. Less the shown top of its range, it's
    its excess.
 10. `ADMIN_TOKEN` is the only token that signs in as account 1.
+11. Part of a commute's time is never shown as the whole.
+12. Each closed segment is in exactly one closure, and a commute that drives it is never given a
+    current time.
 
 ## Other rules
 - A current time is a snapshot, and not a forecast. So a delay that the coming rush hour would swamp
   is listed late or not at all.
 - A Friday is compared with every working day, and not only with Fridays.
-- A known incident is named beside a delay, and never hides one. It keeps the journeys that met it out
-  of the range, so roadworks that should become the new normal shouldn't be entered as an incident.
+- A known incident is named beside a delay, and never hides one unless it closes a segment of that
+  commute. It keeps the journeys that met it out of the range, so roadworks that should become the new
+  normal shouldn't be entered as an incident.
+- `"closed": null` gets 400. Replacing an incident with no `closed` reopens its segment.
+- A segment is closed from the moment that its incident starts, and open at the moment that it ends.
 - A batch of readings is saved whole or not at all. A reading is 1 to 86,400 seconds, and may be dated
   at most a minute ahead of the server's clock. It isn't used until its time comes.
 - A later reading for the same segment and moment replaces the earlier one, whichever feeder sent it.
@@ -47,6 +54,9 @@ None.
   twice uses the first.
 - A past journey that has a gap or isn't over gets 409, and so does a range with too few days.
 - A segment that's jammed on one commute joins jams on all, even if another's days would call it usual.
+  So does a silent or closed one that's in a slow stretch on one commute.
+- A commute that's `usual_where_measured` has been judged, though it's in `unjudged`. So its segments
+  join jams by its measured part's days, and not by the days that each would have alone.
 - For the trend, what was jammed or slow 15 minutes ago is worked out from that snapshot alone, against
   the ranges and medians for that time of day. If it has too few days, the present time's stand in.
 - A commute that crosses two jams is listed under the one that has its most responsible segment. The
