@@ -66,5 +66,12 @@ pub Migrations is db.Schema {
         create index incident_by_segment on incident (segment_id, ends_at)
         """,
     ),
+    db.step(
+      "add_incident_closed",
+      """
+        alter table incident add column closed boolean not null default false;
+        create index closing_incident_by_end on incident (ends_at) where closed
+        """,
+    ),
   ]
 }

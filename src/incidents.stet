@@ -28,13 +28,16 @@ data Definition is Json {
   description: Description,
   starts_at: Timestamp,
   ends_at: Timestamp? = none,
+  closed: Bool = false,
 }
 
 fn add_incident(producer: Producer, edit tx: Tx, new: Definition) -> Created<Added> {
   validate(edit tx, new)
   Created(row.required(tx.execute_one<Added>("""
-    insert into {access.edit_incidents(producer)} (segment_id, description, starts_at, ends_at)
-    values ({new.segment_id}, {new.description}, {new.starts_at}, {new.ends_at}) returning id
+    insert into {access.edit_incidents(producer)}
+      (segment_id, description, starts_at, ends_at, closed)
+    values ({new.segment_id}, {new.description}, {new.starts_at}, {new.ends_at}, {new.closed})
+    returning id
     """)))
 }
 
@@ -43,7 +46,7 @@ fn replace_incident(producer: Producer, edit tx: Tx, id: Int, new: Definition) {
   tx.must_change("""
     update {access.edit_incidents(producer)}
     set segment_id = {new.segment_id}, description = {new.description},
-      starts_at = {new.starts_at}, ends_at = {new.ends_at}
+      starts_at = {new.starts_at}, ends_at = {new.ends_at}, closed = {new.closed}
     where id = {id}
     """)
 }

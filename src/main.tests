@@ -79,6 +79,11 @@ fn incident_body(segment_id: Int, starts_at: Str, ends_at: Str? = none) -> Text 
     .finish()
 }
 
+// `value` is JSON.
+fn with_closed(body: Str, value: Str = "true") -> Text {
+  body.replace(`"description"`, `"closed":` + value + `,"description"`)
+}
+
 // ## Accounts and segments
 
 test "only the admin hands out tokens, and a new token ends the last one" {
@@ -436,6 +441,43 @@ test "a producer opens, ends and removes an incident" {
   })
 }
 
+test "an incident's `closed` is true or false, and false if it's left out" {
+  with_server(() => {
+    crash = incident_body(add_segment("Bridge"), "2027-03-01 08:00")
+    for body in [crash, with_closed(crash, "false"), with_closed(crash, "true")] {
+      expect admin().post("/incidents", body).status() == 201
+    }
+
+    for value in [`"yes"`, `"true"`, "1", "null"] {
+      expect admin().post("/incidents", with_closed(crash, value)).status() == 400
+      expect admin().put("/incidents/1", with_closed(crash, value)).status() == 400
+    }
+
+    expect texts_in(admin().get("/incidents"), "items", "closed") == ["true", "false", "false"]
+
+    expect admin().put("/incidents/1", with_closed(crash)).status() == 204
+    expect admin().put("/incidents/3", crash).status() == 204
+    expect texts_in(admin().get("/incidents"), "items", "closed") == ["false", "false", "true"]
+  })
+}
+
+// The server finds the tables as they were before an incident could close a road.
+fn with_old_incident(scene: fn()) {
+  saved: Sql = """
+    with added as (insert into segment (name) values ('Bridge') returning id)
+    insert into incident (segment_id, description, starts_at)
+    select id, 'Crash', '2027-03-01T08:30:00Z' from added
+    """
+  old_steps = database.Migrations.steps[..8]
+  test_db.run(main, old_steps, settings: ["TIME_ZONE=UTC"], inserts: [saved], scene)
+}
+
+test "an incident that an earlier version saved doesn't close its segment" {
+  with_old_incident(() => {
+    expect admin().get("/incidents").json_at("items.0.closed") == "false"
+  })
+}
+
 test "an incident is on a real segment, and ends after it starts" {
   with_server(() => {
     bridge = add_segment("Bridge")
@@ -541,7 +583,8 @@ test "correcting an incident changes all of it, and leaves the others alone" {
 
     flood = incident_body(tunnel, "2027-03-01 07:00").replace("Crash", "Flood")
     expect admin().put("/incidents/2", flood).status() == 204
-    changed = `{"id":2,"segment_id":2,"description":"Flood","starts_at":"2027-03-01T07:00:00.000Z"}`
+    changed = `{"id":2,"segment_id":2,"description":"Flood",`
+      + `"starts_at":"2027-03-01T07:00:00.000Z","closed":false}`
     expect admin().get("/incidents").json_at("items") == "[{newest},{changed},{oldest}]"
 
     expect admin().delete("/incidents/2").status() == 204
@@ -1455,6 +1498,8 @@ fn set_up_station(name: Str) -> Customer {
   _ = producer.put("/holidays/2027-01-18", named(name))
   crash = incident_body(bridge, "2027-03-01 08:00")
   _ = producer.put("/incidents/{producer.post("/incidents", crash).int_at("id")}", crash)
+  shut = with_closed(incident_body(bridge, "2027-03-01 08:00", "2027-03-01 08:30"))
+  _ = producer.put("/incidents/{producer.post("/incidents", shut).int_at("id")}", shut)
 
   past = last_week.map(date => reading_of(bridge, "{date} 08:59", 300))
   _ = upload_as(feeder, past + [reading_of(bridge, "2027-03-01 08:59", 900)])

@@ -9,6 +9,7 @@ pub data Incident is Json, Row {
   description: Text,
   starts_at: Moment,
   ends_at: Moment?,
+  closed: Bool,  // whether it closes its segment while it's going on
 }
 
 // Says whether it was on this segment at any moment from `start` to `end`.
