@@ -4,7 +4,7 @@ import ./incidents
 import ./readings
 import ./rules/calendar { Calendar }
 import ./rules/journey { Journey }
-import ./rules/normal { Normal, Sample }
+import ./rules/normal { Baseline, Normal, Sample }
 import ./rules/reading
 import ./rules/snapshot { Measured, Snapshot }
 import ./rules/verdict { Alone }
@@ -105,14 +105,14 @@ pub fn segments_apart(
 }
 
 // What's known about a route at one moment. `stale` has the segments with no current reading.
-pub type Standing = stale(List<Int>) | too_little_history(Snapshot) | known(Snapshot, Normal)
+pub type Standing = stale(List<Int>) | too_little_history(Snapshot) | known(Snapshot, Baseline)
 
 pub fn standing_of(edit tx: Tx, calendar: Calendar, route: [Int], at: Moment) -> Standing {
   claim if succeeds {
     match result {
       :stale(_) => true
       :too_little_history(now) => now.is_of(route, at)
-      :known(now, usual) => now.is_of(route, at) and is_learned_for(usual, calendar, route, at)
+      :known(now, usual) => now.is_of(route, at) and is_baseline_for(usual, calendar, route, at)
     }
   }
 
@@ -133,8 +133,16 @@ pub fn standing_of(edit tx: Tx, calendar: Calendar, route: [Int], at: Moment) ->
     :stale(segment_ids) => :stale(segment_ids)
     :current(now) => {
       usual = normal_for(edit tx, calendar, route, at) else return :too_little_history(now)
-      :known(now, usual)
+      :known(now, usual.baseline())
     }
+  }
+}
+
+spec fn is_baseline_for(usual: Baseline, calendar: Calendar, route: [Int], at: Moment) -> Bool {
+  any normal_for(_, _, _, _) returned found {
+    found is some(learned)
+      and usual.is_from(learned)
+      and is_learned_for(learned, calendar, route, at)
   }
 }
 

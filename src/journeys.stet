@@ -194,13 +194,13 @@ fn show_now(_: SignedIn<Bearer>, edit tx: Tx, id: Int) -> NowView {
     :too_little_history(now) => {
       NowView { at, status: :too_little_history, seconds: now.seconds, segments: now.readings }
     }
-    :known(now, normal) => {
-      judged = verdict.judge(now, normal)
+    :known(now, usual) => {
+      judged = verdict.judge(now, usual)
       NowView {
         at,
         status: if judged.is_unusual { :unusual } else { :usual },
         seconds: now.seconds,
-        normal: RangeView.of(normal.higher()),
+        normal: RangeView.of(usual.range),
         delay_seconds: judged.delay_seconds,
         segments: now.readings,
       }
@@ -213,11 +213,11 @@ spec fn is_status_of(view: NowView, standing: Standing) -> Bool {
   match standing {
     :stale(ids) => view.status is :stale and view.seconds is none and view.stale_segment_ids == ids
     :too_little_history(now) => view.status is :too_little_history and view.seconds == now.seconds
-    :known(now, normal) => {
-      judged = verdict.judge(now, normal)
+    :known(now, usual) => {
+      judged = verdict.judge(now, usual)
       view.status == (if judged.is_unusual { :unusual } else { :usual })
         and view.seconds == now.seconds
-        and view.normal == RangeView.of(normal.higher())
+        and view.normal == RangeView.of(usual.range)
         and view.delay_seconds == judged.delay_seconds
     }
   }

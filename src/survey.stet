@@ -4,7 +4,7 @@ import ./commutes { Commute }
 import ./history { Standing }
 import ./holidays
 import ./rules/calendar { Calendar }
-import ./rules/normal { Normal }
+import ./rules/normal { Baseline }
 import ./rules/range { Range }
 import ./rules/reading
 import ./rules/snapshot { Snapshot }
@@ -125,7 +125,7 @@ fn judge(
   calendar: Calendar,
   commute: Commute,
   now: Snapshot,
-  usual: Normal,
+  usual: Baseline,
 ) -> Judged {
   claim if succeeds { is_verdict_on(result, commute, now, usual) }
 
@@ -154,14 +154,14 @@ fn judge(
     }
   }
 
-  Judged { commute, now, normal: usual.higher(), verdict: found, earlier }
+  Judged { commute, now, normal: usual.range, verdict: found, earlier }
 }
 
-fn judge_earlier(taken: Snapshot, usual: Normal) -> Earlier {
+fn judge_earlier(taken: Snapshot, usual: Baseline) -> Earlier {
   Earlier { taken, jammed_ids: verdict.judge(taken, usual).jammed_ids }
 }
 
-spec fn is_earlier(found: Earlier?, taken: Snapshot, usual: Normal) -> Bool {
+spec fn is_earlier(found: Earlier?, taken: Snapshot, usual: Baseline) -> Bool {
   found is some(earlier)
     and earlier.taken == taken
     and verdict.judge(taken, usual) returns _
@@ -212,10 +212,10 @@ spec fn is_as_found(
   }
 }
 
-spec fn is_verdict_on(found: Judged, commute: Commute, now: Snapshot, usual: Normal) -> Bool {
+spec fn is_verdict_on(found: Judged, commute: Commute, now: Snapshot, usual: Baseline) -> Bool {
   found.commute == commute
     and found.now == now
-    and found.normal == usual.higher()
+    and found.normal == usual.range
     and verdict.judge(now, usual) returns _
     and found.verdict == verdict.judge(now, usual)
 }

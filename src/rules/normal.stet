@@ -39,6 +39,24 @@ pub fn Normal.higher(self) -> Range {
   }
 }
 
+// What a current time is held against.
+pub type Baseline {
+  pub readonly range: Range,
+  pub readonly days: List<Snapshot>,  // which give each segment its own range
+}
+  claim @days.size >= min_samples
+  claim 10 * @days.count(day => day.seconds > @range.high) <= @days.size
+
+pub fn Normal.baseline(self) -> Baseline {
+  claim result.is_from(self)
+
+  Baseline { range: @higher(), days: @samples.map(sample => sample.snapshot) }
+}
+
+pub spec fn Baseline.is_from(self, usual: Normal) -> Bool {
+  @range == usual.higher() and @days == usual.samples.map(sample => sample.snapshot)
+}
+
 // Returns none if too few of the candidates were ordinary days.
 pub fn learn(
   calendar: Calendar,

@@ -1,5 +1,5 @@
 // Decides whether a route's current time is unusual enough to mention, and which segment to blame.
-import ./normal { Normal }
+import ./normal { Baseline, Normal }
 import ./range { Range }
 import ./reading { Reading }
 import ./snapshot { Snapshot }
@@ -23,15 +23,14 @@ const min_blamed_seconds = 30
 // More slow segments in a row than this may just be heavy traffic between two separate queues.
 const max_stretch_size = 3
 
-pub fn judge(now: Snapshot, normal: Normal) -> Verdict {
+pub fn judge(now: Snapshot, usual: Baseline) -> Verdict {
   require not now.readings.is_empty()
-  spec days = normal.samples
-  spec road = compare_segments(now, normal)
-  spec typical_seconds = max(normal.journeys.typical, normal.snapshots.typical)
-  claim result.excess_seconds == now.seconds - max(normal.journeys.high, normal.snapshots.high)
+  spec days = usual.days
+  spec road = compare_segments(now, usual)
+  claim result.excess_seconds == now.seconds - usual.range.high
   claim result.is_unusual
-    == (result.excess_seconds >= 120 and 10 * result.excess_seconds >= typical_seconds)
-  claim result.delay_seconds == now.seconds - typical_seconds
+    == (result.excess_seconds >= 120 and 10 * result.excess_seconds >= usual.range.typical)
+  claim result.delay_seconds == now.seconds - usual.range.typical
   claim now.readings.any(each => each.segment_id == result.culprit_id)
   claim any at, segment in road {
     segment.id == result.culprit_id and is_culprit(road, weigh(road), at)
@@ -46,26 +45,21 @@ pub fn judge(now: Snapshot, normal: Normal) -> Verdict {
     if result.is_unusual { result.culprit_id } else { none },
   )
 
-  // A jam that's this bad on more than one day in ten is never unusual, whether it shows in the
-  // past drives or only in the snapshots.
+  // A jam that's this bad on more than one day in ten is never unusual.
   claim if result.is_unusual {
-    10 * days.count(day => day.journey.seconds >= now.seconds) <= days.size
-      and 10 * days.count(day => day.snapshot.seconds >= now.seconds) <= days.size
+    10 * days.count(day => day.seconds >= now.seconds) <= days.size
   }
 
-  Range { typical, high, .. } = normal.higher()
+  Range { typical, high, .. } = usual.range
   excess_seconds = now.seconds - high
   is_unusual = excess_seconds >= min_excess_seconds and 10 * excess_seconds >= typical
 
   // A day that was this bad was above its range, and few days are.
   prove if is_unusual {
-    days.count(day => day.journey.seconds >= now.seconds)
-        <= days.count(day => day.journey.seconds > normal.journeys.high)
-      and days.count(day => day.snapshot.seconds >= now.seconds)
-        <= days.count(day => day.snapshot.seconds > normal.snapshots.high)
+    days.count(day => day.seconds >= now.seconds) <= days.count(day => day.seconds > high)
   }
 
-  compared = compare_segments(now, normal)
+  compared = compare_segments(now, usual)
   culprit = compared[find_culprit(compared)]
   jammed_ids = find_jammed(compared, if is_unusual { culprit.id } else { none })
 
@@ -75,6 +69,26 @@ pub fn judge(now: Snapshot, normal: Normal) -> Verdict {
     excess_seconds,
     culprit_id: culprit.id,
     jammed_ids,
+  }
+}
+
+// A whole commute's daily jam is never unusual, whether it shows in the past drives or only in the
+// snapshots.
+pub proof fn daily_jam_is_never_unusual(now: Snapshot, usual: Baseline, learned: Normal) {
+  require not now.readings.is_empty(), usual.is_from(learned)
+
+  spec days = learned.samples
+  claim if judge(now, usual).is_unusual {
+    10 * days.count(day => day.journey.seconds >= now.seconds) <= days.size
+      and 10 * days.count(day => day.snapshot.seconds >= now.seconds) <= days.size
+  }
+
+  // A day that was this bad was above its range, and few days are.
+  prove if now.seconds > usual.range.high {
+    days.count(day => day.journey.seconds >= now.seconds)
+        <= days.count(day => day.journey.seconds > learned.journeys.high)
+      and days.count(day => day.snapshot.seconds >= now.seconds)
+        <= days.count(day => day.snapshot.seconds > learned.snapshots.high)
   }
 }
 
@@ -115,18 +129,18 @@ fn jammed_in(part: [Int], known: Map<Int, Alone>) -> List<Int> {
 // A segment's current time, beside its own range for this time of day.
 data Comparison { id: Int, seconds: Int, usual: Range }
 
-fn compare_segments(now: Snapshot, normal: Normal) -> List<Comparison> {
+fn compare_segments(now: Snapshot, usual: Baseline) -> List<Comparison> {
   claim result.size == now.readings.size
   claim every i, segment in result {
     segment.id == now.readings[i].segment_id
       and segment.seconds == now.readings[i].seconds
-      and segment.usual == Range.of(normal.samples.map(day => day.snapshot.readings[i].seconds))
+      and segment.usual == Range.of(usual.days.map(day => day.readings[i].seconds))
   }
 
   List.filled_by(now.readings.size, i => Comparison {
     id: now.readings[i].segment_id,
     seconds: now.readings[i].seconds,
-    usual: Range.of(normal.samples.map(sample => sample.snapshot.readings[i].seconds)),
+    usual: Range.of(usual.days.map(day => day.readings[i].seconds)),
   })
 }
 

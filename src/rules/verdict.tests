@@ -33,7 +33,8 @@ fn steady(days: Size, road: Road) -> List<Sample> { List.filled(days, day_of(roa
 
 fn verdict_on(road: Road, days: [Sample]) -> Verdict {
   calendar = Calendar { zone: Zone.new_utc(), holidays: Set() }
-  judge(snapshot_of(road), normal.learn(calendar, start, days, []) else panic("there are enough"))
+  usual = normal.learn(calendar, start, days, []) else panic("there are enough")
+  judge(snapshot_of(road), usual.baseline())
 }
 
 test "a delay is unusual from two minutes and a tenth above the range" {
