@@ -60,7 +60,7 @@ fn complete_days(
   days
 }
 
-// Finds the route's segments that could be judged as commutes on their own. That takes three
+// Takes each of these segments that has a current reading as a commute on its own. That takes three
 // statements, where calling `standing_of` would take four for each segment.
 pub fn segments_apart(
   edit tx: Tx,
@@ -70,16 +70,19 @@ pub fn segments_apart(
 ) -> Map<Int, Alone> {
   claim if succeeds {
     every id, alone in result {
-      reading.is_usable(alone.now, id, at) and is_learned_for(alone.usual, calendar, [id], at)
+      reading.is_usable(alone.now, id, at)
+        and if alone.usual is some(usual) {
+          is_learned_for(usual, calendar, [id], at)
+        } else {
+          has_too_few_ordinary_days(id)
+        }
     }
   }
 
-  // A segment with a current reading is only left out if too few of its days were ordinary.
-  claim if succeeds and not calendar.similar_departures(at).is_empty() {
+  // A segment with a current reading is never taken for silent.
+  claim if succeeds {
     any readings.current(_, asked, moment) returned current {
-      asked == route
-        and moment == at
-        and every each in current { was_tried(each.segment_id, result) }
+      asked == route and moment == at and every each in current { result.has(each.segment_id) }
     }
   }
 
@@ -89,15 +92,15 @@ pub fn segments_apart(
 
   now = Clock.now()
   departures = calendar.similar_departures(at)
-  earliest = departures.min() else return found
+  earliest = departures.min() else at
   ids = current.map(each => each.segment_id)
   pasts = readings.past_apart(edit tx, ids, departures)
   known = incidents.between(edit tx, ids, earliest - reading.max_age, now)
   for i, past in pasts {
-    invariant every done in current[..i] { was_tried(done.segment_id, found) }
+    invariant every done in current[..i] { found.has(done.segment_id) }
 
     days = complete_days([ids[i]], past.trips, past.measured, now)
-    usual = normal.learn(calendar, at, days, known) else continue
+    usual = normal.learn(calendar, at, days, known)
     found[ids[i]] = Alone { now: current[i], usual }
   }
 
@@ -160,8 +163,8 @@ pub spec fn is_learned_for(
   }
 }
 
-spec fn was_tried(segment_id: Int, found: Map<Int, Alone>) -> Bool {
-  found.has(segment_id) or any complete_days(route, _, _, _) returned days {
+spec fn has_too_few_ordinary_days(segment_id: Int) -> Bool {
+  any complete_days(route, _, _, _) returned days {
     route == [segment_id] and any normal.learn(_, _, offered, _) returned learned {
       offered == days and learned is none
     }

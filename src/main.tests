@@ -1286,12 +1286,32 @@ test "an unjudged commute's slow stretch joins a queue, but its jam alone takes 
   })
 }
 
-test "a stale reading doesn't join a queue" {
+test "a silent segment joins the queue around it, whatever its stale reading says" {
   with_server(() => {
-    (_, b, _, far) = add_through_west_and_east()
+    (_, b, c, far) = add_through_west_and_east()
     add_history(far, 100, 100)
-    upload([reading_of(b, "2027-03-01 08:49", 700)])
-    expect places() == ["West 600 at A: A", "East 600 at C: C"] and unjudged() == ["Through stale"]
+    upload([reading_of(b, "2027-03-01 08:49", each(100, 700))])
+    expect places() == ["West 600, East 600 at A: A B C"] and unjudged() == ["Through stale"]
+
+    set_steady(c, 100)
+    expect places() == ["West 600 at A: A"]
+  })
+}
+
+test "on a commute that can't be judged, a queue crosses three silent segments, but no new one" {
+  with_server(() => {
+    (a, _, c, _) = add_through_west_and_east()
+    dark = ["W", "X", "Y", "Z"].map(name => add_segment(name))
+    apart: List<Text> = ["West 600 at A: A", "East 600 at C: C"]
+    expect admin().put("/commutes/1", commute_body("Through", [a] + dark + [c])).status() == 204
+    expect places() == apart and unjudged() == ["Through stale"]
+
+    shorter = commute_body("Through", [a] + dark[..3] + [c])
+    expect admin().put("/commutes/1", shorter).status() == 204
+    expect places() == ["West 600, East 600 at A: A C W X Y"] and unjudged() == ["Through stale"]
+
+    set_now(dark[1], 700)
+    expect places() == apart and unjudged() == ["Through stale"]
   })
 }
 

@@ -331,7 +331,11 @@ fn highest(positions: [Int], values: [Int]) -> List<Int> {
 fn City.jammed_apart(self, route: [Int]) -> Set<Int> {
   var ends = Set<Int>(), slow = Set<Int>()
   for segment in route {
-    now = (@current(segment, nine_o_clock) else continue).seconds
+    Measurement { seconds: now, .. } = @current(segment, nine_o_clock) else {
+      slow.add(segment)
+      continue
+    }
+
     own = @similar_days([segment]).map(day => day.driven)
     if own.size < 5 { continue }
     if (now - percentile(own, 90)) * 5 >= percentile(own, 50) { ends.add(segment) }

@@ -172,7 +172,7 @@ spec fn unjudged_routes(all: [Commute], judged: Map<Int, Judged>) -> [List<Int>]
   all.filter(commute => not judged.has(commute.id)).map(commute => commute.segment_ids)
 }
 
-// `ids` has all that's jammed on these routes and no more, and each has a current reading.
+// `ids` has all that's jammed on these routes and no more, and no stale reading counts.
 spec fn are_jammed_on(ids: [Int], routes: [List<Int>], at: Moment) -> Bool {
   (every route in routes {
     any history.segments_apart(_, _, asked, moment) returned known {
@@ -185,8 +185,7 @@ spec fn are_jammed_on(ids: [Int], routes: [List<Int>], at: Moment) -> Bool {
       any history.segments_apart(_, _, asked, _) returned known {
         routes.has(asked)
           and verdict.is_jammed_apart(id, asked, known)
-          and known.get(id) is some(alone)
-          and reading.is_usable(alone.now, id, at)
+          and if known.get(id) is some(alone) { reading.is_usable(alone.now, id, at) }
       }
     }
 }

@@ -92,19 +92,17 @@ pub proof fn daily_jam_is_never_unusual(now: Snapshot, usual: Baseline, learned:
   }
 }
 
-// A segment's current reading, and what would be normal for it as a commute on its own.
-pub data Alone { now: Reading, usual: Normal }
+// A segment's current reading, and what would be normal for it as a commute on its own, if it has
+// enough days.
+pub data Alone { now: Reading, usual: Normal? }
 
 // Returns what's jammed on a route that can't be judged, where nothing is blamed. A segment that
-// isn't in `known` is neither jammed nor slow, so no queue crosses it.
+// isn't in `known` is silent. One with too few days is neither jammed nor slow, so no queue crosses
+// it.
 pub fn jammed_apart(route: [Int], known: Map<Int, Alone>) -> List<Int> {
-  claim every id in result {
-    any _, alone in known { alone.now.segment_id == id }
-  }
-
   claim every id: Int { result.has(id) == is_jammed_apart(id, route, known) }
 
-  parts = route.split_where(id => not known.has(id))
+  parts = route.split_where(id => has_too_few_days(id, known))
   var ids = List<Int>()
   for at, part in parts {
     invariant every id: Int {
@@ -117,55 +115,61 @@ pub fn jammed_apart(route: [Int], known: Map<Int, Alone>) -> List<Int> {
   ids
 }
 
+fn has_too_few_days(id: Int, known: Map<Int, Alone>) -> Bool {
+  known.get(id) is some(alone) and alone.usual is none
+}
+
 fn jammed_in(part: [Int], known: Map<Int, Alone>) -> List<Int> {
   claim every id: Int { result.has(id) == is_jammed_in(id, part, known) }
-  claim every id in result {
-    any _, alone in known { alone.now.segment_id == id }
-  }
 
-  find_jammed(part.filter_map(id => known.get(id)?.compare()), none)
+  find_jammed(part.map(id => compare_alone(id, known)), none)
 }
 
 // A segment's current time, beside its own range for this time of day.
-data Comparison { id: Int, seconds: Int, usual: Range }
+data Timing { seconds: Int, usual: Range }
+
+// A silent segment has no timing, but keeps its position on the road.
+data Comparison { id: Int, timing: Timing? }
 
 fn compare_segments(now: Snapshot, usual: Baseline) -> List<Comparison> {
   claim result.size == now.readings.size
   claim every i, segment in result {
     segment.id == now.readings[i].segment_id
-      and segment.seconds == now.readings[i].seconds
-      and segment.usual == Range.of(usual.days.map(day => day.readings[i].seconds))
+      and segment.timing is some(time)
+      and time.seconds == now.readings[i].seconds
+      and time.usual == Range.of(usual.days.map(day => day.readings[i].seconds))
   }
 
   List.filled_by(now.readings.size, i => Comparison {
     id: now.readings[i].segment_id,
-    seconds: now.readings[i].seconds,
-    usual: Range.of(usual.days.map(day => day.readings[i].seconds)),
+    timing: Timing {
+      seconds: now.readings[i].seconds,
+      usual: Range.of(usual.days.map(day => day.readings[i].seconds)),
+    },
   })
 }
 
-fn Alone.compare(self) -> Comparison {
-  claim result.id == @now.segment_id
-    and result.seconds == @now.seconds
-    and result.usual == @usual.snapshots
-
-  Comparison { id: @now.segment_id, seconds: @now.seconds, usual: @usual.snapshots }
+fn compare_alone(id: Int, known: Map<Int, Alone>) -> Comparison {
+  if known.get(id) is some(alone) and alone.usual is some(usual) {
+    Comparison { id, timing: Timing { seconds: alone.now.seconds, usual: usual.snapshots } }
+  } else {
+    Comparison { id, timing: none }
+  }
 }
 
 // Returns the position of the segment that's most responsible.
 fn find_culprit(road: [Comparison]) -> Int {
-  require not road.is_empty()
+  require road.any(each => each.timing is not none)
   claim 0 <= result < road.size and is_culprit(road, weigh(road), result)
+  claim road[result].timing is not none
 
   // A bottleneck that's no worse than it often is never takes the blame from what stands out.
-  claim if weigh(road).any(weight => weight >= 30) {
-    road[result].seconds > road[result].usual.high
-  }
+  claim if weigh(road).any(weight => weight >= 30) { is_above_range(road[result]) }
 
   weights = weigh(road)
   prove every at, weight in weights {
     if weight > 0 {
-      any i, other in road { weights[i] == weight and other.seconds > other.usual.high }
+      any i, other in road { weights[i] == weight and is_above_range(other) }
     }
   } by {
     weight_has_a_cause(road, weights, at)
@@ -176,10 +180,12 @@ fn find_culprit(road: [Comparison]) -> Int {
 }
 
 // The heaviest queue is to blame, and within it the segment that's furthest above its own range, so
-// one that's often slow isn't. If none stands out, it's the segment that has lost the most time.
+// one that's often slow isn't. If none stands out, it's the segment that has lost the most time. A
+// silent segment comes below them all.
 fn Comparison.blame(self, weight: Int) -> (Int, Int, Int) {
-  lost = @seconds - @usual.typical
-  if weight >= min_blamed_seconds { (weight, @seconds - @usual.high, lost) } else { (0, 0, lost) }
+  Timing { seconds, usual } = @timing else return (-1, 0, 0)
+  lost = seconds - usual.typical
+  if weight >= min_blamed_seconds { (weight, seconds - usual.high, lost) } else { (0, 0, lost) }
 }
 
 // Gives each segment the weight of its queue, or its own if it's in none.
@@ -200,15 +206,24 @@ fn weight_at(road: [Comparison], at: Int) -> Int {
   }
 
   prove is_weighed_together(road, start, end)
-  road[start..end].sum(each => max(each.seconds - each.usual.high, 0))
+  road[start..end].sum(each => each.own_weight())
+}
+
+fn Comparison.own_weight(self) -> Int {
+  Timing { seconds, usual } = @timing else return 0
+  max(seconds - usual.high, 0)
 }
 
 // This goes by proportion alone, so that a short segment in the middle of a queue is part of it.
 fn Comparison.is_jammed_alone(self, blamed_id: Int?) -> Bool {
-  5 * (@seconds - @usual.high) >= @usual.typical or blamed_id == @id
+  Timing { seconds, usual } = @timing else return false
+  5 * (seconds - usual.high) >= usual.typical or blamed_id == @id
 }
 
-fn Comparison.is_slow(self) -> Bool { 10 * (@seconds - @usual.typical) >= @usual.typical }
+fn Comparison.counts_as_slow(self) -> Bool {
+  Timing { seconds, usual } = @timing else return true
+  10 * (seconds - usual.typical) >= usual.typical
+}
 
 // `blamed_id` is the culprit, if the delay is unusual.
 fn find_jammed(road: [Comparison], blamed_id: Int?) -> List<Int> {
@@ -232,7 +247,7 @@ fn is_jammed(road: [Comparison], blamed_id: Int?, at: Int) -> Bool {
   before = road[..at].find_last_where(each => each.is_jammed_alone(blamed_id)) else return false
   ahead = road[at..].find_where(each => each.is_jammed_alone(blamed_id)) else return false
   stretch = road[before + 1..at + ahead]
-  stretch.size <= max_stretch_size and stretch.all(each => each.is_slow())
+  stretch.size <= max_stretch_size and stretch.all(each => each.counts_as_slow())
 }
 
 // It's more to blame than each segment before it, and none after it is more to blame.
@@ -253,13 +268,15 @@ spec fn is_more_to_blame(
   other: Comparison,
   other_weight: Int,
 ) -> Bool {
-  (above, other_above) = (one.seconds - one.usual.high, other.seconds - other.usual.high)
+  here = one.timing else return false
+  there = other.timing else return true
+  (above, other_above) = (here.seconds - here.usual.high, there.seconds - there.usual.high)
   if max(weight, other_weight) >= 30 {
     if weight != other_weight { return weight > other_weight }
     if above != other_above { return above > other_above }
   }
 
-  one.seconds - one.usual.typical > other.seconds - other.usual.typical
+  here.seconds - here.usual.typical > there.seconds - there.usual.typical
 }
 
 spec fn is_weight_at(road: [Comparison], at: Int, weight: Int) -> Bool {
@@ -279,20 +296,22 @@ spec fn is_weighed_together(road: [Comparison], start: Int, end: Int) -> Bool {
 }
 
 spec fn seconds_above(segments: [Comparison]) -> Int {
-  segments.sum(each => if each.seconds > each.usual.high {
-    each.seconds - each.usual.high
+  segments.sum(each => if each.timing is some(time) and time.seconds > time.usual.high {
+    time.seconds - time.usual.high
   } else {
     0
   })
+}
+
+spec fn is_above_range(segment: Comparison) -> Bool {
+  segment.timing is some(time) and time.seconds > time.usual.high
 }
 
 proof fn weight_has_a_cause(road: [Comparison], weights: [Int], at: Int) {
   require weights.size == road.size, 0 <= at < road.size
   require every i, weight in weights { is_weight_at(road, i, weight) }
   claim if weights[at] > 0 {
-    any i, other in road {
-      weights[i] == weights[at] and other.seconds > other.usual.high
-    }
+    any i, other in road { weights[i] == weights[at] and is_above_range(other) }
   }
 
   prove every start in 0..=at {
@@ -305,11 +324,13 @@ proof fn weight_has_a_cause(road: [Comparison], weights: [Int], at: Int) {
 }
 
 pub spec fn is_jammed_apart(id: Int, route: [Int], known: Map<Int, Alone>) -> Bool {
-  any part in route.split_where(each => not known.has(each)) { is_jammed_in(id, part, known) }
+  any part in route.split_where(each => has_too_few_days(each, known)) {
+    is_jammed_in(id, part, known)
+  }
 }
 
 spec fn is_jammed_in(id: Int, part: [Int], known: Map<Int, Alone>) -> Bool {
-  road = part.filter_map(each => known.get(each)?.compare())
+  road = part.map(each => compare_alone(each, known))
   any i, segment in road { segment.id == id and is_queued(road, none, i) }
 }
 
@@ -329,16 +350,19 @@ spec fn is_queued(road: [Comparison], blamed_id: Int?, at: Int) -> Bool {
   }
 }
 
-// Both ends are jammed in their own right, with at most three segments between them, each a tenth
-// above its median. The ends may be the same segment.
+// Both ends are jammed in their own right, with at most three segments between them, each silent or
+// a tenth above its median. The ends may be the same segment.
 spec fn is_one_queue(road: [Comparison], blamed_id: Int?, first: Int, last: Int) -> Bool {
   0 <= first <= last < road.size
     and last - first - 1 <= 3
     and is_queue_end(road[first], blamed_id)
     and is_queue_end(road[last], blamed_id)
-    and every i in first + 1..last { 10 * road[i].seconds >= 11 * road[i].usual.typical }
+    and every i in first + 1..last {
+      if road[i].timing is some(time) { 10 * time.seconds >= 11 * time.usual.typical }
+    }
 }
 
 spec fn is_queue_end(segment: Comparison, blamed_id: Int?) -> Bool {
-  5 * segment.seconds >= 5 * segment.usual.high + segment.usual.typical or blamed_id == segment.id
+  time = segment.timing else return false
+  5 * time.seconds >= 5 * time.usual.high + time.usual.typical or blamed_id == segment.id
 }
