@@ -156,7 +156,9 @@ fn entry_for(edit tx: Tx, place: Place, found: Survey) -> Entry {
   Entry {
     commute: view_of(lead),
     segment: segments.find(edit tx, place.lead.culprit_id),
-    trend: trend.between(lead.earlier, lead.now, lead.verdict, jam_segment_ids),
+    trend: trend.between(
+      lead.commute.segment_ids, lead.earlier, lead.now, lead.verdict, jam_segment_ids,
+    ),
     incidents: incidents.between(edit tx, jam_segment_ids, found.at, found.at),
     jam_segment_ids,
     also_delayed: place.others.map(delay => view_of(source_of(delay, found))),
@@ -198,8 +200,12 @@ spec fn is_one_jam(entry: Entry, found: Survey) -> Bool {
 }
 
 spec fn has_trend_of(entry: Entry, lead: Judged) -> Bool {
-  trend.between(lead.earlier, lead.now, lead.verdict, entry.jam_segment_ids) returns _
-    and entry.trend == trend.between(lead.earlier, lead.now, lead.verdict, entry.jam_segment_ids)
+  trend.between(
+    lead.commute.segment_ids, lead.earlier, lead.now, lead.verdict, entry.jam_segment_ids,
+  ) returns _
+    and entry.trend == trend.between(
+      lead.commute.segment_ids, lead.earlier, lead.now, lead.verdict, entry.jam_segment_ids,
+    )
 }
 
 // Each is an unusual delay that this jam is to blame for. None is named twice, and the worst leads.

@@ -169,7 +169,7 @@ fn show_now(_: SignedIn<Bearer>, edit tx: Tx, id: Int) -> NowView {
   claim if succeeds {
     Clock.now returned result.at and any history.standing_of(_, _, route, at) returned standing {
       at == result.at
-        and is_status_of(result, standing)
+        and is_status_of(result, route, standing)
         and any commutes.find(_, asked) returned commute {
           asked == id and route == commute.segment_ids
         }
@@ -195,7 +195,7 @@ fn show_now(_: SignedIn<Bearer>, edit tx: Tx, id: Int) -> NowView {
       NowView { at, status: :too_little_history, seconds: now.seconds, segments: now.readings }
     }
     :known(now, usual) => {
-      judged = verdict.judge(now, usual)
+      judged = verdict.judge(route, now, usual)
       NowView {
         at,
         status: if judged.is_unusual { :unusual } else { :usual },
@@ -209,12 +209,12 @@ fn show_now(_: SignedIn<Bearer>, edit tx: Tx, id: Int) -> NowView {
 }
 
 // A commute is only called usual once it has been judged.
-spec fn is_status_of(view: NowView, standing: Standing) -> Bool {
+spec fn is_status_of(view: NowView, route: [Int], standing: Standing) -> Bool {
   match standing {
     :stale(ids) => view.status is :stale and view.seconds is none and view.stale_segment_ids == ids
     :too_little_history(now) => view.status is :too_little_history and view.seconds == now.seconds
     :known(now, usual) => {
-      judged = verdict.judge(now, usual)
+      judged = verdict.judge(route, now, usual)
       view.status == (if judged.is_unusual { :unusual } else { :usual })
         and view.seconds == now.seconds
         and view.normal == RangeView.of(usual.range)

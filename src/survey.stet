@@ -134,22 +134,22 @@ fn judge(
   claim if succeeds and result.verdict.is_unusual {
     any history.standing_of(_, days, route, at) returned standing {
       days == calendar and route == commute.segment_ids and at == now.at - 15m and match standing {
-        :known(taken, then) => is_earlier(result.earlier, taken, then)
-        :too_little_history(taken) => is_earlier(result.earlier, taken, usual)
+        :known(taken, then) => is_earlier(result.earlier, route, taken, then)
+        :too_little_history(taken) => is_earlier(result.earlier, route, taken, usual)
         :stale(_) => result.earlier is none
       }
     }
   }
 
-  found = verdict.judge(now, usual)
+  found = verdict.judge(commute.segment_ids, now, usual)
 
   // A trend costs a second range, and only an unusual delay's is shown.
   earlier: Earlier? = if not found.is_unusual {
     none
   } else {
     match history.standing_of(edit tx, calendar, commute.segment_ids, now.at - trend.look_back) {
-      :known(taken, usual_then) => judge_earlier(taken, usual_then)
-      :too_little_history(taken) => judge_earlier(taken, usual)
+      :known(taken, usual_then) => judge_earlier(commute.segment_ids, taken, usual_then)
+      :too_little_history(taken) => judge_earlier(commute.segment_ids, taken, usual)
       :stale(_) => none
     }
   }
@@ -157,15 +157,15 @@ fn judge(
   Judged { commute, now, normal: usual.range, verdict: found, earlier }
 }
 
-fn judge_earlier(taken: Snapshot, usual: Baseline) -> Earlier {
-  Earlier { taken, jammed_ids: verdict.judge(taken, usual).jammed_ids }
+fn judge_earlier(route: [Int], taken: Snapshot, usual: Baseline) -> Earlier {
+  Earlier { taken, jammed_ids: verdict.judge(route, taken, usual).jammed_ids }
 }
 
-spec fn is_earlier(found: Earlier?, taken: Snapshot, usual: Baseline) -> Bool {
+spec fn is_earlier(found: Earlier?, route: [Int], taken: Snapshot, usual: Baseline) -> Bool {
   found is some(earlier)
     and earlier.taken == taken
-    and verdict.judge(taken, usual) returns _
-    and earlier.jammed_ids == verdict.judge(taken, usual).jammed_ids
+    and verdict.judge(route, taken, usual) returns _
+    and earlier.jammed_ids == verdict.judge(route, taken, usual).jammed_ids
 }
 
 spec fn unjudged_routes(all: [Commute], judged: Map<Int, Judged>) -> [List<Int>] {
@@ -215,6 +215,6 @@ spec fn is_verdict_on(found: Judged, commute: Commute, now: Snapshot, usual: Bas
   found.commute == commute
     and found.now == now
     and found.normal == usual.range
-    and verdict.judge(now, usual) returns _
-    and found.verdict == verdict.judge(now, usual)
+    and verdict.judge(commute.segment_ids, now, usual) returns _
+    and found.verdict == verdict.judge(commute.segment_ids, now, usual)
 }

@@ -83,6 +83,47 @@ pub fn learn(
   Normal { samples, journeys, snapshots }
 }
 
+// Nobody can drive just the measured part of a route, so its range comes from snapshots alone.
+pub fn learn_part(
+  calendar: Calendar,
+  at: Moment,
+  candidates: [Snapshot],
+  incidents: [Incident],
+) -> Baseline? {
+  spec ordinary = candidates.filter(day => is_ordinary_snapshot(day, calendar, at, incidents))
+  claim if result is some(usual) {
+    usual.days == ordinary and usual.range == Range.of(usual.days.map(day => day.seconds))
+  } else {
+    ordinary.size < 5
+  }
+
+  // Nothing that was measured on a holiday goes into a working day's range.
+  claim if result is some(usual) and calendar.kind_at(at) is :working {
+    every day in usual.days { has_no_holiday_reading(day, calendar) }
+  }
+
+  days = candidates.filter(day => is_ordinary_snapshot(day, calendar, at, incidents))
+  if days.size < min_samples { return none }
+  Baseline { range: Range.of(days.map(day => day.seconds)), days }
+}
+
+fn is_ordinary_snapshot(
+  day: Snapshot,
+  calendar: Calendar,
+  at: Moment,
+  incidents: [Incident],
+) -> Bool {
+  claim result
+    == ((calendar.kind_at(at) is not :working or has_no_holiday_reading(day, calendar))
+      and every incident in incidents { has_no_reading_during(day, incident) })
+
+  is_working = calendar.kind_at(at) is :working
+  not day.readings.any(each => {
+    (is_working and calendar.is_holiday_at(each.observed_at))
+      or incidents.any(known => known.affects(each.segment_id, each.observed_at, each.observed_at))
+  })
+}
+
 fn is_ordinary(
   sample: Sample,
   calendar: Calendar,
@@ -94,26 +135,24 @@ fn is_ordinary(
     == ((calendar.kind_at(departure) is not :working or avoids_holidays(sample, calendar))
       and every incident in incidents { avoids_incident(sample, incident) })
 
-  if calendar.kind_at(departure) is :working and sample.touches_holiday(calendar) { return false }
-  not incidents.any(incident => sample.met(incident))
+  trip = sample.journey
+  if calendar.kind_at(departure) is :working and touches_holiday(trip, calendar) { return false }
+  not incidents.any(incident => has_met(trip, incident))
+    and is_ordinary_snapshot(sample.snapshot, calendar, departure, incidents)
 }
 
 // Near midnight, a working day's journey can run into a holiday, or use the last reading of one.
-fn Sample.touches_holiday(self, calendar: Calendar) -> Bool {
-  @journey.legs.any(leg => calendar.is_holiday_at(leg.entered_at))
-    or @journey.legs.any(leg => calendar.is_holiday_at(leg.reading.observed_at))
-    or @snapshot.readings.any(each => calendar.is_holiday_at(each.observed_at))
+fn touches_holiday(trip: Journey, calendar: Calendar) -> Bool {
+  trip.legs.any(leg => calendar.is_holiday_at(leg.entered_at))
+    or trip.legs.any(leg => calendar.is_holiday_at(leg.reading.observed_at))
 }
 
 // An incident counts from when a segment was measured until the driver had left it.
-fn Sample.met(self, incident: Incident) -> Bool {
-  @journey.legs.any(leg => {
+fn has_met(trip: Journey, incident: Incident) -> Bool {
+  trip.legs.any(leg => {
     left_at = leg.entered_at + leg.reading.seconds * 1s
     incident.affects(leg.reading.segment_id, leg.reading.observed_at, left_at)
   })
-    or @snapshot.readings.any(each => {
-      incident.affects(each.segment_id, each.observed_at, each.observed_at)
-    })
 }
 
 spec fn is_higher(figure: Int, one: Int, other: Int) -> Bool {
@@ -124,13 +163,21 @@ pub spec fn avoids_holidays(sample: Sample, calendar: Calendar) -> Bool {
   (every leg in sample.journey.legs {
     not calendar.is_holiday_at(leg.entered_at)
       and not calendar.is_holiday_at(leg.reading.observed_at)
-  }) and every each in sample.snapshot.readings { not calendar.is_holiday_at(each.observed_at) }
+  }) and has_no_holiday_reading(sample.snapshot, calendar)
+}
+
+pub spec fn has_no_holiday_reading(day: Snapshot, calendar: Calendar) -> Bool {
+  every each in day.readings { not calendar.is_holiday_at(each.observed_at) }
 }
 
 spec fn avoids_incident(sample: Sample, incident: Incident) -> Bool {
   (every leg in sample.journey.legs {
     misses(leg.reading, leg.entered_at + leg.reading.seconds * 1s, incident)
-  }) and every each in sample.snapshot.readings { misses(each, each.observed_at, incident) }
+  }) and has_no_reading_during(sample.snapshot, incident)
+}
+
+spec fn has_no_reading_during(day: Snapshot, incident: Incident) -> Bool {
+  every each in day.readings { misses(each, each.observed_at, incident) }
 }
 
 // The incident was elsewhere, or over when the reading was taken, or began after its last use.

@@ -17,6 +17,34 @@ pub spec fn Snapshot.is_of(self, route: [Int], at: Moment) -> Bool {
     and every i, each in @readings { each.segment_id == route[i] }
 }
 
+pub fn Snapshot.has(self, segment_id: Int) -> Bool {
+  @readings.any(each => each.segment_id == segment_id)
+}
+
+// Returns the route's segments that it has no reading for, in driving order.
+pub fn Snapshot.gaps_on(self, route: [Int]) -> List<Int> { route.filter(id => not @has(id)) }
+
+// It has some or all of the route's segments, in driving order.
+pub spec fn Snapshot.is_part_of(self, route: [Int], at: Moment) -> Bool {
+  @is_of(route.filter(id => @has(id)), at)
+}
+
+// Returns the snapshot of as much of the route as has a current reading among those found.
+pub fn measure_part(route: [Int], at: Moment, found: [Reading]) -> Snapshot {
+  claim result.is_part_of(route, at) and every each in result.readings { found.has(each) }
+  claim every id in route {
+    result.has(id) == any each in found { reading.is_usable(each, id, at) }
+  }
+
+  readings = route.filter_map(id => current_among(found, id, at))
+  seconds = readings.sum(each => each.seconds)
+  Snapshot { at, readings, seconds }
+}
+
+fn current_among(found: [Reading], segment_id: Int, at: Moment) -> Reading? {
+  found.first_where(each => each.segment_id == segment_id and each.is_current(at))
+}
+
 // `stale` has the segments that have no current reading.
 pub type Measured = current(Snapshot) | stale(List<Int>)
 

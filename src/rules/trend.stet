@@ -19,34 +19,38 @@ pub proof fn no_reading_is_compared_with_itself(earlier: Snapshot, now: Snapshot
 pub data Earlier { taken: Snapshot, jammed_ids: List<Int> }
 
 // Compares a route's snapshots over the queue that it shares with a place's jam, so that other
-// traffic on the route doesn't count.
-pub fn between(earlier: Earlier?, now: Snapshot, judged: Verdict, jam_ids: [Int]) -> Trend {
+// traffic on the route doesn't count. A silent segment is on the route, but in neither snapshot.
+pub fn between(
+  route: List<Int>,
+  earlier: Earlier?,
+  now: Snapshot,
+  judged: Verdict,
+  jam_ids: [Int],
+) -> Trend {
   claim if earlier is some(then) {
-    watched = queue_of(then, now, judged, jam_ids)
+    watched = queue_of(route, then, judged, jam_ids)
     describes(result, time_through(watched, then.taken), time_through(watched, now))
   } else {
     result is :unknown
   }
 
   before = earlier else return :unknown
-  queue = queue_of(before, now, judged, jam_ids)
+  queue = queue_of(route, before, judged, jam_ids)
   of_change(seconds_in(queue, before.taken), seconds_in(queue, now))
 }
 
 // A queue often eases by getting shorter, so it's taken as long as it has been.
-fn queue_of(earlier: Earlier, now: Snapshot, judged: Verdict, jam_ids: [Int]) -> Set<Int> {
-  spec driven = now.route()
+fn queue_of(route: List<Int>, earlier: Earlier, judged: Verdict, jam_ids: [Int]) -> Set<Int> {
   spec ever_jammed = jam_ids + judged.jammed_ids + earlier.jammed_ids
 
   // It's each whole run that has one of the jam's segments, and no more.
-  claim covers_jam(result, jam_ids, driven, ever_jammed)
+  claim covers_jam(result, jam_ids, route, ever_jammed)
   claim every other: Set<Int> {
-    if covers_jam(other, jam_ids, driven, ever_jammed) {
+    if covers_jam(other, jam_ids, route, ever_jammed) {
       every id in result { other.has(id) }
     }
   }
 
-  route = now.route()
   links = jam.links_on([route], jam_ids + judged.jammed_ids + earlier.jammed_ids)
   var queue = Set<Int>()
   for id in route {

@@ -23,10 +23,11 @@ const min_blamed_seconds = 30
 // More slow segments in a row than this may just be heavy traffic between two separate queues.
 const max_stretch_size = 3
 
-pub fn judge(now: Snapshot, usual: Baseline) -> Verdict {
-  require not now.readings.is_empty()
+// `now` and `usual` are of the route's measured part, which may be all of it.
+pub fn judge(route: [Int], now: Snapshot, usual: Baseline) -> Verdict {
+  require route.any(id => now.has(id))
   spec days = usual.days
-  spec road = compare_segments(now, usual)
+  spec road = compare_segments(route, now, usual)
   claim result.excess_seconds == now.seconds - usual.range.high
   claim result.is_unusual
     == (result.excess_seconds >= 120 and 10 * result.excess_seconds >= usual.range.typical)
@@ -59,7 +60,7 @@ pub fn judge(now: Snapshot, usual: Baseline) -> Verdict {
     days.count(day => day.seconds >= now.seconds) <= days.count(day => day.seconds > high)
   }
 
-  compared = compare_segments(now, usual)
+  compared = compare_segments(route, now, usual)
   culprit = compared[find_culprit(compared)]
   jammed_ids = find_jammed(compared, if is_unusual { culprit.id } else { none })
 
@@ -74,11 +75,16 @@ pub fn judge(now: Snapshot, usual: Baseline) -> Verdict {
 
 // A whole commute's daily jam is never unusual, whether it shows in the past drives or only in the
 // snapshots.
-pub proof fn daily_jam_is_never_unusual(now: Snapshot, usual: Baseline, learned: Normal) {
-  require not now.readings.is_empty(), usual.is_from(learned)
+pub proof fn daily_jam_is_never_unusual(
+  route: [Int],
+  now: Snapshot,
+  usual: Baseline,
+  learned: Normal,
+) {
+  require route.any(id => now.has(id)), usual.is_from(learned)
 
   spec days = learned.samples
-  claim if judge(now, usual).is_unusual {
+  claim if judge(route, now, usual).is_unusual {
     10 * days.count(day => day.journey.seconds >= now.seconds) <= days.size
       and 10 * days.count(day => day.snapshot.seconds >= now.seconds) <= days.size
   }
@@ -131,22 +137,31 @@ data Timing { seconds: Int, usual: Range }
 // A silent segment has no timing, but keeps its position on the road.
 data Comparison { id: Int, timing: Timing? }
 
-fn compare_segments(now: Snapshot, usual: Baseline) -> List<Comparison> {
-  claim result.size == now.readings.size
+fn compare_segments(route: [Int], now: Snapshot, usual: Baseline) -> List<Comparison> {
+  claim result.size == route.size
   claim every i, segment in result {
-    segment.id == now.readings[i].segment_id
-      and segment.timing is some(time)
-      and time.seconds == now.readings[i].seconds
-      and time.usual == Range.of(usual.days.map(day => day.readings[i].seconds))
+    segment.id == route[i] and (segment.timing is not none) == now.has(route[i])
   }
 
-  List.filled_by(now.readings.size, i => Comparison {
-    id: now.readings[i].segment_id,
-    timing: Timing {
-      seconds: now.readings[i].seconds,
-      usual: Range.of(usual.days.map(day => day.readings[i].seconds)),
-    },
-  })
+  route.map(id => Comparison { id, timing: timing_of(id, now, usual) })
+}
+
+fn timing_of(id: Int, now: Snapshot, usual: Baseline) -> Timing? {
+  claim if result is some(time) {
+    any i, each in now.readings {
+      each.segment_id == id
+        and time.seconds == each.seconds
+        and time.usual == Range.of(usual.days.map(day => day.readings[i].seconds))
+    }
+  } else {
+    not now.has(id)
+  }
+
+  at = try now.readings.find_where(each => each.segment_id == id)
+  Timing {
+    seconds: now.readings[at].seconds,
+    usual: Range.of(usual.days.map(day => day.readings[at].seconds)),
+  }
 }
 
 fn compare_alone(id: Int, known: Map<Int, Alone>) -> Comparison {

@@ -34,7 +34,7 @@ fn steady(days: Size, road: Road) -> List<Sample> { List.filled(days, day_of(roa
 fn verdict_on(road: Road, days: [Sample]) -> Verdict {
   calendar = Calendar { zone: Zone.new_utc(), holidays: Set() }
   usual = normal.learn(calendar, start, days, []) else panic("there are enough")
-  judge(snapshot_of(road), usual.baseline())
+  judge(route_of(road), snapshot_of(road), usual.baseline())
 }
 
 test "a delay is unusual from two minutes and a tenth above the range" {
@@ -126,6 +126,42 @@ test "the culprit of an unusual delay can be one end of a slow stretch" {
   days = steady(5, [1000, 100, 100])
   expect verdict_on([1150, 110, 120], days).jammed_ids == [0, 1, 2]
   expect verdict_on([1050, 110, 120], days).jammed_ids == [2]
+}
+
+// ## Silent segments
+
+fn part_of(road: Road, silent: [Int]) -> Snapshot {
+  heard = snapshot_of(road).readings.filter(each => not silent.has(each.segment_id))
+  snapshot.measure_part(route_of(road), start, heard)
+}
+
+fn verdict_on_part(road: Road, usually: Road, silent: [Int]) -> Verdict {
+  calendar = Calendar { zone: Zone.new_utc(), holidays: Set() }
+  days = List.filled(5, part_of(usually, silent))
+  usual = normal.learn_part(calendar, start, days, []) else panic("there are enough")
+  judge(route_of(road), part_of(road, silent), usual)
+}
+
+test "a measured part is unusual from a tenth of its own typical time" {
+  expect not verdict_on_part([9000, 3299], usually: [9000, 3000], silent: [0]).is_unusual
+  expect verdict_on_part([9000, 3300], usually: [9000, 3000], silent: [0]) == Verdict {
+    is_unusual: true,
+    delay_seconds: 300,
+    excess_seconds: 300,
+    culprit_id: 1,
+    jammed_ids: [1],
+  }
+}
+
+test "a silent segment isn't blamed, even if every other is faster than usual" {
+  expect verdict_on_part([100, 50, 60], usually: [100, 100, 100], silent: [0]).culprit_id == 2
+}
+
+test "a queue is weighed across a silent segment, which adds nothing" {
+  usually: Road = [100, 100, 100, 100, 100]
+  verdict = verdict_on_part([299, 100, 200, 900, 200], usually, silent: [3])
+  expect verdict.culprit_id == 2 and verdict.jammed_ids == [0, 2, 3, 4]
+  expect verdict_on_part([300, 100, 200, 900, 200], usually, silent: [3]).culprit_id == 0
 }
 
 // ## Queues
