@@ -36,13 +36,17 @@ fn list_in_turn(_: SignedIn<Bearer>) -> Bulletin {
   }) else fail error.unavailable("too many lists are being made", code: "busy")
 }
 
+// One with silent segments has the `measured_` figures in place of the others.
 data DelayedCommute {
   id: Int,
   name: Text,
-  seconds: Int,
-  normal: RangeView,
+  seconds: Int? = none,
+  normal: RangeView? = none,
+  measured_seconds: Int? = none,
+  measured_normal: RangeView? = none,
   delay_seconds: Int,
   excess_seconds: Int,
+  stale_segment_ids: List<Int>? = none,
 }
 
 data Entry {
@@ -137,14 +141,19 @@ fn unusual_delays(found: Survey) -> List<Delay> {
 }
 
 fn view_of(judged: Judged) -> DelayedCommute {
-  DelayedCommute {
+  claim shows(result, judged)
+
+  (seconds, normal) = (judged.now.seconds, RangeView.of(judged.normal))
+  shown = DelayedCommute {
     id: judged.commute.id,
     name: judged.commute.name,
-    seconds: judged.now.seconds,
-    normal: RangeView.of(judged.normal),
     delay_seconds: judged.verdict.delay_seconds,
     excess_seconds: judged.verdict.excess_seconds,
   }
+
+  stale_segment_ids = judged.stale_ids()
+  if stale_segment_ids.is_empty() { return DelayedCommute { ..shown, seconds, normal } }
+  DelayedCommute { ..shown, measured_seconds: seconds, measured_normal: normal, stale_segment_ids }
 }
 
 fn entry_for(edit tx: Tx, place: Place, found: Survey) -> Entry {
@@ -252,18 +261,33 @@ spec fn comes_before(one: DelayedCommute, other: DelayedCommute) -> Bool {
 spec fn shows(shown: DelayedCommute, judged: Judged) -> Bool {
   shown.id == judged.commute.id
     and shown.name == judged.commute.name
-    and shown.seconds == judged.now.seconds
-    and shown.normal.low_seconds == judged.normal.low
-    and shown.normal.typical_seconds == judged.normal.typical
-    and shown.normal.high_seconds == judged.normal.high
+    and is_labeled_for(shown, judged)
+    and (shown.seconds else shown.measured_seconds) == judged.now.seconds
+    and (shown.normal else shown.measured_normal) is some(usual)
+    and usual.low_seconds == judged.normal.low
+    and usual.typical_seconds == judged.normal.typical
+    and usual.high_seconds == judged.normal.high
     and shown.delay_seconds == judged.verdict.delay_seconds
     and shown.excess_seconds == judged.verdict.excess_seconds
 }
 
+// Part of a commute's time is never shown as the whole.
+spec fn is_labeled_for(shown: DelayedCommute, judged: Judged) -> Bool {
+  if every id in judged.commute.segment_ids { judged.now.has(id) } {
+    shown.measured_seconds is none
+      and shown.measured_normal is none
+      and shown.stale_segment_ids is none
+  } else {
+    shown.seconds is none and shown.normal is none and shown.stale_segment_ids == judged.stale_ids()
+  }
+}
+
 // A listener can do the sum.
 spec fn adds_up(shown: DelayedCommute) -> Bool {
-  shown.seconds - shown.normal.typical_seconds == shown.delay_seconds
-    and shown.seconds - shown.normal.high_seconds == shown.excess_seconds
+  (shown.seconds else shown.measured_seconds) is some(seconds)
+    and (shown.normal else shown.measured_normal) is some(usual)
+    and seconds - usual.typical_seconds == shown.delay_seconds
+    and seconds - usual.high_seconds == shown.excess_seconds
 }
 
 spec fn Entry.named(self) -> [DelayedCommute] { [@commute] + @also_delayed }

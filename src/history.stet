@@ -5,6 +5,7 @@ import ./readings
 import ./rules/calendar { Calendar }
 import ./rules/journey { Journey }
 import ./rules/normal { Baseline, Normal, Sample }
+import ./rules/range { Range }
 import ./rules/reading
 import ./rules/snapshot { Measured, Snapshot }
 import ./rules/verdict { Alone }
@@ -108,44 +109,113 @@ pub fn segments_apart(
 }
 
 // What's known about a route at one moment. `stale` has the segments with no current reading.
+// `known` is of the route's measured part, which may be all of it.
 pub type Standing = stale(List<Int>) | too_little_history(Snapshot) | known(Snapshot, Baseline)
 
 pub fn standing_of(edit tx: Tx, calendar: Calendar, route: [Int], at: Moment) -> Standing {
   claim if succeeds {
     match result {
-      :stale(_) => true
+      :stale(ids) => not ids.is_empty()
       :too_little_history(now) => now.is_of(route, at)
-      :known(now, usual) => now.is_of(route, at) and is_baseline_for(usual, calendar, route, at)
+      :known(now, usual) => now.is_part_of(route, at)
+        and 2 * now.readings.size >= route.size
+        and is_baseline_for(usual, calendar, route, now)
     }
   }
 
-  // Nothing is given up on unless its snapshot or its range couldn't be found.
-  claim if succeeds and result is :stale(ids) {
-    any readings.measure(_, asked, moments) returned measured {
-      asked == route and moments == [at] and measured.size == 1 and measured[0] == :stale(ids)
+  // Nothing is given up on unless under half was measured, or its range couldn't be found.
+  claim if succeeds {
+    any readings.measure_part(_, asked, moment) returned now {
+      asked == route and moment == at and match result {
+        :stale(ids) => ids == now.gaps_on(route)
+          and (2 * now.readings.size < route.size or has_no_baseline(route, now))
+        :too_little_history(taken) => taken == now and has_no_baseline(route, now)
+        :known(taken, _) => taken == now
+      }
     }
   }
 
-  claim if succeeds and result is :too_little_history(_) {
-    any normal_for(_, _, asked, departure) returned usual {
-      asked == route and departure == at and usual is none
+  now = readings.measure_part(edit tx, route, at)
+  stale_ids = now.gaps_on(route)
+  if 2 * now.readings.size < route.size { return :stale(stale_ids) }
+  if baseline_for(edit tx, calendar, route, now) is some(usual) { return :known(now, usual) }
+  if stale_ids.is_empty() { :too_little_history(now) } else { :stale(stale_ids) }
+}
+
+// Finds what to hold this snapshot against, which has some or all of the route.
+pub fn baseline_for(edit tx: Tx, calendar: Calendar, route: [Int], taken: Snapshot) -> Baseline? {
+  claim if succeeds and result is some(usual) { is_baseline_for(usual, calendar, route, taken) }
+  claim if succeeds and result is none {
+    if taken.gaps_on(route).is_empty() {
+      any normal_for(_, _, asked, at) returned usual {
+        asked == route and at == taken.at and usual is none
+      }
+    } else {
+      any baseline_of_part(_, _, asked, at) returned usual {
+        asked == taken.route() and at == taken.at and usual is none
+      }
     }
   }
 
-  match readings.measure(edit tx, route, [at])[0] {
-    :stale(segment_ids) => :stale(segment_ids)
-    :current(now) => {
-      usual = normal_for(edit tx, calendar, route, at) else return :too_little_history(now)
-      :known(now, usual.baseline())
-    }
+  if taken.gaps_on(route).is_empty() {
+    normal_for(edit tx, calendar, route, taken.at)?.baseline()
+  } else {
+    baseline_of_part(edit tx, calendar, taken.route(), taken.at)
   }
 }
 
-spec fn is_baseline_for(usual: Baseline, calendar: Calendar, route: [Int], at: Moment) -> Bool {
-  any normal_for(_, _, _, _) returned found {
-    found is some(learned)
-      and usual.is_from(learned)
-      and is_learned_for(learned, calendar, route, at)
+// This isn't given the silent segments, so neither their readings nor their incidents count.
+fn baseline_of_part(edit tx: Tx, calendar: Calendar, part: [Int], at: Moment) -> Baseline? {
+  claim if succeeds and result is some(usual) { is_learned_for_part(usual, calendar, part, at) }
+
+  // It's learned from every day that has a snapshot, and every incident that was found.
+  claim if succeeds and not calendar.similar_departures(at).is_empty() {
+    any normal.learn_part(_, _, offered, given) returned learned {
+      learned == result
+        and incidents.between(segment_ids: part) returned given
+        and has_every_snapshot(offered, part, calendar.similar_departures(at))
+    }
+  }
+
+  moments = calendar.similar_departures(at)
+  earliest = moments.min() else return none
+  days = readings.measure(edit tx, part, moments).filter_map(day => day.snapshot())
+  known = incidents.between(edit tx, part, earliest - reading.max_age, at)
+  normal.learn_part(calendar, at, days, known)
+}
+
+spec fn is_baseline_for(usual: Baseline, calendar: Calendar, route: [Int], now: Snapshot) -> Bool {
+  if now.gaps_on(route).is_empty() {
+    any normal_for(_, _, _, _) returned found {
+      found is some(learned)
+        and usual.is_from(learned)
+        and is_learned_for(learned, calendar, route, now.at)
+    }
+  } else {
+    is_learned_for_part(usual, calendar, now.route(), now.at)
+  }
+}
+
+spec fn has_no_baseline(route: [Int], now: Snapshot) -> Bool {
+  any baseline_for(_, _, asked, taken) returned usual {
+    asked == route and taken == now and usual is none
+  }
+}
+
+// It's the range of just this part's snapshots, and no working day's has a holiday's reading.
+spec fn is_learned_for_part(usual: Baseline, calendar: Calendar, part: [Int], at: Moment) -> Bool {
+  usual.range == Range.of(usual.days.map(day => day.seconds)) and every day in usual.days {
+    calendar.similar_departures(at).has(day.at)
+      and day.is_of(part, day.at)
+      and (calendar.kind_at(at) is not :working or normal.has_no_holiday_reading(day, calendar))
+  }
+}
+
+spec fn has_every_snapshot(days: [Snapshot], part: [Int], moments: [Moment]) -> Bool {
+  any readings.measure(_, shown, asked) returned measured {
+    shown == part and asked == moments and every day in measured {
+      if day is :current(taken) { days.has(taken) }
+    }
   }
 }
 

@@ -12,8 +12,9 @@ import ./holidays
 import ./readings
 import ./rules/calendar { DayKind }
 import ./rules/journey { Journey }
-import ./rules/normal { Normal }
+import ./rules/normal { Baseline, Normal }
 import ./rules/reading { Reading }
+import ./rules/snapshot { Snapshot }
 import ./rules/verdict
 
 pub fn add_routes(edit router: http.Router<Bearer>) {
@@ -143,13 +144,15 @@ spec fn is_view_of(view: NormalView, usual: Normal) -> Bool {
     }
 }
 
-type Status = unusual | usual | too_little_history | stale
+type Status = unusual | usual | usual_where_measured | too_little_history | stale
 
 data NowView is Json {
   at: Moment,
   status: Status,
   seconds: Int? = none,
   normal: RangeView? = none,
+  measured_seconds: Int? = none,
+  measured_normal: RangeView? = none,
   delay_seconds: Int? = none,
   segments: List<Reading>? = none,
   stale_segment_ids: List<Int>? = none,
@@ -178,8 +181,8 @@ fn show_now(_: SignedIn<Bearer>, edit tx: Tx, id: Int) -> NowView {
 
   // A listener can do the sum.
   claim if succeeds and result.delay_seconds is some(delay) {
-    result.seconds is some(seconds)
-      and result.normal is some(usual)
+    (result.seconds else result.measured_seconds) is some(seconds)
+      and (result.normal else result.measured_normal) is some(usual)
       and seconds - usual.typical_seconds == delay
   }
 
@@ -194,31 +197,58 @@ fn show_now(_: SignedIn<Bearer>, edit tx: Tx, id: Int) -> NowView {
     :too_little_history(now) => {
       NowView { at, status: :too_little_history, seconds: now.seconds, segments: now.readings }
     }
-    :known(now, usual) => {
-      judged = verdict.judge(route, now, usual)
-      NowView {
-        at,
-        status: if judged.is_unusual { :unusual } else { :usual },
-        seconds: now.seconds,
-        normal: RangeView.of(usual.range),
-        delay_seconds: judged.delay_seconds,
-        segments: now.readings,
-      }
-    }
+    :known(now, usual) => judged_view(route, now, usual)
   }
 }
 
-// A commute is only called usual once it has been judged.
+fn judged_view(route: [Int], now: Snapshot, usual: Baseline) -> NowView {
+  claim result.at == now.at and shows_verdict(result, route, now, usual)
+
+  judged = verdict.judge(route, now, usual)
+  (seconds, normal) = (now.seconds, RangeView.of(usual.range))
+  view = NowView {
+    at: now.at,
+    status: if judged.is_unusual { :unusual } else { :usual },
+    delay_seconds: judged.delay_seconds,
+    segments: now.readings,
+  }
+
+  stale_segment_ids = now.gaps_on(route)
+  if stale_segment_ids.is_empty() { return NowView { ..view, seconds, normal } }
+  NowView {
+    ..view,
+    status: if judged.is_unusual { :unusual } else { :usual_where_measured },
+    measured_seconds: seconds,
+    measured_normal: normal,
+    stale_segment_ids,
+  }
+}
+
+// A commute is only called usual once all of it has been judged.
 spec fn is_status_of(view: NowView, route: [Int], standing: Standing) -> Bool {
   match standing {
-    :stale(ids) => view.status is :stale and view.seconds is none and view.stale_segment_ids == ids
+    :stale(ids) => view == NowView { at: view.at, status: :stale, stale_segment_ids: ids }
     :too_little_history(now) => view.status is :too_little_history and view.seconds == now.seconds
-    :known(now, usual) => {
-      judged = verdict.judge(route, now, usual)
-      view.status == (if judged.is_unusual { :unusual } else { :usual })
-        and view.seconds == now.seconds
-        and view.normal == RangeView.of(usual.range)
-        and view.delay_seconds == judged.delay_seconds
-    }
+    :known(now, usual) => shows_verdict(view, route, now, usual)
+  }
+}
+
+spec fn shows_verdict(view: NowView, route: [Int], now: Snapshot, usual: Baseline) -> Bool {
+  if not verdict.judge(route, now, usual) returns _ { return false }
+  judged = verdict.judge(route, now, usual)
+  if view.delay_seconds != judged.delay_seconds or view.segments != now.readings { return false }
+  if every id in route { now.has(id) } {
+    view.status == (if judged.is_unusual { :unusual } else { :usual })
+      and view.seconds == now.seconds
+      and view.normal == RangeView.of(usual.range)
+      and view.measured_seconds is none
+      and view.measured_normal is none
+  } else {
+    view.status == (if judged.is_unusual { :unusual } else { :usual_where_measured })
+      and view.seconds is none
+      and view.normal is none
+      and view.measured_seconds == now.seconds
+      and view.measured_normal == RangeView.of(usual.range)
+      and view.stale_segment_ids == now.gaps_on(route)
   }
 }

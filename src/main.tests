@@ -1255,16 +1255,22 @@ fn unjudged() -> List<Text> {
   list.at("unjudged").items().map(each => "{each.at("name").text()} {each.at("reason").text()}")
 }
 
-test "a queue takes one place, though its middle is only on a commute that can't be judged" {
+test "a queue takes one place, though its middle is only on a commute with a silent or new end" {
   with_server(() => {
     (_, b, _, far) = add_through_west_and_east()
     set_steady(b, 700)
-    reason = each("stale", "too_little_history")
-    if reason == "stale" { add_history(far, 100, 100) } else { set_steady(far, 100) }
+    is_silent = each(true, false)
+    if is_silent { add_history(far, 100, 100) } else { set_steady(far, 100) }
 
     expect admin().post("/incidents", incident_body(b, "2027-03-01 08:30")).status() == 201
-    expect places() == ["West 600, East 600 at A: A B C"]
-    expect first_trend() == "steady" and unjudged() == ["Through {reason}"]
+    if is_silent {
+      expect places() == ["Through 1800, West 600, East 600 at A: A B C"] and unjudged().is_empty()
+    } else {
+      expect places() == ["West 600, East 600 at A: A B C"]
+      expect unjudged() == ["Through too_little_history"]
+    }
+
+    expect first_trend() == "steady"
     expect texts_in(admin().get("/delays"), "delays.0.incidents", "starts_at")
       == ["2027-03-01T08:30:00.000Z"]
   })
@@ -1273,7 +1279,8 @@ test "a queue takes one place, though its middle is only on a commute that can't
 test "an unjudged commute's slow stretch joins a queue, but its jam alone takes no place" {
   with_server(() => {
     (a, b, c, far) = add_through_west_and_east()
-    add_history(far, 100, 100)
+    mostly_silent = [a, b, c, far] + ["X", "Y", "Z"].map(name => add_segment(name))
+    expect admin().put("/commutes/1", commute_body("Through", mostly_silent)).status() == 204
     cases: List<(Seconds, Seconds, List<Text>)> = [
       (700, 110, ["West 600, East 600 at A: A B C"]),
       (700, 109, ["West 600 at A: A", "East 600 at C: C"]),
@@ -1291,10 +1298,10 @@ test "a silent segment joins the queue around it, whatever its stale reading say
     (_, b, c, far) = add_through_west_and_east()
     add_history(far, 100, 100)
     upload([reading_of(b, "2027-03-01 08:49", each(100, 700))])
-    expect places() == ["West 600, East 600 at A: A B C"] and unjudged() == ["Through stale"]
+    expect places() == ["Through 1200, West 600, East 600 at A: A B C"] and unjudged().is_empty()
 
     set_steady(c, 100)
-    expect places() == ["West 600 at A: A"]
+    expect places() == ["Through 600, West 600 at A: A"]
   })
 }
 
@@ -1318,7 +1325,8 @@ test "on a commute that can't be judged, a queue crosses three silent segments, 
 test "wherever a sensor falls silent outside a queue, the queue keeps its one place" {
   with_server(() => {
     (a, b, c, far) = add_through_west_and_east()
-    set_steady(b, each(110, 700))
+    middle: Seconds = each(110, 700)
+    set_steady(b, middle)
     add_history(far, 100, 100)
     set_steady(far, 100)
     silent = add_segment("Silent")
@@ -1328,7 +1336,7 @@ test "wherever a sensor falls silent outside a queue, the queue keeps its one pl
       var route: List<Int> = [a, b, c, far]
       route.insert(at, silent)
       expect admin().put("/commutes/1", commute_body("Through", route)).status() == 204
-      expect places() == ["West 600, East 600 at A: A B C"]
+      expect places() == ["Through {1100 + middle}, West 600, East 600 at A: A B C"]
     }
   })
 }
@@ -1413,6 +1421,25 @@ fn enter_city(city: City) {
   }))
 }
 
+// A commute with silent segments only has its `seconds` and `normal` by other names.
+fn label_in(shown: json.Node, name: Str) -> Text {
+  is_whole = not shown.at("stale_segment_ids").has_value()
+  expect shown.at(name).has_value() == is_whole
+    and shown.at("measured_{name}").has_value() != is_whole
+  if is_whole { name } else { "measured_{name}" }
+}
+
+fn time_in(shown: json.Node) -> Text {
+  seconds = shown.at(label_in(shown, "seconds")).int()
+  if not shown.at("stale_segment_ids").has_value() { return "{seconds} s" }
+  "{seconds} s without {shown.at("stale_segment_ids").items().map(id => id.int())}"
+}
+
+fn normal_in(shown: json.Node) -> List<Int> {
+  label = label_in(shown, "normal")
+  ["low", "typical", "high"].map(part => shown.at(label).at("{part}_seconds").int())
+}
+
 // Words the reply as the model does.
 fn lines_of(list: json.Doc) -> List<Text> {
   var lines = List<Text>()
@@ -1420,11 +1447,11 @@ fn lines_of(list: json.Doc) -> List<Text> {
     lead = entry.at("commute")
     var sharing: List<Int> = [lead.at("id").int()]
     for other in entry.at("also_delayed").items() { sharing.push(other.at("id").int()) }
-    (seconds, delay) = (lead.at("seconds").int(), lead.at("delay_seconds").int())
+    (taken, delay) = (time_in(lead), lead.at("delay_seconds").int())
     culprit = entry.at("segment").at("id").int()
     jam = entry.at("jam_segment_ids").items().map(id => id.int())
     trend = entry.at("trend").text()
-    lines.push("{sharing} at {culprit} in {jam}: {seconds} s, {delay} s late, {trend}")
+    lines.push("{sharing} at {culprit} in {jam}: {taken}, {delay} s late, {trend}")
   }
 
   for each in list.at("unjudged").items() {
@@ -1441,9 +1468,10 @@ fn now_page(commute_id: Int) -> Text {
     return "stale at {json.decode<List<Int>>(now.json_at("stale_segment_ids"))}"
   }
 
-  taken = "{status}: {now.int_at("seconds")} s"
+  page = json.parse(now.body)
+  taken = "{status}: {time_in(page.root())}"
   if status == "too_little_history" { return taken }
-  "{taken}, {now.int_at("delay_seconds")} s late, normally {range_in(now)}"
+  "{taken}, {now.int_at("delay_seconds")} s late, normally {normal_in(page.root())}"
 }
 
 fn normal_page(commute_id: Int) -> Text {
@@ -1453,12 +1481,13 @@ fn normal_page(commute_id: Int) -> Text {
   "{range_in(normal)} and {range_in(normal, "normal_snapshot")} from {driven}"
 }
 
-// A listed commute's figures add up, and its range is the one on its own page.
+// A listed commute's figures add up, and its time and range are those on its own page.
 fn expect_figures_to_agree(shown: json.Node) {
-  usual = ["low", "typical", "high"].map(part => shown.at("normal").at("{part}_seconds").int())
-  expect shown.at("seconds").int() - usual[1] == shown.at("delay_seconds").int()
-  expect shown.at("seconds").int() - usual[2] == shown.at("excess_seconds").int()
-  expect range_in(admin().get("/commutes/{shown.at("id").int()}/now")) == usual
+  (seconds, usual) = (shown.at(label_in(shown, "seconds")).int(), normal_in(shown))
+  expect seconds - usual[1] == shown.at("delay_seconds").int()
+  expect seconds - usual[2] == shown.at("excess_seconds").int()
+  page = json.parse(admin().get("/commutes/{shown.at("id").int()}/now").body)
+  expect normal_in(page.root()) == usual and time_in(page.root()) == time_in(shown)
 }
 
 fn expect_as_modeled(city: City) {

@@ -144,9 +144,9 @@ pub fn random_suburbs(seed: u64) -> City {
   city
 }
 
-// A corridor whose first commute can't be judged, and whose others are short and mostly delayed.
-// One of its segments may also have a stale reading, or past days lost to roadworks. Some of the
-// bottlenecks' worst days were holidays, or had a crash somewhere on the road.
+// A corridor whose first commute ends on a silent or new segment, and whose others are short and
+// mostly delayed. Another segment may have a stale reading, or past days lost to roadworks. Some of
+// the bottlenecks' worst days were holidays, or had a crash somewhere on the road.
 pub fn random_outage(seed: u64) -> City {
   var rng = random.new(~seed)
   var city = random_corridor(seed)
@@ -269,19 +269,58 @@ fn City.similar_days(self, route: [Int], time_of_day: Int = nine_o_clock) -> Lis
     .filter_map(day => @past_day(route, day * day_seconds + time_of_day))
 }
 
+fn City.is_silent(self, segment: Int, at: Int = nine_o_clock) -> Bool {
+  @current(segment, at) is none
+}
+
+fn City.measured_part(self, route: [Int]) -> List<Int> {
+  route.filter(segment => not @is_silent(segment))
+}
+
+// Nobody drives a part, so its snapshot stands in for the drive.
+fn City.past_snapshot(self, part: [Int], at: Int) -> PastDay? {
+  var shown = List<Int>()
+  for segment in part {
+    seen = try @current(segment, at)
+    if @had_crash(segment, seen.at, seen.at) { return none }
+    shown.push(seen.seconds)
+  }
+
+  PastDay { driven: shown.sum(), shown }
+}
+
+// The days that what's measured of this route is held against.
+fn City.days_for(self, route: [Int], time_of_day: Int = nine_o_clock) -> List<PastDay> {
+  part = @measured_part(route)
+  if part.size == route.size { return @similar_days(route, time_of_day) }
+  if part.size < route.size - part.size { return [] }
+  List
+    .filled_by(56, i => -1 - i)
+    .filter(day => @kind(day) == @kind(0))
+    .filter_map(day => @past_snapshot(part, day * day_seconds + time_of_day))
+}
+
 data Finding { is_unusual: Bool, delay: Int, excess: Int, culprit: Int, jammed: Set<Int> }
 
-fn examine(route: [Int], now: [Int], days: [PastDay]) -> Finding {
+// `now` and `days` have the times of the segments in `part`.
+fn examine(route: [Int], part: [Int], now: [Int], days: [PastDay]) -> Finding {
   var above = List<Int>(), lost = List<Int>(), ends = Set<Int>(), slow = Set<Int>()
-  for i, segment in route {
+  for segment in route {
+    i = part.find(segment) else {
+      above.push(0)
+      lost.push(0)
+      slow.add(segment)
+      continue
+    }
+
     own = days.map(day => day.shown[i])
     above.push(now[i] - percentile(own, 90))
     lost.push(now[i] - percentile(own, 50))
-    if above[i] * 5 >= percentile(own, 50) { ends.add(segment) }
-    if lost[i] * 10 >= percentile(own, 50) { slow.add(segment) }
+    if above[above.size - 1] * 5 >= percentile(own, 50) { ends.add(segment) }
+    if lost[lost.size - 1] * 10 >= percentile(own, 50) { slow.add(segment) }
   }
 
-  culprit = route[most_responsible(route, with_stretches(route, ends, slow), above, lost)]
+  culprit = route[most_responsible(route, part, with_stretches(route, ends, slow), above, lost)]
   (driven, shown) = (days.map(day => day.driven), days.map(day => day.shown.sum()))
   typical = max(percentile(driven, 50), percentile(shown, 50))
   excess = now.sum() - max(percentile(driven, 90), percentile(shown, 90))
@@ -306,7 +345,7 @@ fn with_stretches(route: [Int], ends: Set<Int>, slow: Set<Int>) -> Set<Int> {
 }
 
 // Returns a position. `above` and `lost` are each segment's seconds over its range and its median.
-fn most_responsible(route: [Int], jammed: Set<Int>, above: [Int], lost: [Int]) -> Int {
+fn most_responsible(route: [Int], part: [Int], jammed: Set<Int>, above: [Int], lost: [Int]) -> Int {
   var groups = List<List<Int>>()
   for i, segment in route {
     if i == 0 or not (jammed.has(route[i - 1]) and jammed.has(segment)) { groups.push([]) }
@@ -319,6 +358,7 @@ fn most_responsible(route: [Int], jammed: Set<Int>, above: [Int], lost: [Int]) -
     if weights.all(weight => weight < 30) or weights[g] == weights.max() { left.extend(group) }
   }
 
+  left.retain(i => part.has(route[i]))
   if weights.any(weight => weight >= 30) { left = highest(left, above) }
   highest(left, lost)[0]
 }
@@ -347,11 +387,12 @@ fn City.jammed_apart(self, route: [Int]) -> Set<Int> {
 
 // Walks each way from each of the place's segments, for as long as the road is jammed or was.
 fn City.trend(self, route: [Int], place: [Int]) -> Str {
-  now = @shown(route, nine_o_clock) else panic("a place's lead has been judged")
-  earlier = @shown(route, quarter_to_nine) else return "unknown"
-  (days, days_then) = (@similar_days(route), @similar_days(route, quarter_to_nine))
-  found_then = examine(route, earlier, if days_then.size >= 5 { days_then } else { days })
-  jammed = examine(route, now, days).jammed.union(found_then.jammed).union(Set.of(place))
+  part = @measured_part(route)
+  now = @shown(part, nine_o_clock) else panic("it's measured")
+  earlier = @shown(part, quarter_to_nine) else return "unknown"
+  (days, days_then) = (@days_for(route), @days_for(route, quarter_to_nine))
+  found_then = examine(route, part, earlier, if days_then.size >= 5 { days_then } else { days })
+  jammed = examine(route, part, now, days).jammed.union(found_then.jammed).union(Set.of(place))
 
   var queue = Set<Int>()
   for at, segment in route {
@@ -359,7 +400,7 @@ fn City.trend(self, route: [Int], place: [Int]) -> Str {
     var start = at, end = at + 1
     while start > 0 and jammed.has(route[start - 1]) { start -= 1 }
     while end < route.size and jammed.has(route[end]) { end += 1 }
-    for i in start..end { queue.add(i) }
+    queue.extend(route[start..end].filter_map(each => part.find(each)))
   }
 
   (before, after) = (queue.keys().sum(i => earlier[i]), queue.keys().sum(i => now[i]))
@@ -368,29 +409,31 @@ fn City.trend(self, route: [Int], place: [Int]) -> Str {
   if after - before >= enough { "worsening" } else { "steady" }
 }
 
-data Late { commute: Int, seconds: Int, found: Finding }
+fn City.time_on(self, route: [Int]) -> Text {
+  now = @shown(@measured_part(route), nine_o_clock) else panic("it's measured")
+  silent = route.filter(segment => @is_silent(segment))
+  if silent.is_empty() { "{now.sum()} s" } else { "{now.sum()} s without {silent}" }
+}
+
+data Late { commute: Int, time: Text, found: Finding }
 
 // Returns a line for each place on the list, and then one for each commute that can't be judged.
 pub fn City.expected_lines(self) -> List<Text> {
   var late = List<Late>(), jammed = Set<Int>(), unjudged = List<Text>()
   for index, route in @routes {
     commute = index + 1
-    now = @shown(route, nine_o_clock) else {
-      unjudged.push("{commute} stale")
-      jammed.add_all(@jammed_apart(route))
-      continue
-    }
-
-    days = @similar_days(route)
+    (part, days) = (@measured_part(route), @days_for(route))
     if days.size < 5 {
-      unjudged.push("{commute} too_little_history")
+      unjudged.push("{commute} {if part == route { "too_little_history" } else { "stale" }}")
       jammed.add_all(@jammed_apart(route))
       continue
     }
 
-    found = examine(route, now, days)
+    now = @shown(part, nine_o_clock) else panic("it's measured")
+    found = examine(route, part, now, days)
     jammed.add_all(found.jammed)
-    if found.is_unusual { late.push(Late { commute, seconds: now.sum(), found }) }
+    if part != route and not found.is_unusual { unjudged.push("{commute} usual_where_measured") }
+    if found.is_unusual { late.push(Late { commute, time: @time_on(route), found }) }
   }
 
   jam_of = @jam_numbers(jammed)
@@ -403,7 +446,7 @@ pub fn City.expected_lines(self) -> List<Text> {
     if sharing[0] == each.commute {
       jam = jammed.keys().filter(segment => jam_of[segment] == jam_of[culprit]).sorted()
       trend = @trend(@routes[each.commute - 1], jam)
-      lines.push("{sharing} at {culprit} in {jam}: {each.seconds} s, {delay} s late, {trend}")
+      lines.push("{sharing} at {culprit} in {jam}: {each.time}, {delay} s late, {trend}")
     }
   }
 
@@ -420,13 +463,21 @@ pub fn City.expected_pages(self, route: [Int]) -> (Text, Text) {
     "{range_of(driven)} and {range_of(shown)} from {driven}"
   }
 
-  missing = route.filter(segment => @current(segment, nine_o_clock) is none)
-  now = @shown(route, nine_o_clock) else return ("stale at {missing}", normal)
-  if days.size < 5 { return ("too_little_history: {now.sum()} s", normal) }
-  found = examine(route, now, days)
-  status = if found.is_unusual { "unusual" } else { "usual" }
+  (@expected_now(route), normal)
+}
+
+fn City.expected_now(self, route: [Int]) -> Text {
+  (part, days) = (@measured_part(route), @days_for(route))
+  silent = route.filter(segment => @is_silent(segment))
+  if days.size < 5 and not silent.is_empty() { return "stale at {silent}" }
+  if days.size < 5 { return "too_little_history: {@time_on(route)}" }
+
+  found = examine(route, part, @shown(part, nine_o_clock) else panic("it's measured"), days)
+  usual = if silent.is_empty() { "usual" } else { "usual_where_measured" }
+  status = if found.is_unusual { "unusual" } else { usual }
+  (driven, shown) = (days.map(day => day.driven), days.map(day => day.shown.sum()))
   higher = List.filled_by(3, i => max(range_of(driven)[i], range_of(shown)[i]))
-  ("{status}: {now.sum()} s, {found.delay} s late, normally {higher}", normal)
+  "{status}: {@time_on(route)}, {found.delay} s late, normally {higher}"
 }
 
 fn range_of(values: [Int]) -> List<Int> { [10, 50, 90].map(percent => percentile(values, percent)) }
@@ -468,7 +519,7 @@ test "the random cities and corridors have each trend" {
   }
 }
 
-test "in most random outages, the commute that can't be judged changes the places" {
+test "in most random outages, the commute with the silent or new segment changes the places" {
   changed = List.filled_by(40, seed => random_outage(u64(seed))).count(city => {
     without = City { ..city, routes: [[segment_count + 1]] + city.routes[1..] }
     city.expected_lines().filter(line => line.contains("late"))

@@ -9,7 +9,7 @@ import ./access { Bearer, Feeder }
 import ./api { Timestamp }
 import ./rules/journey { Journey }
 import ./rules/reading { Reading }
-import ./rules/snapshot { Measured }
+import ./rules/snapshot { Measured, Snapshot }
 import ./segments
 
 pub fn add_routes(edit router: http.Router<Bearer>) {
@@ -113,6 +113,13 @@ pub fn current(edit tx: Tx, segment_ids: [Int], at: Moment) -> List<Reading> {
   latest(edit tx, segment_ids.map(segment_id => (segment_id, at)))
     .filter_map(found => found)
     .filter(found => found.is_current(at))
+}
+
+// Returns the snapshot of those of the route's segments that have a current reading.
+pub fn measure_part(edit tx: Tx, route: [Int], at: Moment) -> Snapshot {
+  claim if succeeds { result.is_part_of(route, at) }
+
+  snapshot.measure_part(route, at, current(edit tx, route, at))
 }
 
 // What `rebuild` and `measure` return for one route.

@@ -3,6 +3,7 @@ import server/db { Tx }
 import ./commutes { Commute }
 import ./history { Standing }
 import ./holidays
+import ./readings
 import ./rules/calendar { Calendar }
 import ./rules/normal { Baseline }
 import ./rules/range { Range }
@@ -11,28 +12,34 @@ import ./rules/snapshot { Snapshot }
 import ./rules/trend { Earlier }
 import ./rules/verdict { Verdict }
 
-pub type Reason = stale | too_little_history
+pub type Reason = stale | too_little_history | usual_where_measured
 
 pub data Unjudged { id: Int, name: Text, reason: Reason }
 
 pub data Judged {
   commute: Commute,
-  now: Snapshot,
+  now: Snapshot,  // of its measured part, which may be all of it
   normal: Range,
   verdict: Verdict,
   earlier: Earlier?,  // only looked up for an unusual delay
 }
+
+pub fn Judged.stale_ids(self) -> List<Int> { @now.gaps_on(@commute.segment_ids) }
+
+// A silent segment may hide a delay, so it takes the whole commute to show that there's none.
+fn Judged.is_conclusive(self) -> Bool { @verdict.is_unusual or @stale_ids().is_empty() }
 
 pub type Survey {
   pub readonly at: Moment,
   pub readonly commutes: List<Commute>,
   pub readonly judged: Map<Int, Judged>,  // by the commute's id
   pub readonly unjudged: List<Unjudged>,
-  pub readonly jammed_apart: List<Int>,  // the segments that are jammed on unjudged commutes
+  pub readonly jammed_apart: List<Int>,  // what's jammed on the commutes that have no verdict
 }
-  // Each commute is either judged, or named once as unjudged.
+  // Each commute is named once as unjudged, unless it's delayed or all of it was judged.
   claim every commute in @commutes {
-    @unjudged.count(each => each.id == commute.id) == if @judged.has(commute.id) { 0 } else { 1 }
+    @unjudged.count(each => each.id == commute.id)
+      == if is_settled(commute.id, @judged) { 0 } else { 1 }
   }
   // An unusual delay always has a jam.
   claim every _, each in @judged {
@@ -43,11 +50,12 @@ pub type Survey {
     each.now.seconds - each.normal.typical == each.verdict.delay_seconds
       and each.now.seconds - each.normal.high == each.verdict.excess_seconds
   }
-  // A commute is only judged on a current reading for each of its segments.
+  // A commute is only judged on current readings of its own segments, and of at least half.
   claim every id, each in @judged {
     each.commute.id == id
       and @commutes.has(each.commute)
-      and each.now.is_of(each.commute.segment_ids, @at)
+      and each.now.is_part_of(each.commute.segment_ids, @at)
+      and 2 * each.now.readings.size >= each.commute.segment_ids.size
   }
 
 pub fn of_all(edit tx: Tx, at: Moment) -> Survey {
@@ -73,7 +81,7 @@ pub fn of_all(edit tx: Tx, at: Moment) -> Survey {
   for i, commute in all {
     // The commutes so far are accounted for, and none of the rest is.
     invariant every done in all[..i] {
-      unjudged.count(each => each.id == done.id) == if judged.has(done.id) { 0 } else { 1 }
+      unjudged.count(each => each.id == done.id) == if is_settled(done.id, judged) { 0 } else { 1 }
     }
 
     // Later commutes have other ids, so they leave these as they were found.
@@ -85,14 +93,22 @@ pub fn of_all(edit tx: Tx, at: Moment) -> Survey {
     invariant every id, each in judged {
       each.commute.id == id
         and all.has(each.commute)
-        and each.now.is_of(each.commute.segment_ids, at)
+        and each.now.is_part_of(each.commute.segment_ids, at)
+        and 2 * each.now.readings.size >= each.commute.segment_ids.size
     }
 
     (id, name) = (commute.id, commute.name)
     match history.standing_of(edit tx, calendar, commute.segment_ids, at) {
       :stale(_) => unjudged.push(Unjudged { id, name, reason: :stale })
       :too_little_history(_) => unjudged.push(Unjudged { id, name, reason: :too_little_history })
-      :known(now, usual) => judged[id] = judge(edit tx, calendar, commute, now, usual)
+      :known(now, usual) => {
+        found = judge(edit tx, calendar, commute, now, usual)
+        if not found.is_conclusive() {
+          unjudged.push(Unjudged { id, name, reason: :usual_where_measured })
+        }
+
+        judged[id] = found
+      }
     }
   }
 
@@ -129,36 +145,58 @@ fn judge(
 ) -> Judged {
   claim if succeeds { is_verdict_on(result, commute, now, usual) }
 
-  // A delay's trend is only unknown if there was no snapshot a quarter of an hour ago. That
-  // snapshot is held against what's normal for its own time of day, whenever that's known.
   claim if succeeds and result.verdict.is_unusual {
-    any history.standing_of(_, days, route, at) returned standing {
-      days == calendar and route == commute.segment_ids and at == now.at - 15m and match standing {
-        :known(taken, then) => is_earlier(result.earlier, route, taken, then)
-        :too_little_history(taken) => is_earlier(result.earlier, route, taken, usual)
-        :stale(_) => result.earlier is none
-      }
+    any look_back(_, days, route, taken, usual_now) returned earlier {
+      days == calendar
+        and route == commute.segment_ids
+        and taken == now
+        and usual_now == usual
+        and earlier == result.earlier
     }
   }
 
   found = verdict.judge(commute.segment_ids, now, usual)
 
   // A trend costs a second range, and only an unusual delay's is shown.
-  earlier: Earlier? = if not found.is_unusual {
-    none
+  earlier: Earlier? = if found.is_unusual {
+    look_back(edit tx, calendar, commute.segment_ids, now, usual)
   } else {
-    match history.standing_of(edit tx, calendar, commute.segment_ids, now.at - trend.look_back) {
-      :known(taken, usual_then) => judge_earlier(commute.segment_ids, taken, usual_then)
-      :too_little_history(taken) => judge_earlier(commute.segment_ids, taken, usual)
-      :stale(_) => none
-    }
+    none
   }
 
   Judged { commute, now, normal: usual.range, verdict: found, earlier }
 }
 
-fn judge_earlier(route: [Int], taken: Snapshot, usual: Baseline) -> Earlier {
-  Earlier { taken, jammed_ids: verdict.judge(route, taken, usual).jammed_ids }
+// Judges the segments that are measured now, as they were a quarter of an hour ago.
+fn look_back(
+  edit tx: Tx,
+  calendar: Calendar,
+  route: [Int],
+  now: Snapshot,
+  usual: Baseline,
+) -> Earlier? {
+  // A delay's trend is unknown just if they had no snapshot then. That snapshot is held against
+  // what's normal for its own time of day, whenever that's known.
+  claim if succeeds {
+    any readings.measure(_, part, moments) returned measured {
+      part == now.route()
+        and moments == [now.at - 15m]
+        and measured.size == 1
+        and match measured[0] {
+          :stale(_) => result is none
+          :current(taken) => any history.baseline_for(_, days, asked, shown) returned usual_then {
+            days == calendar
+              and asked == route
+              and shown == taken
+              and is_earlier(result, route, taken, usual_then else usual)
+          }
+        }
+    }
+  }
+
+  taken = try readings.measure(edit tx, now.route(), [now.at - trend.look_back])[0].snapshot()
+  usual_then = history.baseline_for(edit tx, calendar, route, taken)
+  Earlier { taken, jammed_ids: verdict.judge(route, taken, usual_then else usual).jammed_ids }
 }
 
 spec fn is_earlier(found: Earlier?, route: [Int], taken: Snapshot, usual: Baseline) -> Bool {
@@ -166,6 +204,11 @@ spec fn is_earlier(found: Earlier?, route: [Int], taken: Snapshot, usual: Baseli
     and earlier.taken == taken
     and verdict.judge(route, taken, usual) returns _
     and earlier.jammed_ids == verdict.judge(route, taken, usual).jammed_ids
+}
+
+spec fn is_settled(commute_id: Int, judged: Map<Int, Judged>) -> Bool {
+  judged.get(commute_id) is some(found)
+    and (found.verdict.is_unusual or every id in found.commute.segment_ids { found.now.has(id) })
 }
 
 spec fn unjudged_routes(all: [Commute], judged: Map<Int, Judged>) -> [List<Int>] {
@@ -204,6 +247,8 @@ spec fn is_as_found(
       :too_little_history(_) => unjudged.has(Unjudged { id, name, reason: :too_little_history })
       :known(now, usual) => judged.get(id) is some(found)
         and is_verdict_on(found, commute, now, usual)
+        and (is_settled(id, judged)
+          or unjudged.has(Unjudged { id, name, reason: :usual_where_measured }))
         and any judge(_, _, _, _, held_against) returned made {
           held_against == usual and made == found
         }

@@ -48,6 +48,10 @@ fn current_among(found: [Reading], segment_id: Int, at: Moment) -> Reading? {
 // `stale` has the segments that have no current reading.
 pub type Measured = current(Snapshot) | stale(List<Int>)
 
+pub fn Measured.snapshot(self) -> Snapshot? {
+  if self is :current(taken) { taken } else { none }
+}
+
 // `latest` has the latest reading of each of the route's segments, if it has any.
 pub fn measure(route: [Int], at: Moment, latest: [Reading?]) -> Measured {
   require latest.size == route.size
