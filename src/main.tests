@@ -1365,6 +1365,207 @@ test "commutes that can't be judged don't make a list much slower" {
   })
 }
 
+// ## A commute's measured part
+
+// It has the usual history, and no reading today.
+fn add_silent_road(name: Str) -> Int {
+  id = add_segment(name)
+  add_history(id, 100, 100)
+  id
+}
+
+// Adds Coast, whose segments are at these times or silent, and returns A, B, C and D.
+fn add_coast(now: [Seconds?]) -> (Int, Int, Int, Int) {
+  names = ["A", "B", "C", "D"]
+  route = List.filled_by(4, i => {
+    if now[i] is some(seconds) {
+      add_steady_road(names[i], seconds)
+    } else {
+      add_silent_road(names[i])
+    }
+  })
+
+  _ = add_commute("Coast", route)
+  (route[0], route[1], route[2], route[3])
+}
+
+fn add_incident(body: Str) -> Int { admin().post("/incidents", body).int_at("id") }
+
+test "a commute with a silent segment is listed by its measured part" {
+  with_server(() => {
+    (a, b) = (add_steady_road("A", 100), add_steady_road("B", 1900))
+    c = add_steady_road("C", 100)
+    d = if each(true, false) { add_silent_road("D") } else { add_segment("D") }
+    if each(true, false) { set_earlier(d, 5000) }
+    _ = add_commute("Coast", [a, b, c, d])
+
+    list = admin().get("/delays")
+    expect list.json_at("delays.0.commute")
+      == `{"id":1,"name":"Coast","measured_seconds":2100,`
+        + `"measured_normal":{"low_seconds":300,"typical_seconds":300,"high_seconds":300},`
+        + `"delay_seconds":1800,"excess_seconds":1800,"stale_segment_ids":[4]}`
+    expect places() == ["Coast 1800 at B: B"] and first_trend() == "steady"
+    expect list.json_at("unjudged") == "[]"
+
+    expect now_page(1) == "unusual: 2100 s without [4], 1800 s late, normally [300, 300, 300]"
+    expect texts_in(admin().get("/commutes/1/now"), "segments", "segment_id") == ["1", "2", "3"]
+  })
+}
+
+test "a measured part that isn't unusual doesn't pass for a clear commute" {
+  with_server(() => {
+    (a, b, _, d) = add_coast([100, 220, 100, none])
+    expect places() == ["Coast 120 at B: B"]
+
+    set_steady(b, 219)
+    _ = add_commute("Harbor", [a, add_steady_road("Bridge", 600, usual: 400, worst: 600), d])
+    expect places().is_empty()
+    expect unjudged() == ["Coast usual_where_measured", "Harbor usual_where_measured"]
+    expect now_page(1)
+      == "usual_where_measured: 419 s without [4], 119 s late, normally [300, 300, 300]"
+    expect now_page(2)
+      == "usual_where_measured: 700 s without [4], 200 s late, normally [500, 500, 700]"
+  })
+}
+
+test "half of a commute is enough to judge" {
+  with_server(() => {
+    _ = add_coast([100, 1900, none, none])
+    expect places() == ["Coast 1800 at B: B"]
+    expect admin().get("/delays").int_at("delays.0.commute.measured_seconds") == 2000
+  })
+}
+
+test "a commute is stale if under half is measured, or that part has under five days" {
+  with_server(() => {
+    (_, b, c, d) = add_coast([none, 1900, none, none])
+    expect places().is_empty() and unjudged() == ["Coast stale"]
+    expect now_page(1) == "stale at [1, 3, 4]"
+    expect not admin().get("/commutes/1/now").contains("seconds")
+
+    new_road = add_segment("New")
+    for id in [new_road, c] { set_steady(id, 100) }
+    expect admin().put("/commutes/1", commute_body("Coast", [new_road, b, c, d])).status() == 204
+    for date in last_week {
+      expect places().is_empty() and unjudged() == ["Coast stale"] and now_page(1) == "stale at [4]"
+      expect not admin().get("/commutes/1/now").contains("seconds")
+      upload([reading_of(new_road, "{date} 08:59", 100)])
+    }
+
+    expect places() == ["Coast 1800 at B: B"]
+  })
+}
+
+test "a silent segment is in the jam around it, with its incident, but not in one beside it" {
+  with_server(() => {
+    (a, x, c) = (add_steady_road("A", 700), add_silent_road("X"), add_steady_road("C", 600))
+    _ = add_commute("Long", [a, x, c])
+    _ = add_commute("Short", [x, c, add_steady_road("D", 100)])
+    _ = add_incident(incident_body(x, "2027-03-01 08:30"))
+    expect places() == ["Long 1100, Short 500 at A: A X C"]
+    list = admin().get("/delays")
+    expect texts_in(list, "delays.0.incidents", "closed") == ["false"]
+    expect list.int_at("delays.0.also_delayed.0.measured_seconds") == 700
+
+    set_steady(a, 100)
+    expect places() == ["Long 500, Short 500 at C: C"]
+    expect admin().get("/delays").json_at("delays.0.incidents") == "[]"
+  })
+}
+
+test "a silent segment counts toward the length of its slow stretch" {
+  with_server(() => {
+    (a, p, x) = (add_steady_road("A", 700), add_steady_road("P", 110), add_silent_road("X"))
+    (q, c) = (add_steady_road("Q", 110), add_steady_road("C", 600))
+    _ = add_commute("Long", [a, p, x, q, c])
+    _ = add_commute("East", [c])
+    expect places() == ["Long 1120, East 500 at A: A P X Q C"]
+
+    longer = commute_body("Long", [a, p, x, add_silent_road("Y"), q, c])
+    expect admin().put("/commutes/1", longer).status() == 204
+    expect places() == ["Long 1120 at A: A", "East 500 at C: C"]
+  })
+}
+
+test "a measured part's trend counts just the segments that are measured now" {
+  with_server(() => {
+    (a, b, c, d) = add_coast([none, 1900, none, none])
+    (measured, silent, last_heard): (Int, Int, Seconds) = each((c, d, 100), (d, c, 3000))
+    set_steady(measured, 100)
+    set_earlier(silent, last_heard)
+    set_now(a, 100)
+    expect first_trend() == "unknown"
+
+    set_earlier(a, 100)
+    expect first_trend() == "steady"
+
+    set_earlier(b, 2100)
+    expect first_trend() == "easing"
+  })
+}
+
+test "the trend only crosses a silent segment that's in a slow stretch, now or then" {
+  with_server(() => {
+    (a, _, c, _) = add_coast([700, none, 100, 100])
+    set_earlier(c, 900)
+    expect places() == ["Coast 600 at A: A"] and first_trend() == "easing"
+
+    set_earlier(a, 100)
+    expect first_trend() == "worsening"
+  })
+}
+
+test "a measured part's days are lost to holidays and its own incidents, and no others" {
+  with_server(() => {
+    (_, b, _, d) = add_coast([100, 1900, 100, none])
+    fortnight = List.filled_by(5, i => "2027-02-{15 + i}") + last_week
+    upload(fortnight.map(date => reading_of(b, "{date} 08:59", 1900)))
+    expect unjudged() == ["Coast usual_where_measured"]
+
+    _ = add_incident(incident_body(d, "2027-02-15 00:00", "2027-02-27 00:00"))
+    expect unjudged() == ["Coast usual_where_measured"]
+
+    if each("holidays", "incident") == "holidays" {
+      for date in fortnight {
+        expect admin().put("/holidays/{date}", named("Fair")).status() == 204
+      }
+    } else {
+      _ = add_incident(incident_body(b, "2027-02-15 00:00", "2027-02-27 00:00"))
+    }
+
+    expect places() == ["Coast 1800 at B: B"]
+      and unjudged().is_empty()
+      and first_trend() == "steady"
+    expect now_page(1) == "unusual: 2100 s without [4], 1800 s late, normally [300, 300, 300]"
+  })
+}
+
+test "an incident that ended before a part's oldest snapshot still counts if its reading was used" {
+  with_server(() => {
+    bridge = add_road("Bridge", usual: 600, now: 1800)
+    _ = add_commute("Harbor", [bridge, add_segment("D")])
+    upload([reading_of(bridge, "2027-01-04 08:51", 1800)])
+    expect unjudged() == ["Harbor usual_where_measured"]
+
+    _ = add_incident(incident_body(bridge, "2027-01-04 08:00", "2027-01-04 08:52"))
+    expect places() == ["Harbor 1200 at Bridge: Bridge"]
+  })
+}
+
+test "a measured part's range comes from snapshots, and not from journeys" {
+  with_server(() => {
+    ramp = add_steady_road("Ramp", 400, usual: 400, worst: 400)
+    plaza = add_steady_road("Plaza", 700, usual: 400, worst: 400)
+    upload(List.filled_by(56, i => {
+      Reading { segment_id: plaza, observed_at: utc("2027-02-28 09:04") - i * 24h, seconds: 1100 }
+    }))
+
+    _ = add_commute("Harbor", [ramp, plaza, add_silent_road("D")])
+    expect places() == ["Harbor 300 at Plaza: Plaza"]
+    expect now_page(1) == "unusual: 1100 s without [3], 300 s late, normally [800, 800, 800]"
+  })
+}
+
 // ## The figures that are read out
 
 test "while a daily jam clears, the typical time that's shown is the one that the delay is from" {
