@@ -61,11 +61,12 @@ fn complete_days(
   days
 }
 
-// Takes each of these segments that has a current reading as a commute on its own. That takes three
+// Takes each of the route's segments that isn't silent as a commute on its own. That takes three
 // statements, where calling `standing_of` would take four for each segment.
 pub fn segments_apart(
   edit tx: Tx,
   calendar: Calendar,
+  closed: Set<Int>,
   route: [Int],
   at: Moment,
 ) -> Map<Int, Alone> {
@@ -80,15 +81,18 @@ pub fn segments_apart(
     }
   }
 
-  // A segment with a current reading is never taken for silent.
+  // It has just the open segments for which a current reading was found.
   claim if succeeds {
     any readings.current(_, asked, moment) returned current {
-      asked == route and moment == at and every each in current { result.has(each.segment_id) }
+      asked == route.filter(id => not closed.has(id))
+        and moment == at
+        and (every each in current { result.has(each.segment_id) })
+        and every _, alone in result { current.has(alone.now) }
     }
   }
 
   var found = Map<Int, Alone>()
-  current = readings.current(edit tx, route, at)
+  current = readings.current(edit tx, route.filter(id => not closed.has(id)), at)
   if current.is_empty() { return found }
 
   now = Clock.now()
@@ -108,13 +112,28 @@ pub fn segments_apart(
   found
 }
 
-// What's known about a route at one moment. `stale` has the segments with no current reading.
+// What's known about a route at one moment. `closed` and `stale` have the segments that make it so.
 // `known` is of the route's measured part, which may be all of it.
-pub type Standing = stale(List<Int>) | too_little_history(Snapshot) | known(Snapshot, Baseline)
+pub type Standing =
+  | closed(List<Int>)
+  | stale(List<Int>)
+  | too_little_history(Snapshot)
+  | known(Snapshot, Baseline)
 
-pub fn standing_of(edit tx: Tx, calendar: Calendar, route: [Int], at: Moment) -> Standing {
+pub fn standing_of(
+  edit tx: Tx,
+  calendar: Calendar,
+  closed: Set<Int>,
+  route: [Int],
+  at: Moment,
+) -> Standing {
+  claim if succeeds {
+    (result is :closed(_)) == any id in route { closed.has(id) }
+  }
+
   claim if succeeds {
     match result {
+      :closed(ids) => ids == route.filter(id => closed.has(id))
       :stale(ids) => not ids.is_empty()
       :too_little_history(now) => now.is_of(route, at)
       :known(now, usual) => now.is_part_of(route, at)
@@ -124,9 +143,10 @@ pub fn standing_of(edit tx: Tx, calendar: Calendar, route: [Int], at: Moment) ->
   }
 
   // Nothing is given up on unless under half was measured, or its range couldn't be found.
-  claim if succeeds {
+  claim if succeeds and result is not :closed(_) {
     any readings.measure_part(_, asked, moment) returned now {
       asked == route and moment == at and match result {
+        :closed(_) => false
         :stale(ids) => ids == now.gaps_on(route)
           and (2 * now.readings.size < route.size or has_no_baseline(route, now))
         :too_little_history(taken) => taken == now and has_no_baseline(route, now)
@@ -134,6 +154,9 @@ pub fn standing_of(edit tx: Tx, calendar: Calendar, route: [Int], at: Moment) ->
       }
     }
   }
+
+  closed_ids = route.filter(id => closed.has(id))
+  if not closed_ids.is_empty() { return :closed(closed_ids) }
 
   now = readings.measure_part(edit tx, route, at)
   stale_ids = now.gaps_on(route)

@@ -75,3 +75,12 @@ pub fn between(edit tx: Tx, segment_ids: [Int], start: Moment, end: Moment) -> L
     order by id
     """)
 }
+
+// Returns the incidents that close any segment at this moment.
+pub fn closing(edit tx: Tx, at: Moment) -> List<Incident> {
+  tx.all<Incident>("""
+    select * from {access.incidents()}
+    where closed and starts_at <= {at} and (ends_at is null or ends_at > {at})
+    order by id
+    """)
+}

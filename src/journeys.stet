@@ -9,8 +9,10 @@ import ./api { RangeView }
 import ./commutes
 import ./history { Standing }
 import ./holidays
+import ./incidents
 import ./readings
 import ./rules/calendar { DayKind }
+import ./rules/incident
 import ./rules/journey { Journey }
 import ./rules/normal { Baseline, Normal }
 import ./rules/reading { Reading }
@@ -144,7 +146,7 @@ spec fn is_view_of(view: NormalView, usual: Normal) -> Bool {
     }
 }
 
-type Status = unusual | usual | usual_where_measured | too_little_history | stale
+type Status = unusual | usual | usual_where_measured | too_little_history | stale | closed
 
 data NowView is Json {
   at: Moment,
@@ -156,6 +158,7 @@ data NowView is Json {
   delay_seconds: Int? = none,
   segments: List<Reading>? = none,
   stale_segment_ids: List<Int>? = none,
+  closed_segment_ids: List<Int>? = none,
 }
 
 fn show_now(_: SignedIn<Bearer>, edit tx: Tx, id: Int) -> NowView {
@@ -170,13 +173,30 @@ fn show_now(_: SignedIn<Bearer>, edit tx: Tx, id: Int) -> NowView {
   }
 
   claim if succeeds {
-    Clock.now returned result.at and any history.standing_of(_, _, route, at) returned standing {
+    Clock.now returned result.at and any history.standing_of(_, _, _, route, at) returned standing {
       at == result.at
         and is_status_of(result, route, standing)
         and any commutes.find(_, asked) returned commute {
           asked == id and route == commute.segment_ids
         }
     }
+  }
+
+  // A commute that drives a closed segment is given no time, and no other is called closed.
+  claim if succeeds {
+    any incidents.between(_, route, start, end) returned known {
+      start == result.at
+        and end == result.at
+        and (any commutes.find(_, asked) returned commute {
+          asked == id and route == commute.segment_ids
+        })
+        and (result.status is :closed)
+          == any each in known { each.closed and route.has(each.segment_id) }
+    }
+  }
+
+  claim if succeeds and result.status is :closed {
+    result.seconds is none and result.measured_seconds is none
   }
 
   // A listener can do the sum.
@@ -187,12 +207,14 @@ fn show_now(_: SignedIn<Bearer>, edit tx: Tx, id: Int) -> NowView {
   }
 
   // The range is learned with the holidays that were found.
-  claim before history.standing_of(_, used, _, _) { holidays.station_calendar returned used }
+  claim before history.standing_of(_, used, _, _, _) { holidays.station_calendar returned used }
 
   at = Clock.now()
   route = commutes.find(edit tx, id).segment_ids
   calendar = holidays.station_calendar(edit tx)
-  match history.standing_of(edit tx, calendar, route, at) {
+  closed = incident.closed_by(incidents.between(edit tx, route, at, at))
+  match history.standing_of(edit tx, calendar, closed, route, at) {
+    :closed(ids) => NowView { at, status: :closed, closed_segment_ids: ids }
     :stale(ids) => NowView { at, status: :stale, stale_segment_ids: ids }
     :too_little_history(now) => {
       NowView { at, status: :too_little_history, seconds: now.seconds, segments: now.readings }
@@ -227,6 +249,7 @@ fn judged_view(route: [Int], now: Snapshot, usual: Baseline) -> NowView {
 // A commute is only called usual once all of it has been judged.
 spec fn is_status_of(view: NowView, route: [Int], standing: Standing) -> Bool {
   match standing {
+    :closed(ids) => view == NowView { at: view.at, status: :closed, closed_segment_ids: ids }
     :stale(ids) => view == NowView { at: view.at, status: :stale, stale_segment_ids: ids }
     :too_little_history(now) => view.status is :too_little_history and view.seconds == now.seconds
     :known(now, usual) => shows_verdict(view, route, now, usual)

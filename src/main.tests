@@ -472,9 +472,15 @@ fn with_old_incident(scene: fn()) {
   test_db.run(main, old_steps, settings: ["TIME_ZONE=UTC"], inserts: [saved], scene)
 }
 
-test "an incident that an earlier version saved doesn't close its segment" {
+test "an incident that an earlier version saved closes nothing until it's replaced" {
   with_old_incident(() => {
     expect admin().get("/incidents").json_at("items.0.closed") == "false"
+    id = add_commute("Inbound", [1])
+    expect now_page(id) == "stale at [1]"
+
+    shut = with_closed(incident_body(1, "2027-03-01 08:30"))
+    expect admin().put("/incidents/1", shut).status() == 204
+    expect now_page(id) == "closed at [1]"
   })
 }
 
@@ -492,13 +498,14 @@ test "an incident is on a real segment, and ends after it starts" {
 test "an incident is on from the moment that it starts, and over at the moment that it ends" {
   with_server(() => {
     bridge = add_segment("Bridge")
-    crash = incident_body(bridge, "2027-03-01 08:00", "2027-03-01 08:30")
+    crash = with_closed(incident_body(bridge, "2027-03-01 08:00", "2027-03-01 08:30"))
     expect admin().post("/incidents", crash).status() == 201
 
     (began, ended) = (utc("2027-03-01 08:00"), utc("2027-03-01 08:30"))
     with db.Pool = db.new_pool(), db.Db = test_db.of_scene() {
       for (at, count) in [(began - 1us, 0), (began, 1), (ended - 1us, 1), (ended, 0)] {
         expect db.snapshot(tx => incidents.between(edit tx, [bridge], at, at)).size == count
+        expect db.snapshot(tx => incidents.closing(edit tx, at)).size == count
       }
     }
   })
@@ -1566,6 +1573,66 @@ test "a measured part's range comes from snapshots, and not from journeys" {
   })
 }
 
+// ## Closed roads
+
+fn close(segment_id: Int, starts_at: Str = "2027-03-01 08:30", ends_at: Str? = none) {
+  _ = add_incident(with_closed(incident_body(segment_id, starts_at, ends_at)))
+}
+
+test "a commute that drives a closed segment has no time, whatever its sensors say" {
+  with_server(() => {
+    h = add_steady_road("H", 100)
+    _ = add_commute("Hill", [h])
+    (b_now, d_now): (Seconds, Seconds?) = each((100, some(100)), (5000, some(100)), (100, none))
+    (a, b, c, d) = add_coast([700, b_now, 100, d_now])
+    _ = add_commute("Inner", [c, d])
+    _ = add_commute("West", [add_steady_road("W", 100), a])
+    for id in [h, c, b] { close(id) }
+
+    expect unjudged() == ["Hill closed", "Coast closed", "Inner closed"]
+    expect now_page(2) == "closed at {[b, c]}"
+    expect places() == ["West 600 at A: A"]
+  })
+}
+
+test "a closure only counts while it's going on, and leaves the trend unknown just after" {
+  with_server(() => {
+    (_, _, c, _) = add_coast([100, 1900, 100, 100])
+    close(c, "2027-03-01 10:00")
+    for expected in ["steady", "unknown"] {
+      expect places() == ["Coast 1800 at B: B"] and first_trend() == expected
+      expect admin().get("/delays").int_at("delays.0.commute.seconds") == 2200
+      expect admin().get("/commutes/1/now").int_at("seconds") == 2200
+      close(c, "2027-03-01 08:30", "2027-03-01 08:55")
+    }
+  })
+}
+
+test "a segment that's still silent after its closure doesn't make the trend unknown" {
+  with_server(() => {
+    (_, _, _, d) = add_coast([100, 1900, 100, none])
+    close(d, "2027-03-01 08:30", "2027-03-01 08:55")
+    expect first_trend() == "steady"
+  })
+}
+
+test "a closed commute's open segments join jams, and its closed one only counts as slow" {
+  with_server(() => {
+    (_, b, c, far) = add_through_west_and_east()
+    set_steady(b, 700)
+    close(far)
+    expect places() == ["West 600, East 600 at A: A B C"] and unjudged() == ["Through closed"]
+
+    set_steady(b, each(100, 5000))
+    close(b)
+    expect places() == ["West 600, East 600 at A: A B C"]
+    expect texts_in(admin().get("/delays"), "delays.0.incidents", "closed") == ["true"]
+
+    set_steady(c, 100)
+    expect places() == ["West 600 at A: A"]
+  })
+}
+
 // ## The figures that are read out
 
 test "while a daily jam clears, the typical time that's shown is the one that the delay is from" {
@@ -1665,8 +1732,9 @@ fn lines_of(list: json.Doc) -> List<Text> {
 fn now_page(commute_id: Int) -> Text {
   now = admin().get("/commutes/{commute_id}/now")
   status = now.text_at("status")
-  if status == "stale" {
-    return "stale at {json.decode<List<Int>>(now.json_at("stale_segment_ids"))}"
+  if status == "stale" or status == "closed" {
+    expect json.parse(now.body).root().entries().count() == 3  // `at`, `status` and the ids
+    return "{status} at {json.decode<List<Int>>(now.json_at("{status}_segment_ids"))}"
   }
 
   page = json.parse(now.body)

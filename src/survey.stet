@@ -3,8 +3,10 @@ import server/db { Tx }
 import ./commutes { Commute }
 import ./history { Standing }
 import ./holidays
+import ./incidents
 import ./readings
 import ./rules/calendar { Calendar }
+import ./rules/incident { Incident }
 import ./rules/normal { Baseline }
 import ./rules/range { Range }
 import ./rules/reading
@@ -12,7 +14,7 @@ import ./rules/snapshot { Snapshot }
 import ./rules/trend { Earlier }
 import ./rules/verdict { Verdict }
 
-pub type Reason = stale | too_little_history | usual_where_measured
+pub type Reason = closed | stale | too_little_history | usual_where_measured
 
 pub data Unjudged { id: Int, name: Text, reason: Reason }
 
@@ -32,6 +34,7 @@ fn Judged.is_conclusive(self) -> Bool { @verdict.is_unusual or @stale_ids().is_e
 pub type Survey {
   pub readonly at: Moment,
   pub readonly commutes: List<Commute>,
+  pub readonly closing: List<Incident>,   // those that close a segment at this moment
   pub readonly judged: Map<Int, Judged>,  // by the commute's id
   pub readonly unjudged: List<Unjudged>,
   pub readonly jammed_apart: List<Int>,  // what's jammed on the commutes that have no verdict
@@ -40,6 +43,13 @@ pub type Survey {
   claim every commute in @commutes {
     @unjudged.count(each => each.id == commute.id)
       == if is_settled(commute.id, @judged) { 0 } else { 1 }
+  }
+  // One that drives a closed segment is never given a time, and that's the reason.
+  claim every commute in @commutes {
+    if drives_closed(commute, @closing) {
+      not @judged.has(commute.id)
+        and @unjudged.has(Unjudged { id: commute.id, name: commute.name, reason: :closed })
+    }
   }
   // An unusual delay always has a jam.
   claim every _, each in @judged {
@@ -60,7 +70,11 @@ pub type Survey {
 
 pub fn of_all(edit tx: Tx, at: Moment) -> Survey {
   claim if succeeds {
-    result.at == at and any commutes.all(_) returned all { all == result.commutes }
+    result.at == at
+      and (any commutes.all(_) returned all { all == result.commutes })
+      and any incidents.closing(_, moment) returned found {
+        moment == at and found == result.closing
+      }
   }
 
   claim if succeeds {
@@ -72,11 +86,19 @@ pub fn of_all(edit tx: Tx, at: Moment) -> Survey {
   }
 
   // Each range is learned with the holidays that were found.
-  claim before history.standing_of(_, used, _, _) { holidays.station_calendar returned used }
-  claim before history.segments_apart(_, used, _, _) { holidays.station_calendar returned used }
+  claim before history.standing_of(_, used, _, _, _) { holidays.station_calendar returned used }
+  claim before history.segments_apart(_, used, _, _, _) { holidays.station_calendar returned used }
+
+  // Each moment has the closures that were found for it.
+  claim before history.standing_of(_, _, shut, _, _) { were_closed_at(shut, at) }
+  claim before history.segments_apart(_, _, shut, _, _) { were_closed_at(shut, at) }
+  claim before look_back(_, _, shut, _, _, _) { were_closed_at(shut, at - 15m) }
 
   all = commutes.all(edit tx)
   calendar = holidays.station_calendar(edit tx)
+  closing = incidents.closing(edit tx, at)
+  closed = incident.closed_by(closing)
+  closed_earlier = incident.closed_by(incidents.closing(edit tx, at - trend.look_back))
   var judged = Map<Int, Judged>(), unjudged = List<Unjudged>()
   for i, commute in all {
     // The commutes so far are accounted for, and none of the rest is.
@@ -86,6 +108,13 @@ pub fn of_all(edit tx: Tx, at: Moment) -> Survey {
 
     // Later commutes have other ids, so they leave these as they were found.
     invariant every done in all[..i] { is_as_found(done, at, judged, unjudged) }
+    invariant every done in all[..i] {
+      if drives_closed(done, closing) {
+        not judged.has(done.id)
+          and unjudged.has(Unjudged { id: done.id, name: done.name, reason: :closed })
+      }
+    }
+
     invariant every left in all[i..] {
       not judged.has(left.id) and unjudged.count(each => each.id == left.id) == 0
     }
@@ -98,11 +127,12 @@ pub fn of_all(edit tx: Tx, at: Moment) -> Survey {
     }
 
     (id, name) = (commute.id, commute.name)
-    match history.standing_of(edit tx, calendar, commute.segment_ids, at) {
+    match history.standing_of(edit tx, calendar, closed, commute.segment_ids, at) {
+      :closed(_) => unjudged.push(Unjudged { id, name, reason: :closed })
       :stale(_) => unjudged.push(Unjudged { id, name, reason: :stale })
       :too_little_history(_) => unjudged.push(Unjudged { id, name, reason: :too_little_history })
       :known(now, usual) => {
-        found = judge(edit tx, calendar, commute, now, usual)
+        found = judge(edit tx, calendar, closed_earlier, commute, now, usual)
         if not found.is_conclusive() {
           unjudged.push(Unjudged { id, name, reason: :usual_where_measured })
         }
@@ -116,21 +146,30 @@ pub fn of_all(edit tx: Tx, at: Moment) -> Survey {
   Survey {
     at,
     commutes: all,
+    closing,
     judged,
     unjudged,
-    jammed_apart: jammed_on(edit tx, calendar, routes, at),
+    jammed_apart: jammed_on(edit tx, calendar, closed, routes, at),
   }
 }
 
 // A commute that can't be judged may be the only one that drives the middle of a queue.
-fn jammed_on(edit tx: Tx, calendar: Calendar, routes: [List<Int>], at: Moment) -> List<Int> {
+fn jammed_on(
+  edit tx: Tx,
+  calendar: Calendar,
+  closed: Set<Int>,
+  routes: [List<Int>],
+  at: Moment,
+) -> List<Int> {
   claim if succeeds { are_jammed_on(result, routes, at) }
 
   var ids = List<Int>()
   for i, route in routes {
     invariant are_jammed_on(ids, routes[..i], at)
 
-    ids.append(verdict.jammed_apart(route, history.segments_apart(edit tx, calendar, route, at)))
+    ids.append(
+      verdict.jammed_apart(route, history.segments_apart(edit tx, calendar, closed, route, at))
+    )
   }
 
   ids
@@ -139,6 +178,7 @@ fn jammed_on(edit tx: Tx, calendar: Calendar, routes: [List<Int>], at: Moment) -
 fn judge(
   edit tx: Tx,
   calendar: Calendar,
+  closed_earlier: Set<Int>,
   commute: Commute,
   now: Snapshot,
   usual: Baseline,
@@ -146,7 +186,7 @@ fn judge(
   claim if succeeds { is_verdict_on(result, commute, now, usual) }
 
   claim if succeeds and result.verdict.is_unusual {
-    any look_back(_, days, route, taken, usual_now) returned earlier {
+    any look_back(_, days, _, route, taken, usual_now) returned earlier {
       days == calendar
         and route == commute.segment_ids
         and taken == now
@@ -159,7 +199,7 @@ fn judge(
 
   // A trend costs a second range, and only an unusual delay's is shown.
   earlier: Earlier? = if found.is_unusual {
-    look_back(edit tx, calendar, commute.segment_ids, now, usual)
+    look_back(edit tx, calendar, closed_earlier, commute.segment_ids, now, usual)
   } else {
     none
   }
@@ -171,13 +211,17 @@ fn judge(
 fn look_back(
   edit tx: Tx,
   calendar: Calendar,
+  closed_earlier: Set<Int>,
   route: [Int],
   now: Snapshot,
   usual: Baseline,
 ) -> Earlier? {
-  // A delay's trend is unknown just if they had no snapshot then. That snapshot is held against
+  spec was_closed = any each in now.readings { closed_earlier.has(each.segment_id) }
+  claim if succeeds and was_closed { result is none }
+
+  // Otherwise a trend is unknown just if they had no snapshot then. That snapshot is held against
   // what's normal for its own time of day, whenever that's known.
-  claim if succeeds {
+  claim if succeeds and not was_closed {
     any readings.measure(_, part, moments) returned measured {
       part == now.route()
         and moments == [now.at - 15m]
@@ -194,6 +238,7 @@ fn look_back(
     }
   }
 
+  if now.route().any(id => closed_earlier.has(id)) { return none }
   taken = try readings.measure(edit tx, now.route(), [now.at - trend.look_back])[0].snapshot()
   usual_then = history.baseline_for(edit tx, calendar, route, taken)
   Earlier { taken, jammed_ids: verdict.judge(route, taken, usual_then else usual).jammed_ids }
@@ -204,6 +249,18 @@ spec fn is_earlier(found: Earlier?, route: [Int], taken: Snapshot, usual: Baseli
     and earlier.taken == taken
     and verdict.judge(route, taken, usual) returns _
     and earlier.jammed_ids == verdict.judge(route, taken, usual).jammed_ids
+}
+
+pub spec fn drives_closed(commute: Commute, closing: [Incident]) -> Bool {
+  any each in closing { each.closed and commute.segment_ids.has(each.segment_id) }
+}
+
+spec fn were_closed_at(closed: Set<Int>, at: Moment) -> Bool {
+  any incidents.closing(_, moment) returned found {
+    moment == at and every id: Int {
+      closed.has(id) == any each in found { each.closed and each.segment_id == id }
+    }
+  }
 }
 
 spec fn is_settled(commute_id: Int, judged: Map<Int, Judged>) -> Bool {
@@ -218,14 +275,14 @@ spec fn unjudged_routes(all: [Commute], judged: Map<Int, Judged>) -> [List<Int>]
 // `ids` has all that's jammed on these routes and no more, and no stale reading counts.
 spec fn are_jammed_on(ids: [Int], routes: [List<Int>], at: Moment) -> Bool {
   (every route in routes {
-    any history.segments_apart(_, _, asked, moment) returned known {
+    any history.segments_apart(_, _, _, asked, moment) returned known {
       asked == route and moment == at and every id: Int {
         if verdict.is_jammed_apart(id, route, known) { ids.has(id) }
       }
     }
   })
     and every id in ids {
-      any history.segments_apart(_, _, asked, _) returned known {
+      any history.segments_apart(_, _, _, asked, _) returned known {
         routes.has(asked)
           and verdict.is_jammed_apart(id, asked, known)
           and if known.get(id) is some(alone) { reading.is_usable(alone.now, id, at) }
@@ -241,15 +298,16 @@ spec fn is_as_found(
   unjudged: [Unjudged],
 ) -> Bool {
   (id, name) = (commute.id, commute.name)
-  any history.standing_of(_, _, route, moment) returned standing {
+  any history.standing_of(_, _, _, route, moment) returned standing {
     route == commute.segment_ids and moment == at and match standing {
+      :closed(_) => unjudged.has(Unjudged { id, name, reason: :closed })
       :stale(_) => unjudged.has(Unjudged { id, name, reason: :stale })
       :too_little_history(_) => unjudged.has(Unjudged { id, name, reason: :too_little_history })
       :known(now, usual) => judged.get(id) is some(found)
         and is_verdict_on(found, commute, now, usual)
         and (is_settled(id, judged)
           or unjudged.has(Unjudged { id, name, reason: :usual_where_measured }))
-        and any judge(_, _, _, _, held_against) returned made {
+        and any judge(_, _, _, _, _, held_against) returned made {
           held_against == usual and made == found
         }
     }
