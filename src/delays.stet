@@ -9,6 +9,7 @@ import server/slots
 import server/verbs { Verbs }
 import ./access { Bearer }
 import ./api { RangeView }
+import ./closures { Closure }
 import ./incidents
 import ./rules/incident { Incident }
 import ./rules/jam
@@ -58,8 +59,13 @@ data Entry {
   also_delayed: List<DelayedCommute>,
 }
 
-// An empty list of delays only means clear roads if nothing is unjudged.
-data Bulletin is Json { at: Moment, delays: List<Entry>, unjudged: List<Unjudged> }
+// An empty list of delays only means clear roads if nothing is closed or unjudged.
+data Bulletin is Json {
+  at: Moment,
+  delays: List<Entry>,
+  closures: List<Closure>,
+  unjudged: List<Unjudged>,
+}
 
 fn list_delays(edit tx: Tx) -> Bulletin {
   claim if succeeds {
@@ -89,7 +95,12 @@ fn list_delays(edit tx: Tx) -> Bulletin {
   }
 
   proof presenting_keeps_rules(entries, places, found)
-  Bulletin { at: found.at, delays: entries, unjudged: found.unjudged }
+  Bulletin {
+    at: found.at,
+    delays: entries,
+    closures: closures.list(edit tx, found.closing, found.commutes),
+    unjudged: found.unjudged,
+  }
 }
 
 fn places_for(found: Survey) -> List<Place> {

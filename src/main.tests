@@ -1412,7 +1412,7 @@ test "a commute with a silent segment is listed by its measured part" {
         + `"measured_normal":{"low_seconds":300,"typical_seconds":300,"high_seconds":300},`
         + `"delay_seconds":1800,"excess_seconds":1800,"stale_segment_ids":[4]}`
     expect places() == ["Coast 1800 at B: B"] and first_trend() == "steady"
-    expect list.json_at("unjudged") == "[]"
+    expect list.json_at("unjudged") == "[]" and list.json_at("closures") == "[]"
 
     expect now_page(1) == "unusual: 2100 s without [4], 1800 s late, normally [300, 300, 300]"
     expect texts_in(admin().get("/commutes/1/now"), "segments", "segment_id") == ["1", "2", "3"]
@@ -1579,6 +1579,20 @@ fn close(segment_id: Int, starts_at: Str = "2027-03-01 08:30", ends_at: Str? = n
   _ = add_incident(with_closed(incident_body(segment_id, starts_at, ends_at)))
 }
 
+// Words each closure as its segments, its incidents' ids and its commutes.
+fn closures() -> List<Text> {
+  list = json.parse(admin().get("/delays").body)
+  list.at("closures").items().map(each => {
+    incident_ids = each.at("incidents").items().map(one => one.at("id").int())
+    "{names_in(each.at("segments"))} by {incident_ids} on {names_in(each.at("commutes"))}"
+  })
+}
+
+fn names_in(list: json.Node) -> Text {
+  names: List<Text> = list.items().map(each => "{each.at("name").text()}")
+  if names.is_empty() { "none" } else { names.join(" ") }
+}
+
 test "a commute that drives a closed segment has no time, whatever its sensors say" {
   with_server(() => {
     h = add_steady_road("H", 100)
@@ -1592,6 +1606,32 @@ test "a commute that drives a closed segment has no time, whatever its sensors s
     expect unjudged() == ["Hill closed", "Coast closed", "Inner closed"]
     expect now_page(2) == "closed at {[b, c]}"
     expect places() == ["West 600 at A: A"]
+    driven: List<Text> = ["B C by [2, 3] on Coast Inner", "H by [1] on Hill"]
+    expect closures() == driven
+    expect admin().get("/delays").json_at("closures.1")
+      == `{"segments":[{"id":1,"name":"H"}],`
+        + `"incidents":[{"id":1,"segment_id":1,"description":"Crash",`
+        + `"starts_at":"2027-03-01T08:30:00.000Z","closed":true}],"commutes":[{"id":1,"name":"Hill"}]}`
+
+    close(add_segment("Lane"))
+    expect closures() == driven + ["Lane by [4] on none"]
+  })
+}
+
+test "a closure runs across commutes, and names just the incidents that close it now" {
+  with_server(() => {
+    (a, b, c) = (add_segment("A"), add_segment("B"), add_segment("C"))
+    (d, e, open) = (add_segment("D"), add_segment("E"), add_segment("Open"))
+    _ = add_commute("North", [e, c, open, d])
+    _ = add_commute("South", [b, open, c, a])
+    for id in [e, d, c, b, a, c] { close(id) }
+    close(c, "2027-03-01 08:00", "2027-03-01 08:55")
+    close(c, "2027-03-01 10:00")
+    for id in [c, open] { _ = add_incident(incident_body(id, "2027-03-01 08:30")) }
+
+    expect closures()
+      == ["A C E by [1, 3, 5, 6] on North South", "B by [4] on South", "D by [2] on North"]
+    expect now_page(1) == "closed at {[e, c, d]}"
   })
 }
 
@@ -1600,6 +1640,7 @@ test "a closure only counts while it's going on, and leaves the trend unknown ju
     (_, _, c, _) = add_coast([100, 1900, 100, 100])
     close(c, "2027-03-01 10:00")
     for expected in ["steady", "unknown"] {
+      expect closures().is_empty()
       expect places() == ["Coast 1800 at B: B"] and first_trend() == expected
       expect admin().get("/delays").int_at("delays.0.commute.seconds") == 2200
       expect admin().get("/commutes/1/now").int_at("seconds") == 2200

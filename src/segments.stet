@@ -35,6 +35,12 @@ pub fn find(edit tx: Tx, id: Int) -> Segment {
   row.required(tx.find<Segment>(access.segments(), id))
 }
 
+pub fn find_each(edit tx: Tx, ids: [Int]) -> List<Segment> {
+  rows = tx.all<Segment>("select * from {access.segments()} where id = any({ids})")
+  names = Map.of(rows, segment => (segment.id, segment.name))
+  ids.map(id => Segment { id, name: names.get(id) else panic("segments are never removed") })
+}
+
 // Returns the position of the first of these ids that isn't a segment's.
 pub fn find_unknown(edit tx: Tx, ids: [Int]) -> Int? {
   known = Set.of(tx.all<Int>("select id from {access.segments()} where id = any({ids})"))

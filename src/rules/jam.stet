@@ -1,7 +1,7 @@
 // A jam is a run of jammed segments that follow one another on some route. Commutes that join it at
 // different points still share it.
 
-// Two jammed segments, one straight after the other.
+// Two jammed segments, one straight after the other. Closed segments are linked in the same way.
 pub data Link { before: Int, after: Int }
 
 pub fn links_on(routes: [List<Int>], jammed: [Int]) -> List<Link> {
@@ -78,6 +78,27 @@ pub fn around(segment_id: Int, links: [Link]) -> Set<Int> {
   }
 
   segments
+}
+
+// Numbers every run of linked segments at once, where `around` would read all the links for each.
+pub type Runs { lowest: Map<Int, Int> }
+
+// A segment that has no link is a run by itself.
+pub fn Runs.number_of(self, segment_id: Int) -> Int { @lowest.get(segment_id) else segment_id }
+
+pub fn Runs.of(links: [Link]) -> Runs {
+  var runs = Runs { lowest: Map() }
+  while links.any(link => runs.number_of(link.before) != runs.number_of(link.after)) {
+    for link in links {
+      // A number is the id of a segment in the run. Going by way of those spreads the lowest along
+      // a long run in a few sweeps.
+      (one, other) = (runs.number_of(link.before), runs.number_of(link.after))
+      least = min(runs.number_of(one), runs.number_of(other))
+      for id in [link.before, link.after, one, other] { runs.lowest[id] = least }
+    }
+  }
+
+  runs
 }
 
 // Says what `is_jam_around` does, but of the routes and their jammed segments, and not of links.

@@ -36,7 +36,9 @@ test "two segments are in one jam just if a chain of links joins them" (
   }
 
   links = pairs.map(((before, after)) => Link { before, after })
+  runs = jam.Runs.of(links)
   for a in 0..6 {
+    expect runs.number_of(a) == lowest[a]
     for b in 0..6 {
       expect jam.around(a, links).has(b) == (lowest[a] == lowest[b])
     }
