@@ -1722,10 +1722,15 @@ fn enter_city(city: City) {
       .put("description", "Crash")
       .put("starts_at", model_time(crash.start))
       .put("ends_at", model_time(crash.end))
+      .put("closed", crash.closes)
     expect admin().post("/incidents", body.finish()).status() == 201
   }
 
-  upload(city.measurements.map(each => {
+  upload_measurements(city.measurements)
+}
+
+fn upload_measurements(batch: [model.Measurement]) {
+  upload(batch.map(each => {
     Reading { segment_id: each.segment, observed_at: model_time(each.at), seconds: each.seconds }
   }))
 }
@@ -1800,19 +1805,29 @@ fn expect_figures_to_agree(shown: json.Node) {
   expect normal_in(page.root()) == usual and time_in(page.root()) == time_in(shown)
 }
 
+fn ids_in(list: json.Node) -> List<Int> { list.items().map(each => each.at("id").int()) }
+
+fn expect_replies_for(city: City) {
+  list = json.parse(admin().get("/delays").body)
+  expect lines_of(list) == city.expected_lines()
+  for entry in list.at("delays").items() {
+    expect_figures_to_agree(entry.at("commute"))
+    for other in entry.at("also_delayed").items() { expect_figures_to_agree(other) }
+  }
+
+  expect city.expected_closures() == list.at("closures").items().map(each => {
+    (ids_in(each.at("segments")), ids_in(each.at("incidents")), ids_in(each.at("commutes")))
+  })
+
+  for index, route in city.routes {
+    expect (now_page(index + 1), normal_page(index + 1)) == city.expected_pages(route)
+  }
+}
+
 fn expect_as_modeled(city: City) {
   with_server(() => {
     enter_city(city)
-    list = json.parse(admin().get("/delays").body)
-    expect lines_of(list) == city.expected_lines()
-    for entry in list.at("delays").items() {
-      expect_figures_to_agree(entry.at("commute"))
-      for other in entry.at("also_delayed").items() { expect_figures_to_agree(other) }
-    }
-
-    for index, route in city.routes {
-      expect (now_page(index + 1), normal_page(index + 1)) == city.expected_pages(route)
-    }
+    expect_replies_for(city)
   })
 }
 
@@ -1844,6 +1859,27 @@ test "the replies agree with a plain model, where sensors are silent or new" {
 test "the replies agree with a plain model, where commutes leave a road and rejoin it" {
   set_time_limit(5m)
   expect_as_modeled(model.random_detours(u64(each(0..40))))
+}
+
+test "the replies agree with a plain model where roads are dark or closed, whatever those report" {
+  set_time_limit(5m)
+  city = model.random_blackout(u64(each(0..80)))
+  with_server(() => {
+    enter_city(city)
+    expect_replies_for(city)
+    before = current_pages(city)
+    upload_measurements(city.noise())
+    expect current_pages(city) == before
+  })
+}
+
+// Returns the list and each commute's /now, from just after the time that they begin with.
+fn current_pages(city: City) -> List<Text> {
+  paths = List.filled_by(city.routes.size, i => "/commutes/{i + 1}/now") + ["/delays"]
+  paths.map(path => {
+    page = admin().get(path)
+    "{page.body.strip_prefix(`{"at":` + page.json_at("at")) else panic("`at` comes first")}"
+  })
 }
 
 // ## Every route

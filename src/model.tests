@@ -4,7 +4,7 @@
 import random
 
 pub data Measurement { segment: Int, at: Int, seconds: Int }
-pub data Crash { segment: Int, start: Int, end: Int }
+pub data Crash { segment: Int, start: Int, end: Int, closes: Bool = false }
 
 // Segments and commutes are numbered from 1, as the server numbers them.
 pub data City {
@@ -212,6 +212,65 @@ pub fn random_detours(seed: u64) -> City {
   city
 }
 
+// One of the cities above, where some sensors have fallen silent or just come back, and some roads
+// are, were or will be closed. Some past days were holidays, or had a gap or a crash.
+pub fn random_blackout(seed: u64) -> City {
+  var rng = random.new(seed + 1_000)
+  var city = match seed % 4 {
+    0 => random_suburbs(seed)
+    1 => random_detours(seed)
+    2 => random_city(seed)
+    else => random_rush_hour(seed)
+  }
+
+  if rng.below(3) == 0 { city.holidays.push(-4) }
+  closed_one_in = [2, 8, 30][rng.below(3)]
+  is_steady = rng.below(3) == 0
+  for segment in 1..=city.last_segment() {
+    if is_steady and city.current(segment, nine_o_clock) is some(now) {
+      city.measurements.push(Measurement { ..now, at: quarter_to_nine - 25 })
+    }
+
+    past = [-12, -4][rng.below(2)] * day_seconds + nine_o_clock
+    for (at, one_in) in [(nine_o_clock, 4), (quarter_to_nine, 10), (past, 8)] {
+      if rng.below(one_in) > 0 { continue }
+      city.measurements.retain(m => m.segment != segment or not at - 600 <= m.at <= at)
+    }
+
+    if rng.below(4) == 0 {
+      start = past + [-200, 50][rng.below(2)]
+      city.crashes.push(Crash { segment, start, end: start + 100 })
+    }
+
+    if rng.below(closed_one_in) == 0 {
+      (start, end) = [(-1800, 600), (-60, 600), (-1800, -300), (300, 600)][rng.below(4)]
+      city.crashes.push(Crash {
+        segment,
+        start: nine_o_clock + start,
+        end: nine_o_clock + end,
+        closes: true,
+      })
+    }
+  }
+
+  city
+}
+
+// Readings for the silent segments, which replace all that they have and fill their past gaps.
+pub fn City.noise(self) -> List<Measurement> {
+  var noise = @measurements.filter(m => @is_silent(m.segment))
+  for segment in 1..=@last_segment() {
+    if not @is_silent(segment) { continue }
+    for day in -21..=0 {
+      for at in [quarter_to_nine, nine_o_clock - day_seconds] {
+        noise.push(Measurement { segment, at: day * day_seconds + at - 5, seconds: 100 })
+      }
+    }
+  }
+
+  noise.map(m => Measurement { ..m, seconds: if m.seconds > 200 { 1 } else { 5000 } })
+}
+
 pub fn City.last_segment(self) -> Int {
   max(segment_count, @routes.flat_map(route => route).max() else panic("a city has a route"))
 }
@@ -270,8 +329,14 @@ fn City.similar_days(self, route: [Int], time_of_day: Int = nine_o_clock) -> Lis
 }
 
 fn City.is_silent(self, segment: Int, at: Int = nine_o_clock) -> Bool {
-  @current(segment, at) is none
+  @current(segment, at) is none or @is_closed(segment, at)
 }
+
+fn City.is_closed(self, segment: Int, at: Int = nine_o_clock) -> Bool {
+  @crashes.any(crash => crash.segment == segment and crash.closes_at(at))
+}
+
+fn Crash.closes_at(self, at: Int) -> Bool { @closes and @start <= at < @end }
 
 fn City.measured_part(self, route: [Int]) -> List<Int> {
   route.filter(segment => not @is_silent(segment))
@@ -371,11 +436,12 @@ fn highest(positions: [Int], values: [Int]) -> List<Int> {
 fn City.jammed_apart(self, route: [Int]) -> Set<Int> {
   var ends = Set<Int>(), slow = Set<Int>()
   for segment in route {
-    Measurement { seconds: now, .. } = @current(segment, nine_o_clock) else {
+    if @is_silent(segment) {
       slow.add(segment)
       continue
     }
 
+    now = (@current(segment, nine_o_clock) else panic("it isn't silent")).seconds
     own = @similar_days([segment]).map(day => day.driven)
     if own.size < 5 { continue }
     if (now - percentile(own, 90)) * 5 >= percentile(own, 50) { ends.add(segment) }
@@ -389,7 +455,8 @@ fn City.jammed_apart(self, route: [Int]) -> Set<Int> {
 fn City.trend(self, route: [Int], place: [Int]) -> Str {
   part = @measured_part(route)
   now = @shown(part, nine_o_clock) else panic("it's measured")
-  earlier = @shown(part, quarter_to_nine) else return "unknown"
+  if part.any(segment => @is_silent(segment, quarter_to_nine)) { return "unknown" }
+  earlier = @shown(part, quarter_to_nine) else panic("it was measured")
   (days, days_then) = (@days_for(route), @days_for(route, quarter_to_nine))
   found_then = examine(route, part, earlier, if days_then.size >= 5 { days_then } else { days })
   jammed = examine(route, part, now, days).jammed.union(found_then.jammed).union(Set.of(place))
@@ -422,6 +489,12 @@ pub fn City.expected_lines(self) -> List<Text> {
   var late = List<Late>(), jammed = Set<Int>(), unjudged = List<Text>()
   for index, route in @routes {
     commute = index + 1
+    if route.any(segment => @is_closed(segment)) {
+      unjudged.push("{commute} closed")
+      jammed.add_all(@jammed_apart(route))
+      continue
+    }
+
     (part, days) = (@measured_part(route), @days_for(route))
     if days.size < 5 {
       unjudged.push("{commute} {if part == route { "too_little_history" } else { "stale" }}")
@@ -453,6 +526,24 @@ pub fn City.expected_lines(self) -> List<Text> {
   lines + unjudged
 }
 
+// Returns the ids of each closure's segments, incidents and commutes.
+pub fn City.expected_closures(self) -> List<(List<Int>, List<Int>, List<Int>)> {
+  closed = ids_up_to(@last_segment()).filter(segment => @is_closed(segment))
+  run_of = @jam_numbers(Set.of(closed))
+  closures = closed.filter(first => run_of[first] == first).map(first => {
+    run = closed.filter(segment => run_of[segment] == first)
+    causes = ids_up_to(@crashes.size).filter(id => {
+      run.has(@crashes[id - 1].segment) and @crashes[id - 1].closes_at(nine_o_clock)
+    })
+
+    (run, causes, ids_up_to(@routes.size).filter(id => @routes[id - 1].any(each => run.has(each))))
+  })
+
+  closures.sorted_by(closure => -closure.2.size)
+}
+
+fn ids_up_to(last: Int) -> List<Int> { List.filled_by(last, i => i + 1) }
+
 // Words what /now says of a route, and then what /normal says of leaving at nine.
 pub fn City.expected_pages(self, route: [Int]) -> (Text, Text) {
   days = @similar_days(route)
@@ -467,6 +558,9 @@ pub fn City.expected_pages(self, route: [Int]) -> (Text, Text) {
 }
 
 fn City.expected_now(self, route: [Int]) -> Text {
+  closed = route.filter(segment => @is_closed(segment))
+  if not closed.is_empty() { return "closed at {closed}" }
+
   (part, days) = (@measured_part(route), @days_for(route))
   silent = route.filter(segment => @is_silent(segment))
   if days.size < 5 and not silent.is_empty() { return "stale at {silent}" }
@@ -527,4 +621,20 @@ test "in most random outages, the commute with the silent or new segment changes
   })
 
   expect changed >= 20
+}
+
+test "the random blackouts have each kind of outcome" {
+  cities = List.filled_by(80, seed => random_blackout(u64(seed)))
+  lines = cities.flat_map(city => city.expected_lines())
+  for reason in ["closed", "stale", "usual_where_measured"] {
+    expect lines.count(line => line.ends_with(reason)) >= 20
+  }
+
+  for trend in ["easing", "steady", "worsening", "unknown"] {
+    expect lines.count(line => line.contains("without") and line.ends_with(trend)) >= 3
+  }
+
+  closures = cities.map(city => city.expected_closures())
+  expect closures.count(found => found.size > 1) >= 5
+  expect closures.count(found => found.any(closure => closure.0.size > 1)) >= 5
 }
