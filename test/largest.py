@@ -85,14 +85,14 @@ def run(pool):
 
     # Endless roadworks leave all but the first commute unjudged. That's the slowest way, since each
     # one's whole history is read first. The rest of their segments stay in the jam.
-    closed = [route[-1] for route in routes[1:]]
+    dug_up = [route[-1] for route in routes[1:]]
     roadworks = {"description": "Roadworks", "starts_at": "2000-01-01T00:00:00Z"}
     judged, seconds_before = list_and_seconds()
-    incidents = [call("POST", "/incidents", {**roadworks, "segment_id": id})["id"] for id in closed]
+    incidents = [call("POST", "/incidents", {**roadworks, "segment_id": id})["id"] for id in dug_up]
     bulletin, seconds = list_and_seconds()
     print(f"the list, nearly all unjudged: {seconds:.1f} s", flush=True)
     assert len(bulletin["unjudged"]) == COMMUTES - 1
-    still_jammed = sorted(set(judged["delays"][0]["jam_segment_ids"]) - set(closed))
+    still_jammed = sorted(set(judged["delays"][0]["jam_segment_ids"]) - set(dug_up))
     assert [entry["jam_segment_ids"] for entry in bulletin["delays"]] == [still_jammed]
 
     # The machine's speed can change during a run, so the judged list is timed on both sides.
@@ -100,6 +100,35 @@ def run(pool):
         call("DELETE", f"/incidents/{id}")
     _, seconds_after = list_and_seconds()
     assert seconds < 3 * max(seconds_before, seconds_after), (seconds_before, seconds, seconds_after)
+
+    go_dark(pool, routes, now, max(seconds_before, seconds_after))
+
+
+def go_dark(pool, routes, now, usual_seconds):
+    # Every commute gets a silent segment in the middle of its queue.
+    for number, route in enumerate(routes):
+        route[25] = call("POST", "/segments", {"name": f"Silent {number}"})["id"]
+        call("PUT", f"/commutes/{number + 1}", {"name": f"Commute {number}", "segment_ids": route})
+    bulletin, seconds = list_and_seconds()
+    print(f"the list, with a silent segment on each: {seconds:.1f} s", flush=True)
+    assert bulletin["unjudged"] == [] and len(bulletin["delays"]) == COMMUTES
+    for entry, route in zip(bulletin["delays"], routes):
+        assert entry["commute"]["measured_seconds"] == 490 and "seconds" not in entry["commute"]
+        assert entry["jam_segment_ids"] == sorted(route)
+    assert seconds < 2 * usual_seconds, (seconds, usual_seconds)
+
+    # Close two segments in every three, which makes thousands of closures, and then the rest.
+    flood = {"description": "Flood", "starts_at": now.isoformat(), "closed": True}
+    for remainders, size, step in [((0, 1), 2, 3), ((2,), ROUTE_SIZE, ROUTE_SIZE)]:
+        ids = [id for route in routes for at, id in enumerate(route) if at % 3 in remainders]
+        list(pool.map(lambda id: call("POST", "/incidents", {**flood, "segment_id": id}), ids))
+        bulletin, seconds = list_and_seconds()
+        print(f"the list, with {len(bulletin['closures'])} closures: {seconds:.1f} s", flush=True)
+        runs = sorted(sorted(route[at : at + size]) for route in routes for at in range(0, ROUTE_SIZE, step))
+        assert [[each["id"] for each in closure["segments"]] for closure in bulletin["closures"]] == runs
+        assert [each["reason"] for each in bulletin["unjudged"]] == ["closed"] * COMMUTES
+        assert seconds < 2 * usual_seconds, (seconds, usual_seconds)
+    assert call("GET", "/commutes/1/now")["closed_segment_ids"] == routes[0]
 
 
 settings = {**os.environ, "ADMIN_TOKEN": TOKEN, "TIME_ZONE": "UTC"}
