@@ -103,6 +103,7 @@ pub fn segments_apart(
   known = incidents.between(edit tx, ids, earliest - reading.max_age, now)
   for i, past in pasts {
     invariant every done in current[..i] { found.has(done.segment_id) }
+    invariant every _, alone in found { current.has(alone.now) }
 
     days = complete_days([ids[i]], past.trips, past.measured, now)
     usual = normal.learn(calendar, at, days, known)

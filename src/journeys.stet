@@ -6,7 +6,7 @@ import server/http { SignedIn }
 import server/verbs { Verbs }
 import ./access { Bearer }
 import ./api { RangeView }
-import ./commutes
+import ./commutes { Route }
 import ./history { Standing }
 import ./holidays
 import ./incidents
@@ -174,11 +174,11 @@ fn show_now(_: SignedIn<Bearer>, edit tx: Tx, id: Int) -> NowView {
 
   claim if succeeds {
     Clock.now returned result.at and any history.standing_of(_, _, _, route, at) returned standing {
-      at == result.at
-        and is_status_of(result, route, standing)
-        and any commutes.find(_, asked) returned commute {
-          asked == id and route == commute.segment_ids
-        }
+      at == result.at and any commutes.find(_, asked) returned commute {
+        asked == id
+          and route == commute.segment_ids
+          and is_status_of(result, commute.segment_ids, standing)
+      }
     }
   }
 
@@ -223,7 +223,7 @@ fn show_now(_: SignedIn<Bearer>, edit tx: Tx, id: Int) -> NowView {
   }
 }
 
-fn judged_view(route: [Int], now: Snapshot, usual: Baseline) -> NowView {
+fn judged_view(route: Route, now: Snapshot, usual: Baseline) -> NowView {
   claim result.at == now.at and shows_verdict(result, route, now, usual)
 
   judged = verdict.judge(route, now, usual)
@@ -247,7 +247,7 @@ fn judged_view(route: [Int], now: Snapshot, usual: Baseline) -> NowView {
 }
 
 // A commute is only called usual once all of it has been judged.
-spec fn is_status_of(view: NowView, route: [Int], standing: Standing) -> Bool {
+spec fn is_status_of(view: NowView, route: Route, standing: Standing) -> Bool {
   match standing {
     :closed(ids) => view == NowView { at: view.at, status: :closed, closed_segment_ids: ids }
     :stale(ids) => view == NowView { at: view.at, status: :stale, stale_segment_ids: ids }
@@ -256,7 +256,7 @@ spec fn is_status_of(view: NowView, route: [Int], standing: Standing) -> Bool {
   }
 }
 
-spec fn shows_verdict(view: NowView, route: [Int], now: Snapshot, usual: Baseline) -> Bool {
+spec fn shows_verdict(view: NowView, route: Route, now: Snapshot, usual: Baseline) -> Bool {
   if not verdict.judge(route, now, usual) returns _ { return false }
   judged = verdict.judge(route, now, usual)
   if view.delay_seconds != judged.delay_seconds or view.segments != now.readings { return false }

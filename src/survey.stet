@@ -21,15 +21,14 @@ pub data Unjudged { id: Int, name: Text, reason: Reason }
 pub data Judged {
   commute: Commute,
   now: Snapshot,  // of its measured part, which may be all of it
+  stale_ids: List<Int>,
   normal: Range,
   verdict: Verdict,
   earlier: Earlier?,  // only looked up for an unusual delay
 }
 
-pub fn Judged.stale_ids(self) -> List<Int> { @now.gaps_on(@commute.segment_ids) }
-
 // A silent segment may hide a delay, so it takes the whole commute to show that there's none.
-fn Judged.is_conclusive(self) -> Bool { @verdict.is_unusual or @stale_ids().is_empty() }
+fn Judged.is_conclusive(self) -> Bool { @verdict.is_unusual or @stale_ids.is_empty() }
 
 pub type Survey {
   pub readonly at: Moment,
@@ -62,10 +61,7 @@ pub type Survey {
   }
   // A commute is only judged on current readings of its own segments, and of at least half.
   claim every id, each in @judged {
-    each.commute.id == id
-      and @commutes.has(each.commute)
-      and each.now.is_part_of(each.commute.segment_ids, @at)
-      and 2 * each.now.readings.size >= each.commute.segment_ids.size
+    each.commute.id == id and @commutes.has(each.commute) and is_measured_at(each, @at)
   }
 
 pub fn of_all(edit tx: Tx, at: Moment) -> Survey {
@@ -120,13 +116,13 @@ pub fn of_all(edit tx: Tx, at: Moment) -> Survey {
     }
 
     invariant every id, each in judged {
-      each.commute.id == id
-        and all.has(each.commute)
-        and each.now.is_part_of(each.commute.segment_ids, at)
-        and 2 * each.now.readings.size >= each.commute.segment_ids.size
+      each.commute.id == id and all.has(each.commute) and is_measured_at(each, at)
     }
 
     (id, name) = (commute.id, commute.name)
+    prove drives_closed(commute, closing) == any each in commute.segment_ids { closed.has(each) }
+    prove every done in all[..i] { done.id != id }
+    prove every left in all[i + 1..] { left.id != id }
     match history.standing_of(edit tx, calendar, closed, commute.segment_ids, at) {
       :closed(_) => unjudged.push(Unjudged { id, name, reason: :closed })
       :stale(_) => unjudged.push(Unjudged { id, name, reason: :stale })
@@ -204,7 +200,14 @@ fn judge(
     none
   }
 
-  Judged { commute, now, normal: usual.range, verdict: found, earlier }
+  Judged {
+    commute,
+    now,
+    stale_ids: now.gaps_on(commute.segment_ids),
+    normal: usual.range,
+    verdict: found,
+    earlier,
+  }
 }
 
 // Judges the segments that are measured now, as they were a quarter of an hour ago.
@@ -263,9 +266,14 @@ spec fn were_closed_at(closed: Set<Int>, at: Moment) -> Bool {
   }
 }
 
+spec fn is_measured_at(found: Judged, at: Moment) -> Bool {
+  found.now.is_part_of(found.commute.segment_ids, at)
+    and found.stale_ids == found.now.gaps_on(found.commute.segment_ids)
+    and 2 * found.now.readings.size >= found.commute.segment_ids.size
+}
+
 spec fn is_settled(commute_id: Int, judged: Map<Int, Judged>) -> Bool {
-  judged.get(commute_id) is some(found)
-    and (found.verdict.is_unusual or every id in found.commute.segment_ids { found.now.has(id) })
+  judged.get(commute_id) is some(found) and (found.verdict.is_unusual or found.stale_ids.is_empty())
 }
 
 spec fn unjudged_routes(all: [Commute], judged: Map<Int, Judged>) -> [List<Int>] {
@@ -317,7 +325,9 @@ spec fn is_as_found(
 spec fn is_verdict_on(found: Judged, commute: Commute, now: Snapshot, usual: Baseline) -> Bool {
   found.commute == commute
     and found.now == now
+    and found.stale_ids == now.gaps_on(commute.segment_ids)
     and found.normal == usual.range
+    and commute.segment_ids.any(id => now.has(id))
     and verdict.judge(commute.segment_ids, now, usual) returns _
     and found.verdict == verdict.judge(commute.segment_ids, now, usual)
 }

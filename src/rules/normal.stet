@@ -50,7 +50,12 @@ pub type Baseline {
 pub fn Normal.baseline(self) -> Baseline {
   claim result.is_from(self)
 
-  Baseline { range: @higher(), days: @samples.map(sample => sample.snapshot) }
+  (range, days) = (@higher(), @samples.map(sample => sample.snapshot))
+  prove days.count(day => day.seconds > range.high)
+    == @samples.count(sample => sample.snapshot.seconds > range.high)
+  prove @samples.count(sample => sample.snapshot.seconds > range.high)
+    <= @samples.count(sample => sample.snapshot.seconds > @snapshots.high)
+  Baseline { range, days }
 }
 
 pub spec fn Baseline.is_from(self, usual: Normal) -> Bool {

@@ -22,7 +22,16 @@ pub fn Snapshot.has(self, segment_id: Int) -> Bool {
 }
 
 // Returns the route's segments that it has no reading for, in driving order.
-pub fn Snapshot.gaps_on(self, route: [Int]) -> List<Int> { route.filter(id => not @has(id)) }
+pub fn Snapshot.gaps_on(self, route: [Int]) -> List<Int> {
+  claim every id: Int {
+    result.has(id) == (route.has(id) and every each in @readings { each.segment_id != id })
+  }
+
+  claim result.is_empty() == every id in route { @has(id) }
+  claim if result.is_empty() and @is_part_of(route, @at) { @is_of(route, @at) }
+
+  route.filter(id => not @has(id))
+}
 
 // It has some or all of the route's segments, in driving order.
 pub spec fn Snapshot.is_part_of(self, route: [Int], at: Moment) -> Bool {

@@ -84,7 +84,7 @@ pub proof fn daily_jam_is_never_unusual(
   require route.any(id => now.has(id)), usual.is_from(learned)
 
   spec days = learned.samples
-  claim if judge(route, now, usual).is_unusual {
+  claim if judge(route, now, usual) returns _ and judge(route, now, usual).is_unusual {
     10 * days.count(day => day.journey.seconds >= now.seconds) <= days.size
       and 10 * days.count(day => day.snapshot.seconds >= now.seconds) <= days.size
   }
@@ -108,14 +108,15 @@ pub data Alone { now: Reading, usual: Normal? }
 pub fn jammed_apart(route: [Int], known: Map<Int, Alone>) -> List<Int> {
   claim every id: Int { result.has(id) == is_jammed_apart(id, route, known) }
 
-  parts = route.split_where(id => has_too_few_days(id, known))
+  road = route.map(id => compare_alone(id, known))
+  parts = road.split_where(each => has_too_few_days(each.id, known))
   var ids = List<Int>()
   for at, part in parts {
     invariant every id: Int {
-      ids.has(id) == any done in parts[..at] { is_jammed_in(id, done, known) }
+      ids.has(id) == any done in parts[..at] { is_jammed_in(id, done) }
     }
 
-    ids.append(jammed_in(part, known))
+    ids.append(find_jammed(part, none))
   }
 
   ids
@@ -123,12 +124,6 @@ pub fn jammed_apart(route: [Int], known: Map<Int, Alone>) -> List<Int> {
 
 fn has_too_few_days(id: Int, known: Map<Int, Alone>) -> Bool {
   known.get(id) is some(alone) and alone.usual is none
-}
-
-fn jammed_in(part: [Int], known: Map<Int, Alone>) -> List<Int> {
-  claim every id: Int { result.has(id) == is_jammed_in(id, part, known) }
-
-  find_jammed(part.map(id => compare_alone(id, known)), none)
 }
 
 // A segment's current time, beside its own range for this time of day.
@@ -148,11 +143,9 @@ fn compare_segments(route: [Int], now: Snapshot, usual: Baseline) -> List<Compar
 
 fn timing_of(id: Int, now: Snapshot, usual: Baseline) -> Timing? {
   claim if result is some(time) {
-    any i, each in now.readings {
-      each.segment_id == id
-        and time.seconds == each.seconds
-        and time.usual == Range.of(usual.days.map(day => day.readings[i].seconds))
-    }
+    now.readings.find_where(each => each.segment_id == id) is some(i)
+      and time.seconds == now.readings[i].seconds
+      and time.usual == Range.of(usual.days.map(day => day.readings[i].seconds))
   } else {
     not now.has(id)
   }
@@ -339,13 +332,11 @@ proof fn weight_has_a_cause(road: [Comparison], weights: [Int], at: Int) {
 }
 
 pub spec fn is_jammed_apart(id: Int, route: [Int], known: Map<Int, Alone>) -> Bool {
-  any part in route.split_where(each => has_too_few_days(each, known)) {
-    is_jammed_in(id, part, known)
-  }
+  road = route.map(each => compare_alone(each, known))
+  any part in road.split_where(each => has_too_few_days(each.id, known)) { is_jammed_in(id, part) }
 }
 
-spec fn is_jammed_in(id: Int, part: [Int], known: Map<Int, Alone>) -> Bool {
-  road = part.map(each => compare_alone(each, known))
+spec fn is_jammed_in(id: Int, road: [Comparison]) -> Bool {
   any i, segment in road { segment.id == id and is_queued(road, none, i) }
 }
 
