@@ -78,6 +78,12 @@ fn list_delays(edit tx: Tx) -> Bulletin {
   }
 
   claim if succeeds {
+    any survey.of_all(_, _) returned found {
+      closures.are_closures_for(result.closures, found.closing, found.commutes)
+    }
+  }
+
+  claim if succeeds {
     every entry in result.delays {
       every shown in entry.named() { adds_up(shown) }
     }

@@ -36,6 +36,10 @@ pub fn find(edit tx: Tx, id: Int) -> Segment {
 }
 
 pub fn find_each(edit tx: Tx, ids: [Int]) -> List<Segment> {
+  claim if succeeds {
+    result.size == ids.size and every i, segment in result { segment.id == ids[i] }
+  }
+
   rows = tx.all<Segment>("select * from {access.segments()} where id = any({ids})")
   names = Map.of(rows, segment => (segment.id, segment.name))
   ids.map(id => Segment { id, name: names.get(id) else panic("segments are never removed") })

@@ -87,9 +87,20 @@ pub type Runs { lowest: Map<Int, Int> }
 pub fn Runs.number_of(self, segment_id: Int) -> Int { @lowest.get(segment_id) else segment_id }
 
 pub fn Runs.of(links: [Link]) -> Runs {
+  // Linked segments have one number, and segments that nothing joins don't.
+  claim every link in links {
+    result.number_of(link.before) == result.number_of(link.after)
+  }
+
+  claim result.stays_within(links)
+
   var runs = Runs { lowest: Map() }
   while links.any(link => runs.number_of(link.before) != runs.number_of(link.after)) {
+    invariant runs.stays_within(links)
+
     for link in links {
+      invariant runs.stays_within(links)
+
       // A number is the id of a segment in the run. Going by way of those spreads the lowest along
       // a long run in a few sweeps.
       (one, other) = (runs.number_of(link.before), runs.number_of(link.after))
@@ -99,6 +110,15 @@ pub fn Runs.of(links: [Link]) -> Runs {
   }
 
   runs
+}
+
+// Each segment's number is the id of one that it's joined to.
+pub spec fn Runs.stays_within(self, links: [Link]) -> Bool {
+  every side: Set<Int> {
+    if is_whole(side, links) {
+      every id: Int { side.has(@number_of(id)) == side.has(id) }
+    }
+  }
 }
 
 // Says what `is_jam_around` does, but of the routes and their jammed segments, and not of links.
