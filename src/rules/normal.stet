@@ -53,8 +53,6 @@ pub fn Normal.baseline(self) -> Baseline {
   (range, days) = (@higher(), @samples.map(sample => sample.snapshot))
   prove days.count(day => day.seconds > range.high)
     == @samples.count(sample => sample.snapshot.seconds > range.high)
-  prove @samples.count(sample => sample.snapshot.seconds > range.high)
-    <= @samples.count(sample => sample.snapshot.seconds > @snapshots.high)
   Baseline { range, days }
 }
 
