@@ -225,6 +225,11 @@ fn show_now(_: SignedIn<Bearer>, edit tx: Tx, id: Int) -> NowView {
 
 fn judged_view(route: Route, now: Snapshot, usual: Baseline) -> NowView {
   claim result.at == now.at and shows_verdict(result, route, now, usual)
+  claim if result.seconds is some(seconds) {
+    now.gaps_on(route).is_empty()
+      and result.segments is some(shown)
+      and seconds == shown.sum(each => each.seconds)
+  }
 
   judged = verdict.judge(route, now, usual)
   (seconds, normal) = (now.seconds, RangeView.of(usual.range))

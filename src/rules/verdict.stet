@@ -135,7 +135,9 @@ data Comparison { id: Int, timing: Timing? }
 fn compare_segments(route: [Int], now: Snapshot, usual: Baseline) -> List<Comparison> {
   claim result.size == route.size
   claim every i, segment in result {
-    segment.id == route[i] and (segment.timing is not none) == now.has(route[i])
+    segment.id == route[i]
+      and segment.timing == timing_of(route[i], now, usual)
+      and (segment.timing is not none) == now.has(route[i])
   }
 
   route.map(id => Comparison { id, timing: timing_of(id, now, usual) })
@@ -158,6 +160,15 @@ fn timing_of(id: Int, now: Snapshot, usual: Baseline) -> Timing? {
 }
 
 fn compare_alone(id: Int, known: Map<Int, Alone>) -> Comparison {
+  claim result.id == id
+  claim (result.timing is none) == (not known.has(id) or has_too_few_days(id, known))
+  claim if result.timing is some(time) {
+    known.get(id) is some(alone)
+      and time.seconds == alone.now.seconds
+      and alone.usual is some(learned)
+      and time.usual == learned.snapshots
+  }
+
   if known.get(id) is some(alone) and alone.usual is some(usual) {
     Comparison { id, timing: Timing { seconds: alone.now.seconds, usual: usual.snapshots } }
   } else {
