@@ -1,7 +1,8 @@
 # Notes
 
 ## Open questions
-None.
+- Should a segment that reports, but has too few days, count as silent? Today it doesn't. So a commute
+  that's judged in part becomes `too_little_history` when its new or long-dead sensor starts to report.
 
 ## Rules that must always hold
 1. A journey's seconds equal the sum of its segments' seconds, and a past journey meets each segment

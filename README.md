@@ -37,7 +37,7 @@ Once it's up, this gives a bridge six weeks of five-minute crossings, and then a
                "delay_seconds": 600, "excess_seconds": 600},
    "segment": {"id": 1, "name": "Tay Bridge, northbound"},
    "trend": "easing", "jam_segment_ids": [1], "incidents": [], "also_delayed": []}],
- "unjudged": []}
+ "closures": [], "unjudged": []}
 ```
 
 ## Routes
@@ -55,9 +55,9 @@ Bodies are JSON, and times are RFC 3339 (in a query, write `+` as `%2B`).
 | Producer | `POST /segments` | `name` |
 | Producer | `POST /commutes`, `PUT` or `DELETE /commutes/:id` | `name`, and `segment_ids` in driving order |
 | Producer | `PUT` or `DELETE /holidays/:date` | `name` |
-| Producer | `POST /incidents`, `PUT` or `DELETE /incidents/:id` | `segment_id`, `description`, `starts_at`, and `ends_at` if it's known |
-| Any role | `GET /delays` | The ranked list, and the commutes that couldn't be judged |
-| Any role | `GET /commutes/:id/now` | The current time, and a `status` of `unusual`, `usual`, `too_little_history` or `stale` |
+| Producer | `POST /incidents`, `PUT` or `DELETE /incidents/:id` | `segment_id`, `description`, `starts_at`, `ends_at` if it's known, and `closed`, which is false if it's left out |
+| Any role | `GET /delays` | The ranked `delays`, the `closures`, and the commutes that are `unjudged`, each with its `reason` |
+| Any role | `GET /commutes/:id/now` | The current time, and a `status` of `unusual`, `usual`, `usual_where_measured`, `too_little_history`, `stale` or `closed` |
 | Any role | `GET /commutes/:id/journey?departure=…` | A past journey, segment by segment |
 | Any role | `GET /commutes/:id/normal?departure=…` | The normal range, and the days that it came from |
 | Any role | `GET /segments`, `/commutes`, `/holidays`, `/incidents` | A page of `items`. Pass its `next` as `?after=` |
@@ -68,6 +68,9 @@ Bodies are JSON, and times are RFC 3339 (in a query, write `+` as `%2B`).
 ## How it decides
 
 - **A reading is current** for 10 minutes from when it was taken.
+- **A segment is closed** while an incident with `closed` is going on, whatever its readings say. It's
+  **silent** while it's closed or has no current reading. A commute's other segments are its
+  **measured part**.
 - **A past journey** uses, for each segment, the latest reading that was current when the driver got
   there. **A snapshot** adds up the readings that are current at one moment. A commute's current time
   is its snapshot now.
@@ -78,47 +81,74 @@ Bodies are JSON, and times are RFC 3339 (in a query, write `+` as `%2B`).
   typical. Their snapshots have a range too, and `/normal` shows both. The current time is held against
   the higher of the two at each figure, which is the `normal` in `/now` and `/delays`. `excess_seconds`
   is above its top, and `delay_seconds` is above its median.
+- **A commute with silent segments,** none closed, is judged on its measured part. That needs at least
+  half of its segments, and five days, or it's `stale`. The part's range and its segments' come from its
+  snapshots alone. A day is left out if one of those readings is missing, or was taken during an incident
+  on its segment or, for a working day, on a holiday. The commute is shown with `measured_seconds` and
+  `measured_normal` in place of `seconds` and `normal`, and with its `stale_segment_ids`. If the part is
+  unusual, it's listed like any other. If not, it's in `unjudged` as `usual_where_measured`.
+- **A commute that drives a closed segment** is in `unjudged` as `closed`, whatever else is true of it.
+  Its `/now` has `closed_segment_ids`, and no time.
+- **A closure** is a run of closed segments that follow one another on any commutes. It has its
+  `segments`, the `incidents` that close them now, and the `commutes` that drive any of them, each in order
+  of id. The one with the most commutes comes first, and the lowest segment id breaks a tie.
 - **A delay is unusual** if its excess is at least 2 minutes, and a tenth of the typical time.
 - **A commute's queues** are its runs of jammed segments, as they are before any segment is blamed.
   Every other segment stands alone. Each queue or lone segment *weighs* the sum of its segments' seconds
-  above their own ranges for this time of day, and a segment within its range adds nothing.
+  above their own ranges for this time of day, and a segment within its range adds nothing. Nor does a
+  silent one, which is never blamed.
 - **The segment most responsible** is in the heaviest. Within that, or among those that tie, it's the
   one furthest above its range. If none weighs 30 seconds, it's the one furthest above its own median.
 - **A jam** is a run of jammed segments that follow one another on any commutes. A segment is jammed
   if it's above its range by a fifth of its median, or is responsible for an unusual delay.
 - **A slow stretch** is jammed too, so that a queue through a daily bottleneck is one jam. That's one
-  to three segments in a row, each at least a tenth above its own median for this time of day. The
-  segments just before and after it must both be jammed, by the rule above, on the same commute. It
-  counts in `jam_segment_ids`, for the incidents named, and for the trend, now and 15 minutes ago.
-- **On a commute that can't be judged,** each segment with a current reading is held against the range
+  to three segments in a row, each silent or at least a tenth above its own median for this time of day.
+  The segments just before and after it must both be jammed, by the rule above, on the same commute. It
+  counts in `jam_segment_ids`, for the incidents named, and for the trend, now and 15 minutes ago. A
+  silent segment joins a jam in no other way.
+- **On a commute that can't be judged,** even in part, each measured segment is held against the range
   that it would have as a commute on its own. It's jammed or slow by the rules above, though none is
-  blamed, and one with no current reading or too few days is neither. Such segments join jams, and
-  count in `jam_segment_ids` and for the incidents named, but never make a place by themselves.
+  blamed, and one with too few days is neither. Such segments join jams, and count in `jam_segment_ids`
+  and for the incidents named, but never make a place by themselves.
 - **The list** has one place for each jam that's responsible for an unusual delay, in order of
   excess. The worst commute leads it, and the rest are `also_delayed`. A delay goes under the jam that has
   its most responsible segment.
 - **The trend** compares the leading commute's time through the queue with 15 minutes ago. It's
   `easing` or `worsening` if that moved by 30 seconds and a twentieth, `steady` if not, and `unknown`
-  if the commute had no snapshot then. That queue is every run on the commute, jammed now or then, that
-  has one of the place's `jam_segment_ids`. Those all count as jammed now, but what was jammed then is
-  worked out from that commute alone.
+  if one of the commute's measured segments was silent then. That queue is every run on the commute,
+  jammed now or then, that has one of the place's `jam_segment_ids`. Those all count as jammed now, but
+  what was jammed then is worked out from that commute alone. Segments that are silent now add no time,
+  and count as silent then too.
 
 ### Its limits
 
 Travel times can't settle where every queue ends.
 
 - One queue still takes two places if it runs through four or more segments in a row that are only
-  slow, or if no one commute drives a slow stretch and both its ends.
+  slow or silent, or if no one commute drives a slow stretch and both its ends.
 - So does one that runs through a segment that's neither slow nor jammed. That may be a bottleneck
-  that's as bad on most days, or a segment of the queue itself whose sensor is silent, or that has too
-  few days.
+  that's as bad on most days, or a measured segment that has too few days.
 - Commutes that share a queue take a place each if each is blamed on something else, which weighs as
   much or more. If they all are, the shared queue isn't named.
 - Segments that are each under a fifth above their ranges make no queue, so each is weighed alone. If
   nothing weighs 30 seconds, the blame can fall on a bottleneck that's within its range.
-- Two separate queues share a place if only a slow stretch lies between them. Slow segments beyond a
-  queue's ends are never part of it.
-- A queue isn't listed unless a commute that can be judged is blamed on it.
+- Two separate queues share a place if only a slow stretch lies between them, even one that's closed,
+  or silent and really clear. Slow or silent segments beyond a queue's ends are never part of it.
+- A queue isn't listed unless a commute that can be judged, whole or in part, is blamed on it. So the
+  queue behind a closure isn't, if every commute that drives it is closed.
+
+Nor can they speak for a road that's dark.
+
+- A delay on silent segments goes unseen. Half a commute is counted in segments, and may be much less
+  than half of its time.
+- A part may be unusual where the whole wouldn't be. It only needs a tenth of its own typical time, and
+  has no journeys to show that a daily jam was about to begin.
+- A sensor that reports but has too few days still leaves its commutes unjudged. So when one is new, or
+  comes back after seven weeks or more, they lose their verdicts until it has five days.
+- A trend is `unknown` for up to 15 minutes after a sensor comes back or a road reopens.
+- A road is only closed if a producer says so. Once it reopens, a reading that was taken while it was
+  closed counts until it's 10 minutes old.
+- Closed segments that no commute drives in a row are separate closures, even if they're one road.
 
 ## What's proved, and what's only tested
 
@@ -132,36 +162,45 @@ that return, so they don't rule out an error or a timeout.
   and only refuses a journey that it has rebuilt if that has a gap or isn't over.
 - No journey or snapshot has a reading that was over 10 minutes old, or not yet taken. A route has a
   snapshot whenever the readings found for it are all current. `/now` and `/delays` only give a
-  commute a time if each of its segments has a current reading.
+  commute `seconds` if each of its segments has a current reading. A measured part has at least half of
+  its segments, and is only shown as `measured_seconds`, beside the segments that it lacks.
 
 **The normal range**
-- The similar days are those that the rules above name, and each day in a range drove the whole route.
+- The similar days are those that the rules above name, and each day in a whole commute's range drove
+  all of it. A measured part's range is of that part's snapshots, and no other segment's readings.
 - A working day's range comes only from days on which nothing was measured, and no segment was
   entered, on a holiday. Of the similar days that are complete, a range leaves out just those, and the
   ones that met an incident that was found.
 - A range is exactly the 10th, 50th and 90th percentiles, for a commute and for each of its segments.
 - `/normal` shows the ranges and the days that were learned.
 - In `/now` and `/delays`, a time less its shown typical time is its shown delay, and less its shown top
-  is its excess. Each of the three figures shown is the higher of the journeys' and the snapshots'.
+  is its excess. For a whole commute, each of the three figures shown is the higher of the journeys'
+  and the snapshots'.
 
 **Judging a commute**
 - A time that was matched or exceeded on more than a tenth of the days in its range is never unusual,
   and one that's past the thresholds above always is.
 - The segment most responsible, and a commute's jammed segments, are just those that the rules above
   name: every slow stretch between two jammed segments, and no other. A segment that's within its range
-  is never blamed while something on its commute weighs 30 seconds.
+  is never blamed while something on its commute weighs 30 seconds, and a silent one never is.
+- `/now` only says `usual` if every segment was measured. It says `closed` just if an incident that was
+  found closes one of them, and then gives no time.
 - The trend follows its rule above, over just the runs that have the jam's segments, and never compares
-  a reading with itself. It's only `unknown` if no snapshot was found for 15 minutes ago. That snapshot
-  is judged by the range for its own time of day, if one was found.
+  a reading with itself. It's `unknown` just if a segment that's measured now was found closed 15 minutes
+  ago, or no snapshot of them was found for then. That snapshot is judged by the range for its own time
+  of day, if one was found.
 
 **The list that `/delays` returns**
-- Each commute is judged if a snapshot and a range were found for it, and is otherwise named once as
-  unjudged, with that reason.
+- Each open commute is judged if current readings and a range were found for half of it or more, and is
+  otherwise named once as unjudged, with that reason. So is one that's only usual where it's measured.
+- A commute that drives a closed segment is named as `closed`, and is given no time.
+- Each closed segment is in exactly one closure. A closure is one whole run and no more, with just its
+  own incidents and commutes, and the closures are in the order above.
 - Each unusual commute is named exactly once, with its own figures, under the jam that has its most
   responsible segment. No other commute is named as delayed.
-- An unjudged commute's jammed segments are just those that the rules above name, given the readings
-  and ranges that were found for its segments. Each has a current reading, and a range of that segment
-  alone, from similar days, with no holiday in a working day's.
+- On a commute that can't be judged even in part, the jammed segments are just those that the rules above
+  name, given the readings and ranges that were found. Each is silent, or has a current reading and a
+  range of that segment alone, from similar days, with no holiday in a working day's.
 - Each place is one whole jam and no more, made of all the commutes' jammed segments. So no segment
   is in two places, and two jams that no route joins never share one. That's a jam as it's defined
   above, with those limits, and not every queue that a driver would call one.
@@ -178,9 +217,11 @@ commutes, readings, holidays, incidents and segments are found and passed to the
 write changes the right rows. Also only tested:
 - the span of time in which a range's incidents are looked for
 - that a segment of an unjudged commute is given every day and incident that it would have on its own
+- that changing a silent segment's readings changes nothing in `/now` or `/delays`
 - a moment's local date and time
 - writing any reply as JSON
-- that lists take turns and hold up no other request, and what unjudged commutes cost
+- that lists take turns and hold up no other request, and what unjudged commutes, silent segments and
+  closures cost
 - that account 1 is issued no token
 - the rest of signing in, that a write's check finds that its token has ended, and which role each
   route asks for
@@ -189,9 +230,9 @@ write changes the right rows. Also only tested:
 refuses a reading outside 1 to 86,400 seconds, a route that repeats a segment, and an incident that
 doesn't end after it starts.
 
-The list with its trends, `/now` and `/normal` are compared with a plain model in 240 random cities, with
-bottlenecks, changing traffic, shared highways, silent sensors and detours. test/largest.py runs 200
-commutes of 50 segments, whose list takes about 2 seconds with one reading a day. With one every five
-minutes around that hour it takes 3 to 6, and about twice that if every commute is delayed. A stale
-commute costs about half as much as a usual one, and one with a new segment about the same. One whose
-days were lost to an incident costs half as much again.
+The list with its trends and closures, `/now` and `/normal` are compared with a plain model in 320 random
+cities, with bottlenecks, changing traffic, shared highways, silent sensors, closed roads and detours.
+test/largest.py runs 200 commutes of 50 segments, whose list takes 2 to 6 seconds with one reading a day.
+One every five minutes around that hour about doubles it, and so does a trend for every commute.
+A commute that's closed or judged in part costs about half as much as a whole one, and one with a new
+segment about the same. One whose days were lost to an incident costs up to half as much again.
