@@ -236,3 +236,4 @@ test/largest.py runs 200 commutes of 50 segments, whose list takes 2 to 6 second
 One every five minutes around that hour about doubles it, and so does a trend for every commute.
 A commute that's closed or judged in part costs about half as much as a whole one, and one with a new
 segment about the same. One whose days were lost to an incident costs up to half as much again.
+slow/closures.sh goes on to close all 10,000 segments. Run it by hand, after `stet build`.

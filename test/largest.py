@@ -4,6 +4,7 @@ import http.client
 import json
 import os
 import subprocess
+import sys
 import time
 from concurrent.futures import ThreadPoolExecutor
 from datetime import datetime, timedelta, timezone
@@ -101,10 +102,13 @@ def run(pool):
     _, seconds_after = list_and_seconds()
     assert seconds < 3 * max(seconds_before, seconds_after), (seconds_before, seconds, seconds_after)
 
-    go_dark(pool, routes, now, max(seconds_before, seconds_after))
+    usual_seconds = max(seconds_before, seconds_after)
+    go_dark(routes, usual_seconds)
+    if "--closures" in sys.argv:
+        close_roads(pool, routes, now, usual_seconds)
 
 
-def go_dark(pool, routes, now, usual_seconds):
+def go_dark(routes, usual_seconds):
     # Every commute gets a silent segment in the middle of its queue.
     for number, route in enumerate(routes):
         route[25] = call("POST", "/segments", {"name": f"Silent {number}"})["id"]
@@ -117,6 +121,8 @@ def go_dark(pool, routes, now, usual_seconds):
         assert entry["jam_segment_ids"] == sorted(route)
     assert seconds < 2 * usual_seconds, (seconds, usual_seconds)
 
+
+def close_roads(pool, routes, now, usual_seconds):
     # Close two segments in every three, which makes thousands of closures, and then the rest.
     flood = {"description": "Flood", "starts_at": now.isoformat(), "closed": True}
     for remainders, size, step in [((0, 1), 2, 3), ((2,), ROUTE_SIZE, ROUTE_SIZE)]:
