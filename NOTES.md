@@ -1,8 +1,7 @@
 # Notes
 
 ## Open questions
-- Should a segment that reports, but has too few days, count as silent? Today it doesn't. So a commute
-  that's judged in part becomes `too_little_history` when its new or long-dead sensor starts to report.
+None.
 
 ## Rules that must always hold
 1. A journey's seconds equal the sum of its segments' seconds, and a past journey meets each segment
@@ -26,11 +25,18 @@
 11. Part of a commute's time is never shown as the whole.
 12. Each closed segment is in exactly one closure, and a commute that drives it is never given a
     current time.
+13. While five days of its own part of the week can be used, a range has no day from the other part.
+    The two parts are working Fridays, and working Mondays to Thursdays.
+14. Splitting the week costs no commute its verdict. One that could be judged on the whole working week,
+    whole or in part, is judged.
 
 ## Other rules
 - A current time is a snapshot, and not a forecast. So a delay that the coming rush hour would swamp
   is listed late or not at all.
-- A Friday is compared with every working day, and not only with Fridays.
+- Only the weekday says which part of the week a working day is in. A Thursday before a holiday isn't
+  compared with Fridays.
+- A journey that leaves late on a Thursday is a Thursday's, even if it runs into Friday. A snapshot just
+  after that midnight is a Friday's, even if its readings were taken before.
 - A known incident is named beside a delay, and never hides one unless it closes a segment of that
   commute. It keeps the journeys that met it out of the range, so roadworks that should become the new
   normal shouldn't be entered as an incident.
