@@ -6,6 +6,9 @@ import zone { LocalTime, Zone }
 pub type DayKind = working | saturday | sunday_or_holiday
 pub DayKind is Json
 
+// Friday's rush isn't like the others, so the working week has two parts.
+pub type WeekPart = monday_to_thursday | friday
+
 pub data Calendar { zone: Zone, holidays: Set<Date> }
 
 // The normal range is learned from the last eight weeks.
@@ -35,6 +38,17 @@ pub fn Calendar.kind_at(self, moment: Moment) -> DayKind {
   claim result == @kind_of(@zone.to_local(moment).date)
 
   @kind_of(@date_at(moment))
+}
+
+// Returns none if it isn't a working day.
+pub fn Calendar.week_part_at(self, moment: Moment) -> WeekPart? {
+  spec today = @zone.to_local(moment).date
+  claim (result is none) == (@kind_at(moment) is not :working)
+  claim (result is some(:friday)) == (today.weekday() == 5 and not @holidays.has(today))
+
+  date = @date_at(moment)
+  if @kind_of(date) is not :working { return none }
+  if date.weekday() == 5 { :friday } else { :monday_to_thursday }
 }
 
 // Returns the same time on the clock, on each recent day of the same kind, latest first.

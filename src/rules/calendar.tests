@@ -33,6 +33,26 @@ test "a day's kind goes by the local date" {
   expect in_zone("Australia/Sydney", ["2027-03-01"]).kind_at(monday_morning) == :sunday_or_holiday
 }
 
+test "only a working day is in a part of the week" {
+  calendar = in_zone("UTC", ["2027-03-08", "2027-03-12"])
+  for day in ["01", "02", "03", "04", "11"] {
+    expect calendar.week_part_at(moment_of("2027-03-{day} 08:00")) == :monday_to_thursday
+  }
+
+  expect calendar.week_part_at(moment_of("2027-03-05 08:00")) == :friday
+  for day in ["06", "07", "08", "12"] {
+    expect calendar.week_part_at(moment_of("2027-03-{day} 08:00")) is none
+  }
+}
+
+test "Friday begins and ends at the station's midnight" {
+  new_york = in_zone("America/New_York")
+  expect new_york.week_part_at(moment_of("2027-03-05 04:59")) == :monday_to_thursday
+  expect new_york.week_part_at(moment_of("2027-03-05 05:00")) == :friday
+  expect new_york.week_part_at(moment_of("2027-03-06 04:59")) == :friday
+  expect new_york.week_part_at(moment_of("2027-03-06 05:00")) is none
+}
+
 test "the rush hour follows the local clock when it changes" {
   new_york = in_zone("America/New_York")
   expect similar(new_york, "2027-03-15 12:00")[0] == "2027-03-12 13:00"
