@@ -11,7 +11,7 @@ import ./history { Standing }
 import ./holidays
 import ./incidents
 import ./readings
-import ./rules/calendar { DayKind }
+import ./rules/calendar { DayKind, WeekPart }
 import ./rules/incident
 import ./rules/journey { Journey }
 import ./rules/normal { Baseline, Normal }
@@ -96,9 +96,19 @@ fn show_journey(_: SignedIn<Bearer>, edit tx: Tx, id: Int, leaving: Leaving) -> 
 
 data PastDay { departure: Moment, seconds: Int }
 
+type KindOfDay = monday_to_thursday | friday | working | saturday | sunday_or_holiday
+
+table kind_of_day(kind: DayKind, week_part: WeekPart?) -> KindOfDay {
+  :working           | some(:monday_to_thursday) => :monday_to_thursday
+  :working           | some(:friday)             => :friday
+  :working           | none                      => :working
+  :saturday          | _                         => :saturday
+  :sunday_or_holiday | _                         => :sunday_or_holiday
+}
+
 data NormalView is Json {
   departure: Moment,
-  kind_of_day: DayKind,
+  kind_of_day: KindOfDay,
   normal: RangeView,
   normal_snapshot: RangeView,
   days: List<PastDay>,
@@ -110,8 +120,8 @@ fn show_normal(_: SignedIn<Bearer>, edit tx: Tx, id: Int, leaving: Leaving) -> N
       holidays.station_calendar returned used
         and departure == leaving.departure
         and result.departure == departure
-        and result.kind_of_day == used.kind_at(departure)
         and learned is some(usual)
+        and result.kind_of_day == kind_of_day(used.kind_at(departure), usual.week_part)
         and is_view_of(result, usual)
         and any commutes.find(_, asked) returned commute {
           asked == id and driven == commute.segment_ids
@@ -126,7 +136,7 @@ fn show_normal(_: SignedIn<Bearer>, edit tx: Tx, id: Int, leaving: Leaving) -> N
 
   NormalView {
     departure: leaving.departure,
-    kind_of_day: calendar.kind_at(leaving.departure),
+    kind_of_day: kind_of_day(calendar.kind_at(leaving.departure), normal.week_part),
     normal: RangeView.of(normal.journeys),
     normal_snapshot: RangeView.of(normal.snapshots),
     days: normal.samples.map(sample => PastDay {

@@ -8,7 +8,9 @@ import time
 import server/access_test { Customer }
 import server/db { Schema }
 import server/request_search
-import server/scenarios { Reply, TestClient, anonymous, as_user, kill, set_peer, start, wait }
+import server/scenarios {
+  Reply, TestClient, anonymous, as_user, kill, move_clock, set_peer, start, wait,
+}
 import server/test_db
 import ./model { City }
 import ./rules/reading { Reading, Seconds }
@@ -1704,6 +1706,181 @@ test "while a daily jam clears, the typical time that's shown is the one that th
   })
 }
 
+// ## The two parts of the working week
+
+const thursday: Str = "2026-10-15 08:00"
+const friday: Str = "2026-10-16 08:00"
+
+fn with_server_at(at: Str, time_zone: Str = "UTC", scene: fn()) {
+  with_server_in(time_zone, () => {
+    move_clock(utc(at) - Clock.now())
+    scene()
+  })
+}
+
+// Readings for every five minutes, from half an hour before `at` until half an hour after.
+fn readings_around(segment_id: Int, at: Moment, seconds: Seconds) -> List<Reading> {
+  List.filled_by(13, step => Reading { segment_id, observed_at: at - 30m + step * 5m, seconds })
+}
+
+// Adds a segment that took 100 seconds around this time on each earlier day, except Fridays.
+fn add_weekly_road(name: Str, today: Str, on_fridays: Seconds = 100, days: Size = 56) -> Int {
+  id = add_segment(name)
+  upload(List.filled_by(days, i => utc(today) - (i + 1) * 24h).flat_map(at => {
+    readings_around(id, at, if time.date(at).weekday() == 5 { on_fridays } else { 100 })
+  }))
+
+  id
+}
+
+// Adds Coast, and returns A and B, which is slow on Fridays. Neither has a reading today.
+fn add_weekly_coast(today: Str, days: Size = 56) -> (Int, Int) {
+  (a, b) = (add_weekly_road("A", today, 100, days), add_weekly_road("B", today, 700, days))
+  _ = add_commute("Coast", [a, b])
+  (a, b)
+}
+
+// Gives each segment this time at `at`, and 15 minutes before.
+fn set_steady_at(at: Str, times: [(Int, Seconds)]) {
+  for (id, seconds) in times {
+    now = reading_of(id, at, seconds)
+    upload([now, Reading { ..now, observed_at: utc(at) - 15m }])
+  }
+}
+
+// Words the first commute's /normal.
+fn learned_for(departure: Str) -> Text {
+  normal = normal_at(1, departure)
+  if normal.status() == 409 { return normal.text_at("code") }
+  "{normal.text_at("kind_of_day")}, {normal.int_at("days.size")} days: {range_in(normal)}"
+}
+
+test "Friday's rush doesn't hide a Thursday's delay" {
+  with_server_at(thursday, () => {
+    (a, b) = add_weekly_coast(thursday)
+    set_steady_at(thursday, [(a, 100), (b, 600)])
+    expect admin().get("/delays").json_at("delays.0.commute")
+      == `{"id":1,"name":"Coast","seconds":700,`
+        + `"normal":{"low_seconds":200,"typical_seconds":200,"high_seconds":200},`
+        + `"delay_seconds":500,"excess_seconds":500}`
+    expect learned_for(thursday) == "monday_to_thursday, 32 days: [200, 200, 200]"
+  })
+}
+
+test "a Friday is only listed if it's unusual for a Friday" {
+  with_server_at(friday, () => {
+    (a, b) = add_weekly_coast(friday)
+    set_steady_at(friday, [(a, 100), (b, 700)])
+    expect places().is_empty() and now_page(1) == "usual: 800 s, 0 s late, normally [800, 800, 800]"
+
+    set_steady_at(friday, [(b, 819)])
+    expect places().is_empty()
+
+    set_steady_at(friday, [(b, 820)])
+    expect places() == ["Coast 120 at B: B"]
+    expect admin().get("/delays").int_at("delays.0.commute.delay_seconds") == 120
+  })
+}
+
+test "a Friday's range is of the last eight Fridays, less any holiday" {
+  with_server_at(friday, () => {
+    (_, b) = add_weekly_coast(friday)
+    fridays = List.filled_by(8, i => utc(friday) - (i + 1) * 7 * 24h)
+    for i, at in fridays { upload(readings_around(b, at, 610 + 10 * i)) }
+    expect learned_for(friday) == "friday, 8 days: [710, 740, 780]"
+    expect texts_in(normal_at(1, friday), "days", "departure").filter_map(at => time.parse(at))
+      == fridays
+
+    expect admin().put("/holidays/2026-08-21", named("Fair")).status() == 204
+    expect learned_for(friday) == "friday, 7 days: [710, 740, 770]"
+
+    expect admin().put("/holidays/2026-10-16", named("Fair")).status() == 204
+    expect learned_for(friday) == "sunday_or_holiday, 9 days: [200, 200, 780]"
+  })
+}
+
+test "a Friday with under five Fridays falls back on the whole working week" {
+  with_server_at(friday, () => {
+    (_, b) = add_weekly_coast(friday, days: 35)
+    expect learned_for(friday) == "friday, 5 days: [800, 800, 800]"
+
+    _ = add_incident(incident_body(b, "2026-10-02 07:00", "2026-10-02 09:00"))
+    expect learned_for(friday) == "working, 24 days: [200, 200, 800]"
+  })
+}
+
+test "a Thursday with under five days of its own falls back on the whole working week" {
+  (days, expected): (Size, Str) = each(
+    (8, "monday_to_thursday, 5 days: [200, 200, 200]"),
+    (7, "working, 5 days: [200, 200, 800]"),
+    (6, "too_little_history"),
+  )
+  with_server_at(thursday, () => {
+    _ = add_weekly_coast(thursday, days)
+    expect learned_for(thursday) == expected
+  })
+}
+
+test "an unjudged commute's segment is held against its own part of the week" {
+  (today, jam): (Str, Str) = each((thursday, "A B"), (friday, "A"))
+  with_server_at(today, () => {
+    (a, b) = (add_weekly_road("A", today), add_weekly_road("B", today, on_fridays: 700))
+    c = add_weekly_road("C", today)
+    _ = add_commute("Through", [a, b, c])
+    _ = add_commute("West", [a])
+    set_steady_at(today, [(a, 700), (b, 600), (c, 100)])
+    close(c, today)
+    expect places() == ["West 600 at A: {jam}"]
+  })
+}
+
+test "what was jammed 15 minutes ago goes by its own part of the week" {
+  (today, excess, trend): (Str, Int, Str) =
+    each((thursday, 1400, "easing"), (friday, 800, "steady"))
+  with_server_at(today, () => {
+    (a, b) = add_weekly_coast(today)
+    set_steady_at(today, [(a, 1500), (b, 600)])
+    upload([reading_of(b, today, 100)])
+    expect places() == ["Coast {excess} at A: A"] and first_trend() == trend
+  })
+}
+
+test "the range for 15 minutes ago falls back by itself" {
+  with_server_at(friday, () => {
+    (a, b) = add_weekly_coast(friday, days: 35)
+    for days_ago in 1..=4 {
+      upload([
+        Reading { segment_id: b, observed_at: utc(friday) - days_ago * 24h - 15m, seconds: 900 },
+      ])
+    }
+
+    set_steady_at(friday, [(a, 1500), (b, 900)])
+    upload([reading_of(b, friday, 100)])
+    expect places() == ["Coast 800 at A: A"] and first_trend() == "easing"
+
+    // That leaves four Fridays at 07:45, and B wasn't jammed by the whole week's range.
+    _ = add_incident(incident_body(b, "2026-10-02 07:40", "2026-10-02 07:50"))
+    expect places() == ["Coast 800 at A: A"] and first_trend() == "steady"
+    expect now_page(1) == "unusual: 1600 s, 800 s late, normally [800, 800, 800]"
+  })
+}
+
+// 02:00 UTC is 22:00 on the day before in New York.
+test "a departure's part of the week goes by the station's clock" {
+  with_server_at("2026-10-18 02:00", "America/New_York", () => {
+    (a, b) = (add_segment("A"), add_segment("B"))
+    _ = add_commute("Coast", [a, b])
+    upload(List.filled_by(58, i => utc("2026-10-17 02:00") - i * 24h).flat_map(at => {
+      is_friday_there = time.date(at).weekday() == 6
+      readings_around(a, at, 100) + readings_around(b, at, if is_friday_there { 700 } else { 100 })
+    }))
+
+    expect learned_for("2026-10-16 02:00") == "monday_to_thursday, 32 days: [200, 200, 200]"
+    expect learned_for("2026-10-17 02:00") == "friday, 8 days: [800, 800, 800]"
+    expect learned_for("2026-10-18 02:00") == "saturday, 8 days: [200, 200, 200]"
+  })
+}
+
 // ## Against the model
 
 fn model_time(seconds: Int) -> Moment { utc("2027-03-01 00:00") + seconds * 1s }
@@ -1793,7 +1970,8 @@ fn normal_page(commute_id: Int) -> Text {
   normal = normal_at(commute_id, "2027-03-01 09:00")
   if normal.status() == 409 { return normal.text_at("code") }
   driven = List.filled_by(normal.int_at("days.size"), i => normal.int_at("days.{i}.seconds"))
-  "{range_in(normal)} and {range_in(normal, "normal_snapshot")} from {driven}"
+  kind = normal.text_at("kind_of_day")
+  "{kind}: {range_in(normal)} and {range_in(normal, "normal_snapshot")} from {driven}"
 }
 
 // A listed commute's figures add up, and its time and range are those on its own page.

@@ -282,19 +282,23 @@ fn City.current(self, segment: Int, at: Int) -> Measurement? {
 fn City.kind(self, day: Int) -> Str {
   weekday = day.floor_mod(7)
   if @holidays.has(day) or weekday == 6 {
-    "rest"
+    "sunday_or_holiday"
   } else if weekday == 5 {
-    "Saturday"
+    "saturday"
+  } else if weekday == 4 {
+    "friday"
   } else {
-    "work"
+    "monday_to_thursday"
   }
 }
+
+fn City.is_working(self, day: Int) -> Bool { @kind(day) is "friday" | "monday_to_thursday" }
 
 fn City.had_crash(self, segment: Int, start: Int, end: Int) -> Bool {
   @crashes.any(crash => crash.segment == segment and crash.start <= end and crash.end > start)
 }
 
-data PastDay { driven: Int, shown: List<Int> }
+data PastDay { at: Int, driven: Int, shown: List<Int> }
 
 fn City.past_day(self, route: [Int], departure: Int) -> PastDay? {
   var clock = departure, shown = List<Int>()
@@ -305,7 +309,7 @@ fn City.past_day(self, route: [Int], departure: Int) -> PastDay? {
     shown.push(seen.seconds)
   }
 
-  PastDay { driven: clock - departure, shown }
+  PastDay { at: departure, driven: clock - departure, shown }
 }
 
 // The least value that this share of the values are no greater than.
@@ -321,11 +325,18 @@ fn City.shown(self, route: [Int], at: Int) -> List<Int>? {
   times
 }
 
-fn City.similar_days(self, route: [Int], time_of_day: Int = nine_o_clock) -> List<PastDay> {
-  List
-    .filled_by(56, i => -1 - i)
+// Tries the days of today's own kind first, and then the whole working week.
+fn City.usable_days(self, time_of_day: Int, past: fn(Int) -> PastDay?) -> List<PastDay> {
+  recent = List.filled_by(56, i => -1 - i)
+  own = recent
     .filter(day => @kind(day) == @kind(0))
-    .filter_map(day => @past_day(route, day * day_seconds + time_of_day))
+    .filter_map(day => past(day * day_seconds + time_of_day))
+  if own.size >= 5 or not @is_working(0) { return own }
+  recent.filter(day => @is_working(day)).filter_map(day => past(day * day_seconds + time_of_day))
+}
+
+fn City.similar_days(self, route: [Int], time_of_day: Int = nine_o_clock) -> List<PastDay> {
+  @usable_days(time_of_day, departure => @past_day(route, departure))
 }
 
 fn City.is_silent(self, segment: Int, at: Int = nine_o_clock) -> Bool {
@@ -351,7 +362,7 @@ fn City.past_snapshot(self, part: [Int], at: Int) -> PastDay? {
     shown.push(seen.seconds)
   }
 
-  PastDay { driven: shown.sum(), shown }
+  PastDay { at, driven: shown.sum(), shown }
 }
 
 // The days that what's measured of this route is held against.
@@ -361,7 +372,7 @@ fn City.days_for(self, route: [Int], time_of_day: Int = nine_o_clock) -> List<Pa
   if part.size < route.size - part.size { return [] }
   List
     .filled_by(56, i => -1 - i)
-    .filter(day => @kind(day) == @kind(0))
+    .filter(day => @kind(day) == @kind(0) or (@is_working(day) and @is_working(0)))
     .filter_map(day => @past_snapshot(part, day * day_seconds + time_of_day))
 }
 
@@ -551,7 +562,9 @@ pub fn City.expected_pages(self, route: [Int]) -> (Text, Text) {
   normal = if days.size < 5 {
     "too_little_history"
   } else {
-    "{range_of(driven)} and {range_of(shown)} from {driven}"
+    is_mixed = days.any(day => @kind(day.at.floor_div(day_seconds)) != @kind(0))
+    kind = if is_mixed { "working" } else { @kind(0) }
+    "{kind}: {range_of(driven)} and {range_of(shown)} from {driven}"
   }
 
   (@expected_now(route), normal)

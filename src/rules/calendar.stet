@@ -1,10 +1,8 @@
 // Which past days are like which, by the station's own clock.
-import json { Json }
 import time { Date }
 import zone { LocalTime, Zone }
 
 pub type DayKind = working | saturday | sunday_or_holiday
-pub DayKind is Json
 
 // Friday's rush isn't like the others, so the working week has two parts.
 pub type WeekPart = monday_to_thursday | friday

@@ -1,5 +1,5 @@
 // Learns what's normal for one route and departure time, from the same time on similar past days.
-import ./calendar { Calendar }
+import ./calendar { Calendar, WeekPart }
 import ./incident { Incident }
 import ./journey { Journey }
 import ./range { Range }
@@ -14,6 +14,7 @@ pub const min_samples = 5
 
 pub type Normal {
   pub readonly samples: List<Sample>,
+  pub readonly week_part: WeekPart?,  // if it keeps to one part of the working week
   pub readonly journeys: Range,
   pub readonly snapshots: Range,
 }
@@ -68,22 +69,33 @@ pub fn learn(
   incidents: [Incident],
 ) -> Normal? {
   spec ordinary = candidates.filter(sample => is_ordinary(sample, calendar, departure, incidents))
+  spec own = ordinary.filter(day => shares_week_part(day.journey.departure, calendar, departure))
   claim if result is some(normal) {
-    normal.samples == ordinary
-  } else {
-    ordinary.size < min_samples
+    if own.size >= 5 {
+      normal.samples == own and normal.week_part == calendar.week_part_at(departure)
+    } else {
+      normal.samples == ordinary and normal.week_part is none
+    }
   }
+
+  // Any five days give a range, whichever parts of the week they're in.
+  claim (result is none) == (ordinary.size < 5)
 
   // Nothing that was measured or driven on a holiday goes into a working day's range.
   claim if result is some(normal) and calendar.kind_at(departure) is :working {
     every sample in normal.samples { avoids_holidays(sample, calendar) }
   }
 
-  samples = candidates.filter(sample => is_ordinary(sample, calendar, departure, incidents))
+  var samples = candidates.filter(sample => is_ordinary(sample, calendar, departure, incidents))
   if samples.size < min_samples { return none }
+  week_part = week_part_for(calendar, departure, samples.map(sample => sample.journey.departure))
+  if week_part is not none {
+    samples.retain(sample => calendar.week_part_at(sample.journey.departure) == week_part)
+  }
+
   journeys = Range.of(samples.map(sample => sample.journey.seconds))
   snapshots = Range.of(samples.map(sample => sample.snapshot.seconds))
-  Normal { samples, journeys, snapshots }
+  Normal { samples, week_part, journeys, snapshots }
 }
 
 // Nobody can drive just the measured part of a route, so its range comes from snapshots alone.
@@ -108,6 +120,12 @@ pub fn learn_part(
   days = candidates.filter(day => is_ordinary_snapshot(day, calendar, at, incidents))
   if days.size < min_samples { return none }
   Baseline { range: Range.of(days.map(day => day.seconds)), days }
+}
+
+// Returns the part of the week that a range for `at` keeps to, if enough usable days are in it.
+fn week_part_for(calendar: Calendar, at: Moment, usable: [Moment]) -> WeekPart? {
+  own = try calendar.week_part_at(at)
+  if usable.count(day => calendar.week_part_at(day) == own) >= min_samples { own } else { none }
 }
 
 fn is_ordinary_snapshot(
@@ -156,6 +174,14 @@ fn has_met(trip: Journey, incident: Incident) -> Bool {
     left_at = leg.entered_at + leg.reading.seconds * 1s
     incident.affects(leg.reading.segment_id, leg.reading.observed_at, left_at)
   })
+}
+
+// Both are working days, and both or neither is a Friday on the station's clock.
+spec fn shares_week_part(day: Moment, calendar: Calendar, at: Moment) -> Bool {
+  calendar.kind_at(day) is :working
+    and calendar.kind_at(at) is :working
+    and (calendar.zone.to_local(day).date.weekday() == 5)
+      == (calendar.zone.to_local(at).date.weekday() == 5)
 }
 
 spec fn is_higher(figure: Int, one: Int, other: Int) -> Bool {
