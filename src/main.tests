@@ -1821,6 +1821,70 @@ test "a Thursday with under five days of its own falls back on the whole working
   })
 }
 
+test "a measured part is held against its own part of the week" {
+  (today, listed, page): (Str, List<Text>, Str) = each(
+    (
+      thursday,
+      ["Coast 600 at B: B"],
+      "unusual: 700 s without [1], 600 s late, normally [100, 100, 100]",
+    ),
+    (friday, [], "usual_where_measured: 700 s without [1], 0 s late, normally [700, 700, 700]"),
+  )
+  with_server_at(today, () => {
+    (_, b) = add_weekly_coast(today)
+    set_steady_at(today, [(b, 700)])
+    expect places() == listed and now_page(1) == page
+    list = json.parse(admin().get("/delays").body)
+    for entry in list.at("delays").items() { expect_figures_to_agree(entry.at("commute")) }
+  })
+}
+
+test "a measured part only falls back once it has under five Fridays itself" {
+  with_server_at(friday, () => {
+    (a, b) = add_weekly_coast(friday, days: 35)
+    set_steady_at(friday, [(b, 700)])
+    _ = add_incident(incident_body(a, "2026-10-02 07:00", "2026-10-02 09:00"))
+    expect learned_for(friday) == "working, 24 days: [200, 200, 800]"
+    expect range_in(admin().get("/commutes/1/now"), "measured_normal") == [700, 700, 700]
+
+    _ = add_incident(incident_body(b, "2026-10-02 07:00", "2026-10-02 09:00"))
+    expect range_in(admin().get("/commutes/1/now"), "measured_normal") == [100, 100, 700]
+  })
+}
+
+test "a judged commute's segments fall back with it, though they have five Fridays of their own" {
+  with_server_at(friday, () => {
+    a = add_weekly_road("A", friday, days: 28)
+    (b, c) = (add_weekly_road("B", friday, on_fridays: 700), add_weekly_road("C", friday))
+    _ = add_commute("Through", [a, b, c])
+    set_steady_at(friday, [(a, 900), (b, 700), (c, 600)])
+    expect places() == ["Through 1300 at A: A B C"]
+
+    // With a fifth Friday, B is at its median, and so isn't slow.
+    upload(readings_around(a, utc(friday) - 35 * 24h, 100))
+    expect places() == ["Through 1300 at A: A"]
+  })
+}
+
+test "at midnight, a day goes by its departure or its moment, and not by its readings" {
+  (today, kind, times): (Str, Str, List<Int>) = each(
+    ("2026-10-15 23:59", "monday_to_thursday, 32 days", [201, 202, 204]),
+    ("2026-10-16 00:01", "friday, 8 days", [204, 204, 204]),
+  )
+  with_server_at(today, () => {
+    (a, b) = (add_segment("A"), add_segment("B"))
+    _ = add_commute("Coast", [a, b])
+    _ = add_commute("Long", [a, b, add_segment("Silent")])
+    upload(List.filled_by(57, i => utc("2026-10-15 23:58") - i * 24h).flat_map(observed_at => [
+      Reading { segment_id: a, observed_at, seconds: 100 },
+      Reading { segment_id: b, observed_at, seconds: 100 + time.date(observed_at).weekday() },
+    ]))
+
+    expect learned_for(today) == "{kind}: {times}"
+    expect range_in(admin().get("/commutes/2/now"), "measured_normal") == times
+  })
+}
+
 test "an unjudged commute's segment is held against its own part of the week" {
   (today, jam): (Str, Str) = each((thursday, "A B"), (friday, "A"))
   with_server_at(today, () => {

@@ -370,10 +370,7 @@ fn City.days_for(self, route: [Int], time_of_day: Int = nine_o_clock) -> List<Pa
   part = @measured_part(route)
   if part.size == route.size { return @similar_days(route, time_of_day) }
   if part.size < route.size - part.size { return [] }
-  List
-    .filled_by(56, i => -1 - i)
-    .filter(day => @kind(day) == @kind(0) or (@is_working(day) and @is_working(0)))
-    .filter_map(day => @past_snapshot(part, day * day_seconds + time_of_day))
+  @usable_days(time_of_day, at => @past_snapshot(part, at))
 }
 
 data Finding { is_unusual: Bool, delay: Int, excess: Int, culprit: Int, jammed: Set<Int> }

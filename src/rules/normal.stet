@@ -106,19 +106,26 @@ pub fn learn_part(
   incidents: [Incident],
 ) -> Baseline? {
   spec ordinary = candidates.filter(day => is_ordinary_snapshot(day, calendar, at, incidents))
+  spec own = ordinary.filter(day => shares_week_part(day.at, calendar, at))
   claim if result is some(usual) {
-    usual.days == ordinary and usual.range == Range.of(usual.days.map(day => day.seconds))
-  } else {
-    ordinary.size < 5
+    usual.days == (if own.size >= 5 { own } else { ordinary })
+      and usual.range == Range.of(usual.days.map(day => day.seconds))
   }
+
+  // Any five days give a range, whichever parts of the week they're in.
+  claim (result is none) == (ordinary.size < 5)
 
   // Nothing that was measured on a holiday goes into a working day's range.
   claim if result is some(usual) and calendar.kind_at(at) is :working {
     every day in usual.days { has_no_holiday_reading(day, calendar) }
   }
 
-  days = candidates.filter(day => is_ordinary_snapshot(day, calendar, at, incidents))
+  var days = candidates.filter(day => is_ordinary_snapshot(day, calendar, at, incidents))
   if days.size < min_samples { return none }
+  if week_part_for(calendar, at, days.map(day => day.at)) is some(week_part) {
+    days.retain(day => calendar.week_part_at(day.at) == week_part)
+  }
+
   Baseline { range: Range.of(days.map(day => day.seconds)), days }
 }
 
