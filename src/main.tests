@@ -1947,9 +1947,10 @@ test "a departure's part of the week goes by the station's clock" {
 
 // ## Against the model
 
-fn model_time(seconds: Int) -> Moment { utc("2027-03-01 00:00") + seconds * 1s }
+fn model_time(seconds: Int) -> Moment { utc("{time.date(Clock.now())} 00:00") + seconds * 1s }
 
 fn enter_city(city: City) {
+  move_clock(city.weekday * 24h)
   for number in 1..=city.last_segment() { expect add_segment("Segment {number}") == number }
   for index, route in city.routes { expect add_commute("Commute {index}", route) == index + 1 }
   for day in city.holidays {
@@ -2031,7 +2032,7 @@ fn now_page(commute_id: Int) -> Text {
 }
 
 fn normal_page(commute_id: Int) -> Text {
-  normal = normal_at(commute_id, "2027-03-01 09:00")
+  normal = normal_at(commute_id, "{time.date(Clock.now())} 09:00")
   if normal.status() == 409 { return normal.text_at("code") }
   driven = List.filled_by(normal.int_at("days.size"), i => normal.int_at("days.{i}.seconds"))
   kind = normal.text_at("kind_of_day")
@@ -2101,6 +2102,11 @@ test "the replies agree with a plain model, where sensors are silent or new" {
 test "the replies agree with a plain model, where commutes leave a road and rejoin it" {
   set_time_limit(5m)
   expect_as_modeled(model.random_detours(u64(each(0..40))))
+}
+
+test "the replies agree with a plain model, on each day of a week with heavy Fridays" {
+  set_time_limit(5m)
+  expect_as_modeled(model.random_week(u64(each(0..60))))
 }
 
 test "the replies agree with a plain model where roads are dark or closed, whatever those report" {

@@ -1,6 +1,6 @@
 // A slow, plain version of the reporter's list and of each commute's own pages, written from
-// README.md's words. It shares no code with the server. Times are seconds since Monday 2027-03-01
-// 00:00 UTC, and days count from it too.
+// README.md's words. It shares no code with the server. Times are seconds since today began, in
+// UTC, and days count from today too.
 import random
 
 pub data Measurement { segment: Int, at: Int, seconds: Int }
@@ -12,6 +12,7 @@ pub data City {
   measurements: List<Measurement>,
   holidays: List<Int>,
   crashes: List<Crash>,
+  weekday: Int = 0,  // today's, where 0 is Monday
 }
 
 const segment_count = 6
@@ -256,6 +257,48 @@ pub fn random_blackout(seed: u64) -> City {
   city
 }
 
+// A corridor on any day of the week, though mostly a Friday, where some segments are slow on
+// Fridays. It has barely enough days like today, so a gap, a crash or a holiday can make one range
+// fall back and not the next.
+pub fn random_week(seed: u64) -> City {
+  var rng = random.new(seed + 2_000)
+  weekday = [0, 1, 2, 3, 3, 4, 4, 4, 4, 4, 5, 6][rng.below(12)]
+  routes = random_corridor(seed).routes
+  var city = City { routes, measurements: [], holidays: [], crashes: [], weekday }
+  first_day = if weekday < 4 { -9 - rng.below(5) } else { -35 - rng.below(14) }
+  for day in first_day..=0 {
+    if rng.below(25) == 0 { city.holidays.push(day) }
+  }
+
+  for segment in 1..=segment_count {
+    on_fridays = [100, 160, 220][rng.below(3)]
+    for day in first_day..0 {
+      usual = if city.kind(day) == "friday" { on_fridays } else { 100 }
+      for offset in [-1085, -605, -185, 295, 775] {
+        at = day * day_seconds + nine_o_clock + offset
+        if rng.below(80) == 0 {
+          city.crashes.push(Crash { segment, start: at, end: at + 10 })
+        }
+
+        if rng.below(80) == 0 { continue }
+        city.measurements.push(Measurement { segment, at, seconds: usual + 10 * rng.below(3) })
+      }
+    }
+
+    for at in [nine_o_clock - 185, quarter_to_nine - 185] {
+      if rng.below(8) == 0 { continue }
+      seconds = [100, 160, 220, 280, 600][rng.below(5)]
+      city.measurements.push(Measurement { segment, at, seconds })
+    }
+
+    if rng.below(15) == 0 {
+      city.crashes.push(Crash { segment, start: 0, end: day_seconds, closes: true })
+    }
+  }
+
+  city
+}
+
 // Readings for the silent segments, which replace all that they have and fill their past gaps.
 pub fn City.noise(self) -> List<Measurement> {
   var noise = @measurements.filter(m => @is_silent(m.segment))
@@ -280,7 +323,7 @@ fn City.current(self, segment: Int, at: Int) -> Measurement? {
 }
 
 fn City.kind(self, day: Int) -> Str {
-  weekday = day.floor_mod(7)
+  weekday = (@weekday + day).floor_mod(7)
   if @holidays.has(day) or weekday == 6 {
     "sunday_or_holiday"
   } else if weekday == 5 {
@@ -647,4 +690,15 @@ test "the random blackouts have each kind of outcome" {
   closures = cities.map(city => city.expected_closures())
   expect closures.count(found => found.size > 1) >= 5
   expect closures.count(found => found.any(closure => closure.0.size > 1)) >= 5
+}
+
+test "the random weeks have each kind of day, and ranges that fall back beside ones that don't" {
+  kinds = List.filled_by(60, seed => random_week(u64(seed))).map(city => {
+    city.routes.map(route => "{city.expected_pages(route).1.cut(':').0}")
+  })
+
+  for kind in ["saturday", "sunday_or_holiday"] { expect kinds.any(found => found.has(kind)) }
+  for kind in ["monday_to_thursday", "friday"] {
+    expect kinds.count(found => found.has(kind) and found.has("working")) >= 5
+  }
 }
