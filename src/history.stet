@@ -18,8 +18,10 @@ pub fn normal_for(edit tx: Tx, calendar: Calendar, route: [Int], departure: Mome
   // even have a snapshot.
   claim if succeeds and not calendar.similar_departures(departure).is_empty() {
     (result is none and has_too_few_snapshots(route, calendar.similar_departures(departure)))
-      or any normal.learn(_, _, offered, given) returned learned {
+      or any normal.learn(used, leaving, offered, given) returned learned {
         learned == result
+          and used == calendar
+          and leaving == departure
           and incidents.between(segment_ids: route) returned given
           and has_every_complete_day(offered, route, calendar.similar_departures(departure))
       }
@@ -73,12 +75,12 @@ pub fn segments_apart(
   claim if succeeds {
     every id, alone in result {
       reading.is_usable(alone.now, id, at)
-        and if alone.usual is some(usual) {
-          is_learned_for(usual, calendar, [id], at)
-        } else {
-          has_too_few_ordinary_days(id)
-        }
+        and if alone.usual is some(usual) { is_learned_for(usual, calendar, [id], at) }
     }
+  }
+
+  claim if succeeds {
+    every id, alone in result { is_learned_alone(alone.usual, calendar, id, at) }
   }
 
   // It has just the open segments for which a current reading was found.
@@ -104,9 +106,15 @@ pub fn segments_apart(
   for i, past in pasts {
     invariant every done in current[..i] { found.has(done.segment_id) }
     invariant every _, alone in found { current.has(alone.now) }
+    invariant every id, alone in found { is_learned_alone(alone.usual, calendar, id, at) }
+    invariant every id, alone in found {
+      reading.is_usable(alone.now, id, at)
+        and if alone.usual is some(usual) { is_learned_for(usual, calendar, [id], at) }
+    }
 
     days = complete_days([ids[i]], past.trips, past.measured, now)
     usual = normal.learn(calendar, at, days, known)
+    prove if usual is some(learned) { is_learned_for(learned, calendar, [ids[i]], at) }
     found[ids[i]] = Alone { now: current[i], usual }
   }
 
@@ -194,8 +202,10 @@ fn baseline_of_part(edit tx: Tx, calendar: Calendar, part: [Int], at: Moment) ->
 
   // It's learned from every day that has a snapshot, and every incident that was found.
   claim if succeeds and not calendar.similar_departures(at).is_empty() {
-    any normal.learn_part(_, _, offered, given) returned learned {
+    any normal.learn_part(used, moment, offered, given) returned learned {
       learned == result
+        and used == calendar
+        and moment == at
         and incidents.between(segment_ids: part) returned given
         and has_every_snapshot(offered, part, calendar.similar_departures(at))
     }
@@ -257,10 +267,11 @@ pub spec fn is_learned_for(
   }
 }
 
-spec fn has_too_few_ordinary_days(segment_id: Int) -> Bool {
+// This segment's own days decide whether it has a range, and whether that falls back.
+spec fn is_learned_alone(usual: Normal?, calendar: Calendar, segment_id: Int, at: Moment) -> Bool {
   any complete_days(route, _, _, _) returned days {
-    route == [segment_id] and any normal.learn(_, _, offered, _) returned learned {
-      offered == days and learned is none
+    route == [segment_id] and any normal.learn(used, moment, offered, _) returned learned {
+      used == calendar and moment == at and offered == days and learned == usual
     }
   }
 }

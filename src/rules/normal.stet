@@ -25,6 +25,14 @@ pub type Normal {
   claim 10 * @samples.count(sample => sample.journey.seconds > @journeys.high) <= @samples.size
   claim 10 * @samples.count(sample => sample.snapshot.seconds > @snapshots.high) <= @samples.size
 
+fn Normal.of(take samples: List<Sample>, week_part: WeekPart?) -> Normal {
+  require samples.size >= min_samples
+
+  journeys = Range.of(samples.map(sample => sample.journey.seconds))
+  snapshots = Range.of(samples.map(sample => sample.snapshot.seconds))
+  Normal { samples, week_part, journeys, snapshots }
+}
+
 // The range that a current time is held against, and shown beside. As a daily jam clears, every
 // snapshot is longer than the drive turns out to be, so the past drives alone would put that jam on
 // air each morning.
@@ -48,6 +56,12 @@ pub type Baseline {
   claim @days.size >= min_samples
   claim 10 * @days.count(day => day.seconds > @range.high) <= @days.size
 
+fn Baseline.of(take days: List<Snapshot>) -> Baseline {
+  require days.size >= min_samples
+
+  Baseline { range: Range.of(days.map(day => day.seconds)), days }
+}
+
 pub fn Normal.baseline(self) -> Baseline {
   claim result.is_from(self)
 
@@ -61,7 +75,8 @@ pub spec fn Baseline.is_from(self, usual: Normal) -> Bool {
   @range == usual.higher() and @days == usual.samples.map(sample => sample.snapshot)
 }
 
-// Returns none if too few of the candidates were ordinary days.
+// Returns none if too few of the candidates were ordinary days. A working day keeps to its own part
+// of the week, if enough of them are in that.
 pub fn learn(
   calendar: Calendar,
   departure: Moment,
@@ -78,24 +93,32 @@ pub fn learn(
     }
   }
 
+  claim if result is some(normal) {
+    every sample in normal.samples { candidates.has(sample) }
+  }
+
   // Any five days give a range, whichever parts of the week they're in.
   claim (result is none) == (ordinary.size < 5)
+
+  // While its own part of the week has five days, it has none from the other.
+  claim if result is some(normal) and own.size >= 5 {
+    every day in normal.samples { shares_week_part(day.journey.departure, calendar, departure) }
+  }
 
   // Nothing that was measured or driven on a holiday goes into a working day's range.
   claim if result is some(normal) and calendar.kind_at(departure) is :working {
     every sample in normal.samples { avoids_holidays(sample, calendar) }
   }
 
-  var samples = candidates.filter(sample => is_ordinary(sample, calendar, departure, incidents))
+  samples = candidates.filter(sample => is_ordinary(sample, calendar, departure, incidents))
   if samples.size < min_samples { return none }
-  week_part = week_part_for(calendar, departure, samples.map(sample => sample.journey.departure))
-  if week_part is not none {
-    samples.retain(sample => calendar.week_part_at(sample.journey.departure) == week_part)
+  if calendar.week_part_at(departure) is some(week_part) {
+    alike = samples.filter(sample => calendar.week_part_at(sample.journey.departure) == week_part)
+    prove alike == own
+    if alike.size >= min_samples { return Normal.of(alike, week_part) }
   }
 
-  journeys = Range.of(samples.map(sample => sample.journey.seconds))
-  snapshots = Range.of(samples.map(sample => sample.snapshot.seconds))
-  Normal { samples, week_part, journeys, snapshots }
+  Normal.of(samples, none)
 }
 
 // Nobody can drive just the measured part of a route, so its range comes from snapshots alone.
@@ -110,29 +133,31 @@ pub fn learn_part(
   claim if result is some(usual) {
     usual.days == (if own.size >= 5 { own } else { ordinary })
       and usual.range == Range.of(usual.days.map(day => day.seconds))
+      and every day in usual.days { candidates.has(day) }
   }
 
   // Any five days give a range, whichever parts of the week they're in.
   claim (result is none) == (ordinary.size < 5)
+
+  // While its own part of the week has five days, it has none from the other.
+  claim if result is some(usual) and own.size >= 5 {
+    every day in usual.days { shares_week_part(day.at, calendar, at) }
+  }
 
   // Nothing that was measured on a holiday goes into a working day's range.
   claim if result is some(usual) and calendar.kind_at(at) is :working {
     every day in usual.days { has_no_holiday_reading(day, calendar) }
   }
 
-  var days = candidates.filter(day => is_ordinary_snapshot(day, calendar, at, incidents))
+  days = candidates.filter(day => is_ordinary_snapshot(day, calendar, at, incidents))
   if days.size < min_samples { return none }
-  if week_part_for(calendar, at, days.map(day => day.at)) is some(week_part) {
-    days.retain(day => calendar.week_part_at(day.at) == week_part)
+  if calendar.week_part_at(at) is some(week_part) {
+    alike = days.filter(day => calendar.week_part_at(day.at) == week_part)
+    prove alike == own
+    if alike.size >= min_samples { return Baseline.of(alike) }
   }
 
-  Baseline { range: Range.of(days.map(day => day.seconds)), days }
-}
-
-// Returns the part of the week that a range for `at` keeps to, if enough usable days are in it.
-fn week_part_for(calendar: Calendar, at: Moment, usable: [Moment]) -> WeekPart? {
-  own = try calendar.week_part_at(at)
-  if usable.count(day => calendar.week_part_at(day) == own) >= min_samples { own } else { none }
+  Baseline.of(days)
 }
 
 fn is_ordinary_snapshot(
