@@ -74,6 +74,14 @@ def run(pool):
         assert entry["commute"]["seconds"] == 500 and entry["commute"]["delay_seconds"] == 450
         assert entry["jam_segment_ids"] == sorted(route)
 
+    # The list is of whichever day this runs on, so ask for the range of each day in the past week too.
+    kinds = ["monday_to_thursday"] * 4 + ["friday", "saturday", "sunday_or_holiday"]
+    for at in past[:7]:
+        departure = at + timedelta(seconds=1)
+        normal = call("GET", f"/commutes/1/normal?departure={departure:%Y-%m-%dT%H:%M:%SZ}")
+        alike = [day for day in past if day < at and kinds[day.weekday()] == kinds[at.weekday()]]
+        assert normal["kind_of_day"] == kinds[at.weekday()] and len(normal["days"]) == len(alike)
+
     # Join every commute to the next, so that the whole city is one jam.
     for number in range(1, COMMUTES):
         route = [routes[number - 1][1]] + routes[number][1:]
