@@ -57,6 +57,7 @@ None.
   If too few days remain, its commutes are listed as unjudged.
 - Near midnight, a working day's journey that entered a segment on a holiday, or used a holiday's
   reading, is left out of the range.
+- The same time on a past day is taken to the millisecond, and anything finer is dropped.
 - When the clocks change, a day that skipped the departure's time is left out, and one that had it
   twice uses the first.
 - A past journey that has a gap or isn't over gets 409, and so does a range with too few days.

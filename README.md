@@ -59,7 +59,7 @@ Bodies are JSON, and times are RFC 3339 (in a query, write `+` as `%2B`).
 | Any role | `GET /delays` | The ranked `delays`, the `closures`, and the commutes that are `unjudged`, each with its `reason` |
 | Any role | `GET /commutes/:id/now` | The current time, and a `status` of `unusual`, `usual`, `usual_where_measured`, `too_little_history`, `stale` or `closed` |
 | Any role | `GET /commutes/:id/journey?departure=…` | A past journey, segment by segment |
-| Any role | `GET /commutes/:id/normal?departure=…` | The normal range, and the days that it came from |
+| Any role | `GET /commutes/:id/normal?departure=…` | The normal range, the `days` that it came from, and their `kind_of_day` |
 | Any role | `GET /segments`, `/commutes`, `/holidays`, `/incidents` | A page of `items`. Pass its `next` as `?after=` |
 | Any role | `GET /commutes/:id` | One commute's definition |
 
@@ -77,6 +77,12 @@ Bodies are JSON, and times are RFC 3339 (in a query, write `+` as `%2B`).
 - **Similar days** are those of the same kind in the last eight weeks, at the same time on the local
   clock. The kinds are working days, Saturdays, and Sundays together with holidays. A day is left out
   if its journey or snapshot has a gap or met a known incident, and five days are needed.
+- **The working week has two parts:** Fridays, and Mondays to Thursdays. A journey goes by its departure
+  and a snapshot by its moment, on the local clock. A working day's range keeps to its own part if five of
+  those days are left, and otherwise falls back on the whole working week. That's settled separately for
+  a whole commute, a measured part, an unjudged commute's segment, and 15 minutes ago. A judged commute's
+  segments use its days. In `/normal`, `kind_of_day` is `friday`, `monday_to_thursday`, `saturday` or
+  `sunday_or_holiday`, or `working` if the range fell back.
 - **The normal range** is the 10th to the 90th percentile of those days' journeys, and the median is
   typical. Their snapshots have a range too, and `/normal` shows both. The current time is held against
   the higher of the two at each figure, which is the `normal` in `/now` and `/delays`. `excess_seconds`
@@ -127,7 +133,7 @@ Travel times can't settle where every queue ends.
 - One queue still takes two places if it runs through four or more segments in a row that are only
   slow or silent, or if no one commute drives a slow stretch and both its ends.
 - So does one that runs through a segment that's neither slow nor jammed. That may be a bottleneck
-  that's as bad on most days, or a measured segment that has too few days.
+  that's as bad on most of its range's days, or a measured segment that has too few days.
 - Commutes that share a queue take a place each if each is blamed on something else, which weighs as
   much or more. If they all are, the shared queue isn't named.
 - Segments that are each under a fifth above their ranges make no queue, so each is weighed alone. If
@@ -150,6 +156,14 @@ Nor can they speak for a road that's dark.
   closed counts until it's 10 minutes old.
 - Closed segments that no commute drives in a row are separate closures, even if they're one road.
 
+And eight weeks have few Fridays.
+
+- With eight days at most, the top of a Friday's range is its worst day. So a Friday's delay that the
+  whole working week would call unusual may not be listed. One bad Friday raises that top for eight weeks,
+  unless a producer enters its incident.
+- A range that falls back mixes the two parts, so an ordinary Friday may be listed, and a Friday's rush
+  may hide a Monday's delay. `/now` and `/delays` don't say when that has happened.
+
 ## What's proved, and what's only tested
 
 These are proved for every input, and for whatever rows the database returns. They cover the calls
@@ -169,8 +183,11 @@ that return, so they don't rule out an error or a timeout.
 - The similar days are those that the rules above name, and each day in a whole commute's range drove
   all of it. A measured part's range is of that part's snapshots, and no other segment's readings.
 - A working day's range comes only from days on which nothing was measured, and no segment was
-  entered, on a holiday. Of the similar days that are complete, a range leaves out just those, and the
+  entered, on a holiday. Of the similar days that are complete, a range can use all but those, and the
   ones that met an incident that was found.
+- If five of the days that a working day's range can use are in its own part of the week, it has all of
+  those, and none from the other part. Any other range has every day that it can use. So five such days
+  always give a range, whichever parts they're in, and splitting the week costs no commute its verdict.
 - A range is exactly the 10th, 50th and 90th percentiles, for a commute and for each of its segments.
 - `/normal` shows the ranges and the days that were learned.
 - In `/now` and `/delays`, a time less its shown typical time is its shown delay, and less its shown top
@@ -218,7 +235,7 @@ write changes the right rows. Also only tested:
 - the span of time in which a range's incidents are looked for
 - that a segment of an unjudged commute is given every day and incident that it would have on its own
 - that changing a silent segment's readings changes nothing in `/now` or `/delays`
-- a moment's local date and time
+- a moment's local date and time, and the name that `/normal` gives as `kind_of_day`
 - writing any reply as JSON
 - that lists take turns and hold up no other request, and what unjudged commutes, silent segments and
   closures cost
@@ -230,8 +247,9 @@ write changes the right rows. Also only tested:
 refuses a reading outside 1 to 86,400 seconds, a route that repeats a segment, and an incident that
 doesn't end after it starts.
 
-The list with its trends and closures, `/now` and `/normal` are compared with a plain model in 320 random
-cities, with bottlenecks, changing traffic, shared highways, silent sensors, closed roads and detours.
+The list with its trends and closures, `/now` and `/normal` are compared with a plain model in 380 random
+cities, with bottlenecks, changing traffic, shared highways, silent sensors, closed roads, detours and
+heavy Fridays.
 test/largest.py runs 200 commutes of 50 segments, whose list takes 2 to 6 seconds with one reading a day.
 One every five minutes around that hour about doubles it, and so does a trend for every commute.
 A commute that's closed or judged in part costs about half as much as a whole one, and one with a new
