@@ -167,13 +167,15 @@ And eight weeks have few Fridays.
 ## What's proved, and what's only tested
 
 These are proved for every input, and for whatever rows the database returns. They cover the calls
-that return, so they don't rule out an error or a timeout.
+that return, so they don't rule out an error or a timeout. "Found" means read from the database, or
+worked out from what was read. Finding the right rows is only tested.
 
 **Journeys and readings**
-- A journey's or a snapshot's seconds equal the sum of its segments' seconds. A past journey follows
-  its route, and enters each segment as it leaves the one before. It uses the reading that was found
-  for that moment, and only stops short if that isn't current. `/journey` never shows part of a route,
-  and only refuses a journey that it has rebuilt if that has a gap or isn't over.
+- A journey's or a snapshot's seconds equal the sum of its segments' seconds.
+- A past journey follows its route, and enters each segment as it leaves the one before. It uses the
+  reading that was found for that moment, and only stops short if that isn't current.
+- `/journey` never shows part of a route. Once a journey is rebuilt, it's only refused if it has a gap
+  or isn't over.
 - No journey or snapshot has a reading that was over 10 minutes old, or not yet taken. A route has a
   snapshot whenever the readings found for it are all current. `/now` and `/delays` only give a
   commute `seconds` if each of its segments has a current reading. A measured part has at least half of
@@ -181,13 +183,14 @@ that return, so they don't rule out an error or a timeout.
 
 **The normal range**
 - The similar days are those that the rules above name, and each day in a whole commute's range drove
-  all of it. A measured part's range is of that part's snapshots, and no other segment's readings.
-- A working day's range comes only from days on which nothing was measured, and no segment was
-  entered, on a holiday. Of the similar days that are complete, a range can use all but those, and the
-  ones that met an incident that was found.
-- If five of the days that a working day's range can use are in its own part of the week, it has all of
-  those, and none from the other part. Any other range has every day that it can use. So five such days
-  always give a range, whichever parts they're in, and splitting the week costs no commute its verdict.
+  all of it. A measured part's range comes from that part's snapshots.
+- Holidays never shape a working day's range. None of its readings was taken on one, and none of its
+  journeys entered a segment on one. The trend's range for 15 minutes ago is meant to follow this rule
+  too, but no proof covers that, and `stet test` passes without it.
+- A similar day is usable unless it has a gap, isn't over, met an incident, or breaks that holiday rule.
+- If a working day's own part of the week has five usable days, its range has all of that part's, and
+  none from the other. Any other range has every usable day. So five usable days always give a range,
+  and splitting the week costs no commute its verdict.
 - A range is exactly the 10th, 50th and 90th percentiles, for a commute and for each of its segments.
 - `/normal` shows the ranges and the days that were learned.
 - In `/now` and `/delays`, a time less its shown typical time is its shown delay, and less its shown top
@@ -196,23 +199,27 @@ that return, so they don't rule out an error or a timeout.
 
 **Judging a commute**
 - A time that was matched or exceeded on more than a tenth of the days in its range is never unusual,
-  and one that's past the thresholds above always is.
+  and one that's past the thresholds above always is. That doesn't keep every daily jam off the list.
+  Past days have all their readings, while today's latest may not have been uploaded yet. Until it is, a
+  daily jam that's clearing can be listed, and a real delay missed (see REVIEWS.md).
 - The segment most responsible, and a commute's jammed segments, are just those that the rules above
   name: every slow stretch between two jammed segments, and no other. A segment that's within its range
   is never blamed while something on its commute weighs 30 seconds, and a silent one never is.
-- `/now` only says `usual` if every segment was measured. It says `closed` just if an incident that was
-  found closes one of them, and then gives no time.
-- The trend follows its rule above, over just the runs that have the jam's segments, and never compares
-  a reading with itself. It's `unknown` just if a segment that's measured now was found closed 15 minutes
-  ago, or no snapshot of them was found for then. That snapshot is judged by the range for its own time
-  of day, if one was found.
+- `/now` only says `usual` if every segment was measured. It says `closed` exactly when an incident
+  closes one of them, and then gives no time.
+- The trend follows its rule above, and never compares a reading with itself. It's `unknown` exactly
+  when a segment that's measured now was silent 15 minutes ago. The readings from then are judged by the
+  range for their own time of day, if there is one.
 
 **The list that `/delays` returns**
-- Each open commute is judged if current readings and a range were found for half of it or more, and is
-  otherwise named once as unjudged, with that reason. So is one that's only usual where it's measured.
+- An open commute is judged if at least half of its segments have current readings, and all the segments
+  that have one share five usable days. So one new sensor can leave it unjudged.
+- A commute that isn't judged, or is only usual where it's measured, is named once in `unjudged`, with
+  its reason.
 - A commute that drives a closed segment is named as `closed`, and is given no time.
-- Each closed segment is in exactly one closure. A closure is one whole run and no more, with just its
-  own incidents and commutes, and the closures are in the order above.
+- Each closed segment is in exactly one closure. A closure is one whole run of closed segments and no
+  more, with just its own incidents, and an entry for each commute that drives it. The closures are in
+  the order above.
 - Each unusual commute is named exactly once, with its own figures, under the jam that has its most
   responsible segment. No other commute is named as delayed.
 - On a commute that can't be judged even in part, the jammed segments are just those that the rules above
@@ -235,11 +242,15 @@ write changes the right rows. Also only tested:
 - the span of time in which a range's incidents are looked for
 - that a segment of an unjudged commute is given every day and incident that it would have on its own
 - that changing a silent segment's readings changes nothing in `/now` or `/delays`
+- that each segment of a measured part, or of the snapshot 15 minutes ago, is held against its own past
+  readings, and not another's on that commute
+- the clock times that `/journey` shows for the arrival and for each segment
+- the ids and names that a closure shows for its commutes
 - a moment's local date and time, and the name that `/normal` gives as `kind_of_day`
 - writing any reply as JSON
 - that lists take turns and hold up no other request, and what unjudged commutes, silent segments and
   closures cost
-- that account 1 is issued no token
+- that only an admin is let in as one, and that account 1 is issued no token
 - the rest of signing in, that a write's check finds that its token has ended, and which role each
   route asks for
 
