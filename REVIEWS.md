@@ -80,3 +80,81 @@ These slips, planted in a copy, left their claims proved:
 - Giving a closure's commutes the wrong id and name. Tests catch it.
 - Showing a wrong `arrival` in `/journey`, and letting producers in as the admin. The tests weren't
   run on these two.
+
+## 2027-01-08, a second review, at 52894c9
+
+One new bug. The code hasn't changed since the review above, so its bug is open too. Everything here
+was seen on the running server, with Postgres. Times are in seconds.
+
+### Bug: a daily jam is listed when only its lightest days are left in the range
+
+**Input.** Coast drives A, B. Both are read at 08:00 and every 15 minutes before and after, for eight
+weeks, and no reading is missing or late. B always takes 100. A's daily jam takes 800, except on every
+sixth day (1, 7, 13… days ago), when it takes 500. Today it's at its usual 800. Ask for `/delays` five
+seconds after today's 08:00 reading. (To repeat it at any hour, use the present time of day for 08:00.)
+
+**The right answer** is no delay on the list, whether Coast is `usual` or is named as unjudged. At this
+time it read 900, just as it does today, on 33 of the last 40 working days. SPEC.md says not to spend
+airtime on such a jam, and rule 5 in NOTES.md says that it "is never on the list". README.md does say
+that a day with a gap or an incident is left out. But no limit there says that this can put a daily jam
+on air, and nothing says how often a feeder has to report.
+
+**The program** lists Coast with `seconds` 900, a `normal` of 600, 600 and 600, and delay and excess 300.
+`/now` says `unusual`. `/normal` has just the light days: 6 on a Thursday, and 7 on a Friday, which says
+`working`. With the same traffic read every five minutes, it's `usual`, against 600, 900 and 900.
+
+Readings every five minutes give the same wrong list in two other cases:
+- The feed stops for the day after its 08:00 reading.
+- Roadworks on B start at 08:12 every day, and are entered as incidents.
+
+It doesn't take chosen numbers. In 200 random commutes of 2 to 6 segments, past days took 70% to 130% of
+today's times. Read every 15 minutes, 12 were listed, with an excess of up to 518. Read every 5 or 10
+minutes, none was.
+
+### For the owner to decide
+
+These follow the written rules, but could hurt a reporter. None is in the review above.
+
+A real delay is missed:
+- **A feed that reports every 15 minutes leaves about half of the commutes unjudged,** even while its
+  readings are current. That was 107 of those 200, as `too_little_history`, with eight full weeks. One
+  commute with A at 3,000 against 700 was unjudged while both its sensors worked, and listed when B's
+  was silent.
+- **A crash that empties the daily bottleneck beyond it is `usual`.** A was at 1,000 against 100, with
+  its incident entered, and B at 100 against 1,000. The list said nothing.
+- **Correcting a closure's description reopens the road,** if the `PUT` leaves out `closed`. The closure
+  left the list, and its commute was `usual`.
+
+Something misleading goes on air:
+- **The crash at the head of a queue isn't named.** A and B were at 900 against 100, and the incident
+  was on C, just beyond them. `incidents` was empty, both with C flowing and with C silent.
+- **A queue that has been clearing for ten minutes is `worsening`.** Its last four readings were 100,
+  2,000, 1,400 and 700.
+- A jam that fell from 1,500 to 900 was `unknown`, since a clear segment outside it had been silent. The
+  commute in `also_delayed` had every reading.
+- One wild reading is enough. After weeks at 100, a single 86,400 was listed as a delay of 86,300.
+- The Thursday before a holiday was listed with excess 600, on an ordinary Friday's traffic.
+
+One queue takes two places. Through drives A, B, C, and:
+- They're at 1,190, 1,170 and 1,180, each against 1,000. East drives B, C.
+- They're at 900, 115 and 1,150, against 100, 100 and 1,000. East drives C. Here one commute does drive
+  the slow stretch and both its ends, and each end is in a place's `jam_segment_ids`.
+
+**The largest list needs a database that's close by.** With 200 commutes of 50 segments, it makes about
+11,000 round trips. It took 6 to 7 seconds directly, and 11 through a local relay. With 1 ms added to
+each trip it took 23, with 2 ms it took 34, and with 5 ms it got 504. README.md's timings don't say so.
+
+### What else was tried, with no bug found
+
+- Two copies of the server, started together on an empty database. Between them they had 24 full batches
+  for the same moments at once, one idempotency key 16 times, reroutes during reads, and a replaced token.
+- Database connections cut again and again during 200 uploads. Each batch was saved whole or not at all,
+  and none that was acknowledged was lost. A list that was cut got 503, and the next one worked.
+- An upgrade from the build before closures, which kept its list, incident and token.
+- Sixty stalled uploads, which held nobody up and saved nothing. Thirty abandoned full-size lists, which
+  didn't slow the next. Twenty reporters at once, of whom the last waited 35 seconds. `SQL_POOL` at 1,
+  3 and 4, with small lists.
+- One jam of 3,401 segments, joined in a zigzag by 200 commutes. It took one place, and 5 seconds.
+- `/normal`'s days in eight more zones, with a half-hour change of the clock, a skipped midnight and a
+  skipped Friday.
+- Misspelled and repeated fields, fractions of a second, times with no offset, and dates that don't exist.
