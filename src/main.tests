@@ -1945,6 +1945,67 @@ test "a departure's part of the week goes by the station's clock" {
   })
 }
 
+// ## Snapshots without their journeys
+
+const one_past_eight: Str = "2026-10-15 08:01"
+
+// Adds a segment that's read from 07:30 to 08:30, for eight weeks and up to now. `feed` is given
+// the days ago and the time since 08:00, and returns none to leave that reading out.
+fn add_fed_road(name: Str, step: Duration = 5m, feed: fn(Int, Duration) -> Seconds?) -> Int {
+  id = add_segment(name)
+  var batch = List<Reading>()
+  for days_ago in 0..=56 {
+    for steps in -30m / step..=30m / step {
+      observed_at = utc(thursday) - days_ago * 24h + steps * step
+      if observed_at <= Clock.now() and feed(days_ago, steps * step) is some(seconds) {
+        batch.push(Reading { segment_id: id, observed_at, seconds })
+      }
+    }
+  }
+
+  upload(batch)
+  id
+}
+
+fn add_clear_road(name: Str, step: Duration = 5m) -> Int { add_fed_road(name, step, (_, _) => 100) }
+
+type Obstacle = sparse_feed | feed_stops | daily_roadworks
+
+test "a daily jam is usual, though only its lightest days' journeys can be used" {
+  obstacle = each(Obstacle.all)
+  with_server_at(one_past_eight, () => {
+    step = if obstacle is :sparse_feed { 15m } else { 5m }
+    last = if obstacle is :feed_stops { 0m } else { 30m }
+    a = add_fed_road("A", step, (days_ago, since) => {
+      if since > last { none } else if days_ago % 6 == 1 { 500 } else { 800 }
+    })
+
+    b = add_fed_road("B", step, (_, since) => if since > last { none } else { 100 })
+    _ = add_commute("Coast", [a, b])
+    if obstacle is :daily_roadworks {
+      for days_ago in 0..=56 {
+        date = time.date(utc(thursday) - days_ago * 24h)
+        _ = add_incident(incident_body(b, "{date} 08:12", "{date} 10:00"))
+      }
+    }
+
+    expect places().is_empty() and unjudged().is_empty()
+    expect now_page(1) == "usual: 900 s, 0 s late, normally [600, 900, 900]"
+    expect learned_for(one_past_eight) == "monday_to_thursday, 6 days: [600, 600, 600]"
+    expect range_in(normal_at(1, one_past_eight), "normal_snapshot") == [600, 900, 900]
+  })
+}
+
+test "a commute is judged by its snapshots, though none of its journeys can be used" {
+  with_server_at(one_past_eight, () => {
+    a = add_fed_road("A", 15m, (days_ago, _) => if days_ago == 0 { 3000 } else { 700 })
+    _ = add_commute("Coast", [a, add_clear_road("B", 15m)])
+    expect places() == ["Coast 2300 at A: A"] and first_trend() == "steady"
+    expect now_page(1) == "unusual: 3100 s, 2300 s late, normally [800, 800, 800]"
+    expect learned_for(one_past_eight) == "too_little_history"
+  })
+}
+
 // ## Against the model
 
 fn model_time(seconds: Int) -> Moment { utc("{time.date(Clock.now())} 00:00") + seconds * 1s }
