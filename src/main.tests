@@ -2170,6 +2170,21 @@ test "the replies agree with a plain model, on each day of a week with heavy Fri
   expect_as_modeled(model.random_week(u64(each(0..60))))
 }
 
+test "the replies agree with a plain model, where feeds are patchy" {
+  set_time_limit(5m)
+  expect_as_modeled(model.random_upset(u64(each(0..30))))
+}
+
+// This doesn't ask the model, which would share a mistake in the rules.
+test "on a day like most others every commute is usual, whatever its feeds are like" {
+  set_time_limit(5m)
+  city = model.random_routine(u64(each(0..30)))
+  with_server(() => {
+    enter_city(city)
+    expect places().is_empty() and unjudged().is_empty()
+  })
+}
+
 test "the replies agree with a plain model where roads are dark or closed, whatever those report" {
   set_time_limit(5m)
   city = model.random_blackout(u64(each(0..80)))

@@ -299,6 +299,50 @@ pub fn random_week(seed: u64) -> City {
   city
 }
 
+// A city with daily jams that come and go, and today is like every day but the light sixth ones.
+// Feeds may be sparse or stop at nine, and roadworks may begin just after, so slow journeys are
+// lost.
+pub fn random_routine(seed: u64) -> City {
+  var rng = random.new(seed + 3_000)
+  var city = City { routes: random_city(seed).routes, measurements: [], holidays: [], crashes: [] }
+  for segment in 1..=segment_count {
+    step = [240, 300, 300, 600, 900][rng.below(5)]
+    latest = nine_o_clock - 5 - 60 * rng.below(4)
+    last = nine_o_clock + if rng.below(4) == 0 { 0 } else { 1500 }
+    for at in latest - 1800 / step * step..last by step {
+      usual = 100 + 200 * rng.below(5)
+      for day in -14..=if at <= nine_o_clock { 0 } else { -1 } {
+        seconds = if day % 6 == -5 { usual / 2 } else { usual }
+        city.measurements.push(Measurement { segment, at: day * day_seconds + at, seconds })
+      }
+    }
+
+    if rng.below(4) > 0 { continue }
+    for day in -14..0 {
+      start = day * day_seconds + nine_o_clock + 725
+      city.crashes.push(Crash { segment, start, end: start + 3600 })
+    }
+  }
+
+  city
+}
+
+// A routine where some segments are worse today, and some past readings were lost or met a crash.
+pub fn random_upset(seed: u64) -> City {
+  var rng = random.new(seed + 4_000)
+  var city = random_routine(seed)
+  worse = ids_up_to(segment_count).filter(_ => rng.below(2) == 0)
+  city.measurements.retain(m => m.at >= 0 or rng.below(12) > 0)
+  for edit m in city.measurements {
+    if m.at >= 0 and worse.has(m.segment) { m.seconds += 200 * rng.below(5) }
+    if m.at < 0 and rng.below(40) == 0 {
+      city.crashes.push(Crash { segment: m.segment, start: m.at, end: m.at + 10 })
+    }
+  }
+
+  city
+}
+
 // Readings for the silent segments, which replace all that they have and fill their past gaps.
 pub fn City.noise(self) -> List<Measurement> {
   var noise = @measurements.filter(m => @is_silent(m.segment))
@@ -341,18 +385,20 @@ fn City.had_crash(self, segment: Int, start: Int, end: Int) -> Bool {
   @crashes.any(crash => crash.segment == segment and crash.start <= end and crash.end > start)
 }
 
-data PastDay { at: Int, driven: Int, shown: List<Int> }
+// A drive or a snapshot, with each segment's seconds.
+data PastDay { at: Int, times: List<Int> }
 
-fn City.past_day(self, route: [Int], departure: Int) -> PastDay? {
-  var clock = departure, shown = List<Int>()
+fn totals(days: [PastDay]) -> List<Int> { days.map(day => day.times.sum()) }
+
+fn City.past_drive(self, route: [Int], departure: Int) -> PastDay? {
+  var times = List<Int>()
   for segment in route {
-    (seen, met) = (try @current(segment, departure), try @current(segment, clock))
-    clock += met.seconds
-    if @had_crash(segment, seen.at, seen.at) or @had_crash(segment, met.at, clock) { return none }
-    shown.push(seen.seconds)
+    met = try @current(segment, departure + times.sum())
+    times.push(met.seconds)
+    if @had_crash(segment, met.at, departure + times.sum()) { return none }
   }
 
-  PastDay { at: departure, driven: clock - departure, shown }
+  PastDay { at: departure, times }
 }
 
 // The least value that this share of the values are no greater than.
@@ -378,8 +424,12 @@ fn City.usable_days(self, time_of_day: Int, past: fn(Int) -> PastDay?) -> List<P
   recent.filter(day => @is_working(day)).filter_map(day => past(day * day_seconds + time_of_day))
 }
 
-fn City.similar_days(self, route: [Int], time_of_day: Int = nine_o_clock) -> List<PastDay> {
-  @usable_days(time_of_day, departure => @past_day(route, departure))
+fn City.drives(self, route: [Int], time_of_day: Int = nine_o_clock) -> List<PastDay> {
+  @usable_days(time_of_day, departure => @past_drive(route, departure))
+}
+
+fn City.snapshots(self, part: [Int], time_of_day: Int = nine_o_clock) -> List<PastDay> {
+  @usable_days(time_of_day, at => @past_snapshot(part, at))
 }
 
 fn City.is_silent(self, segment: Int, at: Int = nine_o_clock) -> Bool {
@@ -396,30 +446,39 @@ fn City.measured_part(self, route: [Int]) -> List<Int> {
   route.filter(segment => not @is_silent(segment))
 }
 
-// Nobody drives a part, so its snapshot stands in for the drive.
 fn City.past_snapshot(self, part: [Int], at: Int) -> PastDay? {
-  var shown = List<Int>()
+  var times = List<Int>()
   for segment in part {
     seen = try @current(segment, at)
     if @had_crash(segment, seen.at, seen.at) { return none }
-    shown.push(seen.seconds)
+    times.push(seen.seconds)
   }
 
-  PastDay { at, driven: shown.sum(), shown }
+  PastDay { at, times }
 }
 
-// The days that what's measured of this route is held against.
-fn City.days_for(self, route: [Int], time_of_day: Int = nine_o_clock) -> List<PastDay> {
+data Usual { snapshots: List<PastDay>, range: List<Int> }
+
+// What the measured part of this route is held against, if it can be judged.
+fn City.usual_for(self, route: [Int], time_of_day: Int = nine_o_clock) -> Usual? {
   part = @measured_part(route)
-  if part.size == route.size { return @similar_days(route, time_of_day) }
-  if part.size < route.size - part.size { return [] }
-  @usable_days(time_of_day, at => @past_snapshot(part, at))
+  if part.size < route.size - part.size { return none }
+  snapshots = @snapshots(part, time_of_day)
+  if snapshots.size < 5 { return none }
+
+  var range = range_of(totals(snapshots))
+  drives: List<PastDay> = if part == route { @drives(route, time_of_day) } else { [] }
+  if drives.size >= 5 {
+    for i, figure in range_of(totals(drives)) { range[i] = max(range[i], figure) }
+  }
+
+  Usual { snapshots, range }
 }
 
 data Finding { is_unusual: Bool, delay: Int, excess: Int, culprit: Int, jammed: Set<Int> }
 
-// `now` and `days` have the times of the segments in `part`.
-fn examine(route: [Int], part: [Int], now: [Int], days: [PastDay]) -> Finding {
+// `now` and `usual` have the times of the segments in `part`.
+fn examine(route: [Int], part: [Int], now: [Int], usual: Usual) -> Finding {
   var above = List<Int>(), lost = List<Int>(), ends = Set<Int>(), slow = Set<Int>()
   for segment in route {
     i = part.find(segment) else {
@@ -429,7 +488,7 @@ fn examine(route: [Int], part: [Int], now: [Int], days: [PastDay]) -> Finding {
       continue
     }
 
-    own = days.map(day => day.shown[i])
+    own = usual.snapshots.map(day => day.times[i])
     above.push(now[i] - percentile(own, 90))
     lost.push(now[i] - percentile(own, 50))
     if above[above.size - 1] * 5 >= percentile(own, 50) { ends.add(segment) }
@@ -437,9 +496,7 @@ fn examine(route: [Int], part: [Int], now: [Int], days: [PastDay]) -> Finding {
   }
 
   culprit = route[most_responsible(route, part, with_stretches(route, ends, slow), above, lost)]
-  (driven, shown) = (days.map(day => day.driven), days.map(day => day.shown.sum()))
-  typical = max(percentile(driven, 50), percentile(shown, 50))
-  excess = now.sum() - max(percentile(driven, 90), percentile(shown, 90))
+  (typical, excess) = (usual.range[1], now.sum() - usual.range[2])
   is_unusual = excess >= 120 and excess * 10 >= typical
   if is_unusual { ends.add(culprit) }
 
@@ -493,7 +550,7 @@ fn City.jammed_apart(self, route: [Int]) -> Set<Int> {
     }
 
     now = (@current(segment, nine_o_clock) else panic("it isn't silent")).seconds
-    own = @similar_days([segment]).map(day => day.driven)
+    own = totals(@snapshots([segment]))
     if own.size < 5 { continue }
     if (now - percentile(own, 90)) * 5 >= percentile(own, 50) { ends.add(segment) }
     if (now - percentile(own, 50)) * 10 >= percentile(own, 50) { slow.add(segment) }
@@ -508,9 +565,9 @@ fn City.trend(self, route: [Int], place: [Int]) -> Str {
   now = @shown(part, nine_o_clock) else panic("it's measured")
   if part.any(segment => @is_silent(segment, quarter_to_nine)) { return "unknown" }
   earlier = @shown(part, quarter_to_nine) else panic("it was measured")
-  (days, days_then) = (@days_for(route), @days_for(route, quarter_to_nine))
-  found_then = examine(route, part, earlier, if days_then.size >= 5 { days_then } else { days })
-  jammed = examine(route, part, now, days).jammed.union(found_then.jammed).union(Set.of(place))
+  usual = @usual_for(route) else panic("it was judged")
+  found_then = examine(route, part, earlier, @usual_for(route, quarter_to_nine) else usual)
+  jammed = examine(route, part, now, usual).jammed.union(found_then.jammed).union(Set.of(place))
 
   var queue = Set<Int>()
   for at, segment in route {
@@ -546,15 +603,15 @@ pub fn City.expected_lines(self) -> List<Text> {
       continue
     }
 
-    (part, days) = (@measured_part(route), @days_for(route))
-    if days.size < 5 {
+    part = @measured_part(route)
+    usual = @usual_for(route) else {
       unjudged.push("{commute} {if part == route { "too_little_history" } else { "stale" }}")
       jammed.add_all(@jammed_apart(route))
       continue
     }
 
     now = @shown(part, nine_o_clock) else panic("it's measured")
-    found = examine(route, part, now, days)
+    found = examine(route, part, now, usual)
     jammed.add_all(found.jammed)
     if part != route and not found.is_unusual { unjudged.push("{commute} usual_where_measured") }
     if found.is_unusual { late.push(Late { commute, time: @time_on(route), found }) }
@@ -597,9 +654,9 @@ fn ids_up_to(last: Int) -> List<Int> { List.filled_by(last, i => i + 1) }
 
 // Words what /now says of a route, and then what /normal says of leaving at nine.
 pub fn City.expected_pages(self, route: [Int]) -> (Text, Text) {
-  days = @similar_days(route)
-  (driven, shown) = (days.map(day => day.driven), days.map(day => day.shown.sum()))
-  normal = if days.size < 5 {
+  days = @drives(route)
+  (driven, shown) = (totals(days), totals(@snapshots(route)))
+  normal = if driven.size < 5 or shown.size < 5 {
     "too_little_history"
   } else {
     is_mixed = days.any(day => @kind(day.at.floor_div(day_seconds)) != @kind(0))
@@ -614,17 +671,17 @@ fn City.expected_now(self, route: [Int]) -> Text {
   closed = route.filter(segment => @is_closed(segment))
   if not closed.is_empty() { return "closed at {closed}" }
 
-  (part, days) = (@measured_part(route), @days_for(route))
+  part = @measured_part(route)
   silent = route.filter(segment => @is_silent(segment))
-  if days.size < 5 and not silent.is_empty() { return "stale at {silent}" }
-  if days.size < 5 { return "too_little_history: {@time_on(route)}" }
+  usual = @usual_for(route) else {
+    if not silent.is_empty() { return "stale at {silent}" }
+    return "too_little_history: {@time_on(route)}"
+  }
 
-  found = examine(route, part, @shown(part, nine_o_clock) else panic("it's measured"), days)
-  usual = if silent.is_empty() { "usual" } else { "usual_where_measured" }
-  status = if found.is_unusual { "unusual" } else { usual }
-  (driven, shown) = (days.map(day => day.driven), days.map(day => day.shown.sum()))
-  higher = List.filled_by(3, i => max(range_of(driven)[i], range_of(shown)[i]))
-  "{status}: {@time_on(route)}, {found.delay} s late, normally {higher}"
+  found = examine(route, part, @shown(part, nine_o_clock) else panic("it's measured"), usual)
+  clear = if silent.is_empty() { "usual" } else { "usual_where_measured" }
+  status = if found.is_unusual { "unusual" } else { clear }
+  "{status}: {@time_on(route)}, {found.delay} s late, normally {usual.range}"
 }
 
 fn range_of(values: [Int]) -> List<Int> { [10, 50, 90].map(percent => percentile(values, percent)) }
