@@ -12,8 +12,8 @@ None.
 4. One jam shared by several commutes takes only one place on the list, even where it runs through a
    bottleneck that's often slow or a segment that's silent, within the limits that README.md
    gives. Two queues that nothing joins keep a place each.
-5. A jam that happens every day is never on the list. It's only blamed for a delay if nothing on that
-   commute weighs 30 seconds.
+5. A jam that happens every day is never on the list, even when past journeys can't be used. It's only
+   blamed for a delay if nothing on that commute weighs 30 seconds.
 6. An unusual delay is never lost. A commute that can't be judged, or has a silent segment, is never
    passed off as clear. Such commutes don't make the list much slower.
 7. Only feeders upload readings, and only producers define the roads, holidays and incidents. The
@@ -38,8 +38,8 @@ None.
 - A journey that leaves late on a Thursday is a Thursday's, even if it runs into Friday. A snapshot just
   after that midnight is a Friday's, even if its readings were taken before.
 - A known incident is named beside a delay, and never hides one unless it closes a segment of that
-  commute. It keeps the journeys that met it out of the range, so roadworks that should become the new
-  normal shouldn't be entered as an incident.
+  commute. It keeps the journeys that met it, and the snapshots with a reading taken during it, out of
+  their ranges. So roadworks that should become the new normal shouldn't be entered as an incident.
 - `"closed": null` gets 400. Replacing an incident with no `closed` reopens its segment.
 - A segment is closed from the moment that its incident starts, and open at the moment that it ends.
 - A batch of readings is saved whole or not at all. A reading is 1 to 86,400 seconds, and may be dated
@@ -56,11 +56,11 @@ None.
 - An incident with no end is still going on, so every day since its start is left out of the range.
   If too few days remain, its commutes are listed as unjudged.
 - Near midnight, a working day's journey that entered a segment on a holiday, or used a holiday's
-  reading, is left out of the range.
+  reading, is left out of the range. Its snapshot only is if that has a holiday's reading too.
 - The same time on a past day is taken to the millisecond, and anything finer is dropped.
 - When the clocks change, a day that skipped the departure's time is left out, and one that had it
   twice uses the first.
-- A past journey that has a gap or isn't over gets 409, and so does a range with too few days.
+- A past journey that has a gap or isn't over gets 409.
 - A segment that's jammed on one commute joins jams on all, even if another's days would call it usual.
   So does a silent or closed one that's in a slow stretch on one commute.
 - A commute that's `usual_where_measured` has been judged, though it's in `unjudged`. So its segments

@@ -75,22 +75,24 @@ Bodies are JSON, and times are RFC 3339 (in a query, write `+` as `%2B`).
   there. **A snapshot** adds up the readings that are current at one moment. A commute's current time
   is its snapshot now.
 - **Similar days** are those of the same kind in the last eight weeks, at the same time on the local
-  clock. The kinds are working days, Saturdays, and Sundays together with holidays. A day is left out
-  if its journey or snapshot has a gap or met a known incident, and five days are needed.
+  clock. The kinds are working days, Saturdays, and Sundays together with holidays. A day's journey and
+  its snapshot are each used or left out on their own. One is left out if it has a gap, met a known
+  incident or, for a working day, touched a holiday. Each range needs five days.
 - **The working week has two parts:** Fridays, and Mondays to Thursdays. A journey goes by its departure
   and a snapshot by its moment, on the local clock. A working day's range keeps to its own part if five of
   those days are left, and otherwise falls back on the whole working week. That's settled separately for
-  a whole commute, a measured part, an unjudged commute's segment, and 15 minutes ago. A judged commute's
-  segments use its days. In `/normal`, `kind_of_day` is `friday`, `monday_to_thursday`, `saturday` or
-  `sunday_or_holiday`, or `working` if the range fell back.
+  a whole commute's journeys, its snapshots, a measured part, an unjudged commute's segment, and 15 minutes
+  ago. In `/normal`, `kind_of_day` is `friday`, `monday_to_thursday`, `saturday` or `sunday_or_holiday`, or
+  `working` if the journeys' range fell back.
 - **The normal range** is the 10th to the 90th percentile of those days' journeys, and the median is
-  typical. Their snapshots have a range too, and `/normal` shows both. The current time is held against
-  the higher of the two at each figure, which is the `normal` in `/now` and `/delays`. `excess_seconds`
-  is above its top, and `delay_seconds` is above its median.
+  typical. Their snapshots have a range too. `/normal` shows both, with the journeys' `days`, and gets 409
+  if either is missing.
+- **A whole commute is judged** once its snapshots have a range. If its journeys have one too, each figure
+  is the higher of the two. That's the `normal` in `/now` and `/delays`. `excess_seconds` is above its top,
+  and `delay_seconds` is above its median. Each segment's own range comes from those snapshots alone.
 - **A commute with silent segments,** none closed, is judged on its measured part. That needs at least
   half of its segments, and five days, or it's `stale`. The part's range and its segments' come from its
-  snapshots alone. A day is left out if one of those readings is missing, or was taken during an incident
-  on its segment or, for a working day, on a holiday. The commute is shown with `measured_seconds` and
+  snapshots alone. The commute is shown with `measured_seconds` and
   `measured_normal` in place of `seconds` and `normal`, and with its `stale_segment_ids`. If the part is
   unusual, it's listed like any other. If not, it's in `unjudged` as `usual_where_measured`.
 - **A commute that drives a closed segment** is in `unjudged` as `closed`, whatever else is true of it.
@@ -113,7 +115,7 @@ Bodies are JSON, and times are RFC 3339 (in a query, write `+` as `%2B`).
   counts in `jam_segment_ids`, for the incidents named, and for the trend, now and 15 minutes ago. A
   silent segment joins a jam in no other way.
 - **On a commute that can't be judged,** even in part, each measured segment is held against the range
-  that it would have as a commute on its own. It's jammed or slow by the rules above, though none is
+  of its own snapshots, as if it were a commute. It's jammed or slow by the rules above, though none is
   blamed, and one with too few days is neither. Such segments join jams, and count in `jam_segment_ids`
   and for the incidents named, but never make a place by themselves.
 - **The list** has one place for each jam that's responsible for an unusual delay, in order of

@@ -4,67 +4,79 @@ import ./incidents
 import ./readings
 import ./rules/calendar { Calendar }
 import ./rules/journey { Journey }
-import ./rules/normal { Baseline, Normal, Sample }
+import ./rules/normal { Baseline, Drives }
 import ./rules/range { Range }
 import ./rules/reading
 import ./rules/snapshot { Measured, Snapshot }
 import ./rules/verdict { Alone }
 
+pub data Normal { journeys: Drives, snapshots: Baseline }
+
 // Nothing is stored, so a corrected reading, holiday or incident counts from the next request.
 pub fn normal_for(edit tx: Tx, calendar: Calendar, route: [Int], departure: Moment) -> Normal? {
-  claim if succeeds and result is some(usual) { is_learned_for(usual, calendar, route, departure) }
+  claim if succeeds and result is some(usual) {
+    is_from_journeys(usual.journeys, calendar, route, departure)
+      and is_from_snapshots(usual.snapshots, calendar, route, departure)
+  }
 
-  // It's learned from every complete day, and every incident that was found, unless too few days
-  // even have a snapshot.
+  claim if succeeds and result is none {
+    has_too_few_snapshots(calendar, route, departure)
+      or has_too_few_journeys(calendar, route, departure)
+  }
+
+  snapshots = try past_snapshots(edit tx, calendar, route, departure)
+  Normal { journeys: try past_journeys(edit tx, calendar, route, departure), snapshots }
+}
+
+fn past_journeys(edit tx: Tx, calendar: Calendar, route: [Int], departure: Moment) -> Drives? {
+  claim if succeeds and result is some(driven) {
+    is_from_journeys(driven, calendar, route, departure)
+  }
+
+  // It's learned from every complete journey, and every incident that was found.
   claim if succeeds and not calendar.similar_departures(departure).is_empty() {
-    (result is none and has_too_few_snapshots(route, calendar.similar_departures(departure)))
-      or any normal.learn(used, leaving, offered, given) returned learned {
-        learned == result
-          and used == calendar
-          and leaving == departure
-          and incidents.between(segment_ids: route) returned given
-          and has_every_complete_day(offered, route, calendar.similar_departures(departure))
-      }
+    any normal.learn_journeys(used, leaving, offered, given) returned learned {
+      learned == result
+        and used == calendar
+        and leaving == departure
+        and incidents.between(segment_ids: route) returned given
+        and has_every_complete_journey(offered, route, calendar.similar_departures(departure))
+    }
   }
 
   now = Clock.now()
   departures = calendar.similar_departures(departure)
   earliest = departures.min() else return none
-  measured = readings.measure(edit tx, route, departures)
-
-  // Giving up early saves about what a list then spends on `segments_apart`.
-  if measured.count(day => day is :current(_)) < normal.min_samples { return none }
   trips = readings.rebuild(edit tx, route, departures)
+    .filter(trip => trip.legs.size == route.size and trip.arrival() <= now)
   known = incidents.between(edit tx, route, earliest - reading.max_age, now)
-  normal.learn(calendar, departure, complete_days(route, trips, measured, now), known)
+  normal.learn_journeys(calendar, departure, trips, known)
 }
 
-fn complete_days(
-  route: [Int],
-  trips: [Journey],
-  measured: [Measured],
-  now: Moment,
-) -> List<Sample> {
-  require measured.size == trips.size, trips.all(trip => trip.legs.size <= route.size)
-  claim every i, trip in trips { has_if_complete(result, trip, measured[i], route, now) }
-  claim every day in result {
-    day.journey.legs.size == route.size and any i, trip in trips {
-      trip == day.journey and measured[i] == :current(day.snapshot)
+// This isn't given a route's silent segments, so neither their readings nor their incidents count.
+fn past_snapshots(edit tx: Tx, calendar: Calendar, part: [Int], at: Moment) -> Baseline? {
+  claim if succeeds and result is some(usual) { is_from_snapshots(usual, calendar, part, at) }
+
+  // It's learned from every day that has a snapshot, and every incident that was found.
+  claim if succeeds and not calendar.similar_departures(at).is_empty() {
+    any normal.learn_snapshots(used, moment, offered, given) returned learned {
+      learned == result
+        and used == calendar
+        and moment == at
+        and incidents.between(segment_ids: part) returned given
+        and has_every_snapshot(offered, part, calendar.similar_departures(at))
     }
   }
 
-  var days = List<Sample>()
-  for i, trip in trips {
-    if trip.legs.size == route.size and trip.arrival() <= now and measured[i] is :current(taken) {
-      days.push(Sample { journey: trip, snapshot: taken })
-    }
-  }
-
-  days
+  moments = calendar.similar_departures(at)
+  earliest = moments.min() else return none
+  days = readings.measure(edit tx, part, moments).filter_map(day => day.snapshot())
+  known = incidents.between(edit tx, part, earliest - reading.max_age, at)
+  normal.learn_snapshots(calendar, at, days, known)
 }
 
-// Takes each of the route's segments that isn't silent as a commute on its own. That takes three
-// statements, where calling `standing_of` would take four for each segment.
+// Takes each of the route's segments that isn't silent on its own, with a few statements for them
+// all.
 pub fn segments_apart(
   edit tx: Tx,
   calendar: Calendar,
@@ -75,7 +87,7 @@ pub fn segments_apart(
   claim if succeeds {
     every id, alone in result {
       reading.is_usable(alone.now, id, at)
-        and if alone.usual is some(usual) { is_learned_for(usual, calendar, [id], at) }
+        and if alone.usual is some(usual) { is_from_snapshots(usual, calendar, [id], at) }
     }
   }
 
@@ -97,24 +109,22 @@ pub fn segments_apart(
   current = readings.current(edit tx, route.filter(id => not closed.has(id)), at)
   if current.is_empty() { return found }
 
-  now = Clock.now()
-  departures = calendar.similar_departures(at)
-  earliest = departures.min() else at
+  moments = calendar.similar_departures(at)
+  earliest = moments.min() else at
   ids = current.map(each => each.segment_id)
-  pasts = readings.past_apart(edit tx, ids, departures)
-  known = incidents.between(edit tx, ids, earliest - reading.max_age, now)
+  pasts = readings.measure_apart(edit tx, ids, moments)
+  known = incidents.between(edit tx, ids, earliest - reading.max_age, at)
   for i, past in pasts {
     invariant every done in current[..i] { found.has(done.segment_id) }
     invariant every _, alone in found { current.has(alone.now) }
     invariant every id, alone in found { is_learned_alone(alone.usual, calendar, id, at) }
     invariant every id, alone in found {
       reading.is_usable(alone.now, id, at)
-        and if alone.usual is some(usual) { is_learned_for(usual, calendar, [id], at) }
+        and if alone.usual is some(usual) { is_from_snapshots(usual, calendar, [id], at) }
     }
 
-    days = complete_days([ids[i]], past.trips, past.measured, now)
-    usual = normal.learn(calendar, at, days, known)
-    prove if usual is some(learned) { is_learned_for(learned, calendar, [ids[i]], at) }
+    usual = normal.learn_snapshots(calendar, at, past.filter_map(day => day.snapshot()), known)
+    prove if usual is some(learned) { is_from_snapshots(learned, calendar, [ids[i]], at) }
     found[ids[i]] = Alone { now: current[i], usual }
   }
 
@@ -177,56 +187,59 @@ pub fn standing_of(
 // Finds what to hold this snapshot against, which has some or all of the route.
 pub fn baseline_for(edit tx: Tx, calendar: Calendar, route: [Int], taken: Snapshot) -> Baseline? {
   claim if succeeds and result is some(usual) { is_baseline_for(usual, calendar, route, taken) }
-  claim if succeeds and result is none {
-    if taken.gaps_on(route).is_empty() {
-      any normal_for(_, _, asked, at) returned usual {
-        asked == route and at == taken.at and usual is none
-      }
-    } else {
-      any baseline_of_part(_, _, asked, at) returned usual {
-        asked == taken.route() and at == taken.at and usual is none
-      }
-    }
-  }
 
-  if taken.gaps_on(route).is_empty() {
-    normal_for(edit tx, calendar, route, taken.at)?.baseline()
-  } else {
-    baseline_of_part(edit tx, calendar, taken.route(), taken.at)
-  }
+  // Its snapshots are enough, whatever became of its journeys.
+  claim if succeeds and result is none { has_too_few_snapshots(calendar, taken.route(), taken.at) }
+
+  shown = try past_snapshots(edit tx, calendar, taken.route(), taken.at)
+
+  // Nobody can drive just the measured part of a route.
+  if not taken.gaps_on(route).is_empty() { return shown }
+  driven = past_journeys(edit tx, calendar, route, taken.at) else return shown
+  shown.raised_to(driven)
 }
 
-// This isn't given the silent segments, so neither their readings nor their incidents count.
-fn baseline_of_part(edit tx: Tx, calendar: Calendar, part: [Int], at: Moment) -> Baseline? {
-  claim if succeeds and result is some(usual) { is_learned_for_part(usual, calendar, part, at) }
-
-  // It's learned from every day that has a snapshot, and every incident that was found.
-  claim if succeeds and not calendar.similar_departures(at).is_empty() {
-    any normal.learn_part(used, moment, offered, given) returned learned {
-      learned == result
-        and used == calendar
-        and moment == at
-        and incidents.between(segment_ids: part) returned given
-        and has_every_snapshot(offered, part, calendar.similar_departures(at))
-    }
-  }
-
-  moments = calendar.similar_departures(at)
-  earliest = moments.min() else return none
-  days = readings.measure(edit tx, part, moments).filter_map(day => day.snapshot())
-  known = incidents.between(edit tx, part, earliest - reading.max_age, at)
-  normal.learn_part(calendar, at, days, known)
-}
-
+// It's the range of the past snapshots, which only a whole route's journeys may raise.
 spec fn is_baseline_for(usual: Baseline, calendar: Calendar, route: [Int], now: Snapshot) -> Bool {
-  if now.gaps_on(route).is_empty() {
-    any normal_for(_, _, _, _) returned found {
-      found is some(learned)
-        and usual.is_from(learned)
-        and is_learned_for(learned, calendar, route, now.at)
-    }
-  } else {
-    is_learned_for_part(usual, calendar, now.route(), now.at)
+  any past_snapshots(_, _, _, _) returned snapshots {
+    snapshots is some(shown)
+      and is_from_snapshots(shown, calendar, now.route(), now.at)
+      and if now.gaps_on(route).is_empty() {
+        is_raised_by_journeys(usual, shown, calendar, route, now.at)
+      } else {
+        usual == shown
+      }
+  }
+}
+
+spec fn is_raised_by_journeys(
+  usual: Baseline,
+  shown: Baseline,
+  calendar: Calendar,
+  route: [Int],
+  at: Moment,
+) -> Bool {
+  any past_journeys(_, used, asked, departure) returned journeys {
+    used == calendar
+      and asked == route
+      and departure == at
+      and if journeys is some(driven) {
+        usual.is_higher_of(shown, driven) and is_from_journeys(driven, calendar, route, at)
+      } else {
+        usual == shown
+      }
+  }
+}
+
+spec fn has_too_few_snapshots(calendar: Calendar, part: [Int], at: Moment) -> Bool {
+  any past_snapshots(_, used, asked, moment) returned found {
+    used == calendar and asked == part and moment == at and found is none
+  }
+}
+
+spec fn has_too_few_journeys(calendar: Calendar, route: [Int], at: Moment) -> Bool {
+  any past_journeys(_, used, asked, departure) returned found {
+    used == calendar and asked == route and departure == at and found is none
   }
 }
 
@@ -237,7 +250,7 @@ spec fn has_no_baseline(route: [Int], now: Snapshot) -> Bool {
 }
 
 // It's the range of just this part's snapshots, and no working day's has a holiday's reading.
-spec fn is_learned_for_part(usual: Baseline, calendar: Calendar, part: [Int], at: Moment) -> Bool {
+spec fn is_from_snapshots(usual: Baseline, calendar: Calendar, part: [Int], at: Moment) -> Bool {
   usual.range == Range.of(usual.days.map(day => day.seconds)) and every day in usual.days {
     calendar.similar_departures(at).has(day.at)
       and day.is_of(part, day.at)
@@ -254,64 +267,38 @@ spec fn has_every_snapshot(days: [Snapshot], part: [Int], moments: [Moment]) -> 
 }
 
 // Each of its days drove all of this route, and no working day's range has a trace of a holiday.
-pub spec fn is_learned_for(
-  usual: Normal,
+spec fn is_from_journeys(driven: Drives, calendar: Calendar, route: [Int], at: Moment) -> Bool {
+  every trip in driven.days {
+    calendar.similar_departures(at).has(trip.departure)
+      and trip.legs.size == route.size
+      and journey.starts_along(trip, route)
+      and (calendar.kind_at(at) is not :working or normal.avoids_holidays(trip, calendar))
+  }
+}
+
+// This segment's own snapshots decide whether it has a range, and whether that falls back.
+spec fn is_learned_alone(
+  usual: Baseline?,
   calendar: Calendar,
-  route: [Int],
-  departure: Moment,
+  segment_id: Int,
+  at: Moment,
 ) -> Bool {
-  every day in usual.samples {
-    calendar.similar_departures(departure).has(day.journey.departure)
-      and covers(day, route)
-      and (calendar.kind_at(departure) is not :working or normal.avoids_holidays(day, calendar))
-  }
-}
-
-// This segment's own days decide whether it has a range, and whether that falls back.
-spec fn is_learned_alone(usual: Normal?, calendar: Calendar, segment_id: Int, at: Moment) -> Bool {
-  any complete_days(route, _, _, _) returned days {
-    route == [segment_id] and any normal.learn(used, moment, offered, _) returned learned {
-      used == calendar and moment == at and offered == days and learned == usual
-    }
-  }
-}
-
-spec fn covers(day: Sample, route: [Int]) -> Bool {
-  day.journey.legs.size == route.size
-    and journey.starts_along(day.journey, route)
-    and day.snapshot.is_of(route, day.journey.departure)
-}
-
-spec fn has_too_few_snapshots(route: [Int], departures: [Moment]) -> Bool {
-  any readings.measure(_, shown, moments) returned measured {
-    shown == route and moments == departures and measured.count(day => day is :current(_)) < 5
-  }
-}
-
-spec fn has_every_complete_day(days: [Sample], route: [Int], departures: [Moment]) -> Bool {
-  any Clock.now() returned now {
-    any readings.rebuild(_, driven, leaving) returned trips {
-      any readings.measure(_, shown, moments) returned measured {
-        driven == route
-          and leaving == departures
-          and shown == route
-          and moments == departures
-          and every i, trip in trips { has_if_complete(days, trip, measured[i], route, now) }
+  any readings.measure_apart(_, ids, _) returned pasts {
+    any normal.learn_snapshots(used, moment, offered, _) returned learned {
+      used == calendar and moment == at and learned == usual and any i, past in pasts {
+        ids.get(i) == segment_id and offered == past.filter_map(day => day.snapshot())
       }
     }
   }
 }
 
-// A day is complete if it has a snapshot, and its journey has reached the end of the route.
-spec fn has_if_complete(
-  days: [Sample],
-  trip: Journey,
-  measured: Measured,
-  route: [Int],
-  now: Moment,
-) -> Bool {
-  :current(taken) = measured else return true
-  trip.legs.size < route.size
-    or trip.departure + trip.seconds * 1s > now
-    or days.has(Sample { journey: trip, snapshot: taken })
+// A journey is complete once it has reached the end of the route.
+spec fn has_every_complete_journey(days: [Journey], route: [Int], departures: [Moment]) -> Bool {
+  any Clock.now() returned now {
+    any readings.rebuild(_, driven, leaving) returned trips {
+      driven == route and leaving == departures and every trip in trips {
+        trip.legs.size < route.size or trip.departure + trip.seconds * 1s > now or days.has(trip)
+      }
+    }
+  }
 }

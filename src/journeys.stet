@@ -7,14 +7,14 @@ import server/verbs { Verbs }
 import ./access { Bearer }
 import ./api { RangeView }
 import ./commutes { Route }
-import ./history { Standing }
+import ./history { Normal, Standing }
 import ./holidays
 import ./incidents
 import ./readings
 import ./rules/calendar { DayKind, WeekPart }
 import ./rules/incident
 import ./rules/journey { Journey }
-import ./rules/normal { Baseline, Normal }
+import ./rules/normal { Baseline }
 import ./rules/reading { Reading }
 import ./rules/snapshot { Snapshot }
 import ./rules/verdict
@@ -121,7 +121,7 @@ fn show_normal(_: SignedIn<Bearer>, edit tx: Tx, id: Int, leaving: Leaving) -> N
         and departure == leaving.departure
         and result.departure == departure
         and learned is some(usual)
-        and result.kind_of_day == kind_of_day(used.kind_at(departure), usual.week_part)
+        and result.kind_of_day == kind_of_day(used.kind_at(departure), usual.journeys.week_part)
         and is_view_of(result, usual)
         and any commutes.find(_, asked) returned commute {
           asked == id and driven == commute.segment_ids
@@ -136,23 +136,23 @@ fn show_normal(_: SignedIn<Bearer>, edit tx: Tx, id: Int, leaving: Leaving) -> N
 
   NormalView {
     departure: leaving.departure,
-    kind_of_day: kind_of_day(calendar.kind_at(leaving.departure), normal.week_part),
-    normal: RangeView.of(normal.journeys),
-    normal_snapshot: RangeView.of(normal.snapshots),
-    days: normal.samples.map(sample => PastDay {
-      departure: sample.journey.departure,
-      seconds: sample.journey.seconds,
+    kind_of_day: kind_of_day(calendar.kind_at(leaving.departure), normal.journeys.week_part),
+    normal: RangeView.of(normal.journeys.range),
+    normal_snapshot: RangeView.of(normal.snapshots.range),
+    days: normal.journeys.days.map(trip => PastDay {
+      departure: trip.departure,
+      seconds: trip.seconds,
     }),
   }
 }
 
 spec fn is_view_of(view: NormalView, usual: Normal) -> Bool {
-  view.normal == RangeView.of(usual.journeys)
-    and view.normal_snapshot == RangeView.of(usual.snapshots)
-    and view.days.size == usual.samples.size
+  trips = usual.journeys.days
+  view.normal == RangeView.of(usual.journeys.range)
+    and view.normal_snapshot == RangeView.of(usual.snapshots.range)
+    and view.days.size == trips.size
     and every i, day in view.days {
-      day.departure == usual.samples[i].journey.departure
-        and day.seconds == usual.samples[i].journey.seconds
+      day.departure == trips[i].departure and day.seconds == trips[i].seconds
     }
 }
 

@@ -56,6 +56,11 @@ pub fn random_city(seed: u64) -> City {
     city.measurements.push(Measurement { segment, at: quarter_to_nine - 185, seconds })
   }
 
+  if rng.below(6) == 0 {
+    new_sensor = 1 + rng.below(segment_count)
+    city.measurements.retain(m => m.segment != new_sensor or m.at > -6 * day_seconds)
+  }
+
   city
 }
 

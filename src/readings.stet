@@ -92,16 +92,10 @@ pub fn rebuild(edit tx: Tx, route: [Int], departures: [Moment]) -> List<Journey>
 
 // Returns the route's snapshot at each of these moments.
 pub fn measure(edit tx: Tx, route: [Int], moments: [Moment]) -> List<Measured> {
-  claim if succeeds {
-    result.size == moments.size and every i, measured in result {
-      if measured is :current(taken) { taken.is_of(route, moments[i]) }
-    }
-  }
+  claim if succeeds { are_of(result, route, moments) }
 
   found = latest(edit tx, moments.flat_map(moment => route.map(segment_id => (segment_id, moment))))
-  List.filled_by(moments.size, i => {
-    snapshot.measure(route, moments[i], found[i * route.size..(i + 1) * route.size])
-  })
+  snapshots_of(route, moments, found)
 }
 
 // Returns the current reading of each of these segments that has one.
@@ -122,43 +116,31 @@ pub fn measure_part(edit tx: Tx, route: [Int], at: Moment) -> Snapshot {
   snapshot.measure_part(route, at, current(edit tx, route, at))
 }
 
-// What `rebuild` and `measure` return for one route.
-pub data Past { trips: List<Journey>, measured: List<Measured> }
-
-pub spec fn Past.is_of(self, route: [Int], departures: [Moment]) -> Bool {
-  @trips.size == departures.size
-    and @measured.size == departures.size
-    and (every i, trip in @trips {
-      trip.departure == departures[i] and journey.starts_along(trip, route)
-    })
-    and every i, measured in @measured {
-      if measured is :current(taken) { taken.is_of(route, departures[i]) }
-    }
-}
-
-// Rebuilds and measures each of these segments as a route on its own, all in one statement.
-pub fn past_apart(edit tx: Tx, segment_ids: [Int], departures: [Moment]) -> List<Past> {
+// Measures each of these segments as a route on its own, all in one statement.
+pub fn measure_apart(edit tx: Tx, segment_ids: [Int], moments: [Moment]) -> List<List<Measured>> {
   claim if succeeds {
     result.size == segment_ids.size
-      and every i, past in result { past.is_of([segment_ids[i]], departures) }
+      and every i, days in result { are_of(days, [segment_ids[i]], moments) }
   }
 
-  found = latest(edit tx, segment_ids.flat_map(id => departures.map(moment => (id, moment))))
-  days = departures.size
+  found = latest(edit tx, segment_ids.flat_map(id => moments.map(moment => (id, moment))))
+  days = moments.size
   List.filled_by(segment_ids.size, i => {
-    past_alone(segment_ids[i], departures, found[i * days..(i + 1) * days])
+    snapshots_of([segment_ids[i]], moments, found[i * days..(i + 1) * days])
   })
 }
 
-// A driver enters the only segment at the departure, so the journey and the snapshot share a
-// reading.
-fn past_alone(segment_id: Int, departures: [Moment], found: [Reading?]) -> Past {
-  claim result.is_of([segment_id], departures)
+// `found` has the whole route for the first moment, then for the second, and so on.
+fn snapshots_of(route: [Int], moments: [Moment], found: [Reading?]) -> List<Measured> {
+  claim are_of(result, route, moments)
 
-  Past {
-    trips: journey.rebuild([segment_id], departures, (_, _) => copy found),
-    measured: List.filled_by(departures.size, i => {
-      snapshot.measure([segment_id], departures[i], [found[i]])
-    }),
+  List.filled_by(moments.size, i => {
+    snapshot.measure(route, moments[i], found[i * route.size..(i + 1) * route.size])
+  })
+}
+
+pub spec fn are_of(days: [Measured], route: [Int], moments: [Moment]) -> Bool {
+  days.size == moments.size and every i, measured in days {
+    if measured is :current(taken) { taken.is_of(route, moments[i]) }
   }
 }

@@ -6,46 +6,24 @@ import ./range { Range }
 import ./snapshot { Snapshot }
 import ./reading { Reading }
 
-// One past day: how the drive went, and what the current time would have been as it began.
-pub data Sample { journey: Journey, snapshot: Snapshot }
-
 // With fewer days than this, nothing is known to be normal.
-pub const min_samples = 5
+const min_days = 5
 
-pub type Normal {
-  pub readonly samples: List<Sample>,
+// The past journeys that a range was learned from.
+pub type Drives {
+  pub readonly days: List<Journey>,
   pub readonly week_part: WeekPart?,  // if it keeps to one part of the working week
-  pub readonly journeys: Range,
-  pub readonly snapshots: Range,
+  pub readonly range: Range,
 }
-  claim @samples.size >= min_samples
-  claim @journeys == Range.of(@samples.map(sample => sample.journey.seconds))
-  claim @snapshots == Range.of(@samples.map(sample => sample.snapshot.seconds))
+  claim @days.size >= min_days
+  claim @range == Range.of(@days.map(trip => trip.seconds))
   // At most one day in ten was above its range.
-  claim 10 * @samples.count(sample => sample.journey.seconds > @journeys.high) <= @samples.size
-  claim 10 * @samples.count(sample => sample.snapshot.seconds > @snapshots.high) <= @samples.size
+  claim 10 * @days.count(trip => trip.seconds > @range.high) <= @days.size
 
-fn Normal.of(take samples: List<Sample>, week_part: WeekPart?) -> Normal {
-  require samples.size >= min_samples
+fn Drives.of(take days: List<Journey>, week_part: WeekPart?) -> Drives {
+  require days.size >= min_days
 
-  journeys = Range.of(samples.map(sample => sample.journey.seconds))
-  snapshots = Range.of(samples.map(sample => sample.snapshot.seconds))
-  Normal { samples, week_part, journeys, snapshots }
-}
-
-// The range that a current time is held against, and shown beside. As a daily jam clears, every
-// snapshot is longer than the drive turns out to be, so the past drives alone would put that jam on
-// air each morning.
-pub fn Normal.higher(self) -> Range {
-  claim is_higher(result.low, @journeys.low, @snapshots.low)
-    and is_higher(result.typical, @journeys.typical, @snapshots.typical)
-    and is_higher(result.high, @journeys.high, @snapshots.high)
-
-  Range {
-    low: max(@journeys.low, @snapshots.low),
-    typical: max(@journeys.typical, @snapshots.typical),
-    high: max(@journeys.high, @snapshots.high),
-  }
+  Drives { range: Range.of(days.map(trip => trip.seconds)), days, week_part }
 }
 
 // What a current time is held against.
@@ -53,76 +31,85 @@ pub type Baseline {
   pub readonly range: Range,
   pub readonly days: List<Snapshot>,  // which give each segment its own range
 }
-  claim @days.size >= min_samples
+  claim @days.size >= min_days
   claim 10 * @days.count(day => day.seconds > @range.high) <= @days.size
 
 fn Baseline.of(take days: List<Snapshot>) -> Baseline {
-  require days.size >= min_samples
+  require days.size >= min_days
 
   Baseline { range: Range.of(days.map(day => day.seconds)), days }
 }
 
-pub fn Normal.baseline(self) -> Baseline {
-  claim result.is_from(self)
+// A whole commute is held against the higher of its two ranges, at each figure.
+pub fn Baseline.raised_to(self, driven: Drives) -> Baseline {
+  claim result.is_higher_of(self, driven)
 
-  (range, days) = (@higher(), @samples.map(sample => sample.snapshot))
-  prove days.count(day => day.seconds > range.high)
-    == @samples.count(sample => sample.snapshot.seconds > range.high)
-  Baseline { range, days }
+  range = Range {
+    low: max(@range.low, driven.range.low),
+    typical: max(@range.typical, driven.range.typical),
+    high: max(@range.high, driven.range.high),
+  }
+
+  Baseline { range, days: @days }
 }
 
-pub spec fn Baseline.is_from(self, usual: Normal) -> Bool {
-  @range == usual.higher() and @days == usual.samples.map(sample => sample.snapshot)
+pub spec fn Baseline.is_higher_of(self, shown: Baseline, driven: Drives) -> Bool {
+  @days == shown.days
+    and is_higher(@range.low, shown.range.low, driven.range.low)
+    and is_higher(@range.typical, shown.range.typical, driven.range.typical)
+    and is_higher(@range.high, shown.range.high, driven.range.high)
 }
 
 // Returns none if too few of the candidates were ordinary days. A working day keeps to its own part
 // of the week, if enough of them are in that.
-pub fn learn(
+pub fn learn_journeys(
   calendar: Calendar,
   departure: Moment,
-  candidates: [Sample],
+  candidates: [Journey],
   incidents: [Incident],
-) -> Normal? {
-  spec ordinary = candidates.filter(sample => is_ordinary(sample, calendar, departure, incidents))
-  spec own = ordinary.filter(day => shares_week_part(day.journey.departure, calendar, departure))
-  claim if result is some(normal) {
+) -> Drives? {
+  spec ordinary =
+    candidates.filter(trip => is_ordinary_journey(trip, calendar, departure, incidents))
+  spec own = ordinary.filter(trip => shares_week_part(trip.departure, calendar, departure))
+  claim if result is some(driven) {
     if own.size >= 5 {
-      normal.samples == own and normal.week_part == calendar.week_part_at(departure)
+      driven.days == own and driven.week_part == calendar.week_part_at(departure)
     } else {
-      normal.samples == ordinary and normal.week_part is none
+      driven.days == ordinary and driven.week_part is none
     }
   }
 
-  claim if result is some(normal) {
-    every sample in normal.samples { candidates.has(sample) }
+  claim if result is some(driven) {
+    every trip in driven.days { candidates.has(trip) }
   }
 
   // Any five days give a range, whichever parts of the week they're in.
   claim (result is none) == (ordinary.size < 5)
 
   // While its own part of the week has five days, it has none from the other.
-  claim if result is some(normal) and own.size >= 5 {
-    every day in normal.samples { shares_week_part(day.journey.departure, calendar, departure) }
+  claim if result is some(driven) and own.size >= 5 {
+    every trip in driven.days { shares_week_part(trip.departure, calendar, departure) }
   }
 
   // Nothing that was measured or driven on a holiday goes into a working day's range.
-  claim if result is some(normal) and calendar.kind_at(departure) is :working {
-    every sample in normal.samples { avoids_holidays(sample, calendar) }
+  claim if result is some(driven) and calendar.kind_at(departure) is :working {
+    every trip in driven.days { avoids_holidays(trip, calendar) }
   }
 
-  samples = candidates.filter(sample => is_ordinary(sample, calendar, departure, incidents))
-  if samples.size < min_samples { return none }
+  days = candidates.filter(trip => is_ordinary_journey(trip, calendar, departure, incidents))
+  if days.size < min_days { return none }
   if calendar.week_part_at(departure) is some(week_part) {
-    alike = samples.filter(sample => calendar.week_part_at(sample.journey.departure) == week_part)
+    alike = days.filter(trip => calendar.week_part_at(trip.departure) == week_part)
     prove alike == own
-    if alike.size >= min_samples { return Normal.of(alike, week_part) }
+    if alike.size >= min_days { return Drives.of(alike, week_part) }
   }
 
-  Normal.of(samples, none)
+  Drives.of(days, none)
 }
 
-// Nobody can drive just the measured part of a route, so its range comes from snapshots alone.
-pub fn learn_part(
+// This takes no account of those days' journeys. The slow ones are the likeliest to run into a gap
+// or an incident, so leaving their days out would leave just the lightest.
+pub fn learn_snapshots(
   calendar: Calendar,
   at: Moment,
   candidates: [Snapshot],
@@ -150,11 +137,11 @@ pub fn learn_part(
   }
 
   days = candidates.filter(day => is_ordinary_snapshot(day, calendar, at, incidents))
-  if days.size < min_samples { return none }
+  if days.size < min_days { return none }
   if calendar.week_part_at(at) is some(week_part) {
     alike = days.filter(day => calendar.week_part_at(day.at) == week_part)
     prove alike == own
-    if alike.size >= min_samples { return Baseline.of(alike) }
+    if alike.size >= min_days { return Baseline.of(alike) }
   }
 
   Baseline.of(days)
@@ -177,21 +164,19 @@ fn is_ordinary_snapshot(
   })
 }
 
-fn is_ordinary(
-  sample: Sample,
+fn is_ordinary_journey(
+  trip: Journey,
   calendar: Calendar,
   departure: Moment,
   incidents: [Incident],
 ) -> Bool {
   // No day is left out for any other reason.
   claim result
-    == ((calendar.kind_at(departure) is not :working or avoids_holidays(sample, calendar))
-      and every incident in incidents { avoids_incident(sample, incident) })
+    == ((calendar.kind_at(departure) is not :working or avoids_holidays(trip, calendar))
+      and every incident in incidents { avoids_incident(trip, incident) })
 
-  trip = sample.journey
   if calendar.kind_at(departure) is :working and touches_holiday(trip, calendar) { return false }
   not incidents.any(incident => has_met(trip, incident))
-    and is_ordinary_snapshot(sample.snapshot, calendar, departure, incidents)
 }
 
 // Near midnight, a working day's journey can run into a holiday, or use the last reading of one.
@@ -220,21 +205,21 @@ spec fn is_higher(figure: Int, one: Int, other: Int) -> Bool {
   figure >= one and figure >= other and (figure == one or figure == other)
 }
 
-pub spec fn avoids_holidays(sample: Sample, calendar: Calendar) -> Bool {
-  (every leg in sample.journey.legs {
+pub spec fn avoids_holidays(trip: Journey, calendar: Calendar) -> Bool {
+  every leg in trip.legs {
     not calendar.is_holiday_at(leg.entered_at)
       and not calendar.is_holiday_at(leg.reading.observed_at)
-  }) and has_no_holiday_reading(sample.snapshot, calendar)
+  }
 }
 
 pub spec fn has_no_holiday_reading(day: Snapshot, calendar: Calendar) -> Bool {
   every each in day.readings { not calendar.is_holiday_at(each.observed_at) }
 }
 
-spec fn avoids_incident(sample: Sample, incident: Incident) -> Bool {
-  (every leg in sample.journey.legs {
+spec fn avoids_incident(trip: Journey, incident: Incident) -> Bool {
+  every leg in trip.legs {
     misses(leg.reading, leg.entered_at + leg.reading.seconds * 1s, incident)
-  }) and has_no_reading_during(sample.snapshot, incident)
+  }
 }
 
 spec fn has_no_reading_during(day: Snapshot, incident: Incident) -> Bool {

@@ -1,5 +1,5 @@
 // Decides whether a route's current time is unusual enough to mention, and which segment to blame.
-import ./normal { Baseline, Normal }
+import ./normal { Baseline, Drives }
 import ./range { Range }
 import ./reading { Reading }
 import ./snapshot { Snapshot }
@@ -79,28 +79,25 @@ pub proof fn daily_jam_is_never_unusual(
   route: [Int],
   now: Snapshot,
   usual: Baseline,
-  learned: Normal,
+  shown: Baseline,
+  driven: Drives,
 ) {
-  require route.any(id => now.has(id)), usual.is_from(learned)
+  require route.any(id => now.has(id)), usual.is_higher_of(shown, driven)
 
-  spec days = learned.samples
   claim if judge(route, now, usual) returns _ and judge(route, now, usual).is_unusual {
-    10 * days.count(day => day.journey.seconds >= now.seconds) <= days.size
-      and 10 * days.count(day => day.snapshot.seconds >= now.seconds) <= days.size
+    10 * driven.days.count(trip => trip.seconds >= now.seconds) <= driven.days.size
+      and 10 * shown.days.count(day => day.seconds >= now.seconds) <= shown.days.size
   }
 
   // A day that was this bad was above its range, and few days are.
   prove if now.seconds > usual.range.high {
-    days.count(day => day.journey.seconds >= now.seconds)
-        <= days.count(day => day.journey.seconds > learned.journeys.high)
-      and days.count(day => day.snapshot.seconds >= now.seconds)
-        <= days.count(day => day.snapshot.seconds > learned.snapshots.high)
+    driven.days.count(trip => trip.seconds >= now.seconds)
+      <= driven.days.count(trip => trip.seconds > driven.range.high)
   }
 }
 
-// A segment's current reading, and what would be normal for it as a commute on its own, if it has
-// enough days.
-pub data Alone { now: Reading, usual: Normal? }
+// A segment's current reading, and the range of its own past snapshots, if it has enough days.
+pub data Alone { now: Reading, usual: Baseline? }
 
 // Returns what's jammed on a route that can't be judged, where nothing is blamed. A segment that
 // isn't in `known` is silent. One with too few days is neither jammed nor slow, so no queue crosses
@@ -166,11 +163,11 @@ fn compare_alone(id: Int, known: Map<Int, Alone>) -> Comparison {
     known.get(id) is some(alone)
       and time.seconds == alone.now.seconds
       and alone.usual is some(learned)
-      and time.usual == learned.snapshots
+      and time.usual == learned.range
   }
 
   if known.get(id) is some(alone) and alone.usual is some(usual) {
-    Comparison { id, timing: Timing { seconds: alone.now.seconds, usual: usual.snapshots } }
+    Comparison { id, timing: Timing { seconds: alone.now.seconds, usual: usual.range } }
   } else {
     Comparison { id, timing: none }
   }

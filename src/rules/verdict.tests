@@ -1,8 +1,7 @@
 import zone { Zone }
 import ./calendar { Calendar }
 import ./jam
-import ./journey
-import ./normal { Sample }
+import ./journey { Journey }
 import ./ranking { Delay }
 import ./reading { Reading, Seconds }
 
@@ -20,6 +19,8 @@ fn snapshot_of(road: Road) -> Snapshot {
   taken
 }
 
+data Sample { journey: Journey, snapshot: Snapshot }
+
 // A past day whose road looked like `shown` at the departure, and was driven like `driven`.
 fn day_of(shown: Road, driven: Road) -> Sample {
   trips = journey.rebuild(route_of(driven), [start], (id, moments) => {
@@ -31,10 +32,17 @@ fn day_of(shown: Road, driven: Road) -> Sample {
 
 fn steady(days: Size, road: Road) -> List<Sample> { List.filled(days, day_of(road, road)) }
 
-fn verdict_on(road: Road, days: [Sample]) -> Verdict {
+fn baseline_of(days: [Sample]) -> Baseline {
   calendar = Calendar { zone: Zone.new_utc(), holidays: Set() }
-  usual = normal.learn(calendar, start, days, []) else panic("there are enough")
-  judge(route_of(road), snapshot_of(road), usual.baseline())
+  shown = normal.learn_snapshots(calendar, start, days.map(day => day.snapshot), [])
+    else panic("there are enough")
+  driven = normal.learn_journeys(calendar, start, days.map(day => day.journey), [])
+    else panic("there are enough")
+  shown.raised_to(driven)
+}
+
+fn verdict_on(road: Road, days: [Sample]) -> Verdict {
+  judge(route_of(road), snapshot_of(road), baseline_of(days))
 }
 
 test "a delay is unusual from two minutes and a tenth above the range" {
@@ -65,9 +73,7 @@ test "each figure of the range is the higher of the journeys' and the snapshots'
   days = [(100, 150), (300, 200), (300, 200), (300, 200), (400, 500)].map(
     ((shown, driven)) => day_of(shown: [shown], driven: [driven])
   )
-  calendar = Calendar { zone: Zone.new_utc(), holidays: Set() }
-  usual = normal.learn(calendar, start, days, []) else panic("there are enough")
-  expect usual.higher() == Range { low: 150, typical: 300, high: 500 }
+  expect baseline_of(days).range == Range { low: 150, typical: 300, high: 500 }
 }
 
 test "the culprit is the segment that's unusual, and not the one that's often slow" {
@@ -138,7 +144,7 @@ fn part_of(road: Road, silent: [Int]) -> Snapshot {
 fn verdict_on_part(road: Road, usually: Road, silent: [Int]) -> Verdict {
   calendar = Calendar { zone: Zone.new_utc(), holidays: Set() }
   days = List.filled(5, part_of(usually, silent))
-  usual = normal.learn_part(calendar, start, days, []) else panic("there are enough")
+  usual = normal.learn_snapshots(calendar, start, days, []) else panic("there are enough")
   judge(route_of(road), part_of(road, silent), usual)
 }
 
