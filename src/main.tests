@@ -2006,6 +2006,117 @@ test "a commute is judged by its snapshots, though none of its journeys can be u
   })
 }
 
+// ## Readings that arrive late
+
+// On past days it took 900 seconds up to 07:55, and 600 from 08:00. Today's 08:00 hasn't arrived.
+fn add_clearing_road(name: Str) -> Int {
+  add_fed_road(name, (days_ago, since) => {
+    if since < 0m { 900 } else if days_ago > 0 { 600 } else { none }
+  })
+}
+
+fn add_jammed_road(name: Str, today: Seconds) -> Int {
+  add_fed_road(name, (days_ago, _) => if days_ago == 0 { today } else { 100 })
+}
+
+test "a daily jam isn't listed while its latest reading is on its way" {
+  with_server_at(one_past_eight, () => {
+    a = add_clearing_road("A")
+    _ = add_commute("Coast", [a, add_clear_road("B")])
+    expect places().is_empty()
+    expect now_page(1) == "usual: 1000 s, 0 s late, normally [1000, 1000, 1000]"
+    normal = normal_at(1, one_past_eight)
+    expect range_in(normal) == [700, 700, 700]
+    expect range_in(normal, "normal_snapshot") == [700, 700, 700]
+
+    upload([reading_of(a, "2026-10-15 07:55", 1019)])
+    expect places().is_empty()
+
+    upload([reading_of(a, "2026-10-15 07:55", 1020)])
+    expect places() == ["Coast 120 at A: A"]
+
+    upload([reading_of(a, thursday, 900)])
+    expect places() == ["Coast 300 at A: A"]
+  })
+}
+
+test "a measured part's late reading is held against readings as old" {
+  with_server_at(one_past_eight, () => {
+    _ = add_commute("Coast", [add_clearing_road("A"), add_weekly_road("B", thursday)])
+    expect now_page(1)
+      == "usual_where_measured: 900 s without [2], 0 s late, normally [900, 900, 900]"
+  })
+}
+
+test "each segment is held against readings as old as its own" {
+  with_server_at(one_past_eight, () => {
+    (a, b) = (add_clearing_road("A"), add_clearing_road("B"))
+    _ = add_commute("Coast", [a, b])
+    upload([reading_of(b, thursday, 900)])
+    expect places() == ["Coast 300 at B: B"]
+    expect now_page(1) == "unusual: 1800 s, 300 s late, normally [1500, 1500, 1500]"
+  })
+}
+
+test "of two past readings that are equally near in age, the later is used" {
+  with_server_at(one_past_eight, () => {
+    a = add_clearing_road("A")
+    _ = add_commute("Coast", [a, add_clear_road("B")])
+    cases: List<(Duration, List<Text>)> = [
+      (151s, []),
+      (150s + 1us, []),
+      (150s, ["Coast 300 at A: A"]),
+    ]
+    for (before_eight, expected) in cases {
+      upload([Reading { segment_id: a, observed_at: utc(thursday) - before_eight, seconds: 900 }])
+      expect places() == expected
+    }
+  })
+}
+
+test "a past reading that's nearer in age isn't used unless it was current" {
+  // The only one that was current is eight minutes from today's, and the other is under two.
+  (today, current, nearer) = each((-8m, 0m, -9m - 1s), (0m, -8m, 1m + 30s))
+  with_server_at(one_past_eight, () => {
+    a = add_segment("A")
+    _ = add_commute("Coast", [a])
+    upload(List.filled_by(56, i => utc(thursday) - (i + 1) * 24h).flat_map(eight => [
+      Reading { segment_id: a, observed_at: eight + current, seconds: 600 },
+      Reading { segment_id: a, observed_at: eight + nearer, seconds: 900 },
+    ]))
+
+    upload([Reading { segment_id: a, observed_at: utc(thursday) + today, seconds: 900 }])
+    expect places() == ["Coast 300 at A: A"]
+  })
+}
+
+test "an unjudged commute's late reading is held against readings as old" {
+  with_server_at(one_past_eight, () => {
+    (a, b, c) = (add_clearing_road("A"), add_jammed_road("B", 700), add_clear_road("C"))
+    _ = add_commute("Through", [a, b, c])
+    _ = add_commute("East", [b])
+    close(c, thursday)
+    expect places() == ["East 600 at B: B"]
+
+    upload([reading_of(a, thursday, 900)])
+    expect places() == ["East 600 at B: A B"]
+  })
+}
+
+test "the snapshot of 15 minutes ago is held against readings as old as its own" {
+  with_server_at(one_past_eight, () => {
+    // A's daily jam clears at 07:45, and today that reading was lost.
+    a = add_fed_road("A", (days_ago, since) => {
+      if since < -15m { 900 } else if days_ago == 0 and since == -15m { none } else { 100 }
+    })
+
+    b = add_clear_road("B")
+    _ = add_commute("Coast", [a, b])
+    upload([reading_of(b, thursday, 700)])
+    expect places() == ["Coast 600 at B: B"] and first_trend() == "worsening"
+  })
+}
+
 // ## Against the model
 
 fn model_time(seconds: Int) -> Moment { utc("{time.date(Clock.now())} 00:00") + seconds * 1s }
