@@ -2296,6 +2296,21 @@ test "on a day like most others every commute is usual, whatever its feeds are l
   })
 }
 
+test "the replies agree with a plain model, where uploads are late" {
+  set_time_limit(5m)
+  seed = u64(each(30..60))
+  expect_as_modeled(model.random_upset(seed).with_late_uploads(seed))
+}
+
+test "on a day like most others nothing is listed, whichever uploads are late" {
+  set_time_limit(5m)
+  seed = u64(each(30..60))
+  with_server(() => {
+    enter_city(model.random_routine(seed).with_late_uploads(seed))
+    expect places().is_empty()
+  })
+}
+
 test "the replies agree with a plain model where roads are dark or closed, whatever those report" {
   set_time_limit(5m)
   city = model.random_blackout(u64(each(0..80)))

@@ -348,6 +348,20 @@ pub fn random_upset(seed: u64) -> City {
   city
 }
 
+// Each sensor's last few minutes haven't arrived, and some before a quarter to nine never did.
+pub fn City.with_late_uploads(self, seed: u64) -> City {
+  var rng = random.new(seed + 5_000)
+  var city = copy self
+  for segment in 1..=segment_count {
+    for at in [nine_o_clock, quarter_to_nine] {
+      lag = 60 * rng.below(6)
+      city.measurements.retain(m => m.segment != segment or not at - lag < m.at <= at)
+    }
+  }
+
+  city
+}
+
 // Readings for the silent segments, which replace all that they have and fill their past gaps.
 pub fn City.noise(self) -> List<Measurement> {
   var noise = @measurements.filter(m => @is_silent(m.segment))
@@ -367,8 +381,12 @@ pub fn City.last_segment(self) -> Int {
   max(segment_count, @routes.flat_map(route => route).max() else panic("a city has a route"))
 }
 
+fn City.all_current(self, segment: Int, at: Int) -> List<Measurement> {
+  @measurements.filter(m => m.segment == segment and at - 600 <= m.at <= at)
+}
+
 fn City.current(self, segment: Int, at: Int) -> Measurement? {
-  @measurements.filter(m => m.segment == segment and at - 600 <= m.at <= at).max_by(m => m.at)
+  @all_current(segment, at).max_by(m => m.at)
 }
 
 fn City.kind(self, day: Int) -> Str {
@@ -434,7 +452,7 @@ fn City.drives(self, route: [Int], time_of_day: Int = nine_o_clock) -> List<Past
 }
 
 fn City.snapshots(self, part: [Int], time_of_day: Int = nine_o_clock) -> List<PastDay> {
-  @usable_days(time_of_day, at => @past_snapshot(part, at))
+  @usable_days(time_of_day, at => @past_snapshot(part, at, today: time_of_day))
 }
 
 fn City.is_silent(self, segment: Int, at: Int = nine_o_clock) -> Bool {
@@ -451,10 +469,16 @@ fn City.measured_part(self, route: [Int]) -> List<Int> {
   route.filter(segment => not @is_silent(segment))
 }
 
-fn City.past_snapshot(self, part: [Int], at: Int) -> PastDay? {
+// Each segment has the reading that's nearest in age to its one at `today`, or else its latest.
+fn City.past_snapshot(self, part: [Int], at: Int, today: Int?) -> PastDay? {
   var times = List<Int>()
   for segment in part {
-    seen = try @current(segment, at)
+    var seen = try @current(segment, at)
+    if today is some(now) {
+      age = now - (@current(segment, now) else panic("it's measured")).at
+      seen = try @all_current(segment, at).min_by(m => ((at - m.at - age).abs(), -m.at))
+    }
+
     if @had_crash(segment, seen.at, seen.at) { return none }
     times.push(seen.seconds)
   }
@@ -660,7 +684,8 @@ fn ids_up_to(last: Int) -> List<Int> { List.filled_by(last, i => i + 1) }
 // Words what /now says of a route, and then what /normal says of leaving at nine.
 pub fn City.expected_pages(self, route: [Int]) -> (Text, Text) {
   days = @drives(route)
-  (driven, shown) = (totals(days), totals(@snapshots(route)))
+  driven = totals(days)
+  shown = totals(@usable_days(nine_o_clock, at => @past_snapshot(route, at, today: none)))
   normal = if driven.size < 5 or shown.size < 5 {
     "too_little_history"
   } else {
