@@ -12,8 +12,8 @@ None.
 4. One jam shared by several commutes takes only one place on the list, even where it runs through a
    bottleneck that's often slow or a segment that's silent, within the limits that README.md
    gives. Two queues that nothing joins keep a place each.
-5. A jam that happens every day is never on the list, even when past journeys can't be used. It's only
-   blamed for a delay if nothing on that commute weighs 30 seconds.
+5. A jam that happens every day is never on the list, even when today's readings arrive late or past
+   journeys can't be used. It's only blamed for a delay if nothing on that commute weighs 30 seconds.
 6. An unusual delay is never lost. A commute that can't be judged, or has a silent segment, is never
    passed off as clear. Such commutes don't make the list much slower.
 7. Only feeders upload readings, and only producers define the roads, holidays and incidents. The
@@ -57,7 +57,10 @@ None.
   If too few days remain, its commutes are listed as unjudged.
 - Near midnight, a working day's journey that entered a segment on a holiday, or used a holiday's
   reading, is left out of the range. Its snapshot only is if that has a holiday's reading too.
-- The same time on a past day is taken to the millisecond, and anything finer is dropped.
+- The same time on a past day is taken to the millisecond, and anything finer is dropped. So is the
+  moment from which the age of today's reading is counted.
+- If the past reading that's nearest in age was taken during an incident, or for a working day on a
+  holiday, that day's snapshot is left out. No other reading stands in.
 - When the clocks change, a day that skipped the departure's time is left out, and one that had it
   twice uses the first.
 - A past journey that has a gap or isn't over gets 409.

@@ -73,7 +73,11 @@ Bodies are JSON, and times are RFC 3339 (in a query, write `+` as `%2B`).
   **measured part**.
 - **A past journey** uses, for each segment, the latest reading that was current when the driver got
   there. **A snapshot** adds up the readings that are current at one moment. A commute's current time
-  is its snapshot now.
+  is its snapshot now, from each segment's latest reading.
+- **Like is compared with like.** For each segment, a past day's snapshot takes, among the readings that
+  were current then, the one whose age is nearest that of today's reading. The later wins a tie. That holds
+  for whole commutes, measured parts, unjudged commutes' segments, and 15 minutes ago. `/normal` takes the
+  latest reading, so its ranges can differ from the one in `/now`.
 - **Similar days** are those of the same kind in the last eight weeks, at the same time on the local
   clock. The kinds are working days, Saturdays, and Sundays together with holidays. A day's journey and
   its snapshot are each used or left out on their own. One is left out if it has a gap, met a known

@@ -24,7 +24,8 @@ pub fn normal_for(edit tx: Tx, calendar: Calendar, route: [Int], departure: Mome
       or has_too_few_journeys(calendar, route, departure)
   }
 
-  snapshots = try past_snapshots(edit tx, calendar, route, departure)
+  newest = List.filled(route.size, 0s)
+  snapshots = try past_snapshots(edit tx, calendar, route, newest, departure)
   Normal { journeys: try past_journeys(edit tx, calendar, route, departure), snapshots }
 }
 
@@ -54,7 +55,13 @@ fn past_journeys(edit tx: Tx, calendar: Calendar, route: [Int], departure: Momen
 }
 
 // This isn't given a route's silent segments, so neither their readings nor their incidents count.
-fn past_snapshots(edit tx: Tx, calendar: Calendar, part: [Int], at: Moment) -> Baseline? {
+fn past_snapshots(
+  edit tx: Tx,
+  calendar: Calendar,
+  part: [Int],
+  ages: [Duration],
+  at: Moment,
+) -> Baseline? {
   claim if succeeds and result is some(usual) { is_from_snapshots(usual, calendar, part, at) }
 
   // It's learned from every day that has a snapshot, and every incident that was found.
@@ -64,13 +71,13 @@ fn past_snapshots(edit tx: Tx, calendar: Calendar, part: [Int], at: Moment) -> B
         and used == calendar
         and moment == at
         and incidents.between(segment_ids: part) returned given
-        and has_every_snapshot(offered, part, calendar.similar_departures(at))
+        and has_every_snapshot(offered, part, ages, calendar.similar_departures(at))
     }
   }
 
   moments = calendar.similar_departures(at)
   earliest = moments.min() else return none
-  days = readings.measure(edit tx, part, moments).filter_map(day => day.snapshot())
+  days = readings.measure(edit tx, part, ages, moments).filter_map(day => day.snapshot())
   known = incidents.between(edit tx, part, earliest - reading.max_age, at)
   normal.learn_snapshots(calendar, at, days, known)
 }
@@ -92,7 +99,7 @@ pub fn segments_apart(
   }
 
   claim if succeeds {
-    every id, alone in result { is_learned_alone(alone.usual, calendar, id, at) }
+    every _, alone in result { is_learned_alone(alone, calendar, at) }
   }
 
   // It has just the open segments for which a current reading was found.
@@ -112,12 +119,12 @@ pub fn segments_apart(
   moments = calendar.similar_departures(at)
   earliest = moments.min() else at
   ids = current.map(each => each.segment_id)
-  pasts = readings.measure_apart(edit tx, ids, moments)
+  pasts = readings.measure_apart(edit tx, ids, current.map(each => each.age_at(at)), moments)
   known = incidents.between(edit tx, ids, earliest - reading.max_age, at)
   for i, past in pasts {
     invariant every done in current[..i] { found.has(done.segment_id) }
     invariant every _, alone in found { current.has(alone.now) }
-    invariant every id, alone in found { is_learned_alone(alone.usual, calendar, id, at) }
+    invariant every _, alone in found { is_learned_alone(alone, calendar, at) }
     invariant every id, alone in found {
       reading.is_usable(alone.now, id, at)
         and if alone.usual is some(usual) { is_from_snapshots(usual, calendar, [id], at) }
@@ -184,14 +191,15 @@ pub fn standing_of(
   if stale_ids.is_empty() { :too_little_history(now) } else { :stale(stale_ids) }
 }
 
-// Finds what to hold this snapshot against, which has some or all of the route.
+// Finds what to hold this snapshot against, which has some or all of the route. Its newest readings
+// may not have arrived, so past days are measured with readings as old as its own.
 pub fn baseline_for(edit tx: Tx, calendar: Calendar, route: [Int], taken: Snapshot) -> Baseline? {
   claim if succeeds and result is some(usual) { is_baseline_for(usual, calendar, route, taken) }
 
   // Its snapshots are enough, whatever became of its journeys.
   claim if succeeds and result is none { has_too_few_snapshots(calendar, taken.route(), taken.at) }
 
-  shown = try past_snapshots(edit tx, calendar, taken.route(), taken.at)
+  shown = try past_snapshots(edit tx, calendar, taken.route(), taken.ages(), taken.at)
 
   // Nobody can drive just the measured part of a route.
   if not taken.gaps_on(route).is_empty() { return shown }
@@ -201,8 +209,9 @@ pub fn baseline_for(edit tx: Tx, calendar: Calendar, route: [Int], taken: Snapsh
 
 // It's the range of the past snapshots, which only a whole route's journeys may raise.
 spec fn is_baseline_for(usual: Baseline, calendar: Calendar, route: [Int], now: Snapshot) -> Bool {
-  any past_snapshots(_, _, _, _) returned snapshots {
-    snapshots is some(shown)
+  any past_snapshots(_, _, _, ages, _) returned snapshots {
+    ages == now.ages()
+      and snapshots is some(shown)
       and is_from_snapshots(shown, calendar, now.route(), now.at)
       and if now.gaps_on(route).is_empty() {
         is_raised_by_journeys(usual, shown, calendar, route, now.at)
@@ -232,7 +241,7 @@ spec fn is_raised_by_journeys(
 }
 
 spec fn has_too_few_snapshots(calendar: Calendar, part: [Int], at: Moment) -> Bool {
-  any past_snapshots(_, used, asked, moment) returned found {
+  any past_snapshots(_, used, asked, _, moment) returned found {
     used == calendar and asked == part and moment == at and found is none
   }
 }
@@ -258,9 +267,14 @@ spec fn is_from_snapshots(usual: Baseline, calendar: Calendar, part: [Int], at: 
   }
 }
 
-spec fn has_every_snapshot(days: [Snapshot], part: [Int], moments: [Moment]) -> Bool {
-  any readings.measure(_, shown, asked) returned measured {
-    shown == part and asked == moments and every day in measured {
+spec fn has_every_snapshot(
+  days: [Snapshot],
+  part: [Int],
+  ages: [Duration],
+  moments: [Moment],
+) -> Bool {
+  any readings.measure(_, shown, sought, asked) returned measured {
+    shown == part and sought == ages and asked == moments and every day in measured {
       if day is :current(taken) { days.has(taken) }
     }
   }
@@ -277,16 +291,13 @@ spec fn is_from_journeys(driven: Drives, calendar: Calendar, route: [Int], at: M
 }
 
 // This segment's own snapshots decide whether it has a range, and whether that falls back.
-spec fn is_learned_alone(
-  usual: Baseline?,
-  calendar: Calendar,
-  segment_id: Int,
-  at: Moment,
-) -> Bool {
-  any readings.measure_apart(_, ids, _) returned pasts {
+spec fn is_learned_alone(alone: Alone, calendar: Calendar, at: Moment) -> Bool {
+  any readings.measure_apart(_, ids, ages, _) returned pasts {
     any normal.learn_snapshots(used, moment, offered, _) returned learned {
-      used == calendar and moment == at and learned == usual and any i, past in pasts {
-        ids.get(i) == segment_id and offered == past.filter_map(day => day.snapshot())
+      used == calendar and moment == at and learned == alone.usual and any i, past in pasts {
+        ids.get(i) == alone.now.segment_id
+          and ages.get(i) == alone.now.age_at(at)
+          and offered == past.filter_map(day => day.snapshot())
       }
     }
   }

@@ -70,7 +70,47 @@ fn latest(edit tx: Tx, wanted: [(Int, Moment)]) -> List<Reading?> {
       order by observed_at desc limit 1) found
     """)
 
-  var answers = List<Reading?>.filled(wanted.size, none)
+  in_position(rows, wanted.size)
+}
+
+data Sought { segment_id: Int, at: Moment, age: Duration }
+
+// Finds, of the segment's readings that were current at each moment, the one that was nearest that
+// age. The later wins a tie.
+//
+// It only reads the nearest on each side, so a feed that reports often costs no more. `newer` is
+// only found if it's at least as near as `older`, or there's no `older`, since `least` skips a
+// null.
+fn nearest(edit tx: Tx, wanted: [Sought]) -> List<Reading?> {
+  segment_ids = wanted.map(each => each.segment_id)
+  moments = wanted.map(each => each.at)
+  ideals = wanted.map(each => each.at - each.age)
+  rows = tx.all<Found>("""
+    select wanted.number - 1 as position, wanted.segment_id,
+      coalesce(newer.observed_at, older.observed_at) as observed_at,
+      coalesce(newer.seconds, older.seconds) as seconds
+    from unnest({segment_ids}::bigint[], {moments}::timestamptz[], {ideals}::timestamptz[])
+      with ordinality as wanted (segment_id, moment, ideal, number)
+    left join lateral (
+      select observed_at, seconds from {access.readings()}
+      where reading.segment_id = wanted.segment_id
+        and reading.observed_at >= wanted.moment - {reading.max_age}::interval
+        and reading.observed_at <= least(wanted.moment, wanted.ideal)
+      order by observed_at desc limit 1) older on true
+    left join lateral (
+      select observed_at, seconds from {access.readings()}
+      where reading.segment_id = wanted.segment_id and reading.observed_at > wanted.ideal
+        and reading.observed_at
+          <= least(wanted.moment, wanted.ideal + (wanted.ideal - older.observed_at))
+      order by observed_at limit 1) newer on true
+    where coalesce(newer.seconds, older.seconds) is not null
+    """)
+
+  in_position(rows, wanted.size)
+}
+
+fn in_position(rows: [Found], size: Size) -> List<Reading?> {
+  var answers = List<Reading?>.filled(size, none)
   for found in rows { answers[found.position] = found.reading }
   answers
 }
@@ -90,12 +130,16 @@ pub fn rebuild(edit tx: Tx, route: [Int], departures: [Moment]) -> List<Journey>
   )
 }
 
-// Returns the route's snapshot at each of these moments.
-pub fn measure(edit tx: Tx, route: [Int], moments: [Moment]) -> List<Measured> {
+// Returns the route's snapshot at each of these moments, from the readings that were nearest these
+// ages then. There's an age for each segment.
+pub fn measure(edit tx: Tx, route: [Int], ages: [Duration], moments: [Moment]) -> List<Measured> {
   claim if succeeds { are_of(result, route, moments) }
 
-  found = latest(edit tx, moments.flat_map(moment => route.map(segment_id => (segment_id, moment))))
-  snapshots_of(route, moments, found)
+  wanted = moments.flat_map(at => {
+    List.filled_by(route.size, i => Sought { segment_id: route[i], at, age: ages[i] })
+  })
+
+  snapshots_of(route, moments, nearest(edit tx, wanted))
 }
 
 // Returns the current reading of each of these segments that has one.
@@ -117,13 +161,23 @@ pub fn measure_part(edit tx: Tx, route: [Int], at: Moment) -> Snapshot {
 }
 
 // Measures each of these segments as a route on its own, all in one statement.
-pub fn measure_apart(edit tx: Tx, segment_ids: [Int], moments: [Moment]) -> List<List<Measured>> {
+pub fn measure_apart(
+  edit tx: Tx,
+  segment_ids: [Int],
+  ages: [Duration],
+  moments: [Moment],
+) -> List<List<Measured>> {
   claim if succeeds {
     result.size == segment_ids.size
       and every i, days in result { are_of(days, [segment_ids[i]], moments) }
   }
 
-  found = latest(edit tx, segment_ids.flat_map(id => moments.map(moment => (id, moment))))
+  var wanted = List<Sought>()
+  for i, segment_id in segment_ids {
+    wanted.append(moments.map(at => Sought { segment_id, at, age: ages[i] }))
+  }
+
+  found = nearest(edit tx, wanted)
   days = moments.size
   List.filled_by(segment_ids.size, i => {
     snapshots_of([segment_ids[i]], moments, found[i * days..(i + 1) * days])

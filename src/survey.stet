@@ -225,24 +225,25 @@ fn look_back(
   // Otherwise a trend is unknown just if they had no snapshot then. That snapshot is held against
   // what's normal for its own time of day, whenever that's known.
   claim if succeeds and not was_closed {
-    any readings.measure(_, part, moments) returned measured {
+    any readings.measure_part(_, part, moment) returned taken {
       part == now.route()
-        and moments == [now.at - 15m]
-        and measured.size == 1
-        and match measured[0] {
-          :stale(_) => result is none
-          :current(taken) => any history.baseline_for(_, days, asked, shown) returned usual_then {
+        and moment == now.at - 15m
+        and if taken.gaps_on(part).is_empty() {
+          any history.baseline_for(_, days, asked, shown) returned usual_then {
             days == calendar
               and asked == route
               and shown == taken
               and is_earlier(result, route, taken, usual_then else usual)
           }
+        } else {
+          result is none
         }
     }
   }
 
   if now.route().any(id => closed_earlier.has(id)) { return none }
-  taken = try readings.measure(edit tx, now.route(), [now.at - trend.look_back])[0].snapshot()
+  taken = readings.measure_part(edit tx, now.route(), now.at - trend.look_back)
+  if not taken.gaps_on(now.route()).is_empty() { return none }
   usual_then = history.baseline_for(edit tx, calendar, route, taken)
   Earlier { taken, jammed_ids: verdict.judge(route, taken, usual_then else usual).jammed_ids }
 }

@@ -16,6 +16,10 @@ pub fn Reading.is_current(self, at: Moment) -> Bool {
   @observed_at <= at and at - @observed_at <= max_age
 }
 
+// Similar days' moments are only to the millisecond, so this takes `at` in the same way. Otherwise
+// today's reading would look a little older than its like on those days, which would settle a tie.
+pub fn Reading.age_at(self, at: Moment) -> Duration { at.round_down(1ms) - @observed_at }
+
 // What was found is this segment's reading, and it's current.
 pub spec fn is_usable(latest: Reading?, segment_id: Int, at: Moment) -> Bool {
   latest is some(found) and found.segment_id == segment_id and 0s <= at - found.observed_at <= 10m

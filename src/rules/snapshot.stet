@@ -11,6 +11,8 @@ pub type Snapshot {
 
 pub fn Snapshot.route(self) -> List<Int> { @readings.map(each => each.segment_id) }
 
+pub fn Snapshot.ages(self) -> List<Duration> { @readings.map(each => each.age_at(@at)) }
+
 pub spec fn Snapshot.is_of(self, route: [Int], at: Moment) -> Bool {
   @at == at
     and @readings.size == route.size
