@@ -2117,6 +2117,56 @@ test "the snapshot of 15 minutes ago is held against readings as old as its own"
   })
 }
 
+// ## Roads that have reopened
+
+test "a segment is silent while its latest reading is from a closure" {
+  with_server_at(one_past_eight, () => {
+    a = add_clear_road("A")
+    _ = add_commute("Coast", [a, add_clear_road("B")])
+    upload([reading_of(a, thursday, 86_400)])
+    until_eight = incident_body(a, "2026-10-15 07:30", thursday)
+    longer = until_eight.replace("08:00:00", "08:00:30")
+    id = add_incident(longer)
+    for body in [longer, longer.replace("07:30:00", "08:00:00")] {
+      expect admin().put("/incidents/{id}", with_closed(body)).status() == 204
+      expect places().is_empty() and closures().is_empty()
+      expect unjudged() == ["Coast usual_where_measured"]
+      expect now_page(1)
+        == "usual_where_measured: 100 s without [1], 0 s late, normally [100, 100, 100]"
+    }
+
+    just_after = longer.replace("07:30:00", "08:00:01")
+    for body in [with_closed(until_eight), with_closed(just_after), longer] {
+      expect admin().put("/incidents/{id}", body).status() == 204
+      expect places() == ["Coast 86300 at A: A"]
+    }
+  })
+}
+
+test "a trend isn't taken from a closure's reading" {
+  with_server_at(one_past_eight, () => {
+    a = add_jammed_road("A", 700)
+    _ = add_commute("Coast", [a, add_clear_road("B")])
+    shut = incident_body(a, "2026-10-15 07:30", "2026-10-15 07:45").replace("07:45:00", "07:45:30")
+    _ = add_incident(with_closed(shut))
+    expect places() == ["Coast 600 at A: A"] and first_trend() == "unknown"
+  })
+}
+
+test "a closure's reading joins no jam on an unjudged commute, for as long as it's current" {
+  with_server_at(one_past_eight, () => {
+    (a, b, c) = (add_jammed_road("A", 700), add_jammed_road("B", 700), add_clear_road("C"))
+    _ = add_commute("Through", [a, b, c])
+    _ = add_commute("West", [a])
+    close(c, thursday)
+    _ = add_incident(
+      with_closed(incident_body(b, thursday, one_past_eight).replace("08:01:00", "08:00:01"))
+    )
+    move_clock(8m + 50s)
+    expect places() == ["West 600 at A: A"]
+  })
+}
+
 // ## Against the model
 
 fn model_time(seconds: Int) -> Moment { utc("{time.date(Clock.now())} 00:00") + seconds * 1s }
