@@ -2373,6 +2373,18 @@ test "the replies agree with a plain model where roads are dark or closed, whate
   })
 }
 
+test "what was read during a closure changes nothing, wherever roads have reopened" {
+  set_time_limit(5m)
+  city = model.random_reopening(u64(each(0..30)))
+  with_server(() => {
+    enter_city(city)
+    before = current_pages(city)
+    upload_measurements(city.noise_in_closures())
+    expect current_pages(city) == before
+    expect_replies_for(city)
+  })
+}
+
 // Returns the list and each commute's /now, from just after the time that they begin with.
 fn current_pages(city: City) -> List<Text> {
   paths = List.filled_by(city.routes.size, i => "/commutes/{i + 1}/now") + ["/delays"]

@@ -362,6 +362,30 @@ pub fn City.with_late_uploads(self, seed: u64) -> City {
   city
 }
 
+// Most roads were closed for a few minutes in the half hour before nine, today or on a past day.
+pub fn random_reopening(seed: u64) -> City {
+  var rng = random.new(seed + 6_000)
+  var city = if seed % 2 == 0 { random_upset(seed) } else { random_outage(seed) }
+  for segment in 1..=segment_count {
+    for day in [0, -1 - rng.below(14)] {
+      if rng.below(3) == 0 { continue }
+      end = day * day_seconds + nine_o_clock - 15 - 30 * rng.below(40)
+      city.crashes.push(Crash { segment, start: end - 60 * (1 + rng.below(8)), end, closes: true })
+    }
+  }
+
+  city
+}
+
+// Replaces each reading that was taken during a closure.
+pub fn City.noise_in_closures(self) -> List<Measurement> {
+  @measurements.filter(m => @is_closed(m.segment, m.at)).map(m => m.garbled())
+}
+
+fn Measurement.garbled(self) -> Measurement {
+  Measurement { ..self, seconds: if @seconds > 200 { 1 } else { 5000 } }
+}
+
 // Readings for the silent segments, which replace all that they have and fill their past gaps.
 pub fn City.noise(self) -> List<Measurement> {
   var noise = @measurements.filter(m => @is_silent(m.segment))
@@ -374,7 +398,7 @@ pub fn City.noise(self) -> List<Measurement> {
     }
   }
 
-  noise.map(m => Measurement { ..m, seconds: if m.seconds > 200 { 1 } else { 5000 } })
+  noise.map(m => m.garbled())
 }
 
 pub fn City.last_segment(self) -> Int {
@@ -456,7 +480,8 @@ fn City.snapshots(self, part: [Int], time_of_day: Int = nine_o_clock) -> List<Pa
 }
 
 fn City.is_silent(self, segment: Int, at: Int = nine_o_clock) -> Bool {
-  @current(segment, at) is none or @is_closed(segment, at)
+  latest = @current(segment, at) else return true
+  @is_closed(segment, at) or @is_closed(segment, latest.at)
 }
 
 fn City.is_closed(self, segment: Int, at: Int = nine_o_clock) -> Bool {
