@@ -7,8 +7,10 @@ None.
 1. A journey's seconds equal the sum of its segments' seconds, and a past journey meets each segment
    as it was when the driver got there.
 2. Holidays never shape the normal range for working days.
-3. Stale readings never pass as current. A segment is *silent* while it has no current reading, or is
-   closed. What its readings say, today or on past days, changes nothing in `/now` or `/delays`.
+3. Stale readings never pass as current. A segment is *silent* while it has no current reading, is
+   closed, or has a latest reading that was taken during a closure. What its readings say, today or on
+   past days, changes nothing in `/now` or `/delays`. Nor does what any reading taken during a closure
+   says.
 4. One jam shared by several commutes takes only one place on the list, even where it runs through a
    bottleneck that's often slow or a segment that's silent, within the limits that README.md
    gives. Two queues that nothing joins keep a place each.

@@ -69,8 +69,8 @@ Bodies are JSON, and times are RFC 3339 (in a query, write `+` as `%2B`).
 
 - **A reading is current** for 10 minutes from when it was taken.
 - **A segment is closed** while an incident with `closed` is going on, whatever its readings say. It's
-  **silent** while it's closed or has no current reading. A commute's other segments are its
-  **measured part**.
+  **silent** while it's closed, has no current reading, or its latest was taken while it was closed. No
+  earlier reading stands in. A commute's other segments are its **measured part**.
 - **A past journey** uses, for each segment, the latest reading that was current when the driver got
   there. **A snapshot** adds up the readings that are current at one moment. A commute's current time
   is its snapshot now, from each segment's latest reading.
@@ -157,9 +157,9 @@ Nor can they speak for a road that's dark.
   has no journeys to show that a daily jam was about to begin.
 - A sensor that reports but has too few days still leaves its commutes unjudged. So when one is new, or
   comes back after seven weeks or more, they lose their verdicts until it has five days.
-- A trend is `unknown` for up to 15 minutes after a sensor comes back or a road reopens.
-- A road is only closed if a producer says so. Once it reopens, a reading that was taken while it was
-  closed counts until it's 10 minutes old.
+- A trend is `unknown` for up to 15 minutes after a segment stops being silent.
+- A road is only closed if a producer says so. If it was read while it was closed, it's silent from when it
+  reopens until its next reading.
 - Closed segments that no commute drives in a row are separate closures, even if they're one road.
 
 And eight weeks have few Fridays.

@@ -7,6 +7,8 @@ import server/http
 import server/verbs { Verbs }
 import ./access { Bearer, Feeder }
 import ./api { Timestamp }
+import ./incidents
+import ./rules/incident
 import ./rules/journey { Journey }
 import ./rules/reading { Reading }
 import ./rules/snapshot { Measured, Snapshot }
@@ -142,20 +144,34 @@ pub fn measure(edit tx: Tx, route: [Int], ages: [Duration], moments: [Moment]) -
   snapshots_of(route, moments, nearest(edit tx, wanted))
 }
 
-// Returns the current reading of each of these segments that has one.
+// Returns each of these segments' latest reading, if that's current and wasn't taken during a
+// closure.
 pub fn current(edit tx: Tx, segment_ids: [Int], at: Moment) -> List<Reading> {
   claim if succeeds {
     every each in result { 0s <= at - each.observed_at <= 10m }
   }
 
+  claim if succeeds { were_taken_while_open(result, segment_ids, at) }
+
+  recent = incidents.between(edit tx, segment_ids, at - reading.max_age, at)
   latest(edit tx, segment_ids.map(segment_id => (segment_id, at)))
     .filter_map(found => found)
-    .filter(found => found.is_current(at))
+    .filter(found => found.is_current(at) and not incident.was_closed_for(found, recent))
 }
 
-// Returns the snapshot of those of the route's segments that have a current reading.
+spec fn were_taken_while_open(taken: [Reading], segment_ids: [Int], at: Moment) -> Bool {
+  any incidents.between(_, asked, start, end) returned recent {
+    asked == segment_ids
+      and start == at - 10m
+      and end == at
+      and every each in taken { not incident.was_closed_for(each, recent) }
+  }
+}
+
+// Returns the snapshot of those of the route's segments that `current` has a reading for.
 pub fn measure_part(edit tx: Tx, route: [Int], at: Moment) -> Snapshot {
   claim if succeeds { result.is_part_of(route, at) }
+  claim if succeeds { were_taken_while_open(result.readings, route, at) }
 
   snapshot.measure_part(route, at, current(edit tx, route, at))
 }
