@@ -2167,6 +2167,42 @@ test "a closure's reading joins no jam on an unjudged commute, for as long as it
   })
 }
 
+// ## The head of a queue
+
+fn named_incidents() -> List<Int> {
+  ids_in(json.parse(admin().get("/delays").body).at("delays").item(0).at("incidents"))
+}
+
+test "a place names the crash just beyond its jam, whether that segment is flowing or silent" {
+  with_server_at(one_past_eight, () => {
+    (a, b) = (add_jammed_road("A", 900), add_jammed_road("B", 900))
+    c = if each(true, false) { add_clear_road("C") } else { add_weekly_road("C", thursday) }
+    d = add_clear_road("D")
+    _ = add_commute("Coast", [a, b, c, d])
+    for id in [c, d, a] { _ = add_incident(incident_body(id, "2026-10-15 07:30")) }
+    expect places() == ["Coast 1600 at A: A B"] and named_incidents() == [1, 3]
+  })
+}
+
+test "a place names a crash beyond its jam on any commute that it delays, and on no other" {
+  with_server_at(one_past_eight, () => {
+    (a, b) = (add_jammed_road("A", 900), add_jammed_road("B", 900))
+    _ = add_commute("Coast", [a, b, add_clear_road("C"), add_clear_road("D")])
+    e = add_clear_road("E")
+    _ = add_commute("Spur", [b, e])
+    crash = incident_body(e, "2026-10-15 07:30")
+    id = add_incident(crash)
+    expect places() == ["Coast 1600, Spur 800 at A: A B"] and named_incidents() == [id]
+
+    _ = add_commute("Bypass", [a, e])
+    expect named_incidents() == [id]
+
+    expect admin().put("/incidents/{id}", with_closed(crash)).status() == 204
+    expect places() == ["Coast 1600 at A: A B"] and named_incidents().is_empty()
+    expect unjudged() == ["Spur closed", "Bypass closed"]
+  })
+}
+
 // ## Against the model
 
 fn model_time(seconds: Int) -> Moment { utc("{time.date(Clock.now())} 00:00") + seconds * 1s }
