@@ -2265,7 +2265,8 @@ fn lines_of(list: json.Doc) -> List<Text> {
     culprit = entry.at("segment").at("id").int()
     jam = entry.at("jam_segment_ids").items().map(id => id.int())
     trend = entry.at("trend").text()
-    lines.push("{sharing} at {culprit} in {jam}: {taken}, {delay} s late, {trend}")
+    causes = ids_in(entry.at("incidents"))
+    lines.push("{sharing} at {culprit} in {jam} by {causes}: {taken}, {delay} s late, {trend}")
   }
 
   for each in list.at("unjudged").items() {
@@ -2395,6 +2396,11 @@ test "on a day like most others nothing is listed, whichever uploads are late" {
     enter_city(model.random_routine(seed).with_late_uploads(seed))
     expect places().is_empty()
   })
+}
+
+test "the replies agree with a plain model, where incidents are in and around the queues" {
+  set_time_limit(5m)
+  expect_as_modeled(model.random_pileup(u64(each(0..30))))
 }
 
 test "the replies agree with a plain model where roads are dark or closed, whatever those report" {

@@ -377,6 +377,19 @@ pub fn random_reopening(seed: u64) -> City {
   city
 }
 
+// Commutes part at or near their queues, and about half of the segments have an incident going on.
+pub fn random_pileup(seed: u64) -> City {
+  var rng = random.new(seed + 7_000)
+  var city = if seed % 3 == 0 { random_upset(seed) } else { random_blackout(seed) }
+  for _ in 0..6 {
+    segment = 1 + rng.below(city.last_segment())
+    (start, end) = (nine_o_clock - 1800, nine_o_clock + 600)
+    city.crashes.push(Crash { segment, start, end, closes: rng.below(15) == 0 })
+  }
+
+  city
+}
+
 // Replaces each reading that was taken during a closure.
 pub fn City.noise_in_closures(self) -> List<Measurement> {
   @measurements.filter(m => @is_closed(m.segment, m.at)).map(m => m.garbled())
@@ -681,11 +694,25 @@ pub fn City.expected_lines(self) -> List<Text> {
     if sharing[0] == each.commute {
       jam = jammed.keys().filter(segment => jam_of[segment] == jam_of[culprit]).sorted()
       trend = @trend(@routes[each.commute - 1], jam)
-      lines.push("{sharing} at {culprit} in {jam}: {each.time}, {delay} s late, {trend}")
+      named = @named_crashes(jam, sharing)
+      lines.push("{sharing} at {culprit} in {jam} by {named}: {each.time}, {delay} s late, {trend}")
     }
   }
 
   lines + unjudged
+}
+
+// Those going on in the jam, or where one of these commutes has just left it.
+fn City.named_crashes(self, jam: [Int], commutes: [Int]) -> List<Int> {
+  ids_up_to(@crashes.size).filter(id => {
+    Crash { segment, start, end, .. } = @crashes[id - 1]
+    is_ahead = commutes.any(commute => {
+      route = @routes[commute - 1]
+      route.find(segment) is some(at) and at > 0 and jam.has(route[at - 1])
+    })
+
+    start <= nine_o_clock < end and (jam.has(segment) or is_ahead)
+  })
 }
 
 // Returns the ids of each closure's segments, incidents and commutes.
