@@ -125,6 +125,9 @@ Bodies are JSON, and times are RFC 3339 (in a query, write `+` as `%2B`).
 - **The list** has one place for each jam that's responsible for an unusual delay, in order of
   excess. The worst commute leads it, and the rest are `also_delayed`. A delay goes under the jam that has
   its most responsible segment.
+- **A place's `incidents`** are those going on now on its `jam_segment_ids`, or on a segment that directly
+  follows one of those on its leading commute or one in `also_delayed`. That segment may be flowing or
+  silent. Each comes once, in order of id.
 - **The trend** compares the leading commute's time through the queue with 15 minutes ago. It's
   `easing` or `worsening` if that moved by 30 seconds and a twentieth, `steady` if not, and `unknown`
   if one of the commute's measured segments was silent then. That queue is every run on the commute,

@@ -179,13 +179,19 @@ fn entry_for(edit tx: Tx, place: Place, found: Survey) -> Entry {
 
   lead = source_of(place.lead, found)
   jam_segment_ids = place.segment_ids.keys().sorted()
+  routes = ([place.lead] + place.others).map(delay => source_of(delay, found).commute.segment_ids)
   Entry {
     commute: view_of(lead),
     segment: segments.find(edit tx, place.lead.culprit_id),
     trend: trend.between(
       lead.commute.segment_ids, lead.earlier, lead.now, lead.verdict, jam_segment_ids,
     ),
-    incidents: incidents.between(edit tx, jam_segment_ids, found.at, found.at),
+    incidents: incidents.between(
+      edit tx,
+      jam.with_exits(jam_segment_ids, routes),
+      found.at,
+      found.at,
+    ),
     jam_segment_ids,
     also_delayed: place.others.map(delay => view_of(source_of(delay, found))),
   }
@@ -248,18 +254,25 @@ spec fn names_its_delays(entry: Entry, found: Survey) -> Bool {
 }
 
 // Its segment is the one that was found for its lead's culprit, and its incidents are those that
-// were found on its jam.
+// were found on its jam, or just beyond it.
 spec fn is_looked_up(entry: Entry, found: Survey) -> Bool {
   found.judged.get(entry.commute.id) is some(lead)
     and (any segments.find(_, id) returned segment {
       id == lead.verdict.culprit_id and segment == entry.segment
     })
     and any incidents.between(_, ids, start, end) returned known {
-      ids == entry.jam_segment_ids
+      (every id: Int { ids.has(id) == is_in_or_just_beyond(id, entry, found) })
         and start == found.at
         and end == found.at
         and known == entry.incidents
     }
+}
+
+spec fn is_in_or_just_beyond(segment_id: Int, entry: Entry, found: Survey) -> Bool {
+  entry.jam_segment_ids.has(segment_id) or any shown in entry.named() {
+    found.judged.get(shown.id) is some(judged)
+      and jam.follows(segment_id, entry.jam_segment_ids, judged.commute.segment_ids)
+  }
 }
 
 // They share no segment, and no commute.

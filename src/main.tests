@@ -914,7 +914,7 @@ test "a crowd of reporters each get a fresh list, and hold up no other kind of r
   })
 }
 
-test "a delay names the incidents that are on its jam now" {
+test "a delay names the incidents that are on its jam now, or just beyond it" {
   with_server(() => {
     (bridge, clear) = (add_road("Bridge", 300, 900), add_road("Main Street", 100, 100))
     _ = add_commute("Harbor", [bridge, clear])
@@ -928,7 +928,8 @@ test "a delay names the incidents that are on its jam now" {
     }
 
     expect texts_in(admin().get("/delays"), "delays.0.incidents", "starts_at")
-      == ["2027-03-01T08:40:00.000Z"]
+      == ["2027-03-01T08:40:00.000Z", "2027-03-01T08:40:00.000Z"]
+    expect named_incidents() == [2, 4]
   })
 }
 

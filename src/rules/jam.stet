@@ -80,6 +80,28 @@ pub fn around(segment_id: Int, links: [Link]) -> Set<Int> {
   segments
 }
 
+// Returns a jam's segments, and each that directly follows one of them on these routes. What has
+// stopped the traffic is often just beyond the queue.
+pub fn with_exits(jam_ids: [Int], routes: [List<Int>]) -> List<Int> {
+  claim every id: Int {
+    result.has(id) == (jam_ids.has(id) or any route in routes { follows(id, jam_ids, route) })
+  }
+
+  jammed = Set.of(jam_ids)
+  var ids = copy jammed
+  for route in routes {
+    for i in 1..route.size {
+      if jammed.has(route[i - 1]) { ids.add(route[i]) }
+    }
+  }
+
+  ids.keys()
+}
+
+pub spec fn follows(segment_id: Int, jam_ids: [Int], route: [Int]) -> Bool {
+  any i in 1..route.size { route[i] == segment_id and jam_ids.has(route[i - 1]) }
+}
+
 // Numbers every run of linked segments at once, where `around` would read all the links for each.
 pub type Runs { lowest: Map<Int, Int> }
 
