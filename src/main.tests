@@ -2204,6 +2204,28 @@ test "a place names a crash beyond its jam on any commute that it delays, and on
   })
 }
 
+// ## Holidays and the trend
+
+test "holidays stay out of the range for 15 minutes ago" {
+  with_server_at(one_past_eight, () => {
+    mondays = [3, 10, 17, 24]
+    a = add_jammed_road("A", 1500)
+    b = add_fed_road("B", (days_ago, since) => {
+      if mondays.has(days_ago) or (days_ago == 0 and since <= -15m) { 600 } else { 100 }
+    })
+
+    var route: List<Int> = [a, b]
+    if each(false, true) { route.push(add_segment("Silent")) }
+    _ = add_commute("Coast", route)
+    paths = mondays.map(days_ago => "/holidays/{time.date(utc(thursday) - days_ago * 24h)}")
+    for path in paths { expect admin().put(path, named("Fair")).status() == 204 }
+    expect places() == ["Coast 1400 at A: A"] and first_trend() == "easing"
+
+    for path in paths { expect admin().delete(path).status() == 204 }
+    expect places() == ["Coast 900 at A: A"] and first_trend() == "steady"
+  })
+}
+
 // ## Against the model
 
 fn model_time(seconds: Int) -> Moment { utc("{time.date(Clock.now())} 00:00") + seconds * 1s }

@@ -81,7 +81,9 @@ pub fn of_all(edit tx: Tx, at: Moment) -> Survey {
     are_jammed_on(result.jammed_apart, unjudged_routes(result.commutes, result.judged), at)
   }
 
-  // Each range is learned with the holidays that were found.
+  // Each range is learned with the holidays that were found, including those for 15 minutes ago.
+  claim before normal.learn_snapshots(used, _, _, _) { holidays.station_calendar returned used }
+  claim before normal.learn_journeys(used, _, _, _) { holidays.station_calendar returned used }
   claim before history.standing_of(_, used, _, _, _) { holidays.station_calendar returned used }
   claim before history.segments_apart(_, used, _, _, _) { holidays.station_calendar returned used }
 
