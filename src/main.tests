@@ -202,6 +202,58 @@ test "a producer adds segments, each with its own name" {
   })
 }
 
+// Sends this as each kind of name or description, where commute 1 and incident 1 are on segment 1.
+fn statuses_for_text(text: Str) -> List<Int> {
+  incident = incident_body(1, "2027-03-01 08:00").replace(`"Crash"`, json.quote(text))
+  [
+    admin().post("/segments", named(text)),
+    admin().post("/accounts", json.object().put("name", text).put("role", "reporter").finish()),
+    admin().put("/holidays/2027-12-25", named(text)),
+    admin().post("/commutes", commute_body("{text}{text}", [1])),
+    admin().put("/commutes/1", commute_body(text, [1])),
+    admin().post("/incidents", incident),
+    admin().put("/incidents/1", incident),
+  ].map(reply => reply.status())
+}
+
+fn listed_texts() -> List<Text> {
+  ["/segments", "/holidays", "/commutes"].flat_map(
+    path => texts_in(admin().get(path), "items", "name")
+  ) + texts_in(admin().get("/incidents"), "items", "description")
+}
+
+// Leaves one of each thing named with a space, as an earlier version could have.
+fn with_blank_names(scene: fn()) {
+  saved: List<Sql> = [
+    "insert into segment (name) values (' ')",
+    "insert into holiday (date, name) values ('2027-12-25', ' ')",
+    "insert into commute (name) values (' ')",
+    "insert into commute_segment (commute_id, position, segment_id) values (1, 0, 1)",
+    "insert into incident (segment_id, description, starts_at) values (1, ' ', '2027-03-01T08:00Z')",
+  ]
+  with_server_in("UTC", inserts: saved, scene)
+}
+
+test "a name or a description that's all whitespace is refused, but a stored one can be read" {
+  with_blank_names(() => {
+    for blank in ["", " ", " \t\n", "\u{a0}\u{3000}"] {
+      expect statuses_for_text(blank) == List.filled(7, 400)
+    }
+
+    expect listed_texts() == [" ", " ", " ", " "]
+    expect test_db.rows("select id from account").size == 1
+    expect texts_in(admin().get("/delays"), "unjudged", "name") == [" "]
+  })
+}
+
+test "whitespace around a name or a description is kept" {
+  with_blank_names(() => {
+    expect statuses_for_text(" A90 ") == [201, 201, 204, 201, 204, 201, 204]
+    expect listed_texts() == [" ", " A90 ", " A90 ", " A90 ", " A90  A90 ", " A90 ", " A90 "]
+    expect test_db.rows("select id from account where name = ' A90 '").size == 1
+  })
+}
+
 // ## Readings
 
 fn saved_seconds() -> List<Text> {
