@@ -51,6 +51,8 @@ None.
 - Readings and segments are never deleted.
 - There are at most 200 commutes. Each has 1 to 50 segments, and none twice. Segments' names are
   unique, and so are commutes'.
+- A name or an incident's description that's all whitespace gets 400. That counts Unicode's spaces, and
+  its zero-width ones. Any other is kept exactly as sent, and a blank one that's already stored can be read.
 - A server makes four lists at once, and at most three for one account. The rest wait their turn, and
   get 504 if they aren't done within a minute. `SQL_POOL`, if it's set, has to leave room beside those.
 - Nothing that's learned is stored. A changed route, reading, holiday or incident counts at once, for

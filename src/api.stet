@@ -5,7 +5,8 @@ import time
 import server/owned
 import ./rules/range { Range }
 
-pub type Name = Text where 1 <= it.char_count() <= 200
+// A stored row's name is plain Text, since an earlier version saved blank ones.
+pub type Name = Text where 1 <= it.char_count() <= 200, not it.is_blank(), "can't be blank"
 
 // Replies give times in UTC, and an offset can carry one outside the years that RFC 3339 has.
 pub type Timestamp = Moment

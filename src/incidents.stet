@@ -21,7 +21,7 @@ fn list_incidents(_: SignedIn<Bearer>, paging: Paging) -> Page<Incident> {
   db.page<Incident>(access.incidents(), "id desc", paging.page())
 }
 
-type Description = Text where 1 <= it.char_count() <= 1_000
+type Description = Text where 1 <= it.char_count() <= 1_000, not it.is_blank(), "can't be blank"
 
 data Definition is Json {
   segment_id: Int,
