@@ -75,24 +75,25 @@ fn latest(edit tx: Tx, wanted: [(Int, Moment)]) -> List<Reading?> {
   in_position(rows, wanted.size)
 }
 
-data Sought { segment_id: Int, at: Moment, age: Duration }
-
-// Finds, of the segment's readings that were current at each moment, the one that was nearest that
-// age. The later wins a tie.
+// Of a segment's readings that were current at a moment, finds the one that was nearest its age in
+// `ages`. The later wins a tie. Returns every segment's for the first moment, and then for the
+// next.
 //
 // It only reads the nearest on each side, so a feed that reports often costs no more. `newer` is
-// only found if it's at least as near as `older`, or there's no `older`, since `least` skips a
-// null.
-fn nearest(edit tx: Tx, wanted: [Sought]) -> List<Reading?> {
-  segment_ids = wanted.map(each => each.segment_id)
-  moments = wanted.map(each => each.at)
-  ideals = wanted.map(each => each.at - each.age)
+// only found if it's as near as `older`, or if there's no `older`, since `least` skips a null.
+fn nearest(edit tx: Tx, segment_ids: [Int], ages: [Duration], moments: [Moment]) -> List<Reading?> {
+  require ages.size == segment_ids.size
+
   rows = tx.all<Found>("""
-    select wanted.number - 1 as position, wanted.segment_id,
+    select wanted.position, wanted.segment_id,
       coalesce(newer.observed_at, older.observed_at) as observed_at,
       coalesce(newer.seconds, older.seconds) as seconds
-    from unnest({segment_ids}::bigint[], {moments}::timestamptz[], {ideals}::timestamptz[])
-      with ordinality as wanted (segment_id, moment, ideal, number)
+    from (
+      select (past.number - 1) * {segment_ids.size} + road.number - 1 as position,
+        road.segment_id, past.moment, past.moment - road.age as ideal
+      from unnest({segment_ids}::bigint[], {ages}::interval[])
+        with ordinality as road (segment_id, age, number)
+      cross join unnest({moments}::timestamptz[]) with ordinality as past (moment, number)) wanted
     left join lateral (
       select observed_at, seconds from {access.readings()}
       where reading.segment_id = wanted.segment_id
@@ -101,14 +102,15 @@ fn nearest(edit tx: Tx, wanted: [Sought]) -> List<Reading?> {
       order by observed_at desc limit 1) older on true
     left join lateral (
       select observed_at, seconds from {access.readings()}
-      where reading.segment_id = wanted.segment_id and reading.observed_at > wanted.ideal
+      where older.observed_at is distinct from wanted.ideal
+        and reading.segment_id = wanted.segment_id and reading.observed_at > wanted.ideal
         and reading.observed_at
           <= least(wanted.moment, wanted.ideal + (wanted.ideal - older.observed_at))
       order by observed_at limit 1) newer on true
     where coalesce(newer.seconds, older.seconds) is not null
     """)
 
-  in_position(rows, wanted.size)
+  in_position(rows, moments.size * segment_ids.size)
 }
 
 fn in_position(rows: [Found], size: Size) -> List<Reading?> {
@@ -137,11 +139,7 @@ pub fn rebuild(edit tx: Tx, route: [Int], departures: [Moment]) -> List<Journey>
 pub fn measure(edit tx: Tx, route: [Int], ages: [Duration], moments: [Moment]) -> List<Measured> {
   claim if succeeds { are_of(result, route, moments) }
 
-  wanted = moments.flat_map(at => {
-    List.filled_by(route.size, i => Sought { segment_id: route[i], at, age: ages[i] })
-  })
-
-  snapshots_of(route, moments, nearest(edit tx, wanted))
+  snapshots_of(route, moments, nearest(edit tx, route, ages, moments))
 }
 
 // Returns each of these segments' latest reading, if that's current and wasn't taken during a
@@ -188,15 +186,10 @@ pub fn measure_apart(
       and every i, days in result { are_of(days, [segment_ids[i]], moments) }
   }
 
-  var wanted = List<Sought>()
-  for i, segment_id in segment_ids {
-    wanted.append(moments.map(at => Sought { segment_id, at, age: ages[i] }))
-  }
-
-  found = nearest(edit tx, wanted)
-  days = moments.size
+  found = nearest(edit tx, segment_ids, ages, moments)
   List.filled_by(segment_ids.size, i => {
-    snapshots_of([segment_ids[i]], moments, found[i * days..(i + 1) * days])
+    own = List.filled_by(moments.size, day => found[day * segment_ids.size + i])
+    snapshots_of([segment_ids[i]], moments, own)
   })
 }
 
