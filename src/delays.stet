@@ -179,22 +179,28 @@ fn entry_for(edit tx: Tx, place: Place, found: Survey) -> Entry {
 
   lead = source_of(place.lead, found)
   jam_segment_ids = place.segment_ids.keys().sorted()
-  routes = ([place.lead] + place.others).map(delay => source_of(delay, found).commute.segment_ids)
   Entry {
     commute: view_of(lead),
     segment: segments.find(edit tx, place.lead.culprit_id),
     trend: trend.between(
       lead.commute.segment_ids, lead.earlier, lead.now, lead.verdict, jam_segment_ids,
     ),
-    incidents: incidents.between(
-      edit tx,
-      jam.with_exits(jam_segment_ids, routes),
-      found.at,
-      found.at,
-    ),
+    incidents: incidents.between(edit tx, jam_and_exits(place, found), found.at, found.at),
     jam_segment_ids,
     also_delayed: place.others.map(delay => view_of(source_of(delay, found))),
   }
+}
+
+fn jam_and_exits(place: Place, found: Survey) -> List<Int> {
+  spec jam_ids = place.segment_ids.keys().sorted()
+  claim every id: Int {
+    result.has(id)
+      == (jam_ids.has(id)
+        or any delay in place.named() { is_exit(id, jam_ids, delay.commute_id, found) })
+  }
+
+  routes = ([place.lead] + place.others).map(delay => source_of(delay, found).commute.segment_ids)
+  jam.with_exits(place.segment_ids.keys().sorted(), routes)
 }
 
 fn source_of(delay: Delay, found: Survey) -> read Judged {
@@ -269,10 +275,13 @@ spec fn is_looked_up(entry: Entry, found: Survey) -> Bool {
 }
 
 spec fn is_in_or_just_beyond(segment_id: Int, entry: Entry, found: Survey) -> Bool {
-  entry.jam_segment_ids.has(segment_id) or any shown in entry.named() {
-    found.judged.get(shown.id) is some(judged)
-      and jam.follows(segment_id, entry.jam_segment_ids, judged.commute.segment_ids)
-  }
+  entry.jam_segment_ids.has(segment_id)
+    or any shown in entry.named() { is_exit(segment_id, entry.jam_segment_ids, shown.id, found) }
+}
+
+spec fn is_exit(segment_id: Int, jam_ids: [Int], commute_id: Int, found: Survey) -> Bool {
+  found.judged.get(commute_id) is some(judged)
+    and jam.follows(segment_id, jam_ids, judged.commute.segment_ids)
 }
 
 // They share no segment, and no commute.

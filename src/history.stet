@@ -7,7 +7,7 @@ import ./rules/journey { Journey }
 import ./rules/normal { Baseline, Drives }
 import ./rules/range { Range }
 import ./rules/reading
-import ./rules/snapshot { Measured, Snapshot }
+import ./rules/snapshot { Snapshot }
 import ./rules/verdict { Alone }
 
 pub data Normal { journeys: Drives, snapshots: Baseline }
@@ -19,9 +19,19 @@ pub fn normal_for(edit tx: Tx, calendar: Calendar, route: [Int], departure: Mome
       and is_from_snapshots(usual.snapshots, calendar, route, departure)
   }
 
-  claim if succeeds and result is none {
-    has_too_few_snapshots(calendar, route, departure)
-      or has_too_few_journeys(calendar, route, departure)
+  // It has both ranges as they were found, and its snapshots ask for the latest readings.
+  claim if succeeds {
+    any past_snapshots(_, used, asked, ages, at) returned shown {
+      used == calendar
+        and asked == route
+        and at == departure
+        and ages.all(age => age == 0s)
+        and if result is some(usual) {
+          shown == usual.snapshots and were_found_for(usual.journeys, calendar, route, departure)
+        } else {
+          shown is none or were_found_for(none, calendar, route, departure)
+        }
+    }
   }
 
   newest = List.filled(route.size, 0s)
@@ -168,6 +178,10 @@ pub fn standing_of(
     }
   }
 
+  claim if succeeds and result is :known(now, _) {
+    route.is_empty() or route.any(id => now.has(id))
+  }
+
   // Nothing is given up on unless under half was measured, or its range couldn't be found.
   claim if succeeds and result is not :closed(_) {
     any readings.measure_part(_, asked, moment) returned now {
@@ -246,9 +260,9 @@ spec fn has_too_few_snapshots(calendar: Calendar, part: [Int], at: Moment) -> Bo
   }
 }
 
-spec fn has_too_few_journeys(calendar: Calendar, route: [Int], at: Moment) -> Bool {
+spec fn were_found_for(journeys: Drives?, calendar: Calendar, route: [Int], at: Moment) -> Bool {
   any past_journeys(_, used, asked, departure) returned found {
-    used == calendar and asked == route and departure == at and found is none
+    used == calendar and asked == route and departure == at and found == journeys
   }
 }
 

@@ -222,7 +222,10 @@ fn show_now(_: SignedIn<Bearer>, edit tx: Tx, id: Int) -> NowView {
   at = Clock.now()
   route = commutes.find(edit tx, id).segment_ids
   calendar = holidays.station_calendar(edit tx)
-  closed = incident.closed_by(incidents.between(edit tx, route, at, at))
+  going_on = incidents.between(edit tx, route, at, at)
+  closed = incident.closed_by(going_on)
+  prove (any each in route { closed.has(each) })
+    == any each in going_on { each.closed and route.has(each.segment_id) }
   match history.standing_of(edit tx, calendar, closed, route, at) {
     :closed(ids) => NowView { at, status: :closed, closed_segment_ids: ids }
     :stale(ids) => NowView { at, status: :stale, stale_segment_ids: ids }

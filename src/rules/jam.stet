@@ -88,14 +88,14 @@ pub fn with_exits(jam_ids: [Int], routes: [List<Int>]) -> List<Int> {
   }
 
   jammed = Set.of(jam_ids)
-  var ids = copy jammed
+  var ids = copy jam_ids
   for route in routes {
     for i in 1..route.size {
-      if jammed.has(route[i - 1]) { ids.add(route[i]) }
+      if jammed.has(route[i - 1]) and not jammed.has(route[i]) { ids.push(route[i]) }
     }
   }
 
-  ids.keys()
+  ids
 }
 
 pub spec fn follows(segment_id: Int, jam_ids: [Int], route: [Int]) -> Bool {
