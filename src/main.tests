@@ -2059,6 +2059,36 @@ test "a commute is judged by its snapshots, though none of its journeys can be u
   })
 }
 
+test "a day's journey is used without its snapshot, and each range falls back by itself" {
+  with_server_at(one_past_eight, () => {
+    // Drivers reach B after 08:05, and it was only read before that on the last few days.
+    a = add_fed_road("A", (_, _) => 300)
+    b = add_fed_road("B", (days_ago, since) => {
+      if since <= 0m and days_ago > 6 { none } else if days_ago % 7 == 6 { 700 } else { 100 }
+    })
+
+    _ = add_commute("Coast", [a, b])
+    expect learned_for(one_past_eight) == "too_little_history"
+    expect now_page(1) == "too_little_history: 400 s"
+
+    upload([reading_of(b, "2026-10-08 08:00", 100)])
+    expect learned_for(one_past_eight) == "monday_to_thursday, 32 days: [400, 400, 400]"
+    expect range_in(normal_at(1, one_past_eight), "normal_snapshot") == [400, 400, 1000]
+    expect now_page(1) == "usual: 400 s, 0 s late, normally [400, 400, 1000]"
+  })
+}
+
+test "a day's snapshot is used, though its journey ran into a holiday" {
+  tonight = "2026-10-15 23:59"
+  with_server_at(tonight, () => {
+    (a, _) = add_weekly_coast(tonight, days: 14)
+    upload([reading_of(a, "2026-10-08 23:59", 600)])
+    expect admin().put("/holidays/2026-10-09", named("Fair")).status() == 204
+    expect learned_for(tonight) == "monday_to_thursday, 7 days: [200, 200, 200]"
+    expect range_in(normal_at(1, tonight), "normal_snapshot") == [200, 200, 700]
+  })
+}
+
 // ## Readings that arrive late
 
 // On past days it took 900 seconds up to 07:55, and 600 from 08:00. Today's 08:00 hasn't arrived.
