@@ -1,7 +1,11 @@
 # Notes
 
 ## Open questions
-None.
+- Should a past day be left out if none of its readings is near the age of today's? The nearest is used
+  however far off it is, so after a feeder changes its timetable, a clearing daily jam can be listed
+  despite rule 5.
+- In a holiday's first 15 minutes, the trend looks back to a working day. If that time has too few days,
+  the holiday's range stands in, as below. Should rule 2 make that trend `unknown` instead?
 
 ## Rules that must always hold
 1. A journey's seconds equal the sum of its segments' seconds, and a past journey meets each segment

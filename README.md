@@ -96,9 +96,9 @@ Bodies are JSON, and times are RFC 3339 (in a query, write `+` as `%2B`).
   and `delay_seconds` is above its median. Each segment's own range comes from those snapshots alone.
 - **A commute with silent segments,** none closed, is judged on its measured part. That needs at least
   half of its segments, and five days, or it's `stale`. The part's range and its segments' come from its
-  snapshots alone. The commute is shown with `measured_seconds` and
-  `measured_normal` in place of `seconds` and `normal`, and with its `stale_segment_ids`. If the part is
-  unusual, it's listed like any other. If not, it's in `unjudged` as `usual_where_measured`.
+  snapshots alone. The commute is shown with `measured_seconds` and `measured_normal` in place of `seconds`
+  and `normal`, and with its `stale_segment_ids`. If the part is unusual, it's listed like any other. If
+  not, it's in `unjudged` as `usual_where_measured`.
 - **A commute that drives a closed segment** is in `unjudged` as `closed`, whatever else is true of it.
   Its `/now` has `closed_segment_ids`, and no time.
 - **A closure** is a run of closed segments that follow one another on any commutes. It has its
@@ -151,8 +151,20 @@ Travel times can't settle where every queue ends.
   or silent and really clear. Slow or silent segments beyond a queue's ends are never part of it.
 - A queue isn't listed unless a commute that can be judged, whole or in part, is blamed on it. So the
   queue behind a closure isn't, if every commute that drives it is closed.
+- An incident beyond a queue is only named if it's on the very next segment, on a commute that the place
+  lists. So one that closes that segment is only in `closures`.
 
-Nor can they speak for a road that's dark.
+A range is only as good as its readings.
+
+- The journeys' range can hide a delay while the rush builds. Past drivers met a jam that today's snapshot
+  doesn't have yet, so a crash just before the rush may be `usual`.
+- Slow journeys are the likeliest to run into a gap or an incident. So on a sparse feed, `/normal` may
+  show the journeys of just the lightest days, or get 409 for a commute that's judged.
+- Past days may have no reading near the age of today's, as when a feeder changes its timetable. The
+  nearest is still used, so a daily jam that's clearing may be listed.
+- A feed that reports less often than every 10 minutes leaves its segments silent for part of the time.
+
+Nothing speaks for a road that's dark.
 
 - A delay on silent segments goes unseen. Half a commute is counted in segments, and may be much less
   than half of its time.
@@ -189,14 +201,17 @@ worked out from what was read. Finding the right rows is only tested.
   snapshot whenever the readings found for it are all current. `/now` and `/delays` only give a
   commute `seconds` if each of its segments has a current reading. A measured part has at least half of
   its segments, and is only shown as `measured_seconds`, beside the segments that it lacks.
+- No reading that's taken as current, now or 15 minutes ago, was taken during a closure that was found.
 
 **The normal range**
-- The similar days are those that the rules above name, and each day in a whole commute's range drove
-  all of it. A measured part's range comes from that part's snapshots.
+- The similar days are those that the rules above name, and each journey in a range drove the whole
+  commute. A measured part's range comes from that part's snapshots.
+- Each segment's past snapshots are asked for at the age of today's reading, and `/normal`'s at an age of
+  zero. Working out that age, and finding the reading nearest to it, are only tested.
 - Holidays never shape a working day's range. None of its readings was taken on one, and none of its
-  journeys entered a segment on one. The trend's range for 15 minutes ago is meant to follow this rule
-  too, but no proof covers that, and `stet test` passes without it.
-- A similar day is usable unless it has a gap, isn't over, met an incident, or breaks that holiday rule.
+  journeys entered a segment on one. That includes the range that's learned for 15 minutes ago.
+- A similar day's journey is usable unless it has a gap, isn't over, met an incident, or breaks that
+  holiday rule. So is its snapshot, and neither depends on the other.
 - If a working day's own part of the week has five usable days, its range has all of that part's, and
   none from the other. Any other range has every usable day. So five usable days always give a range,
   and splitting the week costs no commute its verdict.
@@ -204,13 +219,12 @@ worked out from what was read. Finding the right rows is only tested.
 - `/normal` shows the ranges and the days that were learned.
 - In `/now` and `/delays`, a time less its shown typical time is its shown delay, and less its shown top
   is its excess. For a whole commute, each of the three figures shown is the higher of the journeys'
-  and the snapshots'.
+  and the snapshots', or just the snapshots' if the journeys have no range.
 
 **Judging a commute**
-- A time that was matched or exceeded on more than a tenth of the days in its range is never unusual,
-  and one that's past the thresholds above always is. That doesn't keep every daily jam off the list.
-  Past days have all their readings, while today's latest may not have been uploaded yet. Until it is, a
-  daily jam that's clearing can be listed, and a real delay missed (see REVIEWS.md).
+- A time that was matched or exceeded by more than a tenth of its range's snapshots, or of its journeys,
+  is never unusual, and one that's past the thresholds above always is. That this keeps a daily jam off
+  the list when feeds are late or sparse is only tested.
 - The segment most responsible, and a commute's jammed segments, are just those that the rules above
   name: every slow stretch between two jammed segments, and no other. A segment that's within its range
   is never blamed while something on its commute weighs 30 seconds, and a silent one never is.
@@ -221,8 +235,8 @@ worked out from what was read. Finding the right rows is only tested.
   range for their own time of day, if there is one.
 
 **The list that `/delays` returns**
-- An open commute is judged if at least half of its segments have current readings, and all the segments
-  that have one share five usable days. So one new sensor can leave it unjudged.
+- An open commute is judged if at least half of its segments were found to be measured, and those share
+  five usable snapshots, whatever became of its journeys. So one new sensor can leave it unjudged.
 - A commute that isn't judged, or is only usual where it's measured, is named once in `unjudged`, with
   its reason.
 - A commute that drives a closed segment is named as `closed`, and is given no time.
@@ -239,6 +253,8 @@ worked out from what was read. Finding the right rows is only tested.
   above, with those limits, and not every queue that a driver would call one.
 - The worst comes first, among the places and within each, and the older commute breaks a tie. A
   place has its leading commute's trend in that jam.
+- A place's incidents are those found for the present moment on its jam, and on the segments that directly
+  follow it on the commutes that it lists. That each comes once, in order of id, is only tested.
 
 **Roles**
 - Just feeders and the admin are let in as a feeder, and just producers and the admin as a producer.
@@ -250,7 +266,9 @@ commutes, readings, holidays, incidents and segments are found and passed to the
 write changes the right rows. Also only tested:
 - the span of time in which a range's incidents are looked for
 - that a segment of an unjudged commute is given every day and incident that it would have on its own
-- that changing a silent segment's readings changes nothing in `/now` or `/delays`
+- that changing a silent segment's readings, or any that were taken during a closure, changes nothing in
+  `/now` or `/delays`
+- that a segment is only silent for the reasons above, and that no earlier reading stands in
 - that each segment of a measured part, or of the snapshot 15 minutes ago, is held against its own past
   readings, and not another's on that commute
 - the clock times that `/journey` shows for the arrival and for each segment
@@ -265,13 +283,13 @@ write changes the right rows. Also only tested:
 
 **Checked at run time.** Each list checks that the database gave it no commute twice. The database
 refuses a reading outside 1 to 86,400 seconds, a route that repeats a segment, and an incident that
-doesn't end after it starts.
+doesn't end after it starts. A request whose name or description is blank gets 400.
 
-The list with its trends and closures, `/now` and `/normal` are compared with a plain model in 380 random
-cities, with bottlenecks, changing traffic, shared highways, silent sensors, closed roads, detours and
-heavy Fridays.
+The list with its trends, incidents and closures, `/now` and `/normal` are compared with a plain model in
+500 random cities, with bottlenecks, changing traffic, shared highways, silent sensors, sparse and late
+feeds, closed and reopened roads, detours and heavy Fridays. In 60 more, an ordinary day has to list nothing.
 test/largest.py runs 200 commutes of 50 segments, whose list takes 2 to 6 seconds with one reading a day.
 One every five minutes around that hour about doubles it, and so does a trend for every commute.
-A commute that's closed or judged in part costs about half as much as a whole one, and one with a new
-segment about the same. One whose days were lost to an incident costs up to half as much again.
+A commute that's closed or judged in part costs under half as much as a whole one, and one with too few days
+about two thirds.
 slow/closures.sh goes on to close all 10,000 segments. Run it by hand, after `stet build`.

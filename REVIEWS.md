@@ -1,5 +1,9 @@
 # Reviews
 
+Each describes the program as it was at its commit. Since then, both bugs below have been fixed, and so
+have the reopened road's reading, the crash at the head of a queue, and the unchecked holidays in the
+trend's range. The other findings stand, except that a 15-minute feed no longer costs a commute its history.
+
 ## 2027-01-08, at 637b76b
 
 One bug. Everything here was seen on the running server, with Postgres.

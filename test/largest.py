@@ -93,7 +93,7 @@ def run(pool):
     assert len(call("GET", "/commutes?limit=200")["items"]) == COMMUTES
 
     # Endless roadworks leave all but the first commute unjudged. That's the slowest way, since each
-    # one's whole history is read first. The rest of their segments stay in the jam.
+    # one's snapshots are read twice. The rest of their segments stay in the jam.
     dug_up = [route[-1] for route in routes[1:]]
     roadworks = {"description": "Roadworks", "starts_at": "2000-01-01T00:00:00Z"}
     judged, seconds_before = list_and_seconds()
