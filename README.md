@@ -132,7 +132,8 @@ Bodies are JSON, and times are RFC 3339 (in a query, write `+` as `%2B`).
   `easing` or `worsening` if that moved by 30 seconds and a twentieth, `steady` if not, and `unknown`
   if one of the commute's measured segments was silent then. That queue is every run on the commute,
   jammed now or then, that has one of the place's `jam_segment_ids`. Those all count as jammed now, but
-  what was jammed then is worked out from that commute alone. Segments that are silent now add no time,
+  what was jammed then is worked out from that commute alone, against the ranges for that time of day. If
+  that time has too few days, the present time's ranges stand in. Segments that are silent now add no time,
   and count as silent then too.
 
 ### Its limits
@@ -156,12 +157,17 @@ Travel times can't settle where every queue ends.
 
 A range is only as good as its readings.
 
-- The journeys' range can hide a delay while the rush builds. Past drivers met a jam that today's snapshot
+- A current time isn't a forecast, and the journeys' range can hide a delay while the rush builds.
+  Past drivers met a jam that today's snapshot
   doesn't have yet, so a crash just before the rush may be `usual`.
 - Slow journeys are the likeliest to run into a gap or an incident. So on a sparse feed, `/normal` may
   show the journeys of just the lightest days, or get 409 for a commute that's judged.
 - Past days may have no reading near the age of today's, as when a feeder changes its timetable. The
-  nearest is still used, so a daily jam that's clearing may be listed.
+  nearest is used however far off it is, so long as it was current. So a daily jam that's clearing may
+  be listed.
+- In a holiday's first 15 minutes, the trend looks back to the day before. If that time has too few days,
+  the holiday's own range stands in. That trend is the holiday's, and no working day's range is learned
+  from it.
 - A feed that reports less often than every 10 minutes leaves its segments silent for part of the time.
 
 Nothing speaks for a road that's dark.
@@ -182,6 +188,8 @@ And eight weeks have few Fridays.
 - With eight days at most, the top of a Friday's range is its worst day. So a Friday's delay that the
   whole working week would call unusual may not be listed. One bad Friday raises that top for eight weeks,
   unless a producer enters its incident.
+- Only the weekday says which part of the week a working day is in, so a Thursday before a holiday isn't
+  compared with Fridays.
 - A range that falls back mixes the two parts, so an ordinary Friday may be listed, and a Friday's rush
   may hide a Monday's delay. `/now` and `/delays` don't say when that has happened.
 
