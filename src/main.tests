@@ -1,90 +1,25 @@
 // These tests run the real server beside an empty database, on a simulated network and clock. The
 // clock starts on Monday 2027-03-01, just after 09:00 UTC.
 import json
-import keys { FakeKeys }
 import sql
 import tasks
 import time
 import server/access_test { Customer }
 import server/db { Schema }
 import server/request_search
-import server/scenarios {
-  Reply, TestClient, anonymous, as_user, kill, move_clock, set_peer, start, wait,
-}
+import server/scenarios { Reply, TestClient, anonymous, kill, move_clock, set_peer, start, wait }
 import server/test_db
 import ./model { City }
 import ./rules/reading { Reading, Seconds }
+import ./scenes/helpers {
+  add_commute, add_incident, add_segment, admin, close, closures, commute_body,
+  expect_figures_to_agree, first_trend, hire, ids_in, incident_body, last_week, learned_for, named,
+  named_incidents, normal_at, now_page, places, range_in, reading_of, saved_seconds, texts_in,
+  time_in, unjudged, upload, upload_as, utc, with_closed, with_server, with_server_at,
+  with_server_in, with_token,
+}
 
 with scenarios
-
-const admin_token: Str = "the admin's token for tests"
-
-// The test database accepts any client, so its password is empty.
-with Keys, KeyChecks =
-  FakeKeys.with_keys([("DATABASE_URL", "".bytes), ("ADMIN_TOKEN", admin_token.bytes)])
-
-fn with_server_in(time_zone: Str, inserts: [Sql] = [], scene: fn()) {
-  test_db.run(
-    main,
-    database.Migrations.steps,
-    settings: ["TIME_ZONE={time_zone}"],
-    inserts: inserts,
-    scene,
-  )
-}
-
-fn with_server(scene: fn()) { with_server_in("UTC", scene) }
-
-fn with_token(name: Str, token: Str) -> TestClient {
-  as_user(name).with_header("authorization", "Bearer {token}")
-}
-
-fn admin() -> TestClient { with_token("admin", admin_token) }
-
-fn hire(role: Role) -> TestClient {
-  body = json.object().put("name", role.name).put("role", role.name).finish()
-  id = admin().post("/accounts", body).int_at("id")
-  with_token(role.name, admin().post("/accounts/{id}/token", "").text_at("token"))
-}
-
-fn named(name: Str) -> Text { json.object().put("name", name).finish() }
-
-fn add_segment(name: Str) -> Int { admin().post("/segments", named(name)).int_at("id") }
-
-// Reads a time in UTC, such as "2027-03-01 09:00".
-fn utc(text: Str) -> Moment { time.parse("{text}:00Z") else panic("a test has a bad time") }
-
-fn reading_of(segment_id: Int, at: Str, seconds: Seconds) -> Reading {
-  Reading { segment_id, observed_at: utc(at), seconds }
-}
-
-fn upload_as(client: TestClient, batch: [Reading]) -> Reply {
-  client.post("/readings", json.object().put("readings", batch).finish())
-}
-
-fn upload(batch: [Reading]) { expect upload_as(admin(), batch).status() == 200 }
-
-fn commute_body(name: Str, route: [Int]) -> Text {
-  json.object().put("name", name).put("segment_ids", route).finish()
-}
-
-fn add_commute(name: Str, route: [Int]) -> Int {
-  admin().post("/commutes", commute_body(name, route)).int_at("id")
-}
-
-fn incident_body(segment_id: Int, starts_at: Str, ends_at: Str? = none) -> Text {
-  json.object()
-    .put("segment_id", segment_id)
-    .put("description", "Crash")
-    .put("starts_at", utc(starts_at))
-    .put("ends_at", ends_at.map(end => utc(end)))
-    .finish()
-}
-
-// `value` is JSON.
-fn with_closed(body: Str, value: Str = "true") -> Text {
-  body.replace(`"description"`, `"closed":` + value + `,"description"`)
-}
 
 // ## Accounts and segments
 
@@ -255,11 +190,6 @@ test "whitespace around a name or a description is kept" {
 }
 
 // ## Readings
-
-fn saved_seconds() -> List<Text> {
-  test_db.rows("select seconds from reading order by segment_id, observed_at")
-    .map(columns => columns[0] else "null")
-}
 
 test "a feeder uploads readings, and the last one for a moment is kept" {
   with_server(() => {
@@ -523,7 +453,7 @@ fn with_old_incident(scene: fn()) {
     select id, 'Crash', '2027-03-01T08:30:00Z' from added
     """
   old_steps = database.Migrations.steps[..8]
-  test_db.run(main, old_steps, settings: ["TIME_ZONE=UTC"], inserts: [saved], scene)
+  with_server_in("UTC", inserts: [saved], migrations: old_steps, scene)
 }
 
 test "an incident that an earlier version saved closes nothing until it's replaced" {
@@ -655,19 +585,9 @@ test "correcting an incident changes all of it, and leaves the others alone" {
 
 // ## The normal range
 
-const last_week: List<Text> = ["2027-02-22", "2027-02-23", "2027-02-24", "2027-02-25", "2027-02-26"]
-
 // Gives a segment the same reading at this time on each working day of last week.
 fn upload_last_week(segment_id: Int, at: Str, seconds: Seconds) {
   upload(last_week.map(date => reading_of(segment_id, "{date} {at}", seconds)))
-}
-
-fn normal_at(commute_id: Int, departure: Str) -> Reply {
-  admin().get("/commutes/{commute_id}/normal?departure={utc(departure)}")
-}
-
-fn range_in(reply: Reply, field: Str = "normal") -> List<Int> {
-  ["low", "typical", "high"].map(part => reply.int_at("{field}.{part}_seconds"))
 }
 
 test "each departure time has its own normal range, learned from five days or more" {
@@ -806,10 +726,6 @@ fn add_road(name: Str, usual: Seconds, now: Seconds) -> Int {
   for at in ["08:59", "09:08", "09:17"] { upload_last_week(id, at, usual) }
   upload([reading_of(id, "2027-03-01 08:59", now)])
   id
-}
-
-fn texts_in(reply: Reply, list: Str, field: Str) -> List<Text> {
-  List.filled_by(reply.int_at("{list}.size"), i => reply.text_at("{list}.{i}.{field}"))
 }
 
 test "the list ranks unusual delays, and leaves out the jam that happens every day" {
@@ -1064,28 +980,6 @@ fn add_long_and_short(between: [Str]) -> List<Int> {
   route
 }
 
-// Words each place as its commutes with their excesses, the segment responsible, and its jam.
-fn places() -> List<Text> {
-  names = texts_in(admin().get("/segments"), "items", "name")
-  list = json.parse(admin().get("/delays").body)
-  var lines = List<Text>()
-  for entry in list.at("delays").items() {
-    var delayed: List<Text> = [excess_of(entry.at("commute"))]
-    for other in entry.at("also_delayed").items() { delayed.push(excess_of(other)) }
-    var jam = List<Text>()
-    for id in entry.at("jam_segment_ids").items() { jam.push(names[id.int() - 1]) }
-    lines.push("{delayed.join(", ")} at {entry.at("segment").at("name").text()}: {jam.join(" ")}")
-  }
-
-  lines
-}
-
-fn excess_of(commute: json.Node) -> Text {
-  "{commute.at("name").text()} {commute.at("excess_seconds").int()}"
-}
-
-fn first_trend() -> Text { admin().get("/delays").text_at("delays.0.trend") }
-
 test "a queue through the usual bottleneck takes one place" {
   with_server(() => {
     _ = add_harbor_and_midtown()
@@ -1312,11 +1206,6 @@ fn add_through_west_and_east() -> (Int, Int, Int, Int) {
   (a, b, c, far)
 }
 
-fn unjudged() -> List<Text> {
-  list = json.parse(admin().get("/delays").body)
-  list.at("unjudged").items().map(each => "{each.at("name").text()} {each.at("reason").text()}")
-}
-
 test "a queue takes one place, though its middle is only on a commute with a silent or new end" {
   with_server(() => {
     (_, b, _, far) = add_through_west_and_east()
@@ -1450,8 +1339,6 @@ fn add_coast(now: [Seconds?]) -> (Int, Int, Int, Int) {
   _ = add_commute("Coast", route)
   (route[0], route[1], route[2], route[3])
 }
-
-fn add_incident(body: Str) -> Int { admin().post("/incidents", body).int_at("id") }
 
 test "a commute with a silent segment is listed by its measured part" {
   with_server(() => {
@@ -1630,24 +1517,6 @@ test "a measured part's range comes from snapshots, and not from journeys" {
 
 // ## Closed roads
 
-fn close(segment_id: Int, starts_at: Str = "2027-03-01 08:30", ends_at: Str? = none) {
-  _ = add_incident(with_closed(incident_body(segment_id, starts_at, ends_at)))
-}
-
-// Words each closure as its segments, its incidents' ids and its commutes.
-fn closures() -> List<Text> {
-  list = json.parse(admin().get("/delays").body)
-  list.at("closures").items().map(each => {
-    incident_ids = each.at("incidents").items().map(one => one.at("id").int())
-    "{names_in(each.at("segments"))} by {incident_ids} on {names_in(each.at("commutes"))}"
-  })
-}
-
-fn names_in(list: json.Node) -> Text {
-  names: List<Text> = list.items().map(each => "{each.at("name").text()}")
-  if names.is_empty() { "none" } else { names.join(" ") }
-}
-
 test "a commute that drives a closed segment has no time, whatever its sensors say" {
   with_server(() => {
     h = add_steady_road("H", 100)
@@ -1764,13 +1633,6 @@ test "while a daily jam clears, the typical time that's shown is the one that th
 const thursday: Str = "2026-10-15 08:00"
 const friday: Str = "2026-10-16 08:00"
 
-fn with_server_at(at: Str, time_zone: Str = "UTC", scene: fn()) {
-  with_server_in(time_zone, () => {
-    move_clock(utc(at) - Clock.now())
-    scene()
-  })
-}
-
 // Readings for every five minutes, from half an hour before `at` until half an hour after.
 fn readings_around(segment_id: Int, at: Moment, seconds: Seconds) -> List<Reading> {
   List.filled_by(13, step => Reading { segment_id, observed_at: at - 30m + step * 5m, seconds })
@@ -1799,13 +1661,6 @@ fn set_steady_at(at: Str, times: [(Int, Seconds)]) {
     now = reading_of(id, at, seconds)
     upload([now, Reading { ..now, observed_at: utc(at) - 15m }])
   }
-}
-
-// Words the first commute's /normal.
-fn learned_for(departure: Str) -> Text {
-  normal = normal_at(1, departure)
-  if normal.status() == 409 { return normal.text_at("code") }
-  "{normal.text_at("kind_of_day")}, {normal.int_at("days.size")} days: {range_in(normal)}"
 }
 
 test "Friday's rush doesn't hide a Thursday's delay" {
@@ -2252,10 +2107,6 @@ test "a closure's reading joins no jam on an unjudged commute, for as long as it
 
 // ## The head of a queue
 
-fn named_incidents() -> List<Int> {
-  ids_in(json.parse(admin().get("/delays").body).at("delays").item(0).at("incidents"))
-}
-
 test "a place names the crash just beyond its jam, whether that segment is flowing or silent" {
   with_server_at(one_past_eight, () => {
     (a, b) = (add_jammed_road("A", 900), add_jammed_road("B", 900))
@@ -2340,25 +2191,6 @@ fn upload_measurements(batch: [model.Measurement]) {
   }))
 }
 
-// A commute with silent segments only has its `seconds` and `normal` by other names.
-fn label_in(shown: json.Node, name: Str) -> Text {
-  is_whole = not shown.at("stale_segment_ids").has_value()
-  expect shown.at(name).has_value() == is_whole
-    and shown.at("measured_{name}").has_value() != is_whole
-  if is_whole { name } else { "measured_{name}" }
-}
-
-fn time_in(shown: json.Node) -> Text {
-  seconds = shown.at(label_in(shown, "seconds")).int()
-  if not shown.at("stale_segment_ids").has_value() { return "{seconds} s" }
-  "{seconds} s without {shown.at("stale_segment_ids").items().map(id => id.int())}"
-}
-
-fn normal_in(shown: json.Node) -> List<Int> {
-  label = label_in(shown, "normal")
-  ["low", "typical", "high"].map(part => shown.at(label).at("{part}_seconds").int())
-}
-
 // Words the reply as the model does.
 fn lines_of(list: json.Doc) -> List<Text> {
   var lines = List<Text>()
@@ -2381,20 +2213,6 @@ fn lines_of(list: json.Doc) -> List<Text> {
   lines
 }
 
-fn now_page(commute_id: Int) -> Text {
-  now = admin().get("/commutes/{commute_id}/now")
-  status = now.text_at("status")
-  if status == "stale" or status == "closed" {
-    expect json.parse(now.body).root().entries().count() == 3  // `at`, `status` and the ids
-    return "{status} at {json.decode<List<Int>>(now.json_at("{status}_segment_ids"))}"
-  }
-
-  page = json.parse(now.body)
-  taken = "{status}: {time_in(page.root())}"
-  if status == "too_little_history" { return taken }
-  "{taken}, {now.int_at("delay_seconds")} s late, normally {normal_in(page.root())}"
-}
-
 fn normal_page(commute_id: Int) -> Text {
   normal = normal_at(commute_id, "{time.date(Clock.now())} 09:00")
   if normal.status() == 409 { return normal.text_at("code") }
@@ -2402,17 +2220,6 @@ fn normal_page(commute_id: Int) -> Text {
   kind = normal.text_at("kind_of_day")
   "{kind}: {range_in(normal)} and {range_in(normal, "normal_snapshot")} from {driven}"
 }
-
-// A listed commute's figures add up, and its time and range are those on its own page.
-fn expect_figures_to_agree(shown: json.Node) {
-  (seconds, usual) = (shown.at(label_in(shown, "seconds")).int(), normal_in(shown))
-  expect seconds - usual[1] == shown.at("delay_seconds").int()
-  expect seconds - usual[2] == shown.at("excess_seconds").int()
-  page = json.parse(admin().get("/commutes/{shown.at("id").int()}/now").body)
-  expect normal_in(page.root()) == usual and time_in(page.root()) == time_in(shown)
-}
-
-fn ids_in(list: json.Node) -> List<Int> { list.items().map(each => each.at("id").int()) }
 
 fn expect_replies_for(city: City) {
   list = json.parse(admin().get("/delays").body)

@@ -1,0 +1,219 @@
+// What the scenes share. Each runs the real server beside an empty database, on a simulated network
+// and clock.
+import json
+import sql
+import time
+import server/db { Schema }
+import server/scenarios { Reply, TestClient, as_user, move_clock }
+import server/test_db
+import ../access { Role }
+import ../database
+import ../main
+import ../rules/reading { Reading, Seconds }
+
+const admin_token: Str = "the admin's token for tests"
+
+// ## The server and its clock
+
+pub fn with_server_in(
+  time_zone: Str,
+  inserts: [Sql] = [],
+  migrations: [db.Step] = database.Migrations.steps,
+  scene: fn(),
+) {
+  test_db.run(
+    main.main,
+    migrations,
+    settings: ["TIME_ZONE={time_zone}", "ADMIN_TOKEN={admin_token}"],
+    inserts: inserts,
+    scene,
+  )
+}
+
+// Its clock starts on Monday 2027-03-01, just after 09:00 UTC.
+pub fn with_server(scene: fn()) { with_server_in("UTC", scene) }
+
+pub fn with_server_at(at: Str, time_zone: Str = "UTC", scene: fn()) {
+  with_server_in(time_zone, () => {
+    move_clock(utc(at) - Clock.now())
+    scene()
+  })
+}
+
+// Reads a time in UTC, such as "2027-03-01 09:00".
+pub fn utc(text: Str) -> Moment { time.parse("{text}:00Z") else panic("a test has a bad time") }
+
+pub const last_week: List<Text> = [
+  "2027-02-22", "2027-02-23", "2027-02-24", "2027-02-25", "2027-02-26",
+]
+
+// ## Requests
+
+pub fn with_token(name: Str, token: Str) -> TestClient {
+  as_user(name).with_header("authorization", "Bearer {token}")
+}
+
+pub fn admin() -> TestClient { with_token("admin", admin_token) }
+
+pub fn hire(role: Role) -> TestClient {
+  body = json.object().put("name", role.name).put("role", role.name).finish()
+  id = admin().post("/accounts", body).int_at("id")
+  with_token(role.name, admin().post("/accounts/{id}/token", "").text_at("token"))
+}
+
+pub fn named(name: Str) -> Text { json.object().put("name", name).finish() }
+
+pub fn add_segment(name: Str) -> Int { admin().post("/segments", named(name)).int_at("id") }
+
+pub fn reading_of(segment_id: Int, at: Str, seconds: Seconds) -> Reading {
+  Reading { segment_id, observed_at: utc(at), seconds }
+}
+
+pub fn upload_as(client: TestClient, batch: [Reading]) -> Reply {
+  client.post("/readings", json.object().put("readings", batch).finish())
+}
+
+pub fn upload(batch: [Reading]) { expect upload_as(admin(), batch).status() == 200 }
+
+pub fn commute_body(name: Str, route: [Int]) -> Text {
+  json.object().put("name", name).put("segment_ids", route).finish()
+}
+
+pub fn add_commute(name: Str, route: [Int]) -> Int {
+  admin().post("/commutes", commute_body(name, route)).int_at("id")
+}
+
+pub fn incident_body(segment_id: Int, starts_at: Str, ends_at: Str? = none) -> Text {
+  json.object()
+    .put("segment_id", segment_id)
+    .put("description", "Crash")
+    .put("starts_at", utc(starts_at))
+    .put("ends_at", ends_at.map(end => utc(end)))
+    .finish()
+}
+
+// `value` is JSON.
+pub fn with_closed(body: Str, value: Str = "true") -> Text {
+  body.replace(`"description"`, `"closed":` + value + `,"description"`)
+}
+
+pub fn add_incident(body: Str) -> Int { admin().post("/incidents", body).int_at("id") }
+
+pub fn close(segment_id: Int, starts_at: Str = "2027-03-01 08:30", ends_at: Str? = none) {
+  _ = add_incident(with_closed(incident_body(segment_id, starts_at, ends_at)))
+}
+
+// ## Replies
+
+pub fn texts_in(reply: Reply, list: Str, field: Str) -> List<Text> {
+  List.filled_by(reply.int_at("{list}.size"), i => reply.text_at("{list}.{i}.{field}"))
+}
+
+pub fn ids_in(list: json.Node) -> List<Int> { list.items().map(each => each.at("id").int()) }
+
+pub fn saved_seconds() -> List<Text> {
+  test_db.rows("select seconds from reading order by segment_id, observed_at")
+    .map(columns => columns[0] else "null")
+}
+
+// Words each place as its commutes with their excesses, the segment responsible, and its jam.
+pub fn places() -> List<Text> {
+  names = texts_in(admin().get("/segments"), "items", "name")
+  list = json.parse(admin().get("/delays").body)
+  var lines = List<Text>()
+  for entry in list.at("delays").items() {
+    var delayed: List<Text> = [excess_of(entry.at("commute"))]
+    for other in entry.at("also_delayed").items() { delayed.push(excess_of(other)) }
+    var jam = List<Text>()
+    for id in entry.at("jam_segment_ids").items() { jam.push(names[id.int() - 1]) }
+    lines.push("{delayed.join(", ")} at {entry.at("segment").at("name").text()}: {jam.join(" ")}")
+  }
+
+  lines
+}
+
+fn excess_of(commute: json.Node) -> Text {
+  "{commute.at("name").text()} {commute.at("excess_seconds").int()}"
+}
+
+pub fn first_trend() -> Text { admin().get("/delays").text_at("delays.0.trend") }
+
+pub fn named_incidents() -> List<Int> {
+  ids_in(json.parse(admin().get("/delays").body).at("delays").item(0).at("incidents"))
+}
+
+pub fn unjudged() -> List<Text> {
+  list = json.parse(admin().get("/delays").body)
+  list.at("unjudged").items().map(each => "{each.at("name").text()} {each.at("reason").text()}")
+}
+
+// Words each closure as its segments, its incidents' ids and its commutes.
+pub fn closures() -> List<Text> {
+  list = json.parse(admin().get("/delays").body)
+  list.at("closures").items().map(each => {
+    incident_ids = each.at("incidents").items().map(one => one.at("id").int())
+    "{names_in(each.at("segments"))} by {incident_ids} on {names_in(each.at("commutes"))}"
+  })
+}
+
+fn names_in(list: json.Node) -> Text {
+  names: List<Text> = list.items().map(each => "{each.at("name").text()}")
+  if names.is_empty() { "none" } else { names.join(" ") }
+}
+
+pub fn now_page(commute_id: Int) -> Text {
+  now = admin().get("/commutes/{commute_id}/now")
+  status = now.text_at("status")
+  if status == "stale" or status == "closed" {
+    expect json.parse(now.body).root().entries().count() == 3  // `at`, `status` and the ids
+    return "{status} at {json.decode<List<Int>>(now.json_at("{status}_segment_ids"))}"
+  }
+
+  page = json.parse(now.body)
+  taken = "{status}: {time_in(page.root())}"
+  if status == "too_little_history" { return taken }
+  "{taken}, {now.int_at("delay_seconds")} s late, normally {normal_in(page.root())}"
+}
+
+// A commute with silent segments only has its `seconds` and `normal` by other names.
+fn label_in(shown: json.Node, name: Str) -> Text {
+  is_whole = not shown.at("stale_segment_ids").has_value()
+  expect shown.at(name).has_value() == is_whole
+    and shown.at("measured_{name}").has_value() != is_whole
+  if is_whole { name } else { "measured_{name}" }
+}
+
+pub fn time_in(shown: json.Node) -> Text {
+  seconds = shown.at(label_in(shown, "seconds")).int()
+  if not shown.at("stale_segment_ids").has_value() { return "{seconds} s" }
+  "{seconds} s without {shown.at("stale_segment_ids").items().map(id => id.int())}"
+}
+
+pub fn normal_in(shown: json.Node) -> List<Int> {
+  label = label_in(shown, "normal")
+  ["low", "typical", "high"].map(part => shown.at(label).at("{part}_seconds").int())
+}
+
+// A listed commute's figures add up, and its time and range are those on its own page.
+pub fn expect_figures_to_agree(shown: json.Node) {
+  (seconds, usual) = (shown.at(label_in(shown, "seconds")).int(), normal_in(shown))
+  expect seconds - usual[1] == shown.at("delay_seconds").int()
+  expect seconds - usual[2] == shown.at("excess_seconds").int()
+  page = json.parse(admin().get("/commutes/{shown.at("id").int()}/now").body)
+  expect normal_in(page.root()) == usual and time_in(page.root()) == time_in(shown)
+}
+
+pub fn normal_at(commute_id: Int, departure: Str) -> Reply {
+  admin().get("/commutes/{commute_id}/normal?departure={utc(departure)}")
+}
+
+pub fn range_in(reply: Reply, field: Str = "normal") -> List<Int> {
+  ["low", "typical", "high"].map(part => reply.int_at("{field}.{part}_seconds"))
+}
+
+// Words the first commute's /normal.
+pub fn learned_for(departure: Str) -> Text {
+  normal = normal_at(1, departure)
+  if normal.status() == 409 { return normal.text_at("code") }
+  "{normal.text_at("kind_of_day")}, {normal.int_at("days.size")} days: {range_in(normal)}"
+}
