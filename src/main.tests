@@ -12,11 +12,11 @@ import server/test_db
 import ./model { City }
 import ./rules/reading { Reading, Seconds }
 import ./scenes/helpers {
-  add_commute, add_incident, add_segment, admin, close, closures, commute_body,
+  add_commute, add_holiday, add_incident, add_segment, admin, close, closures, commute_body,
   expect_figures_to_agree, first_trend, hire, ids_in, incident_body, last_week, learned_for, named,
-  named_incidents, normal_at, now_page, places, range_in, reading_of, saved_seconds, texts_in,
-  time_in, unjudged, upload, upload_as, utc, with_closed, with_server, with_server_at,
-  with_server_in, with_token,
+  named_incidents, normal_at, now_page, places, range_in, reading_of, reroute, saved_seconds,
+  texts_in, time_in, unjudged, upload, upload_as, utc, with_server, with_server_at, with_server_in,
+  with_token,
 }
 
 with scenarios
@@ -95,9 +95,9 @@ test "no write is saved once its token has ended" {
   with_server(() => {
     bridge = add_segment("Bridge")
     _ = add_commute("Inbound", [bridge])
-    crash = incident_body(bridge, "2027-03-01 08:00")
-    expect admin().post("/incidents", crash).status() == 201
-    expect admin().put("/holidays/2027-12-25", named("Christmas")).status() == 204
+    _ = add_incident(bridge, "2027-03-01 08:00")
+    add_holiday("2027-12-25")
+    changed = incident_body(bridge, "2027-03-01 08:00", description: "Changed")
     batch = json.object().put("readings", [reading_of(bridge, "2027-03-01 08:00", 60)]).finish()
 
     for role in [Role.feeder, Role.producer, Role.admin] { _ = hire(role) }
@@ -110,8 +110,8 @@ test "no write is saved once its token has ended" {
       (producer, "DELETE", "/commutes/1", `{ }`),
       (producer, "PUT", "/holidays/2027-12-25", named("Changed")),
       (producer, "DELETE", "/holidays/2027-12-25", `{ }`),
-      (producer, "POST", "/incidents", crash),
-      (producer, "PUT", "/incidents/1", crash.replace("Crash", "Changed")),
+      (producer, "POST", "/incidents", changed),
+      (producer, "PUT", "/incidents/1", changed),
       (producer, "DELETE", "/incidents/1", `{ }`),
       (deputy, "POST", "/accounts", `{"name":"Spare","role":"admin"}`),
       (deputy, "POST", "/accounts/{feeder}/token", `{ }`),
@@ -139,7 +139,7 @@ test "a producer adds segments, each with its own name" {
 
 // Sends this as each kind of name or description, where commute 1 and incident 1 are on segment 1.
 fn statuses_for_text(text: Str) -> List<Int> {
-  incident = incident_body(1, "2027-03-01 08:00").replace(`"Crash"`, json.quote(text))
+  incident = incident_body(1, "2027-03-01 08:00", description: text)
   [
     admin().post("/segments", named(text)),
     admin().post("/accounts", json.object().put("name", text).put("role", "reporter").finish()),
@@ -191,6 +191,12 @@ test "whitespace around a name or a description is kept" {
 
 // ## Readings
 
+// One reading of the first segment. Both fields are JSON, which needn't be valid for them.
+fn raw_batch(observed_at: Str, seconds: Str) -> Text {
+  only = json.object().put("segment_id", 1).raw("observed_at", observed_at).raw("seconds", seconds)
+  json.object().raw_list("readings", [only.finish()]).finish()
+}
+
 test "a feeder uploads readings, and the last one for a moment is kept" {
   with_server(() => {
     (feeder, bridge) = (hire(:feeder), add_segment("Bridge"))
@@ -219,8 +225,8 @@ test "one bad reading refuses its whole batch, and is named" {
     expect lost.status() == 400 and lost.text_at("field") == "readings[1].segment_id"
 
     for seconds in ["0", "-5", "86401", "1.5"] {
-      body = json.object().put("readings", [good]).finish().replace("60", seconds)
-      expect admin().post("/readings", body).status() == 400
+      expect admin().post("/readings", raw_batch(json.encode(good.observed_at), seconds)).status()
+        == 400
     }
 
     expect saved_seconds().is_empty()
@@ -410,6 +416,16 @@ test "a holiday may be at either end of the calendar" {
 
 // ## Incidents
 
+// An incident on the first segment, with any JSON in one field. The first value for a name wins.
+fn raw_incident(field: Str, value: Str) -> Text {
+  json.object()
+    .raw(field, value)
+    .put("segment_id", 1)
+    .put("description", "Crash")
+    .put("starts_at", utc("2027-03-01 08:00"))
+    .finish()
+}
+
 test "a producer opens, ends and removes an incident" {
   with_server(() => {
     (producer, bridge) = (hire(:producer), add_segment("Bridge"))
@@ -428,18 +444,18 @@ test "a producer opens, ends and removes an incident" {
 test "an incident's `closed` is true or false, and false if it's left out" {
   with_server(() => {
     crash = incident_body(add_segment("Bridge"), "2027-03-01 08:00")
-    for body in [crash, with_closed(crash, "false"), with_closed(crash, "true")] {
+    for body in [crash, raw_incident("closed", "false"), raw_incident("closed", "true")] {
       expect admin().post("/incidents", body).status() == 201
     }
 
     for value in [`"yes"`, `"true"`, "1", "null"] {
-      expect admin().post("/incidents", with_closed(crash, value)).status() == 400
-      expect admin().put("/incidents/1", with_closed(crash, value)).status() == 400
+      expect admin().post("/incidents", raw_incident("closed", value)).status() == 400
+      expect admin().put("/incidents/1", raw_incident("closed", value)).status() == 400
     }
 
     expect texts_in(admin().get("/incidents"), "items", "closed") == ["true", "false", "false"]
 
-    expect admin().put("/incidents/1", with_closed(crash)).status() == 204
+    expect admin().put("/incidents/1", raw_incident("closed", "true")).status() == 204
     expect admin().put("/incidents/3", crash).status() == 204
     expect texts_in(admin().get("/incidents"), "items", "closed") == ["false", "false", "true"]
   })
@@ -462,7 +478,7 @@ test "an incident that an earlier version saved closes nothing until it's replac
     id = add_commute("Inbound", [1])
     expect now_page(id) == "stale at [1]"
 
-    shut = with_closed(incident_body(1, "2027-03-01 08:30"))
+    shut = incident_body(1, "2027-03-01 08:30", closed: true)
     expect admin().put("/incidents/1", shut).status() == 204
     expect now_page(id) == "closed at [1]"
   })
@@ -482,7 +498,7 @@ test "an incident is on a real segment, and ends after it starts" {
 test "an incident is on from the moment that it starts, and over at the moment that it ends" {
   with_server(() => {
     bridge = add_segment("Bridge")
-    crash = with_closed(incident_body(bridge, "2027-03-01 08:00", "2027-03-01 08:30"))
+    crash = incident_body(bridge, "2027-03-01 08:00", "2027-03-01 08:30", closed: true)
     expect admin().post("/incidents", crash).status() == 201
 
     (began, ended) = (utc("2027-03-01 08:00"), utc("2027-03-01 08:30"))
@@ -497,30 +513,29 @@ test "an incident is on from the moment that it starts, and over at the moment t
 
 test "an incident can't end after the year 9999 in UTC" {
   with_server(() => {
-    roadworks = incident_body(add_segment("Bridge"), "2027-03-01 08:00", "2027-03-01 09:00")
-      .replace("2027-03-01T09:00:00.000Z", "9999-12-31T23:59:59-05:00")
+    _ = add_segment("Bridge")
+    roadworks = raw_incident("ends_at", `"9999-12-31T23:59:59-05:00"`)
     expect admin().post("/incidents", roadworks).status() == 400
   })
 }
 
 test "a time is saved just if a reply could give it in RFC 3339" {
   with_server(() => {
-    crash = incident_body(add_segment("Bridge"), "2027-03-01 08:00")
-    expect admin().post("/incidents", crash).status() == 201
+    _ = add_incident(add_segment("Bridge"), "2027-03-01 08:00")
     for edge in ["0000-01-01T00:00:00", "9999-12-31T23:59:59.999999"] {
       for offset in ["Z", "+00:01", "-00:01"] {
         sent = json.quote("{edge}{offset}")
         at = json.decode<Moment>(sent)
         fits = time.parse(json.decode<Text>(json.encode(at))) == at
-        starting = `{"segment_id":1,"description":"Crash","starts_at":` + sent + "}"
+        starting = raw_incident("starts_at", sent)
         expect admin().post("/incidents", starting).status() == if fits { 201 } else { 400 }
         expect admin().put("/incidents/1", starting).status() == if fits { 204 } else { 400 }
 
         if at > Clock.now() {
-          ending = starting.replace(sent, `"2027-03-01T08:00:00Z","ends_at":` + sent)
+          ending = raw_incident("ends_at", sent)
           expect admin().post("/incidents", ending).status() == if fits { 201 } else { 400 }
         } else {
-          batch = `{"readings":[{"segment_id":1,"seconds":60,"observed_at":` + sent + "}]}"
+          batch = raw_batch(sent, "60")
           expect admin().post("/readings", batch).status() == if fits { 200 } else { 400 }
         }
       }
@@ -549,9 +564,7 @@ test "changing or removing a commute leaves the others alone" {
 test "removing a holiday leaves the others alone" {
   with_server(() => {
     dates = ["2027-12-24", "2027-12-25", "2027-12-26"]
-    for date in dates {
-      expect admin().put("/holidays/{date}", named("Feast")).status() == 204
-    }
+    for date in dates { add_holiday(date) }
 
     expect admin().delete("/holidays/2027-12-25").status() == 204
     expect texts_in(admin().get("/holidays"), "items", "date") == ["2027-12-24", "2027-12-26"]
@@ -572,7 +585,7 @@ test "correcting an incident changes all of it, and leaves the others alone" {
     expect admin().put("/incidents/2", nowhere).text_at("code") == "unknown_segment"
     expect admin().get("/incidents").body == before.body
 
-    flood = incident_body(tunnel, "2027-03-01 07:00").replace("Crash", "Flood")
+    flood = incident_body(tunnel, "2027-03-01 07:00", description: "Flood")
     expect admin().put("/incidents/2", flood).status() == 204
     changed = `{"id":2,"segment_id":2,"description":"Flood",`
       + `"starts_at":"2027-03-01T07:00:00.000Z","closed":false}`
@@ -620,7 +633,7 @@ test "a holiday leaves the working days' range, even if it's declared afterward"
     upload([reading_of(bridge, "2027-02-15 08:00", 100)])
     expect range_in(normal_at(id, "2027-03-01 08:00")) == [100, 600, 600]
 
-    expect admin().put("/holidays/2027-02-15", named("Presidents' Day")).status() == 204
+    add_holiday("2027-02-15")
     expect range_in(normal_at(id, "2027-03-01 08:00")) == [600, 600, 600]
   })
 }
@@ -641,7 +654,7 @@ test "a holiday doesn't reach the working days across local midnight" {
     expect normal_at(id, after_midnight).contains("2027-02-18T06:02")
 
     // Tuesday's last journey ran into the holiday, and Thursday's first used its last reading.
-    expect admin().put("/holidays/2027-02-17", named("Founders' Day")).status() == 204
+    add_holiday("2027-02-17")
     expect normal_at(id, before_midnight).int_at("days.size") == 5
     expect not normal_at(id, before_midnight).contains("2027-02-17T")
     expect normal_at(id, after_midnight).int_at("days.size") == 6
@@ -656,18 +669,12 @@ test "a journey that met a known incident is left out of the range" {
     upload_last_week(bridge, "08:00", 600)
     upload([reading_of(bridge, "2027-02-19 08:00", 1800)])
 
-    for missed in [
-      incident_body(elsewhere, "2027-02-19 07:00"),
-      incident_body(bridge, "2027-02-19 07:00", "2027-02-19 08:00"),
-      incident_body(bridge, "2027-02-19 08:31", "2027-02-19 09:00"),
-    ] {
-      expect admin().post("/incidents", missed).status() == 201
-    }
-
+    _ = add_incident(elsewhere, "2027-02-19 07:00")
+    _ = add_incident(bridge, "2027-02-19 07:00", "2027-02-19 08:00")
+    _ = add_incident(bridge, "2027-02-19 08:31", "2027-02-19 09:00")
     expect range_in(normal_at(id, "2027-03-01 08:00")) == [600, 600, 1800]
 
-    met = incident_body(bridge, "2027-02-19 08:20", "2027-02-19 09:00")
-    expect admin().post("/incidents", met).status() == 201
+    _ = add_incident(bridge, "2027-02-19 08:20", "2027-02-19 09:00")
     expect range_in(normal_at(id, "2027-03-01 08:00")) == [600, 600, 600]
   })
 }
@@ -680,8 +687,7 @@ test "an incident that ended before the oldest departure still counts if its rea
     upload([reading_of(bridge, "2027-01-04 07:50", 1800)])
     expect range_in(normal_at(id, "2027-03-01 08:00")) == [600, 600, 1800]
 
-    met = incident_body(bridge, "2027-01-04 07:00", "2027-01-04 07:51")
-    expect admin().post("/incidents", met).status() == 201
+    _ = add_incident(bridge, "2027-01-04 07:00", "2027-01-04 07:51")
     expect range_in(normal_at(id, "2027-03-01 08:00")) == [600, 600, 600]
   })
 }
@@ -784,7 +790,7 @@ test "an incident with no end leaves its commutes unjudged, however long ago it 
   with_server(() => {
     bridge = add_road("Bridge", 300, 900)
     _ = add_commute("Harbor", [bridge])
-    id = admin().post("/incidents", incident_body(bridge, "2026-01-01 08:00")).int_at("id")
+    id = add_incident(bridge, "2026-01-01 08:00")
     list = admin().get("/delays")
     expect list.json_at("delays") == "[]"
     expect texts_in(list, "unjudged", "reason") == ["too_little_history"]
@@ -802,7 +808,7 @@ test "weeks of quiet holidays don't put the daily jam on the list" {
     for days_ago in 8..=56 {
       observed_at = utc("2027-03-01 08:59") - days_ago * 24h
       upload([Reading { segment_id: daily, observed_at, seconds: 100 }])
-      expect admin().put("/holidays/{time.date(observed_at)}", named("Closed")).status() == 204
+      add_holiday("{time.date(observed_at)}")
     }
 
     list = admin().get("/delays")
@@ -886,15 +892,10 @@ test "a delay names the incidents that are on its jam now, or just beyond it" {
   with_server(() => {
     (bridge, clear) = (add_road("Bridge", 300, 900), add_road("Main Street", 100, 100))
     _ = add_commute("Harbor", [bridge, clear])
-    for body in [
-      incident_body(bridge, "2027-03-01 08:00", "2027-03-01 08:30"),
-      incident_body(bridge, "2027-03-01 08:40"),
-      incident_body(bridge, "2027-03-01 10:00"),
-      incident_body(clear, "2027-03-01 08:40"),
-    ] {
-      expect admin().post("/incidents", body).status() == 201
-    }
-
+    _ = add_incident(bridge, "2027-03-01 08:00", "2027-03-01 08:30")
+    _ = add_incident(bridge, "2027-03-01 08:40")
+    _ = add_incident(bridge, "2027-03-01 10:00")
+    _ = add_incident(clear, "2027-03-01 08:40")
     expect texts_in(admin().get("/delays"), "delays.0.incidents", "starts_at")
       == ["2027-03-01T08:40:00.000Z", "2027-03-01T08:40:00.000Z"]
     expect named_incidents() == [2, 4]
@@ -1003,7 +1004,7 @@ test "the trend and the incidents reach across the bottleneck" {
   with_server(() => {
     (_, bridge, plaza) = add_harbor_and_midtown()
     set_earlier(plaza, 900)
-    expect admin().post("/incidents", incident_body(bridge, "2027-03-01 08:30")).status() == 201
+    _ = add_incident(bridge, "2027-03-01 08:30")
 
     list = admin().get("/delays")
     expect texts_in(list, "delays", "trend") == ["easing"]
@@ -1213,7 +1214,7 @@ test "a queue takes one place, though its middle is only on a commute with a sil
     is_silent = each(true, false)
     if is_silent { add_history(far, 100, 100) } else { set_steady(far, 100) }
 
-    expect admin().post("/incidents", incident_body(b, "2027-03-01 08:30")).status() == 201
+    _ = add_incident(b, "2027-03-01 08:30")
     if is_silent {
       expect places() == ["Through 1800, West 600, East 600 at A: A B C"] and unjudged().is_empty()
     } else {
@@ -1231,7 +1232,7 @@ test "an unjudged commute's slow stretch joins a queue, but its jam alone takes 
   with_server(() => {
     (a, b, c, far) = add_through_west_and_east()
     mostly_silent = [a, b, c, far] + ["X", "Y", "Z"].map(name => add_segment(name))
-    expect admin().put("/commutes/1", commute_body("Through", mostly_silent)).status() == 204
+    reroute(1, mostly_silent)
     cases: List<(Seconds, Seconds, List<Text>)> = [
       (700, 110, ["West 600, East 600 at A: A B C"]),
       (700, 109, ["West 600 at A: A", "East 600 at C: C"]),
@@ -1261,11 +1262,10 @@ test "on a commute that can't be judged, a queue crosses three silent segments, 
     (a, _, c, _) = add_through_west_and_east()
     dark = ["W", "X", "Y", "Z"].map(name => add_segment(name))
     apart: List<Text> = ["West 600 at A: A", "East 600 at C: C"]
-    expect admin().put("/commutes/1", commute_body("Through", [a] + dark + [c])).status() == 204
+    reroute(1, [a] + dark + [c])
     expect places() == apart and unjudged() == ["Through stale"]
 
-    shorter = commute_body("Through", [a] + dark[..3] + [c])
-    expect admin().put("/commutes/1", shorter).status() == 204
+    reroute(1, [a] + dark[..3] + [c])
     expect places() == ["West 600, East 600 at A: A C W X Y"] and unjudged() == ["Through stale"]
 
     set_now(dark[1], 700)
@@ -1286,7 +1286,7 @@ test "wherever a sensor falls silent outside a queue, the queue keeps its one pl
     for at in [0, 3, 4] {
       var route: List<Int> = [a, b, c, far]
       route.insert(at, silent)
-      expect admin().put("/commutes/1", commute_body("Through", route)).status() == 204
+      reroute(1, route)
       expect places() == ["Through {1100 + middle}, West 600, East 600 at A: A B C"]
     }
   })
@@ -1303,13 +1303,9 @@ test "commutes that can't be judged don't make a list much slower" {
     (silent, new_road, closed) =
       (add_segment("Silent"), add_segment("New"), add_road("Shut", 10, 10))
     set_now(new_road, 10)
-    expect admin().post("/incidents", incident_body(closed, "2026-01-01 08:00")).status() == 201
+    _ = add_incident(closed, "2026-01-01 08:00")
     for last in [silent, new_road, closed] {
-      for number, id in ids {
-        body = commute_body("Commute {number}", roads[1..] + [last])
-        expect admin().put("/commutes/{id}", body).status() == 204
-      }
-
+      for id in ids { reroute(id, roads[1..] + [last]) }
       expect unjudged().size == ids.size
       expect time_of(() => admin().get("/delays")) < judged + judged / 4
     }
@@ -1394,7 +1390,7 @@ test "a commute is stale if under half is measured, or that part has under five 
 
     new_road = add_segment("New")
     for id in [new_road, c] { set_steady(id, 100) }
-    expect admin().put("/commutes/1", commute_body("Coast", [new_road, b, c, d])).status() == 204
+    reroute(1, [new_road, b, c, d])
     for date in last_week {
       expect places().is_empty() and unjudged() == ["Coast stale"] and now_page(1) == "stale at [4]"
       expect not admin().get("/commutes/1/now").contains("seconds")
@@ -1410,7 +1406,7 @@ test "a silent segment is in the jam around it, with its incident, but not in on
     (a, x, c) = (add_steady_road("A", 700), add_silent_road("X"), add_steady_road("C", 600))
     _ = add_commute("Long", [a, x, c])
     _ = add_commute("Short", [x, c, add_steady_road("D", 100)])
-    _ = add_incident(incident_body(x, "2027-03-01 08:30"))
+    _ = add_incident(x, "2027-03-01 08:30")
     expect places() == ["Long 1100, Short 500 at A: A X C"]
     list = admin().get("/delays")
     expect texts_in(list, "delays.0.incidents", "closed") == ["false"]
@@ -1430,8 +1426,7 @@ test "a silent segment counts toward the length of its slow stretch" {
     _ = add_commute("East", [c])
     expect places() == ["Long 1120, East 500 at A: A P X Q C"]
 
-    longer = commute_body("Long", [a, p, x, add_silent_road("Y"), q, c])
-    expect admin().put("/commutes/1", longer).status() == 204
+    reroute(1, [a, p, x, add_silent_road("Y"), q, c])
     expect places() == ["Long 1120 at A: A", "East 500 at C: C"]
   })
 }
@@ -1471,15 +1466,13 @@ test "a measured part's days are lost to holidays and its own incidents, and no 
     upload(fortnight.map(date => reading_of(b, "{date} 08:59", 1900)))
     expect unjudged() == ["Coast usual_where_measured"]
 
-    _ = add_incident(incident_body(d, "2027-02-15 00:00", "2027-02-27 00:00"))
+    _ = add_incident(d, "2027-02-15 00:00", "2027-02-27 00:00")
     expect unjudged() == ["Coast usual_where_measured"]
 
     if each("holidays", "incident") == "holidays" {
-      for date in fortnight {
-        expect admin().put("/holidays/{date}", named("Fair")).status() == 204
-      }
+      for date in fortnight { add_holiday(date) }
     } else {
-      _ = add_incident(incident_body(b, "2027-02-15 00:00", "2027-02-27 00:00"))
+      _ = add_incident(b, "2027-02-15 00:00", "2027-02-27 00:00")
     }
 
     expect places() == ["Coast 1800 at B: B"]
@@ -1496,7 +1489,7 @@ test "an incident that ended before a part's oldest snapshot still counts if its
     upload([reading_of(bridge, "2027-01-04 08:51", 1800)])
     expect unjudged() == ["Harbor usual_where_measured"]
 
-    _ = add_incident(incident_body(bridge, "2027-01-04 08:00", "2027-01-04 08:52"))
+    _ = add_incident(bridge, "2027-01-04 08:00", "2027-01-04 08:52")
     expect places() == ["Harbor 1200 at Bridge: Bridge"]
   })
 }
@@ -1525,7 +1518,7 @@ test "a commute that drives a closed segment has no time, whatever its sensors s
     (a, b, c, d) = add_coast([700, b_now, 100, d_now])
     _ = add_commute("Inner", [c, d])
     _ = add_commute("West", [add_steady_road("W", 100), a])
-    for id in [h, c, b] { close(id) }
+    for id in [h, c, b] { close(id, "2027-03-01 08:30") }
 
     expect unjudged() == ["Hill closed", "Coast closed", "Inner closed"]
     expect now_page(2) == "closed at {[b, c]}"
@@ -1537,7 +1530,7 @@ test "a commute that drives a closed segment has no time, whatever its sensors s
         + `"incidents":[{"id":1,"segment_id":1,"description":"Crash",`
         + `"starts_at":"2027-03-01T08:30:00.000Z","closed":true}],"commutes":[{"id":1,"name":"Hill"}]}`
 
-    close(add_segment("Lane"))
+    close(add_segment("Lane"), "2027-03-01 08:30")
     expect closures() == driven + ["Lane by [4] on none"]
   })
 }
@@ -1548,10 +1541,10 @@ test "a closure runs across commutes, and names just the incidents that close it
     (d, e, open) = (add_segment("D"), add_segment("E"), add_segment("Open"))
     _ = add_commute("North", [e, c, open, d])
     _ = add_commute("South", [b, open, c, a])
-    for id in [e, d, c, b, a, c] { close(id) }
+    for id in [e, d, c, b, a, c] { close(id, "2027-03-01 08:30") }
     close(c, "2027-03-01 08:00", "2027-03-01 08:55")
     close(c, "2027-03-01 10:00")
-    for id in [c, open] { _ = add_incident(incident_body(id, "2027-03-01 08:30")) }
+    for id in [c, open] { _ = add_incident(id, "2027-03-01 08:30") }
 
     expect closures()
       == ["A C E by [1, 3, 5, 6] on North South", "B by [4] on South", "D by [2] on North"]
@@ -1585,11 +1578,11 @@ test "a closed commute's open segments join jams, and its closed one only counts
   with_server(() => {
     (_, b, c, far) = add_through_west_and_east()
     set_steady(b, 700)
-    close(far)
+    close(far, "2027-03-01 08:30")
     expect places() == ["West 600, East 600 at A: A B C"] and unjudged() == ["Through closed"]
 
     set_steady(b, each(100, 5000))
-    close(b)
+    close(b, "2027-03-01 08:30")
     expect places() == ["West 600, East 600 at A: A B C"]
     expect texts_in(admin().get("/delays"), "delays.0.incidents", "closed") == ["true"]
 
@@ -1699,10 +1692,10 @@ test "a Friday's range is of the last eight Fridays, less any holiday" {
     expect texts_in(normal_at(1, friday), "days", "departure").filter_map(at => time.parse(at))
       == fridays
 
-    expect admin().put("/holidays/2026-08-21", named("Fair")).status() == 204
+    add_holiday("2026-08-21")
     expect learned_for(friday) == "friday, 7 days: [710, 740, 770]"
 
-    expect admin().put("/holidays/2026-10-16", named("Fair")).status() == 204
+    add_holiday("2026-10-16")
     expect learned_for(friday) == "sunday_or_holiday, 9 days: [200, 200, 780]"
   })
 }
@@ -1712,7 +1705,7 @@ test "a Friday with under five Fridays falls back on the whole working week" {
     (_, b) = add_weekly_coast(friday, days: 35)
     expect learned_for(friday) == "friday, 5 days: [800, 800, 800]"
 
-    _ = add_incident(incident_body(b, "2026-10-02 07:00", "2026-10-02 09:00"))
+    _ = add_incident(b, "2026-10-02 07:00", "2026-10-02 09:00")
     expect learned_for(friday) == "working, 24 days: [200, 200, 800]"
   })
 }
@@ -1751,11 +1744,11 @@ test "a measured part only falls back once it has under five Fridays itself" {
   with_server_at(friday, () => {
     (a, b) = add_weekly_coast(friday, days: 35)
     set_steady_at(friday, [(b, 700)])
-    _ = add_incident(incident_body(a, "2026-10-02 07:00", "2026-10-02 09:00"))
+    _ = add_incident(a, "2026-10-02 07:00", "2026-10-02 09:00")
     expect learned_for(friday) == "working, 24 days: [200, 200, 800]"
     expect range_in(admin().get("/commutes/1/now"), "measured_normal") == [700, 700, 700]
 
-    _ = add_incident(incident_body(b, "2026-10-02 07:00", "2026-10-02 09:00"))
+    _ = add_incident(b, "2026-10-02 07:00", "2026-10-02 09:00")
     expect range_in(admin().get("/commutes/1/now"), "measured_normal") == [100, 100, 700]
   })
 }
@@ -1831,7 +1824,7 @@ test "the range for 15 minutes ago falls back by itself" {
     expect places() == ["Coast 800 at A: A"] and first_trend() == "easing"
 
     // That leaves four Fridays at 07:45, and B wasn't jammed by the whole week's range.
-    _ = add_incident(incident_body(b, "2026-10-02 07:40", "2026-10-02 07:50"))
+    _ = add_incident(b, "2026-10-02 07:40", "2026-10-02 07:50")
     expect places() == ["Coast 800 at A: A"] and first_trend() == "steady"
     expect now_page(1) == "unusual: 1600 s, 800 s late, normally [800, 800, 800]"
   })
@@ -1893,7 +1886,7 @@ test "a daily jam is usual, though only its lightest days' journeys can be used"
     if obstacle is :daily_roadworks {
       for days_ago in 0..=56 {
         date = time.date(utc(thursday) - days_ago * 24h)
-        _ = add_incident(incident_body(b, "{date} 08:12", "{date} 10:00"))
+        _ = add_incident(b, "{date} 08:12", "{date} 10:00")
       }
     }
 
@@ -1938,7 +1931,7 @@ test "a day's snapshot is used, though its journey ran into a holiday" {
   with_server_at(tonight, () => {
     (a, _) = add_weekly_coast(tonight, days: 14)
     upload([reading_of(a, "2026-10-08 23:59", 600)])
-    expect admin().put("/holidays/2026-10-09", named("Fair")).status() == 204
+    add_holiday("2026-10-09")
     expect learned_for(tonight) == "monday_to_thursday, 7 days: [200, 200, 200]"
     expect range_in(normal_at(1, tonight), "normal_snapshot") == [200, 200, 700]
   })
@@ -2062,19 +2055,21 @@ test "a segment is silent while its latest reading is from a closure" {
     a = add_clear_road("A")
     _ = add_commute("Coast", [a, add_clear_road("B")])
     upload([reading_of(a, thursday, 86_400)])
-    until_eight = incident_body(a, "2026-10-15 07:30", thursday)
-    longer = until_eight.replace("08:00:00", "08:00:30")
-    id = add_incident(longer)
-    for body in [longer, longer.replace("07:30:00", "08:00:00")] {
-      expect admin().put("/incidents/{id}", with_closed(body)).status() == 204
+    id = add_incident(a, "2026-10-15 07:30", "2026-10-15 08:00:30")
+    for starts_at in ["2026-10-15 07:30", "2026-10-15 08:00"] {
+      body = incident_body(a, starts_at, "2026-10-15 08:00:30", closed: true)
+      expect admin().put("/incidents/{id}", body).status() == 204
       expect places().is_empty() and closures().is_empty()
       expect unjudged() == ["Coast usual_where_measured"]
       expect now_page(1)
         == "usual_where_measured: 100 s without [1], 0 s late, normally [100, 100, 100]"
     }
 
-    just_after = longer.replace("07:30:00", "08:00:01")
-    for body in [with_closed(until_eight), with_closed(just_after), longer] {
+    for body in [
+      incident_body(a, "2026-10-15 07:30", "2026-10-15 08:00", closed: true),
+      incident_body(a, "2026-10-15 08:00:01", "2026-10-15 08:00:30", closed: true),
+      incident_body(a, "2026-10-15 07:30", "2026-10-15 08:00:30"),
+    ] {
       expect admin().put("/incidents/{id}", body).status() == 204
       expect places() == ["Coast 86300 at A: A"]
     }
@@ -2085,8 +2080,7 @@ test "a trend isn't taken from a closure's reading" {
   with_server_at(one_past_eight, () => {
     a = add_jammed_road("A", 700)
     _ = add_commute("Coast", [a, add_clear_road("B")])
-    shut = incident_body(a, "2026-10-15 07:30", "2026-10-15 07:45").replace("07:45:00", "07:45:30")
-    _ = add_incident(with_closed(shut))
+    close(a, "2026-10-15 07:30", "2026-10-15 07:45:30")
     expect places() == ["Coast 600 at A: A"] and first_trend() == "unknown"
   })
 }
@@ -2097,9 +2091,7 @@ test "a closure's reading joins no jam on an unjudged commute, for as long as it
     _ = add_commute("Through", [a, b, c])
     _ = add_commute("West", [a])
     close(c, thursday)
-    _ = add_incident(
-      with_closed(incident_body(b, thursday, one_past_eight).replace("08:01:00", "08:00:01"))
-    )
+    close(b, "2026-10-15 08:00", "2026-10-15 08:00:01")
     move_clock(8m + 50s)
     expect places() == ["West 600 at A: A"]
   })
@@ -2113,7 +2105,7 @@ test "a place names the crash just beyond its jam, whether that segment is flowi
     c = if each(true, false) { add_clear_road("C") } else { add_weekly_road("C", thursday) }
     d = add_clear_road("D")
     _ = add_commute("Coast", [a, b, c, d])
-    for id in [c, d, a] { _ = add_incident(incident_body(id, "2026-10-15 07:30")) }
+    for id in [c, d, a] { _ = add_incident(id, "2026-10-15 07:30") }
     expect places() == ["Coast 1600 at A: A B"] and named_incidents() == [1, 3]
   })
 }
@@ -2124,14 +2116,14 @@ test "a place names a crash beyond its jam on any commute that it delays, and on
     _ = add_commute("Coast", [a, b, add_clear_road("C"), add_clear_road("D")])
     e = add_clear_road("E")
     _ = add_commute("Spur", [b, e])
-    crash = incident_body(e, "2026-10-15 07:30")
-    id = add_incident(crash)
+    id = add_incident(e, "2026-10-15 07:30")
     expect places() == ["Coast 1600, Spur 800 at A: A B"] and named_incidents() == [id]
 
     _ = add_commute("Bypass", [a, e])
     expect named_incidents() == [id]
 
-    expect admin().put("/incidents/{id}", with_closed(crash)).status() == 204
+    closing = incident_body(e, "2026-10-15 07:30", closed: true)
+    expect admin().put("/incidents/{id}", closing).status() == 204
     expect places() == ["Coast 1600 at A: A B"] and named_incidents().is_empty()
     expect unjudged() == ["Spur closed", "Bypass closed"]
   })
@@ -2150,11 +2142,11 @@ test "holidays stay out of the range for 15 minutes ago" {
     var route: List<Int> = [a, b]
     if each(false, true) { route.push(add_segment("Silent")) }
     _ = add_commute("Coast", route)
-    paths = mondays.map(days_ago => "/holidays/{time.date(utc(thursday) - days_ago * 24h)}")
-    for path in paths { expect admin().put(path, named("Fair")).status() == 204 }
+    dates = mondays.map(days_ago => "{time.date(utc(thursday) - days_ago * 24h)}")
+    for date in dates { add_holiday(date) }
     expect places() == ["Coast 1400 at A: A"] and first_trend() == "easing"
 
-    for path in paths { expect admin().delete(path).status() == 204 }
+    for date in dates { expect admin().delete("/holidays/{date}").status() == 204 }
     expect places() == ["Coast 900 at A: A"] and first_trend() == "steady"
   })
 }
@@ -2169,7 +2161,7 @@ fn enter_city(city: City) {
   for index, route in city.routes { expect add_commute("Commute {index}", route) == index + 1 }
   for day in city.holidays {
     date = time.date(model_time(day * 86_400))
-    expect admin().put("/holidays/{date}", named("Holiday")).status() == 204
+    add_holiday("{date}")
   }
 
   for crash in city.crashes {
@@ -2359,7 +2351,7 @@ fn set_up_station(name: Str) -> Customer {
   _ = producer.put("/holidays/2027-01-18", named(name))
   crash = incident_body(bridge, "2027-03-01 08:00")
   _ = producer.put("/incidents/{producer.post("/incidents", crash).int_at("id")}", crash)
-  shut = with_closed(incident_body(bridge, "2027-03-01 08:00", "2027-03-01 08:30"))
+  shut = incident_body(bridge, "2027-03-01 08:00", "2027-03-01 08:30", closed: true)
   _ = producer.put("/incidents/{producer.post("/incidents", shut).int_at("id")}", shut)
 
   past = last_week.map(date => reading_of(bridge, "{date} 08:59", 300))

@@ -40,8 +40,10 @@ pub fn with_server_at(at: Str, time_zone: Str = "UTC", scene: fn()) {
   })
 }
 
-// Reads a time in UTC, such as "2027-03-01 09:00".
-pub fn utc(text: Str) -> Moment { time.parse("{text}:00Z") else panic("a test has a bad time") }
+// Reads a time in UTC, such as "2027-03-01 09:00" or "2027-03-01 09:00:30".
+pub fn utc(text: Str) -> Moment {
+  time.parse("{text}:00Z") else time.parse("{text}Z") else panic("a test has a bad time")
+}
 
 pub const last_week: List<Text> = [
   "2027-02-22", "2027-02-23", "2027-02-24", "2027-02-25", "2027-02-26",
@@ -83,24 +85,45 @@ pub fn add_commute(name: Str, route: [Int]) -> Int {
   admin().post("/commutes", commute_body(name, route)).int_at("id")
 }
 
-pub fn incident_body(segment_id: Int, starts_at: Str, ends_at: Str? = none) -> Text {
-  json.object()
+pub fn reroute(commute_id: Int, route: [Int]) {
+  path = "/commutes/{commute_id}"
+  expect admin().put(path, commute_body(admin().get(path).text_at("name"), route)).status() == 204
+}
+
+// The body has no `closed` unless one is given.
+pub fn incident_body(
+  segment_id: Int,
+  starts_at: Str,
+  ends_at: Str? = none,
+  closed: Bool? = none,
+  description: Str = "Crash",
+) -> Text {
+  var body = json.object()
     .put("segment_id", segment_id)
-    .put("description", "Crash")
+    .put("description", description)
     .put("starts_at", utc(starts_at))
     .put("ends_at", ends_at.map(end => utc(end)))
-    .finish()
+  if closed is some(flag) { body = body.put("closed", flag) }
+  body.finish()
 }
 
-// `value` is JSON.
-pub fn with_closed(body: Str, value: Str = "true") -> Text {
-  body.replace(`"description"`, `"closed":` + value + `,"description"`)
+pub fn add_incident(
+  segment_id: Int,
+  starts_at: Str,
+  ends_at: Str? = none,
+  closed: Bool? = none,
+) -> Int {
+  added = admin().post("/incidents", incident_body(segment_id, starts_at, ends_at, closed))
+  expect added.status() == 201
+  added.int_at("id")
 }
 
-pub fn add_incident(body: Str) -> Int { admin().post("/incidents", body).int_at("id") }
+pub fn close(segment_id: Int, starts_at: Str, ends_at: Str? = none) {
+  _ = add_incident(segment_id, starts_at, ends_at, closed: true)
+}
 
-pub fn close(segment_id: Int, starts_at: Str = "2027-03-01 08:30", ends_at: Str? = none) {
-  _ = add_incident(with_closed(incident_body(segment_id, starts_at, ends_at)))
+pub fn add_holiday(date: Str) {
+  expect admin().put("/holidays/{date}", named("Fair")).status() == 204
 }
 
 // ## Replies
