@@ -12,11 +12,11 @@ import server/test_db
 import ./model { City }
 import ./rules/reading { Reading, Seconds }
 import ./scenes/helpers {
-  add_commute, add_holiday, add_incident, add_segment, admin, close, closures, commute_body,
-  expect_figures_to_agree, first_trend, hire, ids_in, incident_body, last_week, learned_for, named,
-  named_incidents, normal_at, now_page, places, range_in, reading_of, reroute, saved_seconds,
-  texts_in, time_in, unjudged, upload, upload_as, utc, with_server, with_server_at, with_server_in,
-  with_token,
+  Feed, add_commute, add_holiday, add_incident, add_road, add_road_with, add_segment, admin, close,
+  closures, commute_body, expect_figures_to_agree, first_trend, friday, hire, ids_in, incident_body,
+  last_week, learned_for, named, named_incidents, normal_at, now_page, one_week, places, range_in,
+  reading_of, reroute, saved_seconds, set_earlier, set_now, set_steady, texts_in, thursday, time_in,
+  unjudged, upload, upload_as, utc, with_server, with_server_at, with_server_in, with_token,
 }
 
 with scenarios
@@ -726,18 +726,13 @@ test "a commute's current time is judged against its normal range" {
 
 // ## The reporter's list
 
-// Adds a segment that took `usual` seconds around 09:00 all last week, and takes `now` today.
-fn add_road(name: Str, usual: Seconds, now: Seconds) -> Int {
-  id = add_segment(name)
-  for at in ["08:59", "09:08", "09:17"] { upload_last_week(id, at, usual) }
-  upload([reading_of(id, "2027-03-01 08:59", now)])
-  id
-}
-
 test "the list ranks unusual delays, and leaves out the jam that happens every day" {
   with_server(() => {
-    daily = add_road("Daily Jam", usual: 1000, now: 1050)
-    (bridge, tunnel) = (add_road("Bridge", 300, 600), add_road("Tunnel", 200, 900))
+    daily = add_road("Daily Jam", 1050, usual: 1000, feed: one_week)
+    (bridge, tunnel) = (
+      add_road("Bridge", 600, usual: 300, feed: one_week),
+      add_road("Tunnel", 900, usual: 200, feed: one_week),
+    )
     _ = add_commute("Ring Road", [daily])
     _ = add_commute("Northside", [daily, bridge])
     _ = add_commute("Airport", [tunnel])
@@ -753,9 +748,11 @@ test "the list ranks unusual delays, and leaves out the jam that happens every d
 
 test "one jam takes one place, wherever each commute joins it" {
   with_server(() => {
-    (ramp, bridge) = (add_road("Ramp", 100, 500), add_road("Bridge", 100, 300))
-    (plaza, clear) = (add_road("Toll Plaza", 100, 400), add_road("Main Street", 100, 100))
-    tunnel = add_road("Tunnel", 100, 250)
+    (ramp, bridge) =
+      (add_road("Ramp", 500, feed: one_week), add_road("Bridge", 300, feed: one_week))
+    (plaza, clear) =
+      (add_road("Toll Plaza", 400, feed: one_week), add_road("Main Street", 100, feed: one_week))
+    tunnel = add_road("Tunnel", 250, feed: one_week)
     _ = add_commute("Uptown", [plaza, clear])
     _ = add_commute("Harbor", [ramp, bridge])
     _ = add_commute("Midtown", [bridge, plaza])
@@ -774,7 +771,7 @@ test "a commute that can't be judged is named, and a stale jam leaves the list" 
     bypass = add_segment("Bypass")
     upload([reading_of(bypass, "2027-03-01 08:59", 5000)])
     _ = add_commute("New Road", [bypass])
-    _ = add_commute("Harbor", [add_road("Bridge", 300, 900)])
+    _ = add_commute("Harbor", [add_road("Bridge", 900, usual: 300, feed: one_week)])
     list = admin().get("/delays")
     expect texts_in(list, "delays", "commute.name") == ["Harbor"]
     expect list.json_at("unjudged") == `[{"id":1,"name":"New Road","reason":"too_little_history"}]`
@@ -788,7 +785,7 @@ test "a commute that can't be judged is named, and a stale jam leaves the list" 
 
 test "an incident with no end leaves its commutes unjudged, however long ago it began" {
   with_server(() => {
-    bridge = add_road("Bridge", 300, 900)
+    bridge = add_road("Bridge", 900, usual: 300, feed: one_week)
     _ = add_commute("Harbor", [bridge])
     id = add_incident(bridge, "2026-01-01 08:00")
     list = admin().get("/delays")
@@ -803,7 +800,7 @@ test "an incident with no end leaves its commutes unjudged, however long ago it 
 
 test "weeks of quiet holidays don't put the daily jam on the list" {
   with_server(() => {
-    daily = add_road("Daily Jam", usual: 1000, now: 1000)
+    daily = add_road("Daily Jam", 1000, usual: 1000, feed: one_week)
     path = "/commutes/{add_commute("Ring Road", [daily])}/now"
     for days_ago in 8..=56 {
       observed_at = utc("2027-03-01 08:59") - days_ago * 24h
@@ -821,7 +818,7 @@ test "weeks of quiet holidays don't put the daily jam on the list" {
 test "a list that's made during uploads has all of each batch or none of it" {
   with_server(() => {
     (feeder, reporter) = (hire(:feeder), hire(:reporter))
-    roads = ["Bridge", "Tunnel", "Plaza"].map(name => add_road(name, 100, 500))
+    roads = ["Bridge", "Tunnel", "Plaza"].map(name => add_road(name, 500, feed: one_week))
     for road in roads { _ = add_commute("Commute {road}", [road]) }
 
     _ = simulate(only: [], () => tasks.map_index(6, turn => {
@@ -839,7 +836,7 @@ test "a list that's made during uploads has all of each batch or none of it" {
 
 // Makes the database slow enough that a list takes seconds, as the largest does.
 fn make_lists_slow() -> Int {
-  roads = List.filled_by(8, i => add_road("Road {i}", 100, 500))
+  roads = List.filled_by(8, i => add_road("Road {i}", 500, feed: one_week))
   for number in 0..8 { _ = add_commute("Commute {number}", roads) }
   set_peer("sql", :slow(20ms))
   roads[0]
@@ -890,7 +887,10 @@ test "a crowd of reporters each get a fresh list, and hold up no other kind of r
 
 test "a delay names the incidents that are on its jam now, or just beyond it" {
   with_server(() => {
-    (bridge, clear) = (add_road("Bridge", 300, 900), add_road("Main Street", 100, 100))
+    (bridge, clear) = (
+      add_road("Bridge", 900, usual: 300, feed: one_week),
+      add_road("Main Street", 100, feed: one_week),
+    )
     _ = add_commute("Harbor", [bridge, clear])
     _ = add_incident(bridge, "2027-03-01 08:00", "2027-03-01 08:30")
     _ = add_incident(bridge, "2027-03-01 08:40")
@@ -904,8 +904,10 @@ test "a delay names the incidents that are on its jam now, or just beyond it" {
 
 test "each delay says whether its own queue is easing" {
   with_server(() => {
-    (tail, bridge) = (add_road("Tail", 100, 100), add_road("Bridge", 100, 600))
-    (clear, far) = (add_road("Main Street", 100, 100), add_road("Far Side", 100, 100))
+    (tail, bridge) =
+      (add_road("Tail", 100, feed: one_week), add_road("Bridge", 600, feed: one_week))
+    (clear, far) =
+      (add_road("Main Street", 100, feed: one_week), add_road("Far Side", 100, feed: one_week))
     route = [tail, bridge, clear, far]
     _ = add_commute("Harbor", route)
     expect admin().get("/delays").text_at("delays.0.trend") == "unknown"
@@ -918,7 +920,7 @@ test "each delay says whether its own queue is easing" {
       ([100, 600, 100, 900], "steady"),  // It's another jam that has cleared.
     ]
     for (earlier, expected) in cases {
-      upload(List.filled_by(4, i => reading_of(route[i], "2027-03-01 08:44", earlier[i])))
+      for i, id in route { set_earlier(id, earlier[i]) }
       expect admin().get("/delays").text_at("delays.0.trend") == expected
     }
   })
@@ -926,41 +928,11 @@ test "each delay says whether its own queue is easing" {
 
 // ## Queues through the usual bottleneck
 
-// Gives a segment a reading every five minutes from 08:39 to 09:29, for the last eight weeks.
-fn add_history(id: Int, usual: Seconds, on_every_fourth_day: Seconds) {
-  var batch = List<Reading>()
-  for days_ago in 1..=56 {
-    seconds = if days_ago % 4 == 0 { on_every_fourth_day } else { usual }
-    for step in 0..=10 {
-      observed_at = utc("2027-03-01 08:39") - days_ago * 24h + step * 5m
-      batch.push(Reading { segment_id: id, observed_at, seconds })
-    }
-  }
-
-  upload(batch)
-}
-
-fn set_now(id: Int, seconds: Seconds) { upload([reading_of(id, "2027-03-01 08:59", seconds)]) }
-
-fn set_earlier(id: Int, seconds: Seconds) { upload([reading_of(id, "2027-03-01 08:44", seconds)]) }
-
-fn set_steady(id: Int, seconds: Seconds) {
-  set_earlier(id, seconds)
-  set_now(id, seconds)
-}
-
-fn add_steady_road(name: Str, now: Seconds, usual: Seconds = 100, worst: Seconds = 100) -> Int {
-  id = add_segment(name)
-  add_history(id, usual, worst)
-  set_steady(id, now)
-  id
-}
-
 // One queue covers all three. Bridge is often this slow, so it's hardly above its own range.
 fn add_crossing() -> (Int, Int, Int) {
-  ramp = add_steady_road("Ramp", 700)
-  bridge = add_steady_road("Bridge", 610, usual: 400, worst: 600)
-  (ramp, bridge, add_steady_road("Plaza", 610))
+  ramp = add_road("Ramp", 700)
+  bridge = add_road("Bridge", 610, usual: 400, worst: 600)
+  (ramp, bridge, add_road("Plaza", 610))
 }
 
 fn add_harbor_and_midtown() -> (Int, Int, Int) {
@@ -972,9 +944,9 @@ fn add_harbor_and_midtown() -> (Int, Int, Int) {
 
 // Returns Long's route, on which these slow segments lie between Ramp and Plaza.
 fn add_long_and_short(between: [Str]) -> List<Int> {
-  var route: List<Int> = [add_steady_road("Ramp", 700)]
-  for name in between { route.push(add_steady_road(name, 110)) }
-  plaza = add_steady_road("Plaza", 610)
+  var route: List<Int> = [add_road("Ramp", 700)]
+  for name in between { route.push(add_road(name, 110)) }
+  plaza = add_road("Plaza", 610)
   route.push(plaza)
   _ = add_commute("Long", route)
   _ = add_commute("Short", [plaza])
@@ -1036,16 +1008,9 @@ test "the trend's queue has the slow stretches of now, and those of 15 minutes a
 
 test "a new delay isn't easing just because the daily jam beside it has cleared" {
   with_server(() => {
-    (ramp, bridge) = (add_steady_road("Ramp", 100), add_steady_road("Bridge", 100))
+    ramp = add_road_with("Ramp", (_, since) => if since == -15m { 900 } else { 100 })
+    bridge = add_road("Bridge", 100)
     _ = add_commute("Harbor", [ramp, bridge])
-    upload(List.filled_by(57, days_ago => {
-      Reading {
-        segment_id: ramp,
-        observed_at: utc("2027-03-01 08:44") - days_ago * 24h,
-        seconds: 900,
-      }
-    }))
-
     set_now(bridge, 700)
     expect places() == ["Harbor 600 at Bridge: Bridge"]
     expect first_trend() == "worsening"
@@ -1072,7 +1037,7 @@ test "four slow segments in a row join nothing" {
 test "slow segments beyond the ends of a queue aren't part of it" {
   with_server(() => {
     (ramp, bridge, plaza) = add_crossing()
-    (a, b) = (add_steady_road("A", 110), add_steady_road("B", 110))
+    (a, b) = (add_road("A", 110), add_road("B", 110))
     _ = add_commute("Long", [a, ramp, bridge, plaza, b])
     expect places() == ["Long 1140 at Ramp: Ramp Bridge Plaza"]
   })
@@ -1090,8 +1055,8 @@ test "a slow stretch only joins a queue if one commute drives both sides of it" 
 test "both ends of a slow stretch have to be jammed on its own commute" {
   with_server(() => {
     // Tunnel is under a fifth above its range, so it's only jammed as Airport's culprit.
-    (ramp, a) = (add_steady_road("Ramp", 700), add_steady_road("A", 110))
-    tunnel = add_steady_road("Tunnel", 1150, usual: 1000, worst: 1000)
+    (ramp, a) = (add_road("Ramp", 700), add_road("A", 110))
+    tunnel = add_road("Tunnel", 1150, usual: 1000)
     _ = add_commute("Long", [ramp, a, tunnel])
     _ = add_commute("Airport", [tunnel])
     expect places() == ["Long 760 at Ramp: Ramp", "Airport 150 at Tunnel: Tunnel"]
@@ -1100,10 +1065,10 @@ test "both ends of a slow stretch have to be jammed on its own commute" {
 
 test "a jam is easing if its lead's time through all of it has fallen" {
   with_server(() => {
-    (hill, ramp) = (add_steady_road("Hill", 300), add_steady_road("Ramp", 700))
-    bridge = add_steady_road("Bridge", 450, usual: 400, worst: 600)
+    (hill, ramp) = (add_road("Hill", 300), add_road("Ramp", 700))
+    bridge = add_road("Bridge", 450, usual: 400, worst: 600)
     _ = add_commute("Harbor", [hill, ramp, bridge])
-    _ = add_commute("Midtown", [ramp, bridge, add_steady_road("Plaza", 200)])
+    _ = add_commute("Midtown", [ramp, bridge, add_road("Plaza", 200)])
     set_earlier(ramp, 640)
     set_earlier(bridge, 650)
     expect places() == ["Harbor 650, Midtown 550 at Ramp: Hill Ramp Bridge Plaza"]
@@ -1114,7 +1079,7 @@ test "a jam is easing if its lead's time through all of it has fallen" {
 test "the trend counts a slow stretch that's only jammed on another commute" {
   with_server(() => {
     (ramp, bridge, plaza) = add_crossing()
-    exit = add_steady_road("Exit", 900)
+    exit = add_road("Exit", 900)
     _ = add_commute("Harbor", [ramp, bridge, plaza])
     _ = add_commute("Midtown", [bridge, plaza, exit])
     set_earlier(bridge, 440)
@@ -1132,7 +1097,7 @@ test "the trend has each part of a jam that its lead drives, and what joins them
   with_server(() => {
     names = ["Ramp", "Gap", "Plaza", "Exit", "Main Street", "Tunnel"]
     now: List<Seconds> = [700, 100, 600, 100, 100, 300]
-    route = List.filled_by(6, i => add_steady_road(names[i], now[i]))
+    route = List.filled_by(6, i => add_road(names[i], now[i]))
     _ = add_commute("Harbor", route)
     _ = add_commute("Bypass", [route[0], route[2]])
     expect places() == ["Harbor 1300, Bypass 1100 at Ramp: Ramp Plaza"]
@@ -1162,15 +1127,15 @@ test "the usual bottleneck alone isn't on the list" {
 
 // Each commute drives a segment of its own, then a clear one, and then the queue.
 fn add_north_and_south(north: Int, south: Int, queue: [Int]) {
-  gap = add_steady_road("Gap", 100)
+  gap = add_road("Gap", 100)
   _ = add_commute("North", [north, gap] + queue)
   _ = add_commute("South", [south, gap] + queue)
 }
 
 test "a shared queue is blamed, unless a commute's own segment weighs as much" {
   with_server(() => {
-    (hill, dock) = (add_steady_road("Hill", 210), add_steady_road("Dock", 210))
-    queue = ["A", "B", "C", "D", "E"].map(name => add_steady_road(name, 200))
+    (hill, dock) = (add_road("Hill", 210), add_road("Dock", 210))
+    queue = ["A", "B", "C", "D", "E"].map(name => add_road(name, 200))
     add_north_and_south(hill, dock, queue)
     expect places() == ["North 610, South 610 at A: A B C D E"]
 
@@ -1184,9 +1149,9 @@ test "a shared queue is blamed, unless a commute's own segment weighs as much" {
 
 test "a queue of small delays is blamed, and not each commute's usual bottleneck" {
   with_server(() => {
-    bridge = add_steady_road("Bridge", 600, usual: 400, worst: 600)
-    tunnel = add_steady_road("Tunnel", 600, usual: 400, worst: 600)
-    queue = ["A", "B", "C", "D", "E", "F"].map(name => add_steady_road(name, 125))
+    bridge = add_road("Bridge", 600, usual: 400, worst: 600)
+    tunnel = add_road("Tunnel", 600, usual: 400, worst: 600)
+    queue = ["A", "B", "C", "D", "E", "F"].map(name => add_road(name, 125))
     set_steady(queue[2], 126)
     add_north_and_south(bridge, tunnel, queue)
     expect places() == ["North 151, South 151 at C: A B C D E F"]
@@ -1195,24 +1160,27 @@ test "a queue of small delays is blamed, and not each commute's usual bottleneck
 
 // ## Commutes that can't be judged
 
-// West and East are delayed on A and C. Only Through drives B, which has no reading today, and Far,
-// which has none at all.
-fn add_through_west_and_east() -> (Int, Int, Int, Int) {
-  (a, b, c) = (add_steady_road("A", 700), add_segment("B"), add_steady_road("C", 700))
-  add_history(b, 100, 100)
-  far = add_segment("Far")
+// West and East are delayed on A and C. Only Through drives B, which is silent, and then `far`.
+// Returns A, B and C.
+fn add_through_west_and_east(far: Int) -> (Int, Int, Int) {
+  (a, b, c) = (add_road("A", 700), add_road("B", today: none), add_road("C", 700))
   _ = add_commute("Through", [a, b, c, far])
-  _ = add_commute("West", [add_steady_road("Hill", 100), a])
-  _ = add_commute("East", [c, add_steady_road("Dock", 100)])
-  (a, b, c, far)
+  _ = add_commute("West", [add_road("Hill", 100), a])
+  _ = add_commute("East", [c, add_road("Dock", 100)])
+  (a, b, c)
 }
 
 test "a queue takes one place, though its middle is only on a commute with a silent or new end" {
   with_server(() => {
-    (_, b, _, far) = add_through_west_and_east()
-    set_steady(b, 700)
     is_silent = each(true, false)
-    if is_silent { add_history(far, 100, 100) } else { set_steady(far, 100) }
+    far = if is_silent {
+      add_road("Far", today: none)
+    } else {
+      add_road("Far", 100, feed: Feed { days: 0 })
+    }
+
+    (_, b, _) = add_through_west_and_east(far)
+    set_steady(b, 700)
 
     _ = add_incident(b, "2027-03-01 08:30")
     if is_silent {
@@ -1230,7 +1198,8 @@ test "a queue takes one place, though its middle is only on a commute with a sil
 
 test "an unjudged commute's slow stretch joins a queue, but its jam alone takes no place" {
   with_server(() => {
-    (a, b, c, far) = add_through_west_and_east()
+    far = add_segment("Far")
+    (a, b, c) = add_through_west_and_east(far)
     mostly_silent = [a, b, c, far] + ["X", "Y", "Z"].map(name => add_segment(name))
     reroute(1, mostly_silent)
     cases: List<(Seconds, Seconds, List<Text>)> = [
@@ -1247,8 +1216,7 @@ test "an unjudged commute's slow stretch joins a queue, but its jam alone takes 
 
 test "a silent segment joins the queue around it, whatever its stale reading says" {
   with_server(() => {
-    (_, b, c, far) = add_through_west_and_east()
-    add_history(far, 100, 100)
+    (_, b, c) = add_through_west_and_east(add_road("Far", today: none))
     upload([reading_of(b, "2027-03-01 08:49", each(100, 700))])
     expect places() == ["Through 1200, West 600, East 600 at A: A B C"] and unjudged().is_empty()
 
@@ -1259,7 +1227,7 @@ test "a silent segment joins the queue around it, whatever its stale reading say
 
 test "on a commute that can't be judged, a queue crosses three silent segments, but no new one" {
   with_server(() => {
-    (a, _, c, _) = add_through_west_and_east()
+    (a, _, c) = add_through_west_and_east(add_segment("Far"))
     dark = ["W", "X", "Y", "Z"].map(name => add_segment(name))
     apart: List<Text> = ["West 600 at A: A", "East 600 at C: C"]
     reroute(1, [a] + dark + [c])
@@ -1275,13 +1243,11 @@ test "on a commute that can't be judged, a queue crosses three silent segments, 
 
 test "wherever a sensor falls silent outside a queue, the queue keeps its one place" {
   with_server(() => {
-    (a, b, c, far) = add_through_west_and_east()
+    far = add_road("Far", 100)
+    (a, b, c) = add_through_west_and_east(far)
     middle: Seconds = each(110, 700)
     set_steady(b, middle)
-    add_history(far, 100, 100)
-    set_steady(far, 100)
-    silent = add_segment("Silent")
-    add_history(silent, 100, 100)
+    silent = add_road("Silent", today: none)
 
     for at in [0, 3, 4] {
       var route: List<Int> = [a, b, c, far]
@@ -1295,13 +1261,13 @@ test "wherever a sensor falls silent outside a queue, the queue keeps its one pl
 // Here a list's time is that of its statements. test/largest.py has the real time.
 test "commutes that can't be judged don't make a list much slower" {
   with_server(() => {
-    roads = List.filled_by(20, i => add_road("Road {i}", 10, 10))
+    roads = List.filled_by(20, i => add_road("Road {i}", 10, usual: 10, feed: one_week))
     ids = List.filled_by(4, number => add_commute("Commute {number}", roads))
     set_peer("sql", :slow(20ms))
     judged = time_of(() => admin().get("/delays"))
 
     (silent, new_road, closed) =
-      (add_segment("Silent"), add_segment("New"), add_road("Shut", 10, 10))
+      (add_segment("Silent"), add_segment("New"), add_road("Shut", 10, usual: 10, feed: one_week))
     set_now(new_road, 10)
     _ = add_incident(closed, "2026-01-01 08:00")
     for last in [silent, new_road, closed] {
@@ -1314,33 +1280,19 @@ test "commutes that can't be judged don't make a list much slower" {
 
 // ## A commute's measured part
 
-// It has the usual history, and no reading today.
-fn add_silent_road(name: Str) -> Int {
-  id = add_segment(name)
-  add_history(id, 100, 100)
-  id
-}
-
 // Adds Coast, whose segments are at these times or silent, and returns A, B, C and D.
 fn add_coast(now: [Seconds?]) -> (Int, Int, Int, Int) {
   names = ["A", "B", "C", "D"]
-  route = List.filled_by(4, i => {
-    if now[i] is some(seconds) {
-      add_steady_road(names[i], seconds)
-    } else {
-      add_silent_road(names[i])
-    }
-  })
-
+  route = List.filled_by(4, i => add_road(names[i], now[i]))
   _ = add_commute("Coast", route)
   (route[0], route[1], route[2], route[3])
 }
 
 test "a commute with a silent segment is listed by its measured part" {
   with_server(() => {
-    (a, b) = (add_steady_road("A", 100), add_steady_road("B", 1900))
-    c = add_steady_road("C", 100)
-    d = if each(true, false) { add_silent_road("D") } else { add_segment("D") }
+    (a, b) = (add_road("A", 100), add_road("B", 1900))
+    c = add_road("C", 100)
+    d = if each(true, false) { add_road("D", today: none) } else { add_segment("D") }
     if each(true, false) { set_earlier(d, 5000) }
     _ = add_commute("Coast", [a, b, c, d])
 
@@ -1363,7 +1315,7 @@ test "a measured part that isn't unusual doesn't pass for a clear commute" {
     expect places() == ["Coast 120 at B: B"]
 
     set_steady(b, 219)
-    _ = add_commute("Harbor", [a, add_steady_road("Bridge", 600, usual: 400, worst: 600), d])
+    _ = add_commute("Harbor", [a, add_road("Bridge", 600, usual: 400, worst: 600), d])
     expect places().is_empty()
     expect unjudged() == ["Coast usual_where_measured", "Harbor usual_where_measured"]
     expect now_page(1)
@@ -1403,9 +1355,9 @@ test "a commute is stale if under half is measured, or that part has under five 
 
 test "a silent segment is in the jam around it, with its incident, but not in one beside it" {
   with_server(() => {
-    (a, x, c) = (add_steady_road("A", 700), add_silent_road("X"), add_steady_road("C", 600))
+    (a, x, c) = (add_road("A", 700), add_road("X", today: none), add_road("C", 600))
     _ = add_commute("Long", [a, x, c])
-    _ = add_commute("Short", [x, c, add_steady_road("D", 100)])
+    _ = add_commute("Short", [x, c, add_road("D", 100)])
     _ = add_incident(x, "2027-03-01 08:30")
     expect places() == ["Long 1100, Short 500 at A: A X C"]
     list = admin().get("/delays")
@@ -1420,13 +1372,13 @@ test "a silent segment is in the jam around it, with its incident, but not in on
 
 test "a silent segment counts toward the length of its slow stretch" {
   with_server(() => {
-    (a, p, x) = (add_steady_road("A", 700), add_steady_road("P", 110), add_silent_road("X"))
-    (q, c) = (add_steady_road("Q", 110), add_steady_road("C", 600))
+    (a, p, x) = (add_road("A", 700), add_road("P", 110), add_road("X", today: none))
+    (q, c) = (add_road("Q", 110), add_road("C", 600))
     _ = add_commute("Long", [a, p, x, q, c])
     _ = add_commute("East", [c])
     expect places() == ["Long 1120, East 500 at A: A P X Q C"]
 
-    reroute(1, [a, p, x, add_silent_road("Y"), q, c])
+    reroute(1, [a, p, x, add_road("Y", today: none), q, c])
     expect places() == ["Long 1120 at A: A", "East 500 at C: C"]
   })
 }
@@ -1484,7 +1436,7 @@ test "a measured part's days are lost to holidays and its own incidents, and no 
 
 test "an incident that ended before a part's oldest snapshot still counts if its reading was used" {
   with_server(() => {
-    bridge = add_road("Bridge", usual: 600, now: 1800)
+    bridge = add_road("Bridge", 1800, usual: 600, feed: one_week)
     _ = add_commute("Harbor", [bridge, add_segment("D")])
     upload([reading_of(bridge, "2027-01-04 08:51", 1800)])
     expect unjudged() == ["Harbor usual_where_measured"]
@@ -1496,13 +1448,12 @@ test "an incident that ended before a part's oldest snapshot still counts if its
 
 test "a measured part's range comes from snapshots, and not from journeys" {
   with_server(() => {
-    ramp = add_steady_road("Ramp", 400, usual: 400, worst: 400)
-    plaza = add_steady_road("Plaza", 700, usual: 400, worst: 400)
-    upload(List.filled_by(56, i => {
-      Reading { segment_id: plaza, observed_at: utc("2027-02-28 09:04") - i * 24h, seconds: 1100 }
-    }))
+    ramp = add_road("Ramp", 400, usual: 400)
+    plaza = add_road_with("Plaza", (days_ago, since) => {
+      if days_ago == 0 { 700 } else if since == 5m { 1100 } else { 400 }
+    })
 
-    _ = add_commute("Harbor", [ramp, plaza, add_silent_road("D")])
+    _ = add_commute("Harbor", [ramp, plaza, add_road("D", today: none)])
     expect places() == ["Harbor 300 at Plaza: Plaza"]
     expect now_page(1) == "unusual: 1100 s without [3], 300 s late, normally [800, 800, 800]"
   })
@@ -1512,12 +1463,12 @@ test "a measured part's range comes from snapshots, and not from journeys" {
 
 test "a commute that drives a closed segment has no time, whatever its sensors say" {
   with_server(() => {
-    h = add_steady_road("H", 100)
+    h = add_road("H", 100)
     _ = add_commute("Hill", [h])
     (b_now, d_now): (Seconds, Seconds?) = each((100, some(100)), (5000, some(100)), (100, none))
     (a, b, c, d) = add_coast([700, b_now, 100, d_now])
     _ = add_commute("Inner", [c, d])
-    _ = add_commute("West", [add_steady_road("W", 100), a])
+    _ = add_commute("West", [add_road("W", 100), a])
     for id in [h, c, b] { close(id, "2027-03-01 08:30") }
 
     expect unjudged() == ["Hill closed", "Coast closed", "Inner closed"]
@@ -1576,7 +1527,8 @@ test "a segment that's still silent after its closure doesn't make the trend unk
 
 test "a closed commute's open segments join jams, and its closed one only counts as slow" {
   with_server(() => {
-    (_, b, c, far) = add_through_west_and_east()
+    far = add_segment("Far")
+    (_, b, c) = add_through_west_and_east(far)
     set_steady(b, 700)
     close(far, "2027-03-01 08:30")
     expect places() == ["West 600, East 600 at A: A B C"] and unjudged() == ["Through closed"]
@@ -1595,11 +1547,10 @@ test "a closed commute's open segments join jams, and its closed one only counts
 
 test "while a daily jam clears, the typical time that's shown is the one that the delay is from" {
   with_server(() => {
-    (ramp, plaza) =
-      (add_steady_road("Ramp", 400, 400, 400), add_steady_road("Plaza", 1400, 400, 400))
-    upload(List.filled_by(56, i => {
-      Reading { segment_id: plaza, observed_at: utc("2027-02-28 08:59") - i * 24h, seconds: 1100 }
-    }))
+    ramp = add_road("Ramp", 400, usual: 400)
+    plaza = add_road_with("Plaza", (days_ago, since) => {
+      if days_ago == 0 { 1400 } else if since == 0m { 1100 } else { 400 }
+    })
 
     id = add_commute("Harbor", [ramp, plaza])
     _ = add_commute("Midtown", [ramp, plaza])
@@ -1623,43 +1574,19 @@ test "while a daily jam clears, the typical time that's shown is the one that th
 
 // ## The two parts of the working week
 
-const thursday: Str = "2026-10-15 08:00"
-const friday: Str = "2026-10-16 08:00"
-
-// Readings for every five minutes, from half an hour before `at` until half an hour after.
-fn readings_around(segment_id: Int, at: Moment, seconds: Seconds) -> List<Reading> {
-  List.filled_by(13, step => Reading { segment_id, observed_at: at - 30m + step * 5m, seconds })
-}
-
-// Adds a segment that took 100 seconds around this time on each earlier day, except Fridays.
-fn add_weekly_road(name: Str, today: Str, on_fridays: Seconds = 100, days: Size = 56) -> Int {
-  id = add_segment(name)
-  upload(List.filled_by(days, i => utc(today) - (i + 1) * 24h).flat_map(at => {
-    readings_around(id, at, if time.date(at).weekday() == 5 { on_fridays } else { 100 })
-  }))
-
-  id
-}
-
 // Adds Coast, and returns A and B, which is slow on Fridays. Neither has a reading today.
-fn add_weekly_coast(today: Str, days: Size = 56) -> (Int, Int) {
-  (a, b) = (add_weekly_road("A", today, 100, days), add_weekly_road("B", today, 700, days))
+fn add_weekly_coast(days: Size = 56) -> (Int, Int) {
+  a = add_road("A", today: none, feed: Feed { days })
+  b = add_road("B", today: none, on_fridays: 700, feed: Feed { days })
   _ = add_commute("Coast", [a, b])
   (a, b)
 }
 
-// Gives each segment this time at `at`, and 15 minutes before.
-fn set_steady_at(at: Str, times: [(Int, Seconds)]) {
-  for (id, seconds) in times {
-    now = reading_of(id, at, seconds)
-    upload([now, Reading { ..now, observed_at: utc(at) - 15m }])
-  }
-}
-
 test "Friday's rush doesn't hide a Thursday's delay" {
   with_server_at(thursday, () => {
-    (a, b) = add_weekly_coast(thursday)
-    set_steady_at(thursday, [(a, 100), (b, 600)])
+    (a, b) = add_weekly_coast()
+    set_steady(a, 100)
+    set_steady(b, 600)
     expect admin().get("/delays").json_at("delays.0.commute")
       == `{"id":1,"name":"Coast","seconds":700,`
         + `"normal":{"low_seconds":200,"typical_seconds":200,"high_seconds":200},`
@@ -1670,14 +1597,15 @@ test "Friday's rush doesn't hide a Thursday's delay" {
 
 test "a Friday is only listed if it's unusual for a Friday" {
   with_server_at(friday, () => {
-    (a, b) = add_weekly_coast(friday)
-    set_steady_at(friday, [(a, 100), (b, 700)])
+    (a, b) = add_weekly_coast()
+    set_steady(a, 100)
+    set_steady(b, 700)
     expect places().is_empty() and now_page(1) == "usual: 800 s, 0 s late, normally [800, 800, 800]"
 
-    set_steady_at(friday, [(b, 819)])
+    set_steady(b, 819)
     expect places().is_empty()
 
-    set_steady_at(friday, [(b, 820)])
+    set_steady(b, 820)
     expect places() == ["Coast 120 at B: B"]
     expect admin().get("/delays").int_at("delays.0.commute.delay_seconds") == 120
   })
@@ -1685,9 +1613,13 @@ test "a Friday is only listed if it's unusual for a Friday" {
 
 test "a Friday's range is of the last eight Fridays, less any holiday" {
   with_server_at(friday, () => {
-    (_, b) = add_weekly_coast(friday)
+    a = add_road("A", today: none)
+    b = add_road_with("B", (days_ago, _) => {
+      if days_ago == 0 { none } else if days_ago % 7 == 0 { 600 + 10 * days_ago / 7 } else { 100 }
+    })
+
+    _ = add_commute("Coast", [a, b])
     fridays = List.filled_by(8, i => utc(friday) - (i + 1) * 7 * 24h)
-    for i, at in fridays { upload(readings_around(b, at, 610 + 10 * i)) }
     expect learned_for(friday) == "friday, 8 days: [710, 740, 780]"
     expect texts_in(normal_at(1, friday), "days", "departure").filter_map(at => time.parse(at))
       == fridays
@@ -1702,7 +1634,7 @@ test "a Friday's range is of the last eight Fridays, less any holiday" {
 
 test "a Friday with under five Fridays falls back on the whole working week" {
   with_server_at(friday, () => {
-    (_, b) = add_weekly_coast(friday, days: 35)
+    (_, b) = add_weekly_coast(days: 35)
     expect learned_for(friday) == "friday, 5 days: [800, 800, 800]"
 
     _ = add_incident(b, "2026-10-02 07:00", "2026-10-02 09:00")
@@ -1717,7 +1649,7 @@ test "a Thursday with under five days of its own falls back on the whole working
     (6, "too_little_history"),
   )
   with_server_at(thursday, () => {
-    _ = add_weekly_coast(thursday, days)
+    _ = add_weekly_coast(days)
     expect learned_for(thursday) == expected
   })
 }
@@ -1732,8 +1664,8 @@ test "a measured part is held against its own part of the week" {
     (friday, [], "usual_where_measured: 700 s without [1], 0 s late, normally [700, 700, 700]"),
   )
   with_server_at(today, () => {
-    (_, b) = add_weekly_coast(today)
-    set_steady_at(today, [(b, 700)])
+    (_, b) = add_weekly_coast()
+    set_steady(b, 700)
     expect places() == listed and now_page(1) == page
     list = json.parse(admin().get("/delays").body)
     for entry in list.at("delays").items() { expect_figures_to_agree(entry.at("commute")) }
@@ -1742,8 +1674,8 @@ test "a measured part is held against its own part of the week" {
 
 test "a measured part only falls back once it has under five Fridays itself" {
   with_server_at(friday, () => {
-    (a, b) = add_weekly_coast(friday, days: 35)
-    set_steady_at(friday, [(b, 700)])
+    (a, b) = add_weekly_coast(days: 35)
+    set_steady(b, 700)
     _ = add_incident(a, "2026-10-02 07:00", "2026-10-02 09:00")
     expect learned_for(friday) == "working, 24 days: [200, 200, 800]"
     expect range_in(admin().get("/commutes/1/now"), "measured_normal") == [700, 700, 700]
@@ -1755,14 +1687,13 @@ test "a measured part only falls back once it has under five Fridays itself" {
 
 test "a judged commute's segments fall back with it, though they have five Fridays of their own" {
   with_server_at(friday, () => {
-    a = add_weekly_road("A", friday, days: 28)
-    (b, c) = (add_weekly_road("B", friday, on_fridays: 700), add_weekly_road("C", friday))
+    a = add_road("A", 900, feed: Feed { days: 28 })
+    (b, c) = (add_road("B", 700, on_fridays: 700), add_road("C", 600))
     _ = add_commute("Through", [a, b, c])
-    set_steady_at(friday, [(a, 900), (b, 700), (c, 600)])
     expect places() == ["Through 1300 at A: A B C"]
 
     // With a fifth Friday, B is at its median, and so isn't slow.
-    upload(readings_around(a, utc(friday) - 35 * 24h, 100))
+    upload([reading_of(a, "2026-09-11 08:00", 100)])
     expect places() == ["Through 1300 at A: A"]
   })
 }
@@ -1789,11 +1720,9 @@ test "at midnight, a day goes by its departure or its moment, and not by its rea
 test "an unjudged commute's segment is held against its own part of the week" {
   (today, jam): (Str, Str) = each((thursday, "A B"), (friday, "A"))
   with_server_at(today, () => {
-    (a, b) = (add_weekly_road("A", today), add_weekly_road("B", today, on_fridays: 700))
-    c = add_weekly_road("C", today)
+    (a, b, c) = (add_road("A", 700), add_road("B", 600, on_fridays: 700), add_road("C", 100))
     _ = add_commute("Through", [a, b, c])
     _ = add_commute("West", [a])
-    set_steady_at(today, [(a, 700), (b, 600), (c, 100)])
     close(c, today)
     expect places() == ["West 600 at A: {jam}"]
   })
@@ -1803,24 +1732,21 @@ test "what was jammed 15 minutes ago goes by its own part of the week" {
   (today, excess, trend): (Str, Int, Str) =
     each((thursday, 1400, "easing"), (friday, 800, "steady"))
   with_server_at(today, () => {
-    (a, b) = add_weekly_coast(today)
-    set_steady_at(today, [(a, 1500), (b, 600)])
-    upload([reading_of(b, today, 100)])
+    (a, b) = add_weekly_coast()
+    set_steady(a, 1500)
+    set_earlier(b, 600)
+    set_now(b, 100)
     expect places() == ["Coast {excess} at A: A"] and first_trend() == trend
   })
 }
 
 test "the range for 15 minutes ago falls back by itself" {
   with_server_at(friday, () => {
-    (a, b) = add_weekly_coast(friday, days: 35)
-    for days_ago in 1..=4 {
-      upload([
-        Reading { segment_id: b, observed_at: utc(friday) - days_ago * 24h - 15m, seconds: 900 },
-      ])
-    }
-
-    set_steady_at(friday, [(a, 1500), (b, 900)])
-    upload([reading_of(b, friday, 100)])
+    (a, b) = add_weekly_coast(days: 35)
+    upload(List.filled_by(4, i => reading_of(b, "2026-10-{12 + i} 07:45", 900)))
+    set_steady(a, 1500)
+    set_earlier(b, 900)
+    set_now(b, 100)
     expect places() == ["Coast 800 at A: A"] and first_trend() == "easing"
 
     // That leaves four Fridays at 07:45, and B wasn't jammed by the whole week's range.
@@ -1833,12 +1759,15 @@ test "the range for 15 minutes ago falls back by itself" {
 // 02:00 UTC is 22:00 on the day before in New York.
 test "a departure's part of the week goes by the station's clock" {
   with_server_at("2026-10-18 02:00", "America/New_York", () => {
-    (a, b) = (add_segment("A"), add_segment("B"))
+    // Yesterday was a Friday there.
+    a = add_road("A", 100, feed: Feed { days: 58 })
+    b = add_road_with("B", Feed { days: 58 }, (days_ago, _) => if days_ago % 7 == 1 {
+      700
+    } else {
+      100
+    })
+
     _ = add_commute("Coast", [a, b])
-    upload(List.filled_by(58, i => utc("2026-10-17 02:00") - i * 24h).flat_map(at => {
-      is_friday_there = time.date(at).weekday() == 6
-      readings_around(a, at, 100) + readings_around(b, at, if is_friday_there { 700 } else { 100 })
-    }))
 
     expect learned_for("2026-10-16 02:00") == "monday_to_thursday, 32 days: [200, 200, 200]"
     expect learned_for("2026-10-17 02:00") == "friday, 8 days: [800, 800, 800]"
@@ -1848,40 +1777,16 @@ test "a departure's part of the week goes by the station's clock" {
 
 // ## Snapshots without their journeys
 
-const one_past_eight: Str = "2026-10-15 08:01"
-
-// Adds a segment that's read from 07:30 to 08:30, for eight weeks and up to now. `feed` is given
-// the days ago and the time since 08:00, and returns none to leave that reading out.
-fn add_fed_road(name: Str, step: Duration = 5m, feed: fn(Int, Duration) -> Seconds?) -> Int {
-  id = add_segment(name)
-  var batch = List<Reading>()
-  for days_ago in 0..=56 {
-    for steps in -30m / step..=30m / step {
-      observed_at = utc(thursday) - days_ago * 24h + steps * step
-      if observed_at <= Clock.now() and feed(days_ago, steps * step) is some(seconds) {
-        batch.push(Reading { segment_id: id, observed_at, seconds })
-      }
-    }
-  }
-
-  upload(batch)
-  id
-}
-
-fn add_clear_road(name: Str, step: Duration = 5m) -> Int { add_fed_road(name, step, (_, _) => 100) }
-
 type Obstacle = sparse_feed | feed_stops | daily_roadworks
 
 test "a daily jam is usual, though only its lightest days' journeys can be used" {
   obstacle = each(Obstacle.all)
-  with_server_at(one_past_eight, () => {
+  with_server_at(thursday, () => {
     step = if obstacle is :sparse_feed { 15m } else { 5m }
     last = if obstacle is :feed_stops { 0m } else { 30m }
-    a = add_fed_road("A", step, (days_ago, since) => {
-      if since > last { none } else if days_ago % 6 == 1 { 500 } else { 800 }
-    })
-
-    b = add_fed_road("B", step, (_, since) => if since > last { none } else { 100 })
+    feed = Feed { step, last }
+    a = add_road_with("A", feed, (days_ago, _) => if days_ago % 6 == 1 { 500 } else { 800 })
+    b = add_road("B", 100, feed: feed)
     _ = add_commute("Coast", [a, b])
     if obstacle is :daily_roadworks {
       for days_ago in 0..=56 {
@@ -1892,36 +1797,37 @@ test "a daily jam is usual, though only its lightest days' journeys can be used"
 
     expect places().is_empty() and unjudged().is_empty()
     expect now_page(1) == "usual: 900 s, 0 s late, normally [600, 900, 900]"
-    expect learned_for(one_past_eight) == "monday_to_thursday, 6 days: [600, 600, 600]"
-    expect range_in(normal_at(1, one_past_eight), "normal_snapshot") == [600, 900, 900]
+    expect learned_for(thursday) == "monday_to_thursday, 6 days: [600, 600, 600]"
+    expect range_in(normal_at(1, thursday), "normal_snapshot") == [600, 900, 900]
   })
 }
 
 test "a commute is judged by its snapshots, though none of its journeys can be used" {
-  with_server_at(one_past_eight, () => {
-    a = add_fed_road("A", 15m, (days_ago, _) => if days_ago == 0 { 3000 } else { 700 })
-    _ = add_commute("Coast", [a, add_clear_road("B", 15m)])
+  with_server_at(thursday, () => {
+    sparse = Feed { step: 15m }
+    a = add_road("A", 3000, usual: 700, feed: sparse)
+    _ = add_commute("Coast", [a, add_road("B", 100, feed: sparse)])
     expect places() == ["Coast 2300 at A: A"] and first_trend() == "steady"
     expect now_page(1) == "unusual: 3100 s, 2300 s late, normally [800, 800, 800]"
-    expect learned_for(one_past_eight) == "too_little_history"
+    expect learned_for(thursday) == "too_little_history"
   })
 }
 
 test "a day's journey is used without its snapshot, and each range falls back by itself" {
-  with_server_at(one_past_eight, () => {
+  with_server_at(thursday, () => {
     // Drivers reach B after 08:05, and it was only read before that on the last few days.
-    a = add_fed_road("A", (_, _) => 300)
-    b = add_fed_road("B", (days_ago, since) => {
+    a = add_road("A", 300, usual: 300)
+    b = add_road_with("B", (days_ago, since) => {
       if since <= 0m and days_ago > 6 { none } else if days_ago % 7 == 6 { 700 } else { 100 }
     })
 
     _ = add_commute("Coast", [a, b])
-    expect learned_for(one_past_eight) == "too_little_history"
+    expect learned_for(thursday) == "too_little_history"
     expect now_page(1) == "too_little_history: 400 s"
 
     upload([reading_of(b, "2026-10-08 08:00", 100)])
-    expect learned_for(one_past_eight) == "monday_to_thursday, 32 days: [400, 400, 400]"
-    expect range_in(normal_at(1, one_past_eight), "normal_snapshot") == [400, 400, 1000]
+    expect learned_for(thursday) == "monday_to_thursday, 32 days: [400, 400, 400]"
+    expect range_in(normal_at(1, thursday), "normal_snapshot") == [400, 400, 1000]
     expect now_page(1) == "usual: 400 s, 0 s late, normally [400, 400, 1000]"
   })
 }
@@ -1929,7 +1835,7 @@ test "a day's journey is used without its snapshot, and each range falls back by
 test "a day's snapshot is used, though its journey ran into a holiday" {
   tonight = "2026-10-15 23:59"
   with_server_at(tonight, () => {
-    (a, _) = add_weekly_coast(tonight, days: 14)
+    (a, _) = add_weekly_coast(days: 14)
     upload([reading_of(a, "2026-10-08 23:59", 600)])
     add_holiday("2026-10-09")
     expect learned_for(tonight) == "monday_to_thursday, 7 days: [200, 200, 200]"
@@ -1940,23 +1846,17 @@ test "a day's snapshot is used, though its journey ran into a holiday" {
 // ## Readings that arrive late
 
 // On past days it took 900 seconds up to 07:55, and 600 from 08:00. Today's 08:00 hasn't arrived.
-fn add_clearing_road(name: Str) -> Int {
-  add_fed_road(name, (days_ago, since) => {
-    if since < 0m { 900 } else if days_ago > 0 { 600 } else { none }
-  })
-}
-
-fn add_jammed_road(name: Str, today: Seconds) -> Int {
-  add_fed_road(name, (days_ago, _) => if days_ago == 0 { today } else { 100 })
+fn clearing(days_ago: Int, since: Duration) -> Seconds? {
+  if since < 0m { 900 } else if days_ago > 0 { 600 } else { none }
 }
 
 test "a daily jam isn't listed while its latest reading is on its way" {
-  with_server_at(one_past_eight, () => {
-    a = add_clearing_road("A")
-    _ = add_commute("Coast", [a, add_clear_road("B")])
+  with_server_at(thursday, () => {
+    a = add_road_with("A", clearing)
+    _ = add_commute("Coast", [a, add_road("B", 100)])
     expect places().is_empty()
     expect now_page(1) == "usual: 1000 s, 0 s late, normally [1000, 1000, 1000]"
-    normal = normal_at(1, one_past_eight)
+    normal = normal_at(1, thursday)
     expect range_in(normal) == [700, 700, 700]
     expect range_in(normal, "normal_snapshot") == [700, 700, 700]
 
@@ -1966,40 +1866,46 @@ test "a daily jam isn't listed while its latest reading is on its way" {
     upload([reading_of(a, "2026-10-15 07:55", 1020)])
     expect places() == ["Coast 120 at A: A"]
 
-    upload([reading_of(a, thursday, 900)])
+    set_now(a, 900)
     expect places() == ["Coast 300 at A: A"]
   })
 }
 
 test "a measured part's late reading is held against readings as old" {
-  with_server_at(one_past_eight, () => {
-    _ = add_commute("Coast", [add_clearing_road("A"), add_weekly_road("B", thursday)])
+  with_server_at(thursday, () => {
+    _ = add_commute("Coast", [add_road_with("A", clearing), add_road("B", today: none)])
     expect now_page(1)
       == "usual_where_measured: 900 s without [2], 0 s late, normally [900, 900, 900]"
   })
 }
 
 test "each segment is held against readings as old as its own" {
-  with_server_at(one_past_eight, () => {
-    (a, b) = (add_clearing_road("A"), add_clearing_road("B"))
+  with_server_at(thursday, () => {
+    (a, b) = (add_road_with("A", clearing), add_road_with("B", clearing))
     _ = add_commute("Coast", [a, b])
-    upload([reading_of(b, thursday, 900)])
+    set_now(b, 900)
     expect places() == ["Coast 300 at B: B"]
     expect now_page(1) == "unusual: 1800 s, 300 s late, normally [1500, 1500, 1500]"
   })
 }
 
 test "of two past readings that are equally near in age, the later is used" {
-  with_server_at(one_past_eight, () => {
-    a = add_clearing_road("A")
-    _ = add_commute("Coast", [a, add_clear_road("B")])
+  with_server_at(thursday, () => {
+    a = add_road_with("A", clearing)
+    _ = add_commute("Coast", [a, add_road("B", 100)])
     cases: List<(Duration, List<Text>)> = [
       (151s, []),
       (150s + 1us, []),
       (150s, ["Coast 300 at A: A"]),
     ]
     for (before_eight, expected) in cases {
-      upload([Reading { segment_id: a, observed_at: utc(thursday) - before_eight, seconds: 900 }])
+      upload([
+        Reading {
+          segment_id: a,
+          observed_at: utc("2026-10-15 08:00") - before_eight,
+          seconds: 900,
+        },
+      ])
       expect places() == expected
     }
   })
@@ -2008,42 +1914,42 @@ test "of two past readings that are equally near in age, the later is used" {
 test "a past reading that's nearer in age isn't used unless it was current" {
   // The only one that was current is eight minutes from today's, and the other is under two.
   (today, current, nearer) = each((-8m, 0m, -9m - 1s), (0m, -8m, 1m + 30s))
-  with_server_at(one_past_eight, () => {
-    a = add_segment("A")
+  with_server_at(thursday, () => {
+    (a, at_eight) = (add_segment("A"), utc("2026-10-15 08:00"))
     _ = add_commute("Coast", [a])
-    upload(List.filled_by(56, i => utc(thursday) - (i + 1) * 24h).flat_map(eight => [
+    upload(List.filled_by(56, i => at_eight - (i + 1) * 24h).flat_map(eight => [
       Reading { segment_id: a, observed_at: eight + current, seconds: 600 },
       Reading { segment_id: a, observed_at: eight + nearer, seconds: 900 },
     ]))
 
-    upload([Reading { segment_id: a, observed_at: utc(thursday) + today, seconds: 900 }])
+    upload([Reading { segment_id: a, observed_at: at_eight + today, seconds: 900 }])
     expect places() == ["Coast 300 at A: A"]
   })
 }
 
 test "an unjudged commute's late reading is held against readings as old" {
-  with_server_at(one_past_eight, () => {
-    (a, b, c) = (add_clearing_road("A"), add_jammed_road("B", 700), add_clear_road("C"))
+  with_server_at(thursday, () => {
+    (a, b, c) = (add_road_with("A", clearing), add_road("B", 700), add_road("C", 100))
     _ = add_commute("Through", [a, b, c])
     _ = add_commute("East", [b])
-    close(c, thursday)
+    close(c, "2026-10-15 08:00")
     expect places() == ["East 600 at B: B"]
 
-    upload([reading_of(a, thursday, 900)])
+    set_now(a, 900)
     expect places() == ["East 600 at B: A B"]
   })
 }
 
 test "the snapshot of 15 minutes ago is held against readings as old as its own" {
-  with_server_at(one_past_eight, () => {
+  with_server_at(thursday, () => {
     // A's daily jam clears at 07:45, and today that reading was lost.
-    a = add_fed_road("A", (days_ago, since) => {
+    a = add_road_with("A", (days_ago, since) => {
       if since < -15m { 900 } else if days_ago == 0 and since == -15m { none } else { 100 }
     })
 
-    b = add_clear_road("B")
+    b = add_road("B", 100)
     _ = add_commute("Coast", [a, b])
-    upload([reading_of(b, thursday, 700)])
+    set_now(b, 700)
     expect places() == ["Coast 600 at B: B"] and first_trend() == "worsening"
   })
 }
@@ -2051,10 +1957,10 @@ test "the snapshot of 15 minutes ago is held against readings as old as its own"
 // ## Roads that have reopened
 
 test "a segment is silent while its latest reading is from a closure" {
-  with_server_at(one_past_eight, () => {
-    a = add_clear_road("A")
-    _ = add_commute("Coast", [a, add_clear_road("B")])
-    upload([reading_of(a, thursday, 86_400)])
+  with_server_at(thursday, () => {
+    a = add_road("A", 100)
+    _ = add_commute("Coast", [a, add_road("B", 100)])
+    set_now(a, 86_400)
     id = add_incident(a, "2026-10-15 07:30", "2026-10-15 08:00:30")
     for starts_at in ["2026-10-15 07:30", "2026-10-15 08:00"] {
       body = incident_body(a, starts_at, "2026-10-15 08:00:30", closed: true)
@@ -2077,20 +1983,20 @@ test "a segment is silent while its latest reading is from a closure" {
 }
 
 test "a trend isn't taken from a closure's reading" {
-  with_server_at(one_past_eight, () => {
-    a = add_jammed_road("A", 700)
-    _ = add_commute("Coast", [a, add_clear_road("B")])
+  with_server_at(thursday, () => {
+    a = add_road("A", 700)
+    _ = add_commute("Coast", [a, add_road("B", 100)])
     close(a, "2026-10-15 07:30", "2026-10-15 07:45:30")
     expect places() == ["Coast 600 at A: A"] and first_trend() == "unknown"
   })
 }
 
 test "a closure's reading joins no jam on an unjudged commute, for as long as it's current" {
-  with_server_at(one_past_eight, () => {
-    (a, b, c) = (add_jammed_road("A", 700), add_jammed_road("B", 700), add_clear_road("C"))
+  with_server_at(thursday, () => {
+    (a, b, c) = (add_road("A", 700), add_road("B", 700), add_road("C", 100))
     _ = add_commute("Through", [a, b, c])
     _ = add_commute("West", [a])
-    close(c, thursday)
+    close(c, "2026-10-15 08:00")
     close(b, "2026-10-15 08:00", "2026-10-15 08:00:01")
     move_clock(8m + 50s)
     expect places() == ["West 600 at A: A"]
@@ -2100,10 +2006,10 @@ test "a closure's reading joins no jam on an unjudged commute, for as long as it
 // ## The head of a queue
 
 test "a place names the crash just beyond its jam, whether that segment is flowing or silent" {
-  with_server_at(one_past_eight, () => {
-    (a, b) = (add_jammed_road("A", 900), add_jammed_road("B", 900))
-    c = if each(true, false) { add_clear_road("C") } else { add_weekly_road("C", thursday) }
-    d = add_clear_road("D")
+  with_server_at(thursday, () => {
+    (a, b) = (add_road("A", 900), add_road("B", 900))
+    c = if each(true, false) { add_road("C", 100) } else { add_road("C", today: none) }
+    d = add_road("D", 100)
     _ = add_commute("Coast", [a, b, c, d])
     for id in [c, d, a] { _ = add_incident(id, "2026-10-15 07:30") }
     expect places() == ["Coast 1600 at A: A B"] and named_incidents() == [1, 3]
@@ -2111,10 +2017,10 @@ test "a place names the crash just beyond its jam, whether that segment is flowi
 }
 
 test "a place names a crash beyond its jam on any commute that it delays, and on no other" {
-  with_server_at(one_past_eight, () => {
-    (a, b) = (add_jammed_road("A", 900), add_jammed_road("B", 900))
-    _ = add_commute("Coast", [a, b, add_clear_road("C"), add_clear_road("D")])
-    e = add_clear_road("E")
+  with_server_at(thursday, () => {
+    (a, b) = (add_road("A", 900), add_road("B", 900))
+    _ = add_commute("Coast", [a, b, add_road("C", 100), add_road("D", 100)])
+    e = add_road("E", 100)
     _ = add_commute("Spur", [b, e])
     id = add_incident(e, "2026-10-15 07:30")
     expect places() == ["Coast 1600, Spur 800 at A: A B"] and named_incidents() == [id]
@@ -2132,10 +2038,10 @@ test "a place names a crash beyond its jam on any commute that it delays, and on
 // ## Holidays and the trend
 
 test "holidays stay out of the range for 15 minutes ago" {
-  with_server_at(one_past_eight, () => {
+  with_server_at(thursday, () => {
     mondays = [3, 10, 17, 24]
-    a = add_jammed_road("A", 1500)
-    b = add_fed_road("B", (days_ago, since) => {
+    a = add_road("A", 1500)
+    b = add_road_with("B", (days_ago, since) => {
       if mondays.has(days_ago) or (days_ago == 0 and since <= -15m) { 600 } else { 100 }
     })
 
@@ -2395,7 +2301,7 @@ test "a retry doesn't record an incident twice, even if a reply is lost" {
 test "while the database is down, nobody is told that the roads are clear or their token is bad" {
   with_server(() => {
     reporter = hire(:reporter)
-    _ = add_commute("Harbor", [add_road("Bridge", 300, 900)])
+    _ = add_commute("Harbor", [add_road("Bridge", 900, usual: 300, feed: one_week)])
     set_peer("sql", :down)
     expect [reporter, admin()].map(client => client.get("/delays").status()) == [503, 503]
 
@@ -2407,7 +2313,7 @@ test "while the database is down, nobody is told that the roads are clear or the
 
 test "the list is the same after the server is killed" {
   with_server(() => {
-    _ = add_commute("Harbor", [add_road("Bridge", 300, 900)])
+    _ = add_commute("Harbor", [add_road("Bridge", 900, usual: 300, feed: one_week)])
     before = admin().get("/delays").json_at("delays.0")
     kill()
     start([])

@@ -45,6 +45,11 @@ pub fn utc(text: Str) -> Moment {
   time.parse("{text}:00Z") else time.parse("{text}Z") else panic("a test has a bad time")
 }
 
+// Scenes that need a particular day start at one of these.
+pub const thursday: Str = "2026-10-15 08:01"
+pub const friday: Str = "2026-10-16 08:01"
+
+// The working days before the Monday on which the other scenes start.
 pub const last_week: List<Text> = [
   "2027-02-22", "2027-02-23", "2027-02-24", "2027-02-25", "2027-02-26",
 ]
@@ -124,6 +129,73 @@ pub fn close(segment_id: Int, starts_at: Str, ends_at: Str? = none) {
 
 pub fn add_holiday(date: Str) {
   expect admin().put("/holidays/{date}", named("Fair")).status() == 204
+}
+
+// ## Roads
+// These go by the scene's clock. "Today" is its date, and the latest readings are a minute old:
+// from 08:59 in `with_server`, or 08:00 on `thursday`.
+
+fn latest_report() -> Moment { Clock.now().round_down(1m) - 1m }
+
+// When a sensor is read, today and on each of `days` before. `first` and `last` count from the time
+// of day of the latest readings.
+pub data Feed { days: Size = 56, first: Duration = -30m, last: Duration = 30m, step: Duration = 5m }
+
+// Just enough for a range, with nothing for the trend to look back at.
+pub const one_week = Feed { days: 7, first: 0m, last: 18m, step: 9m }
+
+// Adds a segment, and its readings up to now. `traffic` is given the days ago and the time since
+// the latest readings' time of day, and returns none to leave that reading out.
+pub fn add_road_with(
+  name: Str,
+  feed: Feed = Feed {},
+  traffic: fn(Int, Duration) -> Seconds?,
+) -> Int {
+  (segment_id, latest) = (add_segment(name), latest_report())
+  var batch = List<Reading>()
+  for days_ago in 0..=feed.days {
+    for steps in feed.first / feed.step..=feed.last / feed.step {
+      observed_at = latest - days_ago * 24h + steps * feed.step
+      if observed_at <= latest and traffic(days_ago, steps * feed.step) is some(seconds) {
+        batch.push(Reading { segment_id, observed_at, seconds })
+      }
+    }
+  }
+
+  upload(batch)
+  segment_id
+}
+
+// Adds a segment whose time doesn't change during a day. It's silent if `today` is none. On past
+// days it took `usual`, unless it has a time for Fridays, or a `worst` for every fourth day.
+pub fn add_road(
+  name: Str,
+  today: Seconds?,
+  usual: Seconds = 100,
+  worst: Seconds? = none,
+  on_fridays: Seconds? = none,
+  feed: Feed = Feed {},
+) -> Int {
+  weekday = time.date(latest_report()).weekday()
+  add_road_with(name, feed, (days_ago, _) => {
+    if days_ago == 0 { return today }
+    if (weekday - days_ago).floor_mod(7) == 5 and on_fridays is not none { return on_fridays }
+    if days_ago % 4 == 0 and worst is not none { worst } else { usual }
+  })
+}
+
+pub fn set_now(segment_id: Int, seconds: Seconds) {
+  upload([Reading { segment_id, observed_at: latest_report(), seconds }])
+}
+
+// Sets the reading that the trend looks back at.
+pub fn set_earlier(segment_id: Int, seconds: Seconds) {
+  upload([Reading { segment_id, observed_at: latest_report() - 15m, seconds }])
+}
+
+pub fn set_steady(segment_id: Int, seconds: Seconds) {
+  set_earlier(segment_id, seconds)
+  set_now(segment_id, seconds)
 }
 
 // ## Replies
