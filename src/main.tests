@@ -14,9 +14,9 @@ import ./rules/reading { Reading, Seconds }
 import ./scenes/helpers {
   Feed, add_commute, add_holiday, add_incident, add_road, add_road_with, add_segment, admin, close,
   closures, commute_body, expect_figures_to_agree, first_trend, friday, hire, ids_in, incident_body,
-  last_week, learned_for, named, named_incidents, normal_at, now_page, one_week, places, range_in,
-  reading_of, reroute, saved_seconds, set_earlier, set_now, set_steady, texts_in, thursday, time_in,
-  unjudged, upload, upload_as, utc, with_server, with_server_at, with_server_in, with_token,
+  last_week, named, named_incidents, normal_at, normal_page, now_page, one_week, places, reading_of,
+  reroute, saved_seconds, set_earlier, set_now, set_steady, texts_in, thursday, time_in, unjudged,
+  upload, upload_as, utc, with_server, with_server_at, with_server_in, with_token,
 }
 
 with scenarios
@@ -610,17 +610,15 @@ test "each departure time has its own normal range, learned from five days or mo
     upload_last_week(tunnel, "08:00", 100)
     upload_last_week(tunnel, "08:05", 400)
     for i, date in last_week {
-      expect normal_at(id, "2027-03-01 08:00").text_at("code") == "too_little_history"
+      expect normal_page(id, "2027-03-01 08:00") == "too_little_history"
       upload([reading_of(bridge, "{date} 08:00", 300 + 10 * i)])
     }
 
-    normal = normal_at(id, "2027-03-01 08:00")
-    expect range_in(normal) == [700, 720, 740]
-    expect range_in(normal, "normal_snapshot") == [400, 420, 440]
-    expect normal.text_at("kind_of_day") == "working" and normal.int_at("days.size") == 5
+    expect normal_page(id, "2027-03-01 08:00")
+      == "working, 5 days: [700, 720, 740] and [400, 420, 440]"
 
     for other in ["2027-03-01 12:00", "2027-03-06 08:00", "0000-01-20 08:00", "9999-12-31 23:59"] {
-      expect normal_at(id, other).text_at("code") == "too_little_history"
+      expect normal_page(id, other) == "too_little_history"
     }
   })
 }
@@ -631,10 +629,12 @@ test "a holiday leaves the working days' range, even if it's declared afterward"
     id = add_commute("Inbound", [bridge])
     upload_last_week(bridge, "08:00", 600)
     upload([reading_of(bridge, "2027-02-15 08:00", 100)])
-    expect range_in(normal_at(id, "2027-03-01 08:00")) == [100, 600, 600]
+    expect normal_page(id, "2027-03-01 08:00")
+      == "monday_to_thursday, 5 days: [100, 600, 600] and [100, 600, 600]"
 
     add_holiday("2027-02-15")
-    expect range_in(normal_at(id, "2027-03-01 08:00")) == [600, 600, 600]
+    expect normal_page(id, "2027-03-01 08:00")
+      == "working, 5 days: [600, 600, 600] and [600, 600, 600]"
   })
 }
 
@@ -672,10 +672,12 @@ test "a journey that met a known incident is left out of the range" {
     _ = add_incident(elsewhere, "2027-02-19 07:00")
     _ = add_incident(bridge, "2027-02-19 07:00", "2027-02-19 08:00")
     _ = add_incident(bridge, "2027-02-19 08:31", "2027-02-19 09:00")
-    expect range_in(normal_at(id, "2027-03-01 08:00")) == [600, 600, 1800]
+    expect normal_page(id, "2027-03-01 08:00")
+      == "working, 6 days: [600, 600, 1800] and [600, 600, 1800]"
 
     _ = add_incident(bridge, "2027-02-19 08:20", "2027-02-19 09:00")
-    expect range_in(normal_at(id, "2027-03-01 08:00")) == [600, 600, 600]
+    expect normal_page(id, "2027-03-01 08:00")
+      == "working, 5 days: [600, 600, 600] and [600, 600, 1800]"
   })
 }
 
@@ -685,10 +687,12 @@ test "an incident that ended before the oldest departure still counts if its rea
     id = add_commute("Inbound", [bridge])
     upload_last_week(bridge, "08:00", 600)
     upload([reading_of(bridge, "2027-01-04 07:50", 1800)])
-    expect range_in(normal_at(id, "2027-03-01 08:00")) == [600, 600, 1800]
+    expect normal_page(id, "2027-03-01 08:00")
+      == "monday_to_thursday, 5 days: [600, 600, 1800] and [600, 600, 1800]"
 
     _ = add_incident(bridge, "2027-01-04 07:00", "2027-01-04 07:51")
-    expect range_in(normal_at(id, "2027-03-01 08:00")) == [600, 600, 600]
+    expect normal_page(id, "2027-03-01 08:00")
+      == "working, 5 days: [600, 600, 600] and [600, 600, 600]"
   })
 }
 
@@ -698,10 +702,12 @@ test "a journey that isn't over yet is left out of tomorrow's range" {
     id = add_commute("Inbound", [bridge])
     upload_last_week(bridge, "08:58", 600)
     upload([reading_of(bridge, "2027-03-01 08:58", 300)])
-    expect range_in(normal_at(id, "2027-03-02 08:58")) == [600, 600, 600]
+    expect normal_page(id, "2027-03-02 08:58")
+      == "working, 5 days: [600, 600, 600] and [300, 600, 600]"
 
     wait(3m)
-    expect range_in(normal_at(id, "2027-03-02 08:58")) == [300, 600, 600]
+    expect normal_page(id, "2027-03-02 08:58")
+      == "monday_to_thursday, 5 days: [300, 600, 600] and [300, 600, 600]"
   })
 }
 
@@ -710,17 +716,15 @@ test "a journey that isn't over yet is left out of tomorrow's range" {
 test "a commute's current time is judged against its normal range" {
   with_server(() => {
     bridge = add_segment("Bridge")
-    path = "/commutes/{add_commute("Inbound", [bridge])}/now"
+    id = add_commute("Inbound", [bridge])
     upload([reading_of(bridge, "2027-03-01 08:58", 650)])
-    expect admin().get(path).text_at("status") == "too_little_history"
+    expect now_page(id) == "too_little_history: 650 s"
 
     upload_last_week(bridge, "08:59", 600)
-    expect admin().get(path).text_at("status") == "usual"
+    expect now_page(id) == "usual: 650 s, 50 s late, normally [600, 600, 600]"
 
     upload([reading_of(bridge, "2027-03-01 08:59", 900)])
-    now = admin().get(path)
-    expect now.text_at("status") == "unusual" and now.int_at("delay_seconds") == 300
-    expect range_in(now) == [600, 600, 600]
+    expect now_page(id) == "unusual: 900 s, 300 s late, normally [600, 600, 600]"
   })
 }
 
@@ -801,7 +805,7 @@ test "an incident with no end leaves its commutes unjudged, however long ago it 
 test "weeks of quiet holidays don't put the daily jam on the list" {
   with_server(() => {
     daily = add_road("Daily Jam", 1000, usual: 1000, feed: one_week)
-    path = "/commutes/{add_commute("Ring Road", [daily])}/now"
+    id = add_commute("Ring Road", [daily])
     for days_ago in 8..=56 {
       observed_at = utc("2027-03-01 08:59") - days_ago * 24h
       upload([Reading { segment_id: daily, observed_at, seconds: 100 }])
@@ -810,8 +814,7 @@ test "weeks of quiet holidays don't put the daily jam on the list" {
 
     list = admin().get("/delays")
     expect list.json_at("delays") == "[]" and list.json_at("unjudged") == "[]"
-    now = admin().get(path)
-    expect now.text_at("status") == "usual" and range_in(now) == [1000, 1000, 1000]
+    expect now_page(id) == "usual: 1000 s, 0 s late, normally [1000, 1000, 1000]"
   })
 }
 
@@ -1554,21 +1557,16 @@ test "while a daily jam clears, the typical time that's shown is the one that th
 
     id = add_commute("Harbor", [ramp, plaza])
     _ = add_commute("Midtown", [ramp, plaza])
-    now = admin().get("/commutes/{id}/now")
-    expect range_in(now) == [1500, 1500, 1500]
-    expect now.int_at("seconds") == 1800 and now.int_at("delay_seconds") == 300
+    expect now_page(id) == "unusual: 1800 s, 300 s late, normally [1500, 1500, 1500]"
 
     list = admin().get("/delays")
-    for shown in ["delays.0.commute", "delays.0.also_delayed.0"] {
-      expect range_in(list, "{shown}.normal") == [1500, 1500, 1500]
-      expect ["seconds", "delay_seconds", "excess_seconds"].map(
-        name => list.int_at("{shown}.{name}")
-      ) == [1800, 300, 300]
-    }
-
-    normal = normal_at(id, "2027-03-01 09:00")
-    expect range_in(normal) == [800, 800, 800]
-    expect range_in(normal, "normal_snapshot") == [1500, 1500, 1500]
+    figures = `"seconds":1800,`
+      + `"normal":{"low_seconds":1500,"typical_seconds":1500,"high_seconds":1500},`
+      + `"delay_seconds":300,"excess_seconds":300}`
+    expect list.json_at("delays.0.commute") == `{"id":1,"name":"Harbor",` + figures
+    expect list.json_at("delays.0.also_delayed.0") == `{"id":2,"name":"Midtown",` + figures
+    expect normal_page(id, "2027-03-01 09:00")
+      == "monday_to_thursday, 32 days: [800, 800, 800] and [1500, 1500, 1500]"
   })
 }
 
@@ -1591,7 +1589,8 @@ test "Friday's rush doesn't hide a Thursday's delay" {
       == `{"id":1,"name":"Coast","seconds":700,`
         + `"normal":{"low_seconds":200,"typical_seconds":200,"high_seconds":200},`
         + `"delay_seconds":500,"excess_seconds":500}`
-    expect learned_for(thursday) == "monday_to_thursday, 32 days: [200, 200, 200]"
+    expect normal_page(1, thursday)
+      == "monday_to_thursday, 32 days: [200, 200, 200] and [200, 200, 200]"
   })
 }
 
@@ -1620,37 +1619,38 @@ test "a Friday's range is of the last eight Fridays, less any holiday" {
 
     _ = add_commute("Coast", [a, b])
     fridays = List.filled_by(8, i => utc(friday) - (i + 1) * 7 * 24h)
-    expect learned_for(friday) == "friday, 8 days: [710, 740, 780]"
+    expect normal_page(1, friday) == "friday, 8 days: [710, 740, 780] and [710, 740, 780]"
     expect texts_in(normal_at(1, friday), "days", "departure").filter_map(at => time.parse(at))
       == fridays
 
     add_holiday("2026-08-21")
-    expect learned_for(friday) == "friday, 7 days: [710, 740, 770]"
+    expect normal_page(1, friday) == "friday, 7 days: [710, 740, 770] and [710, 740, 770]"
 
     add_holiday("2026-10-16")
-    expect learned_for(friday) == "sunday_or_holiday, 9 days: [200, 200, 780]"
+    expect normal_page(1, friday)
+      == "sunday_or_holiday, 9 days: [200, 200, 780] and [200, 200, 780]"
   })
 }
 
 test "a Friday with under five Fridays falls back on the whole working week" {
   with_server_at(friday, () => {
     (_, b) = add_weekly_coast(days: 35)
-    expect learned_for(friday) == "friday, 5 days: [800, 800, 800]"
+    expect normal_page(1, friday) == "friday, 5 days: [800, 800, 800] and [800, 800, 800]"
 
     _ = add_incident(b, "2026-10-02 07:00", "2026-10-02 09:00")
-    expect learned_for(friday) == "working, 24 days: [200, 200, 800]"
+    expect normal_page(1, friday) == "working, 24 days: [200, 200, 800] and [200, 200, 800]"
   })
 }
 
 test "a Thursday with under five days of its own falls back on the whole working week" {
   (days, expected): (Size, Str) = each(
-    (8, "monday_to_thursday, 5 days: [200, 200, 200]"),
-    (7, "working, 5 days: [200, 200, 800]"),
+    (8, "monday_to_thursday, 5 days: [200, 200, 200] and [200, 200, 200]"),
+    (7, "working, 5 days: [200, 200, 800] and [200, 200, 800]"),
     (6, "too_little_history"),
   )
   with_server_at(thursday, () => {
     _ = add_weekly_coast(days)
-    expect learned_for(thursday) == expected
+    expect normal_page(1, thursday) == expected
   })
 }
 
@@ -1677,11 +1677,13 @@ test "a measured part only falls back once it has under five Fridays itself" {
     (a, b) = add_weekly_coast(days: 35)
     set_steady(b, 700)
     _ = add_incident(a, "2026-10-02 07:00", "2026-10-02 09:00")
-    expect learned_for(friday) == "working, 24 days: [200, 200, 800]"
-    expect range_in(admin().get("/commutes/1/now"), "measured_normal") == [700, 700, 700]
+    expect normal_page(1, friday) == "working, 24 days: [200, 200, 800] and [200, 200, 800]"
+    expect now_page(1)
+      == "usual_where_measured: 700 s without [1], 0 s late, normally [700, 700, 700]"
 
     _ = add_incident(b, "2026-10-02 07:00", "2026-10-02 09:00")
-    expect range_in(admin().get("/commutes/1/now"), "measured_normal") == [100, 100, 700]
+    expect now_page(1)
+      == "usual_where_measured: 700 s without [1], 600 s late, normally [100, 100, 700]"
   })
 }
 
@@ -1712,8 +1714,9 @@ test "at midnight, a day goes by its departure or its moment, and not by its rea
       Reading { segment_id: b, observed_at, seconds: 100 + time.date(observed_at).weekday() },
     ]))
 
-    expect learned_for(today) == "{kind}: {times}"
-    expect range_in(admin().get("/commutes/2/now"), "measured_normal") == times
+    expect normal_page(1, today) == "{kind}: {times} and {times}"
+    expect now_page(2)
+      == "usual_where_measured: 204 s without [3], {204 - times[1]} s late, normally {times}"
   })
 }
 
@@ -1769,9 +1772,12 @@ test "a departure's part of the week goes by the station's clock" {
 
     _ = add_commute("Coast", [a, b])
 
-    expect learned_for("2026-10-16 02:00") == "monday_to_thursday, 32 days: [200, 200, 200]"
-    expect learned_for("2026-10-17 02:00") == "friday, 8 days: [800, 800, 800]"
-    expect learned_for("2026-10-18 02:00") == "saturday, 8 days: [200, 200, 200]"
+    expect normal_page(1, "2026-10-16 02:00")
+      == "monday_to_thursday, 32 days: [200, 200, 200] and [200, 200, 200]"
+    expect normal_page(1, "2026-10-17 02:00")
+      == "friday, 8 days: [800, 800, 800] and [800, 800, 800]"
+    expect normal_page(1, "2026-10-18 02:00")
+      == "saturday, 8 days: [200, 200, 200] and [200, 200, 200]"
   })
 }
 
@@ -1797,8 +1803,8 @@ test "a daily jam is usual, though only its lightest days' journeys can be used"
 
     expect places().is_empty() and unjudged().is_empty()
     expect now_page(1) == "usual: 900 s, 0 s late, normally [600, 900, 900]"
-    expect learned_for(thursday) == "monday_to_thursday, 6 days: [600, 600, 600]"
-    expect range_in(normal_at(1, thursday), "normal_snapshot") == [600, 900, 900]
+    expect normal_page(1, thursday)
+      == "monday_to_thursday, 6 days: [600, 600, 600] and [600, 900, 900]"
   })
 }
 
@@ -1809,7 +1815,7 @@ test "a commute is judged by its snapshots, though none of its journeys can be u
     _ = add_commute("Coast", [a, add_road("B", 100, feed: sparse)])
     expect places() == ["Coast 2300 at A: A"] and first_trend() == "steady"
     expect now_page(1) == "unusual: 3100 s, 2300 s late, normally [800, 800, 800]"
-    expect learned_for(thursday) == "too_little_history"
+    expect normal_page(1, thursday) == "too_little_history"
   })
 }
 
@@ -1822,12 +1828,12 @@ test "a day's journey is used without its snapshot, and each range falls back by
     })
 
     _ = add_commute("Coast", [a, b])
-    expect learned_for(thursday) == "too_little_history"
+    expect normal_page(1, thursday) == "too_little_history"
     expect now_page(1) == "too_little_history: 400 s"
 
     upload([reading_of(b, "2026-10-08 08:00", 100)])
-    expect learned_for(thursday) == "monday_to_thursday, 32 days: [400, 400, 400]"
-    expect range_in(normal_at(1, thursday), "normal_snapshot") == [400, 400, 1000]
+    expect normal_page(1, thursday)
+      == "monday_to_thursday, 32 days: [400, 400, 400] and [400, 400, 1000]"
     expect now_page(1) == "usual: 400 s, 0 s late, normally [400, 400, 1000]"
   })
 }
@@ -1838,8 +1844,8 @@ test "a day's snapshot is used, though its journey ran into a holiday" {
     (a, _) = add_weekly_coast(days: 14)
     upload([reading_of(a, "2026-10-08 23:59", 600)])
     add_holiday("2026-10-09")
-    expect learned_for(tonight) == "monday_to_thursday, 7 days: [200, 200, 200]"
-    expect range_in(normal_at(1, tonight), "normal_snapshot") == [200, 200, 700]
+    expect normal_page(1, tonight)
+      == "monday_to_thursday, 7 days: [200, 200, 200] and [200, 200, 700]"
   })
 }
 
@@ -1856,9 +1862,8 @@ test "a daily jam isn't listed while its latest reading is on its way" {
     _ = add_commute("Coast", [a, add_road("B", 100)])
     expect places().is_empty()
     expect now_page(1) == "usual: 1000 s, 0 s late, normally [1000, 1000, 1000]"
-    normal = normal_at(1, thursday)
-    expect range_in(normal) == [700, 700, 700]
-    expect range_in(normal, "normal_snapshot") == [700, 700, 700]
+    expect normal_page(1, thursday)
+      == "monday_to_thursday, 32 days: [700, 700, 700] and [700, 700, 700]"
 
     upload([reading_of(a, "2026-10-15 07:55", 1019)])
     expect places().is_empty()
@@ -2111,14 +2116,6 @@ fn lines_of(list: json.Doc) -> List<Text> {
   lines
 }
 
-fn normal_page(commute_id: Int) -> Text {
-  normal = normal_at(commute_id, "{time.date(Clock.now())} 09:00")
-  if normal.status() == 409 { return normal.text_at("code") }
-  driven = List.filled_by(normal.int_at("days.size"), i => normal.int_at("days.{i}.seconds"))
-  kind = normal.text_at("kind_of_day")
-  "{kind}: {range_in(normal)} and {range_in(normal, "normal_snapshot")} from {driven}"
-}
-
 fn expect_replies_for(city: City) {
   list = json.parse(admin().get("/delays").body)
   expect lines_of(list) == city.expected_lines()
@@ -2131,8 +2128,15 @@ fn expect_replies_for(city: City) {
     (ids_in(each.at("segments")), ids_in(each.at("incidents")), ids_in(each.at("commutes")))
   })
 
+  nine = "{time.date(Clock.now())} 09:00"
   for index, route in city.routes {
-    expect (now_page(index + 1), normal_page(index + 1)) == city.expected_pages(route)
+    id = index + 1
+    expect now_page(id) == city.expected_now(route)
+    (page, days) = city.expected_normal(route)
+    expect normal_page(id, nine) == page
+    if days is some(seconds) {
+      expect texts_in(normal_at(id, nine), "days", "seconds") == seconds.map(each => "{each}")
+    }
   }
 }
 

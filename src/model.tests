@@ -733,23 +733,21 @@ pub fn City.expected_closures(self) -> List<(List<Int>, List<Int>, List<Int>)> {
 
 fn ids_up_to(last: Int) -> List<Int> { List.filled_by(last, i => i + 1) }
 
-// Words what /now says of a route, and then what /normal says of leaving at nine.
-pub fn City.expected_pages(self, route: [Int]) -> (Text, Text) {
+// Words what /normal says of leaving at nine. If it has ranges, this also returns its days'
+// seconds.
+pub fn City.expected_normal(self, route: [Int]) -> (Text, List<Int>?) {
   days = @drives(route)
   driven = totals(days)
   shown = totals(@usable_days(nine_o_clock, at => @past_snapshot(route, at, today: none)))
-  normal = if driven.size < 5 or shown.size < 5 {
-    "too_little_history"
-  } else {
-    is_mixed = days.any(day => @kind(day.at.floor_div(day_seconds)) != @kind(0))
-    kind = if is_mixed { "working" } else { @kind(0) }
-    "{kind}: {range_of(driven)} and {range_of(shown)} from {driven}"
-  }
+  if driven.size < 5 or shown.size < 5 { return ("too_little_history", none) }
 
-  (@expected_now(route), normal)
+  is_mixed = days.any(day => @kind(day.at.floor_div(day_seconds)) != @kind(0))
+  kind = if is_mixed { "working" } else { @kind(0) }
+  ("{kind}, {days.size} days: {range_of(driven)} and {range_of(shown)}", driven)
 }
 
-fn City.expected_now(self, route: [Int]) -> Text {
+// Words what /now says of a route.
+pub fn City.expected_now(self, route: [Int]) -> Text {
   closed = route.filter(segment => @is_closed(segment))
   if not closed.is_empty() { return "closed at {closed}" }
 
@@ -833,7 +831,7 @@ test "the random blackouts have each kind of outcome" {
 
 test "the random weeks have each kind of day, and ranges that fall back beside ones that don't" {
   kinds = List.filled_by(60, seed => random_week(u64(seed))).map(city => {
-    city.routes.map(route => "{city.expected_pages(route).1.cut(':').0}")
+    city.routes.map(route => "{city.expected_normal(route).0.cut(',').0}")
   })
 
   for kind in ["saturday", "sunday_or_holiday"] { expect kinds.any(found => found.has(kind)) }

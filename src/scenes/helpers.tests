@@ -256,6 +256,7 @@ fn names_in(list: json.Node) -> Text {
   if names.is_empty() { "none" } else { names.join(" ") }
 }
 
+// Words a commute's /now.
 pub fn now_page(commute_id: Int) -> Text {
   now = admin().get("/commutes/{commute_id}/now")
   status = now.text_at("status")
@@ -267,7 +268,8 @@ pub fn now_page(commute_id: Int) -> Text {
   page = json.parse(now.body)
   taken = "{status}: {time_in(page.root())}"
   if status == "too_little_history" { return taken }
-  "{taken}, {now.int_at("delay_seconds")} s late, normally {normal_in(page.root())}"
+  usual = range_in(page.root(), label_in(page.root(), "normal"))
+  "{taken}, {now.int_at("delay_seconds")} s late, normally {usual}"
 }
 
 // A commute with silent segments only has its `seconds` and `normal` by other names.
@@ -284,31 +286,28 @@ pub fn time_in(shown: json.Node) -> Text {
   "{seconds} s without {shown.at("stale_segment_ids").items().map(id => id.int())}"
 }
 
-pub fn normal_in(shown: json.Node) -> List<Int> {
-  label = label_in(shown, "normal")
-  ["low", "typical", "high"].map(part => shown.at(label).at("{part}_seconds").int())
+fn range_in(shown: json.Node, field: Str) -> List<Int> {
+  ["low", "typical", "high"].map(figure => shown.at(field).at("{figure}_seconds").int())
 }
 
 // A listed commute's figures add up, and its time and range are those on its own page.
 pub fn expect_figures_to_agree(shown: json.Node) {
-  (seconds, usual) = (shown.at(label_in(shown, "seconds")).int(), normal_in(shown))
-  expect seconds - usual[1] == shown.at("delay_seconds").int()
-  expect seconds - usual[2] == shown.at("excess_seconds").int()
-  page = json.parse(admin().get("/commutes/{shown.at("id").int()}/now").body)
-  expect normal_in(page.root()) == usual and time_in(page.root()) == time_in(shown)
+  seconds = shown.at(label_in(shown, "seconds")).int()
+  (usual, delay) = (range_in(shown, label_in(shown, "normal")), shown.at("delay_seconds").int())
+  expect seconds - usual[1] == delay and seconds - usual[2] == shown.at("excess_seconds").int()
+  expect now_page(shown.at("id").int())
+    == "unusual: {time_in(shown)}, {delay} s late, normally {usual}"
 }
 
 pub fn normal_at(commute_id: Int, departure: Str) -> Reply {
   admin().get("/commutes/{commute_id}/normal?departure={utc(departure)}")
 }
 
-pub fn range_in(reply: Reply, field: Str = "normal") -> List<Int> {
-  ["low", "typical", "high"].map(part => reply.int_at("{field}.{part}_seconds"))
-}
-
-// Words the first commute's /normal.
-pub fn learned_for(departure: Str) -> Text {
-  normal = normal_at(1, departure)
+// Words a commute's /normal, with the journeys' range and then the snapshots'.
+pub fn normal_page(commute_id: Int, departure: Str) -> Text {
+  normal = normal_at(commute_id, departure)
   if normal.status() == 409 { return normal.text_at("code") }
-  "{normal.text_at("kind_of_day")}, {normal.int_at("days.size")} days: {range_in(normal)}"
+  page = json.parse(normal.body)
+  ranges = "{range_in(page.root(), "normal")} and {range_in(page.root(), "normal_snapshot")}"
+  "{normal.text_at("kind_of_day")}, {normal.int_at("days.size")} days: {ranges}"
 }
