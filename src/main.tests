@@ -1,361 +1,20 @@
 // These tests run the real server beside an empty database, on a simulated network and clock. The
 // clock starts on Monday 2027-03-01, just after 09:00 UTC.
 import json
-import sql
 import tasks
 import time
-import server/access_test { Customer }
-import server/db { Schema }
-import server/request_search
-import server/scenarios { Reply, TestClient, anonymous, kill, move_clock, set_peer, start, wait }
-import server/test_db
+import server/scenarios { Reply, kill, move_clock, set_peer, start, wait }
 import ./model { City }
 import ./rules/reading { Reading, Seconds }
 import ./scenes/helpers {
   Feed, add_commute, add_holiday, add_incident, add_road, add_road_with, add_segment, admin, close,
-  closures, commute_body, expect_figures_to_agree, first_trend, friday, hire, ids_in, incident_body,
-  last_week, named, named_incidents, normal_at, normal_page, now_page, one_week, places, reading_of,
-  reroute, saved_seconds, set_earlier, set_now, set_steady, texts_in, thursday, time_in, unjudged,
-  upload, upload_as, utc, with_server, with_server_at, with_server_in, with_token,
+  closures, expect_figures_to_agree, first_trend, friday, hire, ids_in, incident_body, last_week,
+  named, named_incidents, normal_at, normal_page, now_page, one_week, places, reading_of, reroute,
+  set_earlier, set_now, set_steady, texts_in, thursday, time_in, unjudged, upload, upload_as, utc,
+  with_server, with_server_at, with_server_in,
 }
 
 with scenarios
-
-// ## Accounts and segments
-
-test "only the admin hands out tokens, and a new token ends the last one" {
-  with_server(() => {
-    producer = hire(:producer)
-    expect producer.get("/segments").status() == 200
-    expect anonymous().get("/segments").status() == 401
-    expect producer.post("/accounts/2/token", "").status() == 403
-    expect admin().post("/accounts/2/token", "").status() == 201
-    expect producer.get("/segments").status() == 401
-  })
-}
-
-test "the first account is issued no token" {
-  with_server(() => {
-    (deputy, reporter) = (hire(:admin), hire(:reporter))
-    expect [admin(), deputy, reporter].map(client => client.post("/accounts/1/token", "").status())
-      == [409, 409, 403]
-    expect test_db.rows("select id from account where id = 1 and token_hash is null").size == 1
-    expect admin().get("/delays").status() == 200
-  })
-}
-
-// Leaves the database as an earlier version could have, with a token stored for the first account.
-// Each account's token is "the token of" and its name.
-fn with_old_tokens(scene: fn()) {
-  staff: Sql = """
-    insert into account (name, role) values
-      ('deputy', 'admin'), ('producer', 'producer'), ('feeder', 'feeder'), ('reporter', 'reporter')
-    """
-  tokens: Sql =
-    "update account set token_hash = sha256(convert_to('the token of ' || name, 'UTF8'))"
-  with_server_in("UTC", inserts: [staff, tokens], scene)
-}
-
-fn holder_of_old_token(name: Str) -> TestClient { with_token("old {name}", "the token of {name}") }
-
-test "a token that the first account was once issued has ended, and no other has" {
-  with_old_tokens(() => {
-    names = ["admin", "deputy", "producer", "feeder", "reporter"]
-    expect names.map(name => holder_of_old_token(name).get("/delays").status())
-      == [401, 200, 200, 200, 200]
-    expect holder_of_old_token("admin").post("/accounts/2/token", "").status() == 401
-    expect admin().get("/delays").status() == 200
-  })
-}
-
-// The admin replaces the account's token while this request's body is still arriving.
-fn status_if_token_ends(account_id: Int, method: Str, path: Str, body: Str) -> Int {
-  token = admin().post("/accounts/{account_id}/token", "").text_at("token")
-  leaver = with_token("leaver", token).with_slow_body(2s)
-  (late, replaced) = tasks.all(
-    () => leaver.call(method, path, body),
-    () => {
-      wait(1s)
-      admin().post("/accounts/{account_id}/token", "")
-    },
-  )
-
-  expect replaced.status() == 201
-  late.status()
-}
-
-test "an admin whose token has ended can't take a new one by finishing a request late" {
-  with_server(() => {
-    _ = hire(:admin)
-    expect status_if_token_ends(2, "POST", "/accounts/2/token", `{ }`) == 401
-  })
-}
-
-test "no write is saved once its token has ended" {
-  with_server(() => {
-    bridge = add_segment("Bridge")
-    _ = add_commute("Inbound", [bridge])
-    _ = add_incident(bridge, "2027-03-01 08:00")
-    add_holiday("2027-12-25")
-    changed = incident_body(bridge, "2027-03-01 08:00", description: "Changed")
-    batch = json.object().put("readings", [reading_of(bridge, "2027-03-01 08:00", 60)]).finish()
-
-    for role in [Role.feeder, Role.producer, Role.admin] { _ = hire(role) }
-    (feeder, producer, deputy) = (2, 3, 4)
-    writes: List<(Int, Text, Text, Text)> = [
-      (feeder, "POST", "/readings", batch),
-      (producer, "POST", "/segments", named("Tunnel")),
-      (producer, "POST", "/commutes", commute_body("New", [bridge])),
-      (producer, "PUT", "/commutes/1", commute_body("Changed", [bridge])),
-      (producer, "DELETE", "/commutes/1", `{ }`),
-      (producer, "PUT", "/holidays/2027-12-25", named("Changed")),
-      (producer, "DELETE", "/holidays/2027-12-25", `{ }`),
-      (producer, "POST", "/incidents", changed),
-      (producer, "PUT", "/incidents/1", changed),
-      (producer, "DELETE", "/incidents/1", `{ }`),
-      (deputy, "POST", "/accounts", `{"name":"Spare","role":"admin"}`),
-      (deputy, "POST", "/accounts/{feeder}/token", `{ }`),
-    ]
-
-    lists = ["/segments", "/commutes", "/holidays", "/incidents"]
-    before = lists.map(path => admin().get(path).body)
-    statuses =
-      writes.map(((id, method, path, body)) => status_if_token_ends(id, method, path, body))
-    expect statuses == List.filled(writes.size, 401)
-    expect lists.map(path => admin().get(path).body) == before and saved_seconds().is_empty()
-  })
-}
-
-test "a producer adds segments, each with its own name" {
-  with_server(() => {
-    (producer, feeder) = (hire(:producer), hire(:feeder))
-    expect producer.post("/segments", named("Bridge")).status() == 201
-    expect producer.post("/segments", named("Bridge")).status() == 409
-    expect producer.post("/segments", named("")).status() == 400
-    expect feeder.post("/segments", named("Tunnel")).status() == 403
-    expect feeder.get("/segments").json_at("items") == `[{"id":1,"name":"Bridge"}]`
-  })
-}
-
-// Sends this as each kind of name or description, where commute 1 and incident 1 are on segment 1.
-fn statuses_for_text(text: Str) -> List<Int> {
-  incident = incident_body(1, "2027-03-01 08:00", description: text)
-  [
-    admin().post("/segments", named(text)),
-    admin().post("/accounts", json.object().put("name", text).put("role", "reporter").finish()),
-    admin().put("/holidays/2027-12-25", named(text)),
-    admin().post("/commutes", commute_body("{text}{text}", [1])),
-    admin().put("/commutes/1", commute_body(text, [1])),
-    admin().post("/incidents", incident),
-    admin().put("/incidents/1", incident),
-  ].map(reply => reply.status())
-}
-
-fn listed_texts() -> List<Text> {
-  ["/segments", "/holidays", "/commutes"].flat_map(
-    path => texts_in(admin().get(path), "items", "name")
-  ) + texts_in(admin().get("/incidents"), "items", "description")
-}
-
-// Leaves one of each thing named with a space, as an earlier version could have.
-fn with_blank_names(scene: fn()) {
-  saved: List<Sql> = [
-    "insert into segment (name) values (' ')",
-    "insert into holiday (date, name) values ('2027-12-25', ' ')",
-    "insert into commute (name) values (' ')",
-    "insert into commute_segment (commute_id, position, segment_id) values (1, 0, 1)",
-    "insert into incident (segment_id, description, starts_at) values (1, ' ', '2027-03-01T08:00Z')",
-  ]
-  with_server_in("UTC", inserts: saved, scene)
-}
-
-test "a name or a description that's all whitespace is refused, but a stored one can be read" {
-  with_blank_names(() => {
-    for blank in ["", " ", " \t\n", "\u{a0}\u{3000}"] {
-      expect statuses_for_text(blank) == List.filled(7, 400)
-    }
-
-    expect listed_texts() == [" ", " ", " ", " "]
-    expect test_db.rows("select id from account").size == 1
-    expect texts_in(admin().get("/delays"), "unjudged", "name") == [" "]
-  })
-}
-
-test "whitespace around a name or a description is kept" {
-  with_blank_names(() => {
-    expect statuses_for_text(" A90 ") == [201, 201, 204, 201, 204, 201, 204]
-    expect listed_texts() == [" ", " A90 ", " A90 ", " A90 ", " A90  A90 ", " A90 ", " A90 "]
-    expect test_db.rows("select id from account where name = ' A90 '").size == 1
-  })
-}
-
-// ## Readings
-
-// One reading of the first segment. Both fields are JSON, which needn't be valid for them.
-fn raw_batch(observed_at: Str, seconds: Str) -> Text {
-  only = json.object().put("segment_id", 1).raw("observed_at", observed_at).raw("seconds", seconds)
-  json.object().raw_list("readings", [only.finish()]).finish()
-}
-
-test "a feeder uploads readings, and the last one for a moment is kept" {
-  with_server(() => {
-    (feeder, bridge) = (hire(:feeder), add_segment("Bridge"))
-    batch = [
-      reading_of(bridge, "2027-03-01 08:00", 60),
-      reading_of(bridge, "2027-03-01 08:05", 70),
-      reading_of(bridge, "2027-03-01 08:05", 75),
-    ]
-    expect upload_as(hire(:producer), batch).status() == 403
-    expect upload_as(feeder, batch).int_at("saved") == 2
-    expect upload_as(feeder, [reading_of(bridge, "2027-03-01 08:00", 65)]).int_at("saved") == 1
-    expect upload_as(feeder, []).int_at("saved") == 0
-    expect saved_seconds() == ["65", "75"]
-  })
-}
-
-test "one bad reading refuses its whole batch, and is named" {
-  with_server(() => {
-    bridge = add_segment("Bridge")
-    good = reading_of(bridge, "2027-03-01 09:01", 60)
-
-    early = upload_as(admin(), [good, reading_of(bridge, "2027-03-01 09:02", 60)])
-    expect early.status() == 400 and early.text_at("field") == "readings[1].observed_at"
-
-    lost = upload_as(admin(), [good, reading_of(bridge + 1, "2027-03-01 08:00", 60)])
-    expect lost.status() == 400 and lost.text_at("field") == "readings[1].segment_id"
-
-    for seconds in ["0", "-5", "86401", "1.5"] {
-      expect admin().post("/readings", raw_batch(json.encode(good.observed_at), seconds)).status()
-        == 400
-    }
-
-    expect saved_seconds().is_empty()
-  })
-}
-
-test "a reading may be a minute ahead of the server's clock, and no more" {
-  with_server(() => {
-    bridge = add_segment("Bridge")
-    for (ahead, status) in [(60s, 200), (61s, 400)] {
-      sent = Reading { segment_id: bridge, observed_at: Clock.now() + ahead, seconds: 60 }
-      expect upload_as(admin(), [sent]).status() == status
-    }
-  })
-}
-
-test "when two feeders upload the same moments at once, one batch wins whole" {
-  with_server(() => {
-    (feeders, bridge) = ([hire(:feeder), hire(:feeder)], add_segment("Bridge"))
-    batches = [
-      [reading_of(bridge, "2027-03-01 08:00", 60), reading_of(bridge, "2027-03-01 08:05", 60)],
-      [reading_of(bridge, "2027-03-01 08:05", 90), reading_of(bridge, "2027-03-01 08:00", 90)],
-    ]
-    expect tasks.map_index(2, i => upload_as(feeders[i], batches[i]).status()) == [200, 200]
-    expect saved_seconds() == ["60", "60"] or saved_seconds() == ["90", "90"]
-  })
-}
-
-// ## Commutes
-
-test "a producer defines, reroutes and removes a commute" {
-  with_server(() => {
-    (producer, bridge, tunnel) = (hire(:producer), add_segment("Bridge"), add_segment("Tunnel"))
-    id = producer.post("/commutes", commute_body("Inbound", [tunnel, bridge])).int_at("id")
-    expect producer.get("/commutes/{id}").body == `{"id":1,"name":"Inbound","segment_ids":[2,1]}`
-
-    expect producer.put("/commutes/{id}", commute_body("Inbound", [bridge])).status() == 204
-    expect producer.get("/commutes").json_at("items.0.segment_ids") == "[1]"
-
-    expect producer.delete("/commutes/{id}").status() == 204
-    expect producer.get("/commutes/{id}").status() == 404
-    expect producer.put("/commutes/{id}", commute_body("Inbound", [bridge])).status() == 404
-  })
-}
-
-test "a commute needs its own name and real segments, and a refusal changes nothing" {
-  with_server(() => {
-    bridge = add_segment("Bridge")
-    (id, _) = (add_commute("Inbound", [bridge]), add_commute("Outbound", [bridge]))
-    before = admin().get("/commutes").body
-
-    routes: List<List<Int>> = [[], [bridge, bridge], [bridge, 99]]
-    for route in routes {
-      expect admin().post("/commutes", commute_body("New", route)).status() == 400
-      expect admin().put("/commutes/{id}", commute_body("New", route)).status() == 400
-    }
-
-    taken = commute_body("Outbound", [bridge])
-    expect admin().post("/commutes", taken).text_at("code") == "name_taken"
-    expect admin().put("/commutes/{id}", taken).text_at("code") == "name_taken"
-    expect admin().get("/commutes").body == before
-  })
-}
-
-test "a commute may have 50 segments, and no more" {
-  roads: Sql = "insert into segment (name) select 'No. ' || n from generate_series(1, 51) n"
-  with_server_in("UTC", inserts: [roads], () => {
-    route = List.filled_by(51, i => i + 1)
-    expect admin().post("/commutes", commute_body("Long", route)).status() == 400
-    expect admin().post("/commutes", commute_body("Long", route[..50])).status() == 201
-  })
-}
-
-test "when two producers add the last commute at once, only one gets it" {
-  nearly_full: Sql = "insert into commute (name) select 'No. ' || n from generate_series(1, 199) n"
-  with_server_in("UTC", inserts: [nearly_full], () => {
-    (producers, bridge) = ([hire(:producer), hire(:producer)], add_segment("Bridge"))
-    statuses = tasks.map_index(
-      2,
-      i => producers[i].post("/commutes", commute_body("New {i}", [bridge])).status(),
-    )
-    expect statuses.sorted() == [201, 409]
-  })
-}
-
-// ## Past journeys
-
-fn journey_at(commute_id: Int, departure: Str) -> Reply {
-  admin().get("/commutes/{commute_id}/journey?departure={utc(departure)}")
-}
-
-test "a past journey meets each segment as it was when the driver got there" {
-  with_server(() => {
-    (bridge, tunnel) = (add_segment("Bridge"), add_segment("Tunnel"))
-    id = add_commute("Inbound", [bridge, tunnel])
-    upload([
-      reading_of(bridge, "2027-03-01 07:58", 600),
-      reading_of(bridge, "2027-03-01 08:01", 999),
-      reading_of(tunnel, "2027-03-01 08:00", 100),
-      reading_of(tunnel, "2027-03-01 08:10", 400),
-      reading_of(tunnel, "2027-03-01 08:11", 999),
-    ])
-
-    trip = journey_at(id, "2027-03-01 08:00")
-    expect trip.int_at("seconds") == 1000 and trip.int_at("segments.size") == 2
-    expect trip.int_at("segments.0.seconds") == 600 and trip.int_at("segments.1.seconds") == 400
-    expect trip.text_at("segments.0.observed_at") == "2027-03-01T07:58:00.000Z"
-    expect trip.text_at("segments.1.entered_at") == "2027-03-01T08:10:00.000Z"
-    expect trip.text_at("arrival") == "2027-03-01T08:16:40.000Z"
-  })
-}
-
-test "a journey isn't rebuilt across a gap in the readings, or before it's over" {
-  with_server(() => {
-    (bridge, tunnel) = (add_segment("Bridge"), add_segment("Tunnel"))
-    id = add_commute("Inbound", [bridge, tunnel])
-    for at in ["2027-03-01 08:00", "2027-03-01 08:55"] {
-      upload([reading_of(bridge, at, 300), reading_of(tunnel, at, 300)])
-    }
-
-    expect journey_at(id, "2027-03-01 08:05").int_at("seconds") == 600
-    expect journey_at(id, "2027-03-01 08:06").contains("segment 2 had no current reading")
-    expect journey_at(id, "2027-03-01 07:59").contains("segment 1 had no current reading")
-    expect journey_at(id, "0000-01-01 00:00").text_at("code") == "no_reading"
-    expect journey_at(id, "2027-03-01 08:55").text_at("code") == "not_over"
-    expect journey_at(id, "9999-12-31 23:59").text_at("code") == "not_over"
-    expect journey_at(id + 1, "2027-03-01 08:00").status() == 404
-  })
-}
 
 // ## Current journey times
 
@@ -381,218 +40,6 @@ test "a current journey time is withdrawn once any of its readings is stale" {
     now = admin().get(path)
     expect now.text_at("status") == "stale" and now.json_at("stale_segment_ids") == "[2]"
     expect not now.contains("seconds")
-  })
-}
-
-// ## Holidays
-
-test "a producer sets, renames and removes holidays" {
-  with_server(() => {
-    producer = hire(:producer)
-    expect producer.put("/holidays/2027-12-25", named("Xmas")).status() == 204
-    expect producer.put("/holidays/2027-12-25", named("Christmas")).status() == 204
-    expect producer.put("/holidays/2027-01-01", named("New Year")).status() == 204
-    expect producer.put("/holidays/2027-02-30", named("Never")).status() == 404
-    expect producer.get("/holidays").text_at("items.0.date") == "2027-01-01"
-
-    expect producer.delete("/holidays/2027-01-01").status() == 204
-    expect producer.delete("/holidays/2027-01-01").status() == 404
-    expect producer.get("/holidays").json_at("items")
-      == `[{"date":"2027-12-25","name":"Christmas"}]`
-  })
-}
-
-test "a holiday may be at either end of the calendar" {
-  with_server(() => {
-    expect admin().put("/holidays/0000-01-01", named("Odd")).status() == 400  // SQL has no year 0.
-    for date in ["0001-01-01", "9999-12-31"] {
-      expect admin().put("/holidays/{date}", named("Odd")).status() == 204
-    }
-
-    expect admin().get("/holidays").text_at("items.0.date") == "0001-01-01"
-    expect admin().get("/holidays").text_at("items.1.date") == "9999-12-31"
-  })
-}
-
-// ## Incidents
-
-// An incident on the first segment, with any JSON in one field. The first value for a name wins.
-fn raw_incident(field: Str, value: Str) -> Text {
-  json.object()
-    .raw(field, value)
-    .put("segment_id", 1)
-    .put("description", "Crash")
-    .put("starts_at", utc("2027-03-01 08:00"))
-    .finish()
-}
-
-test "a producer opens, ends and removes an incident" {
-  with_server(() => {
-    (producer, bridge) = (hire(:producer), add_segment("Bridge"))
-    id = producer.post("/incidents", incident_body(bridge, "2027-03-01 08:00")).int_at("id")
-    expect not producer.get("/incidents").contains("ends_at")
-
-    ended = incident_body(bridge, "2027-03-01 08:00", "2027-03-01 08:30")
-    expect producer.put("/incidents/{id}", ended).status() == 204
-    expect producer.get("/incidents").text_at("items.0.ends_at") == "2027-03-01T08:30:00.000Z"
-
-    expect producer.delete("/incidents/{id}").status() == 204
-    expect producer.put("/incidents/{id}", ended).status() == 404
-  })
-}
-
-test "an incident's `closed` is true or false, and false if it's left out" {
-  with_server(() => {
-    crash = incident_body(add_segment("Bridge"), "2027-03-01 08:00")
-    for body in [crash, raw_incident("closed", "false"), raw_incident("closed", "true")] {
-      expect admin().post("/incidents", body).status() == 201
-    }
-
-    for value in [`"yes"`, `"true"`, "1", "null"] {
-      expect admin().post("/incidents", raw_incident("closed", value)).status() == 400
-      expect admin().put("/incidents/1", raw_incident("closed", value)).status() == 400
-    }
-
-    expect texts_in(admin().get("/incidents"), "items", "closed") == ["true", "false", "false"]
-
-    expect admin().put("/incidents/1", raw_incident("closed", "true")).status() == 204
-    expect admin().put("/incidents/3", crash).status() == 204
-    expect texts_in(admin().get("/incidents"), "items", "closed") == ["false", "false", "true"]
-  })
-}
-
-// The server finds the tables as they were before an incident could close a road.
-fn with_old_incident(scene: fn()) {
-  saved: Sql = """
-    with added as (insert into segment (name) values ('Bridge') returning id)
-    insert into incident (segment_id, description, starts_at)
-    select id, 'Crash', '2027-03-01T08:30:00Z' from added
-    """
-  old_steps = database.Migrations.steps[..8]
-  with_server_in("UTC", inserts: [saved], migrations: old_steps, scene)
-}
-
-test "an incident that an earlier version saved closes nothing until it's replaced" {
-  with_old_incident(() => {
-    expect admin().get("/incidents").json_at("items.0.closed") == "false"
-    id = add_commute("Inbound", [1])
-    expect now_page(id) == "stale at [1]"
-
-    shut = incident_body(1, "2027-03-01 08:30", closed: true)
-    expect admin().put("/incidents/1", shut).status() == 204
-    expect now_page(id) == "closed at [1]"
-  })
-}
-
-test "an incident is on a real segment, and ends after it starts" {
-  with_server(() => {
-    bridge = add_segment("Bridge")
-    instant = incident_body(bridge, "2027-03-01 08:00", "2027-03-01 08:00")
-    expect admin().post("/incidents", instant).text_at("code") == "ends_too_soon"
-
-    nowhere = incident_body(bridge + 1, "2027-03-01 08:00")
-    expect admin().post("/incidents", nowhere).text_at("code") == "unknown_segment"
-  })
-}
-
-test "an incident is on from the moment that it starts, and over at the moment that it ends" {
-  with_server(() => {
-    bridge = add_segment("Bridge")
-    crash = incident_body(bridge, "2027-03-01 08:00", "2027-03-01 08:30", closed: true)
-    expect admin().post("/incidents", crash).status() == 201
-
-    (began, ended) = (utc("2027-03-01 08:00"), utc("2027-03-01 08:30"))
-    with db.Pool = db.new_pool(), db.Db = test_db.of_scene() {
-      for (at, count) in [(began - 1us, 0), (began, 1), (ended - 1us, 1), (ended, 0)] {
-        expect db.snapshot(tx => incidents.between(edit tx, [bridge], at, at)).size == count
-        expect db.snapshot(tx => incidents.closing(edit tx, at)).size == count
-      }
-    }
-  })
-}
-
-test "an incident can't end after the year 9999 in UTC" {
-  with_server(() => {
-    _ = add_segment("Bridge")
-    roadworks = raw_incident("ends_at", `"9999-12-31T23:59:59-05:00"`)
-    expect admin().post("/incidents", roadworks).status() == 400
-  })
-}
-
-test "a time is saved just if a reply could give it in RFC 3339" {
-  with_server(() => {
-    _ = add_incident(add_segment("Bridge"), "2027-03-01 08:00")
-    for edge in ["0000-01-01T00:00:00", "9999-12-31T23:59:59.999999"] {
-      for offset in ["Z", "+00:01", "-00:01"] {
-        sent = json.quote("{edge}{offset}")
-        at = json.decode<Moment>(sent)
-        fits = time.parse(json.decode<Text>(json.encode(at))) == at
-        starting = raw_incident("starts_at", sent)
-        expect admin().post("/incidents", starting).status() == if fits { 201 } else { 400 }
-        expect admin().put("/incidents/1", starting).status() == if fits { 204 } else { 400 }
-
-        if at > Clock.now() {
-          ending = raw_incident("ends_at", sent)
-          expect admin().post("/incidents", ending).status() == if fits { 201 } else { 400 }
-        } else {
-          batch = raw_batch(sent, "60")
-          expect admin().post("/readings", batch).status() == if fits { 200 } else { 400 }
-        }
-      }
-    }
-  })
-}
-
-// ## One row at a time
-
-test "changing or removing a commute leaves the others alone" {
-  with_server(() => {
-    (bridge, tunnel) = (add_segment("Bridge"), add_segment("Tunnel"))
-    ids = ["A", "B", "C"].map(name => add_commute(name, [bridge]))
-    (first, last) =
-      (`{"id":1,"name":"A","segment_ids":[1]}`, `{"id":3,"name":"C","segment_ids":[1]}`)
-
-    expect admin().put("/commutes/{ids[1]}", commute_body("D", [tunnel])).status() == 204
-    changed = `{"id":2,"name":"D","segment_ids":[2]}`
-    expect admin().get("/commutes").json_at("items") == "[{first},{changed},{last}]"
-
-    expect admin().delete("/commutes/{ids[1]}").status() == 204
-    expect admin().get("/commutes").json_at("items") == "[{first},{last}]"
-  })
-}
-
-test "removing a holiday leaves the others alone" {
-  with_server(() => {
-    dates = ["2027-12-24", "2027-12-25", "2027-12-26"]
-    for date in dates { add_holiday(date) }
-
-    expect admin().delete("/holidays/2027-12-25").status() == 204
-    expect texts_in(admin().get("/holidays"), "items", "date") == ["2027-12-24", "2027-12-26"]
-  })
-}
-
-test "correcting an incident changes all of it, and leaves the others alone" {
-  with_server(() => {
-    (bridge, tunnel) = (add_segment("Bridge"), add_segment("Tunnel"))
-    crash = incident_body(bridge, "2027-03-01 08:00", "2027-03-01 08:30")
-    for id in 1..=3 { expect admin().post("/incidents", crash).int_at("id") == id }
-    before = admin().get("/incidents")
-    (newest, oldest) = (before.json_at("items.0"), before.json_at("items.2"))
-
-    backward = incident_body(bridge, "2027-03-01 08:00", "2027-03-01 07:00")
-    expect admin().put("/incidents/2", backward).text_at("code") == "ends_too_soon"
-    nowhere = incident_body(tunnel + 1, "2027-03-01 08:00")
-    expect admin().put("/incidents/2", nowhere).text_at("code") == "unknown_segment"
-    expect admin().get("/incidents").body == before.body
-
-    flood = incident_body(tunnel, "2027-03-01 07:00", description: "Flood")
-    expect admin().put("/incidents/2", flood).status() == 204
-    changed = `{"id":2,"segment_id":2,"description":"Flood",`
-      + `"starts_at":"2027-03-01T07:00:00.000Z","closed":false}`
-    expect admin().get("/incidents").json_at("items") == "[{newest},{changed},{oldest}]"
-
-    expect admin().delete("/incidents/2").status() == 204
-    expect admin().get("/incidents").json_at("items") == "[{newest},{oldest}]"
   })
 }
 
@@ -2251,56 +1698,6 @@ fn current_pages(city: City) -> List<Text> {
 }
 
 // ## Every route
-
-// Sends each kind of write once, for the searches below to copy.
-fn set_up_station(name: Str) -> Customer {
-  (producer, feeder, reporter) = (hire(:producer), hire(:feeder), hire(:reporter))
-  bridge = producer.post("/segments", named(name)).int_at("id")
-  commute = producer.post("/commutes", commute_body(name, [bridge])).int_at("id")
-  _ = producer.put("/commutes/{commute}", commute_body(name, [bridge]))
-  _ = producer.put("/holidays/2027-01-18", named(name))
-  crash = incident_body(bridge, "2027-03-01 08:00")
-  _ = producer.put("/incidents/{producer.post("/incidents", crash).int_at("id")}", crash)
-  shut = incident_body(bridge, "2027-03-01 08:00", "2027-03-01 08:30", closed: true)
-  _ = producer.put("/incidents/{producer.post("/incidents", shut).int_at("id")}", shut)
-
-  past = last_week.map(date => reading_of(bridge, "{date} 08:59", 300))
-  _ = upload_as(feeder, past + [reading_of(bridge, "2027-03-01 08:59", 900)])
-  _ = reporter.get("/commutes/{commute}/journey?departure={utc("2027-02-26 09:00")}")
-  _ = reporter.get("/commutes/{commute}/normal?departure={utc("2027-03-01 09:00")}")
-
-  Customer {
-    people: [producer, feeder, reporter],
-    staff: [admin()],
-    staff_only: ["/accounts/*"],
-    refused: [
-      (producer, "POST /readings"),
-      (feeder, "POST PUT DELETE /* except /readings"),
-      (reporter, "POST PUT DELETE /*"),
-    ],
-  }
-}
-
-// This finds each route by itself, including any that's added later.
-test "each role is refused the routes that aren't its own" {
-  set_time_limit(5m)
-  access_test.run(with_server, set_up_station, [:shared("/*")])
-}
-
-test "no sequence of requests gets a 500" (seed: request_search.Seed) {
-  set_time_limit(5m)
-  request_search.run(with_server, seed, set_up_station)
-}
-
-test "a retry doesn't record an incident twice, even if a reply is lost" {
-  with_server(() => {
-    producer = hire(:producer).with_header("idempotency-key", "k")
-    body = incident_body(add_segment("Bridge"), "2027-03-01 08:00")
-    _ = simulate(only: [:lost_reply], () => producer.post("/incidents", body))
-    expect producer.post("/incidents", body).status() == 201
-    expect admin().get("/incidents").int_at("items.size") == 1
-  })
-}
 
 test "while the database is down, nobody is told that the roads are clear or their token is bad" {
   with_server(() => {

@@ -82,6 +82,12 @@ pub fn upload_as(client: TestClient, batch: [Reading]) -> Reply {
 
 pub fn upload(batch: [Reading]) { expect upload_as(admin(), batch).status() == 200 }
 
+// One reading of the first segment. Both fields are JSON, which needn't be valid for them.
+pub fn raw_batch(observed_at: Str, seconds: Str) -> Text {
+  only = json.object().put("segment_id", 1).raw("observed_at", observed_at).raw("seconds", seconds)
+  json.object().raw_list("readings", [only.finish()]).finish()
+}
+
 pub fn commute_body(name: Str, route: [Int]) -> Text {
   json.object().put("name", name).put("segment_ids", route).finish()
 }
