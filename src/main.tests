@@ -7,11 +7,12 @@ import server/scenarios { Reply, kill, move_clock, set_peer, start, wait }
 import ./model { City }
 import ./rules/reading { Reading, Seconds }
 import ./scenes/helpers {
-  Feed, add_commute, add_holiday, add_incident, add_road, add_road_with, add_segment, admin, close,
+  Feed, add_coast, add_commute, add_crossing, add_harbor_and_midtown, add_holiday, add_incident,
+  add_road, add_road_with, add_segment, add_through_west_and_east, add_weekly_coast, admin, close,
   closures, expect_figures_to_agree, first_trend, friday, hire, ids_in, incident_body, last_week,
   named, named_incidents, normal_at, normal_page, now_page, one_week, places, reading_of, reroute,
   set_earlier, set_now, set_steady, texts_in, thursday, time_in, unjudged, upload, upload_as, utc,
-  with_server, with_server_at, with_server_in,
+  with_server, with_server_at,
 }
 
 with scenarios
@@ -40,138 +41,6 @@ test "a current journey time is withdrawn once any of its readings is stale" {
     now = admin().get(path)
     expect now.text_at("status") == "stale" and now.json_at("stale_segment_ids") == "[2]"
     expect not now.contains("seconds")
-  })
-}
-
-// ## The normal range
-
-// Gives a segment the same reading at this time on each working day of last week.
-fn upload_last_week(segment_id: Int, at: Str, seconds: Seconds) {
-  upload(last_week.map(date => reading_of(segment_id, "{date} {at}", seconds)))
-}
-
-test "each departure time has its own normal range, learned from five days or more" {
-  with_server(() => {
-    (bridge, tunnel) = (add_segment("Bridge"), add_segment("Tunnel"))
-    id = add_commute("Inbound", [bridge, tunnel])
-    upload_last_week(tunnel, "08:00", 100)
-    upload_last_week(tunnel, "08:05", 400)
-    for i, date in last_week {
-      expect normal_page(id, "2027-03-01 08:00") == "too_little_history"
-      upload([reading_of(bridge, "{date} 08:00", 300 + 10 * i)])
-    }
-
-    expect normal_page(id, "2027-03-01 08:00")
-      == "working, 5 days: [700, 720, 740] and [400, 420, 440]"
-
-    for other in ["2027-03-01 12:00", "2027-03-06 08:00", "0000-01-20 08:00", "9999-12-31 23:59"] {
-      expect normal_page(id, other) == "too_little_history"
-    }
-  })
-}
-
-test "a holiday leaves the working days' range, even if it's declared afterward" {
-  with_server(() => {
-    bridge = add_segment("Bridge")
-    id = add_commute("Inbound", [bridge])
-    upload_last_week(bridge, "08:00", 600)
-    upload([reading_of(bridge, "2027-02-15 08:00", 100)])
-    expect normal_page(id, "2027-03-01 08:00")
-      == "monday_to_thursday, 5 days: [100, 600, 600] and [100, 600, 600]"
-
-    add_holiday("2027-02-15")
-    expect normal_page(id, "2027-03-01 08:00")
-      == "working, 5 days: [600, 600, 600] and [600, 600, 600]"
-  })
-}
-
-// Midnight in Chicago is 06:00 UTC.
-test "a holiday doesn't reach the working days across local midnight" {
-  with_server_in("America/Chicago", () => {
-    (bridge, tunnel) = (add_segment("Bridge"), add_segment("Tunnel"))
-    id = add_commute("Inbound", [bridge, tunnel])
-    for date in last_week + ["2027-02-12", "2027-02-17", "2027-02-18"] {
-      for at in ["05:55", "06:04"] {
-        upload([reading_of(bridge, "{date} {at}", 400), reading_of(tunnel, "{date} {at}", 400)])
-      }
-    }
-
-    (before_midnight, after_midnight) = ("2027-03-02 05:58", "2027-03-02 06:02")
-    expect normal_at(id, before_midnight).contains("2027-02-17T05:58")
-    expect normal_at(id, after_midnight).contains("2027-02-18T06:02")
-
-    // Tuesday's last journey ran into the holiday, and Thursday's first used its last reading.
-    add_holiday("2027-02-17")
-    expect normal_at(id, before_midnight).int_at("days.size") == 5
-    expect not normal_at(id, before_midnight).contains("2027-02-17T")
-    expect normal_at(id, after_midnight).int_at("days.size") == 6
-    expect not normal_at(id, after_midnight).contains("2027-02-18T")
-  })
-}
-
-test "a journey that met a known incident is left out of the range" {
-  with_server(() => {
-    (bridge, elsewhere) = (add_segment("Bridge"), add_segment("Elsewhere"))
-    id = add_commute("Inbound", [bridge])
-    upload_last_week(bridge, "08:00", 600)
-    upload([reading_of(bridge, "2027-02-19 08:00", 1800)])
-
-    _ = add_incident(elsewhere, "2027-02-19 07:00")
-    _ = add_incident(bridge, "2027-02-19 07:00", "2027-02-19 08:00")
-    _ = add_incident(bridge, "2027-02-19 08:31", "2027-02-19 09:00")
-    expect normal_page(id, "2027-03-01 08:00")
-      == "working, 6 days: [600, 600, 1800] and [600, 600, 1800]"
-
-    _ = add_incident(bridge, "2027-02-19 08:20", "2027-02-19 09:00")
-    expect normal_page(id, "2027-03-01 08:00")
-      == "working, 5 days: [600, 600, 600] and [600, 600, 1800]"
-  })
-}
-
-test "an incident that ended before the oldest departure still counts if its reading was used" {
-  with_server(() => {
-    bridge = add_segment("Bridge")
-    id = add_commute("Inbound", [bridge])
-    upload_last_week(bridge, "08:00", 600)
-    upload([reading_of(bridge, "2027-01-04 07:50", 1800)])
-    expect normal_page(id, "2027-03-01 08:00")
-      == "monday_to_thursday, 5 days: [600, 600, 1800] and [600, 600, 1800]"
-
-    _ = add_incident(bridge, "2027-01-04 07:00", "2027-01-04 07:51")
-    expect normal_page(id, "2027-03-01 08:00")
-      == "working, 5 days: [600, 600, 600] and [600, 600, 600]"
-  })
-}
-
-test "a journey that isn't over yet is left out of tomorrow's range" {
-  with_server(() => {
-    bridge = add_segment("Bridge")
-    id = add_commute("Inbound", [bridge])
-    upload_last_week(bridge, "08:58", 600)
-    upload([reading_of(bridge, "2027-03-01 08:58", 300)])
-    expect normal_page(id, "2027-03-02 08:58")
-      == "working, 5 days: [600, 600, 600] and [300, 600, 600]"
-
-    wait(3m)
-    expect normal_page(id, "2027-03-02 08:58")
-      == "monday_to_thursday, 5 days: [300, 600, 600] and [300, 600, 600]"
-  })
-}
-
-// ## Unusual delays
-
-test "a commute's current time is judged against its normal range" {
-  with_server(() => {
-    bridge = add_segment("Bridge")
-    id = add_commute("Inbound", [bridge])
-    upload([reading_of(bridge, "2027-03-01 08:58", 650)])
-    expect now_page(id) == "too_little_history: 650 s"
-
-    upload_last_week(bridge, "08:59", 600)
-    expect now_page(id) == "usual: 650 s, 50 s late, normally [600, 600, 600]"
-
-    upload([reading_of(bridge, "2027-03-01 08:59", 900)])
-    expect now_page(id) == "unusual: 900 s, 300 s late, normally [600, 600, 600]"
   })
 }
 
@@ -231,37 +100,6 @@ test "a commute that can't be judged is named, and a stale jam leaves the list" 
     later = admin().get("/delays")
     expect later.json_at("delays") == "[]"
     expect texts_in(later, "unjudged", "reason") == ["stale", "stale"]
-  })
-}
-
-test "an incident with no end leaves its commutes unjudged, however long ago it began" {
-  with_server(() => {
-    bridge = add_road("Bridge", 900, usual: 300, feed: one_week)
-    _ = add_commute("Harbor", [bridge])
-    id = add_incident(bridge, "2026-01-01 08:00")
-    list = admin().get("/delays")
-    expect list.json_at("delays") == "[]"
-    expect texts_in(list, "unjudged", "reason") == ["too_little_history"]
-
-    ended = incident_body(bridge, "2026-01-01 08:00", "2027-02-01 08:00")
-    expect admin().put("/incidents/{id}", ended).status() == 204
-    expect texts_in(admin().get("/delays"), "delays", "commute.name") == ["Harbor"]
-  })
-}
-
-test "weeks of quiet holidays don't put the daily jam on the list" {
-  with_server(() => {
-    daily = add_road("Daily Jam", 1000, usual: 1000, feed: one_week)
-    id = add_commute("Ring Road", [daily])
-    for days_ago in 8..=56 {
-      observed_at = utc("2027-03-01 08:59") - days_ago * 24h
-      upload([Reading { segment_id: daily, observed_at, seconds: 100 }])
-      add_holiday("{time.date(observed_at)}")
-    }
-
-    list = admin().get("/delays")
-    expect list.json_at("delays") == "[]" and list.json_at("unjudged") == "[]"
-    expect now_page(id) == "usual: 1000 s, 0 s late, normally [1000, 1000, 1000]"
   })
 }
 
@@ -377,20 +215,6 @@ test "each delay says whether its own queue is easing" {
 }
 
 // ## Queues through the usual bottleneck
-
-// One queue covers all three. Bridge is often this slow, so it's hardly above its own range.
-fn add_crossing() -> (Int, Int, Int) {
-  ramp = add_road("Ramp", 700)
-  bridge = add_road("Bridge", 610, usual: 400, worst: 600)
-  (ramp, bridge, add_road("Plaza", 610))
-}
-
-fn add_harbor_and_midtown() -> (Int, Int, Int) {
-  (ramp, bridge, plaza) = add_crossing()
-  _ = add_commute("Harbor", [ramp, bridge, plaza])
-  _ = add_commute("Midtown", [bridge, plaza])
-  (ramp, bridge, plaza)
-}
 
 // Returns Long's route, on which these slow segments lie between Ramp and Plaza.
 fn add_long_and_short(between: [Str]) -> List<Int> {
@@ -610,16 +434,6 @@ test "a queue of small delays is blamed, and not each commute's usual bottleneck
 
 // ## Commutes that can't be judged
 
-// West and East are delayed on A and C. Only Through drives B, which is silent, and then `far`.
-// Returns A, B and C.
-fn add_through_west_and_east(far: Int) -> (Int, Int, Int) {
-  (a, b, c) = (add_road("A", 700), add_road("B", today: none), add_road("C", 700))
-  _ = add_commute("Through", [a, b, c, far])
-  _ = add_commute("West", [add_road("Hill", 100), a])
-  _ = add_commute("East", [c, add_road("Dock", 100)])
-  (a, b, c)
-}
-
 test "a queue takes one place, though its middle is only on a commute with a silent or new end" {
   with_server(() => {
     is_silent = each(true, false)
@@ -729,14 +543,6 @@ test "commutes that can't be judged don't make a list much slower" {
 }
 
 // ## A commute's measured part
-
-// Adds Coast, whose segments are at these times or silent, and returns A, B, C and D.
-fn add_coast(now: [Seconds?]) -> (Int, Int, Int, Int) {
-  names = ["A", "B", "C", "D"]
-  route = List.filled_by(4, i => add_road(names[i], now[i]))
-  _ = add_commute("Coast", route)
-  (route[0], route[1], route[2], route[3])
-}
 
 test "a commute with a silent segment is listed by its measured part" {
   with_server(() => {
@@ -861,54 +667,6 @@ test "the trend only crosses a silent segment that's in a slow stretch, now or t
   })
 }
 
-test "a measured part's days are lost to holidays and its own incidents, and no others" {
-  with_server(() => {
-    (_, b, _, d) = add_coast([100, 1900, 100, none])
-    fortnight = List.filled_by(5, i => "2027-02-{15 + i}") + last_week
-    upload(fortnight.map(date => reading_of(b, "{date} 08:59", 1900)))
-    expect unjudged() == ["Coast usual_where_measured"]
-
-    _ = add_incident(d, "2027-02-15 00:00", "2027-02-27 00:00")
-    expect unjudged() == ["Coast usual_where_measured"]
-
-    if each("holidays", "incident") == "holidays" {
-      for date in fortnight { add_holiday(date) }
-    } else {
-      _ = add_incident(b, "2027-02-15 00:00", "2027-02-27 00:00")
-    }
-
-    expect places() == ["Coast 1800 at B: B"]
-      and unjudged().is_empty()
-      and first_trend() == "steady"
-    expect now_page(1) == "unusual: 2100 s without [4], 1800 s late, normally [300, 300, 300]"
-  })
-}
-
-test "an incident that ended before a part's oldest snapshot still counts if its reading was used" {
-  with_server(() => {
-    bridge = add_road("Bridge", 1800, usual: 600, feed: one_week)
-    _ = add_commute("Harbor", [bridge, add_segment("D")])
-    upload([reading_of(bridge, "2027-01-04 08:51", 1800)])
-    expect unjudged() == ["Harbor usual_where_measured"]
-
-    _ = add_incident(bridge, "2027-01-04 08:00", "2027-01-04 08:52")
-    expect places() == ["Harbor 1200 at Bridge: Bridge"]
-  })
-}
-
-test "a measured part's range comes from snapshots, and not from journeys" {
-  with_server(() => {
-    ramp = add_road("Ramp", 400, usual: 400)
-    plaza = add_road_with("Plaza", (days_ago, since) => {
-      if days_ago == 0 { 700 } else if since == 5m { 1100 } else { 400 }
-    })
-
-    _ = add_commute("Harbor", [ramp, plaza, add_road("D", today: none)])
-    expect places() == ["Harbor 300 at Plaza: Plaza"]
-    expect now_page(1) == "unusual: 1100 s without [3], 300 s late, normally [800, 800, 800]"
-  })
-}
-
 // ## Closed roads
 
 test "a commute that drives a closed segment has no time, whatever its sensors say" {
@@ -993,190 +751,7 @@ test "a closed commute's open segments join jams, and its closed one only counts
   })
 }
 
-// ## The figures that are read out
-
-test "while a daily jam clears, the typical time that's shown is the one that the delay is from" {
-  with_server(() => {
-    ramp = add_road("Ramp", 400, usual: 400)
-    plaza = add_road_with("Plaza", (days_ago, since) => {
-      if days_ago == 0 { 1400 } else if since == 0m { 1100 } else { 400 }
-    })
-
-    id = add_commute("Harbor", [ramp, plaza])
-    _ = add_commute("Midtown", [ramp, plaza])
-    expect now_page(id) == "unusual: 1800 s, 300 s late, normally [1500, 1500, 1500]"
-
-    list = admin().get("/delays")
-    figures = `"seconds":1800,`
-      + `"normal":{"low_seconds":1500,"typical_seconds":1500,"high_seconds":1500},`
-      + `"delay_seconds":300,"excess_seconds":300}`
-    expect list.json_at("delays.0.commute") == `{"id":1,"name":"Harbor",` + figures
-    expect list.json_at("delays.0.also_delayed.0") == `{"id":2,"name":"Midtown",` + figures
-    expect normal_page(id, "2027-03-01 09:00")
-      == "monday_to_thursday, 32 days: [800, 800, 800] and [1500, 1500, 1500]"
-  })
-}
-
 // ## The two parts of the working week
-
-// Adds Coast, and returns A and B, which is slow on Fridays. Neither has a reading today.
-fn add_weekly_coast(days: Size = 56) -> (Int, Int) {
-  a = add_road("A", today: none, feed: Feed { days })
-  b = add_road("B", today: none, on_fridays: 700, feed: Feed { days })
-  _ = add_commute("Coast", [a, b])
-  (a, b)
-}
-
-test "Friday's rush doesn't hide a Thursday's delay" {
-  with_server_at(thursday, () => {
-    (a, b) = add_weekly_coast()
-    set_steady(a, 100)
-    set_steady(b, 600)
-    expect admin().get("/delays").json_at("delays.0.commute")
-      == `{"id":1,"name":"Coast","seconds":700,`
-        + `"normal":{"low_seconds":200,"typical_seconds":200,"high_seconds":200},`
-        + `"delay_seconds":500,"excess_seconds":500}`
-    expect normal_page(1, thursday)
-      == "monday_to_thursday, 32 days: [200, 200, 200] and [200, 200, 200]"
-  })
-}
-
-test "a Friday is only listed if it's unusual for a Friday" {
-  with_server_at(friday, () => {
-    (a, b) = add_weekly_coast()
-    set_steady(a, 100)
-    set_steady(b, 700)
-    expect places().is_empty() and now_page(1) == "usual: 800 s, 0 s late, normally [800, 800, 800]"
-
-    set_steady(b, 819)
-    expect places().is_empty()
-
-    set_steady(b, 820)
-    expect places() == ["Coast 120 at B: B"]
-    expect admin().get("/delays").int_at("delays.0.commute.delay_seconds") == 120
-  })
-}
-
-test "a Friday's range is of the last eight Fridays, less any holiday" {
-  with_server_at(friday, () => {
-    a = add_road("A", today: none)
-    b = add_road_with("B", (days_ago, _) => {
-      if days_ago == 0 { none } else if days_ago % 7 == 0 { 600 + 10 * days_ago / 7 } else { 100 }
-    })
-
-    _ = add_commute("Coast", [a, b])
-    fridays = List.filled_by(8, i => utc(friday) - (i + 1) * 7 * 24h)
-    expect normal_page(1, friday) == "friday, 8 days: [710, 740, 780] and [710, 740, 780]"
-    expect texts_in(normal_at(1, friday), "days", "departure").filter_map(at => time.parse(at))
-      == fridays
-
-    add_holiday("2026-08-21")
-    expect normal_page(1, friday) == "friday, 7 days: [710, 740, 770] and [710, 740, 770]"
-
-    add_holiday("2026-10-16")
-    expect normal_page(1, friday)
-      == "sunday_or_holiday, 9 days: [200, 200, 780] and [200, 200, 780]"
-  })
-}
-
-test "a Friday with under five Fridays falls back on the whole working week" {
-  with_server_at(friday, () => {
-    (_, b) = add_weekly_coast(days: 35)
-    expect normal_page(1, friday) == "friday, 5 days: [800, 800, 800] and [800, 800, 800]"
-
-    _ = add_incident(b, "2026-10-02 07:00", "2026-10-02 09:00")
-    expect normal_page(1, friday) == "working, 24 days: [200, 200, 800] and [200, 200, 800]"
-  })
-}
-
-test "a Thursday with under five days of its own falls back on the whole working week" {
-  (days, expected): (Size, Str) = each(
-    (8, "monday_to_thursday, 5 days: [200, 200, 200] and [200, 200, 200]"),
-    (7, "working, 5 days: [200, 200, 800] and [200, 200, 800]"),
-    (6, "too_little_history"),
-  )
-  with_server_at(thursday, () => {
-    _ = add_weekly_coast(days)
-    expect normal_page(1, thursday) == expected
-  })
-}
-
-test "a measured part is held against its own part of the week" {
-  (today, listed, page): (Str, List<Text>, Str) = each(
-    (
-      thursday,
-      ["Coast 600 at B: B"],
-      "unusual: 700 s without [1], 600 s late, normally [100, 100, 100]",
-    ),
-    (friday, [], "usual_where_measured: 700 s without [1], 0 s late, normally [700, 700, 700]"),
-  )
-  with_server_at(today, () => {
-    (_, b) = add_weekly_coast()
-    set_steady(b, 700)
-    expect places() == listed and now_page(1) == page
-    list = json.parse(admin().get("/delays").body)
-    for entry in list.at("delays").items() { expect_figures_to_agree(entry.at("commute")) }
-  })
-}
-
-test "a measured part only falls back once it has under five Fridays itself" {
-  with_server_at(friday, () => {
-    (a, b) = add_weekly_coast(days: 35)
-    set_steady(b, 700)
-    _ = add_incident(a, "2026-10-02 07:00", "2026-10-02 09:00")
-    expect normal_page(1, friday) == "working, 24 days: [200, 200, 800] and [200, 200, 800]"
-    expect now_page(1)
-      == "usual_where_measured: 700 s without [1], 0 s late, normally [700, 700, 700]"
-
-    _ = add_incident(b, "2026-10-02 07:00", "2026-10-02 09:00")
-    expect now_page(1)
-      == "usual_where_measured: 700 s without [1], 600 s late, normally [100, 100, 700]"
-  })
-}
-
-test "a judged commute's segments fall back with it, though they have five Fridays of their own" {
-  with_server_at(friday, () => {
-    a = add_road("A", 900, feed: Feed { days: 28 })
-    (b, c) = (add_road("B", 700, on_fridays: 700), add_road("C", 600))
-    _ = add_commute("Through", [a, b, c])
-    expect places() == ["Through 1300 at A: A B C"]
-
-    // With a fifth Friday, B is at its median, and so isn't slow.
-    upload([reading_of(a, "2026-09-11 08:00", 100)])
-    expect places() == ["Through 1300 at A: A"]
-  })
-}
-
-test "at midnight, a day goes by its departure or its moment, and not by its readings" {
-  (today, kind, times): (Str, Str, List<Int>) = each(
-    ("2026-10-15 23:59", "monday_to_thursday, 32 days", [201, 202, 204]),
-    ("2026-10-16 00:01", "friday, 8 days", [204, 204, 204]),
-  )
-  with_server_at(today, () => {
-    (a, b) = (add_segment("A"), add_segment("B"))
-    _ = add_commute("Coast", [a, b])
-    _ = add_commute("Long", [a, b, add_segment("Silent")])
-    upload(List.filled_by(57, i => utc("2026-10-15 23:58") - i * 24h).flat_map(observed_at => [
-      Reading { segment_id: a, observed_at, seconds: 100 },
-      Reading { segment_id: b, observed_at, seconds: 100 + time.date(observed_at).weekday() },
-    ]))
-
-    expect normal_page(1, today) == "{kind}: {times} and {times}"
-    expect now_page(2)
-      == "usual_where_measured: 204 s without [3], {204 - times[1]} s late, normally {times}"
-  })
-}
-
-test "an unjudged commute's segment is held against its own part of the week" {
-  (today, jam): (Str, Str) = each((thursday, "A B"), (friday, "A"))
-  with_server_at(today, () => {
-    (a, b, c) = (add_road("A", 700), add_road("B", 600, on_fridays: 700), add_road("C", 100))
-    _ = add_commute("Through", [a, b, c])
-    _ = add_commute("West", [a])
-    close(c, today)
-    expect places() == ["West 600 at A: {jam}"]
-  })
-}
 
 test "what was jammed 15 minutes ago goes by its own part of the week" {
   (today, excess, trend): (Str, Int, Str) =
@@ -1206,191 +781,7 @@ test "the range for 15 minutes ago falls back by itself" {
   })
 }
 
-// 02:00 UTC is 22:00 on the day before in New York.
-test "a departure's part of the week goes by the station's clock" {
-  with_server_at("2026-10-18 02:00", "America/New_York", () => {
-    // Yesterday was a Friday there.
-    a = add_road("A", 100, feed: Feed { days: 58 })
-    b = add_road_with("B", Feed { days: 58 }, (days_ago, _) => if days_ago % 7 == 1 {
-      700
-    } else {
-      100
-    })
-
-    _ = add_commute("Coast", [a, b])
-
-    expect normal_page(1, "2026-10-16 02:00")
-      == "monday_to_thursday, 32 days: [200, 200, 200] and [200, 200, 200]"
-    expect normal_page(1, "2026-10-17 02:00")
-      == "friday, 8 days: [800, 800, 800] and [800, 800, 800]"
-    expect normal_page(1, "2026-10-18 02:00")
-      == "saturday, 8 days: [200, 200, 200] and [200, 200, 200]"
-  })
-}
-
-// ## Snapshots without their journeys
-
-type Obstacle = sparse_feed | feed_stops | daily_roadworks
-
-test "a daily jam is usual, though only its lightest days' journeys can be used" {
-  obstacle = each(Obstacle.all)
-  with_server_at(thursday, () => {
-    step = if obstacle is :sparse_feed { 15m } else { 5m }
-    last = if obstacle is :feed_stops { 0m } else { 30m }
-    feed = Feed { step, last }
-    a = add_road_with("A", feed, (days_ago, _) => if days_ago % 6 == 1 { 500 } else { 800 })
-    b = add_road("B", 100, feed: feed)
-    _ = add_commute("Coast", [a, b])
-    if obstacle is :daily_roadworks {
-      for days_ago in 0..=56 {
-        date = time.date(utc(thursday) - days_ago * 24h)
-        _ = add_incident(b, "{date} 08:12", "{date} 10:00")
-      }
-    }
-
-    expect places().is_empty() and unjudged().is_empty()
-    expect now_page(1) == "usual: 900 s, 0 s late, normally [600, 900, 900]"
-    expect normal_page(1, thursday)
-      == "monday_to_thursday, 6 days: [600, 600, 600] and [600, 900, 900]"
-  })
-}
-
-test "a commute is judged by its snapshots, though none of its journeys can be used" {
-  with_server_at(thursday, () => {
-    sparse = Feed { step: 15m }
-    a = add_road("A", 3000, usual: 700, feed: sparse)
-    _ = add_commute("Coast", [a, add_road("B", 100, feed: sparse)])
-    expect places() == ["Coast 2300 at A: A"] and first_trend() == "steady"
-    expect now_page(1) == "unusual: 3100 s, 2300 s late, normally [800, 800, 800]"
-    expect normal_page(1, thursday) == "too_little_history"
-  })
-}
-
-test "a day's journey is used without its snapshot, and each range falls back by itself" {
-  with_server_at(thursday, () => {
-    // Drivers reach B after 08:05, and it was only read before that on the last few days.
-    a = add_road("A", 300, usual: 300)
-    b = add_road_with("B", (days_ago, since) => {
-      if since <= 0m and days_ago > 6 { none } else if days_ago % 7 == 6 { 700 } else { 100 }
-    })
-
-    _ = add_commute("Coast", [a, b])
-    expect normal_page(1, thursday) == "too_little_history"
-    expect now_page(1) == "too_little_history: 400 s"
-
-    upload([reading_of(b, "2026-10-08 08:00", 100)])
-    expect normal_page(1, thursday)
-      == "monday_to_thursday, 32 days: [400, 400, 400] and [400, 400, 1000]"
-    expect now_page(1) == "usual: 400 s, 0 s late, normally [400, 400, 1000]"
-  })
-}
-
-test "a day's snapshot is used, though its journey ran into a holiday" {
-  tonight = "2026-10-15 23:59"
-  with_server_at(tonight, () => {
-    (a, _) = add_weekly_coast(days: 14)
-    upload([reading_of(a, "2026-10-08 23:59", 600)])
-    add_holiday("2026-10-09")
-    expect normal_page(1, tonight)
-      == "monday_to_thursday, 7 days: [200, 200, 200] and [200, 200, 700]"
-  })
-}
-
 // ## Readings that arrive late
-
-// On past days it took 900 seconds up to 07:55, and 600 from 08:00. Today's 08:00 hasn't arrived.
-fn clearing(days_ago: Int, since: Duration) -> Seconds? {
-  if since < 0m { 900 } else if days_ago > 0 { 600 } else { none }
-}
-
-test "a daily jam isn't listed while its latest reading is on its way" {
-  with_server_at(thursday, () => {
-    a = add_road_with("A", clearing)
-    _ = add_commute("Coast", [a, add_road("B", 100)])
-    expect places().is_empty()
-    expect now_page(1) == "usual: 1000 s, 0 s late, normally [1000, 1000, 1000]"
-    expect normal_page(1, thursday)
-      == "monday_to_thursday, 32 days: [700, 700, 700] and [700, 700, 700]"
-
-    upload([reading_of(a, "2026-10-15 07:55", 1019)])
-    expect places().is_empty()
-
-    upload([reading_of(a, "2026-10-15 07:55", 1020)])
-    expect places() == ["Coast 120 at A: A"]
-
-    set_now(a, 900)
-    expect places() == ["Coast 300 at A: A"]
-  })
-}
-
-test "a measured part's late reading is held against readings as old" {
-  with_server_at(thursday, () => {
-    _ = add_commute("Coast", [add_road_with("A", clearing), add_road("B", today: none)])
-    expect now_page(1)
-      == "usual_where_measured: 900 s without [2], 0 s late, normally [900, 900, 900]"
-  })
-}
-
-test "each segment is held against readings as old as its own" {
-  with_server_at(thursday, () => {
-    (a, b) = (add_road_with("A", clearing), add_road_with("B", clearing))
-    _ = add_commute("Coast", [a, b])
-    set_now(b, 900)
-    expect places() == ["Coast 300 at B: B"]
-    expect now_page(1) == "unusual: 1800 s, 300 s late, normally [1500, 1500, 1500]"
-  })
-}
-
-test "of two past readings that are equally near in age, the later is used" {
-  with_server_at(thursday, () => {
-    a = add_road_with("A", clearing)
-    _ = add_commute("Coast", [a, add_road("B", 100)])
-    cases: List<(Duration, List<Text>)> = [
-      (151s, []),
-      (150s + 1us, []),
-      (150s, ["Coast 300 at A: A"]),
-    ]
-    for (before_eight, expected) in cases {
-      upload([
-        Reading {
-          segment_id: a,
-          observed_at: utc("2026-10-15 08:00") - before_eight,
-          seconds: 900,
-        },
-      ])
-      expect places() == expected
-    }
-  })
-}
-
-test "a past reading that's nearer in age isn't used unless it was current" {
-  // The only one that was current is eight minutes from today's, and the other is under two.
-  (today, current, nearer) = each((-8m, 0m, -9m - 1s), (0m, -8m, 1m + 30s))
-  with_server_at(thursday, () => {
-    (a, at_eight) = (add_segment("A"), utc("2026-10-15 08:00"))
-    _ = add_commute("Coast", [a])
-    upload(List.filled_by(56, i => at_eight - (i + 1) * 24h).flat_map(eight => [
-      Reading { segment_id: a, observed_at: eight + current, seconds: 600 },
-      Reading { segment_id: a, observed_at: eight + nearer, seconds: 900 },
-    ]))
-
-    upload([Reading { segment_id: a, observed_at: at_eight + today, seconds: 900 }])
-    expect places() == ["Coast 300 at A: A"]
-  })
-}
-
-test "an unjudged commute's late reading is held against readings as old" {
-  with_server_at(thursday, () => {
-    (a, b, c) = (add_road_with("A", clearing), add_road("B", 700), add_road("C", 100))
-    _ = add_commute("Through", [a, b, c])
-    _ = add_commute("East", [b])
-    close(c, "2026-10-15 08:00")
-    expect places() == ["East 600 at B: B"]
-
-    set_now(a, 900)
-    expect places() == ["East 600 at B: A B"]
-  })
-}
 
 test "the snapshot of 15 minutes ago is held against readings as old as its own" {
   with_server_at(thursday, () => {

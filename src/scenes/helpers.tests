@@ -204,6 +204,48 @@ pub fn set_steady(segment_id: Int, seconds: Seconds) {
   set_now(segment_id, seconds)
 }
 
+// ## Commutes that several rules' tests share
+
+// Adds Coast, whose segments are at these times or silent, and returns A, B, C and D.
+pub fn add_coast(now: [Seconds?]) -> (Int, Int, Int, Int) {
+  names = ["A", "B", "C", "D"]
+  route = List.filled_by(4, i => add_road(names[i], now[i]))
+  _ = add_commute("Coast", route)
+  (route[0], route[1], route[2], route[3])
+}
+
+// Adds Coast, and returns A and B, which is slow on Fridays. Neither has a reading today.
+pub fn add_weekly_coast(days: Size = 56) -> (Int, Int) {
+  a = add_road("A", today: none, feed: Feed { days })
+  b = add_road("B", today: none, on_fridays: 700, feed: Feed { days })
+  _ = add_commute("Coast", [a, b])
+  (a, b)
+}
+
+// One queue covers all three. Bridge is often this slow, so it's hardly above its own range.
+pub fn add_crossing() -> (Int, Int, Int) {
+  ramp = add_road("Ramp", 700)
+  bridge = add_road("Bridge", 610, usual: 400, worst: 600)
+  (ramp, bridge, add_road("Plaza", 610))
+}
+
+pub fn add_harbor_and_midtown() -> (Int, Int, Int) {
+  (ramp, bridge, plaza) = add_crossing()
+  _ = add_commute("Harbor", [ramp, bridge, plaza])
+  _ = add_commute("Midtown", [bridge, plaza])
+  (ramp, bridge, plaza)
+}
+
+// West and East are delayed on A and C. Only Through drives B, which is silent, and then `far`.
+// Returns A, B and C.
+pub fn add_through_west_and_east(far: Int) -> (Int, Int, Int) {
+  (a, b, c) = (add_road("A", 700), add_road("B", today: none), add_road("C", 700))
+  _ = add_commute("Through", [a, b, c, far])
+  _ = add_commute("West", [add_road("Hill", 100), a])
+  _ = add_commute("East", [c, add_road("Dock", 100)])
+  (a, b, c)
+}
+
 // ## Replies
 
 pub fn texts_in(reply: Reply, list: Str, field: Str) -> List<Text> {
