@@ -28,6 +28,18 @@ test "a producer adds segments, each with its own name" {
   })
 }
 
+test "segments are listed a page at a time" {
+  with_server(() => {
+    for name in ["A", "B", "C"] { _ = add_segment(name) }
+    first = admin().get("/segments?limit=2")
+    expect texts_in(first, "items", "name") == ["A", "B"]
+
+    rest = admin().get("/segments?limit=2&after={first.text_at("next")}")
+    expect texts_in(rest, "items", "name") == ["C"]
+    expect not json.parse(rest.body).at("next").has_value()
+  })
+}
+
 // ## Names and descriptions
 
 // Sends this as each kind of name or description, where commute 1 and incident 1 are on segment 1.
@@ -64,7 +76,7 @@ fn with_blank_names(scene: fn()) {
 
 test "a name or a description that's all whitespace is refused, but a stored one can be read" {
   with_blank_names(() => {
-    for blank in ["", " ", " \t\n", "\u{a0}\u{3000}"] {
+    for blank in ["", " ", " \t\n", "\u{a0}\u{3000}", "\u{200b}"] {
       expect statuses_for_text(blank) == List.filled(7, 400)
     }
 
@@ -79,6 +91,18 @@ test "whitespace around a name or a description is kept" {
     expect statuses_for_text(" A90 ") == [201, 201, 204, 201, 204, 201, 204]
     expect listed_texts() == [" ", " A90 ", " A90 ", " A90 ", " A90  A90 ", " A90 ", " A90 "]
     expect test_db.rows("select id from account where name = ' A90 '").size == 1
+  })
+}
+
+test "a name may have 200 characters, and a description 1,000" {
+  with_server(() => {
+    names = ["é".repeat(200), "é".repeat(201)]
+    expect names.map(name => admin().post("/segments", named(name)).status()) == [201, 400]
+
+    bodies = [1_000, 1_001].map(
+      size => incident_body(1, "2027-03-01 08:00", description: "é".repeat(size))
+    )
+    expect bodies.map(body => admin().post("/incidents", body).status()) == [201, 400]
   })
 }
 

@@ -347,6 +347,10 @@ pub fn expect_figures_to_agree(shown: json.Node) {
     == "unusual: {time_in(shown)}, {delay} s late, normally {usual}"
 }
 
+pub fn journey_at(commute_id: Int, departure: Str) -> Reply {
+  admin().get("/commutes/{commute_id}/journey?departure={utc(departure)}")
+}
+
 pub fn normal_at(commute_id: Int, departure: Str) -> Reply {
   admin().get("/commutes/{commute_id}/normal?departure={utc(departure)}")
 }

@@ -1,12 +1,8 @@
 // Past journeys, as /journey rebuilds them.
-import server/scenarios { Reply }
-import ./helpers { add_commute, add_segment, admin, reading_of, upload, utc, with_server }
+import server/scenarios
+import ./helpers { add_commute, add_segment, journey_at, reading_of, upload, with_server }
 
 with scenarios
-
-fn journey_at(commute_id: Int, departure: Str) -> Reply {
-  admin().get("/commutes/{commute_id}/journey?departure={utc(departure)}")
-}
 
 test "a past journey meets each segment as it was when the driver got there" {
   with_server(() => {

@@ -2,8 +2,8 @@
 import server/scenarios
 import ../rules/reading { Reading, Seconds }
 import ./helpers {
-  add_commute, add_road, add_road_with, add_segment, close, normal_page, now_page, places,
-  reading_of, set_now, thursday, upload, utc, with_server_at,
+  Feed, add_commute, add_road, add_road_with, add_segment, close, first_trend, normal_page,
+  now_page, places, reading_of, set_now, thursday, upload, utc, with_server_at,
 }
 
 with scenarios
@@ -83,6 +83,19 @@ test "of two past readings that are equally near in age, the later is used" {
       ])
       expect places() == expected
     }
+  })
+}
+
+test "the past reading that's nearest in age is used however far off it is" {
+  with_server_at(thursday, () => {
+    a = add_road_with("A", Feed { first: -15m, last: 0m, step: 15m }, (days_ago, since) => {
+      if days_ago == 0 { none } else if since < 0m { 900 } else { 600 }
+    })
+
+    _ = add_commute("Coast", [a])
+    upload([reading_of(a, "2026-10-15 07:53", 900)])
+    expect places() == ["Coast 300 at A: A"] and first_trend() == "unknown"
+    expect now_page(1) == "unusual: 900 s, 300 s late, normally [600, 600, 600]"
   })
 }
 

@@ -4,9 +4,9 @@ import server/scenarios { wait }
 import ../rules/reading { Reading, Seconds }
 import ./helpers {
   Feed, add_coast, add_commute, add_holiday, add_incident, add_road, add_road_with, add_segment,
-  add_weekly_coast, admin, first_trend, incident_body, last_week, normal_at, normal_page, now_page,
-  one_week, places, reading_of, texts_in, thursday, unjudged, upload, utc, with_server,
-  with_server_at, with_server_in,
+  add_weekly_coast, admin, close, first_trend, incident_body, journey_at, last_week, normal_at,
+  normal_page, now_page, one_week, places, reading_of, texts_in, thursday, unjudged, upload, utc,
+  with_server, with_server_at, with_server_in,
 }
 
 with scenarios
@@ -178,6 +178,18 @@ test "a journey that met a known incident is left out of the range" {
   })
 }
 
+test "a journey along a closed road is rebuilt, but left out of the range" {
+  with_server_at(thursday, () => {
+    a = add_road("A", 100)
+    _ = add_commute("Coast", [a, add_road("B", 100)])
+    close(a, "2026-10-08 07:30", "2026-10-08 08:30")
+    expect journey_at(1, "2026-10-08 08:01").int_at("seconds") == 200
+
+    days = texts_in(normal_at(1, thursday), "days", "departure")
+    expect days.has("2026-10-01T08:01:00.000Z") and not days.has("2026-10-08T08:01:00.000Z")
+  })
+}
+
 test "an incident that ended before the oldest departure still counts if its reading was used" {
   with_server(() => {
     bridge = add_segment("Bridge")
@@ -241,6 +253,16 @@ test "while a daily jam clears, the typical time that's shown is the one that th
     expect list.json_at("delays.0.also_delayed.0") == `{"id":2,"name":"Midtown",` + figures
     expect normal_page(id, "2027-03-01 09:00")
       == "monday_to_thursday, 32 days: [800, 800, 800] and [1500, 1500, 1500]"
+  })
+}
+
+test "a crash just before the rush is usual, since past drivers took as long" {
+  with_server_at(thursday, () => {
+    a = add_road("A", 1500, usual: 600)
+    b = add_road_with("B", (_, since) => if since <= 0m { 100 } else { 1000 })
+    _ = add_commute("Coast", [a, b])
+    expect places().is_empty()
+    expect now_page(1) == "usual: 1600 s, 0 s late, normally [1600, 1600, 1600]"
   })
 }
 

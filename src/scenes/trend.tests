@@ -1,7 +1,7 @@
 // Whether each place on the list is easing.
 import time
 import server/scenarios
-import ../rules/reading { Seconds }
+import ../rules/reading { Reading, Seconds }
 import ./helpers {
   add_coast, add_commute, add_crossing, add_harbor_and_midtown, add_holiday, add_incident, add_road,
   add_road_with, add_segment, add_weekly_coast, admin, close, closures, first_trend, friday,
@@ -192,6 +192,29 @@ test "holidays stay out of the range for 15 minutes ago" {
 
     for date in dates { expect admin().delete("/holidays/{date}").status() == 204 }
     expect places() == ["Coast 900 at A: A"] and first_trend() == "steady"
+  })
+}
+
+test "just after a holiday begins, its own range stands in if the night before has too few days" {
+  with_server_at("2026-10-16 00:06", () => {
+    add_holiday("2026-10-16")
+    (a, b) = (add_segment("A"), add_segment("B"))
+    sundays = List.filled_by(8, weeks => utc("2026-10-11 00:05") - weeks * 7 * 24h)
+    for segment_id in [a, b] {
+      upload(sundays.map(observed_at => Reading { segment_id, observed_at, seconds: 100 }))
+    }
+
+    _ = add_commute("Coast", [a, b])
+    set_steady(a, 1500)
+    set_earlier(b, 600)
+    set_now(b, 100)
+    expect places() == ["Coast 1400 at A: A"] and first_trend() == "easing"
+
+    for day in ["01", "02", "05", "06", "07", "08", "09", "12", "13", "14"] {
+      upload([reading_of(a, "2026-10-{day} 23:50", 100), reading_of(b, "2026-10-{day} 23:50", 600)])
+    }
+
+    expect places() == ["Coast 1400 at A: A"] and first_trend() == "steady"
   })
 }
 
