@@ -87,7 +87,7 @@ fn past_snapshots(
 
   moments = calendar.similar_departures(at)
   earliest = moments.min() else return none
-  days = readings.measure(edit tx, part, ages, moments).filter_map(day => day.snapshot())
+  days = snapshot.without_gaps(part, moments, readings.nearest_in_age(edit tx, part, ages, moments))
   known = incidents.between(edit tx, part, earliest - reading.max_age, at)
   normal.learn_snapshots(calendar, at, days, known)
 }
@@ -129,9 +129,9 @@ pub fn segments_apart(
   moments = calendar.similar_departures(at)
   earliest = moments.min() else at
   ids = current.map(each => each.segment_id)
-  pasts = readings.measure_apart(edit tx, ids, current.map(each => each.age_at(at)), moments)
+  past = readings.nearest_in_age(edit tx, ids, current.map(each => each.age_at(at)), moments)
   known = incidents.between(edit tx, ids, earliest - reading.max_age, at)
-  for i, past in pasts {
+  for i, now in current {
     invariant every done in current[..i] { found.has(done.segment_id) }
     invariant every _, alone in found { current.has(alone.now) }
     invariant every _, alone in found { is_learned_alone(alone, calendar, at) }
@@ -140,9 +140,8 @@ pub fn segments_apart(
         and if alone.usual is some(usual) { is_from_snapshots(usual, calendar, [id], at) }
     }
 
-    usual = normal.learn_snapshots(calendar, at, past.filter_map(day => day.snapshot()), known)
-    prove if usual is some(learned) { is_from_snapshots(learned, calendar, [ids[i]], at) }
-    found[ids[i]] = Alone { now: current[i], usual }
+    days = snapshot.without_gaps([now.segment_id], moments, past)
+    found[now.segment_id] = Alone { now, usual: normal.learn_snapshots(calendar, at, days, known) }
   }
 
   found
@@ -184,7 +183,7 @@ pub fn standing_of(
 
   // Nothing is given up on unless under half was measured, or its range couldn't be found.
   claim if succeeds and result is not :closed(_) {
-    any readings.measure_part(_, asked, moment) returned now {
+    any readings.latest_snapshot(_, asked, moment) returned now {
       asked == route and moment == at and match result {
         :closed(_) => false
         :stale(ids) => ids == now.gaps_on(route)
@@ -198,7 +197,7 @@ pub fn standing_of(
   closed_ids = route.filter(id => closed.has(id))
   if not closed_ids.is_empty() { return :closed(closed_ids) }
 
-  now = readings.measure_part(edit tx, route, at)
+  now = readings.latest_snapshot(edit tx, route, at)
   stale_ids = now.gaps_on(route)
   if 2 * now.readings.size < route.size { return :stale(stale_ids) }
   if baseline_for(edit tx, calendar, route, now) is some(usual) { return :known(now, usual) }
@@ -287,10 +286,12 @@ spec fn has_every_snapshot(
   ages: [Duration],
   moments: [Moment],
 ) -> Bool {
-  any readings.measure(_, shown, sought, asked) returned measured {
-    shown == part and sought == ages and asked == moments and every day in measured {
-      if day is :current(taken) { days.has(taken) }
-    }
+  any readings.nearest_in_age(_, ids, sought, asked) returned past {
+    ids == part
+      and sought == ages
+      and asked == moments
+      and past.size == moments.size
+      and days == snapshot.without_gaps(part, moments, past)
   }
 }
 
@@ -306,14 +307,17 @@ spec fn is_from_journeys(driven: Drives, calendar: Calendar, route: [Int], at: M
 
 // This segment's own snapshots decide whether it has a range, and whether that falls back.
 spec fn is_learned_alone(alone: Alone, calendar: Calendar, at: Moment) -> Bool {
-  any readings.measure_apart(_, ids, ages, _) returned pasts {
-    any normal.learn_snapshots(used, moment, offered, _) returned learned {
-      used == calendar and moment == at and learned == alone.usual and any i, past in pasts {
-        ids.get(i) == alone.now.segment_id
-          and ages.get(i) == alone.now.age_at(at)
-          and offered == past.filter_map(day => day.snapshot())
+  any readings.nearest_in_age(_, ids, ages, moments) returned past {
+    past.size == moments.size
+      and (any i, id in ids {
+        id == alone.now.segment_id and ages.get(i) == alone.now.age_at(at)
+      })
+      and any normal.learn_snapshots(used, moment, offered, _) returned learned {
+        used == calendar
+          and moment == at
+          and learned == alone.usual
+          and offered == snapshot.without_gaps([alone.now.segment_id], moments, past)
       }
-    }
   }
 }
 

@@ -11,7 +11,7 @@ import ./incidents
 import ./rules/incident
 import ./rules/journey { Journey }
 import ./rules/reading { Reading }
-import ./rules/snapshot { Measured, Snapshot }
+import ./rules/snapshot { Snapshot }
 import ./segments
 
 pub fn add_routes(edit router: http.Router<Bearer>) {
@@ -56,6 +56,7 @@ fn upload(feeder: Feeder, edit tx: Tx, sent: Upload) -> Uploaded {
 
 fn key(of: Reading) -> (Int, Moment) { (of.segment_id, of.observed_at) }
 
+// `position` says which of a statement's moments it's for.
 data Found is Row { position: Int, reading: Reading }
 
 // Finds the latest reading of each segment at the moment beside it, however old that reading is.
@@ -72,27 +73,33 @@ fn latest(edit tx: Tx, wanted: [(Int, Moment)]) -> List<Reading?> {
       order by observed_at desc limit 1) found
     """)
 
-  in_position(rows, wanted.size)
+  var answers = List<Reading?>.filled(wanted.size, none)
+  for found in rows { answers[found.position] = found.reading }
+  answers
 }
 
 // Of a segment's readings that were current at a moment, finds the one that was nearest its age in
-// `ages`. The later wins a tie. Returns every segment's for the first moment, and then for the
-// next.
+// `ages`. The later wins a tie. Returns those that were found for each moment.
 //
 // It only reads the nearest on each side, so a feed that reports often costs no more. `newer` is
 // only found if it's as near as `older`, or if there's no `older`, since `least` skips a null.
-fn nearest(edit tx: Tx, segment_ids: [Int], ages: [Duration], moments: [Moment]) -> List<Reading?> {
+pub fn nearest_in_age(
+  edit tx: Tx,
+  segment_ids: [Int],
+  ages: [Duration],
+  moments: [Moment],
+) -> List<List<Reading>> {
   require ages.size == segment_ids.size
+  claim if succeeds { result.size == moments.size }
 
   rows = tx.all<Found>("""
     select wanted.position, wanted.segment_id,
       coalesce(newer.observed_at, older.observed_at) as observed_at,
       coalesce(newer.seconds, older.seconds) as seconds
     from (
-      select (past.number - 1) * {segment_ids.size} + road.number - 1 as position,
-        road.segment_id, past.moment, past.moment - road.age as ideal
-      from unnest({segment_ids}::bigint[], {ages}::interval[])
-        with ordinality as road (segment_id, age, number)
+      select past.number - 1 as position, road.segment_id, past.moment,
+        past.moment - road.age as ideal
+      from unnest({segment_ids}::bigint[], {ages}::interval[]) as road (segment_id, age)
       cross join unnest({moments}::timestamptz[]) with ordinality as past (moment, number)) wanted
     left join lateral (
       select observed_at, seconds from {access.readings()}
@@ -110,13 +117,9 @@ fn nearest(edit tx: Tx, segment_ids: [Int], ages: [Duration], moments: [Moment])
     where coalesce(newer.seconds, older.seconds) is not null
     """)
 
-  in_position(rows, moments.size * segment_ids.size)
-}
-
-fn in_position(rows: [Found], size: Size) -> List<Reading?> {
-  var answers = List<Reading?>.filled(size, none)
-  for found in rows { answers[found.position] = found.reading }
-  answers
+  var by_moment = List<List<Reading>>.filled(moments.size, [])
+  for found in rows { by_moment[found.position].push(found.reading) }
+  by_moment
 }
 
 // Returns a journey for each departure, which goes as far along the route as the readings do.
@@ -132,14 +135,6 @@ pub fn rebuild(edit tx: Tx, route: [Int], departures: [Moment]) -> List<Journey>
     departures,
     (segment_id, moments) => latest(edit tx, moments.map(moment => (segment_id, moment))),
   )
-}
-
-// Returns the route's snapshot at each of these moments, from the readings that were nearest these
-// ages then. There's an age for each segment.
-pub fn measure(edit tx: Tx, route: [Int], ages: [Duration], moments: [Moment]) -> List<Measured> {
-  claim if succeeds { are_of(result, route, moments) }
-
-  snapshots_of(route, moments, nearest(edit tx, route, ages, moments))
 }
 
 // Returns each of these segments' latest reading, if that's current and wasn't taken during a
@@ -167,43 +162,9 @@ spec fn were_taken_while_open(taken: [Reading], segment_ids: [Int], at: Moment) 
 }
 
 // Returns the snapshot of those of the route's segments that `current` has a reading for.
-pub fn measure_part(edit tx: Tx, route: [Int], at: Moment) -> Snapshot {
+pub fn latest_snapshot(edit tx: Tx, route: [Int], at: Moment) -> Snapshot {
   claim if succeeds { result.is_part_of(route, at) }
   claim if succeeds { were_taken_while_open(result.readings, route, at) }
 
-  snapshot.measure_part(route, at, current(edit tx, route, at))
-}
-
-// Measures each of these segments as a route on its own, all in one statement.
-pub fn measure_apart(
-  edit tx: Tx,
-  segment_ids: [Int],
-  ages: [Duration],
-  moments: [Moment],
-) -> List<List<Measured>> {
-  claim if succeeds {
-    result.size == segment_ids.size
-      and every i, days in result { are_of(days, [segment_ids[i]], moments) }
-  }
-
-  found = nearest(edit tx, segment_ids, ages, moments)
-  List.filled_by(segment_ids.size, i => {
-    own = List.filled_by(moments.size, day => found[day * segment_ids.size + i])
-    snapshots_of([segment_ids[i]], moments, own)
-  })
-}
-
-// `found` has the whole route for the first moment, then for the second, and so on.
-fn snapshots_of(route: [Int], moments: [Moment], found: [Reading?]) -> List<Measured> {
-  claim are_of(result, route, moments)
-
-  List.filled_by(moments.size, i => {
-    snapshot.measure(route, moments[i], found[i * route.size..(i + 1) * route.size])
-  })
-}
-
-pub spec fn are_of(days: [Measured], route: [Int], moments: [Moment]) -> Bool {
-  days.size == moments.size and every i, measured in days {
-    if measured is :current(taken) { taken.is_of(route, moments[i]) }
-  }
+  Snapshot.of(route, at, current(edit tx, route, at))
 }

@@ -227,7 +227,7 @@ fn look_back(
   // Otherwise a trend is unknown just if they had no snapshot then. That snapshot is held against
   // what's normal for its own time of day, whenever that's known.
   claim if succeeds and not was_closed {
-    any readings.measure_part(_, part, moment) returned taken {
+    any readings.latest_snapshot(_, part, moment) returned taken {
       part == now.route()
         and moment == now.at - 15m
         and if taken.gaps_on(part).is_empty() {
@@ -244,7 +244,7 @@ fn look_back(
   }
 
   if now.route().any(id => closed_earlier.has(id)) { return none }
-  taken = readings.measure_part(edit tx, now.route(), now.at - trend.look_back)
+  taken = readings.latest_snapshot(edit tx, now.route(), now.at - trend.look_back)
   if not taken.gaps_on(now.route()).is_empty() { return none }
   usual_then = history.baseline_for(edit tx, calendar, route, taken)
   Earlier { taken, jammed_ids: verdict.judge(route, taken, usual_then else usual).jammed_ids }

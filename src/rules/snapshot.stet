@@ -41,7 +41,7 @@ pub spec fn Snapshot.is_part_of(self, route: [Int], at: Moment) -> Bool {
 }
 
 // Returns the snapshot of as much of the route as has a current reading among those found.
-pub fn measure_part(route: [Int], at: Moment, found: [Reading]) -> Snapshot {
+pub fn Snapshot.of(route: [Int], at: Moment, found: [Reading]) -> Snapshot {
   claim result.is_part_of(route, at) and every each in result.readings { found.has(each) }
   claim every id in route {
     result.has(id) == any each in found { reading.is_usable(each, id, at) }
@@ -56,41 +56,29 @@ fn current_among(found: [Reading], segment_id: Int, at: Moment) -> Reading? {
   found.first_where(each => each.segment_id == segment_id and each.is_current(at))
 }
 
-// `stale` has the segments that have no current reading.
-pub type Measured = current(Snapshot) | stale(List<Int>)
+// Returns the whole route's snapshot at each of these moments, unless it has a gap then. `found`
+// has the readings for each moment, and may have other routes' too.
+pub fn without_gaps(route: [Int], moments: [Moment], found: [List<Reading>]) -> List<Snapshot> {
+  require found.size == moments.size
+  claim every day in result {
+    day.is_of(route, day.at) and any i, at in moments { day == Snapshot.of(route, at, found[i]) }
+  }
 
-pub fn Measured.snapshot(self) -> Snapshot? {
-  if self is :current(taken) { taken } else { none }
+  claim every i, at in moments {
+    if covers(found[i], route, at) { result.has(Snapshot.of(route, at, found[i])) }
+  }
+
+  var days = List<Snapshot>()
+  for i, at in moments {
+    day = Snapshot.of(route, at, found[i])
+    if day.readings.size == route.size { days.push(day) }
+  }
+
+  days
 }
 
-// `latest` has the latest reading of each of the route's segments, if it has any.
-pub fn measure(route: [Int], at: Moment, latest: [Reading?]) -> Measured {
-  require latest.size == route.size
-  claim (result is :current(_))
-    == every i in 0..route.size { reading.is_usable(latest[i], route[i], at) }
-  claim if result is :current(taken) {
-    taken.at == at
-      and taken.readings.size == route.size
-      and every i, each in taken.readings { latest[i] == each and each.segment_id == route[i] }
+spec fn covers(found: [Reading], route: [Int], at: Moment) -> Bool {
+  every id in route {
+    any each in found { reading.is_usable(each, id, at) }
   }
-
-  claim if result is :stale(ids) {
-    (every i, id in route { ids.has(id) or reading.is_usable(latest[i], id, at) })
-      and every id in ids {
-        any i in 0..route.size { route[i] == id and not reading.is_usable(latest[i], id, at) }
-      }
-  }
-
-  var readings = List<Reading>(), stale = List<Int>()
-  for i, segment_id in route {
-    if latest[i] is some(found) and found.segment_id == segment_id and found.is_current(at) {
-      readings.push(found)
-    } else {
-      stale.push(segment_id)
-    }
-  }
-
-  if not stale.is_empty() { return :stale(stale) }
-  seconds = readings.sum(each => each.seconds)
-  :current(Snapshot { at, readings, seconds })
 }

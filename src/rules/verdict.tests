@@ -12,11 +12,11 @@ const start = Moment.epoch()
 
 fn route_of(road: Road) -> List<Int> { List.filled_by(road.size, i => i) }
 
-fn snapshot_of(road: Road) -> Snapshot {
-  latest: List<Reading?> = route_of(road)
-    .map(id => some(Reading { segment_id: id, observed_at: start, seconds: road[id] }))
-  :current(taken) = snapshot.measure(route_of(road), start, latest) else panic("they're current")
-  taken
+fn snapshot_of(road: Road, silent: [Int] = []) -> Snapshot {
+  heard = route_of(road)
+    .filter(id => not silent.has(id))
+    .map(id => Reading { segment_id: id, observed_at: start, seconds: road[id] })
+  Snapshot.of(route_of(road), start, heard)
 }
 
 data Sample { journey: Journey, snapshot: Snapshot }
@@ -136,16 +136,11 @@ test "the culprit of an unusual delay can be one end of a slow stretch" {
 
 // ## Silent segments
 
-fn part_of(road: Road, silent: [Int]) -> Snapshot {
-  heard = snapshot_of(road).readings.filter(each => not silent.has(each.segment_id))
-  snapshot.measure_part(route_of(road), start, heard)
-}
-
 fn verdict_on_part(road: Road, usually: Road, silent: [Int]) -> Verdict {
   calendar = Calendar { zone: Zone.new_utc(), holidays: Set() }
-  days = List.filled(5, part_of(usually, silent))
+  days = List.filled(5, snapshot_of(usually, silent))
   usual = normal.learn_snapshots(calendar, start, days, []) else panic("there are enough")
-  judge(route_of(road), part_of(road, silent), usual)
+  judge(route_of(road), snapshot_of(road, silent), usual)
 }
 
 test "a measured part is unusual from a tenth of its own typical time" {
