@@ -4,13 +4,13 @@ import ./incidents
 import ./readings
 import ./rules/calendar { Calendar }
 import ./rules/journey { Journey }
-import ./rules/normal { Baseline, Drives }
+import ./rules/normal { Baseline, JourneyRange, SnapshotRange }
 import ./rules/range { Range }
 import ./rules/reading
 import ./rules/snapshot { Snapshot }
 import ./rules/verdict { Alone }
 
-pub data Normal { journeys: Drives, snapshots: Baseline }
+pub data Normal { journeys: JourneyRange, snapshots: SnapshotRange }
 
 // Nothing is stored, so a corrected reading, holiday or incident counts from the next request.
 pub fn normal_for(edit tx: Tx, calendar: Calendar, route: [Int], departure: Moment) -> Normal? {
@@ -39,7 +39,12 @@ pub fn normal_for(edit tx: Tx, calendar: Calendar, route: [Int], departure: Mome
   Normal { journeys: try past_journeys(edit tx, calendar, route, departure), snapshots }
 }
 
-fn past_journeys(edit tx: Tx, calendar: Calendar, route: [Int], departure: Moment) -> Drives? {
+fn past_journeys(
+  edit tx: Tx,
+  calendar: Calendar,
+  route: [Int],
+  departure: Moment,
+) -> JourneyRange? {
   claim if succeeds and result is some(driven) {
     is_from_journeys(driven, calendar, route, departure)
   }
@@ -71,7 +76,7 @@ fn past_snapshots(
   part: [Int],
   ages: [Duration],
   at: Moment,
-) -> Baseline? {
+) -> SnapshotRange? {
   claim if succeeds and result is some(usual) { is_from_snapshots(usual, calendar, part, at) }
 
   // It's learned from every day that has a snapshot, and every incident that was found.
@@ -215,9 +220,8 @@ pub fn baseline_for(edit tx: Tx, calendar: Calendar, route: [Int], taken: Snapsh
   shown = try past_snapshots(edit tx, calendar, taken.route(), taken.ages(), taken.at)
 
   // Nobody can drive just the measured part of a route.
-  if not taken.gaps_on(route).is_empty() { return shown }
-  driven = past_journeys(edit tx, calendar, route, taken.at) else return shown
-  shown.raised_to(driven)
+  if not taken.gaps_on(route).is_empty() { return Baseline.of(shown, none) }
+  Baseline.of(shown, past_journeys(edit tx, calendar, route, taken.at))
 }
 
 // It's the range of the past snapshots, which only a whole route's journeys may raise.
@@ -229,14 +233,14 @@ spec fn is_baseline_for(usual: Baseline, calendar: Calendar, route: [Int], now: 
       and if now.gaps_on(route).is_empty() {
         is_raised_by_journeys(usual, shown, calendar, route, now.at)
       } else {
-        usual == shown
+        usual.is_from(shown, none)
       }
   }
 }
 
 spec fn is_raised_by_journeys(
   usual: Baseline,
-  shown: Baseline,
+  shown: SnapshotRange,
   calendar: Calendar,
   route: [Int],
   at: Moment,
@@ -245,11 +249,8 @@ spec fn is_raised_by_journeys(
     used == calendar
       and asked == route
       and departure == at
-      and if journeys is some(driven) {
-        usual.is_higher_of(shown, driven) and is_from_journeys(driven, calendar, route, at)
-      } else {
-        usual == shown
-      }
+      and usual.is_from(shown, journeys)
+      and if journeys is some(driven) { is_from_journeys(driven, calendar, route, at) }
   }
 }
 
@@ -259,7 +260,12 @@ spec fn has_too_few_snapshots(calendar: Calendar, part: [Int], at: Moment) -> Bo
   }
 }
 
-spec fn were_found_for(journeys: Drives?, calendar: Calendar, route: [Int], at: Moment) -> Bool {
+spec fn were_found_for(
+  journeys: JourneyRange?,
+  calendar: Calendar,
+  route: [Int],
+  at: Moment,
+) -> Bool {
   any past_journeys(_, used, asked, departure) returned found {
     used == calendar and asked == route and departure == at and found == journeys
   }
@@ -272,7 +278,12 @@ spec fn has_no_baseline(route: [Int], now: Snapshot) -> Bool {
 }
 
 // It's the range of just this part's snapshots, and no working day's has a holiday's reading.
-spec fn is_from_snapshots(usual: Baseline, calendar: Calendar, part: [Int], at: Moment) -> Bool {
+spec fn is_from_snapshots(
+  usual: SnapshotRange,
+  calendar: Calendar,
+  part: [Int],
+  at: Moment,
+) -> Bool {
   usual.range == Range.of(usual.days.map(day => day.seconds)) and every day in usual.days {
     calendar.similar_departures(at).has(day.at)
       and day.is_of(part, day.at)
@@ -296,7 +307,12 @@ spec fn has_every_snapshot(
 }
 
 // Each of its days drove all of this route, and no working day's range has a trace of a holiday.
-spec fn is_from_journeys(driven: Drives, calendar: Calendar, route: [Int], at: Moment) -> Bool {
+spec fn is_from_journeys(
+  driven: JourneyRange,
+  calendar: Calendar,
+  route: [Int],
+  at: Moment,
+) -> Bool {
   every trip in driven.days {
     calendar.similar_departures(at).has(trip.departure)
       and trip.legs.size == route.size

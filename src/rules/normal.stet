@@ -9,8 +9,8 @@ import ./reading { Reading }
 // With fewer days than this, nothing is known to be normal.
 const min_days = 5
 
-// The past journeys that a range was learned from.
-pub type Drives {
+// The range of past journeys, and the days that it was learned from.
+pub type JourneyRange {
   pub readonly days: List<Journey>,
   pub readonly week_part: WeekPart?,  // if it keeps to one part of the working week
   pub readonly range: Range,
@@ -20,13 +20,14 @@ pub type Drives {
   // At most one day in ten was above its range.
   claim 10 * @days.count(trip => trip.seconds > @range.high) <= @days.size
 
-fn Drives.of(take days: List<Journey>, week_part: WeekPart?) -> Drives {
-  require days.size >= min_days
+// The range of past snapshots, and the days that it was learned from.
+pub type SnapshotRange { pub readonly days: List<Snapshot>, pub readonly range: Range }
+  claim @days.size >= min_days
+  claim @range == Range.of(@days.map(day => day.seconds))
+  claim 10 * @days.count(day => day.seconds > @range.high) <= @days.size
 
-  Drives { range: Range.of(days.map(trip => trip.seconds)), days, week_part }
-}
-
-// What a current time is held against.
+// What a current time is held against: the snapshots' range, raised to the journeys' if there is
+// one.
 pub type Baseline {
   pub readonly range: Range,
   pub readonly days: List<Snapshot>,  // which give each segment its own range
@@ -34,40 +35,37 @@ pub type Baseline {
   claim @days.size >= min_days
   claim 10 * @days.count(day => day.seconds > @range.high) <= @days.size
 
-fn Baseline.of(take days: List<Snapshot>) -> Baseline {
-  require days.size >= min_days
+pub fn Baseline.of(snapshots: SnapshotRange, journeys: JourneyRange?) -> Baseline {
+  claim result.is_from(snapshots, journeys)
 
-  Baseline { range: Range.of(days.map(day => day.seconds)), days }
-}
-
-// A whole commute is held against the higher of its two ranges, at each figure.
-pub fn Baseline.raised_to(self, driven: Drives) -> Baseline {
-  claim result.is_higher_of(self, driven)
-
+  other = journeys?.range else snapshots.range
   range = Range {
-    low: max(@range.low, driven.range.low),
-    typical: max(@range.typical, driven.range.typical),
-    high: max(@range.high, driven.range.high),
+    low: max(snapshots.range.low, other.low),
+    typical: max(snapshots.range.typical, other.typical),
+    high: max(snapshots.range.high, other.high),
   }
 
-  Baseline { range, days: @days }
+  Baseline { range, days: snapshots.days }
 }
 
-pub spec fn Baseline.is_higher_of(self, shown: Baseline, driven: Drives) -> Bool {
-  @days == shown.days
-    and is_higher(@range.low, shown.range.low, driven.range.low)
-    and is_higher(@range.typical, shown.range.typical, driven.range.typical)
-    and is_higher(@range.high, shown.range.high, driven.range.high)
+pub spec fn Baseline.is_from(self, snapshots: SnapshotRange, journeys: JourneyRange?) -> Bool {
+  @days == snapshots.days
+    and if journeys is some(other) {
+      is_higher(@range.low, snapshots.range.low, other.range.low)
+        and is_higher(@range.typical, snapshots.range.typical, other.range.typical)
+        and is_higher(@range.high, snapshots.range.high, other.range.high)
+    } else {
+      @range == snapshots.range
+    }
 }
 
-// Returns none if too few of the candidates were ordinary days. A working day keeps to its own part
-// of the week, if enough of them are in that.
+// Returns none if too few of the candidates were ordinary days.
 pub fn learn_journeys(
   calendar: Calendar,
   departure: Moment,
   candidates: [Journey],
   incidents: [Incident],
-) -> Drives? {
+) -> JourneyRange? {
   spec ordinary =
     candidates.filter(trip => is_ordinary_journey(trip, calendar, departure, incidents))
   spec own = ordinary.filter(trip => shares_week_part(trip.departure, calendar, departure))
@@ -96,15 +94,9 @@ pub fn learn_journeys(
     every trip in driven.days { avoids_holidays(trip, calendar) }
   }
 
-  days = candidates.filter(trip => is_ordinary_journey(trip, calendar, departure, incidents))
-  if days.size < min_days { return none }
-  if calendar.week_part_at(departure) is some(week_part) {
-    alike = days.filter(trip => calendar.week_part_at(trip.departure) == week_part)
-    prove alike == own
-    if alike.size >= min_days { return Drives.of(alike, week_part) }
-  }
-
-  Drives.of(days, none)
+  usable = candidates.filter(trip => is_ordinary_journey(trip, calendar, departure, incidents))
+  (days, week_part) = try choose_days(calendar, departure, usable, trip => trip.departure)
+  JourneyRange { range: Range.of(days.map(trip => trip.seconds)), days, week_part }
 }
 
 // This takes no account of those days' journeys. The slow ones are the likeliest to run into a gap
@@ -114,7 +106,7 @@ pub fn learn_snapshots(
   at: Moment,
   candidates: [Snapshot],
   incidents: [Incident],
-) -> Baseline? {
+) -> SnapshotRange? {
   spec ordinary = candidates.filter(day => is_ordinary_snapshot(day, calendar, at, incidents))
   spec own = ordinary.filter(day => shares_week_part(day.at, calendar, at))
   claim if result is some(usual) {
@@ -136,15 +128,26 @@ pub fn learn_snapshots(
     every day in usual.days { has_no_holiday_reading(day, calendar) }
   }
 
-  days = candidates.filter(day => is_ordinary_snapshot(day, calendar, at, incidents))
-  if days.size < min_days { return none }
+  usable = candidates.filter(day => is_ordinary_snapshot(day, calendar, at, incidents))
+  (days, _) = try choose_days(calendar, at, usable, day => day.at)
+  SnapshotRange { range: Range.of(days.map(day => day.seconds)), days }
+}
+
+// Picks one range's days from those that it could use, or returns none if there are too few. A
+// working day keeps to its own part of the week if enough of them are in that, and this says which.
+fn choose_days<Day: Copy>(
+  calendar: Calendar,
+  at: Moment,
+  take usable: List<Day>,
+  moment_of: fn(Day) -> Moment,
+) -> (List<Day>, WeekPart?)? {
+  if usable.size < min_days { return none }
   if calendar.week_part_at(at) is some(week_part) {
-    alike = days.filter(day => calendar.week_part_at(day.at) == week_part)
-    prove alike == own
-    if alike.size >= min_days { return Baseline.of(alike) }
+    alike = usable.filter(day => calendar.week_part_at(moment_of(day)) == week_part)
+    if alike.size >= min_days { return (alike, week_part) }
   }
 
-  Baseline.of(days)
+  (usable, none)
 }
 
 fn is_ordinary_snapshot(

@@ -1,5 +1,5 @@
 // Decides whether a route's current time is unusual enough to mention, and which segment to blame.
-import ./normal { Baseline, Drives }
+import ./normal { Baseline, JourneyRange, SnapshotRange }
 import ./range { Range }
 import ./reading { Reading }
 import ./snapshot { Snapshot }
@@ -79,10 +79,10 @@ pub proof fn daily_jam_is_never_unusual(
   route: [Int],
   now: Snapshot,
   usual: Baseline,
-  shown: Baseline,
-  driven: Drives,
+  shown: SnapshotRange,
+  driven: JourneyRange,
 ) {
-  require route.any(id => now.has(id)), usual.is_higher_of(shown, driven)
+  require route.any(id => now.has(id)), usual.is_from(shown, driven)
 
   claim if judge(route, now, usual) returns _ and judge(route, now, usual).is_unusual {
     10 * driven.days.count(trip => trip.seconds >= now.seconds) <= driven.days.size
@@ -97,7 +97,7 @@ pub proof fn daily_jam_is_never_unusual(
 }
 
 // A segment's current reading, and the range of its own past snapshots, if it has enough days.
-pub data Alone { now: Reading, usual: Baseline? }
+pub data Alone { now: Reading, usual: SnapshotRange? }
 
 // Returns what's jammed on a route that can't be judged, where nothing is blamed. A segment that
 // isn't in `known` is silent. One with too few days is neither jammed nor slow, so no queue crosses

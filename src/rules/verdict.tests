@@ -38,7 +38,7 @@ fn baseline_of(days: [Sample]) -> Baseline {
     else panic("there are enough")
   driven = normal.learn_journeys(calendar, start, days.map(day => day.journey), [])
     else panic("there are enough")
-  shown.raised_to(driven)
+  Baseline.of(shown, driven)
 }
 
 fn verdict_on(road: Road, days: [Sample]) -> Verdict {
@@ -140,7 +140,7 @@ fn verdict_on_part(road: Road, usually: Road, silent: [Int]) -> Verdict {
   calendar = Calendar { zone: Zone.new_utc(), holidays: Set() }
   days = List.filled(5, snapshot_of(usually, silent))
   usual = normal.learn_snapshots(calendar, start, days, []) else panic("there are enough")
-  judge(route_of(road), snapshot_of(road, silent), usual)
+  judge(route_of(road), snapshot_of(road, silent), Baseline.of(usual, none))
 }
 
 test "a measured part is unusual from a tenth of its own typical time" {
