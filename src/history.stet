@@ -3,6 +3,7 @@ import server/db { Tx }
 import ./incidents
 import ./readings
 import ./rules/calendar { Calendar }
+import ./rules/incident { Incident }
 import ./rules/journey { Journey }
 import ./rules/normal { Baseline, JourneyRange, SnapshotRange }
 import ./rules/range { Range }
@@ -39,6 +40,24 @@ pub fn normal_for(edit tx: Tx, calendar: Calendar, route: [Int], departure: Mome
   Normal { journeys: try past_journeys(edit tx, calendar, route, departure), snapshots }
 }
 
+// The same time on each similar day, and the incidents that may rule some of those days out. Each
+// range chooses among them for itself.
+data SimilarDays { moments: List<Moment>, incidents: List<Incident> }
+
+// It finds these segments' incidents from the oldest reading that could be used, up to `until`.
+fn similar_days(
+  edit tx: Tx,
+  calendar: Calendar,
+  segment_ids: [Int],
+  at: Moment,
+  until: Moment,
+) -> SimilarDays {
+  moments = calendar.similar_departures(at)
+  earliest = moments.min() else return SimilarDays { moments, incidents: [] }
+  known = incidents.between(edit tx, segment_ids, earliest - reading.max_age, until)
+  SimilarDays { moments, incidents: known }
+}
+
 fn past_journeys(
   edit tx: Tx,
   calendar: Calendar,
@@ -61,12 +80,10 @@ fn past_journeys(
   }
 
   now = Clock.now()
-  departures = calendar.similar_departures(departure)
-  earliest = departures.min() else return none
-  trips = readings.rebuild(edit tx, route, departures)
+  similar = similar_days(edit tx, calendar, route, departure, until: now)
+  trips = readings.rebuild(edit tx, route, similar.moments)
     .filter(trip => trip.legs.size == route.size and trip.arrival() <= now)
-  known = incidents.between(edit tx, route, earliest - reading.max_age, now)
-  normal.learn_journeys(calendar, departure, trips, known)
+  normal.learn_journeys(calendar, departure, trips, similar.incidents)
 }
 
 // This isn't given a route's silent segments, so neither their readings nor their incidents count.
@@ -90,11 +107,10 @@ fn past_snapshots(
     }
   }
 
-  moments = calendar.similar_departures(at)
-  earliest = moments.min() else return none
-  days = snapshot.without_gaps(part, moments, readings.nearest_in_age(edit tx, part, ages, moments))
-  known = incidents.between(edit tx, part, earliest - reading.max_age, at)
-  normal.learn_snapshots(calendar, at, days, known)
+  similar = similar_days(edit tx, calendar, part, at, until: at)
+  past = readings.nearest_in_age(edit tx, part, ages, similar.moments)
+  days = snapshot.without_gaps(part, similar.moments, past)
+  normal.learn_snapshots(calendar, at, days, similar.incidents)
 }
 
 // Takes each of the route's segments that isn't silent on its own, with a few statements for them
@@ -131,11 +147,10 @@ pub fn segments_apart(
   current = readings.current(edit tx, route.filter(id => not closed.has(id)), at)
   if current.is_empty() { return found }
 
-  moments = calendar.similar_departures(at)
-  earliest = moments.min() else at
   ids = current.map(each => each.segment_id)
-  past = readings.nearest_in_age(edit tx, ids, current.map(each => each.age_at(at)), moments)
-  known = incidents.between(edit tx, ids, earliest - reading.max_age, at)
+  similar = similar_days(edit tx, calendar, ids, at, until: at)
+  past =
+    readings.nearest_in_age(edit tx, ids, current.map(each => each.age_at(at)), similar.moments)
   for i, now in current {
     invariant every done in current[..i] { found.has(done.segment_id) }
     invariant every _, alone in found { current.has(alone.now) }
@@ -145,8 +160,9 @@ pub fn segments_apart(
         and if alone.usual is some(usual) { is_from_snapshots(usual, calendar, [id], at) }
     }
 
-    days = snapshot.without_gaps([now.segment_id], moments, past)
-    found[now.segment_id] = Alone { now, usual: normal.learn_snapshots(calendar, at, days, known) }
+    days = snapshot.without_gaps([now.segment_id], similar.moments, past)
+    usual = normal.learn_snapshots(calendar, at, days, similar.incidents)
+    found[now.segment_id] = Alone { now, usual }
   }
 
   found
