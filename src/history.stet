@@ -22,15 +22,16 @@ pub fn normal_for(edit tx: Tx, calendar: Calendar, route: [Int], departure: Mome
 
   // It has both ranges as they were found, and its snapshots ask for the latest readings.
   claim if succeeds {
-    any past_snapshots(_, used, asked, ages, at) returned shown {
+    any past_snapshots(_, used, asked, ages, at) returned snapshots {
       used == calendar
         and asked == route
         and at == departure
         and ages.all(age => age == 0s)
         and if result is some(usual) {
-          shown == usual.snapshots and were_found_for(usual.journeys, calendar, route, departure)
+          snapshots == usual.snapshots
+            and were_found_for(usual.journeys, calendar, route, departure)
         } else {
-          shown is none or were_found_for(none, calendar, route, departure)
+          snapshots is none or were_found_for(none, calendar, route, departure)
         }
     }
   }
@@ -64,8 +65,8 @@ fn past_journeys(
   route: [Int],
   departure: Moment,
 ) -> JourneyRange? {
-  claim if succeeds and result is some(driven) {
-    is_from_journeys(driven, calendar, route, departure)
+  claim if succeeds and result is some(usual) {
+    is_from_journeys(usual, calendar, route, departure)
   }
 
   // It's learned from every complete journey, and every incident that was found.
@@ -81,9 +82,9 @@ fn past_journeys(
 
   now = Clock.now()
   similar = similar_days(edit tx, calendar, route, departure, until: now)
-  trips = readings.rebuild(edit tx, route, similar.moments)
-    .filter(trip => trip.legs.size == route.size and trip.arrival() <= now)
-  normal.learn_journeys(calendar, departure, trips, similar.incidents)
+  journeys = readings.rebuild(edit tx, route, similar.moments)
+    .filter(journey => journey.legs.size == route.size and journey.arrival() <= now)
+  normal.learn_journeys(calendar, departure, journeys, similar.incidents)
 }
 
 // This isn't given a route's silent segments, so neither their readings nor their incidents count.
@@ -233,40 +234,40 @@ pub fn baseline_for(edit tx: Tx, calendar: Calendar, route: [Int], taken: Snapsh
   // Its snapshots are enough, whatever became of its journeys.
   claim if succeeds and result is none { has_too_few_snapshots(calendar, taken.route(), taken.at) }
 
-  shown = try past_snapshots(edit tx, calendar, taken.route(), taken.ages(), taken.at)
+  snapshots = try past_snapshots(edit tx, calendar, taken.route(), taken.ages(), taken.at)
 
   // Nobody can drive just the measured part of a route.
-  if not taken.gaps_on(route).is_empty() { return Baseline.of(shown, none) }
-  Baseline.of(shown, past_journeys(edit tx, calendar, route, taken.at))
+  if not taken.gaps_on(route).is_empty() { return Baseline.of(snapshots, none) }
+  Baseline.of(snapshots, past_journeys(edit tx, calendar, route, taken.at))
 }
 
 // It's the range of the past snapshots, which only a whole route's journeys may raise.
 spec fn is_baseline_for(usual: Baseline, calendar: Calendar, route: [Int], now: Snapshot) -> Bool {
-  any past_snapshots(_, _, _, ages, _) returned snapshots {
+  any past_snapshots(_, _, _, ages, _) returned found {
     ages == now.ages()
-      and snapshots is some(shown)
-      and is_from_snapshots(shown, calendar, now.route(), now.at)
+      and found is some(snapshots)
+      and is_from_snapshots(snapshots, calendar, now.route(), now.at)
       and if now.gaps_on(route).is_empty() {
-        is_raised_by_journeys(usual, shown, calendar, route, now.at)
+        is_raised_by_journeys(usual, snapshots, calendar, route, now.at)
       } else {
-        usual.is_from(shown, none)
+        usual.is_from(snapshots, none)
       }
   }
 }
 
 spec fn is_raised_by_journeys(
   usual: Baseline,
-  shown: SnapshotRange,
+  snapshots: SnapshotRange,
   calendar: Calendar,
   route: [Int],
   at: Moment,
 ) -> Bool {
-  any past_journeys(_, used, asked, departure) returned journeys {
+  any past_journeys(_, used, asked, departure) returned found {
     used == calendar
       and asked == route
       and departure == at
-      and usual.is_from(shown, journeys)
-      and if journeys is some(driven) { is_from_journeys(driven, calendar, route, at) }
+      and usual.is_from(snapshots, found)
+      and if found is some(journeys) { is_from_journeys(journeys, calendar, route, at) }
   }
 }
 
@@ -324,16 +325,16 @@ spec fn has_every_snapshot(
 
 // Each of its days drove all of this route, and no working day's range has a trace of a holiday.
 spec fn is_from_journeys(
-  driven: JourneyRange,
+  usual: JourneyRange,
   calendar: Calendar,
   route: [Int],
   at: Moment,
 ) -> Bool {
-  every trip in driven.days {
-    calendar.similar_departures(at).has(trip.departure)
-      and trip.legs.size == route.size
-      and journey.starts_along(trip, route)
-      and (calendar.kind_at(at) is not :working or normal.avoids_holidays(trip, calendar))
+  every journey in usual.days {
+    calendar.similar_departures(at).has(journey.departure)
+      and journey.legs.size == route.size
+      and journey.starts_along(route)
+      and (calendar.kind_at(at) is not :working or normal.avoids_holidays(journey, calendar))
   }
 }
 
@@ -356,9 +357,11 @@ spec fn is_learned_alone(alone: Alone, calendar: Calendar, at: Moment) -> Bool {
 // A journey is complete once it has reached the end of the route.
 spec fn has_every_complete_journey(days: [Journey], route: [Int], departures: [Moment]) -> Bool {
   any Clock.now() returned now {
-    any readings.rebuild(_, driven, leaving) returned trips {
-      driven == route and leaving == departures and every trip in trips {
-        trip.legs.size < route.size or trip.departure + trip.seconds * 1s > now or days.has(trip)
+    any readings.rebuild(_, asked, leaving) returned journeys {
+      asked == route and leaving == departures and every journey in journeys {
+        journey.legs.size < route.size
+          or journey.departure + journey.seconds * 1s > now
+          or days.has(journey)
       }
     }
   }

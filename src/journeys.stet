@@ -36,12 +36,13 @@ data JourneyView is Json {
   segments: List<LegView>,
 }
 
-fn journey_view(trip: Journey) -> JourneyView {
+fn journey_view(journey: Journey) -> JourneyView {
   claim result.seconds == result.segments.sum(segment => segment.seconds)
-  claim result.departure == trip.departure and result.arrival == trip.departure + trip.seconds * 1s
-  claim result.segments.size == trip.legs.size
+  claim result.departure == journey.departure
+    and result.arrival == journey.departure + journey.seconds * 1s
+  claim result.segments.size == journey.legs.size
   claim every i, shown in result.segments {
-    leg = trip.legs[i]
+    leg = journey.legs[i]
     shown.segment_id == leg.reading.segment_id
       and shown.entered_at == leg.entered_at
       and shown.observed_at == leg.reading.observed_at
@@ -49,10 +50,10 @@ fn journey_view(trip: Journey) -> JourneyView {
   }
 
   JourneyView {
-    departure: trip.departure,
-    arrival: trip.arrival(),
-    seconds: trip.seconds,
-    segments: trip.legs.map(leg => LegView {
+    departure: journey.departure,
+    arrival: journey.arrival(),
+    seconds: journey.seconds,
+    segments: journey.legs.map(leg => LegView {
       segment_id: leg.reading.segment_id,
       entered_at: leg.entered_at,
       observed_at: leg.reading.observed_at,
@@ -73,25 +74,26 @@ fn show_journey(_: SignedIn<Bearer>, edit tx: Tx, id: Int, leaving: Leaving) -> 
 
   // Once it's rebuilt, it's only refused if it has a gap or isn't over.
   claim if fails {
-    readings.rebuild never returned _ or any readings.rebuild(_, driven, _) returned trips {
-      trips[0].legs.size < driven.size or any Clock.now() returned now { trips[0].arrival() > now }
+    readings.rebuild never returned _ or any readings.rebuild(_, route, _) returned journeys {
+      journeys[0].legs.size < route.size
+        or any Clock.now() returned now { journeys[0].arrival() > now }
     }
   }
 
   route = commutes.find(edit tx, id).segment_ids
-  trip = readings.rebuild(edit tx, route, [leaving.departure])[0]
-  if trip.arrival() > Clock.now() {
+  journey = readings.rebuild(edit tx, route, [leaving.departure])[0]
+  if journey.arrival() > Clock.now() {
     fail error.conflict("that journey isn't over yet", code: "not_over")
   }
 
-  if route.get(trip.legs.size) is some(segment_id) {
+  if route.get(journey.legs.size) is some(segment_id) {
     fail error.conflict(
       "segment {segment_id} had no current reading when the driver got there",
       code: "no_reading",
     )
   }
 
-  journey_view(trip)
+  journey_view(journey)
 }
 
 data PastDay { departure: Moment, seconds: Int }
@@ -116,7 +118,7 @@ data NormalView is Json {
 
 fn show_normal(_: SignedIn<Bearer>, edit tx: Tx, id: Int, leaving: Leaving) -> NormalView {
   claim if succeeds {
-    any history.normal_for(_, used, driven, departure) returned learned {
+    any history.normal_for(_, used, route, departure) returned learned {
       holidays.station_calendar returned used
         and departure == leaving.departure
         and result.departure == departure
@@ -124,7 +126,7 @@ fn show_normal(_: SignedIn<Bearer>, edit tx: Tx, id: Int, leaving: Leaving) -> N
         and result.kind_of_day == kind_of_day(used.kind_at(departure), usual.journeys.week_part)
         and is_view_of(result, usual)
         and any commutes.find(_, asked) returned commute {
-          asked == id and driven == commute.segment_ids
+          asked == id and route == commute.segment_ids
         }
     }
   }
@@ -139,20 +141,20 @@ fn show_normal(_: SignedIn<Bearer>, edit tx: Tx, id: Int, leaving: Leaving) -> N
     kind_of_day: kind_of_day(calendar.kind_at(leaving.departure), normal.journeys.week_part),
     normal: RangeView.of(normal.journeys.range),
     normal_snapshot: RangeView.of(normal.snapshots.range),
-    days: normal.journeys.days.map(trip => PastDay {
-      departure: trip.departure,
-      seconds: trip.seconds,
+    days: normal.journeys.days.map(journey => PastDay {
+      departure: journey.departure,
+      seconds: journey.seconds,
     }),
   }
 }
 
 spec fn is_view_of(view: NormalView, usual: Normal) -> Bool {
-  trips = usual.journeys.days
+  journeys = usual.journeys.days
   view.normal == RangeView.of(usual.journeys.range)
     and view.normal_snapshot == RangeView.of(usual.snapshots.range)
-    and view.days.size == trips.size
+    and view.days.size == journeys.size
     and every i, day in view.days {
-      day.departure == trips[i].departure and day.seconds == trips[i].seconds
+      day.departure == journeys[i].departure and day.seconds == journeys[i].seconds
     }
 }
 

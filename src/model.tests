@@ -445,12 +445,12 @@ fn City.had_crash(self, segment: Int, start: Int, end: Int) -> Bool {
   @crashes.any(crash => crash.segment == segment and crash.start <= end and crash.end > start)
 }
 
-// A drive or a snapshot, with each segment's seconds.
+// A journey or a snapshot, with each segment's seconds.
 data PastDay { at: Int, times: List<Int> }
 
 fn totals(days: [PastDay]) -> List<Int> { days.map(day => day.times.sum()) }
 
-fn City.past_drive(self, route: [Int], departure: Int) -> PastDay? {
+fn City.past_journey(self, route: [Int], departure: Int) -> PastDay? {
   var times = List<Int>()
   for segment in route {
     met = try @current(segment, departure + times.sum())
@@ -468,7 +468,7 @@ fn percentile(values: [Int], percent: Int) -> Int {
 }
 
 // Returns each segment's seconds, or none if any has no current reading.
-fn City.shown(self, route: [Int], at: Int) -> List<Int>? {
+fn City.latest_times(self, route: [Int], at: Int) -> List<Int>? {
   var times = List<Int>()
   for segment in route { times.push((try @current(segment, at)).seconds) }
   times
@@ -484,8 +484,8 @@ fn City.usable_days(self, time_of_day: Int, past: fn(Int) -> PastDay?) -> List<P
   recent.filter(day => @is_working(day)).filter_map(day => past(day * day_seconds + time_of_day))
 }
 
-fn City.drives(self, route: [Int], time_of_day: Int = nine_o_clock) -> List<PastDay> {
-  @usable_days(time_of_day, departure => @past_drive(route, departure))
+fn City.journeys(self, route: [Int], time_of_day: Int = nine_o_clock) -> List<PastDay> {
+  @usable_days(time_of_day, departure => @past_journey(route, departure))
 }
 
 fn City.snapshots(self, part: [Int], time_of_day: Int = nine_o_clock) -> List<PastDay> {
@@ -534,9 +534,9 @@ fn City.usual_for(self, route: [Int], time_of_day: Int = nine_o_clock) -> Usual?
   if snapshots.size < 5 { return none }
 
   var range = range_of(totals(snapshots))
-  drives: List<PastDay> = if part == route { @drives(route, time_of_day) } else { [] }
-  if drives.size >= 5 {
-    for i, figure in range_of(totals(drives)) { range[i] = max(range[i], figure) }
+  journeys: List<PastDay> = if part == route { @journeys(route, time_of_day) } else { [] }
+  if journeys.size >= 5 {
+    for i, figure in range_of(totals(journeys)) { range[i] = max(range[i], figure) }
   }
 
   Usual { snapshots, range }
@@ -629,9 +629,9 @@ fn City.jammed_apart(self, route: [Int]) -> Set<Int> {
 // Walks each way from each of the place's segments, for as long as the road is jammed or was.
 fn City.trend(self, route: [Int], place: [Int]) -> Str {
   part = @measured_part(route)
-  now = @shown(part, nine_o_clock) else panic("it's measured")
+  now = @latest_times(part, nine_o_clock) else panic("it's measured")
   if part.any(segment => @is_silent(segment, quarter_to_nine)) { return "unknown" }
-  earlier = @shown(part, quarter_to_nine) else panic("it was measured")
+  earlier = @latest_times(part, quarter_to_nine) else panic("it was measured")
   usual = @usual_for(route) else panic("it was judged")
   found_then = examine(route, part, earlier, @usual_for(route, quarter_to_nine) else usual)
   jammed = examine(route, part, now, usual).jammed.union(found_then.jammed).union(Set.of(place))
@@ -652,7 +652,7 @@ fn City.trend(self, route: [Int], place: [Int]) -> Str {
 }
 
 fn City.time_on(self, route: [Int]) -> Text {
-  now = @shown(@measured_part(route), nine_o_clock) else panic("it's measured")
+  now = @latest_times(@measured_part(route), nine_o_clock) else panic("it's measured")
   silent = route.filter(segment => @is_silent(segment))
   if silent.is_empty() { "{now.sum()} s" } else { "{now.sum()} s without {silent}" }
 }
@@ -677,7 +677,7 @@ pub fn City.expected_lines(self) -> List<Text> {
       continue
     }
 
-    now = @shown(part, nine_o_clock) else panic("it's measured")
+    now = @latest_times(part, nine_o_clock) else panic("it's measured")
     found = examine(route, part, now, usual)
     jammed.add_all(found.jammed)
     if part != route and not found.is_unusual { unjudged.push("{commute} usual_where_measured") }
@@ -736,14 +736,14 @@ fn ids_up_to(last: Int) -> List<Int> { List.filled_by(last, i => i + 1) }
 // Words what /normal says of leaving at nine. If it has ranges, this also returns its days'
 // seconds.
 pub fn City.expected_normal(self, route: [Int]) -> (Text, List<Int>?) {
-  days = @drives(route)
-  driven = totals(days)
-  shown = totals(@usable_days(nine_o_clock, at => @past_snapshot(route, at, today: none)))
-  if driven.size < 5 or shown.size < 5 { return ("too_little_history", none) }
+  days = @journeys(route)
+  journeys = totals(days)
+  snapshots = totals(@usable_days(nine_o_clock, at => @past_snapshot(route, at, today: none)))
+  if journeys.size < 5 or snapshots.size < 5 { return ("too_little_history", none) }
 
   is_mixed = days.any(day => @kind(day.at.floor_div(day_seconds)) != @kind(0))
   kind = if is_mixed { "working" } else { @kind(0) }
-  ("{kind}, {days.size} days: {range_of(driven)} and {range_of(shown)}", driven)
+  ("{kind}, {days.size} days: {range_of(journeys)} and {range_of(snapshots)}", journeys)
 }
 
 // Words what /now says of a route.
@@ -758,7 +758,7 @@ pub fn City.expected_now(self, route: [Int]) -> Text {
     return "too_little_history: {@time_on(route)}"
   }
 
-  found = examine(route, part, @shown(part, nine_o_clock) else panic("it's measured"), usual)
+  found = examine(route, part, @latest_times(part, nine_o_clock) else panic("it's measured"), usual)
   clear = if silent.is_empty() { "usual" } else { "usual_where_measured" }
   status = if found.is_unusual { "unusual" } else { clear }
   "{status}: {@time_on(route)}, {found.delay} s late, normally {usual.range}"

@@ -125,8 +125,8 @@ pub fn nearest_in_age(
 // Returns a journey for each departure, which goes as far along the route as the readings do.
 pub fn rebuild(edit tx: Tx, route: [Int], departures: [Moment]) -> List<Journey> {
   claim if succeeds {
-    result.size == departures.size and every i, trip in result {
-      trip.departure == departures[i] and journey.starts_along(trip, route)
+    result.size == departures.size and every i, journey in result {
+      journey.departure == departures[i] and journey.starts_along(route)
     }
   }
 

@@ -231,10 +231,10 @@ fn look_back(
       part == now.route()
         and moment == now.at - 15m
         and if taken.gaps_on(part).is_empty() {
-          any history.baseline_for(_, days, asked, shown) returned usual_then {
+          any history.baseline_for(_, days, asked, given) returned usual_then {
             days == calendar
               and asked == route
-              and shown == taken
+              and given == taken
               and is_earlier(result, route, taken, usual_then else usual)
           }
         } else {

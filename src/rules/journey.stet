@@ -41,39 +41,41 @@ pub fn rebuild<E>(
 ) -> List<Journey> fails E {
   claim if succeeds { result.size == departures.size }
   claim if succeeds {
-    every i, trip in result {
-      trip.departure == departures[i] and starts_along(trip, route)
+    every i, journey in result {
+      journey.departure == departures[i] and journey.starts_along(route)
     }
   }
 
   // Each segment is looked up at the moment when each driver got there. A driver goes on with the
   // reading that was found, and only stops if that isn't current.
   claim if succeeds {
-    every i, trip in result { went_as_found(trip, i, route, route.size) }
+    every i, journey in result { went_as_found(journey, i, route, route.size) }
   }
 
-  var trips = departures.map(departure => Journey { departure })
+  var journeys = departures.map(departure => Journey { departure })
   for step, segment_id in route {
-    invariant every i, trip in trips {
-      trip.legs.size <= step and went_as_found(trip, i, route, step)
+    invariant every i, journey in journeys {
+      journey.legs.size <= step and went_as_found(journey, i, route, step)
     }
 
-    spec before = trips
-    found = look_up(segment_id, trips.map(trip => trip.arrival()), latest)
-    for i in 0..trips.size {
+    spec before = journeys
+    found = look_up(segment_id, journeys.map(journey => journey.arrival()), latest)
+    for i in 0..journeys.size {
       invariant every j in 0..i {
-        trips[j].legs.size <= step + 1 and went_as_found(trips[j], j, route, step + 1)
+        journeys[j].legs.size <= step + 1 and went_as_found(journeys[j], j, route, step + 1)
       }
 
-      invariant every j in i..trips.size { trips[j] == before[j] }
+      invariant every j in i..journeys.size { journeys[j] == before[j] }
 
-      if trips[i].legs.size == step and found[i] is some(next) and next.segment_id == segment_id {
-        trips[i].drive(next)
+      if journeys[i].legs.size == step
+          and found[i] is some(next)
+          and next.segment_id == segment_id {
+        journeys[i].drive(next)
       }
     }
   }
 
-  trips
+  journeys
 }
 
 // Every lookup goes through here, since a claim can't ask about the calls of a parameter.
@@ -85,10 +87,11 @@ fn look_up<E>(
   latest(segment_id, moments)
 }
 
-// `trip` is the journey for departure `i`, once this many of the route's segments have been tried.
-spec fn went_as_found(trip: Journey, i: Int, route: [Int], steps: Int) -> Bool {
-  (every leg in trip.legs { was_found(leg, i) })
-    and (trip.legs.size >= steps or has_met_gap(trip, i, route))
+// `journey` is the journey for departure `i`, once this many of the route's segments have been
+// tried.
+spec fn went_as_found(journey: Journey, i: Int, route: [Int], steps: Int) -> Bool {
+  (every leg in journey.legs { was_found(leg, i) })
+    and (journey.legs.size >= steps or has_met_gap(journey, i, route))
 }
 
 spec fn was_found(leg: Leg, i: Int) -> Bool {
@@ -100,15 +103,15 @@ spec fn was_found(leg: Leg, i: Int) -> Bool {
   }
 }
 
-spec fn has_met_gap(trip: Journey, i: Int, route: [Int]) -> Bool {
+spec fn has_met_gap(journey: Journey, i: Int, route: [Int]) -> Bool {
   any look_up(segment_id, moments, _) returned found {
-    route.get(trip.legs.size) == segment_id
-      and moments.get(i) == trip.arrival()
+    route.get(journey.legs.size) == segment_id
+      and moments.get(i) == journey.arrival()
       and 0 <= i < found.size
-      and not reading.is_usable(found[i], segment_id, trip.arrival())
+      and not reading.is_usable(found[i], segment_id, journey.arrival())
   }
 }
 
-pub spec fn starts_along(trip: Journey, route: [Int]) -> Bool {
-  trip.legs.size <= route.size and every i, leg in trip.legs { leg.reading.segment_id == route[i] }
+pub spec fn Journey.starts_along(self, route: [Int]) -> Bool {
+  @legs.size <= route.size and every i, leg in @legs { leg.reading.segment_id == route[i] }
 }

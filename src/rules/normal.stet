@@ -16,9 +16,9 @@ pub type JourneyRange {
   pub readonly range: Range,
 }
   claim @days.size >= min_days
-  claim @range == Range.of(@days.map(trip => trip.seconds))
+  claim @range == Range.of(@days.map(journey => journey.seconds))
   // At most one day in ten was above its range.
-  claim 10 * @days.count(trip => trip.seconds > @range.high) <= @days.size
+  claim 10 * @days.count(journey => journey.seconds > @range.high) <= @days.size
 
 // The range of past snapshots, and the days that it was learned from.
 pub type SnapshotRange { pub readonly days: List<Snapshot>, pub readonly range: Range }
@@ -67,36 +67,37 @@ pub fn learn_journeys(
   incidents: [Incident],
 ) -> JourneyRange? {
   spec ordinary =
-    candidates.filter(trip => is_ordinary_journey(trip, calendar, departure, incidents))
-  spec own = ordinary.filter(trip => shares_week_part(trip.departure, calendar, departure))
-  claim if result is some(driven) {
+    candidates.filter(journey => is_ordinary_journey(journey, calendar, departure, incidents))
+  spec own = ordinary.filter(journey => shares_week_part(journey.departure, calendar, departure))
+  claim if result is some(usual) {
     if own.size >= 5 {
-      driven.days == own and driven.week_part == calendar.week_part_at(departure)
+      usual.days == own and usual.week_part == calendar.week_part_at(departure)
     } else {
-      driven.days == ordinary and driven.week_part is none
+      usual.days == ordinary and usual.week_part is none
     }
   }
 
-  claim if result is some(driven) {
-    every trip in driven.days { candidates.has(trip) }
+  claim if result is some(usual) {
+    every journey in usual.days { candidates.has(journey) }
   }
 
   // Any five days give a range, whichever parts of the week they're in.
   claim (result is none) == (ordinary.size < 5)
 
   // While its own part of the week has five days, it has none from the other.
-  claim if result is some(driven) and own.size >= 5 {
-    every trip in driven.days { shares_week_part(trip.departure, calendar, departure) }
+  claim if result is some(usual) and own.size >= 5 {
+    every journey in usual.days { shares_week_part(journey.departure, calendar, departure) }
   }
 
   // Nothing that was measured or driven on a holiday goes into a working day's range.
-  claim if result is some(driven) and calendar.kind_at(departure) is :working {
-    every trip in driven.days { avoids_holidays(trip, calendar) }
+  claim if result is some(usual) and calendar.kind_at(departure) is :working {
+    every journey in usual.days { avoids_holidays(journey, calendar) }
   }
 
-  usable = candidates.filter(trip => is_ordinary_journey(trip, calendar, departure, incidents))
-  (days, week_part) = try choose_days(calendar, departure, usable, trip => trip.departure)
-  JourneyRange { range: Range.of(days.map(trip => trip.seconds)), days, week_part }
+  usable =
+    candidates.filter(journey => is_ordinary_journey(journey, calendar, departure, incidents))
+  (days, week_part) = try choose_days(calendar, departure, usable, journey => journey.departure)
+  JourneyRange { range: Range.of(days.map(journey => journey.seconds)), days, week_part }
 }
 
 // This takes no account of those days' journeys. The slow ones are the likeliest to run into a gap
@@ -168,29 +169,29 @@ fn is_ordinary_snapshot(
 }
 
 fn is_ordinary_journey(
-  trip: Journey,
+  journey: Journey,
   calendar: Calendar,
   departure: Moment,
   incidents: [Incident],
 ) -> Bool {
   // No day is left out for any other reason.
   claim result
-    == ((calendar.kind_at(departure) is not :working or avoids_holidays(trip, calendar))
-      and every incident in incidents { avoids_incident(trip, incident) })
+    == ((calendar.kind_at(departure) is not :working or avoids_holidays(journey, calendar))
+      and every incident in incidents { avoids_incident(journey, incident) })
 
-  if calendar.kind_at(departure) is :working and touches_holiday(trip, calendar) { return false }
-  not incidents.any(incident => has_met(trip, incident))
+  if calendar.kind_at(departure) is :working and touches_holiday(journey, calendar) { return false }
+  not incidents.any(incident => has_met(journey, incident))
 }
 
 // Near midnight, a working day's journey can run into a holiday, or use the last reading of one.
-fn touches_holiday(trip: Journey, calendar: Calendar) -> Bool {
-  trip.legs.any(leg => calendar.is_holiday_at(leg.entered_at))
-    or trip.legs.any(leg => calendar.is_holiday_at(leg.reading.observed_at))
+fn touches_holiday(journey: Journey, calendar: Calendar) -> Bool {
+  journey.legs.any(leg => calendar.is_holiday_at(leg.entered_at))
+    or journey.legs.any(leg => calendar.is_holiday_at(leg.reading.observed_at))
 }
 
 // An incident counts from when a segment was measured until the driver had left it.
-fn has_met(trip: Journey, incident: Incident) -> Bool {
-  trip.legs.any(leg => {
+fn has_met(journey: Journey, incident: Incident) -> Bool {
+  journey.legs.any(leg => {
     left_at = leg.entered_at + leg.reading.seconds * 1s
     incident.affects(leg.reading.segment_id, leg.reading.observed_at, left_at)
   })
@@ -208,8 +209,8 @@ spec fn is_higher(figure: Int, one: Int, other: Int) -> Bool {
   figure >= one and figure >= other and (figure == one or figure == other)
 }
 
-pub spec fn avoids_holidays(trip: Journey, calendar: Calendar) -> Bool {
-  every leg in trip.legs {
+pub spec fn avoids_holidays(journey: Journey, calendar: Calendar) -> Bool {
+  every leg in journey.legs {
     not calendar.is_holiday_at(leg.entered_at)
       and not calendar.is_holiday_at(leg.reading.observed_at)
   }
@@ -219,8 +220,8 @@ pub spec fn has_no_holiday_reading(day: Snapshot, calendar: Calendar) -> Bool {
   every each in day.readings { not calendar.is_holiday_at(each.observed_at) }
 }
 
-spec fn avoids_incident(trip: Journey, incident: Incident) -> Bool {
-  every leg in trip.legs {
+spec fn avoids_incident(journey: Journey, incident: Incident) -> Bool {
+  every leg in journey.legs {
     misses(leg.reading, leg.entered_at + leg.reading.seconds * 1s, incident)
   }
 }

@@ -73,26 +73,26 @@ pub fn judge(route: [Int], now: Snapshot, usual: Baseline) -> Verdict {
   }
 }
 
-// A whole commute's daily jam is never unusual, whether it shows in the past drives or only in the
-// snapshots.
+// A whole commute's daily jam is never unusual, whether it shows in the past journeys or only in
+// the snapshots.
 pub proof fn daily_jam_is_never_unusual(
   route: [Int],
   now: Snapshot,
   usual: Baseline,
-  shown: SnapshotRange,
-  driven: JourneyRange,
+  snapshots: SnapshotRange,
+  journeys: JourneyRange,
 ) {
-  require route.any(id => now.has(id)), usual.is_from(shown, driven)
+  require route.any(id => now.has(id)), usual.is_from(snapshots, journeys)
 
   claim if judge(route, now, usual) returns _ and judge(route, now, usual).is_unusual {
-    10 * driven.days.count(trip => trip.seconds >= now.seconds) <= driven.days.size
-      and 10 * shown.days.count(day => day.seconds >= now.seconds) <= shown.days.size
+    10 * journeys.days.count(journey => journey.seconds >= now.seconds) <= journeys.days.size
+      and 10 * snapshots.days.count(day => day.seconds >= now.seconds) <= snapshots.days.size
   }
 
   // A day that was this bad was above its range, and few days are.
   prove if now.seconds > usual.range.high {
-    driven.days.count(trip => trip.seconds >= now.seconds)
-      <= driven.days.count(trip => trip.seconds > driven.range.high)
+    journeys.days.count(journey => journey.seconds >= now.seconds)
+      <= journeys.days.count(journey => journey.seconds > journeys.range.high)
   }
 }
 

@@ -21,24 +21,24 @@ fn snapshot_of(road: Road, silent: [Int] = []) -> Snapshot {
 
 data Sample { journey: Journey, snapshot: Snapshot }
 
-// A past day whose road looked like `shown` at the departure, and was driven like `driven`.
-fn day_of(shown: Road, driven: Road) -> Sample {
-  trips = journey.rebuild(route_of(driven), [start], (id, moments) => {
-    moments.map(at => some(Reading { segment_id: id, observed_at: at, seconds: driven[id] }))
+// A past day whose road was like `at_departure` when a driver left, and like `as_met` on the way.
+fn day_of(at_departure: Road, as_met: Road) -> Sample {
+  journeys = journey.rebuild(route_of(as_met), [start], (id, moments) => {
+    moments.map(at => some(Reading { segment_id: id, observed_at: at, seconds: as_met[id] }))
   })
 
-  Sample { journey: trips[0], snapshot: snapshot_of(shown) }
+  Sample { journey: journeys[0], snapshot: snapshot_of(at_departure) }
 }
 
 fn steady(days: Size, road: Road) -> List<Sample> { List.filled(days, day_of(road, road)) }
 
 fn baseline_of(days: [Sample]) -> Baseline {
   calendar = Calendar { zone: Zone.new_utc(), holidays: Set() }
-  shown = normal.learn_snapshots(calendar, start, days.map(day => day.snapshot), [])
+  snapshots = normal.learn_snapshots(calendar, start, days.map(day => day.snapshot), [])
     else panic("there are enough")
-  driven = normal.learn_journeys(calendar, start, days.map(day => day.journey), [])
+  journeys = normal.learn_journeys(calendar, start, days.map(day => day.journey), [])
     else panic("there are enough")
-  Baseline.of(shown, driven)
+  Baseline.of(snapshots, journeys)
 }
 
 fn verdict_on(road: Road, days: [Sample]) -> Verdict {
@@ -58,7 +58,7 @@ test "one freak day in ten doesn't hide a delay, but two make it usual" {
 }
 
 test "a daily jam isn't unusual just because it clears before a driver reaches it" {
-  days = List.filled(5, day_of(shown: [600, 900], driven: [600, 200]))
+  days = List.filled(5, day_of(at_departure: [600, 900], as_met: [600, 200]))
   expect not verdict_on([600, 900], days).is_unusual
   expect verdict_on([600, 1200], days) == Verdict {
     is_unusual: true,
@@ -71,7 +71,7 @@ test "a daily jam isn't unusual just because it clears before a driver reaches i
 
 test "each figure of the range is the higher of the journeys' and the snapshots'" {
   days = [(100, 150), (300, 200), (300, 200), (300, 200), (400, 500)].map(
-    ((shown, driven)) => day_of(shown: [shown], driven: [driven])
+    ((at_departure, as_met)) => day_of(at_departure: [at_departure], as_met: [as_met])
   )
   expect baseline_of(days).range == Range { low: 150, typical: 300, high: 500 }
 }
