@@ -168,7 +168,7 @@ fn view_of(judged: Judged) -> DelayedCommute {
     excess_seconds: judged.verdict.excess_seconds,
   }
 
-  stale_segment_ids = judged.stale_ids
+  stale_segment_ids = judged.silent_ids
   if stale_segment_ids.is_empty() { return DelayedCommute { ..shown, seconds, normal } }
   DelayedCommute { ..shown, measured_seconds: seconds, measured_normal: normal, stale_segment_ids }
 }
@@ -312,12 +312,12 @@ spec fn shows(shown: DelayedCommute, judged: Judged) -> Bool {
 
 // Part of a commute's time is never shown as the whole.
 spec fn is_labeled_for(shown: DelayedCommute, judged: Judged) -> Bool {
-  if judged.stale_ids.is_empty() {
+  if judged.silent_ids.is_empty() {
     shown.measured_seconds is none
       and shown.measured_normal is none
       and shown.stale_segment_ids is none
   } else {
-    shown.seconds is none and shown.normal is none and shown.stale_segment_ids == judged.stale_ids
+    shown.seconds is none and shown.normal is none and shown.stale_segment_ids == judged.silent_ids
   }
 }
 

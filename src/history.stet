@@ -8,6 +8,7 @@ import ./rules/journey { Journey }
 import ./rules/normal { Baseline, JourneyRange, SnapshotRange }
 import ./rules/range { Range }
 import ./rules/reading
+import ./rules/silence { Conditions }
 import ./rules/snapshot { Snapshot }
 import ./rules/verdict { Alone }
 
@@ -119,42 +120,42 @@ fn past_snapshots(
 pub fn segments_apart(
   edit tx: Tx,
   calendar: Calendar,
-  closed: Set<Int>,
+  conditions: Conditions,
   route: [Int],
-  at: Moment,
 ) -> Map<Int, Alone> {
   claim if succeeds {
     every id, alone in result {
-      reading.is_usable(alone.now, id, at)
-        and if alone.usual is some(usual) { is_from_snapshots(usual, calendar, [id], at) }
+      reading.is_usable(alone.now, id, conditions.at)
+        and if alone.usual is some(usual) {
+          is_from_snapshots(usual, calendar, [id], conditions.at)
+        }
     }
   }
 
   claim if succeeds {
-    every _, alone in result { is_learned_alone(alone, calendar, at) }
+    every _, alone in result { is_learned_alone(alone, calendar, conditions.at) }
   }
 
-  // It has just the open segments for which a current reading was found.
+  // It has just the segments that were found not to be silent.
   claim if succeeds {
-    any readings.current(_, asked, moment) returned current {
-      asked == route.filter(id => not closed.has(id))
-        and moment == at
-        and (every each in current { result.has(each.segment_id) })
-        and every _, alone in result { current.has(alone.now) }
+    any readings.latest_snapshot(_, given, asked) returned measured {
+      identical(given, conditions)
+        and asked == route
+        and (every each in measured.readings { result.has(each.segment_id) })
+        and every _, alone in result { measured.readings.has(alone.now) }
     }
   }
 
   var found = Map<Int, Alone>()
-  current = readings.current(edit tx, route.filter(id => not closed.has(id)), at)
-  if current.is_empty() { return found }
+  measured = readings.latest_snapshot(edit tx, conditions, route)
+  if measured.readings.is_empty() { return found }
 
-  ids = current.map(each => each.segment_id)
-  similar = similar_days(edit tx, calendar, ids, at, until: at)
-  past =
-    readings.nearest_in_age(edit tx, ids, current.map(each => each.age_at(at)), similar.moments)
-  for i, now in current {
-    invariant every done in current[..i] { found.has(done.segment_id) }
-    invariant every _, alone in found { current.has(alone.now) }
+  at = conditions.at
+  similar = similar_days(edit tx, calendar, measured.route(), at, until: at)
+  past = readings.nearest_in_age(edit tx, measured.route(), measured.ages(), similar.moments)
+  for i, now in measured.readings {
+    invariant every done in measured.readings[..i] { found.has(done.segment_id) }
+    invariant every _, alone in found { measured.readings.has(alone.now) }
     invariant every _, alone in found { is_learned_alone(alone, calendar, at) }
     invariant every id, alone in found {
       reading.is_usable(alone.now, id, at)
@@ -180,20 +181,19 @@ pub type Standing =
 pub fn standing_of(
   edit tx: Tx,
   calendar: Calendar,
-  closed: Set<Int>,
+  conditions: Conditions,
   route: [Int],
-  at: Moment,
 ) -> Standing {
   claim if succeeds {
-    (result is :closed(_)) == any id in route { closed.has(id) }
+    (result is :closed(_)) == any id in route { conditions.is_closed(id) }
   }
 
   claim if succeeds {
     match result {
-      :closed(ids) => ids == route.filter(id => closed.has(id))
+      :closed(ids) => ids == route.filter(id => conditions.is_closed(id))
       :stale(ids) => not ids.is_empty()
-      :too_little_history(now) => now.is_of(route, at)
-      :known(now, usual) => now.is_part_of(route, at)
+      :too_little_history(now) => now.is_of(route, conditions.at)
+      :known(now, usual) => now.is_part_of(route, conditions.at)
         and 2 * now.readings.size >= route.size
         and is_baseline_for(usual, calendar, route, now)
     }
@@ -205,10 +205,10 @@ pub fn standing_of(
 
   // Nothing is given up on unless under half was measured, or its range couldn't be found.
   claim if succeeds and result is not :closed(_) {
-    any readings.latest_snapshot(_, asked, moment) returned now {
-      asked == route and moment == at and match result {
+    any readings.latest_snapshot(_, given, asked) returned now {
+      identical(given, conditions) and asked == route and match result {
         :closed(_) => false
-        :stale(ids) => ids == now.gaps_on(route)
+        :stale(ids) => ids == now.silent_on(route)
           and (2 * now.readings.size < route.size or has_no_baseline(route, now))
         :too_little_history(taken) => taken == now and has_no_baseline(route, now)
         :known(taken, _) => taken == now
@@ -216,14 +216,14 @@ pub fn standing_of(
     }
   }
 
-  closed_ids = route.filter(id => closed.has(id))
+  closed_ids = route.filter(id => conditions.is_closed(id))
   if not closed_ids.is_empty() { return :closed(closed_ids) }
 
-  now = readings.latest_snapshot(edit tx, route, at)
-  stale_ids = now.gaps_on(route)
-  if 2 * now.readings.size < route.size { return :stale(stale_ids) }
+  now = readings.latest_snapshot(edit tx, conditions, route)
+  silent_ids = now.silent_on(route)
+  if 2 * now.readings.size < route.size { return :stale(silent_ids) }
   if baseline_for(edit tx, calendar, route, now) is some(usual) { return :known(now, usual) }
-  if stale_ids.is_empty() { :too_little_history(now) } else { :stale(stale_ids) }
+  if silent_ids.is_empty() { :too_little_history(now) } else { :stale(silent_ids) }
 }
 
 // Finds what to hold this snapshot against, which has some or all of the route. Its newest readings
@@ -237,7 +237,7 @@ pub fn baseline_for(edit tx: Tx, calendar: Calendar, route: [Int], taken: Snapsh
   snapshots = try past_snapshots(edit tx, calendar, taken.route(), taken.ages(), taken.at)
 
   // Nobody can drive just the measured part of a route.
-  if not taken.gaps_on(route).is_empty() { return Baseline.of(snapshots, none) }
+  if not taken.silent_on(route).is_empty() { return Baseline.of(snapshots, none) }
   Baseline.of(snapshots, past_journeys(edit tx, calendar, route, taken.at))
 }
 
@@ -247,7 +247,7 @@ spec fn is_baseline_for(usual: Baseline, calendar: Calendar, route: [Int], now: 
     ages == now.ages()
       and found is some(snapshots)
       and is_from_snapshots(snapshots, calendar, now.route(), now.at)
-      and if now.gaps_on(route).is_empty() {
+      and if now.silent_on(route).is_empty() {
         is_raised_by_journeys(usual, snapshots, calendar, route, now.at)
       } else {
         usual.is_from(snapshots, none)

@@ -1,6 +1,7 @@
 // Producers record what's known to be wrong with a segment, such as a crash or a closed lane.
 import error
 import json { Json }
+import sql { Fragment }
 import server/db { Page, Tx }
 import server/http { Created, SignedIn }
 import server/row
@@ -8,6 +9,8 @@ import server/verbs { Verbs }
 import ./access { Bearer, Producer }
 import ./api { Added, Paging, Timestamp }
 import ./rules/incident { Incident }
+import ./rules/reading
+import ./rules/silence { Conditions }
 import ./segments
 
 pub fn add_routes(edit router: http.Router<Bearer>) {
@@ -76,11 +79,28 @@ pub fn between(edit tx: Tx, segment_ids: [Int], start: Moment, end: Moment) -> L
     """)
 }
 
-// Returns the incidents that close any segment at this moment.
-pub fn closing(edit tx: Tx, at: Moment) -> List<Incident> {
+// Finds what decides which segments are silent at this moment, on one route or else everywhere.
+pub fn conditions_at(edit tx: Tx, at: Moment, only_on: [Int]? = none) -> Conditions {
+  claim if succeeds {
+    result.at == at and any closing(_, asked, start, end) returned found {
+      asked == only_on and start == at - 10m and end == at and found == result.incidents
+    }
+  }
+
+  Conditions.of(at, closing(edit tx, only_on, at - reading.max_age, at))
+}
+
+// Returns the incidents that closed a segment at any moment from `start` to `end`.
+pub fn closing(edit tx: Tx, only_on: [Int]?, start: Moment, end: Moment) -> List<Incident> {
+  is_wanted: Fragment<Incident> = if only_on is some(ids) {
+    "segment_id = any({ids})"
+  } else {
+    "true"
+  }
+
   tx.all<Incident>("""
     select * from {access.incidents()}
-    where closed and starts_at <= {at} and (ends_at is null or ends_at > {at})
+    where closed and {is_wanted} and starts_at <= {end} and (ends_at is null or ends_at > {start})
     order by id
     """)
 }

@@ -12,7 +12,6 @@ import ./holidays
 import ./incidents
 import ./readings
 import ./rules/calendar { DayKind, WeekPart }
-import ./rules/incident
 import ./rules/journey { Journey }
 import ./rules/normal { Baseline }
 import ./rules/reading { Reading }
@@ -185,8 +184,8 @@ fn show_now(_: SignedIn<Bearer>, edit tx: Tx, id: Int) -> NowView {
   }
 
   claim if succeeds {
-    Clock.now returned result.at and any history.standing_of(_, _, _, route, at) returned standing {
-      at == result.at and any commutes.find(_, asked) returned commute {
+    Clock.now returned result.at and any history.standing_of(_, _, given, route) returned standing {
+      given.at == result.at and any commutes.find(_, asked) returned commute {
         asked == id
           and route == commute.segment_ids
           and is_status_of(result, commute.segment_ids, standing)
@@ -196,14 +195,13 @@ fn show_now(_: SignedIn<Bearer>, edit tx: Tx, id: Int) -> NowView {
 
   // A commute that drives a closed segment is given no time, and no other is called closed.
   claim if succeeds {
-    any incidents.between(_, route, start, end) returned known {
-      start == result.at
-        and end == result.at
-        and (any commutes.find(_, asked) returned commute {
-          asked == id and route == commute.segment_ids
-        })
-        and (result.status is :closed)
-          == any each in known { each.closed and route.has(each.segment_id) }
+    any incidents.conditions_at(_, at, only_on) returned conditions {
+      at == result.at and any commutes.find(_, asked) returned commute {
+        asked == id
+          and only_on == commute.segment_ids
+          and (result.status is :closed)
+            == any each in commute.segment_ids { conditions.is_closed(each) }
+      }
     }
   }
 
@@ -218,17 +216,19 @@ fn show_now(_: SignedIn<Bearer>, edit tx: Tx, id: Int) -> NowView {
       and seconds - usual.typical_seconds == delay
   }
 
-  // The range is learned with the holidays that were found.
-  claim before history.standing_of(_, used, _, _, _) { holidays.station_calendar returned used }
+  // It goes by the holidays and the closures that were found.
+  claim before history.standing_of(_, used, _, _) { holidays.station_calendar returned used }
+  claim before history.standing_of(_, _, given, route) {
+    any incidents.conditions_at(_, _, only_on) returned found {
+      only_on == route and identical(found, given)
+    }
+  }
 
   at = Clock.now()
   route = commutes.find(edit tx, id).segment_ids
   calendar = holidays.station_calendar(edit tx)
-  going_on = incidents.between(edit tx, route, at, at)
-  closed = incident.closed_by(going_on)
-  prove (any each in route { closed.has(each) })
-    == any each in going_on { each.closed and route.has(each.segment_id) }
-  match history.standing_of(edit tx, calendar, closed, route, at) {
+  conditions = incidents.conditions_at(edit tx, at, only_on: route)
+  match history.standing_of(edit tx, calendar, conditions, route) {
     :closed(ids) => NowView { at, status: :closed, closed_segment_ids: ids }
     :stale(ids) => NowView { at, status: :stale, stale_segment_ids: ids }
     :too_little_history(now) => {
@@ -241,7 +241,7 @@ fn show_now(_: SignedIn<Bearer>, edit tx: Tx, id: Int) -> NowView {
 fn judged_view(route: Route, now: Snapshot, usual: Baseline) -> NowView {
   claim result.at == now.at and shows_verdict(result, route, now, usual)
   claim if result.seconds is some(seconds) {
-    now.gaps_on(route).is_empty()
+    now.silent_on(route).is_empty()
       and result.segments is some(shown)
       and seconds == shown.sum(each => each.seconds)
   }
@@ -255,7 +255,7 @@ fn judged_view(route: Route, now: Snapshot, usual: Baseline) -> NowView {
     segments: now.readings,
   }
 
-  stale_segment_ids = now.gaps_on(route)
+  stale_segment_ids = now.silent_on(route)
   if stale_segment_ids.is_empty() { return NowView { ..view, seconds, normal } }
   NowView {
     ..view,
@@ -292,6 +292,6 @@ spec fn shows_verdict(view: NowView, route: Route, now: Snapshot, usual: Baselin
       and view.normal is none
       and view.measured_seconds == now.seconds
       and view.measured_normal == RangeView.of(usual.range)
-      and view.stale_segment_ids == now.gaps_on(route)
+      and view.stale_segment_ids == now.silent_on(route)
   }
 }

@@ -7,10 +7,9 @@ import server/http
 import server/verbs { Verbs }
 import ./access { Bearer, Feeder }
 import ./api { Timestamp }
-import ./incidents
-import ./rules/incident
 import ./rules/journey { Journey }
 import ./rules/reading { Reading }
+import ./rules/silence { Conditions }
 import ./rules/snapshot { Snapshot }
 import ./segments
 
@@ -137,34 +136,13 @@ pub fn rebuild(edit tx: Tx, route: [Int], departures: [Moment]) -> List<Journey>
   )
 }
 
-// Returns each of these segments' latest reading, if that's current and wasn't taken during a
-// closure.
-pub fn current(edit tx: Tx, segment_ids: [Int], at: Moment) -> List<Reading> {
+// Returns the snapshot of the route's segments that aren't silent in these conditions.
+pub fn latest_snapshot(edit tx: Tx, conditions: Conditions, route: [Int]) -> Snapshot {
+  claim if succeeds { result.is_part_of(route, conditions.at) }
   claim if succeeds {
-    every each in result { 0s <= at - each.observed_at <= 10m }
+    every each in result.readings { conditions.is_from_open_road(each) }
   }
 
-  claim if succeeds { were_taken_while_open(result, segment_ids, at) }
-
-  recent = incidents.between(edit tx, segment_ids, at - reading.max_age, at)
-  latest(edit tx, segment_ids.map(segment_id => (segment_id, at)))
-    .filter_map(found => found)
-    .filter(found => found.is_current(at) and not incident.was_closed_for(found, recent))
-}
-
-spec fn were_taken_while_open(taken: [Reading], segment_ids: [Int], at: Moment) -> Bool {
-  any incidents.between(_, asked, start, end) returned recent {
-    asked == segment_ids
-      and start == at - 10m
-      and end == at
-      and every each in taken { not incident.was_closed_for(each, recent) }
-  }
-}
-
-// Returns the snapshot of those of the route's segments that `current` has a reading for.
-pub fn latest_snapshot(edit tx: Tx, route: [Int], at: Moment) -> Snapshot {
-  claim if succeeds { result.is_part_of(route, at) }
-  claim if succeeds { were_taken_while_open(result.readings, route, at) }
-
-  Snapshot.of(route, at, current(edit tx, route, at))
+  found = latest(edit tx, route.map(segment_id => (segment_id, conditions.at)))
+  conditions.measured_part(route, found.filter_map(each => each))
 }

@@ -10,6 +10,7 @@ import ./rules/incident { Incident }
 import ./rules/normal { Baseline }
 import ./rules/range { Range }
 import ./rules/reading
+import ./rules/silence { Conditions }
 import ./rules/snapshot { Snapshot }
 import ./rules/trend { Earlier }
 import ./rules/verdict { Verdict }
@@ -21,14 +22,14 @@ pub data Unjudged { id: Int, name: Text, reason: Reason }
 pub data Judged {
   commute: Commute,
   now: Snapshot,  // of its measured part, which may be all of it
-  stale_ids: List<Int>,
+  silent_ids: List<Int>,
   normal: Range,
   verdict: Verdict,
   earlier: Earlier?,  // only looked up for an unusual delay
 }
 
 // A silent segment may hide a delay, so it takes the whole commute to show that there's none.
-fn Judged.is_conclusive(self) -> Bool { @verdict.is_unusual or @stale_ids.is_empty() }
+fn Judged.is_conclusive(self) -> Bool { @verdict.is_unusual or @silent_ids.is_empty() }
 
 pub type Survey {
   pub readonly at: Moment,
@@ -68,8 +69,8 @@ pub fn of_all(edit tx: Tx, at: Moment) -> Survey {
   claim if succeeds {
     result.at == at
       and (any commutes.all(_) returned all { all == result.commutes })
-      and any incidents.closing(_, moment) returned found {
-        moment == at and found == result.closing
+      and any incidents.conditions_at(_, moment, only_on) returned found {
+        moment == at and only_on is none and found.closing() == result.closing
       }
   }
 
@@ -84,19 +85,19 @@ pub fn of_all(edit tx: Tx, at: Moment) -> Survey {
   // Each range is learned with the holidays that were found, including those for 15 minutes ago.
   claim before normal.learn_snapshots(used, _, _, _) { holidays.station_calendar returned used }
   claim before normal.learn_journeys(used, _, _, _) { holidays.station_calendar returned used }
-  claim before history.standing_of(_, used, _, _, _) { holidays.station_calendar returned used }
-  claim before history.segments_apart(_, used, _, _, _) { holidays.station_calendar returned used }
+  claim before history.standing_of(_, used, _, _) { holidays.station_calendar returned used }
+  claim before history.segments_apart(_, used, _, _) { holidays.station_calendar returned used }
 
   // Each moment has the closures that were found for it.
-  claim before history.standing_of(_, _, shut, _, _) { were_closed_at(shut, at) }
-  claim before history.segments_apart(_, _, shut, _, _) { were_closed_at(shut, at) }
-  claim before look_back(_, _, shut, _, _, _) { were_closed_at(shut, at - 15m) }
+  claim before history.standing_of(_, _, given, _) { were_found_for(given, at) }
+  claim before history.segments_apart(_, _, given, _) { were_found_for(given, at) }
+  claim before look_back(_, _, given, _, _, _) { were_found_for(given, at - 15m) }
 
   all = commutes.all(edit tx)
   calendar = holidays.station_calendar(edit tx)
-  closing = incidents.closing(edit tx, at)
-  closed = incident.closed_by(closing)
-  closed_earlier = incident.closed_by(incidents.closing(edit tx, at - trend.look_back))
+  conditions = incidents.conditions_at(edit tx, at)
+  conditions_earlier = incidents.conditions_at(edit tx, at - trend.look_back)
+  closing = conditions.closing()
   var judged = Map<Int, Judged>(), unjudged = List<Unjudged>()
   for i, commute in all {
     // The commutes so far are accounted for, and none of the rest is.
@@ -122,15 +123,16 @@ pub fn of_all(edit tx: Tx, at: Moment) -> Survey {
     }
 
     (id, name) = (commute.id, commute.name)
-    prove drives_closed(commute, closing) == any each in commute.segment_ids { closed.has(each) }
+    prove drives_closed(commute, closing)
+      == any each in commute.segment_ids { conditions.is_closed(each) }
     prove every done in all[..i] { done.id != id }
     prove every left in all[i + 1..] { left.id != id }
-    match history.standing_of(edit tx, calendar, closed, commute.segment_ids, at) {
+    match history.standing_of(edit tx, calendar, conditions, commute.segment_ids) {
       :closed(_) => unjudged.push(Unjudged { id, name, reason: :closed })
       :stale(_) => unjudged.push(Unjudged { id, name, reason: :stale })
       :too_little_history(_) => unjudged.push(Unjudged { id, name, reason: :too_little_history })
       :known(now, usual) => {
-        found = judge(edit tx, calendar, closed_earlier, commute, now, usual)
+        found = judge(edit tx, calendar, conditions_earlier, commute, now, usual)
         if not found.is_conclusive() {
           unjudged.push(Unjudged { id, name, reason: :usual_where_measured })
         }
@@ -147,7 +149,7 @@ pub fn of_all(edit tx: Tx, at: Moment) -> Survey {
     closing,
     judged,
     unjudged,
-    jammed_apart: jammed_on(edit tx, calendar, closed, routes, at),
+    jammed_apart: jammed_on(edit tx, calendar, conditions, routes),
   }
 }
 
@@ -155,18 +157,17 @@ pub fn of_all(edit tx: Tx, at: Moment) -> Survey {
 fn jammed_on(
   edit tx: Tx,
   calendar: Calendar,
-  closed: Set<Int>,
+  conditions: Conditions,
   routes: [List<Int>],
-  at: Moment,
 ) -> List<Int> {
-  claim if succeeds { are_jammed_on(result, routes, at) }
+  claim if succeeds { are_jammed_on(result, routes, conditions.at) }
 
   var ids = List<Int>()
   for i, route in routes {
-    invariant are_jammed_on(ids, routes[..i], at)
+    invariant are_jammed_on(ids, routes[..i], conditions.at)
 
     ids.append(
-      verdict.jammed_apart(route, history.segments_apart(edit tx, calendar, closed, route, at))
+      verdict.jammed_apart(route, history.segments_apart(edit tx, calendar, conditions, route))
     )
   }
 
@@ -176,7 +177,7 @@ fn jammed_on(
 fn judge(
   edit tx: Tx,
   calendar: Calendar,
-  closed_earlier: Set<Int>,
+  conditions_earlier: Conditions,
   commute: Commute,
   now: Snapshot,
   usual: Baseline,
@@ -197,7 +198,7 @@ fn judge(
 
   // A trend costs a second range, and only an unusual delay's is shown.
   earlier: Earlier? = if found.is_unusual {
-    look_back(edit tx, calendar, closed_earlier, commute.segment_ids, now, usual)
+    look_back(edit tx, calendar, conditions_earlier, commute.segment_ids, now, usual)
   } else {
     none
   }
@@ -205,7 +206,7 @@ fn judge(
   Judged {
     commute,
     now,
-    stale_ids: now.gaps_on(commute.segment_ids),
+    silent_ids: now.silent_on(commute.segment_ids),
     normal: usual.range,
     verdict: found,
     earlier,
@@ -216,25 +217,27 @@ fn judge(
 fn look_back(
   edit tx: Tx,
   calendar: Calendar,
-  closed_earlier: Set<Int>,
+  conditions_earlier: Conditions,
   route: [Int],
   now: Snapshot,
   usual: Baseline,
 ) -> Earlier? {
-  spec was_closed = any each in now.readings { closed_earlier.has(each.segment_id) }
+  require conditions_earlier.at == now.at - trend.look_back
+  spec was_closed = any each in now.readings { conditions_earlier.is_closed(each.segment_id) }
   claim if succeeds and was_closed { result is none }
 
-  // Otherwise a trend is unknown just if they had no snapshot then. That snapshot is held against
+  // A trend is unknown just if one of them was silent then. That snapshot is held against
   // what's normal for its own time of day, whenever that's known.
-  claim if succeeds and not was_closed {
-    any readings.latest_snapshot(_, part, moment) returned taken {
-      part == now.route()
-        and moment == now.at - 15m
-        and if taken.gaps_on(part).is_empty() {
-          any history.baseline_for(_, days, asked, given) returned usual_then {
+  claim if succeeds {
+    any readings.latest_snapshot(_, given, part) returned taken {
+      identical(given, conditions_earlier)
+        and part == now.route()
+        and taken.at == now.at - 15m
+        and if taken.silent_on(part).is_empty() {
+          any history.baseline_for(_, days, asked, then) returned usual_then {
             days == calendar
               and asked == route
-              and given == taken
+              and then == taken
               and is_earlier(result, route, taken, usual_then else usual)
           }
         } else {
@@ -243,9 +246,8 @@ fn look_back(
     }
   }
 
-  if now.route().any(id => closed_earlier.has(id)) { return none }
-  taken = readings.latest_snapshot(edit tx, now.route(), now.at - trend.look_back)
-  if not taken.gaps_on(now.route()).is_empty() { return none }
+  taken = readings.latest_snapshot(edit tx, conditions_earlier, now.route())
+  if not taken.silent_on(now.route()).is_empty() { return none }
   usual_then = history.baseline_for(edit tx, calendar, route, taken)
   Earlier { taken, jammed_ids: verdict.judge(route, taken, usual_then else usual).jammed_ids }
 }
@@ -261,22 +263,21 @@ pub spec fn drives_closed(commute: Commute, closing: [Incident]) -> Bool {
   any each in closing { each.closed and commute.segment_ids.has(each.segment_id) }
 }
 
-spec fn were_closed_at(closed: Set<Int>, at: Moment) -> Bool {
-  any incidents.closing(_, moment) returned found {
-    moment == at and every id: Int {
-      closed.has(id) == any each in found { each.closed and each.segment_id == id }
-    }
+spec fn were_found_for(given: Conditions, at: Moment) -> Bool {
+  any incidents.conditions_at(_, moment, only_on) returned found {
+    moment == at and only_on is none and identical(found, given)
   }
 }
 
 spec fn is_measured_at(found: Judged, at: Moment) -> Bool {
   found.now.is_part_of(found.commute.segment_ids, at)
-    and found.stale_ids == found.now.gaps_on(found.commute.segment_ids)
+    and found.silent_ids == found.now.silent_on(found.commute.segment_ids)
     and 2 * found.now.readings.size >= found.commute.segment_ids.size
 }
 
 spec fn is_settled(commute_id: Int, judged: Map<Int, Judged>) -> Bool {
-  judged.get(commute_id) is some(found) and (found.verdict.is_unusual or found.stale_ids.is_empty())
+  judged.get(commute_id) is some(found)
+    and (found.verdict.is_unusual or found.silent_ids.is_empty())
 }
 
 spec fn unjudged_routes(all: [Commute], judged: Map<Int, Judged>) -> [List<Int>] {
@@ -286,14 +287,14 @@ spec fn unjudged_routes(all: [Commute], judged: Map<Int, Judged>) -> [List<Int>]
 // `ids` has all that's jammed on these routes and no more, and no stale reading counts.
 spec fn are_jammed_on(ids: [Int], routes: [List<Int>], at: Moment) -> Bool {
   (every route in routes {
-    any history.segments_apart(_, _, _, asked, moment) returned known {
-      asked == route and moment == at and every id: Int {
+    any history.segments_apart(_, _, given, asked) returned known {
+      asked == route and given.at == at and every id: Int {
         if verdict.is_jammed_apart(id, route, known) { ids.has(id) }
       }
     }
   })
     and every id in ids {
-      any history.segments_apart(_, _, _, asked, _) returned known {
+      any history.segments_apart(_, _, _, asked) returned known {
         routes.has(asked)
           and verdict.is_jammed_apart(id, asked, known)
           and if known.get(id) is some(alone) { reading.is_usable(alone.now, id, at) }
@@ -309,8 +310,8 @@ spec fn is_as_found(
   unjudged: [Unjudged],
 ) -> Bool {
   (id, name) = (commute.id, commute.name)
-  any history.standing_of(_, _, _, route, moment) returned standing {
-    route == commute.segment_ids and moment == at and match standing {
+  any history.standing_of(_, _, given, route) returned standing {
+    route == commute.segment_ids and given.at == at and match standing {
       :closed(_) => unjudged.has(Unjudged { id, name, reason: :closed })
       :stale(_) => unjudged.has(Unjudged { id, name, reason: :stale })
       :too_little_history(_) => unjudged.has(Unjudged { id, name, reason: :too_little_history })
@@ -328,7 +329,7 @@ spec fn is_as_found(
 spec fn is_verdict_on(found: Judged, commute: Commute, now: Snapshot, usual: Baseline) -> Bool {
   found.commute == commute
     and found.now == now
-    and found.stale_ids == now.gaps_on(commute.segment_ids)
+    and found.silent_ids == now.silent_on(commute.segment_ids)
     and found.normal == usual.range
     and commute.segment_ids.any(id => now.has(id))
     and verdict.judge(commute.segment_ids, now, usual) returns _

@@ -23,8 +23,8 @@ pub fn Snapshot.has(self, segment_id: Int) -> Bool {
   @readings.any(each => each.segment_id == segment_id)
 }
 
-// Returns the route's segments that it has no reading for, in driving order.
-pub fn Snapshot.gaps_on(self, route: [Int]) -> List<Int> {
+// Returns the segments that this measured part of a route leaves out, in driving order.
+pub fn Snapshot.silent_on(self, route: [Int]) -> List<Int> {
   claim every id: Int {
     result.has(id) == (route.has(id) and every each in @readings { each.segment_id != id })
   }

@@ -310,7 +310,9 @@ test "an incident is on from the moment that it starts, and over at the moment t
     with db.Pool = db.new_pool(), db.Db = test_db.of_scene() {
       for (at, count) in [(began - 1us, 0), (began, 1), (ended - 1us, 1), (ended, 0)] {
         expect db.snapshot(tx => incidents.between(edit tx, [bridge], at, at)).size == count
-        expect db.snapshot(tx => incidents.closing(edit tx, at)).size == count
+        expect db.snapshot(tx => incidents.closing(edit tx, none, at, at)).size == count
+        conditions = db.snapshot(tx => incidents.conditions_at(edit tx, at))
+        expect conditions.closing().size == count and conditions.is_closed(bridge) == (count == 1)
       }
     }
   })
