@@ -2,6 +2,7 @@
 import server/db { Tx }
 import ./incidents
 import ./readings
+import ./rules/apart { Alone }
 import ./rules/calendar { Calendar }
 import ./rules/incident { Incident }
 import ./rules/journey { Journey }
@@ -10,7 +11,6 @@ import ./rules/range { Range }
 import ./rules/reading
 import ./rules/silence { Conditions }
 import ./rules/snapshot { Snapshot }
-import ./rules/verdict { Alone }
 
 pub data Normal { journeys: JourneyRange, snapshots: SnapshotRange }
 

@@ -5,6 +5,7 @@ import ./history { Standing }
 import ./holidays
 import ./incidents
 import ./readings
+import ./rules/apart
 import ./rules/calendar { Calendar }
 import ./rules/incident { Incident }
 import ./rules/normal { Baseline }
@@ -167,7 +168,7 @@ fn jammed_on(
     invariant are_jammed_on(ids, routes[..i], conditions.at)
 
     ids.append(
-      verdict.jammed_apart(route, history.segments_apart(edit tx, calendar, conditions, route))
+      apart.jammed_apart(route, history.segments_apart(edit tx, calendar, conditions, route))
     )
   }
 
@@ -289,14 +290,14 @@ spec fn are_jammed_on(ids: [Int], routes: [List<Int>], at: Moment) -> Bool {
   (every route in routes {
     any history.segments_apart(_, _, given, asked) returned known {
       asked == route and given.at == at and every id: Int {
-        if verdict.is_jammed_apart(id, route, known) { ids.has(id) }
+        if apart.is_jammed_apart(id, route, known) { ids.has(id) }
       }
     }
   })
     and every id in ids {
       any history.segments_apart(_, _, _, asked) returned known {
         routes.has(asked)
-          and verdict.is_jammed_apart(id, asked, known)
+          and apart.is_jammed_apart(id, asked, known)
           and if known.get(id) is some(alone) { reading.is_usable(alone.now, id, at) }
       }
     }
