@@ -2,6 +2,7 @@
 import json { Json }
 import sql { Row }
 import time
+import server/http
 import server/owned
 import ./rules/range { Range }
 
@@ -17,6 +18,9 @@ pub data Added is Json, Row { id: Int }
 
 // Reads a list's `after` and `limit` from the query string.
 pub type Paging = owned.Wanted<500>
+
+// Reads a journey's `departure` from the query string.
+pub data Leaving is http.Query { departure: Moment }
 
 pub data RangeView is Json { low_seconds: Int, typical_seconds: Int, high_seconds: Int }
 

@@ -17,6 +17,8 @@ import ./delays
 import ./holidays
 import ./incidents
 import ./journeys
+import ./normals
+import ./now
 import ./readings
 import ./segments
 
@@ -26,6 +28,8 @@ fn add_routes(edit router: http.Router<Bearer>) {
   readings.add_routes(edit router)
   commutes.add_routes(edit router)
   journeys.add_routes(edit router)
+  normals.add_routes(edit router)
+  now.add_routes(edit router)
   holidays.add_routes(edit router)
   incidents.add_routes(edit router)
   delays.add_routes(edit router)
