@@ -1,4 +1,4 @@
-// Gathers the past days that a normal range is learned from, and sets the present beside them.
+// Gathers the past days that a normal range is learned from.
 import server/db { Tx }
 import ./incidents
 import ./readings
@@ -115,6 +115,21 @@ fn past_snapshots(
   normal.learn_snapshots(calendar, at, days, similar.incidents)
 }
 
+// Finds what to hold this snapshot against, which has some or all of the route. Its newest readings
+// may not have arrived, so past days are measured with readings as old as its own.
+pub fn baseline_for(edit tx: Tx, calendar: Calendar, route: [Int], taken: Snapshot) -> Baseline? {
+  claim if succeeds and result is some(usual) { is_baseline_for(usual, calendar, route, taken) }
+
+  // Its snapshots are enough, whatever became of its journeys.
+  claim if succeeds and result is none { has_too_few_snapshots(calendar, taken.route(), taken.at) }
+
+  snapshots = try past_snapshots(edit tx, calendar, taken.route(), taken.ages(), taken.at)
+
+  // Nobody can drive just the measured part of a route.
+  if not taken.silent_on(route).is_empty() { return Baseline.of(snapshots, none) }
+  Baseline.of(snapshots, past_journeys(edit tx, calendar, route, taken.at))
+}
+
 // Takes each of the route's segments that isn't silent on its own, with a few statements for them
 // all.
 pub fn segments_apart(
@@ -170,79 +185,13 @@ pub fn segments_apart(
   found
 }
 
-// What's known about a route at one moment. `closed` and `stale` have the segments that make it so.
-// `known` is of the route's measured part, which may be all of it.
-pub type Standing =
-  | closed(List<Int>)
-  | stale(List<Int>)
-  | too_little_history(Snapshot)
-  | known(Snapshot, Baseline)
-
-pub fn standing_of(
-  edit tx: Tx,
-  calendar: Calendar,
-  conditions: Conditions,
-  route: [Int],
-) -> Standing {
-  claim if succeeds {
-    (result is :closed(_)) == any id in route { conditions.is_closed(id) }
-  }
-
-  claim if succeeds {
-    match result {
-      :closed(ids) => ids == route.filter(id => conditions.is_closed(id))
-      :stale(ids) => not ids.is_empty()
-      :too_little_history(now) => now.is_of(route, conditions.at)
-      :known(now, usual) => now.is_part_of(route, conditions.at)
-        and 2 * now.readings.size >= route.size
-        and is_baseline_for(usual, calendar, route, now)
-    }
-  }
-
-  claim if succeeds and result is :known(now, _) {
-    route.is_empty() or route.any(id => now.has(id))
-  }
-
-  // Nothing is given up on unless under half was measured, or its range couldn't be found.
-  claim if succeeds and result is not :closed(_) {
-    any readings.latest_snapshot(_, given, asked) returned now {
-      identical(given, conditions) and asked == route and match result {
-        :closed(_) => false
-        :stale(ids) => ids == now.silent_on(route)
-          and (2 * now.readings.size < route.size or has_no_baseline(route, now))
-        :too_little_history(taken) => taken == now and has_no_baseline(route, now)
-        :known(taken, _) => taken == now
-      }
-    }
-  }
-
-  closed_ids = route.filter(id => conditions.is_closed(id))
-  if not closed_ids.is_empty() { return :closed(closed_ids) }
-
-  now = readings.latest_snapshot(edit tx, conditions, route)
-  silent_ids = now.silent_on(route)
-  if 2 * now.readings.size < route.size { return :stale(silent_ids) }
-  if baseline_for(edit tx, calendar, route, now) is some(usual) { return :known(now, usual) }
-  if silent_ids.is_empty() { :too_little_history(now) } else { :stale(silent_ids) }
-}
-
-// Finds what to hold this snapshot against, which has some or all of the route. Its newest readings
-// may not have arrived, so past days are measured with readings as old as its own.
-pub fn baseline_for(edit tx: Tx, calendar: Calendar, route: [Int], taken: Snapshot) -> Baseline? {
-  claim if succeeds and result is some(usual) { is_baseline_for(usual, calendar, route, taken) }
-
-  // Its snapshots are enough, whatever became of its journeys.
-  claim if succeeds and result is none { has_too_few_snapshots(calendar, taken.route(), taken.at) }
-
-  snapshots = try past_snapshots(edit tx, calendar, taken.route(), taken.ages(), taken.at)
-
-  // Nobody can drive just the measured part of a route.
-  if not taken.silent_on(route).is_empty() { return Baseline.of(snapshots, none) }
-  Baseline.of(snapshots, past_journeys(edit tx, calendar, route, taken.at))
-}
-
 // It's the range of the past snapshots, which only a whole route's journeys may raise.
-spec fn is_baseline_for(usual: Baseline, calendar: Calendar, route: [Int], now: Snapshot) -> Bool {
+pub spec fn is_baseline_for(
+  usual: Baseline,
+  calendar: Calendar,
+  route: [Int],
+  now: Snapshot,
+) -> Bool {
   any past_snapshots(_, _, _, ages, _) returned found {
     ages == now.ages()
       and found is some(snapshots)
@@ -285,12 +234,6 @@ spec fn were_found_for(
 ) -> Bool {
   any past_journeys(_, used, asked, departure) returned found {
     used == calendar and asked == route and departure == at and found == journeys
-  }
-}
-
-spec fn has_no_baseline(route: [Int], now: Snapshot) -> Bool {
-  any baseline_for(_, _, asked, taken) returned usual {
-    asked == route and taken == now and usual is none
   }
 }
 

@@ -6,13 +6,13 @@ import server/verbs { Verbs }
 import ./access { Bearer }
 import ./api { RangeView }
 import ./commutes { Route }
-import ./history { Standing }
 import ./holidays
 import ./incidents
 import ./rules/normal { Baseline }
 import ./rules/reading { Reading }
 import ./rules/snapshot { Snapshot }
 import ./rules/verdict
+import ./standing { Standing }
 
 pub fn add_routes(edit router: http.Router<Bearer>) {
   router.query("GET /commutes/:id/now", show_now)
@@ -45,13 +45,14 @@ fn show_now(_: SignedIn<Bearer>, edit tx: Tx, id: Int) -> NowView {
   }
 
   claim if succeeds {
-    Clock.now returned result.at and any history.standing_of(_, _, given, route) returned standing {
-      given.at == result.at and any commutes.find(_, asked) returned commute {
-        asked == id
-          and route == commute.segment_ids
-          and is_status_of(result, commute.segment_ids, standing)
+    Clock.now returned result.at
+      and any Standing.of(_, _, given, route) returned standing {
+        given.at == result.at and any commutes.find(_, asked) returned commute {
+          asked == id
+            and route == commute.segment_ids
+            and is_status_of(result, commute.segment_ids, standing)
+        }
       }
-    }
   }
 
   // A commute that drives a closed segment is given no time, and no other is called closed.
@@ -78,8 +79,8 @@ fn show_now(_: SignedIn<Bearer>, edit tx: Tx, id: Int) -> NowView {
   }
 
   // It goes by the holidays and the closures that were found.
-  claim before history.standing_of(_, used, _, _) { holidays.station_calendar returned used }
-  claim before history.standing_of(_, _, given, route) {
+  claim before Standing.of(_, used, _, _) { holidays.station_calendar returned used }
+  claim before Standing.of(_, _, given, route) {
     any incidents.conditions_at(_, _, only_on) returned found {
       only_on == route and identical(found, given)
     }
@@ -89,7 +90,7 @@ fn show_now(_: SignedIn<Bearer>, edit tx: Tx, id: Int) -> NowView {
   route = commutes.find(edit tx, id).segment_ids
   calendar = holidays.station_calendar(edit tx)
   conditions = incidents.conditions_at(edit tx, at, only_on: route)
-  match history.standing_of(edit tx, calendar, conditions, route) {
+  match Standing.of(edit tx, calendar, conditions, route) {
     :closed(ids) => NowView { at, status: :closed, closed_segment_ids: ids }
     :stale(ids) => NowView { at, status: :stale, stale_segment_ids: ids }
     :too_little_history(now) => {

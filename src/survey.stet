@@ -1,7 +1,7 @@
 // Judges every commute at one moment, and names those that can't be judged.
 import server/db { Tx }
 import ./commutes { Commute }
-import ./history { Standing }
+import ./history
 import ./holidays
 import ./incidents
 import ./readings
@@ -15,6 +15,7 @@ import ./rules/silence { Conditions }
 import ./rules/snapshot { Snapshot }
 import ./rules/trend { Earlier }
 import ./rules/verdict { Verdict }
+import ./standing { Standing }
 
 pub type Reason = closed | stale | too_little_history | usual_where_measured
 
@@ -86,11 +87,11 @@ pub fn of_all(edit tx: Tx, at: Moment) -> Survey {
   // Each range is learned with the holidays that were found, including those for 15 minutes ago.
   claim before normal.learn_snapshots(used, _, _, _) { holidays.station_calendar returned used }
   claim before normal.learn_journeys(used, _, _, _) { holidays.station_calendar returned used }
-  claim before history.standing_of(_, used, _, _) { holidays.station_calendar returned used }
+  claim before Standing.of(_, used, _, _) { holidays.station_calendar returned used }
   claim before history.segments_apart(_, used, _, _) { holidays.station_calendar returned used }
 
   // Each moment has the closures that were found for it.
-  claim before history.standing_of(_, _, given, _) { were_found_for(given, at) }
+  claim before Standing.of(_, _, given, _) { were_found_for(given, at) }
   claim before history.segments_apart(_, _, given, _) { were_found_for(given, at) }
   claim before look_back(_, _, given, _, _, _) { were_found_for(given, at - 15m) }
 
@@ -128,12 +129,12 @@ pub fn of_all(edit tx: Tx, at: Moment) -> Survey {
       == any each in commute.segment_ids { conditions.is_closed(each) }
     prove every done in all[..i] { done.id != id }
     prove every left in all[i + 1..] { left.id != id }
-    match history.standing_of(edit tx, calendar, conditions, commute.segment_ids) {
+    match Standing.of(edit tx, calendar, conditions, commute.segment_ids) {
       :closed(_) => unjudged.push(Unjudged { id, name, reason: :closed })
       :stale(_) => unjudged.push(Unjudged { id, name, reason: :stale })
       :too_little_history(_) => unjudged.push(Unjudged { id, name, reason: :too_little_history })
       :known(now, usual) => {
-        found = judge(edit tx, calendar, conditions_earlier, commute, now, usual)
+        found = judge_and_look_back(edit tx, calendar, conditions_earlier, commute, now, usual)
         if not found.is_conclusive() {
           unjudged.push(Unjudged { id, name, reason: :usual_where_measured })
         }
@@ -175,7 +176,8 @@ fn jammed_on(
   ids
 }
 
-fn judge(
+// Gives the commute's verdict, and for an unusual delay also reads what its trend needs.
+fn judge_and_look_back(
   edit tx: Tx,
   calendar: Calendar,
   conditions_earlier: Conditions,
@@ -311,7 +313,7 @@ spec fn is_as_found(
   unjudged: [Unjudged],
 ) -> Bool {
   (id, name) = (commute.id, commute.name)
-  any history.standing_of(_, _, given, route) returned standing {
+  any Standing.of(_, _, given, route) returned standing {
     route == commute.segment_ids and given.at == at and match standing {
       :closed(_) => unjudged.has(Unjudged { id, name, reason: :closed })
       :stale(_) => unjudged.has(Unjudged { id, name, reason: :stale })
@@ -320,7 +322,7 @@ spec fn is_as_found(
         and is_verdict_on(found, commute, now, usual)
         and (is_settled(id, judged)
           or unjudged.has(Unjudged { id, name, reason: :usual_where_measured }))
-        and any judge(_, _, _, _, _, held_against) returned made {
+        and any judge_and_look_back(_, _, _, _, _, held_against) returned made {
           held_against == usual and made == found
         }
     }
