@@ -27,3 +27,19 @@ pub data RangeView is Json { low_seconds: Int, typical_seconds: Int, high_second
 pub fn RangeView.of(range: Range) -> RangeView {
   RangeView { low_seconds: range.low, typical_seconds: range.typical, high_seconds: range.high }
 }
+
+// The fields that give a judged commute's time and range. One with silent segments has the
+// `measured_` figures in place of the others, so that part of its time is never shown as the whole.
+pub data TimeView {
+  seconds: Int? = none,
+  normal: RangeView? = none,
+  measured_seconds: Int? = none,
+  measured_normal: RangeView? = none,
+  stale_segment_ids: List<Int>? = none,
+}
+
+pub fn TimeView.of(seconds: Int, range: Range, silent_ids: List<Int>) -> TimeView {
+  normal = RangeView.of(range)
+  if silent_ids.is_empty() { return TimeView { seconds, normal } }
+  TimeView { measured_seconds: seconds, measured_normal: normal, stale_segment_ids: silent_ids }
+}

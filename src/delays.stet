@@ -8,7 +8,7 @@ import server/http { SignedIn }
 import server/slots
 import server/verbs { Verbs }
 import ./access { Bearer }
-import ./api { RangeView }
+import ./api { RangeView, TimeView }
 import ./closures { Closure }
 import ./incidents
 import ./rules/incident { Incident }
@@ -160,17 +160,18 @@ fn unusual_delays(found: Survey) -> List<Delay> {
 fn view_of(judged: Judged) -> DelayedCommute {
   claim shows(result, judged)
 
-  (seconds, normal) = (judged.now.seconds, RangeView.of(judged.normal))
-  shown = DelayedCommute {
+  time = TimeView.of(judged.now.seconds, judged.normal, judged.silent_ids)
+  DelayedCommute {
     id: judged.commute.id,
     name: judged.commute.name,
+    seconds: time.seconds,
+    normal: time.normal,
+    measured_seconds: time.measured_seconds,
+    measured_normal: time.measured_normal,
     delay_seconds: judged.verdict.delay_seconds,
     excess_seconds: judged.verdict.excess_seconds,
+    stale_segment_ids: time.stale_segment_ids,
   }
-
-  stale_segment_ids = judged.silent_ids
-  if stale_segment_ids.is_empty() { return DelayedCommute { ..shown, seconds, normal } }
-  DelayedCommute { ..shown, measured_seconds: seconds, measured_normal: normal, stale_segment_ids }
 }
 
 fn entry_for(edit tx: Tx, place: Place, found: Survey) -> Entry {

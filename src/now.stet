@@ -4,7 +4,7 @@ import server/db { Tx }
 import server/http { SignedIn }
 import server/verbs { Verbs }
 import ./access { Bearer }
-import ./api { RangeView }
+import ./api { RangeView, TimeView }
 import ./commutes { Route }
 import ./holidays
 import ./incidents
@@ -109,22 +109,19 @@ fn judged_view(route: Route, now: Snapshot, usual: Baseline) -> NowView {
   }
 
   judged = verdict.judge(route, now, usual)
-  (seconds, normal) = (now.seconds, RangeView.of(usual.range))
-  view = NowView {
+  silent_ids = now.silent_on(route)
+  time = TimeView.of(now.seconds, usual.range, silent_ids)
+  clear: Status = if silent_ids.is_empty() { :usual } else { :usual_where_measured }
+  NowView {
     at: now.at,
-    status: if judged.is_unusual { :unusual } else { :usual },
+    status: if judged.is_unusual { :unusual } else { clear },
+    seconds: time.seconds,
+    normal: time.normal,
+    measured_seconds: time.measured_seconds,
+    measured_normal: time.measured_normal,
     delay_seconds: judged.delay_seconds,
     segments: now.readings,
-  }
-
-  stale_segment_ids = now.silent_on(route)
-  if stale_segment_ids.is_empty() { return NowView { ..view, seconds, normal } }
-  NowView {
-    ..view,
-    status: if judged.is_unusual { :unusual } else { :usual_where_measured },
-    measured_seconds: seconds,
-    measured_normal: normal,
-    stale_segment_ids,
+    stale_segment_ids: time.stale_segment_ids,
   }
 }
 
