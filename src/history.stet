@@ -54,6 +54,8 @@ fn similar_days(
   at: Moment,
   until: Moment,
 ) -> SimilarDays {
+  claim if succeeds { result.moments == calendar.similar_departures(at) }
+
   moments = calendar.similar_departures(at)
   earliest = moments.min() else return SimilarDays { moments, incidents: [] }
   known = incidents.between(edit tx, segment_ids, earliest - reading.max_age, until)
@@ -112,6 +114,10 @@ fn past_snapshots(
   similar = similar_days(edit tx, calendar, part, at, until: at)
   past = readings.nearest_in_age(edit tx, part, ages, similar.moments)
   days = snapshot.without_gaps(part, similar.moments, past)
+  prove every day in days {
+    calendar.similar_departures(at).has(day.at) and day.is_of(part, day.at)
+  }
+
   normal.learn_snapshots(calendar, at, days, similar.incidents)
 }
 
@@ -178,7 +184,13 @@ pub fn segments_apart(
     }
 
     days = snapshot.without_gaps([now.segment_id], similar.moments, past)
+    prove every day in days {
+      calendar.similar_departures(at).has(day.at) and day.is_of([now.segment_id], day.at)
+    }
+
     usual = normal.learn_snapshots(calendar, at, days, similar.incidents)
+    prove if usual is some(learned) { is_from_snapshots(learned, calendar, [now.segment_id], at) }
+    prove reading.is_usable(now, now.segment_id, at)
     found[now.segment_id] = Alone { now, usual }
   }
 

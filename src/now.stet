@@ -90,7 +90,26 @@ fn show_now(_: SignedIn<Bearer>, edit tx: Tx, id: Int) -> NowView {
   route = commutes.find(edit tx, id).segment_ids
   calendar = holidays.station_calendar(edit tx)
   conditions = incidents.conditions_at(edit tx, at, only_on: route)
-  match Standing.of(edit tx, calendar, conditions, route) {
+  view_of(route, at, Standing.of(edit tx, calendar, conditions, route))
+}
+
+fn view_of(route: Route, at: Moment, standing: Standing) -> NowView {
+  proved require match standing {
+    :too_little_history(now) => now.is_of(route, at)
+    :known(now, _) => now.is_part_of(route, at)
+    else => true
+  }
+
+  claim result.at == at and is_status_of(result, route, standing)
+  claim (result.status is :closed) == (standing is :closed(_))
+  claim if result.seconds is some(seconds) {
+    result.segments is some(shown)
+      and seconds == shown.sum(each => each.seconds)
+      and (every each in shown { 0s <= at - each.observed_at <= 10m })
+      and shown.map(each => each.segment_id) == route
+  }
+
+  match standing {
     :closed(ids) => NowView { at, status: :closed, closed_segment_ids: ids }
     :stale(ids) => NowView { at, status: :stale, stale_segment_ids: ids }
     :too_little_history(now) => {

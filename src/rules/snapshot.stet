@@ -60,8 +60,9 @@ fn current_among(found: [Reading], segment_id: Int, at: Moment) -> Reading? {
 // has the readings for each moment, and may have other routes' too.
 pub fn without_gaps(route: [Int], moments: [Moment], found: [List<Reading>]) -> List<Snapshot> {
   require found.size == moments.size
+  claim every day in result { moments.has(day.at) and day.is_of(route, day.at) }
   claim every day in result {
-    day.is_of(route, day.at) and any i, at in moments { day == Snapshot.of(route, at, found[i]) }
+    any i, at in moments { day == Snapshot.of(route, at, found[i]) }
   }
 
   claim every i, at in moments {
