@@ -2,6 +2,7 @@
 import json
 import time
 import server/scenarios { move_clock }
+import ../cities
 import ../model { City }
 import ../rules/reading { Reading }
 import ./helpers {
@@ -105,74 +106,74 @@ fn current_pages(city: City) -> List<Text> {
 
 test "the replies agree with a plain model, in random cities" {
   set_time_limit(5m)
-  expect_as_modeled(model.random_city(u64(each(0..40))))
+  expect_as_modeled(cities.random_city(u64(each(0..40))))
 }
 
 test "the replies agree with a plain model, on random corridors with bottlenecks" {
   set_time_limit(5m)
-  expect_as_modeled(model.random_corridor(u64(each(0..40))))
+  expect_as_modeled(cities.random_corridor(u64(each(0..40))))
 }
 
 test "the replies agree with a plain model, as the rush hour comes and goes" {
   set_time_limit(5m)
-  expect_as_modeled(model.random_rush_hour(u64(each(0..40))))
+  expect_as_modeled(cities.random_rush_hour(u64(each(0..40))))
 }
 
 test "the replies agree with a plain model, where suburbs share a highway" {
   set_time_limit(5m)
-  expect_as_modeled(model.random_suburbs(u64(each(0..40))))
+  expect_as_modeled(cities.random_suburbs(u64(each(0..40))))
 }
 
 test "the replies agree with a plain model, where sensors are silent or new" {
   set_time_limit(5m)
-  expect_as_modeled(model.random_outage(u64(each(0..40))))
+  expect_as_modeled(cities.random_outage(u64(each(0..40))))
 }
 
 test "the replies agree with a plain model, where commutes leave a road and rejoin it" {
   set_time_limit(5m)
-  expect_as_modeled(model.random_detours(u64(each(0..40))))
+  expect_as_modeled(cities.random_detours(u64(each(0..40))))
 }
 
 test "the replies agree with a plain model, on each day of a week with heavy Fridays" {
   set_time_limit(5m)
-  expect_as_modeled(model.random_week(u64(each(0..60))))
+  expect_as_modeled(cities.random_week(u64(each(0..60))))
 }
 
 test "the replies agree with a plain model, where feeds are patchy" {
   set_time_limit(5m)
-  expect_as_modeled(model.random_upset(u64(each(0..30))))
+  expect_as_modeled(cities.random_upset(u64(each(0..30))))
 }
 
 test "the replies agree with a plain model, where uploads are late" {
   set_time_limit(5m)
   seed = u64(each(30..60))
-  expect_as_modeled(model.random_upset(seed).with_late_uploads(seed))
+  expect_as_modeled(cities.with_late_uploads(cities.random_upset(seed), seed))
 }
 
 test "the replies agree with a plain model, where incidents are in and around the queues" {
   set_time_limit(5m)
-  expect_as_modeled(model.random_pileup(u64(each(0..30))))
+  expect_as_modeled(cities.random_pileup(u64(each(0..30))))
 }
 
 test "the replies agree with a plain model where roads are dark or closed, whatever those report" {
   set_time_limit(5m)
-  city = model.random_blackout(u64(each(0..80)))
+  city = cities.random_blackout(u64(each(0..80)))
   with_server(() => {
     enter_city(city)
     expect_replies_for(city)
     before = current_pages(city)
-    upload_measurements(city.noise())
+    upload_measurements(cities.noise(city))
     expect current_pages(city) == before
   })
 }
 
 test "what was read during a closure changes nothing, wherever roads have reopened" {
   set_time_limit(5m)
-  city = model.random_reopening(u64(each(0..30)))
+  city = cities.random_reopening(u64(each(0..30)))
   with_server(() => {
     enter_city(city)
     before = current_pages(city)
-    upload_measurements(city.noise_in_closures())
+    upload_measurements(cities.noise_in_closures(city))
     expect current_pages(city) == before
     expect_replies_for(city)
   })
@@ -181,7 +182,7 @@ test "what was read during a closure changes nothing, wherever roads have reopen
 // This doesn't ask the model, which would share a mistake in the rules.
 test "on a day like most others every commute is usual, whatever its feeds are like" {
   set_time_limit(5m)
-  city = model.random_routine(u64(each(0..30)))
+  city = cities.random_routine(u64(each(0..30)))
   with_server(() => {
     enter_city(city)
     expect places().is_empty() and unjudged().is_empty()
@@ -192,7 +193,7 @@ test "on a day like most others nothing is listed, whichever uploads are late" {
   set_time_limit(5m)
   seed = u64(each(30..60))
   with_server(() => {
-    enter_city(model.random_routine(seed).with_late_uploads(seed))
+    enter_city(cities.with_late_uploads(cities.random_routine(seed), seed))
     expect places().is_empty()
   })
 }

@@ -1,0 +1,459 @@
+// Draws the random cities in which the server is held against the model. Times are as the model has
+// them, in seconds since today began.
+import random
+import ./model {
+  City, Crash, Measurement, day_seconds, ids_up_to, nine_o_clock, quarter_to_nine, segment_count,
+}
+
+// Has gaps, holidays, crashes and a few slow days in the past, and more slow segments today.
+pub fn random_city(seed: u64) -> City {
+  var rng = random.new(seed)
+  var city = City { routes: [], measurements: [], holidays: [], crashes: [] }
+  for _ in 0..6 {
+    var segments = List.filled_by(segment_count, i => i + 1)
+    rng.shuffle(edit segments)
+    city.routes.push(copy segments[..1 + rng.below(3)])
+  }
+
+  for day in -21..=0 {
+    nine = day * day_seconds + nine_o_clock
+    if rng.below(8) == 0 { city.holidays.push(day) }
+    for segment in 1..=segment_count {
+      if rng.below(20) == 0 {
+        start = nine - 900 + 10 * rng.below(180)
+        city.crashes.push(Crash { segment, start, end: start + 300 })
+      }
+
+      // The odd five seconds keep each reading clear of the moment that the scene's clock has
+      // reached.
+      is_slow = rng.below(if day == 0 { 3 } else { 25 }) == 0
+      for offset in [-665, -185, 295, 775] {
+        if rng.below(8) == 0 or nine + offset > nine_o_clock { continue }
+        seconds = 200 + 10 * rng.below(if is_slow { 60 } else { 8 })
+        city.measurements.push(Measurement { segment, at: nine + offset, seconds })
+      }
+    }
+  }
+
+  for segment in 1..=segment_count {
+    if rng.below(4) == 0 { continue }
+    seconds = 200 + 10 * rng.below(if rng.below(2) == 0 { 60 } else { 8 })
+    city.measurements.push(Measurement { segment, at: quarter_to_nine - 185, seconds })
+  }
+
+  if rng.below(6) == 0 {
+    new_sensor = 1 + rng.below(segment_count)
+    city.measurements.retain(m => m.segment != new_sensor or m.at > -6 * day_seconds)
+  }
+
+  city
+}
+
+// One road, with bottlenecks that are slow on one day in four. The first commute drives all of it,
+// and the others a part. Today each segment is at, or just under, a time where some rule turns.
+pub fn random_corridor(seed: u64) -> City {
+  var rng = random.new(seed)
+  road = List.filled_by(segment_count, i => i + 1)
+  var city = City { routes: [road], measurements: [], holidays: [], crashes: [] }
+  for _ in 0..4 {
+    start = rng.below(segment_count)
+    city.routes.push(copy road[start..start + 1 + rng.below(segment_count - start)])
+  }
+
+  for segment in road {
+    worst = if rng.below(2) == 0 { 200 } else { 100 }
+    for day in -14..0 {
+      seconds = if day % 4 == 0 { worst } else { 100 }
+      for offset in [-185, 295, 775] {
+        at = day * day_seconds + nine_o_clock + offset
+        city.measurements.push(Measurement { segment, at, seconds })
+      }
+    }
+
+    times = [109, 110, 110, 110, worst + 19, worst + 20, worst + 300, worst + 400]
+    seconds = times[rng.below(times.size)]
+    city.measurements.push(Measurement { segment, at: nine_o_clock - 185, seconds })
+  }
+
+  // Half the segments were much the same a quarter of an hour ago.
+  for segment in road {
+    now = (city.current(segment, nine_o_clock) else panic("it was just measured")).seconds
+    times = [now, now, now - 30, now + 30, 100, 110, 220, 600]
+    seconds = times[rng.below(times.size)]
+    city.measurements.push(Measurement { segment, at: quarter_to_nine - 185, seconds })
+  }
+
+  city
+}
+
+// A corridor that also has a history for a quarter to nine, when its segments are usually slower or
+// faster than at nine. Today about half of them were as usual then.
+pub fn random_rush_hour(seed: u64) -> City {
+  var rng = random.new(~seed)
+  var city = random_corridor(seed)
+  for segment in 1..=segment_count {
+    seconds = [50, 100, 220, 300][rng.below(4)]
+    last_day = -rng.below(2)
+    for day in -14..=last_day {
+      for offset in [-125, 295] {
+        at = day * day_seconds + quarter_to_nine + offset
+        city.measurements.push(Measurement { segment, at, seconds })
+      }
+    }
+  }
+
+  city
+}
+
+// Four suburbs each have a road of their own, which joins one highway at some point. Today's delays
+// are mostly small and often equal, so that queues compete with single segments, and tie.
+pub fn random_suburbs(seed: u64) -> City {
+  var rng = random.new(seed)
+  highway = List.filled_by(segment_count, i => i + 1)
+  var city = City { routes: [], measurements: [], holidays: [], crashes: [] }
+  for own in segment_count + 1..=segment_count + 4 {
+    city.routes.push([own] + highway[rng.below(3)..segment_count - rng.below(3)])
+  }
+
+  for segment in 1..=city.last_segment() {
+    worst = if rng.below(3) == 0 { 200 } else { 100 }
+    for day in -14..0 {
+      seconds = if day % 4 == 0 { worst } else { 100 }
+      for offset in [-185, 295, 775] {
+        at = day * day_seconds + nine_o_clock + offset
+        city.measurements.push(Measurement { segment, at, seconds })
+      }
+    }
+
+    above = if highway.has(segment) { [0, 10, 20, 25, 50, 100] } else { [0, 29, 30, 50, 100, 150] }
+    seconds = if rng.below(6) == 0 { 100 } else { worst + above[rng.below(6)] }
+    earlier = [seconds, seconds + 40, seconds - 40, 100][rng.below(4)]
+    city.measurements.push(Measurement { segment, at: nine_o_clock - 185, seconds })
+    city.measurements.push(Measurement { segment, at: quarter_to_nine - 185, seconds: earlier })
+  }
+
+  city
+}
+
+// A corridor whose first commute ends on a silent or new segment, and whose others are short and
+// mostly delayed. Another segment may have a stale reading, or past days lost to roadworks. Some of
+// the bottlenecks' worst days were holidays, or had a crash somewhere on the road.
+pub fn random_outage(seed: u64) -> City {
+  var rng = random.new(~seed)
+  var city = random_corridor(seed)
+  far = segment_count + 1
+  city.routes[0].push(far)
+  if rng.below(2) == 0 {
+    city.measurements.push(Measurement { segment: far, at: nine_o_clock - 185, seconds: 500 })
+  }
+
+  city.routes.truncate(2)
+  city.routes[1].truncate(2)
+  for segment in [1 + rng.below(3), 4 + rng.below(3)] {
+    city.routes.push([segment])
+    city.measurements.push(Measurement { segment, at: nine_o_clock - 65, seconds: 700 })
+  }
+
+  broken = 1 + rng.below(segment_count)
+  match rng.below(4) {
+    0 => {
+      for edit m in city.measurements {
+        if m.segment == broken and m.at == nine_o_clock - 185 { m.at = nine_o_clock - 605 }
+      }
+    }
+    1 => {
+      end = (-3 - rng.below(6)) * day_seconds
+      city.crashes.push(Crash { segment: broken, start: -20 * day_seconds, end })
+    }
+    else => {}
+  }
+
+  for day in [-12, -4] {
+    if rng.below(3) == 0 { city.holidays.push(day) }
+    start = day * day_seconds + nine_o_clock + 150
+    for segment in 1..=segment_count {
+      if rng.below(3) == 0 { city.crashes.push(Crash { segment, start, end: start + 10 }) }
+    }
+  }
+
+  city
+}
+
+// A corridor with a clear segment in its middle, which every commute but the first goes around. So
+// one jam reaches the first in two places.
+pub fn random_detours(seed: u64) -> City {
+  var rng = random.new(~seed)
+  var city = random_corridor(seed)
+  clear = 2 + rng.below(segment_count - 2)
+  for (segment, seconds) in [
+    (clear - 1, 600),
+    (clear, 100),
+    (clear + 1, 220 + 200 * rng.below(3)),
+  ] {
+    city.measurements.push(Measurement { segment, at: nine_o_clock - 65, seconds })
+    earlier = max(100, seconds + [-100, 0, 100][rng.below(3)])
+    city.measurements.push(Measurement { segment, at: quarter_to_nine - 65, seconds: earlier })
+  }
+
+  city.routes[1] = [clear - 1, clear, clear + 1]
+  for edit route in city.routes[1..] {
+    if route.size > 1 { route.retain(segment => segment != clear) }
+  }
+
+  city
+}
+
+// One of the cities above, where some sensors have fallen silent or just come back, and some roads
+// are, were or will be closed. Some past days were holidays, or had a gap or a crash.
+pub fn random_blackout(seed: u64) -> City {
+  var rng = random.new(seed + 1_000)
+  var city = match seed % 4 {
+    0 => random_suburbs(seed)
+    1 => random_detours(seed)
+    2 => random_city(seed)
+    else => random_rush_hour(seed)
+  }
+
+  if rng.below(3) == 0 { city.holidays.push(-4) }
+  closed_one_in = [2, 8, 30][rng.below(3)]
+  is_steady = rng.below(3) == 0
+  for segment in 1..=city.last_segment() {
+    if is_steady and city.current(segment, nine_o_clock) is some(now) {
+      city.measurements.push(Measurement { ..now, at: quarter_to_nine - 25 })
+    }
+
+    past = [-12, -4][rng.below(2)] * day_seconds + nine_o_clock
+    for (at, one_in) in [(nine_o_clock, 4), (quarter_to_nine, 10), (past, 8)] {
+      if rng.below(one_in) > 0 { continue }
+      city.measurements.retain(m => m.segment != segment or not at - 600 <= m.at <= at)
+    }
+
+    if rng.below(4) == 0 {
+      start = past + [-200, 50][rng.below(2)]
+      city.crashes.push(Crash { segment, start, end: start + 100 })
+    }
+
+    if rng.below(closed_one_in) == 0 {
+      (start, end) = [(-1800, 600), (-60, 600), (-1800, -300), (300, 600)][rng.below(4)]
+      city.crashes.push(Crash {
+        segment,
+        start: nine_o_clock + start,
+        end: nine_o_clock + end,
+        closes: true,
+      })
+    }
+  }
+
+  city
+}
+
+// A corridor on any day of the week, though mostly a Friday, where some segments are slow on
+// Fridays. It has barely enough days like today, so a gap, a crash or a holiday can make one range
+// fall back and not the next.
+pub fn random_week(seed: u64) -> City {
+  var rng = random.new(seed + 2_000)
+  weekday = [0, 1, 2, 3, 3, 4, 4, 4, 4, 4, 5, 6][rng.below(12)]
+  routes = random_corridor(seed).routes
+  var city = City { routes, measurements: [], holidays: [], crashes: [], weekday }
+  first_day = if weekday < 4 { -9 - rng.below(5) } else { -35 - rng.below(14) }
+  for day in first_day..=0 {
+    if rng.below(25) == 0 { city.holidays.push(day) }
+  }
+
+  for segment in 1..=segment_count {
+    on_fridays = [100, 160, 220][rng.below(3)]
+    for day in first_day..0 {
+      usual = if city.kind(day) == "friday" { on_fridays } else { 100 }
+      for offset in [-1085, -605, -185, 295, 775] {
+        at = day * day_seconds + nine_o_clock + offset
+        if rng.below(80) == 0 {
+          city.crashes.push(Crash { segment, start: at, end: at + 10 })
+        }
+
+        if rng.below(80) == 0 { continue }
+        city.measurements.push(Measurement { segment, at, seconds: usual + 10 * rng.below(3) })
+      }
+    }
+
+    for at in [nine_o_clock - 185, quarter_to_nine - 185] {
+      if rng.below(8) == 0 { continue }
+      seconds = [100, 160, 220, 280, 600][rng.below(5)]
+      city.measurements.push(Measurement { segment, at, seconds })
+    }
+
+    if rng.below(15) == 0 {
+      city.crashes.push(Crash { segment, start: 0, end: day_seconds, closes: true })
+    }
+  }
+
+  city
+}
+
+// A city with daily jams that come and go, and today is like every day but the light sixth ones.
+// Feeds may be sparse or stop at nine, and roadworks may begin just after, so slow journeys are
+// lost.
+pub fn random_routine(seed: u64) -> City {
+  var rng = random.new(seed + 3_000)
+  var city = City { routes: random_city(seed).routes, measurements: [], holidays: [], crashes: [] }
+  for segment in 1..=segment_count {
+    step = [240, 300, 300, 600, 900][rng.below(5)]
+    latest = nine_o_clock - 5 - 60 * rng.below(4)
+    last = nine_o_clock + if rng.below(4) == 0 { 0 } else { 1500 }
+    for at in latest - 1800 / step * step..last by step {
+      usual = 100 + 200 * rng.below(5)
+      for day in -14..=if at <= nine_o_clock { 0 } else { -1 } {
+        seconds = if day % 6 == -5 { usual / 2 } else { usual }
+        city.measurements.push(Measurement { segment, at: day * day_seconds + at, seconds })
+      }
+    }
+
+    if rng.below(4) > 0 { continue }
+    for day in -14..0 {
+      start = day * day_seconds + nine_o_clock + 725
+      city.crashes.push(Crash { segment, start, end: start + 3600 })
+    }
+  }
+
+  city
+}
+
+// A routine where some segments are worse today, and some past readings were lost or met a crash.
+pub fn random_upset(seed: u64) -> City {
+  var rng = random.new(seed + 4_000)
+  var city = random_routine(seed)
+  worse = ids_up_to(segment_count).filter(_ => rng.below(2) == 0)
+  city.measurements.retain(m => m.at >= 0 or rng.below(12) > 0)
+  for edit m in city.measurements {
+    if m.at >= 0 and worse.has(m.segment) { m.seconds += 200 * rng.below(5) }
+    if m.at < 0 and rng.below(40) == 0 {
+      city.crashes.push(Crash { segment: m.segment, start: m.at, end: m.at + 10 })
+    }
+  }
+
+  city
+}
+
+// Each sensor's last few minutes haven't arrived, and some before a quarter to nine never did.
+pub fn with_late_uploads(take on_time: City, seed: u64) -> City {
+  var rng = random.new(seed + 5_000)
+  var city = on_time
+  for segment in 1..=segment_count {
+    for at in [nine_o_clock, quarter_to_nine] {
+      lag = 60 * rng.below(6)
+      city.measurements.retain(m => m.segment != segment or not at - lag < m.at <= at)
+    }
+  }
+
+  city
+}
+
+// Most roads were closed for a few minutes in the half hour before nine, today or on a past day.
+pub fn random_reopening(seed: u64) -> City {
+  var rng = random.new(seed + 6_000)
+  var city = if seed % 2 == 0 { random_upset(seed) } else { random_outage(seed) }
+  for segment in 1..=segment_count {
+    for day in [0, -1 - rng.below(14)] {
+      if rng.below(3) == 0 { continue }
+      end = day * day_seconds + nine_o_clock - 15 - 30 * rng.below(40)
+      city.crashes.push(Crash { segment, start: end - 60 * (1 + rng.below(8)), end, closes: true })
+    }
+  }
+
+  city
+}
+
+// Commutes part at or near their queues, and about half of the segments have an incident going on.
+pub fn random_pileup(seed: u64) -> City {
+  var rng = random.new(seed + 7_000)
+  var city = if seed % 3 == 0 { random_upset(seed) } else { random_blackout(seed) }
+  for _ in 0..6 {
+    segment = 1 + rng.below(city.last_segment())
+    (start, end) = (nine_o_clock - 1800, nine_o_clock + 600)
+    city.crashes.push(Crash { segment, start, end, closes: rng.below(15) == 0 })
+  }
+
+  city
+}
+
+// Replaces each reading that was taken during a closure.
+pub fn noise_in_closures(city: City) -> List<Measurement> {
+  city.measurements.filter(m => city.is_closed(m.segment, m.at)).map(m => garbled(m))
+}
+
+fn garbled(m: Measurement) -> Measurement {
+  Measurement { ..m, seconds: if m.seconds > 200 { 1 } else { 5000 } }
+}
+
+// Readings for the silent segments, which replace all that they have and fill their past gaps.
+pub fn noise(city: City) -> List<Measurement> {
+  var readings = city.measurements.filter(m => city.is_silent(m.segment))
+  for segment in 1..=city.last_segment() {
+    if not city.is_silent(segment) { continue }
+    for day in -21..=0 {
+      for at in [quarter_to_nine, nine_o_clock - day_seconds] {
+        readings.push(Measurement { segment, at: day * day_seconds + at - 5, seconds: 100 })
+      }
+    }
+  }
+
+  readings.map(m => garbled(m))
+}
+
+// ## What the cities reach
+
+test "the random cities have each kind of outcome" {
+  outcomes = List.filled_by(40, seed => random_city(u64(seed)).expected_lines())
+  for word in ["stale", "too_little_history"] {
+    expect outcomes.count(lines => lines.any(line => line.contains(word))) >= 5
+  }
+
+  // shared jams
+  expect outcomes.count(lines => lines.any(line => line.cut(']').0.contains(","))) >= 5
+  expect outcomes.count(lines => lines.count(line => line.contains("late")) >= 2) >= 2
+}
+
+test "the random cities and corridors have each trend" {
+  cities = List.filled_by(40, seed => random_city(u64(seed)))
+    + List.filled_by(40, seed => random_corridor(u64(seed)))
+  lines = cities.flat_map(city => city.expected_lines())
+  for trend in ["easing", "steady", "worsening", "unknown"] {
+    expect lines.count(line => line.ends_with(trend)) >= 5
+  }
+}
+
+test "in most random outages, the commute with the silent or new segment changes the places" {
+  changed = List.filled_by(40, seed => random_outage(u64(seed))).count(city => {
+    without = City { ..city, routes: [[segment_count + 1]] + city.routes[1..] }
+    city.expected_lines().filter(line => line.contains("late"))
+      != without.expected_lines().filter(line => line.contains("late"))
+  })
+
+  expect changed >= 20
+}
+
+test "the random blackouts have each kind of outcome" {
+  cities = List.filled_by(80, seed => random_blackout(u64(seed)))
+  lines = cities.flat_map(city => city.expected_lines())
+  for reason in ["closed", "stale", "usual_where_measured"] {
+    expect lines.count(line => line.ends_with(reason)) >= 20
+  }
+
+  for trend in ["easing", "steady", "worsening", "unknown"] {
+    expect lines.count(line => line.contains("without") and line.ends_with(trend)) >= 3
+  }
+
+  closures = cities.map(city => city.expected_closures())
+  expect closures.count(found => found.size > 1) >= 5
+  expect closures.count(found => found.any(closure => closure.0.size > 1)) >= 5
+}
+
+test "the random weeks have each kind of day, and ranges that fall back beside ones that don't" {
+  kinds = List.filled_by(60, seed => random_week(u64(seed))).map(city => {
+    city.routes.map(route => "{city.expected_normal(route).0.cut(',').0}")
+  })
+
+  for kind in ["saturday", "sunday_or_holiday"] { expect kinds.any(found => found.has(kind)) }
+  for kind in ["monday_to_thursday", "friday"] {
+    expect kinds.count(found => found.has(kind) and found.has("working")) >= 5
+  }
+}
