@@ -5,10 +5,55 @@ import ./model {
   City, Crash, Measurement, day_seconds, ids_up_to, nine_o_clock, quarter_to_nine, segment_count,
 }
 
+fn clock(hour: Int, minute: Int, second: Int = 0) -> Int { 3600 * hour + 60 * minute + second }
+
+// Readings are taken a few seconds before the minute, to keep clear of the moment that the scene's
+// clock has reached.
+const before_nine = clock(8, 56, 55)
+const before_quarter_to = clock(8, 41, 55)
+
+// A city that builds on another reads at these times, to take the place of the readings above.
+const just_before_nine = clock(8, 58, 55)
+const just_before_quarter_to = clock(8, 43, 55)
+
+const stale_by_nine = clock(8, 49, 55)
+
+// A past day has a reading for its snapshot at nine, and two for the drivers who left then.
+const around_nine: List<Int> = [before_nine, clock(9, 4, 55), clock(9, 12, 55)]
+
+// A city that builds on another with the same seed would repeat that one's random numbers, so it
+// takes them from a stream of its own. Add any new stream at the end, since the order fixes the
+// cities.
+type Stream = blackout | week | routine | upset | late_uploads | reopening | pileup
+
+fn Stream.rng(self, seed: u64) -> random.Rng {
+  more_than_any_seed = 1_000
+  random.new(seed + u64((Int(self) + 1) * more_than_any_seed))
+}
+
+// The cities that only vary a corridor share a stream.
+fn corridor_variation_rng(seed: u64) -> random.Rng { random.new(~seed) }
+
+fn empty_city(take routes: List<List<Int>> = []) -> City {
+  City { routes, measurements: [], holidays: [], crashes: [] }
+}
+
+// Gives a segment two weeks of 100 seconds around nine, but `worst` on every fourth day.
+fn add_history(edit city: City, segment: Int, worst: Int) {
+  for day in -14..0 {
+    seconds = if day % 4 == 0 { worst } else { 100 }
+    for time in around_nine {
+      city.measurements.push(Measurement { segment, at: day * day_seconds + time, seconds })
+    }
+  }
+}
+
+// ## Cities
+
 // Has gaps, holidays, crashes and a few slow days in the past, and more slow segments today.
 pub fn random_city(seed: u64) -> City {
   var rng = random.new(seed)
-  var city = City { routes: [], measurements: [], holidays: [], crashes: [] }
+  var city = empty_city()
   for _ in 0..6 {
     var segments = List.filled_by(segment_count, i => i + 1)
     rng.shuffle(edit segments)
@@ -16,21 +61,20 @@ pub fn random_city(seed: u64) -> City {
   }
 
   for day in -21..=0 {
-    nine = day * day_seconds + nine_o_clock
+    midnight = day * day_seconds
     if rng.below(8) == 0 { city.holidays.push(day) }
     for segment in 1..=segment_count {
       if rng.below(20) == 0 {
-        start = nine - 900 + 10 * rng.below(180)
+        start = midnight + quarter_to_nine + 10 * rng.below(180)
         city.crashes.push(Crash { segment, start, end: start + 300 })
       }
 
-      // The odd five seconds keep each reading clear of the moment that the scene's clock has
-      // reached.
       is_slow = rng.below(if day == 0 { 3 } else { 25 }) == 0
-      for offset in [-665, -185, 295, 775] {
-        if rng.below(8) == 0 or nine + offset > nine_o_clock { continue }
+      for time in [clock(8, 48, 55)] + around_nine {
+        at = midnight + time
+        if rng.below(8) == 0 or at > nine_o_clock { continue }
         seconds = 200 + 10 * rng.below(if is_slow { 60 } else { 8 })
-        city.measurements.push(Measurement { segment, at: nine + offset, seconds })
+        city.measurements.push(Measurement { segment, at, seconds })
       }
     }
   }
@@ -38,7 +82,7 @@ pub fn random_city(seed: u64) -> City {
   for segment in 1..=segment_count {
     if rng.below(4) == 0 { continue }
     seconds = 200 + 10 * rng.below(if rng.below(2) == 0 { 60 } else { 8 })
-    city.measurements.push(Measurement { segment, at: quarter_to_nine - 185, seconds })
+    city.measurements.push(Measurement { segment, at: before_quarter_to, seconds })
   }
 
   if rng.below(6) == 0 {
@@ -54,7 +98,7 @@ pub fn random_city(seed: u64) -> City {
 pub fn random_corridor(seed: u64) -> City {
   var rng = random.new(seed)
   road = List.filled_by(segment_count, i => i + 1)
-  var city = City { routes: [road], measurements: [], holidays: [], crashes: [] }
+  var city = empty_city([road])
   for _ in 0..4 {
     start = rng.below(segment_count)
     city.routes.push(copy road[start..start + 1 + rng.below(segment_count - start)])
@@ -62,17 +106,10 @@ pub fn random_corridor(seed: u64) -> City {
 
   for segment in road {
     worst = if rng.below(2) == 0 { 200 } else { 100 }
-    for day in -14..0 {
-      seconds = if day % 4 == 0 { worst } else { 100 }
-      for offset in [-185, 295, 775] {
-        at = day * day_seconds + nine_o_clock + offset
-        city.measurements.push(Measurement { segment, at, seconds })
-      }
-    }
-
+    add_history(edit city, segment, worst)
     times = [109, 110, 110, 110, worst + 19, worst + 20, worst + 300, worst + 400]
     seconds = times[rng.below(times.size)]
-    city.measurements.push(Measurement { segment, at: nine_o_clock - 185, seconds })
+    city.measurements.push(Measurement { segment, at: before_nine, seconds })
   }
 
   // Half the segments were much the same a quarter of an hour ago.
@@ -80,7 +117,7 @@ pub fn random_corridor(seed: u64) -> City {
     now = (city.current(segment, nine_o_clock) else panic("it was just measured")).seconds
     times = [now, now, now - 30, now + 30, 100, 110, 220, 600]
     seconds = times[rng.below(times.size)]
-    city.measurements.push(Measurement { segment, at: quarter_to_nine - 185, seconds })
+    city.measurements.push(Measurement { segment, at: before_quarter_to, seconds })
   }
 
   city
@@ -89,14 +126,14 @@ pub fn random_corridor(seed: u64) -> City {
 // A corridor that also has a history for a quarter to nine, when its segments are usually slower or
 // faster than at nine. Today about half of them were as usual then.
 pub fn random_rush_hour(seed: u64) -> City {
-  var rng = random.new(~seed)
+  var rng = corridor_variation_rng(seed)
   var city = random_corridor(seed)
   for segment in 1..=segment_count {
     seconds = [50, 100, 220, 300][rng.below(4)]
     last_day = -rng.below(2)
     for day in -14..=last_day {
-      for offset in [-125, 295] {
-        at = day * day_seconds + quarter_to_nine + offset
+      for time in [clock(8, 42, 55), stale_by_nine] {
+        at = day * day_seconds + time
         city.measurements.push(Measurement { segment, at, seconds })
       }
     }
@@ -110,26 +147,19 @@ pub fn random_rush_hour(seed: u64) -> City {
 pub fn random_suburbs(seed: u64) -> City {
   var rng = random.new(seed)
   highway = List.filled_by(segment_count, i => i + 1)
-  var city = City { routes: [], measurements: [], holidays: [], crashes: [] }
+  var city = empty_city()
   for own in segment_count + 1..=segment_count + 4 {
     city.routes.push([own] + highway[rng.below(3)..segment_count - rng.below(3)])
   }
 
   for segment in 1..=city.last_segment() {
     worst = if rng.below(3) == 0 { 200 } else { 100 }
-    for day in -14..0 {
-      seconds = if day % 4 == 0 { worst } else { 100 }
-      for offset in [-185, 295, 775] {
-        at = day * day_seconds + nine_o_clock + offset
-        city.measurements.push(Measurement { segment, at, seconds })
-      }
-    }
-
+    add_history(edit city, segment, worst)
     above = if highway.has(segment) { [0, 10, 20, 25, 50, 100] } else { [0, 29, 30, 50, 100, 150] }
     seconds = if rng.below(6) == 0 { 100 } else { worst + above[rng.below(6)] }
     earlier = [seconds, seconds + 40, seconds - 40, 100][rng.below(4)]
-    city.measurements.push(Measurement { segment, at: nine_o_clock - 185, seconds })
-    city.measurements.push(Measurement { segment, at: quarter_to_nine - 185, seconds: earlier })
+    city.measurements.push(Measurement { segment, at: before_nine, seconds })
+    city.measurements.push(Measurement { segment, at: before_quarter_to, seconds: earlier })
   }
 
   city
@@ -139,26 +169,26 @@ pub fn random_suburbs(seed: u64) -> City {
 // mostly delayed. Another segment may have a stale reading, or past days lost to roadworks. Some of
 // the bottlenecks' worst days were holidays, or had a crash somewhere on the road.
 pub fn random_outage(seed: u64) -> City {
-  var rng = random.new(~seed)
+  var rng = corridor_variation_rng(seed)
   var city = random_corridor(seed)
   far = segment_count + 1
   city.routes[0].push(far)
   if rng.below(2) == 0 {
-    city.measurements.push(Measurement { segment: far, at: nine_o_clock - 185, seconds: 500 })
+    city.measurements.push(Measurement { segment: far, at: before_nine, seconds: 500 })
   }
 
   city.routes.truncate(2)
   city.routes[1].truncate(2)
   for segment in [1 + rng.below(3), 4 + rng.below(3)] {
     city.routes.push([segment])
-    city.measurements.push(Measurement { segment, at: nine_o_clock - 65, seconds: 700 })
+    city.measurements.push(Measurement { segment, at: just_before_nine, seconds: 700 })
   }
 
   broken = 1 + rng.below(segment_count)
   match rng.below(4) {
     0 => {
       for edit m in city.measurements {
-        if m.segment == broken and m.at == nine_o_clock - 185 { m.at = nine_o_clock - 605 }
+        if m.segment == broken and m.at == before_nine { m.at = stale_by_nine }
       }
     }
     1 => {
@@ -170,7 +200,7 @@ pub fn random_outage(seed: u64) -> City {
 
   for day in [-12, -4] {
     if rng.below(3) == 0 { city.holidays.push(day) }
-    start = day * day_seconds + nine_o_clock + 150
+    start = day * day_seconds + clock(9, 2, 30)
     for segment in 1..=segment_count {
       if rng.below(3) == 0 { city.crashes.push(Crash { segment, start, end: start + 10 }) }
     }
@@ -182,7 +212,7 @@ pub fn random_outage(seed: u64) -> City {
 // A corridor with a clear segment in its middle, which every commute but the first goes around. So
 // one jam reaches the first in two places.
 pub fn random_detours(seed: u64) -> City {
-  var rng = random.new(~seed)
+  var rng = corridor_variation_rng(seed)
   var city = random_corridor(seed)
   clear = 2 + rng.below(segment_count - 2)
   for (segment, seconds) in [
@@ -190,9 +220,9 @@ pub fn random_detours(seed: u64) -> City {
     (clear, 100),
     (clear + 1, 220 + 200 * rng.below(3)),
   ] {
-    city.measurements.push(Measurement { segment, at: nine_o_clock - 65, seconds })
+    city.measurements.push(Measurement { segment, at: just_before_nine, seconds })
     earlier = max(100, seconds + [-100, 0, 100][rng.below(3)])
-    city.measurements.push(Measurement { segment, at: quarter_to_nine - 65, seconds: earlier })
+    city.measurements.push(Measurement { segment, at: just_before_quarter_to, seconds: earlier })
   }
 
   city.routes[1] = [clear - 1, clear, clear + 1]
@@ -206,7 +236,7 @@ pub fn random_detours(seed: u64) -> City {
 // One of the cities above, where some sensors have fallen silent or just come back, and some roads
 // are, were or will be closed. Some past days were holidays, or had a gap or a crash.
 pub fn random_blackout(seed: u64) -> City {
-  var rng = random.new(seed + 1_000)
+  var rng = Stream.blackout.rng(seed)
   var city = match seed % 4 {
     0 => random_suburbs(seed)
     1 => random_detours(seed)
@@ -219,28 +249,32 @@ pub fn random_blackout(seed: u64) -> City {
   is_steady = rng.below(3) == 0
   for segment in 1..=city.last_segment() {
     if is_steady and city.current(segment, nine_o_clock) is some(now) {
-      city.measurements.push(Measurement { ..now, at: quarter_to_nine - 25 })
+      city.measurements.push(Measurement { ..now, at: clock(8, 44, 35) })
     }
 
-    past = [-12, -4][rng.below(2)] * day_seconds + nine_o_clock
-    for (at, one_in) in [(nine_o_clock, 4), (quarter_to_nine, 10), (past, 8)] {
+    past_midnight = [-12, -4][rng.below(2)] * day_seconds
+    for (at, one_in) in [
+      (nine_o_clock, 4),
+      (quarter_to_nine, 10),
+      (past_midnight + nine_o_clock, 8),
+    ] {
       if rng.below(one_in) > 0 { continue }
       city.measurements.retain(m => m.segment != segment or not at - 600 <= m.at <= at)
     }
 
     if rng.below(4) == 0 {
-      start = past + [-200, 50][rng.below(2)]
+      start = past_midnight + [clock(8, 56, 40), clock(9, 0, 50)][rng.below(2)]
       city.crashes.push(Crash { segment, start, end: start + 100 })
     }
 
     if rng.below(closed_one_in) == 0 {
-      (start, end) = [(-1800, 600), (-60, 600), (-1800, -300), (300, 600)][rng.below(4)]
-      city.crashes.push(Crash {
-        segment,
-        start: nine_o_clock + start,
-        end: nine_o_clock + end,
-        closes: true,
-      })
+      (start, end) = [
+        (clock(8, 30), clock(9, 10)),
+        (clock(8, 59), clock(9, 10)),
+        (clock(8, 30), clock(8, 55)),
+        (clock(9, 5), clock(9, 10)),
+      ][rng.below(4)]
+      city.crashes.push(Crash { segment, start, end, closes: true })
     }
   }
 
@@ -251,10 +285,9 @@ pub fn random_blackout(seed: u64) -> City {
 // Fridays. It has barely enough days like today, so a gap, a crash or a holiday can make one range
 // fall back and not the next.
 pub fn random_week(seed: u64) -> City {
-  var rng = random.new(seed + 2_000)
+  var rng = Stream.week.rng(seed)
   weekday = [0, 1, 2, 3, 3, 4, 4, 4, 4, 4, 5, 6][rng.below(12)]
-  routes = random_corridor(seed).routes
-  var city = City { routes, measurements: [], holidays: [], crashes: [], weekday }
+  var city = City { ..empty_city(random_corridor(seed).routes), weekday }
   first_day = if weekday < 4 { -9 - rng.below(5) } else { -35 - rng.below(14) }
   for day in first_day..=0 {
     if rng.below(25) == 0 { city.holidays.push(day) }
@@ -264,8 +297,8 @@ pub fn random_week(seed: u64) -> City {
     on_fridays = [100, 160, 220][rng.below(3)]
     for day in first_day..0 {
       usual = if city.kind(day) == "friday" { on_fridays } else { 100 }
-      for offset in [-1085, -605, -185, 295, 775] {
-        at = day * day_seconds + nine_o_clock + offset
+      for time in [before_quarter_to, stale_by_nine] + around_nine {
+        at = day * day_seconds + time
         if rng.below(80) == 0 {
           city.crashes.push(Crash { segment, start: at, end: at + 10 })
         }
@@ -275,7 +308,7 @@ pub fn random_week(seed: u64) -> City {
       }
     }
 
-    for at in [nine_o_clock - 185, quarter_to_nine - 185] {
+    for at in [before_nine, before_quarter_to] {
       if rng.below(8) == 0 { continue }
       seconds = [100, 160, 220, 280, 600][rng.below(5)]
       city.measurements.push(Measurement { segment, at, seconds })
@@ -293,12 +326,12 @@ pub fn random_week(seed: u64) -> City {
 // Feeds may be sparse or stop at nine, and roadworks may begin just after, so slow journeys are
 // lost.
 pub fn random_routine(seed: u64) -> City {
-  var rng = random.new(seed + 3_000)
-  var city = City { routes: random_city(seed).routes, measurements: [], holidays: [], crashes: [] }
+  var rng = Stream.routine.rng(seed)
+  var city = empty_city(random_city(seed).routes)
   for segment in 1..=segment_count {
     step = [240, 300, 300, 600, 900][rng.below(5)]
-    latest = nine_o_clock - 5 - 60 * rng.below(4)
-    last = nine_o_clock + if rng.below(4) == 0 { 0 } else { 1500 }
+    latest = clock(8, 59, 55) - 60 * rng.below(4)
+    last = if rng.below(4) == 0 { nine_o_clock } else { clock(9, 25) }
     for at in latest - 1800 / step * step..last by step {
       usual = 100 + 200 * rng.below(5)
       for day in -14..=if at <= nine_o_clock { 0 } else { -1 } {
@@ -309,7 +342,7 @@ pub fn random_routine(seed: u64) -> City {
 
     if rng.below(4) > 0 { continue }
     for day in -14..0 {
-      start = day * day_seconds + nine_o_clock + 725
+      start = day * day_seconds + clock(9, 12, 5)
       city.crashes.push(Crash { segment, start, end: start + 3600 })
     }
   }
@@ -319,7 +352,7 @@ pub fn random_routine(seed: u64) -> City {
 
 // A routine where some segments are worse today, and some past readings were lost or met a crash.
 pub fn random_upset(seed: u64) -> City {
-  var rng = random.new(seed + 4_000)
+  var rng = Stream.upset.rng(seed)
   var city = random_routine(seed)
   worse = ids_up_to(segment_count).filter(_ => rng.below(2) == 0)
   city.measurements.retain(m => m.at >= 0 or rng.below(12) > 0)
@@ -335,7 +368,7 @@ pub fn random_upset(seed: u64) -> City {
 
 // Each sensor's last few minutes haven't arrived, and some before a quarter to nine never did.
 pub fn with_late_uploads(take on_time: City, seed: u64) -> City {
-  var rng = random.new(seed + 5_000)
+  var rng = Stream.late_uploads.rng(seed)
   var city = on_time
   for segment in 1..=segment_count {
     for at in [nine_o_clock, quarter_to_nine] {
@@ -349,12 +382,12 @@ pub fn with_late_uploads(take on_time: City, seed: u64) -> City {
 
 // Most roads were closed for a few minutes in the half hour before nine, today or on a past day.
 pub fn random_reopening(seed: u64) -> City {
-  var rng = random.new(seed + 6_000)
+  var rng = Stream.reopening.rng(seed)
   var city = if seed % 2 == 0 { random_upset(seed) } else { random_outage(seed) }
   for segment in 1..=segment_count {
     for day in [0, -1 - rng.below(14)] {
       if rng.below(3) == 0 { continue }
-      end = day * day_seconds + nine_o_clock - 15 - 30 * rng.below(40)
+      end = day * day_seconds + clock(8, 59, 45) - 30 * rng.below(40)
       city.crashes.push(Crash { segment, start: end - 60 * (1 + rng.below(8)), end, closes: true })
     }
   }
@@ -364,16 +397,18 @@ pub fn random_reopening(seed: u64) -> City {
 
 // Commutes part at or near their queues, and about half of the segments have an incident going on.
 pub fn random_pileup(seed: u64) -> City {
-  var rng = random.new(seed + 7_000)
+  var rng = Stream.pileup.rng(seed)
   var city = if seed % 3 == 0 { random_upset(seed) } else { random_blackout(seed) }
   for _ in 0..6 {
     segment = 1 + rng.below(city.last_segment())
-    (start, end) = (nine_o_clock - 1800, nine_o_clock + 600)
+    (start, end) = (clock(8, 30), clock(9, 10))
     city.crashes.push(Crash { segment, start, end, closes: rng.below(15) == 0 })
   }
 
   city
 }
+
+// ## Readings that should change nothing
 
 // Replaces each reading that was taken during a closure.
 pub fn noise_in_closures(city: City) -> List<Measurement> {
@@ -390,8 +425,8 @@ pub fn noise(city: City) -> List<Measurement> {
   for segment in 1..=city.last_segment() {
     if not city.is_silent(segment) { continue }
     for day in -21..=0 {
-      for at in [quarter_to_nine, nine_o_clock - day_seconds] {
-        readings.push(Measurement { segment, at: day * day_seconds + at - 5, seconds: 100 })
+      for at in [clock(8, 44, 55), clock(8, 59, 55) - day_seconds] {
+        readings.push(Measurement { segment, at: day * day_seconds + at, seconds: 100 })
       }
     }
   }
