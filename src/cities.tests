@@ -5,6 +5,49 @@ import ./model {
   City, Crash, Measurement, day_seconds, ids_up_to, nine_o_clock, quarter_to_nine, segment_count,
 }
 
+// Each kind is drawn with `count` seeds, from `first_seed`.
+pub table Kind | first_seed: Int | count: Size {
+  plain        | 0               | 40
+  corridor     | 0               | 40
+  rush_hour    | 0               | 40
+  suburbs      | 0               | 40
+  outage       | 0               | 40
+  detours      | 0               | 40
+  blackout     | 0               | 80
+  week         | 0               | 60
+  routine      | 0               | 30
+  late_routine | 30              | 30
+  upset        | 0               | 30
+  late_upset   | 30              | 30
+  reopening    | 0               | 30
+  pileup       | 0               | 30
+}
+
+// Draws one of this kind's cities, which are numbered from 0 to its `count`.
+pub fn Kind.city(self, number: Int) -> City {
+  seed = u64(@first_seed + number)
+  match self {
+    :plain => random_city(seed)
+    :corridor => random_corridor(seed)
+    :rush_hour => random_rush_hour(seed)
+    :suburbs => random_suburbs(seed)
+    :outage => random_outage(seed)
+    :detours => random_detours(seed)
+    :blackout => random_blackout(seed)
+    :week => random_week(seed)
+    :routine => random_routine(seed)
+    :late_routine => with_late_uploads(random_routine(seed), seed)
+    :upset => random_upset(seed)
+    :late_upset => with_late_uploads(random_upset(seed), seed)
+    :reopening => random_reopening(seed)
+    :pileup => random_pileup(seed)
+  }
+}
+
+fn Kind.cities(self) -> List<City> { List.filled_by(@count, number => @city(number)) }
+
+// ## Times and random numbers
+
 fn clock(hour: Int, minute: Int, second: Int = 0) -> Int { 3600 * hour + 60 * minute + second }
 
 // Readings are taken a few seconds before the minute, to keep clear of the moment that the scene's
@@ -51,7 +94,7 @@ fn add_history(edit city: City, segment: Int, worst: Int) {
 // ## Cities
 
 // Has gaps, holidays, crashes and a few slow days in the past, and more slow segments today.
-pub fn random_city(seed: u64) -> City {
+fn random_city(seed: u64) -> City {
   var rng = random.new(seed)
   var city = empty_city()
   for _ in 0..6 {
@@ -95,7 +138,7 @@ pub fn random_city(seed: u64) -> City {
 
 // One road, with bottlenecks that are slow on one day in four. The first commute drives all of it,
 // and the others a part. Today each segment is at, or just under, a time where some rule turns.
-pub fn random_corridor(seed: u64) -> City {
+fn random_corridor(seed: u64) -> City {
   var rng = random.new(seed)
   road = List.filled_by(segment_count, i => i + 1)
   var city = empty_city([road])
@@ -125,7 +168,7 @@ pub fn random_corridor(seed: u64) -> City {
 
 // A corridor that also has a history for a quarter to nine, when its segments are usually slower or
 // faster than at nine. Today about half of them were as usual then.
-pub fn random_rush_hour(seed: u64) -> City {
+fn random_rush_hour(seed: u64) -> City {
   var rng = corridor_variation_rng(seed)
   var city = random_corridor(seed)
   for segment in 1..=segment_count {
@@ -144,7 +187,7 @@ pub fn random_rush_hour(seed: u64) -> City {
 
 // Four suburbs each have a road of their own, which joins one highway at some point. Today's delays
 // are mostly small and often equal, so that queues compete with single segments, and tie.
-pub fn random_suburbs(seed: u64) -> City {
+fn random_suburbs(seed: u64) -> City {
   var rng = random.new(seed)
   highway = List.filled_by(segment_count, i => i + 1)
   var city = empty_city()
@@ -168,7 +211,7 @@ pub fn random_suburbs(seed: u64) -> City {
 // A corridor whose first commute ends on a silent or new segment, and whose others are short and
 // mostly delayed. Another segment may have a stale reading, or past days lost to roadworks. Some of
 // the bottlenecks' worst days were holidays, or had a crash somewhere on the road.
-pub fn random_outage(seed: u64) -> City {
+fn random_outage(seed: u64) -> City {
   var rng = corridor_variation_rng(seed)
   var city = random_corridor(seed)
   far = segment_count + 1
@@ -211,7 +254,7 @@ pub fn random_outage(seed: u64) -> City {
 
 // A corridor with a clear segment in its middle, which every commute but the first goes around. So
 // one jam reaches the first in two places.
-pub fn random_detours(seed: u64) -> City {
+fn random_detours(seed: u64) -> City {
   var rng = corridor_variation_rng(seed)
   var city = random_corridor(seed)
   clear = 2 + rng.below(segment_count - 2)
@@ -235,7 +278,7 @@ pub fn random_detours(seed: u64) -> City {
 
 // One of the cities above, where some sensors have fallen silent or just come back, and some roads
 // are, were or will be closed. Some past days were holidays, or had a gap or a crash.
-pub fn random_blackout(seed: u64) -> City {
+fn random_blackout(seed: u64) -> City {
   var rng = Stream.blackout.rng(seed)
   var city = match seed % 4 {
     0 => random_suburbs(seed)
@@ -284,7 +327,7 @@ pub fn random_blackout(seed: u64) -> City {
 // A corridor on any day of the week, though mostly a Friday, where some segments are slow on
 // Fridays. It has barely enough days like today, so a gap, a crash or a holiday can make one range
 // fall back and not the next.
-pub fn random_week(seed: u64) -> City {
+fn random_week(seed: u64) -> City {
   var rng = Stream.week.rng(seed)
   weekday = [0, 1, 2, 3, 3, 4, 4, 4, 4, 4, 5, 6][rng.below(12)]
   var city = City { ..empty_city(random_corridor(seed).routes), weekday }
@@ -325,7 +368,7 @@ pub fn random_week(seed: u64) -> City {
 // A city with daily jams that come and go, and today is like every day but the light sixth ones.
 // Feeds may be sparse or stop at nine, and roadworks may begin just after, so slow journeys are
 // lost.
-pub fn random_routine(seed: u64) -> City {
+fn random_routine(seed: u64) -> City {
   var rng = Stream.routine.rng(seed)
   var city = empty_city(random_city(seed).routes)
   for segment in 1..=segment_count {
@@ -351,7 +394,7 @@ pub fn random_routine(seed: u64) -> City {
 }
 
 // A routine where some segments are worse today, and some past readings were lost or met a crash.
-pub fn random_upset(seed: u64) -> City {
+fn random_upset(seed: u64) -> City {
   var rng = Stream.upset.rng(seed)
   var city = random_routine(seed)
   worse = ids_up_to(segment_count).filter(_ => rng.below(2) == 0)
@@ -367,7 +410,7 @@ pub fn random_upset(seed: u64) -> City {
 }
 
 // Each sensor's last few minutes haven't arrived, and some before a quarter to nine never did.
-pub fn with_late_uploads(take on_time: City, seed: u64) -> City {
+fn with_late_uploads(take on_time: City, seed: u64) -> City {
   var rng = Stream.late_uploads.rng(seed)
   var city = on_time
   for segment in 1..=segment_count {
@@ -381,7 +424,7 @@ pub fn with_late_uploads(take on_time: City, seed: u64) -> City {
 }
 
 // Most roads were closed for a few minutes in the half hour before nine, today or on a past day.
-pub fn random_reopening(seed: u64) -> City {
+fn random_reopening(seed: u64) -> City {
   var rng = Stream.reopening.rng(seed)
   var city = if seed % 2 == 0 { random_upset(seed) } else { random_outage(seed) }
   for segment in 1..=segment_count {
@@ -396,7 +439,7 @@ pub fn random_reopening(seed: u64) -> City {
 }
 
 // Commutes part at or near their queues, and about half of the segments have an incident going on.
-pub fn random_pileup(seed: u64) -> City {
+fn random_pileup(seed: u64) -> City {
   var rng = Stream.pileup.rng(seed)
   var city = if seed % 3 == 0 { random_upset(seed) } else { random_blackout(seed) }
   for _ in 0..6 {
@@ -437,7 +480,7 @@ pub fn noise(city: City) -> List<Measurement> {
 // ## What the cities reach
 
 test "the random cities have each kind of outcome" {
-  outcomes = List.filled_by(40, seed => random_city(u64(seed)).expected_lines())
+  outcomes = Kind.plain.cities().map(city => city.expected_lines())
   for word in ["stale", "too_little_history"] {
     expect outcomes.count(lines => lines.any(line => line.contains(word))) >= 5
   }
@@ -448,8 +491,7 @@ test "the random cities have each kind of outcome" {
 }
 
 test "the random cities and corridors have each trend" {
-  cities = List.filled_by(40, seed => random_city(u64(seed)))
-    + List.filled_by(40, seed => random_corridor(u64(seed)))
+  cities = Kind.plain.cities() + Kind.corridor.cities()
   lines = cities.flat_map(city => city.expected_lines())
   for trend in ["easing", "steady", "worsening", "unknown"] {
     expect lines.count(line => line.ends_with(trend)) >= 5
@@ -457,7 +499,7 @@ test "the random cities and corridors have each trend" {
 }
 
 test "in most random outages, the commute with the silent or new segment changes the places" {
-  changed = List.filled_by(40, seed => random_outage(u64(seed))).count(city => {
+  changed = Kind.outage.cities().count(city => {
     without = City { ..city, routes: [[segment_count + 1]] + city.routes[1..] }
     city.expected_lines().filter(line => line.contains("late"))
       != without.expected_lines().filter(line => line.contains("late"))
@@ -467,7 +509,7 @@ test "in most random outages, the commute with the silent or new segment changes
 }
 
 test "the random blackouts have each kind of outcome" {
-  cities = List.filled_by(80, seed => random_blackout(u64(seed)))
+  cities = Kind.blackout.cities()
   lines = cities.flat_map(city => city.expected_lines())
   for reason in ["closed", "stale", "usual_where_measured"] {
     expect lines.count(line => line.ends_with(reason)) >= 20
@@ -483,7 +525,7 @@ test "the random blackouts have each kind of outcome" {
 }
 
 test "the random weeks have each kind of day, and ranges that fall back beside ones that don't" {
-  kinds = List.filled_by(60, seed => random_week(u64(seed))).map(city => {
+  kinds = Kind.week.cities().map(city => {
     city.routes.map(route => "{city.expected_normal(route).0.cut(',').0}")
   })
 

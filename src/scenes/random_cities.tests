@@ -2,7 +2,7 @@
 import json
 import time
 import server/scenarios { move_clock }
-import ../cities
+import ../cities { Kind }
 import ../model { City }
 import ../rules/reading { Reading }
 import ./helpers {
@@ -40,6 +40,15 @@ fn upload_measurements(batch: [model.Measurement]) {
   upload(batch.map(each => {
     Reading { segment_id: each.segment, observed_at: model_time(each.at), seconds: each.seconds }
   }))
+}
+
+// Plays the scene in each city of this kind.
+fn in_each_city(kind: Kind, scene: fn(City) fails json.Error) {
+  city = kind.city(each(0..kind.count))
+  with_server(() => {
+    enter_city(city)
+    scene(city)
+  })
 }
 
 // Words the reply as the model does.
@@ -88,13 +97,6 @@ fn expect_replies_for(city: City) {
   }
 }
 
-fn expect_as_modeled(city: City) {
-  with_server(() => {
-    enter_city(city)
-    expect_replies_for(city)
-  })
-}
-
 // Returns the list and each commute's /now, from just after the time that they begin with.
 fn current_pages(city: City) -> List<Text> {
   paths = List.filled_by(city.routes.size, i => "/commutes/{i + 1}/now") + ["/delays"]
@@ -104,62 +106,17 @@ fn current_pages(city: City) -> List<Text> {
   })
 }
 
-test "the replies agree with a plain model, in random cities" {
-  set_time_limit(5m)
-  expect_as_modeled(cities.random_city(u64(each(0..40))))
-}
+test "the replies agree with a plain model, in each kind of city" {
+  set_time_limit(15m)
 
-test "the replies agree with a plain model, on random corridors with bottlenecks" {
-  set_time_limit(5m)
-  expect_as_modeled(cities.random_corridor(u64(each(0..40))))
-}
-
-test "the replies agree with a plain model, as the rush hour comes and goes" {
-  set_time_limit(5m)
-  expect_as_modeled(cities.random_rush_hour(u64(each(0..40))))
-}
-
-test "the replies agree with a plain model, where suburbs share a highway" {
-  set_time_limit(5m)
-  expect_as_modeled(cities.random_suburbs(u64(each(0..40))))
-}
-
-test "the replies agree with a plain model, where sensors are silent or new" {
-  set_time_limit(5m)
-  expect_as_modeled(cities.random_outage(u64(each(0..40))))
-}
-
-test "the replies agree with a plain model, where commutes leave a road and rejoin it" {
-  set_time_limit(5m)
-  expect_as_modeled(cities.random_detours(u64(each(0..40))))
-}
-
-test "the replies agree with a plain model, on each day of a week with heavy Fridays" {
-  set_time_limit(5m)
-  expect_as_modeled(cities.random_week(u64(each(0..60))))
-}
-
-test "the replies agree with a plain model, where feeds are patchy" {
-  set_time_limit(5m)
-  expect_as_modeled(cities.random_upset(u64(each(0..30))))
-}
-
-test "the replies agree with a plain model, where uploads are late" {
-  set_time_limit(5m)
-  seed = u64(each(30..60))
-  expect_as_modeled(cities.with_late_uploads(cities.random_upset(seed), seed))
-}
-
-test "the replies agree with a plain model, where incidents are in and around the queues" {
-  set_time_limit(5m)
-  expect_as_modeled(cities.random_pileup(u64(each(0..30))))
+  // These have tests of their own below.
+  others: List<Kind> = [:blackout, :reopening, :routine, :late_routine]
+  in_each_city(each(Kind.all.filter(kind => not others.has(kind))), expect_replies_for)
 }
 
 test "the replies agree with a plain model where roads are dark or closed, whatever those report" {
   set_time_limit(5m)
-  city = cities.random_blackout(u64(each(0..80)))
-  with_server(() => {
-    enter_city(city)
+  in_each_city(:blackout, city => {
     expect_replies_for(city)
     before = current_pages(city)
     upload_measurements(cities.noise(city))
@@ -169,9 +126,7 @@ test "the replies agree with a plain model where roads are dark or closed, whate
 
 test "what was read during a closure changes nothing, wherever roads have reopened" {
   set_time_limit(5m)
-  city = cities.random_reopening(u64(each(0..30)))
-  with_server(() => {
-    enter_city(city)
+  in_each_city(:reopening, city => {
     before = current_pages(city)
     upload_measurements(cities.noise_in_closures(city))
     expect current_pages(city) == before
@@ -179,21 +134,13 @@ test "what was read during a closure changes nothing, wherever roads have reopen
   })
 }
 
-// This doesn't ask the model, which would share a mistake in the rules.
+// These two don't ask the model, which would share a mistake in the rules.
 test "on a day like most others every commute is usual, whatever its feeds are like" {
   set_time_limit(5m)
-  city = cities.random_routine(u64(each(0..30)))
-  with_server(() => {
-    enter_city(city)
-    expect places().is_empty() and unjudged().is_empty()
-  })
+  in_each_city(:routine, _ => { expect places().is_empty() and unjudged().is_empty() })
 }
 
 test "on a day like most others nothing is listed, whichever uploads are late" {
   set_time_limit(5m)
-  seed = u64(each(30..60))
-  with_server(() => {
-    enter_city(cities.with_late_uploads(cities.random_routine(seed), seed))
-    expect places().is_empty()
-  })
+  in_each_city(:late_routine, _ => { expect places().is_empty() })
 }
