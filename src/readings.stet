@@ -143,6 +143,8 @@ pub fn latest_snapshot(edit tx: Tx, conditions: Conditions, route: [Int]) -> Sna
     every each in result.readings { conditions.is_from_open_road(each) }
   }
 
-  found = latest(edit tx, route.map(segment_id => (segment_id, conditions.at)))
+  // A closed segment's reading couldn't count, so looking it up would only slow the list.
+  open_ids = route.filter(id => not conditions.is_closed(id))
+  found = latest(edit tx, open_ids.map(id => (id, conditions.at)))
   conditions.measured_part(route, found.filter_map(each => each))
 }

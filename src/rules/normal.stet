@@ -26,8 +26,7 @@ pub type SnapshotRange { pub readonly days: List<Snapshot>, pub readonly range: 
   claim @range == Range.of(@days.map(day => day.seconds))
   claim 10 * @days.count(day => day.seconds > @range.high) <= @days.size
 
-// What a current time is held against: the snapshots' range, raised to the journeys' if there is
-// one.
+// What a current time is held against: the snapshots' range, raised to any journeys' range.
 pub type Baseline {
   pub readonly range: Range,
   pub readonly days: List<Snapshot>,  // which give each segment its own range
@@ -35,8 +34,8 @@ pub type Baseline {
   claim @days.size >= min_days
   claim 10 * @days.count(day => day.seconds > @range.high) <= @days.size
 
-pub fn Baseline.of(snapshots: SnapshotRange, journeys: JourneyRange?) -> Baseline {
-  claim result.is_from(snapshots, journeys)
+pub fn Baseline.of(take snapshots: SnapshotRange, journeys: JourneyRange?) -> Baseline {
+  claim result.is_from(old snapshots, journeys)
 
   other = journeys?.range else snapshots.range
   range = Range {
