@@ -11,7 +11,7 @@ README.md defines the words that are used here.
 4. One jam shared by several commutes takes only one place on the list, even where it runs through a
    bottleneck that's often slow or a segment that's silent, within the limits that README.md gives. Two
    queues that nothing joins keep a place each.
-5. Heavy traffic that happens every day is never on the list, even when today's readings arrive late or
+5. A hold-up that happens every day is never on the list, even when today's readings arrive late or
    past journeys can't be used, within the limits that README.md gives. It's only blamed for a delay if
    nothing on that commute weighs 30 seconds.
 6. An unusual delay is never lost. A commute that can't be judged, or has a silent segment, is never
@@ -67,6 +67,6 @@ README.md defines the words that are used here.
 - A segment that's jammed on one commute joins jams on all, even if another's days would call it usual.
   So does a silent or closed one that's in a slow stretch on one commute.
 - Of two segments that tie on weight and are equally far above their ranges, the one further above its
-  median is responsible. If they tie there too, the first on the route is.
+  median is blamed. If they tie there too, the first on the route is.
 - A server makes four lists at once, and at most three for one account. The rest wait their turn, and
   get 504 if they aren't done within a minute. `SQL_POOL`, if it's set, has to leave room beside those.
