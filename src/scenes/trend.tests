@@ -13,13 +13,15 @@ with scenarios
 
 test "each delay says whether its own queue is easing" {
   with_server(() => {
-    (tail, bridge) =
-      (add_road("Tail", 100, feed: one_week), add_road("Bridge", 600, feed: one_week))
-    (clear, far) =
-      (add_road("Main Street", 100, feed: one_week), add_road("Far Side", 100, feed: one_week))
-    route = [tail, bridge, clear, far]
+    now: List<(Text, Seconds)> = [
+      ("Tail", 100),
+      ("Bridge", 600),
+      ("Main Street", 100),
+      ("Far Side", 100),
+    ]
+    route = now.map(((name, seconds)) => add_road(name, seconds, feed: one_week))
     _ = add_commute("Harbor", route)
-    expect admin().get("/delays").text_at("delays.0.trend") == "unknown"
+    expect first_trend() == "unknown"
 
     cases: List<(List<Seconds>, Text)> = [
       ([100, 900, 100, 100], "easing"),
@@ -30,7 +32,7 @@ test "each delay says whether its own queue is easing" {
     ]
     for (earlier, expected) in cases {
       for i, id in route { set_earlier(id, earlier[i]) }
-      expect admin().get("/delays").text_at("delays.0.trend") == expected
+      expect first_trend() == expected
     }
   })
 }

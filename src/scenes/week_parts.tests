@@ -169,16 +169,11 @@ test "at midnight, a day goes by its departure or its moment, and not by its rea
 // 02:00 UTC is 22:00 on the day before in New York.
 test "a departure's part of the week goes by the station's clock" {
   with_server_at("2026-10-18 02:00", "America/New_York", () => {
-    // Yesterday was a Friday there.
-    a = add_road("A", 100, feed: Feed { days: 58 })
-    b = add_road_with("B", Feed { days: 58 }, (days_ago, _) => if days_ago % 7 == 1 {
-      700
-    } else {
-      100
-    })
-
+    // Yesterday's readings were a Friday's there.
+    feed = Feed { days: 58 }
+    a = add_road("A", 100, feed: feed)
+    b = add_road_with("B", feed, (days_ago, _) => if days_ago % 7 == 1 { 700 } else { 100 })
     _ = add_commute("Coast", [a, b])
-
     expect normal_page(1, "2026-10-16 02:00")
       == "monday_to_thursday, 32 days: [200, 200, 200] and [200, 200, 200]"
     expect normal_page(1, "2026-10-17 02:00")
